@@ -7,7 +7,7 @@ fn revision() -> Revision {
     display_periods: Map.of_pairs([("plan", 3)]),
     display_weekdays: [:monday],
     hearing_weekdays: [:monday],
-    holidays: [],
+    holidays: Set(),
   }
 
   Revision { rules, recorded_at: Moment.epoch(), clerk: "clerk" }
