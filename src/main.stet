@@ -10,12 +10,14 @@ import server/http
 import server/members
 import server/saved_state
 import ./accounts
+import ./proposals
 import ./state { clerk_role, database }
 import ./town
 
 fn add_routes(edit router: http.Router<Text>) {
   accounts.add_routes(edit router)
   town.add_routes(edit router)
+  proposals.add_routes(edit router)
   router.health("/healthz", () => true)
 }
 

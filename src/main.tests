@@ -1,5 +1,6 @@
 // These tests run the real server on a simulated network, disk and clock. Each starts on Monday
 // 2027-03-01, just after 09:00 UTC, which is 04:00 in the town.
+import json
 import server/scenarios { Reply, TestClient, anonymous, as_user, day, kill, start, wait }
 
 fn with_server(scenario: fn()) {
@@ -60,5 +61,50 @@ test "rules that make no sense are refused" with scenarios {
     for (right, wrong) in mistakes {
       expect clerk.put("/town", town_rules.replace(right, wrong)).status() == 400
     }
+  })
+}
+
+// Proposals
+
+// `path` is that of Ann's proposal.
+data Town { clerk: TestClient, ann: TestClient, path: Text }
+
+fn open_proposal(clerk: TestClient, title: Str, applicant: Str) -> Reply {
+  clerk.post("/proposals", json.object().put("title", title).put("applicant", applicant).finish())
+}
+
+fn set_up_town() -> Town {
+  (clerk, ann) = (log_in("clerk"), sign_up("ann"))
+  expect clerk.put("/town", town_rules).status() == 200
+  id = open_proposal(clerk, "Barn", "ann").text_at("id")
+  Town { clerk, ann, path: "/proposals/{id}" }
+}
+
+test "a clerk opens a proposal for an applicant, and anyone can find it" with scenarios {
+  with_server(() => {
+    town = set_up_town()
+    expect open_proposal(town.ann, "Shed", "ann").status() == 403
+    expect open_proposal(town.clerk, "Shed", "nobody").status() == 400
+    expect open_proposal(town.clerk, "Shed", "clerk").status() == 400
+    expect open_proposal(town.clerk, " ", "ann").status() == 400
+    expect open_proposal(town.clerk, "Shed", "ann").status() == 201
+
+    expect anonymous().get(town.path).text_at("applicant") == "ann"
+    expect anonymous().get("/proposals/unknown").status() == 404
+    first = anonymous().get("/proposals?limit=1")
+    expect first.text_at("proposals.0.title") == "Shed"
+    expect anonymous().get("/proposals?cursor={first.text_at("next")}").text_at("proposals.0.title")
+      == "Barn"
+  })
+}
+
+test "a proposal needs the town's rules, and fixes its time zone" with scenarios {
+  with_server(() => {
+    clerk = log_in("clerk")
+    expect open_proposal(clerk, "Barn", "ann").text_at("error") == "no_town_rules"
+    in_utc = town_rules.replace("America/New_York", "UTC")
+    expect clerk.put("/town", in_utc).status() == 200
+    _ = set_up_town()
+    expect clerk.put("/town", in_utc).status() == 409
   })
 }

@@ -13,10 +13,21 @@ fn revision() -> Revision {
   Revision { rules, recorded_at: Moment.epoch(), clerk: "clerk" }
 }
 
+fn proposal() -> Proposal {
+  Proposal {
+    title: "Barn",
+    applicant: "ann",
+    applicant_name: "Ann",
+    opened_at: Moment.epoch(),
+    clerk: "clerk",
+  }
+}
+
 // Returns a State with one row in each table.
 fn sample() -> State {
   var state = State {}
   state.revisions.put(1, revision())
+  state.proposals.put("barn", proposal())
   state
 }
 
@@ -33,4 +44,13 @@ test "only a clerk revises the town's rules, and earlier revisions are kept" {
   expect is_allowed("clerk", state => state.revisions.put(2, revision()))
   expect not is_allowed("ann", state => state.revisions.put(2, revision()))
   expect not is_allowed("clerk", state => state.revisions.remove(1))
+}
+
+test "only a clerk opens a proposal, and nobody changes it" {
+  expect is_allowed("clerk", state => state.proposals.put("shed", proposal()))
+  expect not is_allowed("ann", state => state.proposals.put("shed", proposal()))
+  expect not is_allowed("clerk", state => state.proposals.put("barn", Proposal {
+    ..proposal(),
+    applicant: "bo",
+  }))
 }
