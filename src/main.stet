@@ -4,20 +4,25 @@
 import cores
 import settings
 import system
+import server/attachments
 import server/auth
 import server/config
 import server/http
 import server/members
 import server/saved_state
 import ./accounts
+import ./exhibits
 import ./proposals
 import ./state { clerk_role, database }
 import ./town
+import ./uploads
 
 fn add_routes(edit router: http.Router<Text>) {
   accounts.add_routes(edit router)
   town.add_routes(edit router)
   proposals.add_routes(edit router)
+  uploads.add_routes(edit router)
+  exhibits.add_routes(edit router)
   router.health("/healthz", () => true)
 }
 
@@ -33,7 +38,8 @@ fn main() {
 
   // Check the settings first, since opening the data may upgrade it, and that can't be undone.
   http_config.validate(host)
-  with saved_state.Store = database.open() {
+  files = attachments.Options { max_bytes_per_owner: uploads.max_proposal_bytes }
+  with saved_state.Store = database.open(saved_state.Options { files }) {
     members.add_admin_from_env("CLERK_NAME", "CLERK_PASSWORD", database, clerk_role)
     cores.each(config.core_count(port), _ => {
       http.serve(

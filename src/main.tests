@@ -108,3 +108,48 @@ test "a proposal needs the town's rules, and fixes its time zone" with scenarios
     expect clerk.put("/town", in_utc).status() == 409
   })
 }
+
+// Exhibits
+
+fn Town.add_exhibit(self, kind: Str, contents: Str) -> Reply {
+  @ann.post("{@path}/exhibits?title=The+{kind}&kind={kind}&filename={kind}.pdf", contents, :text)
+}
+
+fn Town.read(self, path: Str) -> Reply { anonymous().get("{@path}{path}") }
+
+test "an applicant uploads an exhibit, and anyone can download it" with scenarios {
+  with_server(() => {
+    town = set_up_town()
+    expect town.add_exhibit("plan", "abc").int_at("exhibit") == 1
+    expect town.add_exhibit("study", "traffic").int_at("exhibit") == 2
+
+    kill()
+    start([])
+    listed = town.read("/exhibits")
+    expect listed.text_at("exhibits.0.versions.0.sha256").starts_with("ba7816bf")
+    expect anonymous().get(listed.text_at("exhibits.1.versions.0.url")).body == "traffic"
+    expect town.read("/exhibits/3").status() == 404
+    expect town.read("/exhibits/1/versions/2/file").status() == 404
+  })
+}
+
+test "an upload is refused if it's someone else's, empty, or of an unknown kind" with scenarios {
+  with_server(() => {
+    town = set_up_town()
+    expect Town { ..town, ann: sign_up("bo") }.add_exhibit("plan", "a").status() == 403
+    expect Town { ..town, ann: town.clerk }.add_exhibit("plan", "a").status() == 403
+    expect Town { ..town, ann: anonymous() }.add_exhibit("plan", "a").status() == 401
+    expect town.add_exhibit("plan", "").status() == 400
+    expect town.add_exhibit("poem", "a").status() == 400
+    expect town.read("/exhibits").int_at("exhibits.size") == 0
+  })
+}
+
+test "a kind of exhibit that's in use can't leave the town's rules" with scenarios {
+  with_server(() => {
+    town = set_up_town()
+    _ = town.add_exhibit("plan", "a")
+    expect town.clerk.put("/town", town_rules.replace(`"plan":3,`, "")).status() == 409
+    expect town.clerk.put("/town", town_rules.replace(`,"study":5`, "")).status() == 200
+  })
+}

@@ -1,7 +1,8 @@
 // The stored record, and the rules that every change to it has to pass.
+import server/attachments
 import server/saved_state { Tx }
 import server/store
-import ./calendar { TownRules }
+import ./calendar { Kind, Period, TownRules }
 
 pub const clerk_role = 1
 
@@ -18,34 +19,90 @@ pub data Proposal {
   clerk: Text,
 }
 
+pub data Exhibit { title: Title, kind: Kind }
+
+pub data ExhibitIndexes { kind: store.Index<Text> }
+
+pub ExhibitIndexes is store.Indexes<(Text, Int), Exhibit> {
+  fn add_keys(edit self, _key: (Text, Int), exhibit: Exhibit) { @kind.add(exhibit.kind) }
+}
+
+// Residents save files under this name, so it can't be a path, and has to suit any system.
+pub type Filename = Text where is_filename(it), "must be a plain file name of 1 to 200 bytes"
+
+fn is_filename(name: Str) -> Bool {
+  1 <= name.size <= 200
+    and not name.ends_with(".")
+    and not name.ends_with(" ")
+    and name.find_in(ascii_set(`/\:*?"<>|`)) is none
+    and not name.chars.any(char => char < ' ' or char.is_unsafe_to_print())
+}
+
+// One version of an exhibit.
+pub data Upload { file: attachments.File, filename: Filename, displayed_at: Moment }
+
+// A proposal's id, an exhibit's number and a version's number.
+pub type VersionKey = (Text, Int, Int)
+
+// The numbers in keys count up from 1.
 pub type State {
-  // Numbered from 1. The last one is in force.
   pub revisions: store.Table<Int, Revision> = store.Table(),
   pub proposals: store.Table<Text, Proposal> = store.Table(),
+  pub exhibits: store.Table<(Text, Int), Exhibit, store.InMemory, ExhibitIndexes> = store.Table(),
+  pub uploads: store.Table<VersionKey, Upload> = store.Table(),
 }
 
 pub State is store.Tables
 
 pub const database = saved_state.Database<State>.new()
 
-// Returns none until a clerk has set the rules.
+// Returns the latest revision, or none until a clerk has set the rules.
 pub fn State.town_rules(self) -> TownRules? { @revisions.get(@revisions.size())?.rules }
 
+pub fn State.period_of(self, kind: Str) -> Period? { @town_rules()?.display_periods.get(kind) }
+
+fn State.keeps_used_kinds(self, before: State) -> Bool {
+  (old_rules, new_rules) = (before.town_rules() else return true, @town_rules() else return false)
+  old_rules.display_periods.all((kind, _) => {
+    new_rules.display_periods.has(kind) or @exhibits.count_by(it => it.kind, kind) == 0
+  })
+}
+
 pub State is saved_state.Stored {
+  keeps_files = true
   keeps_members = true
 
   fn rules(before: State, after: State, edit tx: Tx) {
     // A new table won't compile until it's listed here.
-    State { revisions, proposals } = after
+    State { revisions, proposals, exhibits, uploads } = after
 
     is_kept = revisions.all_old_rows(before.revisions, _ => false)
       and proposals.all_old_rows(before.proposals, _ => false)
+      and exhibits.all_old_rows(before.exhibits, _ => false)
+      and uploads.all_old_rows(before.uploads, _ => false)
     record_is_kept = tx.keeps_rule("nothing in the record is changed or removed", is_kept)
     proved require record_is_kept
 
     no_clerk_work = revisions.all_changes(before.revisions, (_, _, _) => false)
       and proposals.all_changes(before.proposals, (_, _, _) => false)
     tx.guard_rule("only a clerk does a clerk's work", tx.role >= clerk_role or no_clerk_work)
+
+    is_applicant = uploads.all_changes(before.uploads, ((proposal, _, _), _, _) => {
+      proposals.get(proposal)?.applicant == tx.user_id
+    })
+
+    tx.guard_rule("only a proposal's applicant uploads to it", is_applicant)
+
+    has_periods = exhibits.all_new_values(
+      before.exhibits,
+      row => row.kind,
+      kind => after.period_of(kind) is not none,
+    ) and revisions.all_changes(before.revisions, (_, _, _) => after.keeps_used_kinds(before))
+    tx.guard_rule(
+      "every exhibit has a display period",
+      has_periods,
+      message: "A kind of exhibit that's in use has to keep a display period.",
+    )
 
     // Another zone would move every midnight, and so change what was on display on past days.
     tx.guard_rule(

@@ -23,11 +23,21 @@ fn proposal() -> Proposal {
   }
 }
 
+fn upload(contents: Str) -> Upload {
+  Upload {
+    file: attachments.fake_file(contents),
+    filename: "plan.pdf",
+    displayed_at: Moment.epoch(),
+  }
+}
+
 // Returns a State with one row in each table.
 fn sample() -> State {
   var state = State {}
   state.revisions.put(1, revision())
   state.proposals.put("barn", proposal())
+  state.exhibits.put(("barn", 1), Exhibit { title: "Plan", kind: "plan" })
+  state.uploads.put(("barn", 1, 1), upload("first"))
   state
 }
 
@@ -53,4 +63,26 @@ test "only a clerk opens a proposal, and nobody changes it" {
     ..proposal(),
     applicant: "bo",
   }))
+}
+
+test "only the applicant uploads, and nobody changes or removes a version" {
+  user = each("ann", "bo", "clerk")
+  expect is_allowed(user, state => state.uploads.put(("barn", 1, 2), upload("new")))
+    == (user == "ann")
+  expect not is_allowed(user, state => state.uploads.put(("barn", 1, 1), upload("new")))
+  expect not is_allowed(user, state => state.uploads.remove(("barn", 1, 1)))
+  expect not is_allowed(user, state => state.exhibits.remove(("barn", 1)))
+}
+
+test "an exhibit is of a kind that the town's rules know" {
+  kind = each("plan", "poem")
+  expect is_allowed("ann", state => state.exhibits.put(("barn", 2), Exhibit { title: "New", kind }))
+    == (kind == "plan")
+}
+
+test "a file's name can't be a path, or hide its extension" {
+  expect is_filename("Façade study (rev. 2).pdf")
+  expect not is_filename(
+    each("", "..", "../a", `a\b`, "c:a", "a\nb", "a\tb", "a\u{202e}fdp.exe", "a.exe ")
+  )
 }

@@ -1,0 +1,86 @@
+// The routes that show residents each exhibit and every version of it.
+import error
+import json { Json }
+import server/attachments
+import server/http { Anyone, Request }
+import server/verbs { Verbs }
+import ./record { ExhibitRecord, VersionRecord }
+import ./state { database }
+
+pub fn add_routes(edit router: http.Router<Text>) {
+  router.read("GET /proposals/:proposal/exhibits", list)
+  router.read("GET /proposals/:proposal/exhibits/:exhibit", show)
+  router.stream("GET /proposals/:proposal/exhibits/:exhibit/versions/:version/file", download)
+}
+
+pub data VersionView {
+  version: Int,
+  filename: Text,
+  bytes: Int,
+  sha256: Text,
+  url: Text,
+  displayed_at: Moment,
+}
+
+pub VersionView is Json
+
+pub data ExhibitView { exhibit: Int, title: Text, kind: Text, versions: List<VersionView> }
+pub ExhibitView is Json
+
+pub fn file_url(proposal: Str, exhibit: Int, version: Int) -> Text {
+  "/proposals/{proposal}/exhibits/{exhibit}/versions/{version}/file"
+}
+
+pub fn version_view(proposal: Str, exhibit: Int, version: VersionRecord) -> VersionView {
+  VersionView {
+    version: version.number,
+    filename: version.upload.filename,
+    bytes: version.upload.file.blob.size,
+    sha256: version.upload.file.sha256,
+    url: file_url(proposal, exhibit, version.number),
+    displayed_at: version.upload.displayed_at,
+  }
+}
+
+pub fn view(proposal: Str, found: ExhibitRecord) -> ExhibitView {
+  ExhibitView {
+    exhibit: found.number,
+    title: found.exhibit.title,
+    kind: found.exhibit.kind,
+    versions: found.versions.map(version => version_view(proposal, found.number, version)),
+  }
+}
+
+data ExhibitList is Json { exhibits: List<ExhibitView> }
+
+fn list(_: Anyone, request: Request, proposal: Str) -> ExhibitList {
+  database.read(request, state => {
+    ExhibitList {
+      exhibits: record.of_proposal(state, proposal).map(found => view(proposal, found)),
+    }
+  })
+}
+
+fn show(_: Anyone, request: Request, proposal: Str, exhibit: Int) -> ExhibitView {
+  database.read(request, state => view(proposal, record.of_exhibit(state, proposal, exhibit)))
+}
+
+fn download(
+  _: Anyone,
+  edit out: http.Stream,
+  request: Request,
+  proposal: Str,
+  exhibit: Int,
+  version: Int,
+) {
+  upload = error.found(database.state().uploads.get((proposal, exhibit, version)))
+  folder = database.upload_folder()
+  attachments.send(
+    request,
+    folder,
+    upload.file,
+    "application/octet-stream",
+    upload.filename,
+    edit out,
+  )
+}

@@ -1,0 +1,82 @@
+// The routes by which an applicant puts files on display. The request's body is the file.
+import error
+import server/attachments { File }
+import server/http { Created, Request, Response, SignedIn }
+import server/rules
+import server/saved_state { Tx }
+import server/verbs { Verbs }
+import ./calendar { Kind }
+import ./exhibits
+import ./record
+import ./state { database, Exhibit, Filename, State, Title, Upload }
+
+const max_file_bytes = 200 << 20
+const max_exhibits = 200
+
+// This covers every version of a proposal's exhibits.
+pub const max_proposal_bytes = 3 << 30
+
+pub fn add_routes(edit router: http.Router<Text>) {
+  router.with(
+    http.Options { max_body: max_file_bytes, stream_body: true, time_limit: 2h },
+    group => {
+      group.write_stream("POST /proposals/:proposal/exhibits", add_exhibit)
+    },
+  )
+}
+
+fn check_applicant(state: State, tx: Tx, proposal: Str) {
+  if error.found(state.proposals.get(proposal)).applicant != tx.user_id {
+    fail error.forbidden("only the proposal's applicant can upload to it")
+  }
+}
+
+// Saves the file as the exhibit's next version. It's on display from when the whole of it is saved,
+// and not from when the upload began.
+fn add_version(edit state: State, proposal: Str, exhibit: Int, take upload: Upload) -> Response {
+  error.check(upload.file.blob.size > 0, "the file is empty")
+  version = state.uploads.count_under((proposal, exhibit)) + 1
+  state.uploads.insert((proposal, exhibit, version), upload)
+  Created(exhibits.view(proposal, record.of_exhibit(state, proposal, exhibit))).respond()
+}
+
+data NewExhibit is http.Query { title: Title, kind: Kind, filename: Filename }
+
+fn add_exhibit(
+  caller: SignedIn<Text>,
+  edit out: http.Stream,
+  request: Request,
+  proposal: Str,
+  new: NewExhibit,
+) {
+  attachments.receive(
+    request,
+    rules.caller(caller),
+    database.upload_folder(),
+    max_file_bytes,
+    edit out,
+    database,
+    (state, tx) => {
+      check_applicant(state, tx, proposal)
+      _ = error.check_field(
+        "kind",
+        state.period_of(new.kind),
+        "has no display period in the town's rules",
+      )
+      if state.exhibits.count_under(proposal) >= max_exhibits {
+        fail error.conflict("a proposal has at most {max_exhibits} exhibits", code: "too_many")
+      }
+
+      proposal  // The quota is the proposal's.
+    },
+    (state, tx, file) => {
+      exhibit = state.exhibits.count_under(proposal) + 1
+      state.exhibits.insert((proposal, exhibit), Exhibit { title: new.title, kind: new.kind })
+      add_version(edit state, proposal, exhibit, Upload {
+        file,
+        filename: new.filename,
+        displayed_at: tx.now,
+      })
+    },
+  )
+}
