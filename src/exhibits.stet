@@ -4,14 +4,17 @@ import json { Json }
 import server/attachments
 import server/http { Anyone, Request }
 import server/verbs { Verbs }
+import ./display { Change }
 import ./record { ExhibitRecord, VersionRecord }
-import ./state { database }
+import ./state { Classification, database }
 
 pub fn add_routes(edit router: http.Router<Text>) {
   router.read("GET /proposals/:proposal/exhibits", list)
   router.read("GET /proposals/:proposal/exhibits/:exhibit", show)
   router.stream("GET /proposals/:proposal/exhibits/:exhibit/versions/:version/file", download)
 }
+
+pub data RulingView { change: Classification, reason: Text, recorded_at: Moment }
 
 pub data VersionView {
   version: Int,
@@ -20,6 +23,8 @@ pub data VersionView {
   sha256: Text,
   url: Text,
   displayed_at: Moment,
+  change: Change,
+  rulings: List<RulingView>,
 }
 
 pub VersionView is Json
@@ -39,6 +44,10 @@ pub fn version_view(proposal: Str, exhibit: Int, version: VersionRecord) -> Vers
     sha256: version.upload.file.sha256,
     url: file_url(proposal, exhibit, version.number),
     displayed_at: version.upload.displayed_at,
+    change: version.change(),
+    rulings: version.rulings.map(ruling => {
+      RulingView { change: ruling.change, reason: ruling.reason, recorded_at: ruling.recorded_at }
+    }),
   }
 }
 

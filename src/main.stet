@@ -11,6 +11,7 @@ import server/http
 import server/members
 import server/saved_state
 import ./accounts
+import ./decisions
 import ./exhibits
 import ./proposals
 import ./state { clerk_role, database }
@@ -23,6 +24,7 @@ fn add_routes(edit router: http.Router<Text>) {
   proposals.add_routes(edit router)
   uploads.add_routes(edit router)
   exhibits.add_routes(edit router)
+  decisions.add_routes(edit router)
   router.health("/healthz", () => true)
 }
 

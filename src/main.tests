@@ -1,7 +1,10 @@
 // These tests run the real server on a simulated network, disk and clock. Each starts on Monday
 // 2027-03-01, just after 09:00 UTC, which is 04:00 in the town.
 import json
-import server/scenarios { Reply, TestClient, anonymous, as_user, day, kill, start, wait }
+import tasks
+import server/scenarios {
+  Reply, TestClient, anonymous, as_user, day, kill, move_clock, start, wait,
+}
 
 fn with_server(scenario: fn()) {
   scenarios.run(main, settings: ["CLERK_NAME=clerk", "CLERK_PASSWORD=clerk password"], scenario)
@@ -151,5 +154,67 @@ test "a kind of exhibit that's in use can't leave the town's rules" with scenari
     _ = town.add_exhibit("plan", "a")
     expect town.clerk.put("/town", town_rules.replace(`"plan":3,`, "")).status() == 409
     expect town.clerk.put("/town", town_rules.replace(`,"study":5`, "")).status() == 200
+  })
+}
+
+// Replacements
+
+fn Town.replace(self, exhibit: Int, contents: Str) -> Reply {
+  @ann.post("{@path}/exhibits/{exhibit}/versions?filename=revised.pdf", contents, :text)
+}
+
+fn Town.classify(self, exhibit: Int, version: Int, change: Str) -> Reply {
+  ruling = json.object().put("change", change).put("reason", "Compared").finish()
+  @clerk.post("{@path}/exhibits/{exhibit}/versions/{version}/rulings", ruling)
+}
+
+test "a replaced version stays listed, and so does a corrected ruling" with scenarios {
+  with_server(() => {
+    town = set_up_town()
+    _ = town.add_exhibit("plan", "first")
+    expect town.replace(1, "second").text_at("versions.1.change") == "unclassified"
+    expect town.classify(1, 2, "minor").text_at("versions.1.change") == "minor"
+    expect town.classify(1, 2, "substantial").text_at("versions.1.change") == "substantial"
+
+    listed = town.read("/exhibits/1")
+    expect listed.text_at("versions.0.change") == "original"
+    expect listed.text_at("versions.1.rulings.0.change") == "minor"
+    expect town.read("/exhibits/1/versions/1/file").body == "first"
+    expect town.read("/exhibits/1/versions/2/file").body == "second"
+  })
+}
+
+test "only the applicant replaces, and only a clerk classifies a replacement" with scenarios {
+  with_server(() => {
+    town = set_up_town()
+    _ = town.add_exhibit("plan", "first")
+    expect Town { ..town, ann: sign_up("bo") }.replace(1, "second").status() == 403
+    expect town.replace(2, "second").status() == 404
+    expect town.replace(1, "first").text_at("error") == "unchanged"
+    expect town.replace(1, "second").status() == 201
+    expect Town { ..town, clerk: town.ann }.classify(1, 2, "minor").status() == 403
+    expect town.classify(1, 1, "minor").text_at("error") == "not_a_replacement"
+    expect town.classify(1, 3, "minor").status() == 404
+  })
+}
+
+test "replacements that arrive together each get a version" with scenarios {
+  with_server(() => {
+    town = set_up_town()
+    _ = town.add_exhibit("plan", "first")
+    replies = simulate(only: [], () => tasks.map_index(3, i => town.replace(1, "draft {i}")))
+    for i, reply in replies {
+      version = reply.int_at("versions.size")
+      expect town.read("/exhibits/1/versions/{version}/file").body == "draft {i}"
+    }
+  })
+}
+
+test "a replacement isn't dated before its original when the clock is set back" with scenarios {
+  with_server(() => {
+    town = set_up_town()
+    original = town.add_exhibit("plan", "first").text_at("versions.0.displayed_at")
+    move_clock(-48h)
+    expect town.replace(1, "second").text_at("versions.1.displayed_at") == original
   })
 }

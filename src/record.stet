@@ -1,8 +1,23 @@
 // Gathers the stored rows about one exhibit.
 import error
-import ./state { Exhibit, State, Upload }
+import ./display { Change }
+import ./state { Exhibit, Ruling, State, Upload }
 
-pub data VersionRecord { number: Int, upload: Upload }
+pub data VersionRecord { number: Int, upload: Upload, rulings: List<Ruling> }
+
+// The latest ruling is the one that stands.
+pub fn VersionRecord.change(self) -> Change {
+  if @number == 1 { return :original }
+  match @rulings.last()?.change {
+    none => :unclassified
+    some(:minor) => :minor
+    some(:substantial) => :substantial
+  }
+}
+
+// Returns the time to record for what happens to this version `now`. That keeps an exhibit's
+// history in order, even if the clock has been set back.
+pub fn VersionRecord.next_moment(self, now: Moment) -> Moment { max(now, @upload.displayed_at) }
 
 // `versions` is never empty, and starts with the original.
 pub data ExhibitRecord { number: Int, exhibit: Exhibit, versions: List<VersionRecord> }
@@ -14,9 +29,14 @@ pub fn ExhibitRecord.latest(self) -> read VersionRecord {
 // Fails with 404 if there's no such exhibit.
 pub fn of_exhibit(state: State, proposal: Str, number: Int) -> ExhibitRecord {
   exhibit = error.found(state.exhibits.get((proposal, number)))
-  versions = state.uploads.all()
-    .under((proposal, number))
-    .map(row => { VersionRecord { number: row.key().2, upload: row.value() } })
+  versions = state.uploads.all().under((proposal, number)).map(row => {
+    key = row.key()
+    VersionRecord {
+      number: key.2,
+      upload: row.value(),
+      rulings: state.rulings.all().under(key).values(),
+    }
+  })
 
   ExhibitRecord { number, exhibit, versions }
 }

@@ -41,8 +41,15 @@ fn is_filename(name: Str) -> Bool {
 // One version of an exhibit.
 pub data Upload { file: attachments.File, filename: Filename, displayed_at: Moment }
 
+pub type Reason = Text where not it.is_blank() and it.size <= 2_000, "must have 1 to 2,000 bytes"
+pub type Classification = minor | substantial
+pub data Ruling { change: Classification, reason: Reason, recorded_at: Moment, clerk: Text }
+
 // A proposal's id, an exhibit's number and a version's number.
 pub type VersionKey = (Text, Int, Int)
+
+// A version's key, and then the number of a clerk's decision about it.
+pub type DecisionKey = (Text, Int, Int, Int)
 
 // The numbers in keys count up from 1.
 pub type State {
@@ -50,6 +57,7 @@ pub type State {
   pub proposals: store.Table<Text, Proposal> = store.Table(),
   pub exhibits: store.Table<(Text, Int), Exhibit, store.InMemory, ExhibitIndexes> = store.Table(),
   pub uploads: store.Table<VersionKey, Upload> = store.Table(),
+  pub rulings: store.Table<DecisionKey, Ruling> = store.Table(),
 }
 
 pub State is store.Tables
@@ -74,17 +82,19 @@ pub State is saved_state.Stored {
 
   fn rules(before: State, after: State, edit tx: Tx) {
     // A new table won't compile until it's listed here.
-    State { revisions, proposals, exhibits, uploads } = after
+    State { revisions, proposals, exhibits, uploads, rulings } = after
 
     is_kept = revisions.all_old_rows(before.revisions, _ => false)
       and proposals.all_old_rows(before.proposals, _ => false)
       and exhibits.all_old_rows(before.exhibits, _ => false)
       and uploads.all_old_rows(before.uploads, _ => false)
+      and rulings.all_old_rows(before.rulings, _ => false)
     record_is_kept = tx.keeps_rule("nothing in the record is changed or removed", is_kept)
     proved require record_is_kept
 
     no_clerk_work = revisions.all_changes(before.revisions, (_, _, _) => false)
       and proposals.all_changes(before.proposals, (_, _, _) => false)
+      and rulings.all_changes(before.rulings, (_, _, _) => false)
     tx.guard_rule("only a clerk does a clerk's work", tx.role >= clerk_role or no_clerk_work)
 
     is_applicant = uploads.all_changes(before.uploads, ((proposal, _, _), _, _) => {

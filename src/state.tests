@@ -31,6 +31,10 @@ fn upload(contents: Str) -> Upload {
   }
 }
 
+fn ruling(change: Classification) -> Ruling {
+  Ruling { change, reason: "Compared", recorded_at: Moment.epoch(), clerk: "clerk" }
+}
+
 // Returns a State with one row in each table.
 fn sample() -> State {
   var state = State {}
@@ -38,6 +42,7 @@ fn sample() -> State {
   state.proposals.put("barn", proposal())
   state.exhibits.put(("barn", 1), Exhibit { title: "Plan", kind: "plan" })
   state.uploads.put(("barn", 1, 1), upload("first"))
+  state.rulings.put(("barn", 1, 1, 1), ruling(:substantial))
   state
 }
 
@@ -85,4 +90,10 @@ test "a file's name can't be a path, or hide its extension" {
   expect not is_filename(
     each("", "..", "../a", `a\b`, "c:a", "a\nb", "a\tb", "a\u{202e}fdp.exe", "a.exe ")
   )
+}
+
+test "only a clerk rules, and an earlier ruling is kept" {
+  expect is_allowed("clerk", state => state.rulings.put(("barn", 1, 1, 2), ruling(:minor)))
+  expect not is_allowed("ann", state => state.rulings.put(("barn", 1, 1, 2), ruling(:minor)))
+  expect not is_allowed("clerk", state => state.rulings.put(("barn", 1, 1, 1), ruling(:minor)))
 }

@@ -12,17 +12,17 @@ import ./state { database, Exhibit, Filename, State, Title, Upload }
 
 const max_file_bytes = 200 << 20
 const max_exhibits = 200
+const max_versions = 100
 
 // This covers every version of a proposal's exhibits.
 pub const max_proposal_bytes = 3 << 30
 
 pub fn add_routes(edit router: http.Router<Text>) {
-  router.with(
-    http.Options { max_body: max_file_bytes, stream_body: true, time_limit: 2h },
-    group => {
-      group.write_stream("POST /proposals/:proposal/exhibits", add_exhibit)
-    },
-  )
+  options = http.Options { max_body: max_file_bytes, stream_body: true, time_limit: 2h }
+  router.with(options, group => {
+    group.write_stream("POST /proposals/:proposal/exhibits", add_exhibit)
+    group.write_stream("POST /proposals/:proposal/exhibits/:exhibit/versions", replace_exhibit)
+  })
 }
 
 fn check_applicant(state: State, tx: Tx, proposal: Str) {
@@ -77,6 +77,47 @@ fn add_exhibit(
         filename: new.filename,
         displayed_at: tx.now,
       })
+    },
+  )
+}
+
+data Replacement is http.Query { filename: Filename }
+
+fn replace_exhibit(
+  caller: SignedIn<Text>,
+  edit out: http.Stream,
+  request: Request,
+  proposal: Str,
+  exhibit: Int,
+  new: Replacement,
+) {
+  attachments.receive(
+    request,
+    rules.caller(caller),
+    database.upload_folder(),
+    max_file_bytes,
+    edit out,
+    database,
+    (state, tx) => {
+      check_applicant(state, tx, proposal)
+      _ = error.found(state.exhibits.get((proposal, exhibit)))
+      if state.uploads.count_under((proposal, exhibit)) >= max_versions {
+        fail error.conflict("an exhibit has at most {max_versions} versions", code: "too_many")
+      }
+
+      proposal
+    },
+    (state, tx, file) => {
+      found = record.of_exhibit(state, proposal, exhibit)
+      latest = found.latest()
+
+      // An upload that's sent twice by mistake would restart the count until a clerk saw it.
+      if file.sha256 == latest.upload.file.sha256 {
+        fail error.conflict("that file is already on display", code: "unchanged")
+      }
+
+      upload = Upload { file, filename: new.filename, displayed_at: latest.next_moment(tx.now) }
+      add_version(edit state, proposal, exhibit, upload)
     },
   )
 }
