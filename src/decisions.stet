@@ -6,10 +6,14 @@ import server/http { Created, Request, Response, Staff }
 import server/verbs { Verbs }
 import ./exhibits
 import ./record
-import ./state { Classification, database, Reason, Ruling }
+import ./state { Classification, database, Outcome, Reason, Ruling, Withdrawal }
 
 pub fn add_routes(edit router: http.Router<Text>) {
   router.write("POST /proposals/:proposal/exhibits/:exhibit/versions/:version/rulings", classify)
+  router.write(
+    "POST /proposals/:proposal/exhibits/:exhibit/versions/:version/withdrawals",
+    withdraw,
+  )
 }
 
 data NewRuling is Json { change: Classification, reason: Reason }
@@ -37,6 +41,37 @@ fn classify(
     }
 
     state.rulings.insert((proposal, exhibit, version, number), ruling)
+    Created(exhibits.view(proposal, record.of_exhibit(state, proposal, exhibit))).respond()
+  })
+}
+
+data NewWithdrawal is Json { outcome: Outcome, reason: Reason }
+
+// The clerk names the version, so as not to withdraw a replacement that they haven't seen.
+fn withdraw(
+  clerk: Staff<Text>,
+  request: Request,
+  proposal: Str,
+  exhibit: Int,
+  version: Int,
+  new: NewWithdrawal,
+) -> Response {
+  database.write(request, clerk, (state, tx) => {
+    _ = error.found(state.uploads.get((proposal, exhibit, version)))
+    found = record.of_exhibit(state, proposal, exhibit)
+    latest = found.latest()
+    if version != latest.number {
+      fail error.conflict("that version has been replaced", code: "replaced")
+    }
+
+    withdrawal = Withdrawal {
+      outcome: new.outcome,
+      reason: new.reason,
+      recorded_at: latest.next_moment(tx.now),
+      clerk: tx.user_id,
+    }
+
+    state.withdrawals.insert((proposal, exhibit, version, latest.withdrawals.size + 1), withdrawal)
     Created(exhibits.view(proposal, record.of_exhibit(state, proposal, exhibit))).respond()
   })
 }

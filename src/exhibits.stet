@@ -5,8 +5,9 @@ import server/attachments
 import server/http { Anyone, Request }
 import server/verbs { Verbs }
 import ./display { Change }
+import ./hearing { Standing }
 import ./record { ExhibitRecord, VersionRecord }
-import ./state { Classification, database }
+import ./state { Classification, database, Outcome }
 
 pub fn add_routes(edit router: http.Router<Text>) {
   router.read("GET /proposals/:proposal/exhibits", list)
@@ -15,6 +16,7 @@ pub fn add_routes(edit router: http.Router<Text>) {
 }
 
 pub data RulingView { change: Classification, reason: Text, recorded_at: Moment }
+pub data WithdrawalView { outcome: Outcome, reason: Text, recorded_at: Moment }
 
 pub data VersionView {
   version: Int,
@@ -25,11 +27,19 @@ pub data VersionView {
   displayed_at: Moment,
   change: Change,
   rulings: List<RulingView>,
+  withdrawals: List<WithdrawalView>,
 }
 
 pub VersionView is Json
 
-pub data ExhibitView { exhibit: Int, title: Text, kind: Text, versions: List<VersionView> }
+pub data ExhibitView {
+  exhibit: Int,
+  title: Text,
+  kind: Text,
+  standing: Standing,
+  versions: List<VersionView>,
+}
+
 pub ExhibitView is Json
 
 pub fn file_url(proposal: Str, exhibit: Int, version: Int) -> Text {
@@ -48,6 +58,9 @@ pub fn version_view(proposal: Str, exhibit: Int, version: VersionRecord) -> Vers
     rulings: version.rulings.map(ruling => {
       RulingView { change: ruling.change, reason: ruling.reason, recorded_at: ruling.recorded_at }
     }),
+    withdrawals: version.withdrawals.map(row => {
+      WithdrawalView { outcome: row.outcome, reason: row.reason, recorded_at: row.recorded_at }
+    }),
   }
 }
 
@@ -56,6 +69,7 @@ pub fn view(proposal: Str, found: ExhibitRecord) -> ExhibitView {
     exhibit: found.number,
     title: found.exhibit.title,
     kind: found.exhibit.kind,
+    standing: found.standing(),
     versions: found.versions.map(version => version_view(proposal, found.number, version)),
   }
 }

@@ -218,3 +218,42 @@ test "a replacement isn't dated before its original when the clock is set back" 
     expect town.replace(1, "second").text_at("versions.1.displayed_at") == original
   })
 }
+
+// Withdrawals
+
+fn Town.withdraw(self, exhibit: Int, version: Int, outcome: Str) -> Reply {
+  withdrawal = json.object().put("outcome", outcome).put("reason", "Asked for").finish()
+  @clerk.post("{@path}/exhibits/{exhibit}/versions/{version}/withdrawals", withdrawal)
+}
+
+test "a withdrawn version stays in the record, and an upload puts the exhibit back" with scenarios {
+  with_server(() => {
+    town = set_up_town()
+    _ = town.add_exhibit("plan", "first")
+    expect Town { ..town, clerk: town.ann }.withdraw(1, 1, "dropped").status() == 403
+    expect town.withdraw(1, 1, "awaiting_replacement").text_at("standing") == "awaiting_replacement"
+    expect town.withdraw(1, 1, "dropped").text_at("standing") == "dropped"
+    expect town.read("/exhibits/1/versions/1/file").body == "first"
+
+    restored = town.replace(1, "first")
+    expect restored.text_at("standing") == "displayed"
+    expect restored.int_at("versions.0.withdrawals.size") == 2
+    expect town.withdraw(1, 3, "dropped").status() == 404
+  })
+}
+
+test "a withdrawal that races with a replacement never takes the replacement down" with scenarios {
+  with_server(() => {
+    town = set_up_town()
+    _ = town.add_exhibit("plan", "first")
+    replies = simulate(only: [], () => tasks.map_index(2, i => {
+      if i == 0 { town.withdraw(1, 1, "dropped") } else { town.replace(1, "second") }
+    }))
+
+    listed = town.read("/exhibits/1")
+    expect listed.text_at("standing") == "displayed"
+    was_withdrawn = listed.int_at("versions.0.withdrawals.size") == 1
+    expect replies[0].status() == if was_withdrawn { 201 } else { 409 }
+    expect town.withdraw(1, 1, "dropped").text_at("error") == "replaced"
+  })
+}

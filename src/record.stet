@@ -1,9 +1,15 @@
 // Gathers the stored rows about one exhibit.
 import error
 import ./display { Change }
-import ./state { Exhibit, Ruling, State, Upload }
+import ./hearing { Standing }
+import ./state { Exhibit, Ruling, State, Upload, Withdrawal }
 
-pub data VersionRecord { number: Int, upload: Upload, rulings: List<Ruling> }
+pub data VersionRecord {
+  number: Int,
+  upload: Upload,
+  rulings: List<Ruling>,
+  withdrawals: List<Withdrawal>,
+}
 
 // The latest ruling is the one that stands.
 pub fn VersionRecord.change(self) -> Change {
@@ -15,15 +21,28 @@ pub fn VersionRecord.change(self) -> Change {
   }
 }
 
+// A version comes off display at its first withdrawal. Later ones only change the outcome.
+pub fn VersionRecord.withdrawn_at(self) -> Moment? { @withdrawals.first()?.recorded_at }
+
 // Returns the time to record for what happens to this version `now`. That keeps an exhibit's
 // history in order, even if the clock has been set back.
-pub fn VersionRecord.next_moment(self, now: Moment) -> Moment { max(now, @upload.displayed_at) }
+pub fn VersionRecord.next_moment(self, now: Moment) -> Moment {
+  max(now, @withdrawals.last()?.recorded_at else @upload.displayed_at)
+}
 
 // `versions` is never empty, and starts with the original.
 pub data ExhibitRecord { number: Int, exhibit: Exhibit, versions: List<VersionRecord> }
 
 pub fn ExhibitRecord.latest(self) -> read VersionRecord {
   @versions.last() else panic("an exhibit is saved with its first version")
+}
+
+pub fn ExhibitRecord.standing(self) -> Standing {
+  match @latest().withdrawals.last()?.outcome {
+    none => :displayed
+    some(:awaiting_replacement) => :awaiting_replacement
+    some(:dropped) => :dropped
+  }
 }
 
 // Fails with 404 if there's no such exhibit.
@@ -35,6 +54,7 @@ pub fn of_exhibit(state: State, proposal: Str, number: Int) -> ExhibitRecord {
       number: key.2,
       upload: row.value(),
       rulings: state.rulings.all().under(key).values(),
+      withdrawals: state.withdrawals.all().under(key).values(),
     }
   })
 

@@ -45,6 +45,10 @@ pub type Reason = Text where not it.is_blank() and it.size <= 2_000, "must have 
 pub type Classification = minor | substantial
 pub data Ruling { change: Classification, reason: Reason, recorded_at: Moment, clerk: Text }
 
+// Whether the hearing has to wait for a withdrawn exhibit.
+pub type Outcome = awaiting_replacement | dropped
+pub data Withdrawal { outcome: Outcome, reason: Reason, recorded_at: Moment, clerk: Text }
+
 // A proposal's id, an exhibit's number and a version's number.
 pub type VersionKey = (Text, Int, Int)
 
@@ -58,6 +62,7 @@ pub type State {
   pub exhibits: store.Table<(Text, Int), Exhibit, store.InMemory, ExhibitIndexes> = store.Table(),
   pub uploads: store.Table<VersionKey, Upload> = store.Table(),
   pub rulings: store.Table<DecisionKey, Ruling> = store.Table(),
+  pub withdrawals: store.Table<DecisionKey, Withdrawal> = store.Table(),
 }
 
 pub State is store.Tables
@@ -82,19 +87,21 @@ pub State is saved_state.Stored {
 
   fn rules(before: State, after: State, edit tx: Tx) {
     // A new table won't compile until it's listed here.
-    State { revisions, proposals, exhibits, uploads, rulings } = after
+    State { revisions, proposals, exhibits, uploads, rulings, withdrawals } = after
 
     is_kept = revisions.all_old_rows(before.revisions, _ => false)
       and proposals.all_old_rows(before.proposals, _ => false)
       and exhibits.all_old_rows(before.exhibits, _ => false)
       and uploads.all_old_rows(before.uploads, _ => false)
       and rulings.all_old_rows(before.rulings, _ => false)
+      and withdrawals.all_old_rows(before.withdrawals, _ => false)
     record_is_kept = tx.keeps_rule("nothing in the record is changed or removed", is_kept)
     proved require record_is_kept
 
     no_clerk_work = revisions.all_changes(before.revisions, (_, _, _) => false)
       and proposals.all_changes(before.proposals, (_, _, _) => false)
       and rulings.all_changes(before.rulings, (_, _, _) => false)
+      and withdrawals.all_changes(before.withdrawals, (_, _, _) => false)
     tx.guard_rule("only a clerk does a clerk's work", tx.role >= clerk_role or no_clerk_work)
 
     is_applicant = uploads.all_changes(before.uploads, ((proposal, _, _), _, _) => {

@@ -35,6 +35,15 @@ fn ruling(change: Classification) -> Ruling {
   Ruling { change, reason: "Compared", recorded_at: Moment.epoch(), clerk: "clerk" }
 }
 
+fn withdrawal() -> Withdrawal {
+  Withdrawal {
+    outcome: :dropped,
+    reason: "Not needed",
+    recorded_at: Moment.epoch(),
+    clerk: "clerk",
+  }
+}
+
 // Returns a State with one row in each table.
 fn sample() -> State {
   var state = State {}
@@ -43,6 +52,7 @@ fn sample() -> State {
   state.exhibits.put(("barn", 1), Exhibit { title: "Plan", kind: "plan" })
   state.uploads.put(("barn", 1, 1), upload("first"))
   state.rulings.put(("barn", 1, 1, 1), ruling(:substantial))
+  state.withdrawals.put(("barn", 1, 1, 1), withdrawal())
   state
 }
 
@@ -96,4 +106,10 @@ test "only a clerk rules, and an earlier ruling is kept" {
   expect is_allowed("clerk", state => state.rulings.put(("barn", 1, 1, 2), ruling(:minor)))
   expect not is_allowed("ann", state => state.rulings.put(("barn", 1, 1, 2), ruling(:minor)))
   expect not is_allowed("clerk", state => state.rulings.put(("barn", 1, 1, 1), ruling(:minor)))
+}
+
+test "only a clerk withdraws, and a withdrawal is kept" {
+  expect is_allowed("clerk", state => state.withdrawals.put(("barn", 1, 1, 2), withdrawal()))
+  expect not is_allowed("ann", state => state.withdrawals.put(("barn", 1, 1, 2), withdrawal()))
+  expect not is_allowed("clerk", state => state.withdrawals.remove(("barn", 1, 1, 1)))
 }

@@ -112,7 +112,7 @@ fn replace_exhibit(
       latest = found.latest()
 
       // An upload that's sent twice by mistake would restart the count until a clerk saw it.
-      if file.sha256 == latest.upload.file.sha256 {
+      if latest.withdrawn_at() is none and file.sha256 == latest.upload.file.sha256 {
         fail error.conflict("that file is already on display", code: "unchanged")
       }
 
