@@ -13,6 +13,7 @@ import server/saved_state
 import ./accounts
 import ./decisions
 import ./exhibits
+import ./outages
 import ./proposals
 import ./state { clerk_role, database }
 import ./town
@@ -25,6 +26,7 @@ fn add_routes(edit router: http.Router<Text>) {
   uploads.add_routes(edit router)
   exhibits.add_routes(edit router)
   decisions.add_routes(edit router)
+  outages.add_routes(edit router)
   router.health("/healthz", () => true)
 }
 

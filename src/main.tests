@@ -257,3 +257,46 @@ test "a withdrawal that races with a replacement never takes the replacement dow
     expect town.withdraw(1, 1, "dropped").text_at("error") == "replaced"
   })
 }
+
+// Outages
+
+// `fields` is the inside of a JSON object.
+fn Town.report_outage(self, fields: Str) -> Reply {
+  @clerk.post("/outages", `{"reason":"Storm",` + fields + "}")
+}
+
+fn Town.scope(self) -> Text { `"proposal":` + json.quote(@path.trim_prefix("/proposals/")) }
+
+test "a clerk records an outage, ends it once, and may retract it" with scenarios {
+  with_server(() => {
+    town = set_up_town()
+    id = town.report_outage(`"from":"2027-03-01T01:00:00-05:00"`).text_at("id")
+    expect anonymous().get("/outages").json_at("outages.0.until") == "null"
+
+    ending = `{"until":"2027-03-01T07:00:00Z"}`
+    expect town.ann.post("/outages/{id}/end", ending).status() == 403
+    expect town.clerk.post("/outages/{id}/end", ending.replace("T07", "T06")).status() == 400
+    expect town.clerk.post("/outages/{id}/end", ending).status() == 200
+    expect town.clerk.post("/outages/{id}/end", ending).status() == 409
+
+    retraction = `{"reason":"Wrong day"}`
+    expect town.ann.post("/outages/{id}/retraction", retraction).status() == 403
+    expect town.clerk.post("/outages/{id}/retraction", retraction).status() == 200
+    expect town.clerk.post("/outages/{id}/retraction", retraction).status() == 409
+    expect anonymous().get("/outages").text_at("outages.0.retraction.reason") == "Wrong day"
+  })
+}
+
+test "an outage has to be a clerk's, and of something that exists" with scenarios {
+  with_server(() => {
+    town = set_up_town()
+    _ = town.add_exhibit("plan", "first")
+    from = `"from":"2027-03-01T06:00:00Z",`
+    expect Town { ..town, clerk: town.ann }.report_outage(from + town.scope()).status() == 403
+    expect town.report_outage(from + `"until":"2027-03-01T06:00:00Z"`).status() == 400
+    expect town.report_outage(from + `"proposal":"unknown"`).status() == 400
+    expect town.report_outage(from + `"exhibit":1`).status() == 400
+    expect town.report_outage(from + town.scope() + `,"exhibit":2`).status() == 400
+    expect town.report_outage(from + town.scope() + `,"exhibit":1`).status() == 201
+  })
+}

@@ -3,6 +3,7 @@ import server/attachments
 import server/saved_state { Tx }
 import server/store
 import ./calendar { Kind, Period, TownRules }
+import ./display { Outage }
 
 pub const clerk_role = 1
 
@@ -49,6 +50,29 @@ pub data Ruling { change: Classification, reason: Reason, recorded_at: Moment, c
 pub type Outcome = awaiting_replacement | dropped
 pub data Withdrawal { outcome: Outcome, reason: Reason, recorded_at: Moment, clerk: Text }
 
+// What an outage affects: every proposal, all of one proposal, or one of its exhibits.
+pub data Scope { proposal: Text?, exhibit: Int? } where proposal is not none or exhibit is none
+
+// Says that an outage was recorded by mistake. It stays listed, but costs no days.
+pub data Retraction { reason: Reason, recorded_at: Moment, clerk: Text }
+
+pub data OutageReport {
+  scope: Scope,
+  span: Outage,
+  reason: Reason,
+  recorded_at: Moment,
+  clerk: Text,
+  retraction: Retraction? = none,
+}
+
+// A report may be given an end and a retraction, once each.
+fn OutageReport.only_adds_to(self, earlier: OutageReport) -> Bool {
+  self == OutageReport { ..earlier, span: @span, retraction: @retraction }
+    and @span.from == earlier.span.from
+    and (earlier.span.until is none or @span.until == earlier.span.until)
+    and (earlier.retraction is none or @retraction == earlier.retraction)
+}
+
 // A proposal's id, an exhibit's number and a version's number.
 pub type VersionKey = (Text, Int, Int)
 
@@ -63,6 +87,7 @@ pub type State {
   pub uploads: store.Table<VersionKey, Upload> = store.Table(),
   pub rulings: store.Table<DecisionKey, Ruling> = store.Table(),
   pub withdrawals: store.Table<DecisionKey, Withdrawal> = store.Table(),
+  pub outages: store.Table<Text, OutageReport> = store.Table(),
 }
 
 pub State is store.Tables
@@ -87,7 +112,7 @@ pub State is saved_state.Stored {
 
   fn rules(before: State, after: State, edit tx: Tx) {
     // A new table won't compile until it's listed here.
-    State { revisions, proposals, exhibits, uploads, rulings, withdrawals } = after
+    State { revisions, proposals, exhibits, uploads, rulings, withdrawals, outages } = after
 
     is_kept = revisions.all_old_rows(before.revisions, _ => false)
       and proposals.all_old_rows(before.proposals, _ => false)
@@ -95,6 +120,10 @@ pub State is saved_state.Stored {
       and uploads.all_old_rows(before.uploads, _ => false)
       and rulings.all_old_rows(before.rulings, _ => false)
       and withdrawals.all_old_rows(before.withdrawals, _ => false)
+      and outages.all_changes(before.outages, (_, old_row, new_row) => {
+        old_row is not some(earlier) or (new_row is some(row) and row.only_adds_to(earlier))
+      })
+
     record_is_kept = tx.keeps_rule("nothing in the record is changed or removed", is_kept)
     proved require record_is_kept
 
@@ -102,6 +131,7 @@ pub State is saved_state.Stored {
       and proposals.all_changes(before.proposals, (_, _, _) => false)
       and rulings.all_changes(before.rulings, (_, _, _) => false)
       and withdrawals.all_changes(before.withdrawals, (_, _, _) => false)
+      and outages.all_changes(before.outages, (_, _, _) => false)
     tx.guard_rule("only a clerk does a clerk's work", tx.role >= clerk_role or no_clerk_work)
 
     is_applicant = uploads.all_changes(before.uploads, ((proposal, _, _), _, _) => {

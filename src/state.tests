@@ -44,7 +44,17 @@ fn withdrawal() -> Withdrawal {
   }
 }
 
-// Returns a State with one row in each table.
+fn outage(from: Duration, until: Duration?) -> OutageReport {
+  OutageReport {
+    scope: Scope { proposal: none, exhibit: none },
+    span: Outage { from: Moment.epoch() + from, until: until.map(time => Moment.epoch() + time) },
+    reason: "Storm",
+    recorded_at: Moment.epoch(),
+    clerk: "clerk",
+  }
+}
+
+// Returns a State with something in each table.
 fn sample() -> State {
   var state = State {}
   state.revisions.put(1, revision())
@@ -53,6 +63,8 @@ fn sample() -> State {
   state.uploads.put(("barn", 1, 1), upload("first"))
   state.rulings.put(("barn", 1, 1, 1), ruling(:substantial))
   state.withdrawals.put(("barn", 1, 1, 1), withdrawal())
+  state.outages.put("open", outage(0h, none))
+  state.outages.put("ended", outage(0h, 2h))
   state
 }
 
@@ -112,4 +124,13 @@ test "only a clerk withdraws, and a withdrawal is kept" {
   expect is_allowed("clerk", state => state.withdrawals.put(("barn", 1, 1, 2), withdrawal()))
   expect not is_allowed("ann", state => state.withdrawals.put(("barn", 1, 1, 2), withdrawal()))
   expect not is_allowed("clerk", state => state.withdrawals.remove(("barn", 1, 1, 1)))
+}
+
+test "only a clerk records or ends an outage, and it can't be moved or removed" {
+  expect is_allowed("clerk", state => state.outages.put("open", outage(0h, 1h)))
+  expect not is_allowed("ann", state => state.outages.put("open", outage(0h, 1h)))
+  expect not is_allowed("ann", state => state.outages.put("new", outage(0h, 1h)))
+  expect not is_allowed("clerk", state => state.outages.put("open", outage(1h, none)))
+  expect not is_allowed("clerk", state => state.outages.put("ended", outage(0h, 1h)))
+  expect not is_allowed("clerk", state => state.outages.remove("ended"))
 }
