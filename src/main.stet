@@ -13,6 +13,7 @@ import server/saved_state
 import ./accounts
 import ./decisions
 import ./exhibits
+import ./notice
 import ./outages
 import ./proposals
 import ./state { clerk_role, database }
@@ -27,6 +28,7 @@ fn add_routes(edit router: http.Router<Text>) {
   exhibits.add_routes(edit router)
   decisions.add_routes(edit router)
   outages.add_routes(edit router)
+  notice.add_routes(edit router)
   router.health("/healthz", () => true)
 }
 

@@ -300,3 +300,116 @@ test "an outage has to be a clerk's, and of something that exists" with scenario
     expect town.report_outage(from + town.scope() + `,"exhibit":1`).status() == 201
   })
 }
+
+// The hearing
+
+fn Town.earliest_hearing(self) -> Text {
+  @read("/hearing").json_at("earliest_hearing").trim_chars("\"")
+}
+
+fn Town.qualifying_days(self) -> Int { @read("/hearing").int_at("exhibits.0.qualifying_days") }
+
+test "the slowest exhibit sets the date, and is named as the delay" with scenarios {
+  with_server(() => {
+    town = set_up_town()
+    expect town.earliest_hearing() == "null"
+    _ = town.add_exhibit("plan", "a")
+    expect town.earliest_hearing() == "2027-03-05"
+    _ = town.add_exhibit("study", "b")
+
+    wait(2 * day)
+    report = town.read("/hearing")
+    expect report.text_at("today") == "2027-03-03"
+    expect report.text_at("earliest_hearing") == "2027-03-09"
+    expect report.json_at("delayed_by")
+      == `[{"exhibit":2,"title":"The study","cause":"display_period"}]`
+    expect report.int_at("exhibits.1.qualifying_days") == 1
+    expect report.text_at("exhibits.1.last_day_needed") == "2027-03-08"
+
+    // The 17th is a holiday.
+    wait(14 * day)
+    expect town.earliest_hearing() == "2027-03-18"
+    expect town.read("/hearing").json_at("delayed_by") == "[]"
+  })
+}
+
+test "a day is over at the town's midnight" with scenarios {
+  with_server(() => {
+    town = set_up_town()
+    _ = town.add_exhibit("plan", "a")
+    wait(43h + 50m)
+    expect town.qualifying_days() == 0
+    wait(20m)
+    expect town.qualifying_days() == 1
+  })
+}
+
+test "a replacement restarts the count unless a clerk rules that it's minor" with scenarios {
+  with_server(() => {
+    town = set_up_town()
+    _ = town.add_exhibit("plan", "first")
+    wait(3 * day)
+    _ = town.replace(1, "second")
+    expect town.read("/hearing").json_at("exhibits.0.awaits_ruling") == "true"
+    expect (town.qualifying_days(), town.earliest_hearing()) == (0, "2027-03-10")
+    _ = town.classify(1, 2, "minor")
+    expect (town.qualifying_days(), town.earliest_hearing()) == (2, "2027-03-05")
+    _ = town.classify(1, 2, "substantial")
+    expect (town.qualifying_days(), town.earliest_hearing()) == (0, "2027-03-10")
+  })
+}
+
+test "an outage leaves no date until it ends, and then costs the days that it touched"
+    with scenarios {
+  with_server(() => {
+    town = set_up_town()
+    _ = town.add_exhibit("plan", "first")
+    wait(5 * day + 1h)
+    id = town.report_outage(`"from":"2027-03-03T23:59:00-05:00"`).text_at("id")
+    expect town.earliest_hearing() == "null"
+    expect town.read("/hearing").text_at("delayed_by.0.cause") == "outage_with_no_end"
+
+    _ = town.clerk.post("/outages/{id}/end", `{"until":"2027-03-04T00:01:00-05:00"}`)
+    expect town.earliest_hearing() == "2027-03-09"
+    days = town.read("/exhibits/1/days")
+    expect List.filled_by(days.int_at("days.size"), i => days.text_at("days.{i}.verdict"))
+      == ["not_displayed", "counts", "outage", "outage", "counts"]
+
+    _ = town.clerk.post("/outages/{id}/retraction", `{"reason":"Wrong day"}`)
+    expect town.earliest_hearing() == "2027-03-08"
+  })
+}
+
+test "another proposal's outage costs nothing" with scenarios {
+  with_server(() => {
+    town = set_up_town()
+    id = open_proposal(town.clerk, "Shed", "ann").text_at("id")
+    other = Town { ..town, path: "/proposals/{id}" }
+    _ = (town.add_exhibit("plan", "a"), other.add_exhibit("plan", "b"))
+    _ = town.report_outage(
+      other.scope() + `,"from":"2027-03-01T00:00:00Z","until":"9999-12-31T00:00:00Z"`
+    )
+    expect (town.earliest_hearing(), other.earliest_hearing()) == ("2027-03-05", "null")
+  })
+}
+
+test "a withdrawn exhibit holds up the hearing until it's replaced or dropped" with scenarios {
+  with_server(() => {
+    town = set_up_town()
+    _ = (town.add_exhibit("plan", "a"), town.add_exhibit("study", "b"))
+    _ = town.withdraw(2, 1, "awaiting_replacement")
+    expect town.earliest_hearing() == "null"
+    expect town.read("/hearing").text_at("delayed_by.0.cause") == "awaiting_replacement"
+    _ = town.withdraw(2, 1, "dropped")
+    expect town.earliest_hearing() == "2027-03-05"
+  })
+}
+
+test "new rules apply to an exhibit that's already on display" with scenarios {
+  with_server(() => {
+    town = set_up_town()
+    _ = town.add_exhibit("plan", "a")
+    _ = town.clerk.put("/town", town_rules.replace("2027-03-17", "2027-03-02"))
+    expect town.earliest_hearing() == "2027-03-08"
+  })
+}

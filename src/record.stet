@@ -1,6 +1,7 @@
 // Gathers the stored rows about one exhibit.
 import error
-import ./display { Change }
+import ./calendar { TownRules }
+import ./display { Change, History, Outage, Version }
 import ./hearing { Standing }
 import ./state { Exhibit, Ruling, State, Upload, Withdrawal }
 
@@ -37,6 +38,8 @@ pub fn ExhibitRecord.latest(self) -> read VersionRecord {
   @versions.last() else panic("an exhibit is saved with its first version")
 }
 
+pub fn ExhibitRecord.first_displayed_at(self) -> Moment { @versions[0].upload.displayed_at }
+
 pub fn ExhibitRecord.standing(self) -> Standing {
   match @latest().withdrawals.last()?.outcome {
     none => :displayed
@@ -68,4 +71,31 @@ pub fn of_proposal(state: State, proposal: Str) -> List<ExhibitRecord> {
     .under(proposal)
     .keys()
     .map(((_, number)) => of_exhibit(state, proposal, number))
+}
+
+// Call this only once a proposal has been found.
+pub fn town_rules(state: State) -> TownRules {
+  state.town_rules() else panic("the town's rules are set before its first proposal")
+}
+
+pub fn history(state: State, proposal: Str, found: ExhibitRecord) -> History {
+  versions = found.versions.map(version => Version {
+    displayed_at: version.upload.displayed_at,
+    change: version.change(),
+    withdrawn_at: version.withdrawn_at(),
+  })
+
+  var outages = List<Outage>()
+  for scope in ["", proposal] {
+    for row in state.outages.all_with_key(it => it.proposal, scope) {
+      report = row.value()
+      is_affected = (report.scope.exhibit else found.number) == found.number
+
+      // The town's outages pile up, and most are older than any one exhibit.
+      was_over = report.span.until is some(until) and until <= found.first_displayed_at()
+      if is_affected and report.retraction is none and not was_over { outages.push(report.span) }
+    }
+  }
+
+  History { versions, outages }
 }

@@ -73,6 +73,13 @@ fn OutageReport.only_adds_to(self, earlier: OutageReport) -> Bool {
     and (earlier.retraction is none or @retraction == earlier.retraction)
 }
 
+// An outage of every proposal is found under "".
+pub data OutageIndexes { proposal: store.Index<Text> }
+
+pub OutageIndexes is store.Indexes<Text, OutageReport> {
+  fn add_keys(edit self, _id: Text, row: OutageReport) { @proposal.add(row.scope.proposal else "") }
+}
+
 // A proposal's id, an exhibit's number and a version's number.
 pub type VersionKey = (Text, Int, Int)
 
@@ -87,7 +94,7 @@ pub type State {
   pub uploads: store.Table<VersionKey, Upload> = store.Table(),
   pub rulings: store.Table<DecisionKey, Ruling> = store.Table(),
   pub withdrawals: store.Table<DecisionKey, Withdrawal> = store.Table(),
-  pub outages: store.Table<Text, OutageReport> = store.Table(),
+  pub outages: store.Table<Text, OutageReport, store.InMemory, OutageIndexes> = store.Table(),
 }
 
 pub State is store.Tables
