@@ -46,7 +46,7 @@ pub fn file_url(proposal: Str, exhibit: Int, version: Int) -> Text {
   "/proposals/{proposal}/exhibits/{exhibit}/versions/{version}/file"
 }
 
-pub fn version_view(proposal: Str, exhibit: Int, version: VersionRecord) -> VersionView {
+fn version_view(proposal: Str, exhibit: Int, version: VersionRecord) -> VersionView {
   VersionView {
     version: version.number,
     filename: version.upload.filename,

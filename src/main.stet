@@ -13,6 +13,7 @@ import server/saved_state
 import ./accounts
 import ./decisions
 import ./exhibits
+import ./file_sets
 import ./notice
 import ./outages
 import ./proposals
@@ -29,6 +30,7 @@ fn add_routes(edit router: http.Router<Text>) {
   decisions.add_routes(edit router)
   outages.add_routes(edit router)
   notice.add_routes(edit router)
+  file_sets.add_routes(edit router)
   router.health("/healthz", () => true)
 }
 

@@ -413,3 +413,43 @@ test "new rules apply to an exhibit that's already on display" with scenarios {
     expect town.earliest_hearing() == "2027-03-08"
   })
 }
+
+// File sets
+
+// Downloads each file that's listed for the day.
+fn Town.files_on(self, date: Str) -> List<Text> {
+  listed = @read("/files/{date}")
+  List.filled_by(
+    listed.int_at("files.size"),
+    i => anonymous().get(listed.text_at("files.{i}.url")).body,
+  )
+}
+
+test "each day's file set is what was on display when that day ended" with scenarios {
+  with_server(() => {
+    town = set_up_town()
+    _ = (town.add_exhibit("plan", "plan 1"), town.add_exhibit("study", "study 1"))
+    wait(day)
+    _ = (town.replace(1, "plan 2"), town.replace(1, "plan 3"))
+    wait(day)
+    _ = town.withdraw(2, 1, "dropped")
+    _ = town.report_outage(`"from":"2027-03-02T12:00:00Z","until":"2027-03-02T13:00:00Z"`)
+
+    expect town.files_on("2027-02-28") == []
+    expect town.files_on("2027-03-01") == ["plan 1", "study 1"]
+    expect town.files_on("2027-03-02") == ["plan 3", "study 1"]
+    expect town.files_on("2027-03-03") == ["plan 3"]
+    expect town.read("/files/2027-03-01").json_at("files.0.had_outage") == "false"
+    expect town.read("/files/2027-03-02").json_at("files.0.had_outage") == "true"
+  })
+}
+
+test "there's no file set for a day that hasn't come, or doesn't exist" with scenarios {
+  with_server(() => {
+    town = set_up_town()
+    expect town.read("/files/2027-03-02").text_at("error") == "future"
+    expect town.read("/files/9999-12-31").text_at("error") == "future"
+    expect town.read("/files/2027-02-30").status() == 404
+    expect town.files_on("0000-01-01") == []
+  })
+}
