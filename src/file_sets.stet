@@ -2,14 +2,17 @@
 import error
 import json { Json }
 import time { Date }
+import server/blobs
 import server/http { Anyone, Request }
 import server/verbs { Verbs }
 import ./exhibits
 import ./record { VersionRecord }
 import ./state { database, State }
+import ./zip_writer
 
 pub fn add_routes(edit router: http.Router<Text>) {
   router.read("GET /proposals/:proposal/files/:date", list)
+  router.stream("GET /proposals/:proposal/files/:date/zip", download)
 }
 
 data Member { exhibit: Int, title: Text, version: VersionRecord, had_outage: Bool }
@@ -60,4 +63,27 @@ fn list(_: Anyone, request: Request, proposal: Str, date: Date) -> FileList {
   })
 
   FileList { date, files }
+}
+
+fn download(_: Anyone, edit out: http.Stream, request: Request, proposal: Str, date: Date) {
+  now = Clock.now()
+  members = database.read(request, state => file_set(state, proposal, date, now))
+  town_zone = record.town_rules(database.state()).zone()
+  out.send_with(http.download("exhibits-{date}.zip", []), to => {
+    var archive = zip_writer.Writer.new()
+    for member in members {
+      // Two exhibits may have files of the same name.
+      upload = member.version.upload
+      name = "exhibit-{member.exhibit}-v{member.version.number}-{upload.filename}"
+      to.add(archive.begin_file(name, town_zone.to_local(upload.displayed_at)))
+      blobs.read(database.upload_folder(), upload.file.blob, 0, upload.file.blob.size, chunk => {
+        archive.add(chunk)
+        to.add(chunk)
+      })
+
+      to.add(archive.end_file())
+    }
+
+    to.add(archive.finish())
+  })
 }

@@ -453,3 +453,18 @@ test "there's no file set for a day that hasn't come, or doesn't exist" with sce
     expect town.files_on("0000-01-01") == []
   })
 }
+
+test "a day's file set comes as one archive" with scenarios {
+  with_server(() => {
+    town = set_up_town()
+    _ = (town.add_exhibit("plan", "north side"), town.add_exhibit("plan", "south side"))
+    wait(day)
+    _ = town.replace(1, "taller")
+
+    archive = town.read("/files/2027-03-01/zip").bytes()
+    expect archive.contains("exhibit-1-v1-plan.pdfnorth side")
+    expect archive.contains("exhibit-2-v1-plan.pdfsouth side") and not archive.contains("taller")
+    expect town.read("/files/2027-03-02/zip").bytes().contains("exhibit-1-v2-revised.pdftaller")
+    expect town.read("/files/2027-03-03/zip").status() == 400
+  })
+}
