@@ -2,6 +2,7 @@
 // 2027-03-01, just after 09:00 UTC, which is 04:00 in the town.
 import json
 import tasks
+import time
 import server/scenarios {
   Reply, TestClient, anonymous, as_user, day, kill, move_clock, start, wait,
 }
@@ -405,6 +406,18 @@ test "a withdrawn exhibit holds up the hearing until it's replaced or dropped" w
   })
 }
 
+test "changing a withdrawal's outcome doesn't give back the days since" with scenarios {
+  with_server(() => {
+    town = set_up_town()
+    _ = town.add_exhibit("plan", "a")
+    wait(2 * day)
+    _ = town.withdraw(1, 1, "awaiting_replacement")
+    wait(2 * day)
+    _ = town.withdraw(1, 1, "dropped")
+    expect town.qualifying_days() == 1
+  })
+}
+
 test "new rules apply to an exhibit that's already on display" with scenarios {
   with_server(() => {
     town = set_up_town()
@@ -466,5 +479,153 @@ test "a day's file set comes as one archive" with scenarios {
     expect archive.contains("exhibit-2-v1-plan.pdfsouth side") and not archive.contains("taller")
     expect town.read("/files/2027-03-02/zip").bytes().contains("exhibit-1-v2-revised.pdftaller")
     expect town.read("/files/2027-03-03/zip").status() == 400
+  })
+}
+
+// A model
+
+// It's written from the spec, works in whole days, and calls none of the server's code. Day 0 is
+// Monday 1 March. It checks what the proofs don't: that stored rows become the right history.
+
+type Pick = Int where 0 <= it <= 3
+
+type Step =
+  | pass_days(Pick)
+  | add_exhibit(is_study: Bool)
+  | replace(exhibit: Pick)
+  | classify(exhibit: Pick, version: Pick, is_minor: Bool)
+  | withdraw(exhibit: Pick, is_dropped: Bool)
+  | outage(exhibit: Pick?, days_ago: Pick, more_days: Pick)
+
+type Steps = List<Step> where it.size <= 30
+
+data ModelExhibit {
+  period: Int,
+  versions: List<(Int, Bool)>,  // The day of each upload, and whether it's minor.
+  standing: Text = "displayed",
+  lost_days: Set<Int> = Set(),
+}
+
+data Model {
+  today: Int = 0,
+  exhibits: List<ModelExhibit> = [],
+  town_outages: Set<Int> = Set(),
+  past_files: List<List<Text>> = [],
+}
+
+fn is_working_day(number: Int) -> Bool { number % 7 < 5 and number != 16 }
+
+fn date_of(number: Int) -> Text {
+  "{time.Date { year: 2027, month: 3, day: 1 }.plus_days(number) else panic("it's near")}"
+}
+
+fn Model.count(self, exhibit: ModelExhibit, before: Int) -> Int {
+  (restart, _) =
+    exhibit.versions.last_where(((_, is_minor)) => not is_minor) else panic("one is the original")
+  var count = 0
+  for number in restart + 1..before {
+    is_lost = exhibit.lost_days.has(number) or @town_outages.has(number)
+    if is_working_day(number) and not is_lost { count += 1 }
+  }
+
+  count
+}
+
+fn Model.earliest_hearing(self) -> Text {
+  needed = @exhibits.filter(exhibit => exhibit.standing != "dropped")
+  if needed.is_empty() or needed.any(exhibit => exhibit.standing != "displayed") { return "null" }
+  var number = @today
+  while not is_working_day(number) or needed.any(it => @count(it, number) < it.period) {
+    number += 1
+  }
+
+  date_of(number)
+}
+
+fn Model.files(self) -> List<Text> {
+  var files = List<Text>()
+  for at, exhibit in @exhibits {
+    if exhibit.standing == "displayed" { files.push("{at + 1}.{exhibit.versions.size}") }
+  }
+
+  files
+}
+
+// Takes the step in both the model and the server.
+fn Model.apply(edit self, edit town: Town, step: Step) {
+  match step {
+    :pass_days(more) => {
+      for _ in 0..=more {
+        @past_files.push(@files())
+        @today += 1
+        for edit exhibit in @exhibits {
+          if exhibit.standing != "displayed" { exhibit.lost_days.add(@today) }
+        }
+      }
+
+      move_clock(day * (more + 1))
+      town = Town { ..town, clerk: log_in("clerk"), ann: log_in("ann") }  // Sessions expire.
+    }
+    :add_exhibit(is_study) => {
+      (kind, period) = if is_study { ("study", 5) } else { ("plan", 3) }
+      @exhibits.push(ModelExhibit { period, versions: [(@today, false)] })
+      expect town.add_exhibit(kind, "{@exhibits.size}.1").status() == 201
+    }
+    :replace(pick) => {
+      at = pick % @exhibits.size
+      @exhibits[at].versions.push((@today, false))
+      @exhibits[at].standing = "displayed"
+      expect town.replace(at + 1, "{at + 1}.{@exhibits[at].versions.size}").status() == 201
+    }
+    :classify(pick, back, is_minor) => {
+      at = pick % @exhibits.size
+      edit versions = @exhibits[at].versions
+      if versions.size == 1 { return }
+      version = versions.size - back % (versions.size - 1)
+      versions[version - 1].1 = is_minor
+      expect town.classify(at + 1, version, if is_minor { "minor" } else { "substantial" }).status()
+        == 201
+    }
+    :withdraw(pick, is_dropped) => {
+      at = pick % @exhibits.size
+      edit exhibit = @exhibits[at]
+      exhibit.standing = if is_dropped { "dropped" } else { "awaiting_replacement" }
+      exhibit.lost_days.add(@today)
+      expect town.withdraw(at + 1, exhibit.versions.size, exhibit.standing).status() == 201
+    }
+    :outage(pick, days_ago, more_days) => {
+      first = @today - days_ago
+      var fields = `"from":"`
+        + date_of(first)
+        + `T15:00:00Z","until":"`
+        + date_of(first + more_days)
+        + `T16:00:00Z"`
+      at = pick.map(it => it % @exhibits.size)
+      if at is some(index) { fields.add(",{town.scope()},\"exhibit\":{index + 1}") }
+      edit lost = if at is some(index) { @exhibits[index].lost_days } else { @town_outages }
+      for number in first..=first + more_days { lost.add(number) }
+      expect town.report_outage(fields).status() == 201
+    }
+  }
+}
+
+test "counts, dates and file sets match the model" (steps: Steps) with scenarios {
+  set_time_limit(5m)
+  with_server(() => {
+    var town = set_up_town(), model = Model {}
+    model.apply(edit town, :add_exhibit(false))
+    for step in steps {
+      wait(1s)
+      model.apply(edit town, step)
+      expect town.earliest_hearing() == model.earliest_hearing()
+      report = town.read("/hearing")
+      for at, exhibit in model.exhibits {
+        expect report.int_at("exhibits.{at}.qualifying_days") == model.count(exhibit, model.today)
+      }
+    }
+
+    for number, files in model.past_files + [model.files()] {
+      expect town.files_on(date_of(number)) == files
+    }
   })
 }
