@@ -3,6 +3,8 @@
 import json
 import tasks
 import time
+import server/access_test { Customer }
+import server/request_search
 import server/scenarios {
   Reply, TestClient, anonymous, as_user, day, kill, move_clock, start, wait,
 }
@@ -480,6 +482,103 @@ test "a day's file set comes as one archive" with scenarios {
     expect town.read("/files/2027-03-02/zip").bytes().contains("exhibit-1-v2-revised.pdftaller")
     expect town.read("/files/2027-03-03/zip").status() == 400
   })
+}
+
+// Failures, limits and hostile callers
+
+fn Town.replace_once(self, draft: Int) -> Reply {
+  Town { ..self, ann: @ann.with_header("idempotency-key", "key-{draft}") }.replace(
+    1,
+    "draft {draft}",
+  )
+}
+
+// This runs many times, with a crash, a power loss, a full disk or a failed sync at each write.
+test "whatever fails, an acknowledged version is kept and a retry doesn't add another"
+    with scenarios {
+  set_time_limit(5m)
+  with_server(() => {
+    town = set_up_town()
+    _ = town.add_exhibit("plan", "first")
+    replies = simulate(() => tasks.map_index(2, draft => town.replace_once(draft)))
+
+    versions = town.read("/exhibits/1").int_at("versions.size")
+    saved = List.filled_by(versions, at => town.read("/exhibits/1/versions/{at + 1}/file").body)
+    expect saved[0] == "first" and saved[1..].all(body => body == "draft 0" or body == "draft 1")
+    for draft, reply in replies {
+      if reply.end is :status(201) { expect saved.has("draft {draft}") }
+    }
+
+    for draft in 0..2 { expect town.replace_once(draft).status() == 201 }
+    expect town.read("/exhibits/1").int_at("versions.size") == 3
+  })
+}
+
+test "an upload that's still arriving at midnight doesn't earn the new day" with scenarios {
+  with_server(() => {
+    town = set_up_town()
+    wait(19h + 59m)
+    slow = Town { ..town, ann: town.ann.with_slow_body(2m).with_timeout(5m) }
+    expect slow.add_exhibit("plan", "a".repeat(100)).status() == 201
+    expect town.earliest_hearing() == "2027-03-08"
+  })
+}
+
+test "a proposal has at most 200 exhibits, and an exhibit 100 versions" with scenarios {
+  set_time_limit(5m)
+  with_server(() => {
+    town = set_up_town()
+    for _ in 0..200 { expect town.add_exhibit("plan", "a").status() == 201 }
+    expect town.add_exhibit("plan", "a").text_at("error") == "too_many"
+    for draft in 1..100 { expect town.replace(1, "draft {draft}").status() == 201 }
+    expect town.replace(1, "last").text_at("error") == "too_many"
+  })
+}
+
+// Gives one applicant a proposal that has been through every route.
+fn set_up_applicant(name: Str) -> Customer {
+  password = "{name} password"
+  _ = sign_up(name).put(
+    "/me/password",
+    json.object().put("password", password).put("new_password", password).finish(),
+  )
+  (clerk, applicant) = (log_in("clerk"), log_in(name))
+  _ = clerk.put("/town", town_rules)
+  id = open_proposal(clerk, "{name}'s barn", name).text_at("id")
+  town = Town { clerk, ann: applicant, path: "/proposals/{id}" }
+  _ = (
+    town.add_exhibit("plan", "{name} 1"),
+    town.replace(1, "{name} 2"),
+    town.classify(1, 2, "minor"),
+  )
+  _ = (town.add_exhibit("study", "{name} 3"), town.withdraw(2, 1, "dropped"))
+  outage =
+    town.report_outage(town.scope() + `,"exhibit":1,"from":"2027-03-01T06:00:00Z"`).text_at("id")
+  _ = clerk.post("/outages/{outage}/end", `{"until":"2027-03-01T07:00:00Z"}`)
+  _ = clerk.post("/outages/{outage}/retraction", `{"reason":"Wrong day"}`)
+  _ = (town.read("/files/2027-03-01"), town.read("/files/2027-03-01/zip"))
+  Customer {
+    people: [applicant],
+    staff: [clerk],
+    staff_only: [
+      "PUT /town",
+      "POST /proposals",
+      "POST /outages/*",
+      "POST /proposals/:proposal/exhibits/:exhibit/versions/:version/*",
+    ],
+  }
+}
+
+test "no route lets an applicant change another's proposal, or do a clerk's work" with scenarios {
+  set_time_limit(5m)
+  access_test.run(with_server, set_up_applicant, [:shared("GET /*")])
+}
+
+// This sends thousands of generated requests, and fails if one breaks a rule in state.stet, causes
+// a panic or gets a 500.
+test "no sequence of requests breaks a rule" (seed: request_search.Seed) with scenarios {
+  set_time_limit(5m)
+  request_search.run(with_server, seed, set_up_applicant)
 }
 
 // A model
