@@ -97,13 +97,9 @@ fn download(
   version: Int,
 ) {
   upload = error.found(database.state().uploads.get((proposal, exhibit, version)))
+
+  // Two exhibits may have files of the same name, and a resident saves them side by side.
+  name = "exhibit-{exhibit}-v{version}-{upload.filename}"
   folder = database.upload_folder()
-  attachments.send(
-    request,
-    folder,
-    upload.file,
-    "application/octet-stream",
-    upload.filename,
-    edit out,
-  )
+  attachments.send(request, folder, upload.file, "application/octet-stream", name, edit out)
 }

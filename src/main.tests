@@ -469,18 +469,14 @@ test "there's no file set for a day that hasn't come, or doesn't exist" with sce
   })
 }
 
-test "a day's file set comes as one archive" with scenarios {
+test "files of the same name are saved under different ones" with scenarios {
   with_server(() => {
     town = set_up_town()
     _ = (town.add_exhibit("plan", "north side"), town.add_exhibit("plan", "south side"))
-    wait(day)
-    _ = town.replace(1, "taller")
-
-    archive = town.read("/files/2027-03-01/zip").bytes()
-    expect archive.contains("exhibit-1-v1-plan.pdfnorth side")
-    expect archive.contains("exhibit-2-v1-plan.pdfsouth side") and not archive.contains("taller")
-    expect town.read("/files/2027-03-02/zip").bytes().contains("exhibit-1-v2-revised.pdftaller")
-    expect town.read("/files/2027-03-03/zip").status() == 400
+    for exhibit in 1..=2 {
+      saved_as = town.read("/exhibits/{exhibit}/versions/1/file").header("content-disposition")
+      expect saved_as.contains("exhibit-{exhibit}-v1-plan.pdf")
+    }
   })
 }
 
@@ -556,7 +552,7 @@ fn set_up_applicant(name: Str) -> Customer {
     town.report_outage(town.scope() + `,"exhibit":1,"from":"2027-03-01T06:00:00Z"`).text_at("id")
   _ = clerk.post("/outages/{outage}/end", `{"until":"2027-03-01T07:00:00Z"}`)
   _ = clerk.post("/outages/{outage}/retraction", `{"reason":"Wrong day"}`)
-  _ = (town.read("/files/2027-03-01"), town.read("/files/2027-03-01/zip"))
+  _ = town.read("/files/2027-03-01")
   Customer {
     people: [applicant],
     staff: [clerk],

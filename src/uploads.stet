@@ -14,8 +14,7 @@ const max_file_bytes = 200 << 20
 const max_exhibits = 200
 const max_versions = 100
 
-// This covers every version of a proposal's exhibits. It keeps a file set within the 4 GiB that
-// zip_writer can write.
+// This covers every version of a proposal's exhibits.
 pub const max_proposal_bytes = 3 << 30
 
 pub fn add_routes(edit router: http.Router<Text>) {
