@@ -1,0 +1,99 @@
+#!/usr/bin/env python3
+"""Tries the built server on real sockets and files, at the largest sizes that it allows.
+
+PROGRAM is the server, and PORT is a free port. It runs in an empty folder.
+"""
+import datetime
+import hashlib
+import http.client
+import json
+import os
+import subprocess
+import time
+from concurrent.futures import ThreadPoolExecutor
+
+PORT = int(os.environ["PORT"])
+WEEK = ["monday", "tuesday", "wednesday", "thursday", "friday", "saturday", "sunday"]
+MAX_FILE_BYTES, MAX_EXHIBITS, MAX_VERSIONS, MAX_PERIOD = 200 << 20, 200, 100, 365
+
+
+def start():
+    settings = {**os.environ, "CLERK_NAME": "clerk", "CLERK_PASSWORD": "the clerk's password"}
+    with open("server.log", "ab") as log:
+        server = subprocess.Popen([os.environ["PROGRAM"]], env=settings, stdout=subprocess.PIPE, stderr=log)
+    assert server.stdout.readline(), "the server didn't start"
+    return server
+
+
+def send(method, path, body=None, token=None, status=200, headers=()):
+    headers = dict(headers)
+    if token:
+        headers["Authorization"] = f"Bearer {token}"
+    if isinstance(body, dict):
+        body, headers["Content-Type"] = json.dumps(body), "application/json"
+    connection = http.client.HTTPConnection("127.0.0.1", PORT, timeout=120)
+    connection.request(method, path, body, headers)
+    reply = connection.getresponse()
+    contents = reply.read()
+    connection.close()
+    assert reply.status == status, (method, path, reply.status, contents[:300])
+    return contents
+
+
+def call(*args, **options):
+    return json.loads(send(*args, **options))
+
+
+def main():
+    server = start()
+    try:
+        clerk = call("POST", "/login", {"name": "clerk", "password": "the clerk's password"})["token"]
+        ann = call("POST", "/join", {"name": "ann", "password": "a long password"})["token"]
+        rules = {
+            "time_zone": "UTC",
+            "display_periods": {"plan": MAX_PERIOD},
+            "display_weekdays": WEEK,
+            "hearing_weekdays": WEEK,
+            "holidays": [],
+        }
+        call("PUT", "/town", rules, clerk)
+        path = "/proposals/" + call("POST", "/proposals", {"title": "Barn", "applicant": "ann"}, clerk, 201)["id"]
+
+        new_exhibit = f"{path}/exhibits?title=Plan&kind=plan&filename=plan.pdf"
+        largest = os.urandom(1 << 20) * (MAX_FILE_BYTES >> 20)
+        call("POST", new_exhibit, largest, ann, 201)
+        send("POST", new_exhibit, None, ann, 413, {"Content-Length": str(MAX_FILE_BYTES + 1)})
+        with ThreadPoolExecutor(4) as pool:
+            list(pool.map(lambda _: call("POST", new_exhibit, b"first", ann, 201), range(1, MAX_EXHIBITS)))
+        for draft in range(1, MAX_VERSIONS):
+            last = call("POST", f"{path}/exhibits/2/versions?filename=plan.pdf", b"%d" % draft, ann, 201)
+
+        # It's all really on the disk.
+        server.kill()
+        server.wait()
+        server = start()
+        uploaded_on = datetime.date.fromisoformat(last["versions"][-1]["displayed_at"][:10])
+        files = call("GET", f"{path}/files/{uploaded_on}")["files"]
+        assert len(files) == MAX_EXHIBITS and files[1]["version"] == MAX_VERSIONS
+        assert send("GET", files[0]["url"]) == largest
+        for file in files:
+            assert hashlib.sha256(send("GET", file["url"])).hexdigest() == file["sha256"]
+
+        report = call("GET", f"{path}/hearing")
+        assert report["earliest_hearing"] == str(uploaded_on + datetime.timedelta(MAX_PERIOD + 1))
+
+        # An outage with no end makes it search the whole calendar for every exhibit.
+        call("POST", "/outages", {"from": "2000-01-01T00:00:00Z", "reason": "Flood"}, clerk, 201)
+        began = time.monotonic()
+        report = call("GET", f"{path}/hearing")
+        print(f"the longest search took {time.monotonic() - began:.3f} s")
+        assert report["earliest_hearing"] is None and len(report["delayed_by"]) == MAX_EXHIBITS
+
+        server.terminate()
+        assert server.wait(30) == 0, "the server didn't stop cleanly"
+    finally:
+        server.kill()
+        server.wait()
+
+
+main()
