@@ -22,3 +22,27 @@
    any day.
 6. Only a proposal's applicant uploads to it, and only a clerk classifies, withdraws, records
    outages or sets the town's rules.
+
+## Other rules
+- A clerk opens each proposal, for an applicant who has an account and isn't a clerk. The
+  applicant's account name is public.
+- A version is on display from when its upload is saved, by the machine's clock. A withdrawal takes
+  effect when it's recorded. If a file was unavailable before that, the clerk records an outage.
+- If the clock is set back, nothing is dated before the exhibit's previous upload or withdrawal.
+- An empty file is refused, and so is a replacement that's identical to the file on display.
+- The applicant chooses an exhibit's kind, which never changes. If it's wrong, the clerk drops the
+  exhibit and the applicant uploads it again.
+- A clerk corrects a ruling, or a withdrawal's outcome, by making another. The latest one stands.
+- Only an exhibit's latest version can be withdrawn. A new upload puts a withdrawn exhibit back, even
+  a dropped one, and is classified like any replacement.
+- An outage with no `proposal` covers every proposal. One with no end leaves no date for an exhibit
+  that hasn't served its period by then.
+- The earliest hearing is today at the soonest, and is a forecast: it assumes that nothing more
+  happens, and that the holiday list is complete. It's null if no exhibit is left to read, or if no
+  day in the next ten years will do.
+- `qualifying_days` counts only days that are over, and goes on rising after the period is served.
+- A file set leaves out an exhibit that was off display when the day ended. It keeps one that had an
+  outage, marked `had_outage`. Today's is the set so far, and a later day's is refused.
+- A display period is 1 to 365 days. A kind that's in use can't leave the town's rules, and the time
+  zone can't change once there's a proposal.
+- Accounts can't be deleted, since the record refers to them.

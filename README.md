@@ -1,4 +1,101 @@
 # Exhibits on Public Display
 
 An HTTP service that records when each planning exhibit was available, and works out the earliest
-hearing that the town's notice rules allow.
+hearing that the town's notice rules allow. Applicants upload exhibits. A clerk classifies
+replacements, and records withdrawals and outages. Residents need no account to read any of it.
+NOTES.md has the choices that were made where SPEC.md is silent.
+
+## Running it
+
+    stet build
+    CLERK_NAME=clerk CLERK_PASSWORD='a secret of your own' tmp/main
+
+It listens on `HOST` and `PORT` (127.0.0.1:8080), and keeps its data in `DATA` (data/). The two
+`CLERK_` settings add a clerk the first time that it sees that name. With curl and jq:
+
+```sh
+at=127.0.0.1:8080
+clerk=$(curl -s $at/login --json '{"name": "clerk", "password": "a secret of your own"}' | jq -r .token)
+ann=$(curl -s $at/join --json '{"name": "ann", "password": "a long password"}' | jq -r .token)
+
+# The clerk sets the town's rules, and opens a proposal for Ann.
+curl -s -X PUT $at/town --oauth2-bearer $clerk --json '{
+  "time_zone": "America/New_York",
+  "display_periods": {"site_plan": 10, "traffic_study": 15},
+  "display_weekdays": ["monday", "tuesday", "wednesday", "thursday", "friday"],
+  "hearing_weekdays": ["tuesday"],
+  "holidays": ["2027-01-18", "2027-02-15"]}'
+id=$(curl -s $at/proposals --oauth2-bearer $clerk --json '{"title": "12 Mill Lane", "applicant": "ann"}' | jq -r .id)
+proposal=$at/proposals/$id
+
+# Ann uploads a plan and then corrects it, and the clerk rules on the correction.
+echo 'Two storeis' > plan.txt
+curl -s "$proposal/exhibits?title=Site+plan&kind=site_plan&filename=plan.txt" --oauth2-bearer $ann --data-binary @plan.txt
+echo 'Two stories' > plan.txt
+curl -s "$proposal/exhibits/1/versions?filename=plan.txt" --oauth2-bearer $ann --data-binary @plan.txt
+curl -s $proposal/exhibits/1/versions/2/rulings --oauth2-bearer $clerk --json '{"change": "minor", "reason": "Spelling"}'
+
+# A resident looks up the hearing, and downloads the files as they stood on a day.
+curl -s $proposal/hearing
+day=$(TZ=America/New_York date +%F)
+for url in $(curl -s $proposal/files/$day | jq -r '.files[].url'); do curl -sOJ $at$url; done
+```
+
+## Routes
+
+P stands for `/proposals/ID`, and E for `P/exhibits/NUMBER`. Dates are the town's, and times are in
+RFC 3339. A write may have an `Idempotency-Key` header, which makes it safe to send again.
+
+| Anyone | |
+|-|-|
+| `GET P/hearing` | `earliest_hearing` or null, the exhibits that it's `delayed_by`, and each one's count |
+| `GET E/days` | Why each past day did or didn't count |
+| `GET P/files/DATE` | The file set at the end of that day, with each file's link and SHA-256 |
+| `GET P/exhibits`, `GET E` | Every version, with its rulings and withdrawals |
+| `GET E/versions/N/file` | One version's file |
+| `GET /town`, `GET P`, `GET /healthz` | The rules in force, one proposal, and a health check |
+| `GET /proposals`, `GET /outages` | Newest first. They take `limit`, and the last page's `next` as `cursor` |
+| `POST /join`, `POST /login` | Take `name` and `password`, and give a bearer `token` |
+
+| Signed in | |
+|-|-|
+| `POST P/exhibits?title=&kind=&filename=` | The applicant adds an exhibit. The body is the file |
+| `POST E/versions?filename=` | The applicant replaces it |
+| `PUT /me/password`, `POST /logout` | The first takes `password` and `new_password` |
+
+| A clerk | |
+|-|-|
+| `PUT /town`, `POST /proposals` | As in the example |
+| `POST E/versions/N/rulings` | `change` is `minor` or `substantial`, with a `reason` |
+| `POST E/versions/N/withdrawals` | `outcome` is `awaiting_replacement` or `dropped`, with a `reason` |
+| `POST /outages` | `from` and `reason`, and optionally `until`, `proposal` and `exhibit` |
+| `POST /outages/ID/end` | Gives an `until` to an outage that has none |
+| `POST /outages/ID/retraction` | Cancels a mistaken outage, with a `reason` |
+
+A file may have 200 MiB, an exhibit 100 versions, and a proposal 200 exhibits and 3 GiB in all.
+
+## What's proved, and what's tested
+
+Proved, given each exhibit's history and the calendar:
+- A day counts exactly when it's a display day, some version was on display with no outage at every
+  moment of it, and every version uploaded since it began is a minor one.
+- A minor replacement loses no day. After any other, no day counts on which an earlier version was
+  still showing.
+- The hearing is on a hearing day, isn't in the past, and comes after the full period of every
+  exhibit that isn't dropped. No earlier day in the calendar would do.
+- An exhibit is named as a delay exactly when there are hearing days from today until before the
+  hearing, and that exhibit alone rules out all of them.
+- The version picked for a moment is the one that was on display then.
+
+It's also proved that a listed holiday is neither a display day nor a hearing day, and that no route
+changes or removes a row of the public record, except to end or retract an outage. That takes the
+store's library on trust.
+
+Checked at every write: only a proposal's applicant uploads to it, only a clerk does a clerk's work,
+every exhibit's kind has a period, and the time zone stays fixed.
+
+Only tested:
+- Building the histories from the saved rows, and the replies from the results. Generated sequences
+  of requests are compared with a day-by-day model, for counts, dates and file sets.
+- Weekdays, midnights and clock changes.
+- That the files' bytes survive crashes, power losses and a full disk, and that a retry adds nothing.
