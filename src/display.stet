@@ -57,6 +57,7 @@ pub fn History.is_displayed_throughout(self, start: Moment, end: Moment) -> Bool
   })
 }
 
+// If an exhibit was on display at `start` and off at `moment`, a withdrawal in between left a gap.
 spec fn History.gap_has_a_cause(self, start: Moment, moment: Moment) -> Bool {
   if start <= moment and @shows_any(start) and not @shows_any(moment) {
     any version in @versions {
