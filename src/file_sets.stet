@@ -29,6 +29,9 @@ fn files_on(state: State, proposal: Str, date: Date, now: Moment) -> List<FileVi
   rules = record.town_rules(state)
   error.check(date <= rules.zone().to_local(now).date, "that day hasn't come yet", code: "future")
   day = error.found(rules.days(date, date).first())
+
+  // A clerk may have recorded an outage for later today.
+  so_far = min(day.end, now + 1us)
   records.filter_map(found => {
     history = record.history(state, proposal, found)
     shown = found.versions[try history.version_at(day.end - 1us)]
@@ -40,7 +43,7 @@ fn files_on(state: State, proposal: Str, date: Date, now: Moment) -> List<FileVi
       bytes: shown.upload.file.blob.size,
       sha256: shown.upload.file.sha256,
       url: exhibits.file_url(proposal, found.number, shown.number),
-      had_outage: history.has_outage_during(day.start, day.end),
+      had_outage: history.has_outage_during(day.start, so_far),
     }
   })
 }

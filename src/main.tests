@@ -459,6 +459,17 @@ test "each day's file set is what was on display when that day ended" with scena
   })
 }
 
+test "today's file set isn't marked by an outage that hasn't begun" with scenarios {
+  with_server(() => {
+    town = set_up_town()
+    _ = town.add_exhibit("plan", "a")
+    _ = town.report_outage(`"from":"2027-03-01T10:00:00Z","until":"2027-03-01T11:00:00Z"`)
+    expect town.read("/files/2027-03-01").json_at("files.0.had_outage") == "false"
+    wait(1h)
+    expect town.read("/files/2027-03-01").json_at("files.0.had_outage") == "true"
+  })
+}
+
 test "there's no file set for a day that hasn't come, or doesn't exist" with scenarios {
   with_server(() => {
     town = set_up_town()
