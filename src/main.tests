@@ -2,12 +2,12 @@
 // 2027-03-01, just after 09:00 UTC, which is 04:00 in the town.
 import json
 import tasks
-import time
 import server/access_test { Customer }
 import server/request_search
 import server/scenarios {
   Reply, TestClient, anonymous, as_user, day, kill, move_clock, start, wait,
 }
+import ./model { Model, date_of, midnight }
 
 fn with_server(scenario: fn()) {
   scenarios.run(main, settings: ["CLERK_NAME=clerk", "CLERK_PASSWORD=clerk password"], scenario)
@@ -588,150 +588,168 @@ test "no sequence of requests breaks a rule" (seed: request_search.Seed) with sc
   request_search.run(with_server, seed, set_up_applicant)
 }
 
-// A model
-
-// It's written from the spec, works in whole days, and calls none of the server's code. Day 0 is
-// Monday 1 March. It checks what the proofs don't: that stored rows become the right history.
+// Generated histories, which are compared with model.tests
 
 type Pick = Int where 0 <= it <= 3
 
-type Step =
-  | pass_days(Pick)
+// How long to wait for a step. A time of day is that many days from today.
+type Wait = none_at_all | after_midnight(Pick) | midday(Pick) | before_midnight(Pick)
+
+// Where in its day an outage starts or ends.
+table Edge           | after_midnight: Duration {
+  last_moment_before | -1us
+  midnight           | 0us
+  first_moment_after | 1us
+  morning            | 6h
+  evening            | 18h
+}
+
+type DaysAway = Int where -3 <= it <= 3
+
+type Action =
+  | look
   | add_exhibit(is_study: Bool)
   | replace(exhibit: Pick)
   | classify(exhibit: Pick, version: Pick, is_minor: Bool)
   | withdraw(exhibit: Pick, is_dropped: Bool)
-  | outage(exhibit: Pick?, days_ago: Pick, more_days: Pick)
+  | report_outage(exhibit: Pick?, from: (DaysAway, Edge), until: (DaysAway, Edge)?)
+  | end_outage(outage: Pick, until: (DaysAway, Edge))
+  | retract_outage(Pick)
 
-type Steps = List<Step> where it.size <= 30
+type Steps = List<(Wait, Action)> where it.size <= 30
 
-data ModelExhibit {
-  period: Int,
-  versions: List<(Int, Bool)>,  // The day of each upload, and whether it's minor.
-  standing: Text = "displayed",
-  lost_days: Set<Int> = Set(),
-}
+// The server and its model.
+data Trial { town: Town, model: Model }
 
-data Model {
-  today: Int = 0,
-  exhibits: List<ModelExhibit> = [],
-  town_outages: Set<Int> = Set(),
-  past_files: List<List<Text>> = [],
-}
+fn server_time() -> Moment { Moment.from_ms(scenarios.checkpoint().at) }
 
-fn is_working_day(number: Int) -> Bool { number % 7 < 5 and number != 16 }
-
-fn date_of(number: Int) -> Text {
-  "{time.Date { year: 2027, month: 3, day: 1 }.plus_days(number) else panic("it's near")}"
-}
-
-fn Model.count(self, exhibit: ModelExhibit, before: Int) -> Int {
-  (restart, _) =
-    exhibit.versions.last_where(((_, is_minor)) => not is_minor) else panic("one is the original")
-  var count = 0
-  for number in restart + 1..before {
-    is_lost = exhibit.lost_days.has(number) or @town_outages.has(number)
-    if is_working_day(number) and not is_lost { count += 1 }
+// Steps start on a grid of 4 s, which keeps each one's requests clear of any midnight or outage's
+// edge. So the model needn't know just when the server saw them.
+fn Trial.wait(edit self, until: Wait) {
+  today = @model.today
+  wanted = match until {
+    :none_at_all => @model.now
+    :after_midnight(days) => midnight(today + days) + 1s
+    :midday(days) => midnight(today + days) + 12h + 1s
+    :before_midnight(days) => midnight(today + days + 1) - 3s
   }
 
-  count
-}
-
-fn Model.earliest_hearing(self) -> Text {
-  needed = @exhibits.filter(exhibit => exhibit.standing != "dropped")
-  if needed.is_empty() or needed.any(exhibit => exhibit.standing != "displayed") { return "null" }
-  var number = @today
-  while not is_working_day(number) or needed.any(it => @count(it, number) < it.period) {
-    number += 1
+  expect server_time() < @model.now + 2s
+  @model.go_to(max(wanted, @model.now + 4s))
+  move_clock(@model.now - server_time())
+  if @model.today != today {
+    @town = Town { ..@town, clerk: log_in("clerk"), ann: log_in("ann") }  // Sessions expire.
   }
-
-  date_of(number)
 }
 
-fn Model.files(self) -> List<Text> {
-  var files = List<Text>()
-  for at, exhibit in @exhibits {
-    if exhibit.standing == "displayed" { files.push("{at + 1}.{exhibit.versions.size}") }
-  }
-
-  files
+fn Trial.moment(self, at: (DaysAway, Edge)) -> Moment {
+  midnight(@model.today + at.0) + at.1.after_midnight
 }
 
-// Takes the step in both the model and the server.
-fn Model.apply(edit self, edit town: Town, step: Step) {
-  match step {
-    :pass_days(more) => {
-      for _ in 0..=more {
-        @past_files.push(@files())
-        @today += 1
-        for edit exhibit in @exhibits {
-          if exhibit.standing != "displayed" { exhibit.lost_days.add(@today) }
-        }
-      }
-
-      move_clock(day * (more + 1))
-      town = Town { ..town, clerk: log_in("clerk"), ann: log_in("ann") }  // Sessions expire.
-    }
+// Does it to both the server and the model.
+fn Trial.act(edit self, action: Action) {
+  (town, today) = (@town, @model.today)
+  match action {
+    :look => {}
     :add_exhibit(is_study) => {
-      (kind, period) = if is_study { ("study", 5) } else { ("plan", 3) }
-      @exhibits.push(ModelExhibit { period, versions: [(@today, false)] })
-      expect town.add_exhibit(kind, "{@exhibits.size}.1").status() == 201
+      (number, kind) = (@model.exhibits.size + 1, if is_study { "study" } else { "plan" })
+      expect town.add_exhibit(kind, "{number}.1").status() == 201
+      @model.exhibits.push(model.Exhibit {
+        number,
+        kind,
+        uploaded_at: @model.now,
+        versions: [model.Version { day: today, change: "original" }],
+        days_with_a_gap: Set.of([today]),
+      })
     }
     :replace(pick) => {
-      at = pick % @exhibits.size
-      @exhibits[at].versions.push((@today, false))
-      @exhibits[at].standing = "displayed"
-      expect town.replace(at + 1, "{at + 1}.{@exhibits[at].versions.size}").status() == 201
-    }
-    :classify(pick, back, is_minor) => {
-      at = pick % @exhibits.size
-      edit versions = @exhibits[at].versions
-      if versions.size == 1 { return }
-      version = versions.size - back % (versions.size - 1)
-      versions[version - 1].1 = is_minor
-      expect town.classify(at + 1, version, if is_minor { "minor" } else { "substantial" }).status()
+      edit exhibit = @model.exhibits[pick % @model.exhibits.size]
+      exhibit.versions.push(model.Version { day: today, change: "unclassified" })
+      exhibit.standing = "displayed"
+      expect town.replace(exhibit.number, "{exhibit.number}.{exhibit.versions.size}").status()
         == 201
     }
-    :withdraw(pick, is_dropped) => {
-      at = pick % @exhibits.size
-      edit exhibit = @exhibits[at]
-      exhibit.standing = if is_dropped { "dropped" } else { "awaiting_replacement" }
-      exhibit.lost_days.add(@today)
-      expect town.withdraw(at + 1, exhibit.versions.size, exhibit.standing).status() == 201
+    :classify(pick, back, is_minor) => {
+      edit exhibit = @model.exhibits[pick % @model.exhibits.size]
+      if exhibit.versions.size == 1 { return }
+      version = exhibit.versions.size - back % (exhibit.versions.size - 1)
+      change = if is_minor { "minor" } else { "substantial" }
+      exhibit.versions[version - 1].change = change
+      expect town.classify(exhibit.number, version, change).status() == 201
     }
-    :outage(pick, days_ago, more_days) => {
-      first = @today - days_ago
-      var fields = `"from":"`
-        + date_of(first)
-        + `T15:00:00Z","until":"`
-        + date_of(first + more_days)
-        + `T16:00:00Z"`
-      at = pick.map(it => it % @exhibits.size)
-      if at is some(index) { fields.add(",{town.scope()},\"exhibit\":{index + 1}") }
-      edit lost = if at is some(index) { @exhibits[index].lost_days } else { @town_outages }
-      for number in first..=first + more_days { lost.add(number) }
-      expect town.report_outage(fields).status() == 201
+    :withdraw(pick, is_dropped) => {
+      edit exhibit = @model.exhibits[pick % @model.exhibits.size]
+      exhibit.standing = if is_dropped { "dropped" } else { "awaiting_replacement" }
+      exhibit.days_with_a_gap.add(today)
+      expect town.withdraw(exhibit.number, exhibit.versions.size, exhibit.standing).status() == 201
+    }
+    :report_outage(pick, start, end) => {
+      (from, until) = (@moment(start), end.map(at => @moment(at)))
+      exhibit = pick.map(it => it % @model.exhibits.size + 1)
+      var fields = "\"from\":\"{from}\""
+      if until is some(last) { fields.add(",\"until\":\"{last}\"") }
+      if exhibit is some(number) { fields.add(",{town.scope()},\"exhibit\":{number}") }
+      reply = town.report_outage(fields)
+      is_valid = until is not some(last) or from < last
+      expect reply.status() == if is_valid { 201 } else { 400 }
+      if is_valid {
+        @model.outages.push(model.Outage { id: reply.text_at("id"), exhibit, from, until })
+      }
+    }
+    :end_outage(pick, end) => {
+      if @model.outages.is_empty() { return }
+      until = @moment(end)
+      edit outage = @model.outages[pick % @model.outages.size]
+      status = if outage.until is not none { 409 } else if until <= outage.from { 400 } else { 200 }
+      ending = json.object().put("until", until).finish()
+      expect town.clerk.post("/outages/{outage.id}/end", ending).status() == status
+      if status == 200 { outage.until = until }
+    }
+    :retract_outage(pick) => {
+      if @model.outages.is_empty() { return }
+      edit outage = @model.outages[pick % @model.outages.size]
+      reply = town.clerk.post("/outages/{outage.id}/retraction", `{"reason":"Wrong day"}`)
+      expect reply.status() == if outage.is_retracted { 409 } else { 200 }
+      outage.is_retracted = true
     }
   }
 }
 
-test "counts, dates and file sets match the model" (steps: Steps) with scenarios {
-  set_time_limit(5m)
+fn Trial.compare_file_set(self, number: Int) {
+  listed = @town.read("/files/{date_of(number)}").body
+  expect json.decode<model.FileSet>(listed) == @model.file_set(number)
+}
+
+fn Trial.compare(self) {
+  expect json.decode<model.Hearing>(@town.read("/hearing").body) == @model.hearing()
+  @compare_file_set(@model.today)
+  for exhibit in @model.exhibits {
+    listed = @town.read("/exhibits/{exhibit.number}/days").body
+    expect json.decode<model.Days>(listed) == @model.days(exhibit)
+  }
+}
+
+// A history starts on 10 March, so that most take in the change of clocks and the holiday.
+fn check_history(steps: [(Wait, Action)]) {
   with_server(() => {
-    var town = set_up_town(), model = Model {}
-    model.apply(edit town, :add_exhibit(false))
-    for step in steps {
-      wait(1s)
-      model.apply(edit town, step)
-      expect town.earliest_hearing() == model.earliest_hearing()
-      report = town.read("/hearing")
-      for at, exhibit in model.exhibits {
-        expect report.int_at("exhibits.{at}.qualifying_days") == model.count(exhibit, model.today)
-      }
+    var trial = Trial { town: set_up_town(), model: Model { today: 0, now: server_time() } }
+    for _ in 0..3 { trial.wait(:midday(3)) }
+    trial.act(:add_exhibit(false))
+    for (until, action) in steps {
+      trial.wait(until)
+      trial.act(action)
+      trial.compare()
     }
 
-    for number, files in model.past_files + [model.files()] {
-      expect town.files_on(date_of(number)) == files
+    for number in 8..=trial.model.today {
+      trial.compare_file_set(number)
+      expect trial.town.files_on("{date_of(number)}")
+        == trial.model.file_set(number).files.map(file => "{file.exhibit}.{file.version}")
     }
   })
+}
+
+test "every reply about days, dates and file sets matches the model" (steps: Steps) with scenarios {
+  set_time_limit(5m)
+  check_history(steps)
 }
