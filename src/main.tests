@@ -86,6 +86,11 @@ fn set_up_town() -> Town {
   Town { clerk, ann, path: "/proposals/{id}" }
 }
 
+fn Town.with_another_proposal(self) -> Town {
+  id = open_proposal(@clerk, "Shed", "ann").text_at("id")
+  Town { ..self, path: "/proposals/{id}" }
+}
+
 test "a clerk opens a proposal for an applicant, and anyone can find it" with scenarios {
   with_server(() => {
     town = set_up_town()
@@ -386,8 +391,7 @@ test "an outage leaves no date until it ends, and then costs the days that it to
 test "another proposal's outage costs nothing" with scenarios {
   with_server(() => {
     town = set_up_town()
-    id = open_proposal(town.clerk, "Shed", "ann").text_at("id")
-    other = Town { ..town, path: "/proposals/{id}" }
+    other = town.with_another_proposal()
     _ = (town.add_exhibit("plan", "a"), other.add_exhibit("plan", "b"))
     _ = town.report_outage(
       other.scope() + `,"from":"2027-03-01T00:00:00Z","until":"9999-12-31T00:00:00Z"`
@@ -606,20 +610,31 @@ table Edge           | after_midnight: Duration {
 
 type DaysAway = Int where -3 <= it <= 3
 
+type Proposal = Int where 0 <= it <= 1
+type Covering = town | proposal(Proposal) | exhibit(Pick)
+
+table Week     | weekdays: [Int] {
+  working_days | [0, 1, 2, 3, 4]
+  every_day    | [0, 1, 2, 3, 4, 5, 6]
+  weekends     | [5, 6]
+  tuesdays     | [1]
+}
+
 type Action =
   | look
-  | add_exhibit(is_study: Bool)
+  | revise_rules(plan: Pick, study: Pick, display: Week, hearings: Week, holiday: DaysAway)
+  | add_exhibit(proposal: Proposal, is_study: Bool)
   | replace(exhibit: Pick)
   | classify(exhibit: Pick, version: Pick, is_minor: Bool)
   | withdraw(exhibit: Pick, is_dropped: Bool)
-  | report_outage(exhibit: Pick?, from: (DaysAway, Edge), until: (DaysAway, Edge)?)
+  | report_outage(covering: Covering, from: (DaysAway, Edge), until: (DaysAway, Edge)?)
   | end_outage(outage: Pick, until: (DaysAway, Edge))
   | retract_outage(Pick)
 
 type Steps = List<(Wait, Action)> where it.size <= 30
 
-// The server and its model.
-data Trial { town: Town, model: Model }
+// The server and its model. `towns` has an item for each proposal.
+data Trial { towns: List<Town>, model: Model }
 
 fn server_time() -> Moment { Moment.from_ms(scenarios.checkpoint().at) }
 
@@ -638,7 +653,8 @@ fn Trial.wait(edit self, until: Wait) {
   @model.go_to(max(wanted, @model.now + 4s))
   move_clock(@model.now - server_time())
   if @model.today != today {
-    @town = Town { ..@town, clerk: log_in("clerk"), ann: log_in("ann") }  // Sessions expire.
+    (clerk, ann) = (log_in("clerk"), log_in("ann"))  // Sessions expire.
+    @towns = @towns.map(town => Town { ..town, clerk, ann })
   }
 }
 
@@ -646,15 +662,56 @@ fn Trial.moment(self, at: (DaysAway, Edge)) -> Moment {
   midnight(@model.today + at.0) + at.1.after_midnight
 }
 
+// Returns the outage's proposal and exhibit.
+fn Trial.scope(self, covering: Covering) -> (Size?, Int?) {
+  match covering {
+    :town => (none, none)
+    :proposal(proposal) => (proposal, none)
+    :exhibit(pick) => {
+      exhibit = @model.exhibits[pick % @model.exhibits.size]
+      (exhibit.proposal, exhibit.number)
+    }
+  }
+}
+
+fn weekday_names(weekdays: [Int]) -> List<Text> {
+  names = ["monday", "tuesday", "wednesday", "thursday", "friday", "saturday", "sunday"]
+  weekdays.map(number => "{names[number]}")
+}
+
+fn rules_json(rules: model.Rules) -> Text {
+  periods = json.object().put("plan", rules.plan_days).put("study", rules.study_days)
+  json.object()
+    .put("time_zone", "America/New_York")
+    .object("display_periods", periods)
+    .put("display_weekdays", weekday_names(rules.display_weekdays))
+    .put("hearing_weekdays", weekday_names(rules.hearing_weekdays))
+    .put("holidays", rules.holidays.map(number => date_of(number)))
+    .finish()
+}
+
 // Does it to both the server and the model.
 fn Trial.act(edit self, action: Action) {
-  (town, today) = (@town, @model.today)
+  (clerk, today) = (@towns[0].clerk, @model.today)
   match action {
     :look => {}
-    :add_exhibit(is_study) => {
-      (number, kind) = (@model.exhibits.size + 1, if is_study { "study" } else { "plan" })
-      expect town.add_exhibit(kind, "{number}.1").status() == 201
+    :revise_rules(plan, study, display, hearings, holiday) => {
+      @model.rules = model.Rules {
+        plan_days: plan + 1,
+        study_days: study + 2,
+        display_weekdays: display.weekdays,
+        hearing_weekdays: hearings.weekdays,
+        holidays: [today + holiday, today + 5],
+      }
+
+      expect clerk.put("/town", rules_json(@model.rules)).status() == 200
+    }
+    :add_exhibit(proposal, is_study) => {
+      number = @model.exhibits_of(proposal).size + 1
+      kind = if is_study { "study" } else { "plan" }
+      expect @towns[proposal].add_exhibit(kind, "{proposal}.{number}.1").status() == 201
       @model.exhibits.push(model.Exhibit {
+        proposal,
         number,
         kind,
         uploaded_at: @model.now,
@@ -666,8 +723,8 @@ fn Trial.act(edit self, action: Action) {
       edit exhibit = @model.exhibits[pick % @model.exhibits.size]
       exhibit.versions.push(model.Version { day: today, change: "unclassified" })
       exhibit.standing = "displayed"
-      expect town.replace(exhibit.number, "{exhibit.number}.{exhibit.versions.size}").status()
-        == 201
+      contents = "{exhibit.proposal}.{exhibit.number}.{exhibit.versions.size}"
+      expect @towns[exhibit.proposal].replace(exhibit.number, contents).status() == 201
     }
     :classify(pick, back, is_minor) => {
       edit exhibit = @model.exhibits[pick % @model.exhibits.size]
@@ -675,25 +732,33 @@ fn Trial.act(edit self, action: Action) {
       version = exhibit.versions.size - back % (exhibit.versions.size - 1)
       change = if is_minor { "minor" } else { "substantial" }
       exhibit.versions[version - 1].change = change
-      expect town.classify(exhibit.number, version, change).status() == 201
+      expect @towns[exhibit.proposal].classify(exhibit.number, version, change).status() == 201
     }
     :withdraw(pick, is_dropped) => {
       edit exhibit = @model.exhibits[pick % @model.exhibits.size]
       exhibit.standing = if is_dropped { "dropped" } else { "awaiting_replacement" }
       exhibit.days_with_a_gap.add(today)
+      town = @towns[exhibit.proposal]
       expect town.withdraw(exhibit.number, exhibit.versions.size, exhibit.standing).status() == 201
     }
-    :report_outage(pick, start, end) => {
+    :report_outage(covering, start, end) => {
       (from, until) = (@moment(start), end.map(at => @moment(at)))
-      exhibit = pick.map(it => it % @model.exhibits.size + 1)
+      (proposal, exhibit) = @scope(covering)
       var fields = "\"from\":\"{from}\""
       if until is some(last) { fields.add(",\"until\":\"{last}\"") }
-      if exhibit is some(number) { fields.add(",{town.scope()},\"exhibit\":{number}") }
-      reply = town.report_outage(fields)
+      if proposal is some(at) { fields.add(",{@towns[at].scope()}") }
+      if exhibit is some(number) { fields.add(",\"exhibit\":{number}") }
+      reply = @towns[0].report_outage(fields)
       is_valid = until is not some(last) or from < last
       expect reply.status() == if is_valid { 201 } else { 400 }
       if is_valid {
-        @model.outages.push(model.Outage { id: reply.text_at("id"), exhibit, from, until })
+        @model.outages.push(model.Outage {
+          id: reply.text_at("id"),
+          proposal,
+          exhibit,
+          from,
+          until,
+        })
       }
     }
     :end_outage(pick, end) => {
@@ -702,54 +767,74 @@ fn Trial.act(edit self, action: Action) {
       edit outage = @model.outages[pick % @model.outages.size]
       status = if outage.until is not none { 409 } else if until <= outage.from { 400 } else { 200 }
       ending = json.object().put("until", until).finish()
-      expect town.clerk.post("/outages/{outage.id}/end", ending).status() == status
+      expect clerk.post("/outages/{outage.id}/end", ending).status() == status
       if status == 200 { outage.until = until }
     }
     :retract_outage(pick) => {
       if @model.outages.is_empty() { return }
       edit outage = @model.outages[pick % @model.outages.size]
-      reply = town.clerk.post("/outages/{outage.id}/retraction", `{"reason":"Wrong day"}`)
+      reply = clerk.post("/outages/{outage.id}/retraction", `{"reason":"Wrong day"}`)
       expect reply.status() == if outage.is_retracted { 409 } else { 200 }
       outage.is_retracted = true
     }
   }
 }
 
-fn Trial.compare_file_set(self, number: Int) {
-  listed = @town.read("/files/{date_of(number)}").body
-  expect json.decode<model.FileSet>(listed) == @model.file_set(number)
+fn Trial.compare_file_set(self, proposal: Size, number: Int) {
+  listed = @towns[proposal].read("/files/{date_of(number)}").body
+  expect json.decode<model.FileSet>(listed) == @model.file_set(proposal, number)
 }
 
-fn Trial.compare(self) {
-  expect json.decode<model.Hearing>(@town.read("/hearing").body) == @model.hearing()
-  @compare_file_set(@model.today)
-  for exhibit in @model.exhibits {
-    listed = @town.read("/exhibits/{exhibit.number}/days").body
+fn Trial.compare_today(self, proposal: Size) {
+  town = @towns[proposal]
+  expect json.decode<model.Hearing>(town.read("/hearing").body) == @model.hearing(proposal)
+  @compare_file_set(proposal, @model.today)
+  for exhibit in @model.exhibits_of(proposal) {
+    listed = town.read("/exhibits/{exhibit.number}/days").body
     expect json.decode<model.Days>(listed) == @model.days(exhibit)
   }
 }
 
-// A history starts on 10 March, so that most take in the change of clocks and the holiday.
-fn check_history(steps: [(Wait, Action)]) {
-  with_server(() => {
-    var trial = Trial { town: set_up_town(), model: Model { today: 0, now: server_time() } }
-    for _ in 0..3 { trial.wait(:midday(3)) }
-    trial.act(:add_exhibit(false))
-    for (until, action) in steps {
-      trial.wait(until)
-      trial.act(action)
-      trial.compare()
-    }
+fn Trial.compare_past_files(self, proposal: Size) {
+  for number in 8..=@model.today {
+    @compare_file_set(proposal, number)
+    files = @model.file_set(proposal, number).files
+    expect @towns[proposal].files_on("{date_of(number)}")
+      == files.map(file => "{proposal}.{file.exhibit}.{file.version}")
+  }
+}
 
-    for number in 8..=trial.model.today {
-      trial.compare_file_set(number)
-      expect trial.town.files_on("{date_of(number)}")
-        == trial.model.file_set(number).files.map(file => "{file.exhibit}.{file.version}")
-    }
-  })
+// A history starts on 10 March, so that most take in the change of clocks and the holiday.
+fn start_trial() -> Trial {
+  town = set_up_town()
+  rules = model.Rules {
+    plan_days: 3,
+    study_days: 5,
+    display_weekdays: Week.working_days.weekdays,
+    hearing_weekdays: Week.working_days.weekdays,
+    holidays: [16],
+  }
+
+  var trial = Trial {
+    towns: [town, town.with_another_proposal()],
+    model: Model { today: 0, now: server_time(), rules },
+  }
+
+  for _ in 0..3 { trial.wait(:midday(3)) }
+  for proposal in 0..2 { trial.act(:add_exhibit(proposal, false)) }
+  trial
 }
 
 test "every reply about days, dates and file sets matches the model" (steps: Steps) with scenarios {
   set_time_limit(5m)
-  check_history(steps)
+  with_server(() => {
+    var trial = start_trial()
+    for (until, action) in steps {
+      trial.wait(until)
+      trial.act(action)
+      for proposal in 0..2 { trial.compare_today(proposal) }
+    }
+
+    for proposal in 0..2 { trial.compare_past_files(proposal) }
+  })
 }

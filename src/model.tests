@@ -15,7 +15,7 @@ pub fn midnight(day: Int) -> Moment {
 }
 
 // The tests' periods and outages are short, so what hasn't happened in this many days never will.
-const horizon = 80
+const horizon = 90
 
 // What the routes should reply
 
@@ -52,6 +52,7 @@ pub FileSet is Json
 pub data Version { day: Int, change: Text }
 
 pub data Exhibit {
+  proposal: Size,
   number: Int,
   kind: Text,
   uploaded_at: Moment,
@@ -61,16 +62,36 @@ pub data Exhibit {
   shown_at_end_of: Map<Int, Int> = Map(),  // The version that each past day ended with, if any.
 }
 
-// `exhibit` is none if the outage covers them all.
+// `proposal` or `exhibit` is none if the outage covers them all.
 pub data Outage {
   id: Text,
+  proposal: Size?,
   exhibit: Int?,
   from: Moment,
   until: Moment?,
   is_retracted: Bool = false,
 }
 
-pub data Model { today: Int, now: Moment, exhibits: List<Exhibit> = [], outages: List<Outage> = [] }
+// Monday is weekday 0.
+pub data Rules {
+  plan_days: Int,
+  study_days: Int,
+  display_weekdays: List<Int>,
+  hearing_weekdays: List<Int>,
+  holidays: List<Int>,
+}
+
+pub data Model {
+  today: Int,
+  now: Moment,
+  rules: Rules,
+  exhibits: List<Exhibit> = [],
+  outages: List<Outage> = [],
+}
+
+pub fn Model.exhibits_of(self, proposal: Size) -> List<Exhibit> {
+  @exhibits.filter(exhibit => exhibit.proposal == proposal)
+}
 
 pub fn Model.go_to(edit self, moment: Moment) {
   @now = moment
@@ -89,15 +110,19 @@ pub fn Model.go_to(edit self, moment: Moment) {
 
 // The rules
 
-fn is_working_day(day: Int) -> Bool { day % 7 < 5 and day != 16 }
+fn Model.is_one_of(self, weekdays: [Int], day: Int) -> Bool {
+  weekdays.has(day % 7) and not @rules.holidays.has(day)
+}
 
-fn period_of(exhibit: Exhibit) -> Int {
-  if exhibit.kind == "study" { 5 } else { 3 }
+fn Model.period_of(self, exhibit: Exhibit) -> Int {
+  if exhibit.kind == "study" { @rules.study_days } else { @rules.plan_days }
 }
 
 fn Model.outages_of(self, exhibit: Exhibit) -> List<Outage> {
   @outages.filter(outage => {
-    not outage.is_retracted and (outage.exhibit is none or outage.exhibit == exhibit.number)
+    not outage.is_retracted
+      and (outage.proposal is none or outage.proposal == exhibit.proposal)
+      and (outage.exhibit is none or outage.exhibit == exhibit.number)
   })
 }
 
@@ -106,7 +131,7 @@ fn Model.was_down(self, exhibit: Exhibit, start: Moment, end: Moment) -> Bool {
 }
 
 fn Model.verdict(self, exhibit: Exhibit, day: Int) -> Str {
-  if not is_working_day(day) { return "not_a_display_day" }
+  if not @is_one_of(@rules.display_weekdays, day) { return "not_a_display_day" }
   stays_off = day > @today and exhibit.standing != "displayed"
   if stays_off or exhibit.days_with_a_gap.has(day) { return "not_displayed" }
   if @was_down(exhibit, midnight(day), midnight(day + 1)) { return "outage" }
@@ -128,7 +153,7 @@ fn Model.last_day_needed(self, exhibit: Exhibit) -> Int? {
   var count = 0
   for day in exhibit.versions[0].day..@today + horizon {
     if @verdict(exhibit, day) == "counts" { count += 1 }
-    if count == period_of(exhibit) { return day }
+    if count == @period_of(exhibit) { return day }
   }
 
   none
@@ -150,18 +175,19 @@ fn Model.progress(self, exhibit: Exhibit) -> Progress {
     kind: exhibit.kind,
     standing: exhibit.standing,
     awaits_ruling: exhibit.versions.any(version => version.change == "unclassified"),
-    required_days: period_of(exhibit),
+    required_days: @period_of(exhibit),
     qualifying_days: @days(exhibit).days.count(day => day.verdict == "counts"),
     last_day_needed: @last_day_needed(exhibit).map(day => date_of(day)),
   }
 }
 
-pub fn Model.hearing(self) -> Hearing {
-  has_exhibits = @exhibits.any(exhibit => exhibit.standing != "dropped")
+pub fn Model.hearing(self, proposal: Size) -> Hearing {
+  exhibits = @exhibits_of(proposal)
+  has_exhibits = exhibits.any(exhibit => exhibit.standing != "dropped")
   var hearing: Int? = none, missed: Int? = none
   for day in @today..@today + horizon {
-    if not is_working_day(day) { continue }
-    if has_exhibits and @exhibits.all(exhibit => @allows(exhibit, day)) {
+    if not @is_one_of(@rules.hearing_weekdays, day) { continue }
+    if has_exhibits and exhibits.all(exhibit => @allows(exhibit, day)) {
       hearing = day
       break
     }
@@ -170,17 +196,17 @@ pub fn Model.hearing(self) -> Hearing {
   }
 
   // An exhibit that rules out the last hearing day to be missed rules out the earlier ones too.
-  delaying = @exhibits.filter(exhibit => missed is some(day) and not @allows(exhibit, day))
+  delaying = exhibits.filter(exhibit => missed is some(day) and not @allows(exhibit, day))
   Hearing {
     today: date_of(@today),
     earliest_hearing: hearing.map(day => date_of(day)),
     delayed_by: delaying.map(exhibit => Delay { exhibit: exhibit.number, cause: @cause(exhibit) }),
-    exhibits: @exhibits.map(exhibit => @progress(exhibit)),
+    exhibits: exhibits.map(exhibit => @progress(exhibit)),
   }
 }
 
-pub fn Model.file_set(self, day: Int) -> FileSet {
-  files = @exhibits.filter_map(exhibit => {
+pub fn Model.file_set(self, proposal: Size, day: Int) -> FileSet {
+  files = @exhibits_of(proposal).filter_map(exhibit => {
     if day == @today and exhibit.standing != "displayed" { return none }
     version = if day == @today {
       exhibit.versions.size
