@@ -60,7 +60,7 @@ fn withdraw(
     _ = error.found(state.uploads.get((proposal, exhibit, version)))
     found = record.of_exhibit(state, proposal, exhibit)
     latest = found.latest()
-    if version != latest.number {
+    if version != state.uploads.count_under((proposal, exhibit)) {
       fail error.conflict("that version has been replaced", code: "replaced")
     }
 
@@ -71,7 +71,8 @@ fn withdraw(
       clerk: tx.user_id,
     }
 
-    state.withdrawals.insert((proposal, exhibit, version, latest.withdrawals.size + 1), withdrawal)
+    number = state.withdrawals.count_under((proposal, exhibit, version)) + 1
+    state.withdrawals.insert((proposal, exhibit, version, number), withdrawal)
     Created(exhibits.view(proposal, record.of_exhibit(state, proposal, exhibit))).respond()
   })
 }

@@ -113,6 +113,65 @@ fn State.keeps_used_kinds(self, before: State) -> Bool {
   })
 }
 
+// Each new row takes the next number, from 1, so the highest number is always the latest row.
+fn State.numbers_follow(self, before: State) -> Bool {
+  revisions = @revisions.all_changes(before.revisions, (number, _, _) => {
+    before.revisions.size() < number <= @revisions.size()
+  })
+
+  exhibits = @exhibits.all_changes(before.exhibits, ((proposal, number), _, _) => {
+    before.exhibits.count_under(proposal) < number <= @exhibits.count_under(proposal)
+  })
+
+  uploads = @uploads.all_changes(before.uploads, (key, _, _) => {
+    exhibit = (key.0, key.1)
+    before.uploads.count_under(exhibit) < key.2 <= @uploads.count_under(exhibit)
+  })
+
+  rulings = @rulings.all_changes(before.rulings, (key, _, _) => {
+    version = (key.0, key.1, key.2)
+    before.rulings.count_under(version) < key.3 <= @rulings.count_under(version)
+  })
+
+  withdrawals = @withdrawals.all_changes(before.withdrawals, (key, _, _) => {
+    version = (key.0, key.1, key.2)
+    before.withdrawals.count_under(version) < key.3 <= @withdrawals.count_under(version)
+  })
+
+  revisions and exhibits and uploads and rulings and withdrawals
+}
+
+// What a new row is about exists. For a ruling that's a replacement, and for a withdrawal it's the
+// exhibit's latest version.
+fn State.has_subjects(self, before: State) -> Bool {
+  proposals = @proposals.all_changes(before.proposals, (_, _, _) => @town_rules() is not none)
+  uploads = @uploads.all_changes(before.uploads, (key, _, _) => @exhibits.has((key.0, key.1)))
+  rulings = @rulings.all_changes(before.rulings, ((proposal, exhibit, version, _), _, _) => {
+    @uploads.has((proposal, exhibit, version)) and version != 1
+  })
+
+  withdrawals = @withdrawals.all_changes(before.withdrawals, (key, _, _) => {
+    (proposal, exhibit, version, _) = key
+    @uploads.has((proposal, exhibit, version))
+      and version == @uploads.count_under((proposal, exhibit))
+  })
+
+  outages = @outages.all_new_values(
+    before.outages,
+    row => row.scope,
+    scope => {
+      proposal = scope.proposal else return true
+      if scope.exhibit is some(number) {
+        @exhibits.has((proposal, number))
+      } else {
+        @proposals.has(proposal)
+      }
+    },
+  )
+
+  proposals and uploads and rulings and withdrawals and outages
+}
+
 pub State is saved_state.Stored {
   keeps_files = true
   keeps_members = true
@@ -139,13 +198,29 @@ pub State is saved_state.Stored {
       and rulings.all_changes(before.rulings, (_, _, _) => false)
       and withdrawals.all_changes(before.withdrawals, (_, _, _) => false)
       and outages.all_changes(before.outages, (_, _, _) => false)
-    tx.guard_rule("only a clerk does a clerk's work", tx.role >= clerk_role or no_clerk_work)
+    only_clerk =
+      tx.keeps_rule("only a clerk does a clerk's work", tx.role >= clerk_role or no_clerk_work)
+    proved require only_clerk
 
-    is_applicant = uploads.all_changes(before.uploads, ((proposal, _, _), _, _) => {
+    is_applicant = exhibits.all_changes(before.exhibits, ((proposal, _), _, _) => {
       proposals.get(proposal)?.applicant == tx.user_id
     })
+      and uploads.all_changes(before.uploads, ((proposal, _, _), _, _) => {
+        proposals.get(proposal)?.applicant == tx.user_id
+      })
 
-    tx.guard_rule("only a proposal's applicant uploads to it", is_applicant)
+    only_applicant = tx.keeps_rule("only a proposal's applicant uploads to it", is_applicant)
+    proved require only_applicant
+
+    has_version = exhibits.all_changes(before.exhibits, (key, _, _) => uploads.count_under(key) > 0)
+    comes_with_version = tx.keeps_rule("an exhibit comes with its first version", has_version)
+    proved require comes_with_version
+
+    is_numbered = tx.keeps_rule("rows are numbered in order", after.numbers_follow(before))
+    proved require is_numbered
+
+    has_subject = tx.keeps_rule("a row is about something that exists", after.has_subjects(before))
+    proved require has_subject
 
     has_periods = exhibits.all_new_values(
       before.exhibits,

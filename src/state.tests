@@ -61,20 +61,28 @@ fn sample() -> State {
   state.proposals.put("barn", proposal())
   state.exhibits.put(("barn", 1), Exhibit { title: "Plan", kind: "plan" })
   state.uploads.put(("barn", 1, 1), upload("first"))
-  state.rulings.put(("barn", 1, 1, 1), ruling(:substantial))
-  state.withdrawals.put(("barn", 1, 1, 1), withdrawal())
+  state.uploads.put(("barn", 1, 2), upload("second"))
+  state.rulings.put(("barn", 1, 2, 1), ruling(:substantial))
+  state.withdrawals.put(("barn", 1, 2, 1), withdrawal())
   state.outages.put("open", outage(0h, none))
   state.outages.put("ended", outage(0h, 2h))
   state
 }
 
-fn is_allowed(user: Str, make_edit: fn(edit State)) -> Bool {
-  before = sample()
+// Returns the text of the first rule that the edit breaks.
+fn broken_rule(user: Str, make_edit: fn(edit State), before: State = sample()) -> Text? {
   role = if user == "clerk" { clerk_role } else { 0 }
   var after = copy before, tx = saved_state.fake_tx(user, Moment.epoch(), role)
   make_edit(edit after)
   saved_state.run_rules(before, after, edit tx)
-  tx.broken_rule is none
+  tx.broken_rule.map(broken => "{broken.text()}")
+}
+
+fn is_allowed(user: Str, make_edit: fn(edit State)) -> Bool { broken_rule(user, make_edit) is none }
+
+fn add_exhibit(edit state: State, proposal: Str, number: Int, kind: Kind = "plan") {
+  state.exhibits.put((proposal, number), Exhibit { title: "New", kind })
+  state.uploads.put((proposal, number, 1), upload("new"))
 }
 
 test "only a clerk revises the town's rules, and earlier revisions are kept" {
@@ -94,7 +102,7 @@ test "only a clerk opens a proposal, and nobody changes it" {
 
 test "only the applicant uploads, and nobody changes or removes a version" {
   user = each("ann", "bo", "clerk")
-  expect is_allowed(user, state => state.uploads.put(("barn", 1, 2), upload("new")))
+  expect is_allowed(user, state => state.uploads.put(("barn", 1, 3), upload("new")))
     == (user == "ann")
   expect not is_allowed(user, state => state.uploads.put(("barn", 1, 1), upload("new")))
   expect not is_allowed(user, state => state.uploads.remove(("barn", 1, 1)))
@@ -103,8 +111,7 @@ test "only the applicant uploads, and nobody changes or removes a version" {
 
 test "an exhibit is of a kind that the town's rules know" {
   kind = each("plan", "poem")
-  expect is_allowed("ann", state => state.exhibits.put(("barn", 2), Exhibit { title: "New", kind }))
-    == (kind == "plan")
+  expect is_allowed("ann", state => add_exhibit(edit state, "barn", 2, kind)) == (kind == "plan")
 }
 
 test "a file's name can't be a path, or hide its extension" {
@@ -115,15 +122,15 @@ test "a file's name can't be a path, or hide its extension" {
 }
 
 test "only a clerk rules, and an earlier ruling is kept" {
-  expect is_allowed("clerk", state => state.rulings.put(("barn", 1, 1, 2), ruling(:minor)))
-  expect not is_allowed("ann", state => state.rulings.put(("barn", 1, 1, 2), ruling(:minor)))
-  expect not is_allowed("clerk", state => state.rulings.put(("barn", 1, 1, 1), ruling(:minor)))
+  expect is_allowed("clerk", state => state.rulings.put(("barn", 1, 2, 2), ruling(:minor)))
+  expect not is_allowed("ann", state => state.rulings.put(("barn", 1, 2, 2), ruling(:minor)))
+  expect not is_allowed("clerk", state => state.rulings.put(("barn", 1, 2, 1), ruling(:minor)))
 }
 
 test "only a clerk withdraws, and a withdrawal is kept" {
-  expect is_allowed("clerk", state => state.withdrawals.put(("barn", 1, 1, 2), withdrawal()))
-  expect not is_allowed("ann", state => state.withdrawals.put(("barn", 1, 1, 2), withdrawal()))
-  expect not is_allowed("clerk", state => state.withdrawals.remove(("barn", 1, 1, 1)))
+  expect is_allowed("clerk", state => state.withdrawals.put(("barn", 1, 2, 2), withdrawal()))
+  expect not is_allowed("ann", state => state.withdrawals.put(("barn", 1, 2, 2), withdrawal()))
+  expect not is_allowed("clerk", state => state.withdrawals.remove(("barn", 1, 2, 1)))
 }
 
 test "only a clerk records or ends an outage, and it can't be moved or removed" {
@@ -133,4 +140,66 @@ test "only a clerk records or ends an outage, and it can't be moved or removed" 
   expect not is_allowed("clerk", state => state.outages.put("open", outage(1h, none)))
   expect not is_allowed("clerk", state => state.outages.put("ended", outage(0h, 1h)))
   expect not is_allowed("clerk", state => state.outages.remove("ended"))
+}
+
+test "only the applicant adds an exhibit, and only with its first version" {
+  user = each("ann", "bo", "clerk")
+  exhibit = Exhibit { title: "New", kind: "plan" }
+  expect is_allowed(user, state => add_exhibit(edit state, "barn", 2)) == (user == "ann")
+  expect broken_rule(user, state => state.exhibits.put(("barn", 2), exhibit))
+    == if user == "ann" {
+      "an exhibit comes with its first version"
+    } else {
+      "only a proposal's applicant uploads to it"
+    }
+}
+
+test "a new row can't skip a number, or go before the first" {
+  (step, rule) = (each(1, -9), "rows are numbered in order")
+  expect broken_rule("clerk", state => state.revisions.put(2 + step, revision())) == rule
+  expect broken_rule("ann", state => add_exhibit(edit state, "barn", 2 + step)) == rule
+  expect broken_rule("ann", state => state.uploads.put(("barn", 1, 3 + step), upload("new")))
+    == rule
+  decision = ("barn", 1, 2, 2 + step)
+  expect broken_rule("clerk", state => state.rulings.put(decision, ruling(:minor))) == rule
+  expect broken_rule("clerk", state => state.withdrawals.put(decision, withdrawal())) == rule
+}
+
+const about_nothing = "a row is about something that exists"
+
+test "a proposal needs the town's rules, and a version needs its exhibit" {
+  expect broken_rule("clerk", state => state.proposals.put("barn", proposal()), State {})
+    == about_nothing
+  expect broken_rule("ann", state => state.uploads.put(("barn", 2, 1), upload("new")))
+    == about_nothing
+}
+
+test "a ruling is about a replacement, and a withdrawal about the latest version" {
+  key = ("barn", 1, each(1, 3), 1)
+  expect broken_rule("clerk", state => state.rulings.put(key, ruling(:minor))) == about_nothing
+  expect broken_rule("clerk", state => state.withdrawals.put(key, withdrawal())) == about_nothing
+}
+
+test "an outage is of a proposal and an exhibit that exist" {
+  scope = Scope { proposal: each("barn", "shed"), exhibit: each(none, 1, 2) }
+  report = OutageReport { ..outage(0h, 1h), scope }
+  exists = scope.proposal == "barn" and scope.exhibit != 2
+  expect broken_rule("clerk", state => state.outages.put("new", report))
+    == if exists { none } else { about_nothing }
+}
+
+// The numbering rule would refuse most of these too, so this says which rule has to.
+test "no row is removed, and no retraction is taken back" {
+  rule = "nothing in the record is changed or removed"
+  expect broken_rule("clerk", state => state.revisions.remove(1)) == rule
+  expect broken_rule("clerk", state => state.proposals.remove("barn")) == rule
+  expect broken_rule("ann", state => state.exhibits.remove(("barn", 1))) == rule
+  expect broken_rule("ann", state => state.uploads.remove(("barn", 1, 1))) == rule
+  expect broken_rule("clerk", state => state.rulings.remove(("barn", 1, 2, 1))) == rule
+  expect broken_rule("clerk", state => state.withdrawals.remove(("barn", 1, 2, 1))) == rule
+
+  var before = sample()
+  retraction = Retraction { reason: "Wrong day", recorded_at: Moment.epoch(), clerk: "clerk" }
+  before.outages.put("open", OutageReport { ..outage(0h, none), retraction })
+  expect broken_rule("clerk", state => state.outages.put("open", outage(0h, none)), before) == rule
 }

@@ -33,7 +33,15 @@ fn check_applicant(state: State, tx: Tx, proposal: Str) {
 
 // Saves the file as the exhibit's next version. It's on display from when the whole of it is saved,
 // and not from when the upload began.
-fn add_version(edit state: State, proposal: Str, exhibit: Int, take upload: Upload) -> Response {
+fn add_version(
+  edit state: State,
+  tx: Tx,
+  proposal: Str,
+  exhibit: Int,
+  take upload: Upload,
+) -> Response {
+  // The proofs can't see the check that's made before the body.
+  check_applicant(state, tx, proposal)
   error.check(upload.file.blob.size > 0, "the file is empty")
   version = state.uploads.count_under((proposal, exhibit)) + 1
   state.uploads.insert((proposal, exhibit, version), upload)
@@ -72,7 +80,7 @@ fn add_exhibit(
     (state, tx, file) => {
       exhibit = state.exhibits.count_under(proposal) + 1
       state.exhibits.insert((proposal, exhibit), Exhibit { title: new.title, kind: new.kind })
-      add_version(edit state, proposal, exhibit, Upload {
+      add_version(edit state, tx, proposal, exhibit, Upload {
         file,
         filename: new.filename,
         displayed_at: tx.now,
@@ -117,7 +125,7 @@ fn replace_exhibit(
       }
 
       upload = Upload { file, filename: new.filename, displayed_at: latest.next_moment(tx.now) }
-      add_version(edit state, proposal, exhibit, upload)
+      add_version(edit state, tx, proposal, exhibit, upload)
     },
   )
 }
