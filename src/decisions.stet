@@ -58,8 +58,6 @@ fn withdraw(
 ) -> Response {
   database.write(request, clerk, (state, tx) => {
     _ = error.found(state.uploads.get((proposal, exhibit, version)))
-    found = record.of_exhibit(state, proposal, exhibit)
-    latest = found.latest()
     if version != state.uploads.count_under((proposal, exhibit)) {
       fail error.conflict("that version has been replaced", code: "replaced")
     }
@@ -67,7 +65,7 @@ fn withdraw(
     withdrawal = Withdrawal {
       outcome: new.outcome,
       reason: new.reason,
-      recorded_at: latest.next_moment(tx.now),
+      recorded_at: state.next_moment(proposal, exhibit, tx.now),
       clerk: tx.user_id,
     }
 

@@ -250,6 +250,20 @@ test "a withdrawn version stays in the record, and an upload puts the exhibit ba
   })
 }
 
+test "a withdrawal and its replacement stay in order when the clock is set back" with scenarios {
+  with_server(() => {
+    town = set_up_town()
+    uploaded = town.add_exhibit("plan", "first").text_at("versions.0.displayed_at")
+    move_clock(-48h)
+    expect town.withdraw(1, 1, "dropped").text_at("versions.0.withdrawals.0.recorded_at")
+      == uploaded
+    move_clock(96h)
+    withdrawn = town.withdraw(1, 1, "dropped").text_at("versions.0.withdrawals.1.recorded_at")
+    move_clock(-24h)
+    expect town.replace(1, "second").text_at("versions.1.displayed_at") == withdrawn
+  })
+}
+
 test "a withdrawal that races with a replacement never takes the replacement down" with scenarios {
   with_server(() => {
     town = set_up_town()

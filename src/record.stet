@@ -25,12 +25,6 @@ pub fn VersionRecord.change(self) -> Change {
 // A version comes off display at its first withdrawal. Later ones only change the outcome.
 pub fn VersionRecord.withdrawn_at(self) -> Moment? { @withdrawals.first()?.recorded_at }
 
-// Returns the time to record for what happens to this version `now`. That keeps an exhibit's
-// history in order, even if the clock has been set back.
-pub fn VersionRecord.next_moment(self, now: Moment) -> Moment {
-  max(now, @withdrawals.last()?.recorded_at else @upload.displayed_at)
-}
-
 // `versions` is never empty, and starts with the original.
 pub data ExhibitRecord { number: Int, exhibit: Exhibit, versions: List<VersionRecord> }
 

@@ -106,6 +106,16 @@ pub fn State.town_rules(self) -> TownRules? { @revisions.get(@revisions.size())?
 
 pub fn State.period_of(self, kind: Str) -> Period? { @town_rules()?.display_periods.get(kind) }
 
+// Returns the time to record for an upload or a withdrawal that happens `now`. That keeps an
+// exhibit's history in order, even if the clock has been set back.
+pub fn State.next_moment(self, proposal: Str, exhibit: Int, now: Moment) -> Moment {
+  claim @is_true_time((proposal, exhibit), result, now)
+
+  uploaded = @uploads.all().under((proposal, exhibit)).values().map(row => row.displayed_at)
+  withdrawn = @withdrawals.all().under((proposal, exhibit)).values().map(row => row.recorded_at)
+  max(now, max(uploaded.max() else now, withdrawn.max() else now))
+}
+
 fn State.keeps_used_kinds(self, before: State) -> Bool {
   (old_rules, new_rules) = (before.town_rules() else return true, @town_rules() else return false)
   old_rules.display_periods.all((kind, _) => {
@@ -172,6 +182,58 @@ fn State.has_subjects(self, before: State) -> Bool {
   proposals and uploads and rulings and withdrawals and outages
 }
 
+// `moment` is `now`, unless the exhibit's history already goes past that, and then it's where the
+// history ends. This checks what `next_moment` gave, so it mustn't call it.
+fn State.is_true_time(self, exhibit: (Text, Int), moment: Moment, now: Moment) -> Bool {
+  uploads = @uploads.all().under(exhibit).values()
+  withdrawals = @withdrawals.all().under(exhibit).values()
+  is_in_order = uploads.all(row => row.displayed_at <= moment)
+    and withdrawals.all(row => row.recorded_at <= moment)
+  is_known = uploads.any(row => row.displayed_at == moment)
+    or withdrawals.any(row => row.recorded_at == moment)
+  is_in_order and (moment == now or (moment > now and is_known))
+}
+
+// No upload or withdrawal is backdated, postdated or out of order.
+fn State.has_true_times(self, before: State, now: Moment) -> Bool {
+  uploads = @uploads.all_changes(before.uploads, (key, _, row) => {
+    row is some(upload) and before.is_true_time((key.0, key.1), upload.displayed_at, now)
+  })
+
+  withdrawals = @withdrawals.all_changes(before.withdrawals, (key, _, row) => {
+    row is some(withdrawal) and before.is_true_time((key.0, key.1), withdrawal.recorded_at, now)
+  })
+
+  uploads and withdrawals
+}
+
+// A clerk's new row has their id and the time. A withdrawal's time is left to `has_true_times`.
+fn State.is_signed(self, before: State, clerk: Text, now: Moment) -> Bool {
+  revisions = @revisions.all_changes(before.revisions, (_, _, row) => {
+    row?.clerk == clerk and row?.recorded_at == now
+  })
+
+  proposals = @proposals.all_changes(before.proposals, (_, _, row) => {
+    row?.clerk == clerk and row?.opened_at == now
+  })
+
+  rulings = @rulings.all_changes(before.rulings, (_, _, row) => {
+    row?.clerk == clerk and row?.recorded_at == now
+  })
+
+  withdrawals = @withdrawals.all_changes(before.withdrawals, (_, _, row) => row?.clerk == clerk)
+  outages = @outages.all_changes(before.outages, (_, earlier, row) => {
+    earlier is not none or (row?.clerk == clerk and row?.recorded_at == now)
+  })
+
+  retractions = @outages.all_changes(before.outages, (_, earlier, row) => {
+    added = row?.retraction
+    added == earlier?.retraction or (added?.clerk == clerk and added?.recorded_at == now)
+  })
+
+  revisions and proposals and rulings and withdrawals and outages and retractions
+}
+
 pub State is saved_state.Stored {
   keeps_files = true
   keeps_members = true
@@ -221,6 +283,18 @@ pub State is saved_state.Stored {
 
     has_subject = tx.keeps_rule("a row is about something that exists", after.has_subjects(before))
     proved require has_subject
+
+    is_dated = tx.keeps_rule(
+      "an upload or a withdrawal has its true time",
+      after.has_true_times(before, tx.now),
+    )
+    proved require is_dated
+
+    is_signed = tx.keeps_rule(
+      "a clerk's row says who made it, and when",
+      after.is_signed(before, tx.user_id, tx.now),
+    )
+    proved require is_signed
 
     has_periods = exhibits.all_new_values(
       before.exhibits,

@@ -70,9 +70,14 @@ fn sample() -> State {
 }
 
 // Returns the text of the first rule that the edit breaks.
-fn broken_rule(user: Str, make_edit: fn(edit State), before: State = sample()) -> Text? {
+fn broken_rule(
+  user: Str,
+  make_edit: fn(edit State),
+  before: State = sample(),
+  now: Moment = Moment.epoch(),
+) -> Text? {
   role = if user == "clerk" { clerk_role } else { 0 }
-  var after = copy before, tx = saved_state.fake_tx(user, Moment.epoch(), role)
+  var after = copy before, tx = saved_state.fake_tx(user, now, role)
   make_edit(edit after)
   saved_state.run_rules(before, after, edit tx)
   tx.broken_rule.map(broken => "{broken.text()}")
@@ -202,4 +207,51 @@ test "no row is removed, and no retraction is taken back" {
   retraction = Retraction { reason: "Wrong day", recorded_at: Moment.epoch(), clerk: "clerk" }
   before.outages.put("open", OutageReport { ..outage(0h, none), retraction })
   expect broken_rule("clerk", state => state.outages.put("open", outage(0h, none)), before) == rule
+}
+
+fn hour(number: Int) -> Moment { Moment.epoch() + 1h * number }
+
+test "an upload or a withdrawal is dated now, or at its exhibit's last if the clock is behind" {
+  var before = sample()
+  before.uploads.put(("barn", 1, 2), Upload { ..upload("second"), displayed_at: hour(2) })
+  withdrawn = hour(each(1, 4))
+  before.withdrawals.put(("barn", 1, 2, 1), Withdrawal { ..withdrawal(), recorded_at: withdrawn })
+  last = max(hour(2), withdrawn)
+  (now, dated) = (hour(each(0..6)), hour(each(0..7)))
+  broken: Text? = if dated == max(now, last) {
+    none
+  } else {
+    "an upload or a withdrawal has its true time"
+  }
+
+  third = Upload { ..upload("third"), displayed_at: dated }
+  expect broken_rule("ann", state => state.uploads.put(("barn", 1, 3), third), before, now)
+    == broken
+  another = Withdrawal { ..withdrawal(), recorded_at: dated }
+  expect broken_rule(
+    "clerk",
+    state => state.withdrawals.put(("barn", 1, 2, 2), another),
+    before,
+    now,
+  ) == broken
+}
+
+test "a new exhibit can't be backdated" {
+  expect broken_rule("ann", state => add_exhibit(edit state, "barn", 2), now: hour(1))
+    == "an upload or a withdrawal has its true time"
+}
+
+test "a clerk can't sign as another, or with another time" {
+  (clerk, at) = each(("deputy", hour(0)), ("clerk", hour(-1)), ("clerk", hour(1)))
+  retraction = Retraction { reason: "Wrong day", recorded_at: at, clerk }
+  broken = broken_rule("clerk", state => match each(0..6) {
+    0 => state.revisions.put(2, Revision { ..revision(), clerk, recorded_at: at })
+    1 => state.proposals.put("shed", Proposal { ..proposal(), clerk, opened_at: at })
+    2 => state.rulings.put(("barn", 1, 2, 2), Ruling { ..ruling(:minor), clerk, recorded_at: at })
+    3 => state.withdrawals.put(("barn", 1, 2, 2), Withdrawal { ..withdrawal(), clerk: "deputy" })
+    4 => state.outages.put("new", OutageReport { ..outage(0h, 1h), clerk, recorded_at: at })
+    else => state.outages.put("open", OutageReport { ..outage(0h, none), retraction })
+  })
+
+  expect broken == "a clerk's row says who made it, and when"
 }

@@ -38,13 +38,15 @@ fn add_version(
   tx: Tx,
   proposal: Str,
   exhibit: Int,
-  take upload: Upload,
+  take file: File,
+  take filename: Filename,
 ) -> Response {
   // The proofs can't see the check that's made before the body.
   check_applicant(state, tx, proposal)
-  error.check(upload.file.blob.size > 0, "the file is empty")
+  error.check(file.blob.size > 0, "the file is empty")
   version = state.uploads.count_under((proposal, exhibit)) + 1
-  state.uploads.insert((proposal, exhibit, version), upload)
+  displayed_at = state.next_moment(proposal, exhibit, tx.now)
+  state.uploads.insert((proposal, exhibit, version), Upload { file, filename, displayed_at })
   Created(exhibits.view(proposal, record.of_exhibit(state, proposal, exhibit))).respond()
 }
 
@@ -80,11 +82,7 @@ fn add_exhibit(
     (state, tx, file) => {
       exhibit = state.exhibits.count_under(proposal) + 1
       state.exhibits.insert((proposal, exhibit), Exhibit { title: new.title, kind: new.kind })
-      add_version(edit state, tx, proposal, exhibit, Upload {
-        file,
-        filename: new.filename,
-        displayed_at: tx.now,
-      })
+      add_version(edit state, tx, proposal, exhibit, file, new.filename)
     },
   )
 }
@@ -124,8 +122,7 @@ fn replace_exhibit(
         fail error.conflict("that file is already on display", code: "unchanged")
       }
 
-      upload = Upload { file, filename: new.filename, displayed_at: latest.next_moment(tx.now) }
-      add_version(edit state, tx, proposal, exhibit, upload)
+      add_version(edit state, tx, proposal, exhibit, file, new.filename)
     },
   )
 }
