@@ -1,6 +1,6 @@
 // The town's notice rules, and the calendar that they make.
 import json { Json }
-import time { Date }
+import time { Date, date_of_epoch_day, epoch_day }
 import tzdata
 import zone { Zone }
 
@@ -35,17 +35,96 @@ pub data Day { date: Date, start: Moment, end: Moment, is_display_day: Bool, is_
 
 fn weekday_of(date: Date) -> Weekday { Weekday.all[date.weekday() - 1] }
 
+spec fn falls_on(date: Date, weekdays: [Weekday]) -> Bool {
+  weekdays.has(match time.weekday_of(date) {
+    1 => :monday
+    2 => :tuesday
+    3 => :wednesday
+    4 => :thursday
+    5 => :friday
+    6 => :saturday
+    else => :sunday
+  })
+}
+
+pub spec fn end_of_day(town_zone: Zone, date: Date) -> Moment {
+  town_zone.start_of_day(date_of_epoch_day(epoch_day(date) + 1))
+}
+
+// The day is as the town's clocks and rules have it.
+pub spec fn TownRules.describes(self, town_zone: Zone, day: Day) -> Bool {
+  day.start == town_zone.start_of_day(day.date)
+    and day.end == end_of_day(town_zone, day.date)
+    and day.is_display_day
+      == (falls_on(day.date, @display_weekdays) and not @holidays.has(day.date))
+    and day.is_hearing_day
+      == (falls_on(day.date, @hearing_weekdays) and not @holidays.has(day.date))
+}
+
+// `days` has each of the town's dates from `first` to `last`, once and in order, and nothing else.
+pub spec fn TownRules.is_calendar(
+  self,
+  town_zone: Zone,
+  days: [Day],
+  first: Int,
+  last: Int,
+) -> Bool {
+  (every day in days {
+    first <= epoch_day(day.date) <= last and @describes(town_zone, day)
+  })
+    and (every later in 0..days.size {
+      every at in 0..later { epoch_day(days[at].date) < epoch_day(days[later].date) }
+    })
+    and every date: Date {
+      if first <= epoch_day(date) <= last
+          and town_zone.start_of_day(date) < end_of_day(town_zone, date) {
+        any day in days { day.date == date }
+      }
+    }
+}
+
+// Every moment from `start` until `end` is in just one of the days.
+pub spec fn spans(days: [Day], start: Moment, end: Moment) -> Bool {
+  if days.is_empty() { return start == end }
+  days[0].start == start
+    and days[days.size - 1].end == end
+    and every at in 1..days.size { days[at - 1].end == days[at].start }
+}
+
+// The time zone library makes no claims about years 0 and 9999.
+fn is_ordinary(date: Date) -> Bool { 0 < date.year < 9998 }
+
+proof fn day_never_runs_backward(town_zone: Zone, date: Date) {
+  require is_ordinary(date)
+  claim town_zone.start_of_day(date) <= end_of_day(town_zone, date)
+}
+
 // Lists the days from `first` to `last`, including both.
 pub fn TownRules.days(self, first: Date, last: Date) -> List<Day> {
+  claim @is_calendar(@zone(), result, epoch_day(first), epoch_day(last))
+  claim if is_ordinary(first) and is_ordinary(last) and epoch_day(first) <= epoch_day(last) {
+    spans(result, @zone().start_of_day(first), end_of_day(@zone(), last))
+  }
+
   claim every day in result {
     if @holidays.has(day.date) { not day.is_display_day and not day.is_hearing_day }
   }
 
   town_zone = @zone()
   var days = List<Day>()
-  for date in first.through(last) {
+  for at, date in first.through(last) {
+    invariant @is_calendar(town_zone, days, epoch_day(first), epoch_day(first) + at - 1)
+    invariant if is_ordinary(first) and is_ordinary(last) {
+      spans(
+        days,
+        town_zone.start_of_day(first),
+        town_zone.start_of_day(date_of_epoch_day(epoch_day(first) + at)),
+      )
+    }
+
     start = town_zone.start_of_day(date)
     end = town_zone.start_of_day(date.plus_days(1) else panic("the calendar ends before year 9999"))
+    prove if is_ordinary(date) { start <= end } by { day_never_runs_backward(town_zone, date) }
     if start >= end { continue }  // A place that moves across the date line skips a date.
 
     is_holiday = @holidays.has(date)
@@ -55,4 +134,34 @@ pub fn TownRules.days(self, first: Date, last: Date) -> List<Day> {
   }
 
   days
+}
+
+// `today` is a position in `days`.
+pub data Calendar { days: List<Day>, today: Size }
+
+// Returns the days from the one that has `since`, or today if that's sooner, until `ahead` days
+// from now.
+pub fn TownRules.calendar(self, since: Moment, now: Moment, ahead: Size) -> Calendar {
+  spec days = result.days
+  claim @is_calendar(
+    @zone(),
+    days,
+    epoch_day(@zone().to_local(min(since, now)).date),
+    epoch_day(@zone().to_local(now).date) + ahead,
+  )
+
+  // It starts early enough to have every day that begins after `since`.
+  claim if not days.is_empty() { days[0].start <= min(since, now) }
+
+  // The days before today are just the ones that are over, and today has begun.
+  claim result.today <= days.size
+  claim every at, day in days { (at < result.today) == (day.end <= now) }
+  claim if result.today < days.size { days[result.today].start <= now }
+
+  town_zone = @zone()
+  first = town_zone.to_local(min(since, now)).date
+  last = town_zone.to_local(now).date.plus_days(ahead) else panic("it's before the year 9980")
+  if not (is_ordinary(first) and is_ordinary(last)) { panic("it's between the years 1 and 9980") }
+  listed = @days(first, last)
+  Calendar { today: listed.find_where(day => now < day.end) else listed.size, days: listed }
 }

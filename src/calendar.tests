@@ -28,3 +28,12 @@ test "days follow one another with no gap, wherever the town is" {
   days = rules_in(name).days(Date { year: 2011, month: 1, day: 1 }, march(1))
   for at in 1..days.size { expect days[at - 1].end == days[at].start }
 }
+
+test "a calendar starts by the first upload, and today changes at the town's midnight" {
+  midnight = march(15).start_of_day() + 4h
+  (now, today) = each((midnight - 1us, march(14)), (midnight, march(15)))
+  (since, first) = each((midnight - 24h, march(13)), (midnight + 48h, today))
+  found = rules_in("America/New_York").calendar(since, now, 2)
+  expect (found.days[0].date, found.days[found.today].date) == (first, today)
+  expect found.days.size == found.today + 3
+}

@@ -3,7 +3,7 @@ import json { Json }
 import time { Date }
 import server/http { Anyone, Request }
 import server/verbs { Verbs }
-import ./calendar { Day }
+import ./calendar { Calendar }
 import ./counting { Verdict }
 import ./hearing { Standing }
 import ./record { ExhibitRecord }
@@ -18,17 +18,10 @@ pub fn add_routes(edit router: http.Router<Text>) {
   router.read("GET /proposals/:proposal/exhibits/:exhibit/days", list_days)
 }
 
-// `today` is a position in `days`.
-data Calendar { days: List<Day>, today: Size }
-
 // Returns the days from the first of these exhibits' uploads until `ahead` days from now.
-fn calendar_for(state: State, records: [ExhibitRecord], now: Moment, ahead: Int) -> Calendar {
-  rules = record.town_rules(state)
-  town_zone = rules.zone()
+fn calendar_for(state: State, records: [ExhibitRecord], now: Moment, ahead: Size) -> Calendar {
   first_upload = records.map(found => found.first_displayed_at()).min() else now
-  last = town_zone.to_local(now).date.plus_days(ahead) else panic("it's before the year 9990")
-  days = rules.days(town_zone.to_local(min(first_upload, now)).date, last)
-  Calendar { today: days.count(day => day.end <= now), days }
+  record.town_rules(state).calendar(first_upload, now, ahead)
 }
 
 type Cause = display_period | outage_with_no_end | awaiting_replacement
