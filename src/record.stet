@@ -2,14 +2,72 @@
 import error
 import ./calendar { TownRules }
 import ./display { Change, History, Outage, Version }
+import ./facts { Id }
 import ./hearing { Standing }
-import ./state { Exhibit, Ruling, State, Upload, Withdrawal }
+import ./state { Classification, Exhibit, Outcome, Ruling, State, Upload, Withdrawal }
 
 pub data VersionRecord {
   number: Int,
   upload: Upload,
   rulings: List<Ruling>,
   withdrawals: List<Withdrawal>,
+}
+
+// The record says what the stored rows do.
+pub spec fn VersionRecord.is_true(self, state: State, id: Id) -> Bool {
+  identical(state.uploads.row((id.0, id.1, @number)), some(@upload))
+    and are_rulings(@rulings, state, id, @number)
+    and are_withdrawals(@withdrawals, state, id, @number)
+}
+
+spec fn are_rulings(rulings: [Ruling], state: State, id: Id, version: Int) -> Bool {
+  every change: Classification? {
+    facts.is_ruled(state, id, version, change) == (rulings.last()?.change == change)
+  }
+}
+
+spec fn are_withdrawals(withdrawals: [Withdrawal], state: State, id: Id, version: Int) -> Bool {
+  (every outcome: Outcome? {
+    facts.has_outcome(state, id, version, outcome) == (withdrawals.last()?.outcome == outcome)
+  })
+    and every moment: Moment {
+      facts.is_withdrawn(state, id, version, moment)
+        == any row in withdrawals { row.recorded_at <= moment }
+    }
+}
+
+fn rulings_of(state: State, id: Id, version: Int) -> List<Ruling> {
+  claim are_rulings(result, state, id, version)
+
+  rows = state.rulings.all().under((id.0, id.1, version)).to_list()
+  prove every (key, row) in rows { state.rulings.row((id.0, id.1, version, key.3)) == row }
+  prove every number: Int {
+    if state.rulings.row((id.0, id.1, version, number)) is not none {
+      rows.last() is some((key, _)) and number <= key.3
+    }
+  }
+
+  rows.map(row => row.1)
+}
+
+fn withdrawals_of(state: State, id: Id, version: Int) -> List<Withdrawal> {
+  claim are_withdrawals(result, state, id, version)
+
+  rows = state.withdrawals.all().under((id.0, id.1, version)).to_list()
+  prove every (key, row) in rows { state.withdrawals.row((id.0, id.1, version, key.3)) == row }
+  prove every number: Int {
+    if state.withdrawals.row((id.0, id.1, version, number)) is not none {
+      rows.last() is some((key, _)) and number <= key.3
+    }
+  }
+
+  prove every number: Int {
+    if state.withdrawals.row((id.0, id.1, version, number)) is some(row) {
+      any at in 0..rows.size { rows[at].1 == row }
+    }
+  }
+
+  rows.map(row => row.1)
 }
 
 // The latest ruling is the one that stands.
@@ -22,11 +80,32 @@ pub fn VersionRecord.change(self) -> Change {
   }
 }
 
-// A version comes off display at its first withdrawal. Later ones only change the outcome.
-pub fn VersionRecord.withdrawn_at(self) -> Moment? { @withdrawals.first()?.recorded_at }
+pub proof fn change_is_true(version: VersionRecord, state: State, id: Id, change: Change) {
+  require version.is_true(state, id)
+  claim facts.has_change(state, id, version.number, change) == (version.change() == change)
+}
+
+// A version comes off display at its earliest withdrawal. Later ones only change the outcome.
+pub fn VersionRecord.withdrawn_at(self) -> Moment? {
+  @withdrawals.map(row => row.recorded_at).min()
+}
 
 // `versions` is never empty, and starts with the original.
 pub data ExhibitRecord { number: Int, exhibit: Exhibit, versions: List<VersionRecord> }
+
+// The record has the exhibit's row, and each of its versions, once and in order.
+pub spec fn ExhibitRecord.is_true(self, state: State, proposal: Text) -> Bool {
+  state.exhibits.row((proposal, @number)) == @exhibit
+    and (every version in @versions { version.is_true(state, (proposal, @number)) })
+    and (every later in 0..@versions.size {
+      every at in 0..later { @versions[at].number < @versions[later].number }
+    })
+    and every number: Int {
+      if state.uploads.row((proposal, @number, number)) is not none {
+        any version in @versions { version.number == number }
+      }
+    }
+}
 
 pub fn ExhibitRecord.latest(self) -> read VersionRecord {
   @versions.last() else panic("an exhibit is saved with its first version")
@@ -42,29 +121,73 @@ pub fn ExhibitRecord.standing(self) -> Standing {
   }
 }
 
+pub proof fn standing_is_true(
+  found: ExhibitRecord,
+  state: State,
+  proposal: Text,
+  standing: Standing,
+) {
+  require found.is_true(state, proposal), not found.versions.is_empty()
+  claim facts.has_standing(state, (proposal, found.number), standing)
+    == (found.standing() == standing)
+}
+
 // Fails with 404 if there's no such exhibit.
 pub fn of_exhibit(state: State, proposal: Str, number: Int) -> ExhibitRecord {
-  exhibit = error.found(state.exhibits.get((proposal, number)))
-  versions = state.uploads.all().under((proposal, number)).map(row => {
-    key = row.key()
-    VersionRecord {
-      number: key.2,
-      upload: row.value(),
-      rulings: state.rulings.all().under(key).values(),
-      withdrawals: state.withdrawals.all().under(key).values(),
-    }
+  claim succeeds == (state.exhibits.row((proposal, number)) is not none)
+  claim if succeeds { result.number == number and result.is_true(state, proposal) }
+
+  id: Id = (proposal, number)
+  exhibit = error.found(state.exhibits.get(id))
+  rows = state.uploads.all().under(id).to_list()
+  prove every later in 0..rows.size {
+    every at in 0..later { rows[at].0.2 < rows[later].0.2 }
+  }
+
+  versions = rows.map(((key, upload)) => VersionRecord {
+    number: key.2,
+    upload,
+    rulings: rulings_of(state, id, key.2),
+    withdrawals: withdrawals_of(state, id, key.2),
   })
 
+  prove every at, version in versions { version.number == rows[at].0.2 }
   ExhibitRecord { number, exhibit, versions }
+}
+
+// There's a true record of each of the proposal's exhibits, once and in order.
+pub spec fn are_true(records: [ExhibitRecord], state: State, proposal: Text) -> Bool {
+  (every found in records { found.is_true(state, proposal) })
+    and (every later in 0..records.size {
+      every at in 0..later { records[at].number < records[later].number }
+    })
+    and every number: Int {
+      if state.exhibits.row((proposal, number)) is not none {
+        any found in records { found.number == number }
+      }
+    }
 }
 
 // Fails with 404 if there's no such proposal.
 pub fn of_proposal(state: State, proposal: Str) -> List<ExhibitRecord> {
+  claim succeeds == (state.proposals.row(proposal) is not none)
+  claim if succeeds { are_true(result, state, proposal) }
+
   _ = error.found(state.proposals.get(proposal))
-  state.exhibits.all()
-    .under(proposal)
-    .keys()
-    .map(((_, number)) => of_exhibit(state, proposal, number))
+  keys = state.exhibits.all().under(proposal).keys()
+  prove every later in 0..keys.size {
+    every at in 0..later { keys[at].1 < keys[later].1 }
+  }
+
+  prove every number: Int {
+    if state.exhibits.row((proposal, number)) is not none {
+      any key in keys { key.1 == number }
+    }
+  }
+
+  records = keys.map(((_, number)) => of_exhibit(state, proposal, number))
+  prove every at, found in records { found.number == keys[at].1 }
+  records
 }
 
 // Call this only once a proposal has been found.
