@@ -1,5 +1,6 @@
 // What the stored rows say about an exhibit, for claims to use. It's written from the spec and
 // straight from the rows, so that it shares nothing with the code that reads them.
+import ./calendar { Day }
 import ./display { Change }
 import ./hearing { Standing }
 import ./state { Classification, Outcome, State }
@@ -33,6 +34,10 @@ pub spec fn has_outcome(state: State, id: Id, version: Int, outcome: Outcome?) -
   }
 }
 
+pub spec fn is_uploaded(state: State, id: Id, version: Int, moment: Moment) -> Bool {
+  state.uploads.row((id.0, id.1, version)) is some(upload) and upload.displayed_at <= moment
+}
+
 pub spec fn is_withdrawn(state: State, id: Id, version: Int, moment: Moment) -> Bool {
   any number: Int {
     state.withdrawals.row((id.0, id.1, version, number)) is some(withdrawal)
@@ -63,4 +68,45 @@ pub spec fn has_standing(state: State, id: Id, standing: Standing) -> Bool {
       :dropped => has_outcome(state, id, version, :dropped)
     }
   }
+}
+
+// A version is on display from its upload until it's withdrawn or a later one is uploaded.
+pub spec fn shows(state: State, id: Id, version: Int, moment: Moment) -> Bool {
+  is_uploaded(state, id, version, moment)
+    and not is_withdrawn(state, id, version, moment)
+    and every later: Int {
+      if later > version { not is_uploaded(state, id, later, moment) }
+    }
+}
+
+pub spec fn shows_any(state: State, id: Id, moment: Moment) -> Bool {
+  any version: Int { shows(state, id, version, moment) }
+}
+
+// An outage of the town, the proposal or the exhibit was under way, and hasn't been retracted.
+pub spec fn is_down(state: State, id: Id, moment: Moment) -> Bool {
+  any key: Text {
+    state.outages.row(key) is some(report)
+      and (report.scope.proposal is none or report.scope.proposal == id.0)
+      and (report.scope.exhibit is none or report.scope.exhibit == id.1)
+      and report.retraction is none
+      and report.span.from <= moment
+      and not (report.span.until is some(until) and until <= moment)
+  }
+}
+
+// The exhibit could be read all day, and has had only minor changes since the day began.
+pub spec fn qualifies(state: State, id: Id, day: Day) -> Bool {
+  day.is_display_day
+    and (every moment: Moment {
+      if day.start <= moment < day.end {
+        shows_any(state, id, moment) and not is_down(state, id, moment)
+      }
+    })
+    and every version: Int {
+      if state.uploads.row((id.0, id.1, version)) is some(upload)
+          and upload.displayed_at > day.start {
+        has_change(state, id, version, :minor)
+      }
+    }
 }

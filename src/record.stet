@@ -1,6 +1,7 @@
 // Gathers the stored rows about one exhibit.
 import error
-import ./calendar { TownRules }
+import ./calendar { Day, TownRules }
+import ./counting
 import ./display { Change, History, Outage, Version }
 import ./facts { Id }
 import ./hearing { Standing }
@@ -111,7 +112,13 @@ pub fn ExhibitRecord.latest(self) -> read VersionRecord {
   @versions.last() else panic("an exhibit is saved with its first version")
 }
 
-pub fn ExhibitRecord.first_displayed_at(self) -> Moment { @versions[0].upload.displayed_at }
+pub fn ExhibitRecord.first_displayed_at(self) -> Moment {
+  claim every version in @versions { result <= version.upload.displayed_at }
+  claim any version in @versions { result == version.upload.displayed_at }
+
+  @versions.map(version => version.upload.displayed_at).min()
+    else panic("an exhibit is saved with its first version")
+}
 
 pub fn ExhibitRecord.standing(self) -> Standing {
   match @latest().withdrawals.last()?.outcome {
@@ -195,24 +202,75 @@ pub fn town_rules(state: State) -> TownRules {
   state.town_rules() else panic("the town's rules are set before its first proposal")
 }
 
+// Leaves out the outages that were over by `since`. The town's pile up, and most are older than any
+// one exhibit.
+fn outages_of(state: State, id: Id, since: Moment) -> List<Outage> {
+  claim every moment: Moment {
+    if is_down(result, moment) { facts.is_down(state, id, moment) }
+  }
+
+  claim every moment: Moment {
+    if since <= moment and facts.is_down(state, id, moment) { is_down(result, moment) }
+  }
+
+  reports = state.outages.all_with_key(it => it.proposal, "").values()
+    + state.outages.all_with_key(it => it.proposal, id.0).values()
+  reports
+    .filter(report => {
+      is_affected =
+        (report.scope.proposal else id.0) == id.0 and (report.scope.exhibit else id.1) == id.1
+      was_over = report.span.until is some(until) and until <= since
+      is_affected and report.retraction is none and not was_over
+    })
+    .map(report => report.span)
+}
+
+spec fn is_down(outages: [Outage], moment: Moment) -> Bool {
+  any outage in outages {
+    outage.from <= moment and not (outage.until is some(until) and until <= moment)
+  }
+}
+
+// The history has on display just what the rows do, at every moment.
+pub spec fn ExhibitRecord.is_shown_by(self, history: History, state: State, id: Id) -> Bool {
+  history.versions.size == @versions.size
+    and (every at, version in @versions {
+      every moment: Moment {
+        history.shows(at, moment) == facts.shows(state, id, version.number, moment)
+      }
+    })
+    and every moment: Moment {
+      history.shows_any(moment) == facts.shows_any(state, id, moment)
+    }
+}
+
+// The history has every outage that came while the exhibit was on display, and none that's untrue.
+pub spec fn has_true_outages(history: History, state: State, id: Id) -> Bool {
+  every moment: Moment {
+    if facts.shows_any(state, id, moment) {
+      history.is_down(moment) == facts.is_down(state, id, moment)
+    } else {
+      facts.is_down(state, id, moment) or not history.is_down(moment)
+    }
+  }
+}
+
 pub fn history(state: State, proposal: Str, found: ExhibitRecord) -> History {
+  proved require found.is_true(state, proposal)
+  claim found.is_shown_by(result, state, (proposal, found.number))
+  claim has_true_outages(result, state, (proposal, found.number))
+  claim every day: Day {
+    counting.qualifies(result, day) == facts.qualifies(state, (proposal, found.number), day)
+  }
+
   versions = found.versions.map(version => Version {
     displayed_at: version.upload.displayed_at,
     change: version.change(),
     withdrawn_at: version.withdrawn_at(),
   })
 
-  var outages = List<Outage>()
-  for scope in ["", proposal] {
-    for row in state.outages.all_with_key(it => it.proposal, scope) {
-      report = row.value()
-      is_affected = (report.scope.exhibit else found.number) == found.number
-
-      // The town's outages pile up, and most are older than any one exhibit.
-      was_over = report.span.until is some(until) and until <= found.first_displayed_at()
-      if is_affected and report.retraction is none and not was_over { outages.push(report.span) }
-    }
+  History {
+    versions,
+    outages: outages_of(state, (proposal, found.number), found.first_displayed_at()),
   }
-
-  History { versions, outages }
 }
