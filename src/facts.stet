@@ -1,6 +1,8 @@
 // What the stored rows say about an exhibit, for claims to use. It's written from the spec and
 // straight from the rows, so that it shares nothing with the code that reads them.
-import ./calendar { Day }
+import tzdata
+import zone { Zone }
+import ./calendar { Day, TownRules }
 import ./display { Change }
 import ./hearing { Standing }
 import ./state { Classification, Outcome, State }
@@ -110,3 +112,10 @@ pub spec fn qualifies(state: State, id: Id, day: Day) -> Bool {
       }
     }
 }
+
+// The town's rules are those of the last revision, since revisions are numbered in order.
+pub spec fn town_rules(state: State) -> TownRules? {
+  state.revisions.row(state.revisions.size())?.rules
+}
+
+pub spec fn town_zone(state: State) -> Zone? { tzdata.load((try town_rules(state)).time_zone) }
