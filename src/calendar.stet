@@ -139,6 +139,13 @@ pub fn TownRules.days(self, first: Date, last: Date) -> List<Day> {
 // `today` is a position in `days`.
 pub data Calendar { days: List<Day>, today: Size }
 
+// The days before today are just the ones that are over, and today has begun.
+pub spec fn Calendar.has_today(self, now: Moment) -> Bool {
+  @today <= @days.size
+    and (every at, day in @days { (at < @today) == (day.end <= now) })
+    and (@today == @days.size or @days[@today].start <= now)
+}
+
 // Returns the days from the one that has `since`, or today if that's sooner, until `ahead` days
 // from now.
 pub fn TownRules.calendar(self, since: Moment, now: Moment, ahead: Size) -> Calendar {
@@ -151,12 +158,9 @@ pub fn TownRules.calendar(self, since: Moment, now: Moment, ahead: Size) -> Cale
   )
 
   // It starts early enough to have every day that begins after `since`.
-  claim if not days.is_empty() { days[0].start <= min(since, now) }
+  claim @zone().start_of_day(@zone().to_local(min(since, now)).date) <= min(since, now)
 
-  // The days before today are just the ones that are over, and today has begun.
-  claim result.today <= days.size
-  claim every at, day in days { (at < result.today) == (day.end <= now) }
-  claim if result.today < days.size { days[result.today].start <= now }
+  claim result.has_today(now)
 
   town_zone = @zone()
   first = town_zone.to_local(min(since, now)).date

@@ -1,8 +1,9 @@
 // What the stored rows say about an exhibit, for claims to use. It's written from the spec and
 // straight from the rows, so that it shares nothing with the code that reads them.
+import time { epoch_day }
 import tzdata
 import zone { Zone }
-import ./calendar { Day, TownRules }
+import ./calendar { Calendar, Day, Period, TownRules }
 import ./display { Change }
 import ./hearing { Standing }
 import ./state { Classification, Outcome, State }
@@ -119,3 +120,93 @@ pub spec fn town_rules(state: State) -> TownRules? {
 }
 
 pub spec fn town_zone(state: State) -> Zone? { tzdata.load((try town_rules(state)).time_zone) }
+
+// The calendar is the town's, from the day that has `since` until `ahead` days from now.
+pub spec fn is_calendar(
+  state: State,
+  calendar: Calendar,
+  since: Moment,
+  now: Moment,
+  ahead: Int,
+) -> Bool {
+  rules = town_rules(state) else return false
+  clocks = town_zone(state) else return false
+  (first, today) = (clocks.to_local(min(since, now)).date, clocks.to_local(now).date)
+  rules.is_calendar(clocks, calendar.days, epoch_day(first), epoch_day(today) + ahead)
+    and clocks.start_of_day(first) <= since
+    and calendar.has_today(now)
+}
+
+pub spec fn has_no_upload_before(state: State, id: Id, since: Moment) -> Bool {
+  every version: Int {
+    if state.uploads.row((id.0, id.1, version)) is some(upload) { since <= upload.displayed_at }
+  }
+}
+
+pub spec fn is_listed(state: State, id: Id) -> Bool { state.exhibits.row(id) is not none }
+
+pub spec fn period(state: State, id: Id) -> Period? {
+  (try town_rules(state)).display_periods.get((try state.exhibits.row(id)).kind)
+}
+
+// From here on, a day is given by its position in the calendar.
+pub spec fn days_before(state: State, id: Id, days: [Day], at: Int) -> Int {
+  days.first_items(max(at, 0)).count(day => qualifies(state, id, day))
+}
+
+pub spec fn has_served(state: State, id: Id, days: [Day], at: Int) -> Bool {
+  period(state, id) is some(needed) and days_before(state, id, days, at) >= needed
+}
+
+pub spec fn is_ready(state: State, id: Id, days: [Day], at: Int) -> Bool {
+  has_standing(state, id, :dropped)
+    or (has_standing(state, id, :displayed) and has_served(state, id, days, at))
+}
+
+// It's a hearing day that isn't past.
+pub spec fn is_open(calendar: Calendar, at: Int) -> Bool {
+  calendar.today <= at < calendar.days.size and calendar.days[at].is_hearing_day
+}
+
+pub spec fn is_allowed(state: State, proposal: Text, calendar: Calendar, at: Int) -> Bool {
+  is_open(calendar, at)
+    and (any number: Int {
+      is_listed(state, (proposal, number)) and not has_standing(state, (proposal, number), :dropped)
+    })
+    and every number: Int {
+      if is_listed(state, (proposal, number)) {
+        is_ready(state, (proposal, number), calendar.days, at)
+      }
+    }
+}
+
+// There's an open day before `hearing`, and this exhibit alone rules out every such day.
+pub spec fn delays(state: State, id: Id, calendar: Calendar, hearing: Int) -> Bool {
+  (any at in calendar.today..hearing { is_open(calendar, at) })
+    and every at in calendar.today..hearing {
+      if is_open(calendar, at) { not is_ready(state, id, calendar.days, at) }
+    }
+}
+
+// However the outages and withdrawals fall, neighbors get a whole period after the day of any
+// upload that isn't ruled minor. `uploaded_on` is that day.
+pub proof fn no_hearing_comes_too_soon(
+  state: State,
+  id: Id,
+  version: Int,
+  days: [Day],
+  uploaded_on: Size,
+  hearing: Size,
+) {
+  require hearing < days.size, uploaded_on < days.size
+  require state.uploads.row((id.0, id.1, version)) is some(upload)
+    and every at in 0..=uploaded_on { days[at].start < upload.displayed_at }
+  require not has_change(state, id, version, :minor), not has_standing(state, id, :dropped)
+  claim if is_ready(state, id, days, hearing) {
+    period(state, id) is some(needed) and hearing > uploaded_on + needed
+  }
+
+  split = min(hearing, uploaded_on + 1)
+  count_range(days[..split], day => qualifies(state, id, day))
+  count_range(days[split..hearing], day => qualifies(state, id, day))
+}

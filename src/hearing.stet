@@ -11,12 +11,12 @@ pub type Standing = displayed | awaiting_replacement | dropped
 
 pub data Exhibit { history: History, period: Period, standing: Standing }
 
-spec fn Exhibit.days_before(self, days: [Day], at: Int) -> Int {
+pub spec fn Exhibit.days_before(self, days: [Day], at: Int) -> Int {
   days.first_items(max(at, 0)).count(day => qualifies(@history, day))
 }
 
 // The hearing's own day doesn't count, since the hearing is held before it's over.
-spec fn Exhibit.is_ready(self, days: [Day], at: Int) -> Bool {
+pub spec fn Exhibit.is_ready(self, days: [Day], at: Int) -> Bool {
   @standing is :dropped or (@standing is :displayed and @days_before(days, at) >= @period)
 }
 
@@ -24,7 +24,7 @@ spec fn is_open(days: [Day], today: Int, at: Int) -> Bool {
   0 <= today <= at < days.size and days[at].is_hearing_day
 }
 
-spec fn is_allowed(exhibits: [Exhibit], days: [Day], today: Int, at: Int) -> Bool {
+pub spec fn is_allowed(exhibits: [Exhibit], days: [Day], today: Int, at: Int) -> Bool {
   is_open(days, today, at)
     and (any exhibit in exhibits { exhibit.standing is not :dropped })
     and every exhibit in exhibits { exhibit.is_ready(days, at) }
@@ -32,7 +32,7 @@ spec fn is_allowed(exhibits: [Exhibit], days: [Day], today: Int, at: Int) -> Boo
 
 // There's a day before `hearing` on which it could have been held, and this exhibit alone would
 // rule out every such day.
-spec fn Exhibit.delays(self, days: [Day], today: Int, hearing: Int) -> Bool {
+pub spec fn Exhibit.delays(self, days: [Day], today: Int, hearing: Int) -> Bool {
   (any at in today..hearing { is_open(days, today, at) }) and every at in today..hearing {
     if is_open(days, today, at) { not @is_ready(days, at) }
   }

@@ -1,10 +1,13 @@
 // The routes that say how far a proposal's notice has got, and when it can be heard.
+part proofs/notice
+
 import json { Json }
 import time { Date }
 import server/http { Anyone, Request }
 import server/verbs { Verbs }
-import ./calendar { Calendar }
+import ./calendar { Calendar, Day }
 import ./counting { Verdict }
+import ./facts { Id }
 import ./hearing { Standing }
 import ./record { ExhibitRecord }
 import ./state { database, State }
@@ -18,10 +21,10 @@ pub fn add_routes(edit router: http.Router<Text>) {
   router.read("GET /proposals/:proposal/exhibits/:exhibit/days", list_days)
 }
 
-// Returns the days from the first of these exhibits' uploads until `ahead` days from now.
-fn calendar_for(state: State, records: [ExhibitRecord], now: Moment, ahead: Size) -> Calendar {
-  first_upload = records.map(found => found.first_displayed_at()).min() else now
-  record.town_rules(state).calendar(first_upload, now, ahead)
+fn calendar_for(state: State, since: Moment, now: Moment, ahead: Size) -> Calendar {
+  claim facts.is_calendar(state, result, since, now, ahead)
+
+  record.town_rules(state).calendar(since, now, ahead)
 }
 
 type Cause = display_period | outage_with_no_end | awaiting_replacement
@@ -60,45 +63,207 @@ fn cause_of_delay(exhibit: hearing.Exhibit, progress: Progress) -> Cause {
   }
 }
 
-fn assess(state: State, proposal: Str, now: Moment) -> HearingView {
-  records = record.of_proposal(state, proposal)
-  Calendar { days, today } = calendar_for(state, records, now, days_ahead)
-  exhibits = records.map(found => hearing.Exhibit {
+// The exhibit that's scheduled has the qualifying days, the period and the standing that its rows
+// do.
+spec fn is_true(exhibit: hearing.Exhibit, state: State, id: Id) -> Bool {
+  (every day: Day {
+    counting.qualifies(exhibit.history, day) == facts.qualifies(state, id, day)
+  })
+    and facts.period(state, id) == exhibit.period
+    and every standing: Standing {
+      facts.has_standing(state, id, standing) == (exhibit.standing == standing)
+    }
+}
+
+fn exhibit_to_schedule(state: State, proposal: Str, found: ExhibitRecord) -> hearing.Exhibit {
+  proved require found.is_true(state, proposal)
+  claim is_true(result, state, (proposal, found.number))
+
+  exhibit = hearing.Exhibit {
     history: record.history(state, proposal, found),
     period: state.period_of(found.exhibit.kind) else panic("a kind that's in use has a period"),
     standing: found.standing(),
-  })
+  }
 
+  prove every standing: Standing {
+    facts.has_standing(state, (proposal, found.number), standing) == (exhibit.standing == standing)
+  } by {
+    record.standing_is_true(found, state, proposal, standing)
+  }
+
+  exhibit
+}
+
+// The exhibit's standing, period, count and last day needed are as its rows have them.
+spec fn Progress.is_true(self, state: State, proposal: Text, calendar: Calendar) -> Bool {
+  (id, days) = ((proposal, @exhibit), calendar.days)
+  facts.has_standing(state, id, @standing)
+    and facts.period(state, id) == @required_days
+    and @qualifying_days == facts.days_before(state, id, days, calendar.today)
+    and match @last_day_needed {
+      none => not facts.has_served(state, id, days, days.size)
+      some(date) => any at in 0..days.size {
+        days[at].date == date
+          and facts.has_served(state, id, days, at + 1)
+          and not facts.has_served(state, id, days, at)
+      }
+    }
+}
+
+fn progress_of(
+  state: State,
+  proposal: Str,
+  found: ExhibitRecord,
+  exhibit: hearing.Exhibit,
+  calendar: Calendar,
+) -> Progress {
+  proved require is_true(exhibit, state, (proposal, found.number))
+  claim result.exhibit == found.number and result.is_true(state, proposal, calendar)
+
+  Calendar { days, today } = calendar
+  prove every at in 0..=days.size {
+    exhibit.days_before(days, at) == facts.days_before(state, (proposal, found.number), days, at)
+  } by {
+    counts_agree(exhibit, state, (proposal, found.number), days, at)
+  }
+
+  Progress {
+    exhibit: found.number,
+    title: found.exhibit.title,
+    kind: found.exhibit.kind,
+    standing: exhibit.standing,
+    awaits_ruling: found.versions.any(version => version.change() is :unclassified),
+    required_days: exhibit.period,
+    qualifying_days: counting.count_qualifying(exhibit.history, days[..today]),
+    last_day_needed: exhibit.last_day_needed(days).map(at => days[at].date),
+  }
+}
+
+// `limit` is the position of the first day on which the rows allow a hearing, or else the
+// calendar's size.
+spec fn is_earliest(state: State, proposal: Text, calendar: Calendar, limit: Int) -> Bool {
+  0 <= limit <= calendar.days.size
+    and (limit == calendar.days.size or facts.is_allowed(state, proposal, calendar, limit))
+    and every at in 0..limit { not facts.is_allowed(state, proposal, calendar, at) }
+}
+
+// The report gives the earliest hearing, each exhibit's progress, and just the exhibits that delay
+// it.
+spec fn HearingView.is_true(
+  self,
+  state: State,
+  proposal: Text,
+  calendar: Calendar,
+  limit: Int,
+) -> Bool {
+  calendar.days.get(calendar.today)?.date == @today
+    and is_earliest(state, proposal, calendar, limit)
+    and calendar.days.get(limit)?.date == @earliest_hearing
+    and (every progress in @exhibits { progress.is_true(state, proposal, calendar) })
+    and every number: Int {
+      id = (proposal, number)
+      (any progress in @exhibits { progress.exhibit == number }) == facts.is_listed(state, id)
+        and (any delay in @delayed_by { delay.exhibit == number })
+          == (facts.is_listed(state, id) and facts.delays(state, id, calendar, limit))
+    }
+}
+
+fn assess_on(
+  state: State,
+  proposal: Str,
+  records: [ExhibitRecord],
+  calendar: Calendar,
+) -> HearingView {
+  proved require record.are_true(records, state, proposal)
+  claim any limit in 0..=calendar.days.size { result.is_true(state, proposal, calendar, limit) }
+
+  Calendar { days, today } = calendar
+  exhibits = records.map(found => exhibit_to_schedule(state, proposal, found))
+  prove are_true(exhibits, records, state, proposal)
   schedule = hearing.schedule(exhibits, days, today)
-  var view = HearingView {
+  spec limit = schedule.hearing else days.size
+  prove every at in 0..days.size {
+    hearing.is_allowed(exhibits, days, today, at) == facts.is_allowed(state, proposal, calendar, at)
+  } by {
+    allowed_days_agree(exhibits, records, state, proposal, calendar, at)
+  }
+
+  prove is_earliest(state, proposal, calendar, limit)
+  prove every index, found in records {
+    schedule.is_delaying[index] == facts.delays(state, (proposal, found.number), calendar, limit)
+  } by {
+    delays_agree(exhibits[index], state, (proposal, found.number), calendar, limit)
+  }
+
+  var delayed_by = List<Delay>(), progresses = List<Progress>()
+  for index, found in records {
+    invariant progresses.size == index
+    invariant every at in 0..index {
+      progresses[at].exhibit == records[at].number
+        and progresses[at].is_true(state, proposal, calendar)
+    }
+
+    invariant every delay in delayed_by {
+      any at in 0..index {
+        schedule.is_delaying[at] and delay.exhibit == records[at].number
+      }
+    }
+
+    invariant every at in 0..index {
+      if schedule.is_delaying[at] {
+        any delay in delayed_by { delay.exhibit == records[at].number }
+      }
+    }
+
+    progress = progress_of(state, proposal, found, exhibits[index], calendar)
+    if schedule.is_delaying[index] {
+      cause = cause_of_delay(exhibits[index], progress)
+      delayed_by.push(Delay { exhibit: found.number, title: found.exhibit.title, cause })
+    }
+
+    progresses.push(progress)
+  }
+
+  view = HearingView {
     today: days[today].date,
     earliest_hearing: schedule.hearing.map(at => days[at].date),
-    delayed_by: [],
-    exhibits: [],
+    delayed_by,
+    exhibits: progresses,
   }
 
-  for index, exhibit in exhibits {
-    found = records[index]
-    progress = Progress {
-      exhibit: found.number,
-      title: found.exhibit.title,
-      kind: found.exhibit.kind,
-      standing: exhibit.standing,
-      awaits_ruling: found.versions.any(version => version.change() is :unclassified),
-      required_days: exhibit.period,
-      qualifying_days: counting.count_qualifying(exhibit.history, days[..today]),
-      last_day_needed: exhibit.last_day_needed(days).map(at => days[at].date),
-    }
-
-    if schedule.is_delaying[index] {
-      cause = cause_of_delay(exhibit, progress)
-      view.delayed_by.push(Delay { exhibit: found.number, title: found.exhibit.title, cause })
-    }
-
-    view.exhibits.push(progress)
-  }
-
+  prove view.is_true(state, proposal, calendar, limit)
   view
+}
+
+// The calendar is the town's, from the proposal's first upload until ten years from now.
+spec fn is_long_enough(calendar: Calendar, state: State, proposal: Text, now: Moment) -> Bool {
+  any since: Moment {
+    facts.is_calendar(state, calendar, since, now, 3_653) and every number: Int {
+      if facts.is_listed(state, (proposal, number)) {
+        facts.has_no_upload_before(state, (proposal, number), since)
+      }
+    }
+  }
+}
+
+fn assess(state: State, proposal: Str, now: Moment) -> HearingView {
+  claim succeeds == (state.proposals.row(proposal) is not none)
+  claim if succeeds {
+    any calendar: Calendar {
+      is_long_enough(calendar, state, proposal, now)
+        and any limit in 0..=calendar.days.size { result.is_true(state, proposal, calendar, limit) }
+    }
+  }
+
+  records = record.of_proposal(state, proposal)
+  since = records.map(found => found.first_displayed_at()).min() else now
+  calendar = calendar_for(state, since, now, days_ahead)
+  prove every found in records {
+    facts.has_no_upload_before(state, (proposal, found.number), since)
+  }
+
+  prove is_long_enough(calendar, state, proposal, now)
+  assess_on(state, proposal, records, calendar)
 }
 
 fn show_hearing(_: Anyone, request: Request, proposal: Str) -> HearingView {
@@ -115,7 +280,7 @@ fn list_days(_: Anyone, request: Request, proposal: Str, exhibit: Int) -> DayLis
   database.read(request, state => {
     found = record.of_exhibit(state, proposal, exhibit)
     history = record.history(state, proposal, found)
-    Calendar { days, today } = calendar_for(state, [found], now, 0)
+    Calendar { days, today } = calendar_for(state, found.first_displayed_at(), now, 0)
     DayList {
       days: days[..today].map(day => DayView {
         date: day.date,

@@ -1,0 +1,65 @@
+// Lemmas that carry hearing.stet's claims, which are about histories, over to the stored rows.
+part of notice
+
+proof fn counts_agree(exhibit: hearing.Exhibit, state: State, id: Id, days: [Day], at: Int) {
+  require is_true(exhibit, state, id)
+  claim exhibit.days_before(days, at) == facts.days_before(state, id, days, at)
+  claim exhibit.is_ready(days, at) == facts.is_ready(state, id, days, at)
+
+  count_same(
+    days.first_items(max(at, 0)),
+    day => counting.qualifies(exhibit.history, day),
+    day => facts.qualifies(state, id, day),
+  )
+}
+
+spec fn are_true(
+  exhibits: [hearing.Exhibit],
+  records: [ExhibitRecord],
+  state: State,
+  proposal: Text,
+) -> Bool {
+  record.are_true(records, state, proposal)
+    and exhibits.size == records.size
+    and every index, exhibit in exhibits {
+      is_true(exhibit, state, (proposal, records[index].number))
+    }
+}
+
+proof fn allowed_days_agree(
+  exhibits: [hearing.Exhibit],
+  records: [ExhibitRecord],
+  state: State,
+  proposal: Text,
+  calendar: Calendar,
+  at: Int,
+) {
+  require are_true(exhibits, records, state, proposal)
+  claim hearing.is_allowed(exhibits, calendar.days, calendar.today, at)
+    == facts.is_allowed(state, proposal, calendar, at)
+
+  prove every index, exhibit in exhibits {
+    exhibit.is_ready(calendar.days, at)
+      == facts.is_ready(state, (proposal, records[index].number), calendar.days, at)
+  } by {
+    counts_agree(exhibit, state, (proposal, records[index].number), calendar.days, at)
+  }
+}
+
+proof fn delays_agree(
+  exhibit: hearing.Exhibit,
+  state: State,
+  id: Id,
+  calendar: Calendar,
+  limit: Int,
+) {
+  require is_true(exhibit, state, id)
+  claim exhibit.delays(calendar.days, calendar.today, limit)
+    == facts.delays(state, id, calendar, limit)
+
+  prove every at in calendar.today..limit {
+    exhibit.is_ready(calendar.days, at) == facts.is_ready(state, id, calendar.days, at)
+  } by {
+    counts_agree(exhibit, state, id, calendar.days, at)
+  }
+}
