@@ -41,7 +41,7 @@ fn classify(
     }
 
     state.rulings.insert((proposal, exhibit, version, number), ruling)
-    Created(exhibits.view(proposal, record.of_exhibit(state, proposal, exhibit))).respond()
+    Created(exhibits.view(state, proposal, exhibit)).respond()
   })
 }
 
@@ -71,6 +71,6 @@ fn withdraw(
 
     number = state.withdrawals.count_under((proposal, exhibit, version)) + 1
     state.withdrawals.insert((proposal, exhibit, version, number), withdrawal)
-    Created(exhibits.view(proposal, record.of_exhibit(state, proposal, exhibit))).respond()
+    Created(exhibits.view(state, proposal, exhibit)).respond()
   })
 }

@@ -5,9 +5,10 @@ import server/attachments
 import server/http { Anyone, Request }
 import server/verbs { Verbs }
 import ./display { Change }
+import ./facts { Id }
 import ./hearing { Standing }
 import ./record { ExhibitRecord, VersionRecord }
-import ./state { Classification, database, Outcome }
+import ./state { Classification, database, Outcome, State }
 
 pub fn add_routes(edit router: http.Router<Text>) {
   router.read("GET /proposals/:proposal/exhibits", list)
@@ -64,28 +65,83 @@ fn version_view(proposal: Str, exhibit: Int, version: VersionRecord) -> VersionV
   }
 }
 
-pub fn view(proposal: Str, found: ExhibitRecord) -> ExhibitView {
+spec fn VersionView.is_true(self, state: State, id: Id) -> Bool {
+  state.uploads.row((id.0, id.1, @version)) is some(upload)
+    and @displayed_at == upload.displayed_at
+    and @filename == upload.filename
+    and @bytes == upload.file.blob.size
+    and @sha256 == upload.file.sha256
+    and facts.has_change(state, id, @version, @change)
+}
+
+// Every version that was ever uploaded is listed as it's stored, and no other is.
+spec fn ExhibitView.is_true(self, state: State, proposal: Text) -> Bool {
+  id = (proposal, @exhibit)
+  facts.has_standing(state, id, @standing)
+    and (every listed in @versions { listed.is_true(state, id) })
+    and every version: Int {
+      if state.uploads.row((proposal, @exhibit, version)) is not none {
+        any listed in @versions { listed.version == version }
+      }
+    }
+}
+
+// Fails with 404 if there's no such exhibit.
+pub fn view(state: State, proposal: Str, number: Int) -> ExhibitView {
+  claim succeeds == facts.is_listed(state, (proposal, number))
+  claim if succeeds { result.exhibit == number and result.is_true(state, proposal) }
+
+  found = record.of_exhibit(state, proposal, number)
+  standing = found.standing()
+  proof record.standing_is_true(found, state, proposal, standing)
+  versions = found.versions.map(version => version_view(proposal, number, version))
+  prove every at, version in found.versions {
+    versions[at].version == version.number and versions[at].is_true(state, (proposal, number))
+  } by {
+    record.change_is_true(version, state, (proposal, number), versions[at].change)
+  }
+
   ExhibitView {
-    exhibit: found.number,
+    exhibit: number,
     title: found.exhibit.title,
     kind: found.exhibit.kind,
-    standing: found.standing(),
-    versions: found.versions.map(version => version_view(proposal, found.number, version)),
+    standing,
+    versions,
   }
 }
 
 data ExhibitList is Json { exhibits: List<ExhibitView> }
 
-fn list(_: Anyone, request: Request, proposal: Str) -> ExhibitList {
-  database.read(request, state => {
-    ExhibitList {
-      exhibits: record.of_proposal(state, proposal).map(found => view(proposal, found)),
+fn view_all(state: State, proposal: Str) -> ExhibitList {
+  claim succeeds == (state.proposals.row(proposal) is not none)
+  claim if succeeds {
+    every listed in result.exhibits { listed.is_true(state, proposal) }
+  }
+
+  claim if succeeds {
+    every number: Int {
+      (any listed in result.exhibits { listed.exhibit == number })
+        == facts.is_listed(state, (proposal, number))
     }
-  })
+  }
+
+  _ = error.found(state.proposals.get(proposal))
+  keys = state.exhibits.all().under(proposal).keys()
+  prove every number: Int {
+    facts.is_listed(state, (proposal, number)) == any key in keys { key.1 == number }
+  }
+
+  exhibits = keys.map(((_, number)) => view(state, proposal, number))
+  prove every at, listed in exhibits { listed.exhibit == keys[at].1 }
+  ExhibitList { exhibits }
+}
+
+fn list(_: Anyone, request: Request, proposal: Str) -> ExhibitList {
+  database.read(request, state => view_all(state, proposal))
 }
 
 fn show(_: Anyone, request: Request, proposal: Str, exhibit: Int) -> ExhibitView {
-  database.read(request, state => view(proposal, record.of_exhibit(state, proposal, exhibit)))
+  database.read(request, state => view(state, proposal, exhibit))
 }
 
 fn download(

@@ -47,7 +47,7 @@ fn add_version(
   version = state.uploads.count_under((proposal, exhibit)) + 1
   displayed_at = state.next_moment(proposal, exhibit, tx.now)
   state.uploads.insert((proposal, exhibit, version), Upload { file, filename, displayed_at })
-  Created(exhibits.view(proposal, record.of_exhibit(state, proposal, exhibit))).respond()
+  Created(exhibits.view(state, proposal, exhibit)).respond()
 }
 
 data NewExhibit is http.Query { title: Title, kind: Kind, filename: Filename }
