@@ -38,7 +38,10 @@ fn sign_in(request: http.SignInRequest) -> auth.SignIn<Text> {
   members.identify_caller(request, database.members())
 }
 
-fn main() {
+fn main() { serve(uploads.max_proposal_bytes) }
+
+// A test passes a smaller limit.
+fn serve(max_proposal_bytes: Size) {
   system.private_file_modes()  // so that this machine's other users can't read what it saves
   host = settings.host("HOST") else "127.0.0.1"
   port = settings.port("PORT") else 8080
@@ -50,7 +53,7 @@ fn main() {
 
   // Check the settings first, since opening the data may upgrade it, and that can't be undone.
   http_config.validate(host)
-  files = attachments.Options { max_bytes_per_owner: uploads.max_proposal_bytes }
+  files = attachments.Options { max_bytes_per_owner: max_proposal_bytes }
   with saved_state.Store = database.open(saved_state.Options { files }) {
     members.add_admin_from_env("CLERK_NAME", "CLERK_PASSWORD", database, clerk_role)
     cores.each(config.core_count(port), _ => {

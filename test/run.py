@@ -8,6 +8,7 @@ import hashlib
 import http.client
 import json
 import os
+import shutil
 import subprocess
 import time
 from concurrent.futures import ThreadPoolExecutor
@@ -15,6 +16,7 @@ from concurrent.futures import ThreadPoolExecutor
 PORT = int(os.environ["PORT"])
 WEEK = ["monday", "tuesday", "wednesday", "thursday", "friday", "saturday", "sunday"]
 MAX_FILE_BYTES, MAX_EXHIBITS, MAX_VERSIONS, MAX_PERIOD = 200 << 20, 200, 100, 365
+MAX_PROPOSAL_BYTES = 3 << 30
 
 
 def start():
@@ -42,6 +44,25 @@ def send(method, path, body=None, token=None, status=200, headers=()):
 
 def call(*args, **options):
     return json.loads(send(*args, **options))
+
+
+def fill_a_proposal(clerk, ann, largest):
+    """Another proposal of the same applicant's takes 3 GiB to the byte, and no more."""
+    if shutil.disk_usage(".").free < MAX_PROPOSAL_BYTES + (1 << 30):
+        with open(os.environ["SKIP_FILE"], "w") as reason:
+            reason.write("the rest passed, but filling a proposal needs 4 GiB of free disk")
+        return
+
+    path = "/proposals/" + call("POST", "/proposals", {"title": "Shed", "applicant": "ann"}, clerk, 201)["id"]
+    new_exhibit = f"{path}/exhibits?title=Plan&kind=plan&filename=plan.pdf"
+    whole_files, rest = divmod(MAX_PROPOSAL_BYTES, MAX_FILE_BYTES)
+    for _ in range(whole_files):
+        call("POST", new_exhibit, largest, ann, 201)
+    replacement = f"{path}/exhibits/1/versions?filename=plan.pdf"
+    call("POST", replacement, largest[:rest - 1], ann, 201)
+    assert call("POST", replacement, b"12", ann, 403)["error"] == "over_quota"
+    call("POST", replacement, b"1", ann, 201)
+    assert call("POST", new_exhibit, b"2", ann, 403)["error"] == "over_quota"
 
 
 def main():
@@ -88,6 +109,8 @@ def main():
         report = call("GET", f"{path}/hearing")
         print(f"the longest search took {time.monotonic() - began:.3f} s")
         assert report["earliest_hearing"] is None and len(report["delayed_by"]) == MAX_EXHIBITS
+
+        fill_a_proposal(clerk, ann, largest)
 
         server.terminate()
         assert server.wait(30) == 0, "the server didn't stop cleanly"
