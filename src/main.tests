@@ -613,6 +613,12 @@ fn set_up_applicant(name: Str) -> Customer {
     json.object().put("password", password).put("new_password", password).finish(),
   )
   (clerk, applicant) = (log_in("clerk"), log_in(name))
+  for day_name in weekday_names([1, 2, 3, 4, 5, 6]) {
+    rules =
+      town_rules.replace(`"monday","tuesday","wednesday","thursday","friday"`, json.quote(day_name))
+    _ = clerk.put("/town", rules.replace(`"2027-03-17"`, `"2027-03-17","2027-03-18"`))
+  }
+
   _ = clerk.put("/town", town_rules)
   id = open_proposal(clerk, "{name}'s barn", name).text_at("id")
   town = Town { clerk, ann: applicant, path: "/proposals/{id}" }
