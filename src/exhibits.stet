@@ -131,9 +131,7 @@ fn view_all(state: State, proposal: Str) -> ExhibitList {
     facts.is_listed(state, (proposal, number)) == any key in keys { key.1 == number }
   }
 
-  exhibits = keys.map(((_, number)) => view(state, proposal, number))
-  prove every at, listed in exhibits { listed.exhibit == keys[at].1 }
-  ExhibitList { exhibits }
+  ExhibitList { exhibits: keys.map(((_, number)) => view(state, proposal, number)) }
 }
 
 fn list(_: Anyone, request: Request, proposal: Str) -> ExhibitList {

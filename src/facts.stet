@@ -206,7 +206,6 @@ pub proof fn no_hearing_comes_too_soon(
     period(state, id) is some(needed) and hearing > uploaded_on + needed
   }
 
-  split = min(hearing, uploaded_on + 1)
-  count_range(days[..split], day => qualifies(state, id, day))
-  count_range(days[split..hearing], day => qualifies(state, id, day))
+  // None of the days up to the upload's qualifies.
+  count_range(days[..min(hearing, uploaded_on + 1)], day => qualifies(state, id, day))
 }

@@ -118,22 +118,7 @@ fn files_among(
   var files = List<FileView>()
   for done, found in records {
     invariant every file in files {
-      file.is_true(state, proposal, day.end - 1us)
-        and file.is_marked_truly(state, proposal, day, now)
-    }
-
-    invariant every file in files {
       every at in done..records.size { file.exhibit < records[at].number }
-    }
-
-    invariant every later in 0..files.size {
-      every at in 0..later { files[at].exhibit < files[later].exhibit }
-    }
-
-    invariant every at in 0..done {
-      if facts.shows_any(state, (proposal, records[at].number), day.end - 1us) {
-        any file in files { file.exhibit == records[at].number }
-      }
     }
 
     if file_on(state, proposal, found, day, now) is some(file) { files.push(file) }

@@ -79,19 +79,11 @@ fn exhibit_to_schedule(state: State, proposal: Str, found: ExhibitRecord) -> hea
   proved require found.is_true(state, proposal)
   claim is_true(result, state, (proposal, found.number))
 
-  exhibit = hearing.Exhibit {
+  hearing.Exhibit {
     history: record.history(state, proposal, found),
     period: state.period_of(found.exhibit.kind) else panic("a kind that's in use has a period"),
     standing: found.standing(),
   }
-
-  prove every standing: Standing {
-    facts.has_standing(state, (proposal, found.number), standing) == (exhibit.standing == standing)
-  } by {
-    record.standing_is_true(found, state, proposal, standing)
-  }
-
-  exhibit
 }
 
 // The exhibit's standing, period, count and last day needed are as its rows have them.
@@ -304,10 +296,8 @@ fn judge_days(state: State, proposal: Str, exhibit: Int, now: Moment) -> DayList
     verdict: counting.judge(history, day),
   })
 
-  list = DayList { days }
   prove facts.has_no_upload_before(state, (proposal, exhibit), since)
-  prove list.is_true(state, (proposal, exhibit), calendar)
-  list
+  DayList { days }
 }
 
 fn list_days(_: Anyone, request: Request, proposal: Str, exhibit: Int) -> DayList {

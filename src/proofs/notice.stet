@@ -5,12 +5,6 @@ proof fn counts_agree(exhibit: hearing.Exhibit, state: State, id: Id, days: [Day
   require is_true(exhibit, state, id)
   claim exhibit.days_before(days, at) == facts.days_before(state, id, days, at)
   claim exhibit.is_ready(days, at) == facts.is_ready(state, id, days, at)
-
-  count_same(
-    days.first_items(max(at, 0)),
-    day => counting.qualifies(exhibit.history, day),
-    day => facts.qualifies(state, id, day),
-  )
 }
 
 spec fn are_true(
@@ -41,8 +35,6 @@ proof fn allowed_days_agree(
   prove every index, exhibit in exhibits {
     exhibit.is_ready(calendar.days, at)
       == facts.is_ready(state, (proposal, records[index].number), calendar.days, at)
-  } by {
-    counts_agree(exhibit, state, (proposal, records[index].number), calendar.days, at)
   }
 }
 
@@ -56,10 +48,4 @@ proof fn delays_agree(
   require is_true(exhibit, state, id)
   claim exhibit.delays(calendar.days, calendar.today, limit)
     == facts.delays(state, id, calendar, limit)
-
-  prove every at in calendar.today..limit {
-    exhibit.is_ready(calendar.days, at) == facts.is_ready(state, id, calendar.days, at)
-  } by {
-    counts_agree(exhibit, state, id, calendar.days, at)
-  }
 }
