@@ -12,6 +12,9 @@
 5. **Should the service notice its own downtime?** It doesn't. The clerk records that as an outage.
 6. **Can a file ever be taken down,** say for private details in it? No. A withdrawn or replaced
    version can still be downloaded, since the file set of any past day has to be.
+7. **What if the machine's clock is wrong?** The service believes it. An exhibit's history stays in
+   order, but one that's first uploaded while the clock is days slow is credited with those days.
+   The clerk can take them back by recording an outage.
 
 ## Rules that must always hold
 1. A day counts for an exhibit only if I could have read it at every moment of that day.
@@ -22,6 +25,8 @@
    any day.
 6. Only a proposal's applicant uploads to it, and only a clerk classifies, withdraws, records
    outages or sets the town's rules.
+7. Nobody can backdate or postdate an upload or a withdrawal, and an exhibit's history is in order.
+8. Every exhibit has a first version, and every ruling or withdrawal is about a version that exists.
 
 ## Other rules
 - A clerk opens each proposal, for an applicant who has an account and isn't a clerk. The
@@ -33,8 +38,8 @@
 - The applicant chooses an exhibit's kind, which never changes. If it's wrong, the clerk drops the
   exhibit and the applicant uploads it again.
 - A clerk corrects a ruling, or a withdrawal's outcome, by making another. The latest one stands.
-- Only an exhibit's latest version can be withdrawn. A new upload puts a withdrawn exhibit back, even
-  a dropped one, and is classified like any replacement.
+- Only an exhibit's latest version can be withdrawn. A new upload puts a withdrawn exhibit back,
+  even a dropped one, and is classified like any replacement.
 - An outage with no `proposal` covers every proposal. One with no end leaves no date for an exhibit
   that hasn't served its period by then.
 - The earliest hearing is today at the soonest, and is a forecast: it assumes that nothing more
@@ -42,7 +47,8 @@
   day in the next ten years will do.
 - `qualifying_days` counts only days that are over, and goes on rising after the period is served.
 - A file set leaves out an exhibit that was off display when the day ended. It keeps one that had an
-  outage, marked `had_outage`. Today's is the set so far, and a later day's is refused.
+  outage, marked `had_outage`, unless that was over before its first upload. Today's is the set so
+  far, so an outage that's still to come doesn't mark it. A later day's is refused.
 - A display period is 1 to 365 days. A kind that's in use can't leave the town's rules, and the time
   zone can't change once there's a proposal.
 - Accounts can't be deleted, since the record refers to them.

@@ -76,26 +76,63 @@ A file may have 200 MiB, an exhibit 100 versions, and a proposal 200 exhibits an
 
 ## What's proved, and what's tested
 
-Proved, given each exhibit's history and the calendar:
+**Proved of every route that writes,** and also checked at each write (`State.rules` in
+src/state.stet):
+- No row of the public record is changed or removed, except to end or retract an outage.
+- Only a proposal's applicant adds an exhibit or a version, and only a clerk adds anything else to
+  the record.
+- An upload or a withdrawal is dated when it's saved. If the clock is behind the exhibit's last
+  upload or withdrawal, it takes that one's time instead, so the history stays in order.
+- A clerk's rows name that clerk, and all but withdrawals have exactly the time that they were
+  saved.
+- An exhibit comes with its first version, and revisions, exhibits, versions, rulings and
+  withdrawals are numbered in order.
+- A row is about something that exists. A ruling is about a replacement, and a withdrawal about the
+  exhibit's latest version.
+
+**Proved of what's read,** from the stored rows to the values in the reply. src/facts.stet says what
+the rows mean.
 - A day counts exactly when it's a display day, some version was on display with no outage at every
-  moment of it, and every version uploaded since it began is a minor one.
+  moment of it, and every version uploaded since it began has "minor" as its latest ruling. The
+  outages are those of the town, the proposal or the exhibit that haven't been retracted.
 - A minor replacement loses no day. After any other, no day counts on which an earlier version was
-  still showing.
+  still showing. Those two are proved of the history that's built from the rows.
+- No hearing comes within an exhibit's period of an upload that isn't ruled minor, unless the
+  exhibit is dropped.
+- The calendar has each of the town's dates from the first upload until ten years from today, once
+  and in order. Each runs between the town's midnights, and is a display day or a hearing day
+  exactly when the latest rules' weekdays and holidays make it one.
 - The hearing is on a hearing day, isn't in the past, and comes after the full period of every
-  exhibit that isn't dropped. No earlier day in the calendar would do.
+  exhibit that isn't dropped. No earlier day would do, and it's null only if no day in the calendar
+  would, or no exhibit is left.
 - An exhibit is named as a delay exactly when there are hearing days from today until before the
   hearing, and that exhibit alone rules out all of them.
-- The version picked for a moment is the one that was on display then.
+- Each exhibit's standing, period, count and last day needed are right, and `E/days` says "counts"
+  of just the days that do.
+- A day's file set has just the versions that were on display as it ended. A file is marked
+  `had_outage` if an outage came that day while its exhibit was on display, and never if there has
+  been none that day.
+- Every exhibit and every version is listed, and each version with its stored time, name, size and
+  hash.
+- These reads are refused only for something that doesn't exist, or a day that hasn't come.
 
-It's also proved that a listed holiday is neither a display day nor a hearing day, and that no route
-changes or removes a row of the public record, except to end or retract an outage. That takes the
-store's library on trust.
+**Where the proofs stop.** They take on trust the machine's clock, the time zone data and its
+library, and the library that stores rows and says who's signed in. They don't show that a read
+never panics, as it would on rows that broke the rules above. The rules look only at new writes, and
+not at rows that were saved before a rule was added.
 
-Checked at every write: only a proposal's applicant uploads to it, only a clerk does a clerk's work,
-every exhibit's kind has a period, and the time zone stays fixed.
+**Only checked at each write:** every exhibit's kind has a period, and the time zone stays fixed.
 
-Only tested:
-- Building the histories from the saved rows, and the replies from the results. Generated sequences
-  of requests are compared with a day-by-day model, for counts, dates and file sets.
-- Weekdays, midnights and clock changes.
-- That the files' bytes survive crashes, power losses and a full disk, and that a retry adds nothing.
+**Only tested:**
+- That a valid request is accepted and saves what it asked for, and that each route passes on the
+  right path and time and writes its reply as JSON.
+- A delay's `cause`, `awaits_ruling`, the reason that a day didn't count, titles and links, and the
+  lists of rulings, withdrawals, outages and proposals.
+- That a link gives the version's bytes, that those survive crashes, power losses and a full disk,
+  and that a retry adds nothing.
+- The limits on size and number. test/run.py reaches each of them on the built server, and for that
+  needs 4 GiB of free disk.
+
+Generated histories are also compared with a plain model (src/model.tests), for hearings, days and
+file sets. They have two proposals, revised rules, outages that are ended and retracted, acts on
+either side of midnight, and a change of clocks.
