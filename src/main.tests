@@ -137,6 +137,8 @@ test "an applicant uploads an exhibit, and anyone can download it" with scenario
     kill()
     start([])
     listed = town.read("/exhibits")
+    expect (listed.text_at("exhibits.1.title"), listed.text_at("exhibits.1.kind"))
+      == ("The study", "study")
     expect listed.text_at("exhibits.0.versions.0.sha256").starts_with("ba7816bf")
     expect anonymous().get(listed.text_at("exhibits.1.versions.0.url")).body == "traffic"
     expect town.read("/exhibits/3").status() == 404
