@@ -511,6 +511,41 @@ test "files of the same name are saved under different ones" with scenarios {
   })
 }
 
+// A clock that's wrong
+
+// The machine boots with its clock behind, and it's put right after `act`.
+fn Town.with_slow_clock(self, behind: Duration, act: fn(Town)) {
+  kill()
+  move_clock(-behind)
+  start([])
+  act(Town { ..self, clerk: log_in("clerk"), ann: log_in("ann") })
+  move_clock(behind)
+}
+
+test "a slow clock doesn't credit a new exhibit with days before its proposal" with scenarios {
+  with_server(() => {
+    town = set_up_town()
+    town.with_slow_clock(9_000 * day, slow => _ = slow.add_exhibit("plan", "first"))
+    expect town.files_on("2027-02-28") == []
+    expect town.earliest_hearing() == "null"
+  })
+}
+
+test "a slow clock doesn't let a replacement or a withdrawal rewrite the past" with scenarios {
+  with_server(() => {
+    town = set_up_town()
+    _ = town.add_exhibit("plan", "first")
+    wait(9 * day)
+    town.with_slow_clock(10 * day, slow => {
+      _ = if each(true, false) { slow.replace(1, "second") } else { slow.withdraw(1, 1, "dropped") }
+    })
+
+    expect town.files_on("2027-03-05") == ["first"]
+    expect town.replace(1, "second").status() == 201
+    expect (town.qualifying_days(), town.earliest_hearing()) == (0, "2027-03-16")
+  })
+}
+
 // Failures, limits and hostile callers
 
 fn Town.replace_once(self, draft: Int) -> Reply {
