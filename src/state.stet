@@ -109,11 +109,18 @@ pub fn State.period_of(self, kind: Str) -> Period? { @town_rules()?.display_peri
 // Returns the time to record for an upload or a withdrawal that happens `now`. That keeps an
 // exhibit's history in order, even if the clock has been set back.
 pub fn State.next_moment(self, proposal: Str, exhibit: Int, now: Moment) -> Moment {
-  claim @is_true_time((proposal, exhibit), result, now)
-
   uploaded = @uploads.all().under((proposal, exhibit)).values().map(row => row.displayed_at)
   withdrawn = @withdrawals.all().under((proposal, exhibit)).values().map(row => row.recorded_at)
   max(now, max(uploaded.max() else now, withdrawn.max() else now))
+}
+
+// Returns whether the proposal's opening, uploads and withdrawals are all dated by `now`. If one
+// isn't, the clock is wrong, or was then.
+fn State.is_all_past(self, proposal: Str, now: Moment) -> Bool {
+  @proposals.get(proposal) is some(opened)
+    and opened.opened_at <= now
+    and @uploads.all().under(proposal).values().all(row => row.displayed_at <= now)
+    and @withdrawals.all().under(proposal).values().all(row => row.recorded_at <= now)
 }
 
 fn State.keeps_used_kinds(self, before: State) -> Bool {
@@ -182,26 +189,14 @@ fn State.has_subjects(self, before: State) -> Bool {
   proposals and uploads and rulings and withdrawals and outages
 }
 
-// `moment` is `now`, unless the exhibit's history already goes past that, and then it's where the
-// history ends. This checks what `next_moment` gave, so it mustn't call it.
-fn State.is_true_time(self, exhibit: (Text, Int), moment: Moment, now: Moment) -> Bool {
-  uploads = @uploads.all().under(exhibit).values()
-  withdrawals = @withdrawals.all().under(exhibit).values()
-  is_in_order = uploads.all(row => row.displayed_at <= moment)
-    and withdrawals.all(row => row.recorded_at <= moment)
-  is_known = uploads.any(row => row.displayed_at == moment)
-    or withdrawals.any(row => row.recorded_at == moment)
-  is_in_order and (moment == now or (moment > now and is_known))
-}
-
-// No upload or withdrawal is backdated, postdated or out of order.
+// An upload or a withdrawal is dated now, and never goes into its proposal's past.
 fn State.has_true_times(self, before: State, now: Moment) -> Bool {
   uploads = @uploads.all_changes(before.uploads, (key, _, row) => {
-    row is some(upload) and before.is_true_time((key.0, key.1), upload.displayed_at, now)
+    row?.displayed_at == now and before.is_all_past(key.0, now)
   })
 
   withdrawals = @withdrawals.all_changes(before.withdrawals, (key, _, row) => {
-    row is some(withdrawal) and before.is_true_time((key.0, key.1), withdrawal.recorded_at, now)
+    row?.recorded_at == now and before.is_all_past(key.0, now)
   })
 
   uploads and withdrawals

@@ -211,14 +211,24 @@ test "no row is removed, and no retraction is taken back" {
 
 fn hour(number: Int) -> Moment { Moment.epoch() + 1h * number }
 
-test "an upload or a withdrawal is dated now, or at its exhibit's last if the clock is behind" {
+test "an upload or a withdrawal is dated now, and never before anything in its proposal" {
   var before = sample()
-  before.uploads.put(("barn", 1, 2), Upload { ..upload("second"), displayed_at: hour(2) })
-  withdrawn = hour(each(1, 4))
-  before.withdrawals.put(("barn", 1, 2, 1), Withdrawal { ..withdrawal(), recorded_at: withdrawn })
-  last = max(hour(2), withdrawn)
+  (opened, uploaded, withdrawn) = (hour(each(1, 3)), hour(each(0, 2)), hour(each(0, 4)))
+  before.proposals.put("barn", Proposal { ..proposal(), opened_at: opened })
+  exhibit = each(1, 2)
+  add_exhibit(edit before, "barn", 2)
+  before.uploads.put(("barn", exhibit, 2), Upload { ..upload("second"), displayed_at: uploaded })
+  before.withdrawals.put(("barn", exhibit, 2, 1), Withdrawal {
+    ..withdrawal(),
+    recorded_at: withdrawn,
+  })
+
+  // Another proposal's times don't matter.
+  before.proposals.put("barns", Proposal { ..proposal(), opened_at: hour(9) })
+  before.uploads.put(("barns", 1, 1), Upload { ..upload("later"), displayed_at: hour(9) })
+
   (now, dated) = (hour(each(0..6)), hour(each(0..7)))
-  broken: Text? = if dated == max(now, last) {
+  broken: Text? = if dated == now and now >= max(opened, max(uploaded, withdrawn)) {
     none
   } else {
     "an upload or a withdrawal has its true time"
