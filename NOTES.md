@@ -12,9 +12,13 @@
 5. **Should the service notice its own downtime?** It doesn't. The clerk records that as an outage.
 6. **Can a file ever be taken down,** say for private details in it? No. A withdrawn or replaced
    version can still be downloaded, since the file set of any past day has to be.
-7. **What if the machine's clock is wrong?** The service believes it. An exhibit's history stays in
-   order, but one that's first uploaded while the clock is days slow is credited with those days.
-   The clerk can take them back by recording an outage.
+7. **What if the machine's clock is wrong?** While it's behind a proposal's opening, or its last
+   upload or withdrawal, that proposal takes no more of either. Otherwise it's believed. Two risks
+   are left:
+   - A clock that's slow, but not behind the proposal's record, still credits an upload with days
+     that it wasn't there. An outage takes those days back, but their file sets stay wrong.
+   - An upload or a withdrawal that's saved by a fast clock holds up its proposal until that time.
+     If that's far off, the clerk has to open another. Should a clerk be able to correct a time?
 
 ## Rules that must always hold
 1. A day counts for an exhibit only if I could have read it at every moment of that day.
@@ -25,7 +29,7 @@
    any day.
 6. Only a proposal's applicant uploads to it, and only a clerk classifies, withdraws, records
    outages or sets the town's rules.
-7. Nobody can backdate or postdate an upload or a withdrawal, and an exhibit's history is in order.
+7. Nobody can backdate or postdate an upload or a withdrawal, and a proposal's history is in order.
 8. Every exhibit has a first version, and every ruling or withdrawal is about a version that exists.
 
 ## Other rules
@@ -33,7 +37,8 @@
   applicant's account name is public.
 - A version is on display from when its upload is saved, by the machine's clock. A withdrawal takes
   effect when it's recorded. If a file was unavailable before that, the clerk records an outage.
-- If the clock is set back, nothing is dated before the exhibit's previous upload or withdrawal.
+- An upload or a withdrawal that's refused for the clock gets 503 `clock_behind`, and can be sent
+  again. A step back of up to a minute, while the server runs, refuses nothing.
 - An empty file is refused, and so is a replacement that's identical to the file on display.
 - The applicant chooses an exhibit's kind, which never changes. If it's wrong, the clerk drops the
   exhibit and the applicant uploads it again.

@@ -81,8 +81,8 @@ src/state.stet):
 - No row of the public record is changed or removed, except to end or retract an outage.
 - Only a proposal's applicant adds an exhibit or a version, and only a clerk adds anything else to
   the record.
-- An upload or a withdrawal is dated when it's saved. If the clock is behind the exhibit's last
-  upload or withdrawal, it takes that one's time instead, so the history stays in order.
+- An upload or a withdrawal is dated when it's saved. None is saved while the clock is behind its
+  proposal's opening, or the proposal's last upload or withdrawal.
 - A clerk's rows name that clerk, and all but withdrawals have exactly the time that they were
   saved.
 - An exhibit comes with its first version, and revisions, exhibits, versions, rulings and

@@ -62,10 +62,11 @@ fn withdraw(
       fail error.conflict("that version has been replaced", code: "replaced")
     }
 
+    state.check_clock(proposal, tx.now)
     withdrawal = Withdrawal {
       outcome: new.outcome,
       reason: new.reason,
-      recorded_at: state.next_moment(proposal, exhibit, tx.now),
+      recorded_at: tx.now,
       clerk: tx.user_id,
     }
 

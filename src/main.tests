@@ -220,15 +220,6 @@ test "replacements that arrive together each get a version" with scenarios {
   })
 }
 
-test "a replacement isn't dated before its original when the clock is set back" with scenarios {
-  with_server(() => {
-    town = set_up_town()
-    original = town.add_exhibit("plan", "first").text_at("versions.0.displayed_at")
-    move_clock(-48h)
-    expect town.replace(1, "second").text_at("versions.1.displayed_at") == original
-  })
-}
-
 // Withdrawals
 
 fn Town.withdraw(self, exhibit: Int, version: Int, outcome: Str) -> Reply {
@@ -249,20 +240,6 @@ test "a withdrawn version stays in the record, and an upload puts the exhibit ba
     expect restored.text_at("standing") == "displayed"
     expect restored.int_at("versions.0.withdrawals.size") == 2
     expect town.withdraw(1, 3, "dropped").status() == 404
-  })
-}
-
-test "a withdrawal and its replacement stay in order when the clock is set back" with scenarios {
-  with_server(() => {
-    town = set_up_town()
-    uploaded = town.add_exhibit("plan", "first").text_at("versions.0.displayed_at")
-    move_clock(-48h)
-    expect town.withdraw(1, 1, "dropped").text_at("versions.0.withdrawals.0.recorded_at")
-      == uploaded
-    move_clock(96h)
-    withdrawn = town.withdraw(1, 1, "dropped").text_at("versions.0.withdrawals.1.recorded_at")
-    move_clock(-24h)
-    expect town.replace(1, "second").text_at("versions.1.displayed_at") == withdrawn
   })
 }
 
@@ -543,6 +520,51 @@ test "a slow clock doesn't let a replacement or a withdrawal rewrite the past" w
     expect town.files_on("2027-03-05") == ["first"]
     expect town.replace(1, "second").status() == 201
     expect (town.qualifying_days(), town.earliest_hearing()) == (0, "2027-03-16")
+  })
+}
+
+test "a proposal takes no upload or withdrawal until the clock has passed its last one"
+    with scenarios {
+  with_server(() => {
+    town = set_up_town()
+    other = town.with_another_proposal()
+    _ = town.add_exhibit("plan", "first")
+    move_clock(48h)
+    last = if each(true, false) {
+      town.add_exhibit("study", "a")
+    } else {
+      town.withdraw(1, 1, "dropped")
+    }
+
+    expect last.status() == 201
+
+    move_clock(-24h)
+    record = town.read("/exhibits").body
+    for reply in [
+      town.add_exhibit("plan", "b"),
+      town.replace_once(1),
+      town.withdraw(1, 1, "dropped"),
+    ] {
+      expect (reply.status(), reply.text_at("error")) == (503, "clock_behind")
+    }
+
+    expect town.read("/exhibits").body == record
+    expect other.add_exhibit("plan", "c").status() == 201
+
+    move_clock(24h)
+    expect town.replace_once(1).int_at("versions.size") == 2
+    expect town.withdraw(1, 2, "dropped").status() == 201
+  })
+}
+
+test "a small step back of the clock refuses nothing, and keeps a history in order" with scenarios {
+  with_server(() => {
+    town = set_up_town()
+    uploaded = town.add_exhibit("plan", "first").text_at("versions.0.displayed_at")
+    move_clock(-30s)
+    expect town.withdraw(1, 1, "dropped").text_at("versions.0.withdrawals.0.recorded_at")
+      == uploaded
+    expect town.replace(1, "second").text_at("versions.1.displayed_at") == uploaded
   })
 }
 

@@ -1,4 +1,5 @@
 // The stored record, and the rules that every change to it has to pass.
+import error
 import server/attachments
 import server/saved_state { Tx }
 import server/store
@@ -106,14 +107,6 @@ pub fn State.town_rules(self) -> TownRules? { @revisions.get(@revisions.size())?
 
 pub fn State.period_of(self, kind: Str) -> Period? { @town_rules()?.display_periods.get(kind) }
 
-// Returns the time to record for an upload or a withdrawal that happens `now`. That keeps an
-// exhibit's history in order, even if the clock has been set back.
-pub fn State.next_moment(self, proposal: Str, exhibit: Int, now: Moment) -> Moment {
-  uploaded = @uploads.all().under((proposal, exhibit)).values().map(row => row.displayed_at)
-  withdrawn = @withdrawals.all().under((proposal, exhibit)).values().map(row => row.recorded_at)
-  max(now, max(uploaded.max() else now, withdrawn.max() else now))
-}
-
 // Returns whether the proposal's opening, uploads and withdrawals are all dated by `now`. If one
 // isn't, the clock is wrong, or was then.
 fn State.is_all_past(self, proposal: Str, now: Moment) -> Bool {
@@ -121,6 +114,17 @@ fn State.is_all_past(self, proposal: Str, now: Moment) -> Bool {
     and opened.opened_at <= now
     and @uploads.all().under(proposal).values().all(row => row.displayed_at <= now)
     and @withdrawals.all().under(proposal).values().all(row => row.recorded_at <= now)
+}
+
+// Call this before an upload or a withdrawal. Dated by a slow clock, it would change what was on
+// display on past days, and for good.
+pub fn State.check_clock(self, proposal: Str, now: Moment) {
+  if not @is_all_past(proposal, now) {
+    fail error.with_client_message(
+      error.unavailable("the clock is behind a proposal's record", code: "clock_behind"),
+      "the server's clock is behind this proposal's record",
+    )
+  }
 }
 
 fn State.keeps_used_kinds(self, before: State) -> Bool {

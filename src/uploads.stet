@@ -44,9 +44,10 @@ fn add_version(
   // The proofs can't see the check that's made before the body.
   check_applicant(state, tx, proposal)
   error.check(file.blob.size > 0, "the file is empty")
+  state.check_clock(proposal, tx.now)
   version = state.uploads.count_under((proposal, exhibit)) + 1
-  displayed_at = state.next_moment(proposal, exhibit, tx.now)
-  state.uploads.insert((proposal, exhibit, version), Upload { file, filename, displayed_at })
+  upload = Upload { file, filename, displayed_at: tx.now }
+  state.uploads.insert((proposal, exhibit, version), upload)
   Created(exhibits.view(state, proposal, exhibit)).respond()
 }
 
