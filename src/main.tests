@@ -302,6 +302,23 @@ test "an outage has to be a clerk's, and of something that exists" with scenario
   })
 }
 
+test "an outage at either end of the calendar is still listed in RFC 3339" with scenarios {
+  with_server(() => {
+    town = set_up_town()
+    (from, until) = (`"from":"0000-01-01T00:00:00+01:00"`, `"until":"9999-12-31T23:59:59-05:00"`)
+    if each(true, false) {
+      _ = town.report_outage("{from},{until}")
+    } else {
+      id = town.report_outage(from).text_at("id")
+      _ = town.clerk.post("/outages/{id}/end", "\{{until}}")
+    }
+
+    listed = anonymous().get("/outages")
+    expect listed.text_at("outages.0.until") == "9999-12-31T23:59:59.999Z"
+    expect listed.text_at("outages.0.from") == "0000-01-01T00:00:00.000Z"
+  })
+}
+
 // The hearing
 
 fn Town.earliest_hearing(self) -> Text {
