@@ -1,6 +1,7 @@
 // The routes for outages, which a clerk may record before, during or after the event.
 import error
 import json { Json }
+import time
 import server/http { Anyone, Created, Request, Response, Staff }
 import server/verbs { Verbs }
 import ./display { Outage }
@@ -16,12 +17,14 @@ pub fn add_routes(edit router: http.Router<Text>) {
 
 data RetractionView { reason: Text, recorded_at: Moment }
 
+// A clerk's `from` or `until` may be outside RFC 3339's years once it's in UTC. A Moment's JSON
+// would show that, and `time.format` gives the nearest time that's inside them.
 data OutageView {
   id: Text,
   proposal: Text?,
   exhibit: Int?,
-  from: Moment,
-  until: Moment?,
+  from: Text,
+  until: Text?,
   reason: Text,
   recorded_at: Moment,
   retraction: RetractionView?,
@@ -34,8 +37,8 @@ fn view(id: Str, row: OutageReport) -> OutageView {
     id,
     proposal: row.scope.proposal,
     exhibit: row.scope.exhibit,
-    from: row.span.from,
-    until: row.span.until,
+    from: time.format(row.span.from),
+    until: row.span.until.map(until => time.format(until)),
     reason: row.reason,
     recorded_at: row.recorded_at,
     retraction: row.retraction.map(it => RetractionView {
