@@ -9,7 +9,12 @@
 3. **Must the qualifying days be consecutive?** They needn't. An outage or a withdrawal loses the
    days that it touches, and keeps the rest.
 4. **Do new town rules apply to proposals that are already on display?** They do, for past days too.
+   So a clerk who swaps this year's holidays for next year's makes the past ones count, and can bring
+   a hearing forward. Residents can't see the earlier rules. Should past days keep their own?
 5. **Should the service notice its own downtime?** It doesn't. The clerk records that as an outage.
+   Until then the days count, even if the server was off for the whole period. So do those of a file
+   that's lost or damaged on disk, whose link gets 503. The applicant can upload the same file again
+   once the clerk has withdrawn it.
 6. **Can a file ever be taken down,** say for private details in it? No. A withdrawn or replaced
    version can still be downloaded, since the file set of any past day has to be.
 7. **What if the machine's clock is wrong?** While it's behind a proposal's opening, or its last
@@ -19,6 +24,13 @@
      that it wasn't there. An outage takes those days back, but their file sets stay wrong.
    - An upload or a withdrawal that's saved by a fast clock holds up its proposal until that time.
      If that's far off, the clerk has to open another. Should a clerk be able to correct a time?
+8. **Must an exhibit stay available until the hearing?** An outage after its period is served delays
+   nothing, so a hearing can be allowed on a day when nobody can read it. Nor does dropping an
+   exhibit delay anything, and its applicant can put it back without the clerk's consent.
+9. **How does a clerk leave, or an applicant get back in?** There's no way to take away a clerk's
+   role, reset a password or give a proposal to another account.
+10. **Should the record say who ended an outage, and when?** It doesn't, though the end that a clerk
+    gives decides which days count.
 
 ## Rules that must always hold
 1. A day counts for an exhibit only if I could have read it at every moment of that day.

@@ -11,7 +11,8 @@ NOTES.md has the choices that were made where SPEC.md is silent.
     CLERK_NAME=clerk CLERK_PASSWORD='a secret of your own' tmp/main
 
 It listens on `HOST` and `PORT` (127.0.0.1:8080), and keeps its data in `DATA` (data/). The two
-`CLERK_` settings add a clerk the first time that it sees that name. With curl and jq:
+`CLERK_` settings add a clerk the first time that it sees that name, unless someone has already
+joined under it. With curl and jq:
 
 ```sh
 at=127.0.0.1:8080
@@ -72,6 +73,8 @@ RFC 3339. A write may have an `Idempotency-Key` header, which makes it safe to s
 | `POST /outages/ID/end` | Gives an `until` to an outage that has none |
 | `POST /outages/ID/retraction` | Cancels a mistaken outage, with a `reason` |
 
+`PUT /town` replaces all of the rules, for past days too, so keep past holidays in the list.
+
 A file may have 200 MiB, an exhibit 100 versions, and a proposal 200 exhibits and 3 GiB in all.
 
 ## What's proved, and what's tested
@@ -83,8 +86,8 @@ src/state.stet):
   the record.
 - An upload or a withdrawal is dated when it's saved. None is saved while the clock is behind its
   proposal's opening, or the proposal's last upload or withdrawal.
-- A clerk's rows name that clerk, and all but withdrawals have exactly the time that they were
-  saved.
+- A clerk's rows name that clerk, and have the time that they were saved. Ending an outage records
+  neither.
 - An exhibit comes with its first version, and revisions, exhibits, versions, rulings and
   withdrawals are numbered in order.
 - A row is about something that exists. A ruling is about a replacement, and a withdrawal about the
@@ -114,12 +117,14 @@ the rows mean.
   been none that day.
 - Every exhibit and every version is listed, and each version with its stored time, name, size and
   hash.
-- These reads are refused only for something that doesn't exist, or a day that hasn't come.
+- These reads are refused only for something that doesn't exist, or a day that hasn't come. Apart
+  from that, a busy server may cut off a very large one.
 
 **Where the proofs stop.** They take on trust the machine's clock, the time zone data and its
-library, and the library that stores rows and says who's signed in. They don't show that a read
-never panics, as it would on rows that broke the rules above. The rules look only at new writes, and
-not at rows that were saved before a rule was added.
+library, and the library that stores rows and says who's signed in. "On display" means that the rows
+say so: a day on which the server was off, or a file was lost, counts until a clerk records an
+outage. The proofs don't show that a read never panics, as it would on rows that broke the rules
+above. The rules look only at new writes, and not at rows that were saved before a rule was added.
 
 **Only checked at each write:** every exhibit's kind has a period, and the time zone stays fixed.
 
