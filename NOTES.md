@@ -9,8 +9,8 @@
 3. **Must the qualifying days be consecutive?** They needn't. An outage or a withdrawal loses the
    days that it touches, and keeps the rest.
 4. **Do new town rules apply to proposals that are already on display?** They do, for past days too.
-   So a clerk who swaps this year's holidays for next year's makes the past ones count, and can bring
-   a hearing forward. Residents can't see the earlier rules. Should past days keep their own?
+   So a clerk who swaps this year's holidays for next year's makes the past ones count, and can
+   bring a hearing forward. Residents can't see the earlier rules. Should past days keep their own?
 5. **Should the service notice its own downtime?** It doesn't. The clerk records that as an outage.
    Until then the days count, even if the server was off for the whole period. So do those of a file
    that's lost or damaged on disk, whose link gets 503. The applicant can upload the same file again
