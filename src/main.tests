@@ -79,9 +79,9 @@ fn open_proposal(clerk: TestClient, title: Str, applicant: Str) -> Reply {
   clerk.post("/proposals", json.object().put("title", title).put("applicant", applicant).finish())
 }
 
-fn set_up_town() -> Town {
+fn set_up_town(rules: Str = town_rules) -> Town {
   (clerk, ann) = (log_in("clerk"), sign_up("ann"))
-  expect clerk.put("/town", town_rules).status() == 200
+  expect clerk.put("/town", rules).status() == 200
   id = open_proposal(clerk, "Barn", "ann").text_at("id")
   Town { clerk, ann, path: "/proposals/{id}" }
 }
@@ -440,6 +440,102 @@ test "new rules apply to an exhibit that's already on display" with scenarios {
     _ = town.add_exhibit("plan", "a")
     _ = town.clerk.put("/town", town_rules.replace("2027-03-17", "2027-03-02"))
     expect town.earliest_hearing() == "2027-03-08"
+  })
+}
+
+// Changes of the rules
+
+// Moves the clock to 09:00 in the town.
+fn go_to_march(date: Int) { move_clock(midnight(date - 1) + 9h - server_time()) }
+
+// The town hears on Tuesdays, and asks 10 days of a plan. Monday is weekday 0.
+fn ten_day_rules(holidays: [Str], display_weekdays: [Int] = [0, 1, 2, 3, 4]) -> Text {
+  json.object()
+    .put("time_zone", "America/New_York")
+    .object("display_periods", json.object().put("plan", 10))
+    .put("display_weekdays", weekday_names(display_weekdays))
+    .put("hearing_weekdays", weekday_names([1]))
+    .put("holidays", holidays.map(date => "{date}"))
+    .finish()
+}
+
+fn display_plan_on_1_march(holidays: [Str]) -> Town {
+  go_to_march(1)
+  town = set_up_town(ten_day_rules(holidays))
+  expect town.add_exhibit("plan", "a").status() == 201
+  town
+}
+
+fn Town.revise(self, rules: Str) { expect @clerk.put("/town", rules).status() == 200 }
+
+fn Town.last_day_needed(self) -> Text { @read("/hearing").text_at("exhibits.0.last_day_needed") }
+
+// The exhibit has to have been uploaded on 1 March.
+fn Town.verdict_on_march(self, date: Int) -> Text {
+  @read("/exhibits/1/days").text_at("days.{date - 1}.verdict")
+}
+
+test "next year's holidays don't bring a hearing forward" with scenarios {
+  with_server(() => {
+    town = display_plan_on_1_march(["2027-03-05"])
+    go_to_march(10)
+    town.revise(ten_day_rules(["2028-03-03"]))
+    expect town.earliest_hearing() == "2027-03-23"
+    expect (town.qualifying_days(), town.last_day_needed()) == (5, "2027-03-16")
+    expect town.verdict_on_march(5) == "not_a_display_day"
+  })
+}
+
+test "a new display weekday counts only from now on" with scenarios {
+  with_server(() => {
+    town = display_plan_on_1_march(["2027-03-05"])
+    go_to_march(10)
+    town.revise(ten_day_rules(["2027-03-05"], [0, 1, 2, 3, 4, 5]))
+    expect (town.qualifying_days(), town.last_day_needed()) == (5, "2027-03-15")
+    expect town.earliest_hearing() == "2027-03-16"
+
+    go_to_march(14)
+    expect (town.verdict_on_march(6), town.verdict_on_march(13)) == ("not_a_display_day", "counts")
+  })
+}
+
+test "a forgotten holiday can be entered, and that's for good" with scenarios {
+  with_server(() => {
+    town = display_plan_on_1_march([])
+    go_to_march(10)
+    expect town.earliest_hearing() == "2027-03-16"
+    town.revise(ten_day_rules(["2027-03-05"]))
+    expect town.earliest_hearing() == "2027-03-23"
+    town.revise(ten_day_rules([]))
+    expect town.earliest_hearing() == "2027-03-23"
+
+    kill()
+    start([])
+    expect town.earliest_hearing() == "2027-03-23"
+  })
+}
+
+test "a weekday that's dropped still counts on the days that had begun" with scenarios {
+  with_server(() => {
+    town = display_plan_on_1_march([])
+    go_to_march(12)
+    town.revise(ten_day_rules([], [0, 1, 2, 3]))
+    expect town.earliest_hearing() == "2027-03-16"
+
+    go_to_march(22)
+    expect town.qualifying_days() == 13
+    expect [5, 12, 19].map(date => town.verdict_on_march(date))
+      == ["counts", "counts", "not_a_display_day"]
+  })
+}
+
+test "a holiday can be taken off the list only until it begins" with scenarios {
+  with_server(() => {
+    town = display_plan_on_1_march(["2027-03-12"])
+    (date, hearing) = each((11, "2027-03-16"), (12, "2027-03-23"))
+    go_to_march(date)
+    town.revise(ten_day_rules([]))
+    expect town.earliest_hearing() == hearing
   })
 }
 
