@@ -29,6 +29,8 @@ pub fn TownRules.zone(self) -> Zone {
   tzdata.load(@time_zone) else panic("a time zone is checked before it's saved")
 }
 
+pub data Revision { rules: TownRules, recorded_at: Moment, clerk: Text }
+
 // One of the town's days, which isn't 24 hours long if the clocks change.
 pub data Day { date: Date, start: Moment, end: Moment, is_display_day: Bool, is_hearing_day: Bool }
   where start < end
@@ -51,12 +53,53 @@ pub spec fn end_of_day(town_zone: Zone, date: Date) -> Moment {
   town_zone.start_of_day(date_of_epoch_day(epoch_day(date) + 1))
 }
 
-// The day is as the town's clocks and rules have it.
+// From here on, `revisions` is all of the town's, in the order that they were saved.
+spec fn were_saved_before(revisions: [Revision], count: Int, moment: Moment) -> Bool {
+  every at, revision in revisions {
+    if at < count { revision.recorded_at < moment }
+  }
+}
+
+// A revision is in force once it and those before it have been saved, until the next one is. The
+// first also covers the time before it.
+spec fn is_in_force(revisions: [Revision], at: Int, moment: Moment) -> Bool {
+  (at == 0 or were_saved_before(revisions, at + 1, moment))
+    and (at == revisions.size - 1 or not were_saved_before(revisions, at + 2, moment))
+}
+
+// The day that begins at `start` goes by the weekdays that were in force then, and wasn't a listed
+// holiday then or at any time since.
+pub spec fn is_for_display(revisions: [Revision], date: Date, start: Moment) -> Bool {
+  any at in 0..revisions.size {
+    is_in_force(revisions, at, start)
+      and falls_on(date, revisions[at].rules.display_weekdays)
+      and every since in at..revisions.size { not revisions[since].rules.holidays.has(date) }
+  }
+}
+
+// Once a day has begun, no change of the rules turns it into a display day.
+pub proof fn no_day_is_given_back(before: [Revision], after: [Revision], new: Revision, day: Day) {
+  require not before.is_empty(), identical(after, before + [new])
+  require any revision in after { day.start <= revision.recorded_at }
+  claim if is_for_display(after, day.date, day.start) {
+    is_for_display(before, day.date, day.start)
+  }
+}
+
+// A day that begins after the last change goes by the latest rules alone.
+pub proof fn later_days_follow_the_latest_rules(revisions: [Revision], day: Day) {
+  require every revision in revisions { revision.recorded_at < day.start }
+  claim if revisions.last() is some(latest) {
+    is_for_display(revisions, day.date, day.start)
+      == (falls_on(day.date, latest.rules.display_weekdays)
+        and not latest.rules.holidays.has(day.date))
+  }
+}
+
+// The day runs between the town's midnights, and is a hearing day if these rules make it one.
 pub spec fn TownRules.describes(self, town_zone: Zone, day: Day) -> Bool {
   day.start == town_zone.start_of_day(day.date)
     and day.end == end_of_day(town_zone, day.date)
-    and day.is_display_day
-      == (falls_on(day.date, @display_weekdays) and not @holidays.has(day.date))
     and day.is_hearing_day
       == (falls_on(day.date, @hearing_weekdays) and not @holidays.has(day.date))
 }

@@ -3,7 +3,7 @@
 import time { epoch_day }
 import tzdata
 import zone { Zone }
-import ./calendar { Calendar, Day, Period, TownRules }
+import ./calendar { Calendar, Day, is_for_display, Period, Revision, TownRules }
 import ./display { Change }
 import ./hearing { Standing }
 import ./state { Classification, Outcome, State }
@@ -119,6 +119,8 @@ pub spec fn town_rules(state: State) -> TownRules? {
   state.revisions.row(state.revisions.size())?.rules
 }
 
+pub spec fn revisions(state: State) -> [Revision] { state.revisions.entries().map(row => row.1) }
+
 pub spec fn town_zone(state: State) -> Zone? { tzdata.load((try town_rules(state)).time_zone) }
 
 // The calendar is the town's, from the day that has `since` until `ahead` days from now.
@@ -133,6 +135,9 @@ pub spec fn is_calendar(
   clocks = town_zone(state) else return false
   (first, today) = (clocks.to_local(min(since, now)).date, clocks.to_local(now).date)
   rules.is_calendar(clocks, calendar.days, epoch_day(first), epoch_day(today) + ahead)
+    and (every day in calendar.days {
+      day.is_display_day == is_for_display(revisions(state), day.date, day.start)
+    })
     and clocks.start_of_day(first) <= since
     and calendar.has_today(now)
 }

@@ -933,13 +933,13 @@ fn Trial.act(edit self, action: Action) {
   match action {
     :look => {}
     :revise_rules(plan, study, display, hearings, holiday) => {
-      @model.rules = model.Rules {
+      @model.revise(model.Rules {
         plan_days: plan + 1,
         study_days: study + 2,
         display_weekdays: display.weekdays,
         hearing_weekdays: hearings.weekdays,
         holidays: [today + holiday, today + 5],
-      }
+      })
 
       expect clerk.put("/town", rules_json(@model.rules)).status() == 200
     }

@@ -85,6 +85,7 @@ pub data Model {
   today: Int,
   now: Moment,
   rules: Rules,
+  display_days: Set<Int> = Set(),  // Of the days that have begun. Day 0 comes before any upload.
   exhibits: List<Exhibit> = [],
   outages: List<Outage> = [],
 }
@@ -105,13 +106,23 @@ pub fn Model.go_to(edit self, moment: Moment) {
     }
 
     @today += 1
+    if @is_one_of(@rules.display_weekdays, @today) { @display_days.add(@today) }
   }
+}
+
+pub fn Model.revise(edit self, take rules: Rules) {
+  @display_days.retain(day => not rules.holidays.has(day))
+  @rules = rules
 }
 
 // The rules
 
 fn Model.is_one_of(self, weekdays: [Int], day: Int) -> Bool {
   weekdays.has(day % 7) and not @rules.holidays.has(day)
+}
+
+fn Model.is_display_day(self, day: Int) -> Bool {
+  if day <= @today { @display_days.has(day) } else { @is_one_of(@rules.display_weekdays, day) }
 }
 
 fn Model.period_of(self, exhibit: Exhibit) -> Int {
@@ -131,7 +142,7 @@ fn Model.was_down(self, exhibit: Exhibit, start: Moment, end: Moment) -> Bool {
 }
 
 fn Model.verdict(self, exhibit: Exhibit, day: Int) -> Str {
-  if not @is_one_of(@rules.display_weekdays, day) { return "not_a_display_day" }
+  if not @is_display_day(day) { return "not_a_display_day" }
   stays_off = day > @today and exhibit.standing != "displayed"
   if stays_off or exhibit.days_with_a_gap.has(day) { return "not_displayed" }
   if @was_down(exhibit, midnight(day), midnight(day + 1)) { return "outage" }

@@ -3,12 +3,10 @@ import error
 import server/attachments
 import server/saved_state { Tx }
 import server/store
-import ./calendar { Kind, Period, TownRules }
+import ./calendar { Kind, Period, Revision, TownRules }
 import ./display { Outage }
 
 pub const clerk_role = 1
-
-pub data Revision { rules: TownRules, recorded_at: Moment, clerk: Text }
 
 pub type Title = Text where not it.is_blank() and it.size <= 500, "must have 1 to 500 bytes"
 

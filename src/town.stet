@@ -3,8 +3,8 @@ import error
 import tzdata
 import server/http { Anyone, Request, Response, Staff }
 import server/verbs { Verbs }
-import ./calendar { TownRules }
-import ./state { database, Revision }
+import ./calendar { Revision, TownRules }
+import ./state { database }
 
 pub fn add_routes(edit router: http.Router<Text>) {
   router.read("GET /town", show)
