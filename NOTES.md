@@ -8,9 +8,6 @@
    treated as substantial, so that a slow ruling can never make a hearing early.
 3. **Must the qualifying days be consecutive?** They needn't. An outage or a withdrawal loses the
    days that it touches, and keeps the rest.
-4. **Do new town rules apply to proposals that are already on display?** They do, for past days too.
-   So a clerk who swaps this year's holidays for next year's makes the past ones count, and can
-   bring a hearing forward. Residents can't see the earlier rules. Should past days keep their own?
 5. **Should the service notice its own downtime?** It doesn't. The clerk records that as an outage.
    Until then the days count, even if the server was off for the whole period. So do those of a file
    that's lost or damaged on disk, whose link gets 503. The applicant can upload the same file again
@@ -43,6 +40,7 @@
    outages or sets the town's rules.
 7. Nobody can backdate or postdate an upload or a withdrawal, and a proposal's history is in order.
 8. Every exhibit has a first version, and every ruling or withdrawal is about a version that exists.
+9. Once a day has begun, no change of the town's rules turns it into a display day.
 
 ## Other rules
 - A clerk opens each proposal, for an applicant who has an account and isn't a clerk. The
@@ -66,6 +64,7 @@
 - A file set leaves out an exhibit that was off display when the day ended. It keeps one that had an
   outage, marked `had_outage`, unless that was over before its first upload. Today's is the set so
   far, so an outage that's still to come doesn't mark it. A later day's is refused.
+- A change of rules that's saved exactly at midnight comes after that day has begun.
 - A display period is 1 to 365 days. A kind that's in use can't leave the town's rules, and the time
   zone can't change once there's a proposal.
 - Accounts can't be deleted, since the record refers to them.

@@ -73,7 +73,12 @@ RFC 3339. A write may have an `Idempotency-Key` header, which makes it safe to s
 | `POST /outages/ID/end` | Gives an `until` to an outage that has none |
 | `POST /outages/ID/retraction` | Cancels a mistaken outage, with a `reason` |
 
-`PUT /town` replaces all of the rules, for past days too, so keep past holidays in the list.
+`PUT /town` replaces all of the rules, but never gives back a day that has begun:
+- A day goes by the display weekdays that were in force when it began, or by the first ones if the
+  town had none yet.
+- It isn't a display day if it was a listed holiday when it began, or has been at any time since. So
+  a clerk can enter a forgotten holiday, and that's for good.
+- Display periods, hearing days, and days that haven't begun follow the latest rules.
 
 A file may have 200 MiB, an exhibit 100 versions, and a proposal 200 exhibits and 3 GiB in all.
 
@@ -103,8 +108,10 @@ the rows mean.
 - No hearing comes within an exhibit's period of an upload that isn't ruled minor, unless the
   exhibit is dropped.
 - The calendar has each of the town's dates from the first upload until ten years from today, once
-  and in order. Each runs between the town's midnights, and is a display day or a hearing day
-  exactly when the latest rules' weekdays and holidays make it one.
+  and in order. Each runs between the town's midnights. It's a hearing day exactly when the latest
+  rules make it one, and a display day exactly when the stored revisions do, as set out above.
+- A revision never makes a display day of a day that had begun when it, or any earlier one, was
+  recorded.
 - The hearing is on a hearing day, isn't in the past, and comes after the full period of every
   exhibit that isn't dropped. No earlier day would do, and it's null only if no day in the calendar
   would, or no exhibit is left.

@@ -96,6 +96,22 @@ pub proof fn later_days_follow_the_latest_rules(revisions: [Revision], day: Day)
   }
 }
 
+fn is_display_day(revisions: [Revision], date: Date, start: Moment) -> Bool {
+  claim result == is_for_display(revisions, date, start)
+
+  saved = revisions.find_where(revision => start <= revision.recorded_at) else revisions.size
+  since = revisions[max(saved - 1, 0)..]
+  in_force = since.first() else panic("the town has rules")
+  in_force.rules.display_weekdays.has(weekday_of(date))
+    and not since.any(revision => revision.rules.holidays.has(date))
+}
+
+pub spec fn has_true_display_days(days: [Day], revisions: [Revision]) -> Bool {
+  every day in days {
+    day.is_display_day == is_for_display(revisions, day.date, day.start)
+  }
+}
+
 // The day runs between the town's midnights, and is a hearing day if these rules make it one.
 pub spec fn TownRules.describes(self, town_zone: Zone, day: Day) -> Bool {
   day.start == town_zone.start_of_day(day.date)
@@ -142,21 +158,26 @@ proof fn day_never_runs_backward(town_zone: Zone, date: Date) {
   claim town_zone.start_of_day(date) <= end_of_day(town_zone, date)
 }
 
-// Lists the days from `first` to `last`, including both.
-pub fn TownRules.days(self, first: Date, last: Date) -> List<Day> {
+// Lists the days from `first` to `last`, including both. Call it on the latest rules, which give
+// the time zone and the hearing days.
+pub fn TownRules.days(self, revisions: [Revision], first: Date, last: Date) -> List<Day> {
   claim @is_calendar(@zone(), result, epoch_day(first), epoch_day(last))
+  claim has_true_display_days(result, revisions)
   claim if is_ordinary(first) and is_ordinary(last) and epoch_day(first) <= epoch_day(last) {
     spans(result, @zone().start_of_day(first), end_of_day(@zone(), last))
   }
 
   claim every day in result {
-    if @holidays.has(day.date) { not day.is_display_day and not day.is_hearing_day }
+    if @holidays.has(day.date) and revisions.last()?.rules == self {
+      not day.is_display_day and not day.is_hearing_day
+    }
   }
 
   town_zone = @zone()
   var days = List<Day>()
   for at, date in first.through(last) {
     invariant @is_calendar(town_zone, days, epoch_day(first), epoch_day(first) + at - 1)
+    invariant has_true_display_days(days, revisions)
     invariant if is_ordinary(first) and is_ordinary(last) {
       spans(
         days,
@@ -170,10 +191,13 @@ pub fn TownRules.days(self, first: Date, last: Date) -> List<Day> {
     prove if is_ordinary(date) { start <= end } by { day_never_runs_backward(town_zone, date) }
     if start >= end { continue }  // A place that moves across the date line skips a date.
 
-    is_holiday = @holidays.has(date)
-    is_display_day = not is_holiday and @display_weekdays.has(weekday_of(date))
-    is_hearing_day = not is_holiday and @hearing_weekdays.has(weekday_of(date))
-    days.push(Day { date, start, end, is_display_day, is_hearing_day })
+    days.push(Day {
+      date,
+      start,
+      end,
+      is_display_day: is_display_day(revisions, date, start),
+      is_hearing_day: not @holidays.has(date) and @hearing_weekdays.has(weekday_of(date)),
+    })
   }
 
   days
@@ -191,7 +215,13 @@ pub spec fn Calendar.has_today(self, now: Moment) -> Bool {
 
 // Returns the days from the one that has `since`, or today if that's sooner, until `ahead` days
 // from now.
-pub fn TownRules.calendar(self, since: Moment, now: Moment, ahead: Size) -> Calendar {
+pub fn TownRules.calendar(
+  self,
+  revisions: [Revision],
+  since: Moment,
+  now: Moment,
+  ahead: Size,
+) -> Calendar {
   spec days = result.days
   claim @is_calendar(
     @zone(),
@@ -199,6 +229,8 @@ pub fn TownRules.calendar(self, since: Moment, now: Moment, ahead: Size) -> Cale
     epoch_day(@zone().to_local(min(since, now)).date),
     epoch_day(@zone().to_local(now).date) + ahead,
   )
+
+  claim has_true_display_days(days, revisions)
 
   // It starts early enough to have every day that begins after `since`.
   claim @zone().start_of_day(@zone().to_local(min(since, now)).date) <= min(since, now)
@@ -209,6 +241,6 @@ pub fn TownRules.calendar(self, since: Moment, now: Moment, ahead: Size) -> Cale
   first = town_zone.to_local(min(since, now)).date
   last = town_zone.to_local(now).date.plus_days(ahead) else panic("it's before the year 9980")
   if not (is_ordinary(first) and is_ordinary(last)) { panic("it's between the years 1 and 9980") }
-  listed = @days(first, last)
+  listed = @days(revisions, first, last)
   Calendar { today: listed.find_where(day => now < day.end) else listed.size, days: listed }
 }

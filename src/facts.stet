@@ -3,7 +3,7 @@
 import time { epoch_day }
 import tzdata
 import zone { Zone }
-import ./calendar { Calendar, Day, is_for_display, Period, Revision, TownRules }
+import ./calendar { Calendar, Day, has_true_display_days, Period, Revision, TownRules }
 import ./display { Change }
 import ./hearing { Standing }
 import ./state { Classification, Outcome, State }
@@ -135,9 +135,7 @@ pub spec fn is_calendar(
   clocks = town_zone(state) else return false
   (first, today) = (clocks.to_local(min(since, now)).date, clocks.to_local(now).date)
   rules.is_calendar(clocks, calendar.days, epoch_day(first), epoch_day(today) + ahead)
-    and (every day in calendar.days {
-      day.is_display_day == is_for_display(revisions(state), day.date, day.start)
-    })
+    and has_true_display_days(calendar.days, revisions(state))
     and clocks.start_of_day(first) <= since
     and calendar.has_today(now)
 }

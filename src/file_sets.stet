@@ -150,7 +150,7 @@ fn files_on(state: State, proposal: Str, date: Date, now: Moment) -> List<FileVi
   records = record.of_proposal(state, proposal)
   rules = record.town_rules(state)
   error.check(date <= rules.zone().to_local(now).date, "that day hasn't come yet", code: "future")
-  day = error.found(rules.days(date, date).first())
+  day = error.found(rules.days(record.revisions(state), date, date).first())
   files_among(state, proposal, records, day, now)
 }
 

@@ -24,7 +24,7 @@ pub fn add_routes(edit router: http.Router<Text>) {
 fn calendar_for(state: State, since: Moment, now: Moment, ahead: Size) -> Calendar {
   claim facts.is_calendar(state, result, since, now, ahead)
 
-  record.town_rules(state).calendar(since, now, ahead)
+  record.town_rules(state).calendar(record.revisions(state), since, now, ahead)
 }
 
 type Cause = display_period | outage_with_no_end | awaiting_replacement

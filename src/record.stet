@@ -1,6 +1,6 @@
 // Gathers the stored rows about one exhibit.
 import error
-import ./calendar { Day, TownRules }
+import ./calendar { Day, Revision, TownRules }
 import ./counting
 import ./display { Change, History, Outage, Version }
 import ./facts { Id }
@@ -200,6 +200,12 @@ pub fn of_proposal(state: State, proposal: Str) -> List<ExhibitRecord> {
 // Call this only once a proposal has been found.
 pub fn town_rules(state: State) -> TownRules {
   state.town_rules() else panic("the town's rules are set before its first proposal")
+}
+
+pub fn revisions(state: State) -> List<Revision> {
+  claim identical(result, facts.revisions(state))
+
+  state.revisions.all().values()
 }
 
 // Leaves out the outages that were over by `since`. The town's pile up, and most are older than any
