@@ -636,6 +636,21 @@ test "a slow clock doesn't let a replacement or a withdrawal rewrite the past" w
   })
 }
 
+test "a slow clock doesn't let a change of rules reach back to past days" with scenarios {
+  with_server(() => {
+    town = display_plan_on_1_march(["2027-03-05"])
+    go_to_march(10)
+    rules = each(
+      ten_day_rules([]),
+      ten_day_rules(["2027-03-05"], [0, 1, 2, 3, 4, 5]),
+      ten_day_rules(["2027-03-05"], [1, 2, 3, 4]),
+    )
+
+    town.with_slow_clock(10 * day, slow => _ = slow.clerk.put("/town", rules))
+    expect town.qualifying_days() == 5
+  })
+}
+
 test "a proposal takes no upload or withdrawal until the clock has passed its last one"
     with scenarios {
   with_server(() => {
