@@ -125,6 +125,15 @@ pub fn State.check_clock(self, proposal: Str, now: Moment) {
   }
 }
 
+// While the clock is behind an earlier revision, there's no telling which days have begun. New
+// rules can then change anything that doesn't depend on that.
+fn State.can_date_rules(self, rules: TownRules, now: Moment) -> Bool {
+  latest = @town_rules() else return true
+  keeps_days = Set.of(rules.display_weekdays) == Set.of(latest.display_weekdays)
+    and rules.holidays.has_all(latest.holidays)
+  keeps_days or @revisions.all().values().all(row => row.recorded_at <= now)
+}
+
 fn State.keeps_used_kinds(self, before: State) -> Bool {
   (old_rules, new_rules) = (before.town_rules() else return true, @town_rules() else return false)
   old_rules.display_periods.all((kind, _) => {
@@ -286,6 +295,13 @@ pub State is saved_state.Stored {
       after.has_true_times(before, tx.now),
     )
     proved require is_dated
+
+    can_be_dated = revisions.all_changes(before.revisions, (_, _, new_row) => {
+      new_row is some(row) and before.can_date_rules(row.rules, tx.now)
+    })
+
+    keeps_past_days = tx.keeps_rule("a slow clock gives back no day", can_be_dated)
+    proved require keeps_past_days
 
     is_signed = tx.keeps_rule(
       "a clerk's row says who made it, and when",

@@ -1,6 +1,8 @@
 // These tests break each rule in `State.rules` on purpose. The routes never do, so nothing else
 // would notice if a rule were weakened or removed.
 
+import time
+
 fn revision() -> Revision {
   rules = TownRules {
     time_zone: "UTC",
@@ -244,6 +246,36 @@ test "an upload or a withdrawal is dated now, and never before anything in its p
     before,
     now,
   ) == broken
+}
+
+test "while the clock is behind any revision, the weekdays stay and no holiday leaves the list" {
+  (holiday, another) = (time.date(hour(48)), time.date(hour(72)))
+  rules = TownRules {
+    ..revision().rules,
+    display_weekdays: [:monday, :friday],
+    holidays: Set.of([holiday]),
+  }
+
+  var before = sample()
+  (first, second) = each((hour(1), hour(2)), (hour(2), hour(1)))
+  before.revisions.put(1, Revision { ..revision(), recorded_at: first })
+  before.revisions.put(2, Revision { ..revision(), rules, recorded_at: second })
+
+  (revised, keeps_days) = each(
+    (TownRules { ..rules, holidays: Set.of([another]) }, false),
+    (TownRules { ..rules, display_weekdays: [:monday, :friday, :sunday] }, false),
+    (TownRules { ..rules, display_weekdays: [:monday] }, false),
+    (
+      TownRules { ..rules, display_weekdays: [:friday, :monday], hearing_weekdays: [:sunday] },
+      true,
+    ),
+    (TownRules { ..rules, holidays: Set.of([holiday, another]) }, true),
+  )
+
+  now = hour(each(0..4))
+  third = Revision { ..revision(), rules: revised, recorded_at: now }
+  expect broken_rule("clerk", state => state.revisions.put(3, third), before, now)
+    == if keeps_days or now >= hour(2) { none } else { "a slow clock gives back no day" }
 }
 
 test "a new exhibit can't be backdated" {
