@@ -64,6 +64,9 @@
 - A file set leaves out an exhibit that was off display when the day ended. It keeps one that had an
   outage, marked `had_outage`, unless that was over before its first upload. Today's is the set so
   far, so an outage that's still to come doesn't mark it. A later day's is refused.
+- While the clock is behind an earlier revision of the rules, a change of the display weekdays, or
+  one that takes a holiday off the list, gets 503 `clock_behind`. Any other change is saved. A
+  revision that's dated before an earlier one is in force no sooner than that one.
 - A change of rules that's saved exactly at midnight comes after that day has begun.
 - A display period is 1 to 365 days. A kind that's in use can't leave the town's rules, and the time
   zone can't change once there's a proposal.

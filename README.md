@@ -91,6 +91,8 @@ src/state.stet):
   the record.
 - An upload or a withdrawal is dated when it's saved. None is saved while the clock is behind its
   proposal's opening, or the proposal's last upload or withdrawal.
+- While the clock is behind an earlier revision of the rules, no new one changes the display
+  weekdays or takes a holiday off the list.
 - A clerk's rows name that clerk, and have the time that they were saved. Ending an outage records
   neither.
 - An exhibit comes with its first version, and revisions, exhibits, versions, rulings and

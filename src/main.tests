@@ -646,8 +646,24 @@ test "a slow clock doesn't let a change of rules reach back to past days" with s
       ten_day_rules(["2027-03-05"], [1, 2, 3, 4]),
     )
 
-    town.with_slow_clock(10 * day, slow => _ = slow.clerk.put("/town", rules))
+    town.with_slow_clock(10 * day, slow => {
+      reply = slow.clerk.put("/town", rules)
+      expect (reply.status(), reply.text_at("error")) == (503, "clock_behind")
+    })
+
     expect town.qualifying_days() == 5
+    town.revise(rules)
+    expect town.qualifying_days() == 5
+  })
+}
+
+test "a holiday can be added while the clock is slow, and that gives back no other" with scenarios {
+  with_server(() => {
+    town = display_plan_on_1_march(["2027-03-05"])
+    go_to_march(10)
+    town.revise(ten_day_rules([]))
+    town.with_slow_clock(10 * day, slow => slow.revise(ten_day_rules(["2027-03-08"])))
+    expect town.qualifying_days() == 4
   })
 }
 

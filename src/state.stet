@@ -127,7 +127,7 @@ pub fn State.check_clock(self, proposal: Str, now: Moment) {
 
 // While the clock is behind an earlier revision, there's no telling which days have begun. New
 // rules can then change anything that doesn't depend on that.
-fn State.can_date_rules(self, rules: TownRules, now: Moment) -> Bool {
+pub fn State.can_date_rules(self, rules: TownRules, now: Moment) -> Bool {
   latest = @town_rules() else return true
   keeps_days = Set.of(rules.display_weekdays) == Set.of(latest.display_weekdays)
     and rules.holidays.has_all(latest.holidays)
