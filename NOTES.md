@@ -1,33 +1,12 @@
 # Notes
 
 ## Open questions about the spec
-1. **Does a withdrawn exhibit still hold up the hearing?** The spec doesn't say, so the clerk says
-   with each withdrawal. An exhibit that's `awaiting_replacement` leaves the proposal with no date.
-   One that's `dropped` no longer matters to the date.
-2. **What does a replacement do until the clerk classifies it?** It goes on display at once, and is
-   treated as substantial, so that a slow ruling can never make a hearing early.
-3. **Must the qualifying days be consecutive?** They needn't. An outage or a withdrawal loses the
-   days that it touches, and keeps the rest.
-5. **Should the service notice its own downtime?** It doesn't. The clerk records that as an outage.
-   Until then the days count, even if the server was off for the whole period. So do those of a file
-   that's lost or damaged on disk, whose link gets 503. The applicant can upload the same file again
-   once the clerk has withdrawn it.
-6. **Can a file ever be taken down,** say for private details in it? No. A withdrawn or replaced
-   version can still be downloaded, since the file set of any past day has to be.
-7. **What if the machine's clock is wrong?** While it's behind a proposal's opening, or its last
-   upload or withdrawal, that proposal takes no more of either. Otherwise it's believed. Two risks
-   are left:
-   - A clock that's slow, but not behind the proposal's record, still credits an upload with days
-     that it wasn't there. An outage takes those days back, but their file sets stay wrong.
-   - An upload or a withdrawal that's saved by a fast clock holds up its proposal until that time.
-     If that's far off, the clerk has to open another. Should a clerk be able to correct a time?
-8. **Must an exhibit stay available until the hearing?** An outage after its period is served delays
-   nothing, so a hearing can be allowed on a day when nobody can read it. Nor does dropping an
-   exhibit delay anything, and its applicant can put it back without the clerk's consent.
-9. **How does a clerk leave, or an applicant get back in?** There's no way to take away a clerk's
-   role, reset a password or give a proposal to another account.
-10. **Should the record say who ended an outage, and when?** It doesn't, though the end that a clerk
-    gives decides which days count.
+1. **Should a clerk be able to correct the time of a change of rules?** Which days had begun is
+   judged by the machine's clock, which leaves two risks:
+   - A clock that's slow, but not behind an earlier revision, dates a change too early. That can
+     give back a day in between. Listing the day as a holiday takes it away again.
+   - A revision that's saved by a fast clock is in force only from that time. Until then the display
+     weekdays can't change, and no holiday can leave the list.
 
 ## Rules that must always hold
 1. A day counts for an exhibit only if I could have read it at every moment of that day.
@@ -41,20 +20,40 @@
 7. Nobody can backdate or postdate an upload or a withdrawal, and a proposal's history is in order.
 8. Every exhibit has a first version, and every ruling or withdrawal is about a version that exists.
 9. Once a day has begun, no change of the town's rules turns it into a display day.
+10. Every end that's given to an outage is on record with its clerk and its true time, and never
+    changes. Ends from before that was kept have neither.
+11. A removed clerk can never add to the record again.
 
 ## Other rules
 - A clerk opens each proposal, for an applicant who has an account and isn't a clerk. The
   applicant's account name is public.
 - A version is on display from when its upload is saved, by the machine's clock. A withdrawal takes
   effect when it's recorded. If a file was unavailable before that, the clerk records an outage.
-- An upload or a withdrawal that's refused for the clock gets 503 `clock_behind`, and can be sent
-  again. A step back of up to a minute, while the server runs, refuses nothing.
+- The service doesn't notice its own downtime. Until the clerk records an outage the days count,
+  even if the server was off for the whole period. So do those of a file that's lost or damaged on
+  disk, whose link gets 503. The applicant can upload the same file again once it's withdrawn.
+- While the clock is behind a proposal's opening, or its last upload or withdrawal, that proposal
+  takes no more of either. They get 503 `clock_behind`, and can be sent again. A step back of up to
+  a minute, while the server runs, refuses nothing.
+- Otherwise the clock is believed. A slow one credits an upload with days that it wasn't there. An
+  outage takes those back, but their file sets stay wrong. An upload or a withdrawal that's saved by
+  a fast one holds up its proposal until that time, so the clerk may have to open another.
 - An empty file is refused, and so is a replacement that's identical to the file on display.
 - The applicant chooses an exhibit's kind, which never changes. If it's wrong, the clerk drops the
   exhibit and the applicant uploads it again.
+- A replacement goes on display at once. Until the clerk classifies it, it's treated as substantial,
+  so that a slow ruling can never make a hearing early.
+- With each withdrawal, the clerk says whether it holds up the hearing. An exhibit that's
+  `awaiting_replacement` leaves the proposal with no date. One that's `dropped` delays nothing.
+- No file is ever taken down, even for private details in it. A withdrawn or replaced version can
+  still be downloaded, since the file set of any past day has to be.
 - A clerk corrects a ruling, or a withdrawal's outcome, by making another. The latest one stands.
 - Only an exhibit's latest version can be withdrawn. A new upload puts a withdrawn exhibit back,
-  even a dropped one, and is classified like any replacement.
+  even a dropped one, without the clerk's consent. It's classified like any replacement.
+- Qualifying days needn't be consecutive. An outage or a withdrawal loses the days that it touches,
+  and keeps the rest.
+- An outage after an exhibit's period is served delays nothing, so a hearing can be allowed on a day
+  when nobody can read it.
 - An outage with no `proposal` covers every proposal. One with no end leaves no date for an exhibit
   that hasn't served its period by then.
 - The earliest hearing is today at the soonest, and is a forecast: it assumes that nothing more
@@ -70,4 +69,7 @@
 - A change of rules that's saved exactly at midnight comes after that day has begun.
 - A display period is 1 to 365 days. A kind that's in use can't leave the town's rules, and the time
   zone can't change once there's a proposal.
-- Accounts can't be deleted, since the record refers to them.
+- Accounts can't be deleted, since the record refers to them. A removed clerk's token gets 401, and
+  their login 403 `shut_out`. They can't be an applicant either.
+- `REMOVE_CLERK` ignores case, as a login does. It's read before `CLERK_NAME`, so a start that it
+  stops adds no clerk, and one start can't both add and remove the same name.

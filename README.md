@@ -3,7 +3,8 @@
 An HTTP service that records when each planning exhibit was available, and works out the earliest
 hearing that the town's notice rules allow. Applicants upload exhibits. A clerk classifies
 replacements, and records withdrawals and outages. Residents need no account to read any of it.
-NOTES.md has the choices that were made where SPEC.md is silent.
+There's no way to reset a password, or to hand a proposal over to another account. NOTES.md has the
+choices that were made where SPEC.md is silent.
 
 ## Running it
 
