@@ -57,6 +57,7 @@ RFC 3339. A write may have an `Idempotency-Key` header, which makes it safe to s
 | `GET E/versions/N/file` | One version's file |
 | `GET /town`, `GET P`, `GET /healthz` | The rules in force, one proposal, and a health check |
 | `GET /proposals`, `GET /outages` | Newest first. They take `limit`, and the last page's `next` as `cursor` |
+| `GET /town/revisions` | Each `revision` of the `rules`, with its `recorded_at`. It's paged in the same way |
 | `POST /join`, `POST /login` | Take `name` and `password`, and give a bearer `token` |
 
 | Signed in | |
@@ -142,7 +143,7 @@ above. The rules look only at new writes, and not at rows that were saved before
 - That a valid request is accepted and saves what it asked for, and that each route passes on the
   right path and time and writes its reply as JSON.
 - A delay's `cause`, `awaits_ruling`, the reason that a day didn't count, titles and links, and the
-  lists of rulings, withdrawals, outages and proposals.
+  lists of rulings, withdrawals, outages, proposals and revisions.
 - That a link gives the version's bytes, that those survive crashes, power losses and a full disk,
   and that a retry adds nothing.
 - The limits on size and number. test/run.py reaches each of them on the built server, and for that

@@ -539,6 +539,31 @@ test "a holiday can be taken off the list only until it begins" with scenarios {
   })
 }
 
+test "anyone can page through the revisions, which don't name their clerk" with scenarios {
+  with_server(() => {
+    expect anonymous().get("/town/revisions").body == `{"revisions":[],"next":null}`
+    town = display_plan_on_1_march([])
+    go_to_march(10)
+    town.revise(ten_day_rules(["2027-03-05"]))
+    town.revise(ten_day_rules([]))
+
+    first = anonymous().get("/town/revisions?limit=2")
+    expect (first.int_at("revisions.size"), first.int_at("revisions.0.revision")) == (2, 3)
+    recorded_at = first.text_at("revisions.1.recorded_at")
+    expect recorded_at.starts_with("2027-03-10T14:00:0")
+    expect first.json_at("revisions.1")
+      == `{"revision":2,"recorded_at":"`
+        + recorded_at
+        + `","rules":`
+        + ten_day_rules(["2027-03-05"])
+        + "}"
+
+    last = anonymous().get("/town/revisions?limit=2&cursor={first.text_at("next")}")
+    expect (last.int_at("revisions.size"), last.int_at("revisions.0.revision")) == (1, 1)
+    expect last.json_at("next") == "null"
+  })
+}
+
 // File sets
 
 // Downloads each file that's listed for the day.
