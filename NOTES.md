@@ -56,6 +56,8 @@
   when nobody can read it.
 - An outage with no `proposal` covers every proposal. One with no end leaves no date for an exhibit
   that hasn't served its period by then.
+- An outage's `end_recorded_at` is null if it has no end, came with its end, or was ended before
+  those times were kept. No reply says which clerk recorded anything.
 - The earliest hearing is today at the soonest, and is a forecast: it assumes that nothing more
   happens, and that the holiday list is complete. It's null if no exhibit is left to read, or if no
   day in the next ten years will do.

@@ -72,7 +72,7 @@ RFC 3339. A write may have an `Idempotency-Key` header, which makes it safe to s
 | `POST E/versions/N/rulings` | `change` is `minor` or `substantial`, with a `reason` |
 | `POST E/versions/N/withdrawals` | `outcome` is `awaiting_replacement` or `dropped`, with a `reason` |
 | `POST /outages` | `from` and `reason`, and optionally `until`, `proposal` and `exhibit` |
-| `POST /outages/ID/end` | Gives an `until` to an outage that has none |
+| `POST /outages/ID/end` | Gives an `until` to an outage that has none. Its `end_recorded_at` then says when |
 | `POST /outages/ID/retraction` | Cancels a mistaken outage, with a `reason` |
 
 `PUT /town` replaces all of the rules, but never gives back a day that has begun:
@@ -95,8 +95,8 @@ src/state.stet):
   proposal's opening, or the proposal's last upload or withdrawal.
 - While the clock is behind an earlier revision of the rules, no new one changes the display
   weekdays or takes a holiday off the list.
-- A clerk's rows name that clerk, and have the time that they were saved. Ending an outage records
-  neither.
+- A clerk's rows name that clerk, and have the time that they were saved. So does the end that a
+  clerk gives to an outage, and it never changes afterward.
 - An exhibit comes with its first version, and revisions, exhibits, versions, rulings and
   withdrawals are numbered in order.
 - A row is about something that exists. A ruling is about a replacement, and a withdrawal about the

@@ -6,7 +6,7 @@ import server/http { Anyone, Created, Request, Response, Staff }
 import server/verbs { Verbs }
 import ./display { Outage }
 import ./paging
-import ./state { database, OutageReport, Reason, Retraction, Scope, State }
+import ./state { database, Ending, OutageReport, Reason, Retraction, Scope, State }
 
 pub fn add_routes(edit router: http.Router<Text>) {
   router.read("GET /outages", list)
@@ -27,6 +27,7 @@ data OutageView {
   until: Text?,
   reason: Text,
   recorded_at: Moment,
+  end_recorded_at: Moment?,
   retraction: RetractionView?,
 }
 
@@ -41,6 +42,7 @@ fn view(id: Str, row: OutageReport) -> OutageView {
     until: row.span.until.map(until => time.format(until)),
     reason: row.reason,
     recorded_at: row.recorded_at,
+    end_recorded_at: row.ending?.recorded_at,
     retraction: row.retraction.map(it => RetractionView {
       reason: it.reason,
       recorded_at: it.recorded_at,
@@ -106,16 +108,17 @@ fn report(clerk: Staff<Text>, request: Request, new: NewOutage) -> Response {
   })
 }
 
-data Ending is Json { until: Moment }
+data NewEnding is Json { until: Moment }
 
-fn end(clerk: Staff<Text>, request: Request, id: Str, ending: Ending) -> Response {
-  database.write(request, clerk, (state, _) => {
+fn end(clerk: Staff<Text>, request: Request, id: Str, new: NewEnding) -> Response {
+  database.write(request, clerk, (state, tx) => {
     var row = error.found(state.outages.get(id))
     if row.span.until is not none {
       fail error.conflict("that outage already has an end", code: "ended")
     }
 
-    row.span = checked_span(row.span.from, ending.until)
+    row.span = checked_span(row.span.from, new.until)
+    row.ending = Ending { recorded_at: tx.now, clerk: tx.user_id }
     state.outages.put(id, row)
     http.json_of(200, view(id, row))
   })

@@ -55,6 +55,9 @@ pub data Scope { proposal: Text?, exhibit: Int? } where proposal is not none or 
 // Says that an outage was recorded by mistake. It stays listed, but costs no days.
 pub data Retraction { reason: Reason, recorded_at: Moment, clerk: Text }
 
+// Says who gave an outage its end, and when.
+pub data Ending { recorded_at: Moment, clerk: Text }
+
 pub data OutageReport {
   scope: Scope,
   span: Outage,
@@ -62,13 +65,14 @@ pub data OutageReport {
   recorded_at: Moment,
   clerk: Text,
   retraction: Retraction? = none,
+  ending: Ending? = none,  // An outage has none if it came with its end, or an old build ended it.
 }
 
 // A report may be given an end and a retraction, once each.
 fn OutageReport.only_adds_to(self, earlier: OutageReport) -> Bool {
-  self == OutageReport { ..earlier, span: @span, retraction: @retraction }
+  self == OutageReport { ..earlier, span: @span, retraction: @retraction, ending: @ending }
     and @span.from == earlier.span.from
-    and (earlier.span.until is none or @span.until == earlier.span.until)
+    and (earlier.span.until is none or (@span == earlier.span and @ending == earlier.ending))
     and (earlier.retraction is none or @retraction == earlier.retraction)
 }
 
@@ -237,7 +241,16 @@ fn State.is_signed(self, before: State, clerk: Text, now: Moment) -> Bool {
     added == earlier?.retraction or (added?.clerk == clerk and added?.recorded_at == now)
   })
 
-  revisions and proposals and rulings and withdrawals and outages and retractions
+  endings = @outages.all_changes(before.outages, (_, earlier, row) => {
+    added = row?.ending
+    if earlier is not none and row?.span != earlier?.span {
+      added?.clerk == clerk and added?.recorded_at == now
+    } else {
+      added == earlier?.ending
+    }
+  })
+
+  revisions and proposals and rulings and withdrawals and outages and retractions and endings
 }
 
 pub State is saved_state.Stored {

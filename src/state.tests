@@ -56,6 +56,10 @@ fn outage(from: Duration, until: Duration?) -> OutageReport {
   }
 }
 
+fn ended(until: Duration, clerk: Str = "clerk", at: Moment = Moment.epoch()) -> OutageReport {
+  OutageReport { ..outage(0h, until), ending: Ending { recorded_at: at, clerk } }
+}
+
 // Returns a State with something in each table.
 fn sample() -> State {
   var state = State {}
@@ -141,12 +145,34 @@ test "only a clerk withdraws, and a withdrawal is kept" {
 }
 
 test "only a clerk records or ends an outage, and it can't be moved or removed" {
-  expect is_allowed("clerk", state => state.outages.put("open", outage(0h, 1h)))
-  expect not is_allowed("ann", state => state.outages.put("open", outage(0h, 1h)))
+  expect is_allowed("clerk", state => state.outages.put("open", ended(1h)))
+  expect not is_allowed("ann", state => state.outages.put("open", ended(1h, "ann")))
   expect not is_allowed("ann", state => state.outages.put("new", outage(0h, 1h)))
   expect not is_allowed("clerk", state => state.outages.put("open", outage(1h, none)))
   expect not is_allowed("clerk", state => state.outages.put("ended", outage(0h, 1h)))
   expect not is_allowed("clerk", state => state.outages.remove("ended"))
+}
+
+test "an end is signed as it's given, and at no other time" {
+  early = OutageReport { ..outage(0h, none), ending: ended(1h).ending }
+  (id, row) = each(("open", outage(0h, 1h)), ("open", early), ("new", early), ("new", ended(1h)))
+  expect broken_rule("clerk", state => state.outages.put(id, row))
+    == "a clerk's row says who made it, and when"
+}
+
+test "an end and its signature never change, and an old end can't be signed afterward" {
+  var before = sample()
+  before.outages.put("signed", ended(2h, "deputy"))
+  (id, row) = each(
+    ("signed", ended(1h)),
+    ("signed", ended(2h)),
+    ("signed", ended(2h, "deputy", hour(1))),
+    ("signed", outage(0h, 2h)),
+    ("ended", ended(2h)),
+  )
+
+  expect broken_rule("clerk", state => state.outages.put(id, row), before)
+    == "nothing in the record is changed or removed"
 }
 
 test "only the applicant adds an exhibit, and only with its first version" {
@@ -286,12 +312,13 @@ test "a new exhibit can't be backdated" {
 test "a clerk can't sign as another, or with another time" {
   (clerk, at) = each(("deputy", hour(0)), ("clerk", hour(-1)), ("clerk", hour(1)))
   retraction = Retraction { reason: "Wrong day", recorded_at: at, clerk }
-  broken = broken_rule("clerk", state => match each(0..6) {
+  broken = broken_rule("clerk", state => match each(0..7) {
     0 => state.revisions.put(2, Revision { ..revision(), clerk, recorded_at: at })
     1 => state.proposals.put("shed", Proposal { ..proposal(), clerk, opened_at: at })
     2 => state.rulings.put(("barn", 1, 2, 2), Ruling { ..ruling(:minor), clerk, recorded_at: at })
     3 => state.withdrawals.put(("barn", 1, 2, 2), Withdrawal { ..withdrawal(), clerk: "deputy" })
     4 => state.outages.put("new", OutageReport { ..outage(0h, 1h), clerk, recorded_at: at })
+    5 => state.outages.put("open", ended(1h, clerk, at))
     else => state.outages.put("open", OutageReport { ..outage(0h, none), retraction })
   })
 
