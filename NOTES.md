@@ -73,5 +73,5 @@
   zone can't change once there's a proposal.
 - Accounts can't be deleted, since the record refers to them. A removed clerk's token gets 401, and
   their login 403 `shut_out`. They can't be an applicant either.
-- `REMOVE_CLERK` ignores case, as a login does. It's read before `CLERK_NAME`, so a start that it
-  stops adds no clerk, and one start can't both add and remove the same name.
+- `REMOVE_CLERK` ignores case, as a login does. It's applied before `CLERK_NAME`, so a start that
+  it stops adds no clerk.

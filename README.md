@@ -13,7 +13,13 @@ choices that were made where SPEC.md is silent.
 
 It listens on `HOST` and `PORT` (127.0.0.1:8080), and keeps its data in `DATA` (data/). The two
 `CLERK_` settings add a clerk the first time that it sees that name, unless someone has already
-joined under it. With curl and jq:
+joined under it.
+
+Starting with `REMOVE_CLERK=NAME` removes that clerk for good, even the last one. Their tokens and
+their login stop working, their name stays taken, and all that they recorded stands. Naming them
+again does nothing, and a name that was never a clerk's stops the start. No request removes a clerk.
+
+With curl and jq:
 
 ```sh
 at=127.0.0.1:8080
@@ -137,7 +143,8 @@ say so: a day on which the server was off, or a file was lost, counts until a cl
 outage. The proofs don't show that a read never panics, as it would on rows that broke the rules
 above. The rules look only at new writes, and not at rows that were saved before a rule was added.
 
-**Only checked at each write:** every exhibit's kind has a period, and the time zone stays fixed.
+**Only checked at each write:** every exhibit's kind has a period, the time zone stays fixed, and a
+removed clerk does none of a clerk's work.
 
 **Only tested:**
 - That a valid request is accepted and saves what it asked for, and that each route passes on the
@@ -146,6 +153,8 @@ above. The rules look only at new writes, and not at rows that were saved before
   lists of rulings, withdrawals, outages, proposals and revisions.
 - That a link gives the version's bytes, that those survive crashes, power losses and a full disk,
   and that a retry adds nothing.
+- That `REMOVE_CLERK` shuts a clerk out. The limits in package.stet let only src/main.stet disable
+  an account, and no code enable one.
 - The limits on size and number. test/run.py reaches each of them on the built server, and for that
   needs 4 GiB of free disk.
 

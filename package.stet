@@ -8,3 +8,6 @@ limits src/main.stet
   may edit ($DATA or data) including $MORE_DATA
   // That call would let a route out of the proofs of the rules in src/state.stet.
   nobody may use saved_state.Tx.skip_proof
+  // A clerk is removed only at the start, and for good.
+  only src/main may use members.disable, members.allowed_by_app
+  nobody may use members.enable, members.set_role, members.remove_account, members.delete_account

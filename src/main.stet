@@ -9,6 +9,7 @@ import server/auth
 import server/config
 import server/http
 import server/members
+import server/rules
 import server/saved_state
 import ./accounts
 import ./decisions
@@ -38,6 +39,20 @@ fn sign_in(request: http.SignInRequest) -> auth.SignIn<Text> {
   members.identify_caller(request, database.members())
 }
 
+// Their account is disabled and not deleted, so their name stays taken and their rows refer to
+// them. It keeps its role, which shows that the name was a clerk's.
+fn remove_clerk(name: Str) {
+  database.change(rules.no_caller(), (_, tx) => {
+    if tx.members.by_name(name) is not some(clerk) or clerk.role < clerk_role {
+      fail settings.invalid("REMOVE_CLERK", "no clerk has ever had that name")
+    }
+
+    if clerk.disabled { return }
+    tx.allow_when_full()
+    members.disable(edit tx, clerk.id, members.allowed_by_app(), database)
+  })
+}
+
 fn main() { serve(uploads.max_proposal_bytes) }
 
 // A test passes a smaller limit.
@@ -45,6 +60,7 @@ fn serve(max_proposal_bytes: Size) {
   system.private_file_modes()  // so that this machine's other users can't read what it saves
   host = settings.host("HOST") else "127.0.0.1"
   port = settings.port("PORT") else 8080
+  clerk_to_remove = settings.text("REMOVE_CLERK")
   http_config = http.Config {
     max_body: 65_536,
     staff_role: clerk_role,
@@ -55,6 +71,7 @@ fn serve(max_proposal_bytes: Size) {
   http_config.validate(host)
   files = attachments.Options { max_bytes_per_owner: max_proposal_bytes }
   with saved_state.Store = database.open(saved_state.Options { files }) {
+    if clerk_to_remove is some(name) { remove_clerk(name) }
     members.add_admin_from_env("CLERK_NAME", "CLERK_PASSWORD", database, clerk_role)
     cores.each(config.core_count(port), _ => {
       http.serve(

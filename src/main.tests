@@ -17,10 +17,11 @@ fn sign_up(name: Str) -> TestClient {
   as_user(name).with_login(anonymous().post("/join", "name={name}&password={name}+password", :form))
 }
 
-fn log_in(name: Str) -> TestClient {
-  as_user(name)
-    .with_login(anonymous().post("/login", "name={name}&password={name}+password", :form))
+fn try_log_in(name: Str) -> Reply {
+  anonymous().post("/login", "name={name}&password={name}+password", :form)
 }
+
+fn log_in(name: Str) -> TestClient { as_user(name).with_login(try_log_in(name)) }
 
 const town_rules = `{"time_zone":"America/New_York","display_periods":{"plan":3,"study":5},`
   + `"display_weekdays":["monday","tuesday","wednesday","thursday","friday"],`
@@ -309,8 +310,7 @@ test "an outage shows when its end was recorded, and keeps who did it private" w
     start([])
     listed = anonymous().get("/outages")
     expect listed.json_at("outages.0") == retracted.body
-    clerk = anonymous().post("/login", "name=clerk&password=clerk+password", :form)
-    expect not listed.contains(clerk.text_at("id")) and not listed.contains("clerk")
+    expect not listed.contains(try_log_in("clerk").text_at("id")) and not listed.contains("clerk")
   })
 }
 
@@ -670,6 +670,63 @@ test "files of the same name are saved under different ones" with scenarios {
       saved_as = town.read("/exhibits/{exhibit}/versions/1/file").header("content-disposition")
       expect saved_as.contains("exhibit-{exhibit}-v1-plan.pdf")
     }
+  })
+}
+
+// Removing a clerk
+
+fn start_with_clerk(name: Str, removed: Str = "") {
+  start(["CLERK_NAME={name}", "CLERK_PASSWORD={name} password", "REMOVE_CLERK={removed}"])
+}
+
+test "a removed clerk is shut out for good, and what they recorded stands" with scenarios {
+  with_server(() => {
+    town = set_up_town()
+    _ = (town.add_exhibit("plan", "first"), town.replace(1, "second"), town.replace(1, "third"))
+    name = each("dana", "dana@example.com")
+    start_with_clerk(name)
+    dana = Town { ..town, clerk: log_in(name) }
+    expect dana.classify(1, 2, "minor").status() == 201
+
+    // She's removed, named again, and then set as the clerk to add.
+    for (added, removed) in [(name, name), ("clerk", name), (name, "")] {
+      start_with_clerk(added, removed)
+      expect dana.classify(1, 2, "substantial").status() == 401
+      expect (try_log_in(name).status(), try_log_in(name).text_at("error")) == (403, "shut_out")
+      expect anonymous().post("/join", "name={name}&password=another+secret", :form).status() == 409
+      expect open_proposal(town.clerk, "Shed", name).status() == 400
+      expect town.classify(1, 3, "minor").status() == 201
+      expect town.read("/exhibits/1").text_at("versions.1.change") == "minor"
+      scenarios.power_loss()
+    }
+  })
+}
+
+test "the last clerk can be removed, and the settings can add another" with scenarios {
+  with_server(() => {
+    town = set_up_town()
+    start(["REMOVE_CLERK=CLERK"])
+    expect town.clerk.put("/town", town_rules).status() == 401
+    expect anonymous().get("/town").body == town_rules
+
+    start_with_clerk("dana", removed: "clerk")
+    expect log_in("dana").put("/town", town_rules).status() == 200
+  })
+}
+
+test "a name that was never a clerk's stops the start, and changes no account" with scenarios {
+  with_server(() => {
+    town = set_up_town()
+    kill()
+    name = each("ann", "nobody", "dana")
+    stopped =
+      scenarios.run_command("CLERK_NAME=dana CLERK_PASSWORD='dana password' REMOVE_CLERK={name}")
+    expect stopped.exit_code == 2 and stopped.stderr.contains("REMOVE_CLERK")
+
+    start([])
+    expect town.add_exhibit("plan", "a").status() == 201
+    expect town.clerk.put("/town", town_rules).status() == 200
+    expect try_log_in("dana").status() == 401
   })
 }
 

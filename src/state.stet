@@ -283,6 +283,12 @@ pub State is saved_state.Stored {
       tx.keeps_rule("only a clerk does a clerk's work", tx.role >= clerk_role or no_clerk_work)
     proved require only_clerk
 
+    // The library refuses their requests before this, but a proof can't see that.
+    tx.guard_rule(
+      "a removed clerk adds nothing to the record",
+      no_clerk_work or tx.members.get(tx.user_id)?.disabled != true,
+    )
+
     is_applicant = exhibits.all_changes(before.exhibits, ((proposal, _), _, _) => {
       proposals.get(proposal)?.applicant == tx.user_id
     })

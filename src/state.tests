@@ -2,6 +2,7 @@
 // would notice if a rule were weakened or removed.
 
 import time
+import server/members
 
 fn revision() -> Revision {
   rules = TownRules {
@@ -323,4 +324,20 @@ test "a clerk can't sign as another, or with another time" {
   })
 
   expect broken == "a clerk's row says who made it, and when"
+}
+
+test "a removed clerk adds nothing, even if their request got as far as a change" {
+  var start = saved_state.fake_tx("", Moment.epoch())
+  clerk = members.add_account(edit start, "dana", members.no_password(), database).id
+  is_removed = each(true, false)
+  if is_removed {
+    members.disable(edit start, clerk, members.allowed_by_app(), database)
+  }
+
+  var after = sample(), tx = saved_state.fake_tx(clerk, Moment.epoch(), clerk_role)
+  tx.members = start.members
+  after.rulings.put(("barn", 1, 2, 2), Ruling { ..ruling(:minor), clerk })
+  saved_state.run_rules(sample(), after, edit tx)
+  expect tx.broken_rule.map(broken => "{broken.text()}")
+    == if is_removed { "a removed clerk adds nothing to the record" } else { none }
 }
