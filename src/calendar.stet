@@ -29,7 +29,8 @@ pub fn TownRules.zone(self) -> Zone {
   tzdata.load(@time_zone) else panic("a time zone is checked before it's saved")
 }
 
-pub data Revision { rules: TownRules, recorded_at: Moment, clerk: Text }
+// The rules are `Frozen` because every calendar reads all of the revisions, which only pile up.
+pub data Revision { rules: Frozen<TownRules>, recorded_at: Moment, clerk: Text }
 
 // One of the town's days, which isn't 24 hours long if the clocks change.
 pub data Day { date: Date, start: Moment, end: Moment, is_display_day: Bool, is_hearing_day: Bool }

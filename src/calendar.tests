@@ -11,7 +11,7 @@ fn rules_in(time_zone: Str) -> TownRules {
 }
 
 fn TownRules.saved_at(self, recorded_at: Moment) -> Revision {
-  Revision { rules: self, recorded_at, clerk: "clerk" }
+  Revision { rules: Frozen.of(self), recorded_at, clerk: "clerk" }
 }
 
 // The town has never had other rules.

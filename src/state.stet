@@ -105,7 +105,7 @@ pub State is store.Tables
 pub const database = saved_state.Database<State>.new()
 
 // Returns the latest revision, or none until a clerk has set the rules.
-pub fn State.town_rules(self) -> TownRules? { @revisions.get(@revisions.size())?.rules }
+pub fn State.town_rules(self) -> TownRules? { @revisions.get(@revisions.size())?.rules.value }
 
 pub fn State.period_of(self, kind: Str) -> Period? { @town_rules()?.display_periods.get(kind) }
 

@@ -13,7 +13,7 @@ fn revision() -> Revision {
     holidays: Set(),
   }
 
-  Revision { rules, recorded_at: Moment.epoch(), clerk: "clerk" }
+  Revision { rules: Frozen.of(rules), recorded_at: Moment.epoch(), clerk: "clerk" }
 }
 
 fn proposal() -> Proposal {
@@ -278,7 +278,7 @@ test "an upload or a withdrawal is dated now, and never before anything in its p
 test "while the clock is behind any revision, the weekdays stay and no holiday leaves the list" {
   (holiday, another) = (time.date(hour(48)), time.date(hour(72)))
   rules = TownRules {
-    ..revision().rules,
+    ..revision().rules.value,
     display_weekdays: [:monday, :friday],
     holidays: Set.of([holiday]),
   }
@@ -286,7 +286,7 @@ test "while the clock is behind any revision, the weekdays stay and no holiday l
   var before = sample()
   (first, second) = each((hour(1), hour(2)), (hour(2), hour(1)))
   before.revisions.put(1, Revision { ..revision(), recorded_at: first })
-  before.revisions.put(2, Revision { ..revision(), rules, recorded_at: second })
+  before.revisions.put(2, Revision { ..revision(), rules: Frozen.of(rules), recorded_at: second })
 
   (revised, keeps_days) = each(
     (TownRules { ..rules, holidays: Set.of([another]) }, false),
@@ -300,7 +300,7 @@ test "while the clock is behind any revision, the weekdays stay and no holiday l
   )
 
   now = hour(each(0..4))
-  third = Revision { ..revision(), rules: revised, recorded_at: now }
+  third = Revision { ..revision(), rules: Frozen.of(revised), recorded_at: now }
   expect broken_rule("clerk", state => state.revisions.put(3, third), before, now)
     == if keeps_days or now >= hour(2) { none } else { "a slow clock gives back no day" }
 }

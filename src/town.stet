@@ -44,7 +44,7 @@ fn revise(clerk: Staff<Text>, request: Request, rules: TownRules) -> Response {
       )
     }
 
-    revision = Revision { rules, recorded_at: tx.now, clerk: tx.user_id }
+    revision = Revision { rules: Frozen.of(rules), recorded_at: tx.now, clerk: tx.user_id }
     state.revisions.insert(state.revisions.size() + 1, revision)
     http.json_of(200, rules)
   })

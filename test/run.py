@@ -65,6 +65,22 @@ def fill_a_proposal(clerk, ann, largest):
     assert call("POST", new_exhibit, b"2", ann, 403)["error"] == "over_quota"
 
 
+def pile_up_revisions(clerk, rules, path):
+    """Thousands of revisions, each nearly as large as a body may be, stop no read."""
+    report = call("GET", f"{path}/hearing")
+    holidays = [str(datetime.date(2000, 1, 1) + datetime.timedelta(day)) for day in range(4_600)]
+    largest = json.dumps({**rules, "holidays": holidays})
+    with ThreadPoolExecutor(4) as pool:
+        as_json = {"Content-Type": "application/json"}
+        list(pool.map(lambda _: send("PUT", "/town", largest, clerk, headers=as_json), range(3_000)))
+
+    assert call("GET", f"{path}/hearing")["earliest_hearing"] == report["earliest_hearing"]
+    call("GET", f"{path}/exhibits/1/days")
+    assert len(call("GET", f"{path}/files/{report['today']}")["files"]) == MAX_EXHIBITS
+    page = call("GET", "/town/revisions?limit=200")
+    assert page["revisions"][0]["revision"] == 3_001 and page["revisions"][0]["rules"]["holidays"] == holidays
+
+
 def main():
     server = start()
     try:
@@ -102,6 +118,8 @@ def main():
 
         report = call("GET", f"{path}/hearing")
         assert report["earliest_hearing"] == str(uploaded_on + datetime.timedelta(MAX_PERIOD + 1))
+
+        pile_up_revisions(clerk, rules, path)
 
         # An outage with no end makes it search the whole calendar for every exhibit.
         call("POST", "/outages", {"from": "2000-01-01T00:00:00Z", "reason": "Flood"}, clerk, 201)
