@@ -5,8 +5,8 @@
    judged by the machine's clock, which leaves two risks:
    - A clock that's slow, but not behind an earlier revision, dates a change too early. That can
      give back a day in between. Listing the day as a holiday takes it away again.
-   - A revision that's saved by a fast clock is in force only from that time. Until then the display
-     weekdays can't change, and no holiday can leave the list.
+   - If a fast clock saves a revision, the days until its time keep the earlier display weekdays and
+     holidays. Until then the weekdays can't be changed again, and no holiday can leave the list.
 
 ## Rules that must always hold
 1. A day counts for an exhibit only if I could have read it at every moment of that day.

@@ -119,9 +119,10 @@ the rows mean.
   exhibit is dropped.
 - The calendar has each of the town's dates from the first upload until ten years from today, once
   and in order. Each runs between the town's midnights. It's a hearing day exactly when the latest
-  rules make it one, and a display day exactly when the stored revisions do, as set out above.
-- A revision never makes a display day of a day that had begun when it, or any earlier one, was
-  recorded.
+  rules make it one, and a display day exactly when the stored revisions do. Those are read as set
+  out above, going by their recorded times.
+- A change of rules never makes a display day of a day that had begun when it, or any earlier one,
+  was recorded. A day that begins after all of them goes by the latest rules alone.
 - The hearing is on a hearing day, isn't in the past, and comes after the full period of every
   exhibit that isn't dropped. No earlier day would do, and it's null only if no day in the calendar
   would, or no exhibit is left.
