@@ -1,12 +1,7 @@
 # Notes
 
 ## Open questions about the spec
-1. **Should a clerk be able to correct the time of a change of rules?** Which days had begun is
-   judged by the machine's clock, which leaves two risks:
-   - A clock that's slow, but not behind an earlier revision, dates a change too early. That can
-     give back a day in between. Listing the day as a holiday takes it away again.
-   - If a fast clock saves a revision, the days until its time keep the earlier display weekdays and
-     holidays. Until then the weekdays can't be changed again, and no holiday can leave the list.
+There are none.
 
 ## Rules that must always hold
 1. A day counts for an exhibit only if I could have read it at every moment of that day.
@@ -16,13 +11,19 @@
 5. Every version that was ever displayed stays listed, and I can download the files as they stood on
    any day.
 6. Only a proposal's applicant uploads to it, and only a clerk classifies, withdraws, records
-   outages or sets the town's rules.
+   outages, sets the town's rules, or sets or cancels a hearing.
 7. Nobody can backdate or postdate an upload or a withdrawal, and a proposal's history is in order.
 8. Every exhibit has a first version, and every ruling or withdrawal is about a version that exists.
 9. Once a day has begun, no change of the town's rules turns it into a display day.
 10. Every end that's given to an outage is on record with its clerk and its true time, and never
     changes. Ends from before that was kept have neither.
 11. A removed clerk can never add to the record again.
+12. A hearing's notice is said to hold exactly when the rules in README.md allow it, and no hearing
+    can be set otherwise.
+13. Once a hearing has begun, only a correction about the time before it can change whether its
+    notice holds.
+14. Every hearing stays listed as it was set. None is set for the past, or cancelled after it began.
+15. A proposal has at most one upcoming hearing.
 
 ## Other rules
 - A clerk opens each proposal, for an applicant who has an account and isn't a clerk. The
@@ -68,7 +69,12 @@
 - While the clock is behind an earlier revision of the rules, a change of the display weekdays, or
   one that takes a holiday off the list, gets 503 `clock_behind`. Any other change is saved. A
   revision that's dated before an earlier one is in force no sooner than that one.
-- A change of rules that's saved exactly at midnight comes after that day has begun.
+- A change of rules that's saved exactly at midnight comes after that day has begun. Likewise,
+  anything that's saved exactly at a hearing's `starts_at` comes after the hearing has begun.
+- A hearing may be set for later today. The latest is ten years from now to the moment, counted by
+  the date in UTC.
+- A begun hearing may have an exhibit whose kind wasn't in the rules in force, if a wrong clock
+  dated one of them. It then goes by the first period that the kind was given afterward.
 - A display period is 1 to 365 days. A kind that's in use can't leave the town's rules, and the time
   zone can't change once there's a proposal.
 - Accounts can't be deleted, since the record refers to them. A removed clerk's token gets 401, and

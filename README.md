@@ -90,6 +90,38 @@ RFC 3339. A write may have an `Idempotency-Key` header, which makes it safe to s
 
 A file may have 200 MiB, an exhibit 100 versions, and a proposal 200 exhibits and 3 GiB in all.
 
+## Hearings
+
+A hearing's notice holds when its date is a hearing day, some exhibit isn't dropped, and every
+exhibit is ready. An exhibit is ready if it's dropped, or is displayed and has its full period of
+qualifying days before that date. The service never moves or cancels a hearing, and a hearing blocks
+no other change.
+
+An upcoming hearing is a forecast, like `earliest_hearing`. One that has begun is judged as things
+stood just before `starts_at`:
+- Later uploads, exhibits and withdrawals are ignored, even a withdrawal that only corrects an
+  outcome.
+- Display periods and hearing days, with their holidays, go by the rules in force then.
+- Corrections about the time before it count, whenever they're made. They are outages with their
+  ends and retractions, rulings on earlier replacements, and forgotten holidays that take away a
+  display day.
+
+## A wrong clock
+
+Nobody can correct a recorded time. Apart from the `clock_behind` refusals in NOTES.md, the
+machine's clock is believed, so keep it right:
+- A clock that's slow, but not behind an earlier revision, dates a change of rules too early. That
+  can give back a day in between. Listing the day as a holiday takes it away again.
+- If a fast clock saves a revision, the days until its time keep the earlier display weekdays and
+  holidays. Until then the weekdays can't be changed again, and no holiday can leave the list. A
+  hearing that begins in that time is judged by the earlier periods and hearing days, though its
+  forecast went by the latest.
+- A slow clock can set a hearing for a time that has really passed, or cancel one that has really
+  begun. An upload, a withdrawal or a revision that it dates before a begun hearing counts for that
+  hearing, and can change whether its notice holds.
+- A fast clock shows a hearing as `past` too soon. What it dates after a hearing is ignored once that
+  has begun, though it really came before.
+
 ## What's proved, and what's tested
 
 **Proved of every route that writes,** and also checked at each write (`State.rules` in
