@@ -15,6 +15,7 @@ import ./accounts
 import ./decisions
 import ./exhibits
 import ./file_sets
+import ./hearings
 import ./notice
 import ./outages
 import ./proposals
@@ -31,6 +32,7 @@ fn add_routes(edit router: http.Router<Text>) {
   decisions.add_routes(edit router)
   outages.add_routes(edit router)
   notice.add_routes(edit router)
+  hearings.add_routes(edit router)
   file_sets.add_routes(edit router)
   router.health("/healthz", () => true)
 }
@@ -64,7 +66,7 @@ fn serve(max_proposal_bytes: Size) {
   http_config = http.Config {
     max_body: 65_536,
     staff_role: clerk_role,
-    logged_params: ["proposal", "exhibit", "version", "id"],
+    logged_params: ["proposal", "exhibit", "version", "hearing", "id"],
   }
 
   // Check the settings first, since opening the data may upgrade it, and that can't be undone.

@@ -492,8 +492,10 @@ test "new rules apply to an exhibit that's already on display" with scenarios {
 
 // Changes of the rules
 
+fn go_to(moment: Moment) { move_clock(moment - server_time()) }
+
 // Moves the clock to 09:00 in the town.
-fn go_to_march(date: Int) { move_clock(midnight(date - 1) + 9h - server_time()) }
+fn go_to_march(date: Int) { go_to(at_march(date, 9h)) }
 
 // The town hears on Tuesdays, and asks 10 days of a plan. Monday is weekday 0.
 fn ten_day_rules(holidays: [Str], display_weekdays: [Int] = [0, 1, 2, 3, 4]) -> Text {
@@ -608,6 +610,86 @@ test "anyone can page through the revisions, which don't name their clerk" with 
     last = anonymous().get("/town/revisions?limit=2&cursor={first.text_at("next")}")
     expect (last.int_at("revisions.size"), last.int_at("revisions.0.revision")) == (1, 1)
     expect last.json_at("next") == "null"
+  })
+}
+
+// Setting a hearing
+
+fn at_march(date: Int, after_midnight: Duration) -> Moment { midnight(date - 1) + after_midnight }
+
+fn Town.set_hearing_at(self, starts_at: Str, place: Str = "Town hall") -> Reply {
+  hearing = json.object().put("starts_at", starts_at).put("place", place).finish()
+  @clerk.post("{@path}/hearings", hearing)
+}
+
+// Sets it for 19:00 in the town.
+fn Town.set_hearing(self, march: Int) -> Reply { @set_hearing_at("{at_march(march, 19h)}") }
+
+fn refusal(reply: Reply) -> (Int, Text) { (reply.status(), reply.text_at("error")) }
+
+test "a clerk sets a hearing, and anyone can read it" with scenarios {
+  with_server(() => {
+    town = display_plan_on_1_march([])
+    expect Town { ..town, clerk: town.ann }.set_hearing(16).status() == 403
+    expect Town { ..town, path: "/proposals/unknown" }.set_hearing(16).status() == 404
+    expect town.read("/hearings/1").status() == 404
+
+    set = town.set_hearing_at("2027-03-17T00:30:00Z")
+    expect (set.status(), set.int_at("hearing")) == (201, 1)
+    expect "/proposals/{set.text_at("proposal")}" == town.path
+    expect ["title", "starts_at", "date", "place", "status"].map(name => set.text_at(name))
+      == ["Barn", "2027-03-17T00:30:00.000Z", "2027-03-16", "Town hall", "upcoming"]
+    expect set.text_at("recorded_at").starts_with("2027-03-01T14:00:0")
+    expect not set.contains(try_log_in("clerk").text_at("id")) and not set.contains("clerk")
+
+    kill()
+    start([])
+    expect town.read("/hearings/1").body == set.body
+  })
+}
+
+test "a hearing needs a place, and a time in the next ten years" with scenarios {
+  with_server(() => {
+    town = display_plan_on_1_march([])
+    go_to_march(3)
+    for starts_at in [
+      "2027-02-23T19:00:00-05:00",
+      "2027-03-03T08:59:59-05:00",
+      "2037-03-03T09:01:00-05:00",
+      "9999-12-31T23:59:59-05:00",
+      "2027-03-16",
+    ] {
+      expect town.set_hearing_at(starts_at).status() == 400
+    }
+
+    last_chance = "2037-03-03T09:00:00-05:00"
+    for place in ["", " ", "a".repeat(501)] {
+      expect town.set_hearing_at(last_chance, place).status() == 400
+    }
+
+    expect town.set_hearing_at(last_chance, "a".repeat(500)).status() == 201
+  })
+}
+
+test "another hearing can be set only once the first has begun" with scenarios {
+  with_server(() => {
+    town = display_plan_on_1_march([])
+    _ = town.set_hearing(16)
+    go_to(at_march(16, 19h - 1s))
+    expect refusal(town.set_hearing(23)) == (409, "already_set")
+    go_to(at_march(16, 19h))
+    expect town.read("/hearings/1").text_at("status") == "past"
+    expect town.set_hearing(23).int_at("hearing") == 2
+  })
+}
+
+test "of the hearings that race to be set, just one is" with scenarios {
+  with_server(() => {
+    town = display_plan_on_1_march([])
+    replies = simulate(only: [], () => tasks.map_index(3, i => town.set_hearing(16 + 7 * i)))
+    expect replies.map(reply => reply.status()).sorted() == [201, 409, 409]
+    kept = town.read("/hearings/1").body
+    expect replies.any(reply => reply.body == kept)
   })
 }
 
@@ -964,7 +1046,7 @@ fn set_up_applicant(name: Str) -> Customer {
     town.report_outage(town.scope() + `,"exhibit":1,"from":"2027-03-01T06:00:00Z"`).text_at("id")
   _ = clerk.post("/outages/{outage}/end", `{"until":"2027-03-01T07:00:00Z"}`)
   _ = clerk.post("/outages/{outage}/retraction", `{"reason":"Wrong day"}`)
-  _ = town.read("/files/2027-03-01")
+  _ = (town.read("/files/2027-03-01"), town.set_hearing(23))
   Customer {
     people: [applicant],
     staff: [clerk],
@@ -972,6 +1054,7 @@ fn set_up_applicant(name: Str) -> Customer {
       "PUT /town",
       "POST /proposals",
       "POST /outages/*",
+      "POST /proposals/:proposal/hearings/*",
       "POST /proposals/:proposal/exhibits/:exhibit/versions/:version/*",
     ],
   }

@@ -83,6 +83,15 @@ pub OutageIndexes is store.Indexes<Text, OutageReport> {
   fn add_keys(edit self, _id: Text, row: OutageReport) { @proposal.add(row.scope.proposal else "") }
 }
 
+pub type Place = Text where not it.is_blank() and it.size <= 500, "must have 1 to 500 bytes"
+
+pub data Hearing { starts_at: Moment, place: Place, recorded_at: Moment, clerk: Text }
+
+pub fn Hearing.is_upcoming(self, now: Moment) -> Bool { now < @starts_at }
+
+// A proposal's id and a hearing's number.
+pub type HearingKey = (Text, Int)
+
 // A proposal's id, an exhibit's number and a version's number.
 pub type VersionKey = (Text, Int, Int)
 
@@ -98,6 +107,7 @@ pub type State {
   pub rulings: store.Table<DecisionKey, Ruling> = store.Table(),
   pub withdrawals: store.Table<DecisionKey, Withdrawal> = store.Table(),
   pub outages: store.Table<Text, OutageReport, store.InMemory, OutageIndexes> = store.Table(),
+  pub hearings: store.Table<HearingKey, Hearing> = store.Table(),
 }
 
 pub State is store.Tables
@@ -108,6 +118,10 @@ pub const database = saved_state.Database<State>.new()
 pub fn State.town_rules(self) -> TownRules? { @revisions.get(@revisions.size())?.rules.value }
 
 pub fn State.period_of(self, kind: Str) -> Period? { @town_rules()?.display_periods.get(kind) }
+
+pub fn State.has_upcoming_hearing(self, proposal: Str, now: Moment) -> Bool {
+  @hearings.all().under(proposal).values().any(row => row.is_upcoming(now))
+}
 
 // Returns whether the proposal's opening, uploads and withdrawals are all dated by `now`. If one
 // isn't, the clock is wrong, or was then.
@@ -170,7 +184,11 @@ fn State.numbers_follow(self, before: State) -> Bool {
     before.withdrawals.count_under(version) < key.3 <= @withdrawals.count_under(version)
   })
 
-  revisions and exhibits and uploads and rulings and withdrawals
+  hearings = @hearings.all_changes(before.hearings, ((proposal, number), _, _) => {
+    before.hearings.count_under(proposal) < number <= @hearings.count_under(proposal)
+  })
+
+  revisions and exhibits and uploads and rulings and withdrawals and hearings
 }
 
 // What a new row is about exists. For a ruling that's a replacement, and for a withdrawal it's the
@@ -201,7 +219,8 @@ fn State.has_subjects(self, before: State) -> Bool {
     },
   )
 
-  proposals and uploads and rulings and withdrawals and outages
+  hearings = @hearings.all_changes(before.hearings, (key, _, _) => @proposals.has(key.0))
+  proposals and uploads and rulings and withdrawals and outages and hearings
 }
 
 // An upload or a withdrawal is dated now, and never goes into its proposal's past.
@@ -250,7 +269,18 @@ fn State.is_signed(self, before: State, clerk: Text, now: Moment) -> Bool {
     }
   })
 
-  revisions and proposals and rulings and withdrawals and outages and retractions and endings
+  hearings = @hearings.all_changes(before.hearings, (_, _, row) => {
+    row?.clerk == clerk and row?.recorded_at == now
+  })
+
+  revisions
+    and proposals
+    and rulings
+    and withdrawals
+    and outages
+    and retractions
+    and endings
+    and hearings
 }
 
 pub State is saved_state.Stored {
@@ -259,7 +289,8 @@ pub State is saved_state.Stored {
 
   fn rules(before: State, after: State, edit tx: Tx) {
     // A new table won't compile until it's listed here.
-    State { revisions, proposals, exhibits, uploads, rulings, withdrawals, outages } = after
+    State { revisions, proposals, exhibits, uploads, rulings, withdrawals, outages, hearings } =
+      after
 
     is_kept = revisions.all_old_rows(before.revisions, _ => false)
       and proposals.all_old_rows(before.proposals, _ => false)
@@ -270,6 +301,7 @@ pub State is saved_state.Stored {
       and outages.all_changes(before.outages, (_, old_row, new_row) => {
         old_row is not some(earlier) or (new_row is some(row) and row.only_adds_to(earlier))
       })
+      and hearings.all_old_rows(before.hearings, _ => false)
 
     record_is_kept = tx.keeps_rule("nothing in the record is changed or removed", is_kept)
     proved require record_is_kept
@@ -279,6 +311,7 @@ pub State is saved_state.Stored {
       and rulings.all_changes(before.rulings, (_, _, _) => false)
       and withdrawals.all_changes(before.withdrawals, (_, _, _) => false)
       and outages.all_changes(before.outages, (_, _, _) => false)
+      and hearings.all_changes(before.hearings, (_, _, _) => false)
     only_clerk =
       tx.keeps_rule("only a clerk does a clerk's work", tx.role >= clerk_role or no_clerk_work)
     proved require only_clerk
@@ -327,6 +360,21 @@ pub State is saved_state.Stored {
       after.is_signed(before, tx.user_id, tx.now),
     )
     proved require is_signed
+
+    is_to_come = hearings.all_changes(before.hearings, (_, _, new_row) => {
+      new_row is some(row) and tx.now < row.starts_at
+    })
+
+    is_in_time = tx.keeps_rule("a hearing is set before it begins", is_to_come)
+    proved require is_in_time
+
+    is_alone = hearings.all_changes(before.hearings, ((proposal, number), _, _) => {
+      number == before.hearings.count_under(proposal) + 1
+        and not before.has_upcoming_hearing(proposal, tx.now)
+    })
+
+    one_at_a_time = tx.keeps_rule("a proposal has at most one upcoming hearing", is_alone)
+    proved require one_at_a_time
 
     has_periods = exhibits.all_new_values(
       before.exhibits,

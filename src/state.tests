@@ -341,3 +341,76 @@ test "a removed clerk adds nothing, even if their request got as far as a change
   expect tx.broken_rule.map(broken => "{broken.text()}")
     == if is_removed { "a removed clerk adds nothing to the record" } else { none }
 }
+
+fn hearing(starts_at: Moment, now: Moment = Moment.epoch()) -> Hearing {
+  Hearing { starts_at, place: "Town hall", recorded_at: now, clerk: "clerk" }
+}
+
+// Returns a State in which the plan is on display, and hearing 1 is set for `first_hearing`.
+fn with_hearing() -> State {
+  var state = sample()
+  state.withdrawals.remove(("barn", 1, 2, 1))
+  state.outages.remove("open")
+  state.hearings.put(("barn", 1), hearing(first_hearing))
+  state
+}
+
+// Both are Mondays, by which the plan has had its period.
+const first_hearing = Moment.epoch() + 24h * 25 + 19h
+const second_hearing = first_hearing + 24h * 7
+
+test "a clerk sets and signs the next hearing of a proposal that exists" {
+  key: HearingKey = ("barn", 2)
+  row = hearing(second_hearing, first_hearing)
+  unsigned = "a clerk's row says who made it, and when"
+  (user, new_key, new_row, rule) = each(
+    ("clerk", key, row, ""),
+    ("ann", key, Hearing { ..row, clerk: "ann" }, "only a clerk does a clerk's work"),
+    ("clerk", ("barn", 3), row, "rows are numbered in order"),
+    ("clerk", ("barn", 0), row, "rows are numbered in order"),
+    ("clerk", ("shed", 1), row, about_nothing),
+    ("clerk", key, Hearing { ..row, clerk: "deputy" }, unsigned),
+    ("clerk", key, Hearing { ..row, recorded_at: hour(0) }, unsigned),
+  )
+
+  broken =
+    broken_rule(user, state => state.hearings.put(new_key, new_row), with_hearing(), first_hearing)
+  expect (broken else "") == rule
+}
+
+test "a hearing is set for the future, and only once the last one has begun" {
+  (now, rule) = each(
+    (first_hearing - 1ms, "a proposal has at most one upcoming hearing"),
+    (first_hearing, ""),
+    (second_hearing - 1ms, ""),
+    (second_hearing, "a hearing is set before it begins"),
+  )
+
+  row = hearing(second_hearing, now)
+  expect (broken_rule("clerk", state => state.hearings.put(("barn", 2), row), with_hearing(), now)
+      else "")
+    == rule
+}
+
+test "one change can't set two hearings of a proposal" {
+  row = hearing(second_hearing, first_hearing)
+  broken = broken_rule("clerk", state => {
+    for number in 2..=3 { state.hearings.put(("barn", number), row) }
+  }, with_hearing(), first_hearing)
+
+  expect broken == "a proposal has at most one upcoming hearing"
+}
+
+test "a hearing can't be moved or removed" {
+  broken = broken_rule(
+    "clerk",
+    state => match each(0..3) {
+      0 => state.hearings.put(("barn", 1), hearing(second_hearing))
+      1 => state.hearings.put(("barn", 1), Hearing { ..hearing(first_hearing), place: "Library" })
+      else => state.hearings.remove(("barn", 1))
+    },
+    with_hearing(),
+  )
+
+  expect broken == "nothing in the record is changed or removed"
+}

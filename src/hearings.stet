@@ -1,0 +1,81 @@
+// The routes by which a clerk sets a hearing, and anyone reads it.
+import error
+import json { Json }
+import time { Date }
+import server/http { Anyone, Created, Request, Response, Staff }
+import server/verbs { Verbs }
+import ./record
+import ./state { database, Hearing, HearingKey, Place, State }
+
+pub fn add_routes(edit router: http.Router<Text>) {
+  router.write("POST /proposals/:proposal/hearings", set)
+  router.read("GET /proposals/:proposal/hearings/:hearing", show)
+}
+
+pub type Status = upcoming | past
+
+pub data HearingView {
+  proposal: Text,
+  title: Text,
+  hearing: Int,
+  starts_at: Moment,
+  date: Date,
+  place: Text,
+  recorded_at: Moment,
+  status: Status,
+}
+
+pub HearingView is Json { writes_null = true }
+
+fn view(state: State, key: HearingKey, row: Hearing, now: Moment) -> HearingView {
+  (proposal, number) = key
+  HearingView {
+    proposal,
+    title: state.proposals.get(proposal)?.title else panic("a hearing is of a proposal"),
+    hearing: number,
+    starts_at: row.starts_at,
+    date: record.town_rules(state).zone().to_local(row.starts_at).date,
+    place: row.place,
+    recorded_at: row.recorded_at,
+    status: if row.is_upcoming(now) { :upcoming } else { :past },
+  }
+}
+
+fn show(_: Anyone, request: Request, proposal: Str, hearing: Int) -> HearingView {
+  now = Clock.now()
+  database.read(request, state => {
+    view(state, (proposal, hearing), error.found(state.hearings.get((proposal, hearing))), now)
+  })
+}
+
+fn ten_years_after(now: Moment) -> Moment {
+  date = time.date(now).plus_months(120) else panic("it's before the year 9980")
+  date.at(time.time_of_day(now))
+}
+
+data NewHearing is Json { starts_at: Moment, place: Place }
+
+fn set(clerk: Staff<Text>, request: Request, proposal: Str, new: NewHearing) -> Response {
+  database.write(request, clerk, (state, tx) => {
+    _ = error.found(state.proposals.get(proposal))
+    error.check(
+      tx.now < new.starts_at <= ten_years_after(tx.now),
+      "a hearing has to start in the future, and within ten years",
+    )
+
+    if state.has_upcoming_hearing(proposal, tx.now) {
+      fail error.conflict("the proposal already has an upcoming hearing", code: "already_set")
+    }
+
+    key: HearingKey = (proposal, state.hearings.count_under(proposal) + 1)
+    row = Hearing {
+      starts_at: new.starts_at,
+      place: new.place,
+      recorded_at: tx.now,
+      clerk: tx.user_id,
+    }
+
+    state.hearings.insert(key, row)
+    Created(view(state, key, row, tx.now)).respond()
+  })
+}
