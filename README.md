@@ -79,6 +79,7 @@ RFC 3339. A write may have an `Idempotency-Key` header, which makes it safe to s
 | `POST E/versions/N/rulings` | `change` is `minor` or `substantial`, with a `reason` |
 | `POST E/versions/N/withdrawals` | `outcome` is `awaiting_replacement` or `dropped`, with a `reason` |
 | `POST P/hearings` | Sets a hearing at a `place`. Its `starts_at` is in the next ten years. Only one may be upcoming |
+| `POST P/hearings/N/cancellation` | Cancels a hearing that hasn't begun, with a `reason` |
 | `POST /outages` | `from` and `reason`, and optionally `until`, `proposal` and `exhibit` |
 | `POST /outages/ID/end` | Gives an `until` to an outage that has none. Its `end_recorded_at` then says when |
 | `POST /outages/ID/retraction` | Cancels a mistaken outage, with a `reason` |

@@ -1,18 +1,19 @@
-// The routes by which a clerk sets a hearing, and anyone reads it.
+// The routes by which a clerk sets or cancels a hearing, and anyone reads it.
 import error
 import json { Json }
 import time { Date }
 import server/http { Anyone, Created, Request, Response, Staff }
 import server/verbs { Verbs }
 import ./record
-import ./state { database, Hearing, HearingKey, Place, State }
+import ./state { Cancellation, database, Hearing, HearingKey, Place, Reason, State, Status }
 
 pub fn add_routes(edit router: http.Router<Text>) {
   router.write("POST /proposals/:proposal/hearings", set)
+  router.write("POST /proposals/:proposal/hearings/:hearing/cancellation", cancel)
   router.read("GET /proposals/:proposal/hearings/:hearing", show)
 }
 
-pub type Status = upcoming | past
+pub data CancellationView { reason: Text, recorded_at: Moment }
 
 pub data HearingView {
   proposal: Text,
@@ -23,6 +24,7 @@ pub data HearingView {
   place: Text,
   recorded_at: Moment,
   status: Status,
+  cancellation: CancellationView?,
 }
 
 pub HearingView is Json { writes_null = true }
@@ -37,7 +39,11 @@ fn view(state: State, key: HearingKey, row: Hearing, now: Moment) -> HearingView
     date: record.town_rules(state).zone().to_local(row.starts_at).date,
     place: row.place,
     recorded_at: row.recorded_at,
-    status: if row.is_upcoming(now) { :upcoming } else { :past },
+    status: row.status(now),
+    cancellation: row.cancellation.map(it => CancellationView {
+      reason: it.reason,
+      recorded_at: it.recorded_at,
+    }),
   }
 }
 
@@ -77,5 +83,29 @@ fn set(clerk: Staff<Text>, request: Request, proposal: Str, new: NewHearing) -> 
 
     state.hearings.insert(key, row)
     Created(view(state, key, row, tx.now)).respond()
+  })
+}
+
+data NewCancellation is Json { reason: Reason }
+
+fn cancel(
+  clerk: Staff<Text>,
+  request: Request,
+  proposal: Str,
+  hearing: Int,
+  new: NewCancellation,
+) -> Response {
+  database.write(request, clerk, (state, tx) => {
+    key: HearingKey = (proposal, hearing)
+    var row = error.found(state.hearings.get(key))
+    match row.status(tx.now) {
+      :cancelled => fail error.conflict("that hearing is already cancelled", code: "cancelled")
+      :past => fail error.conflict("that hearing has begun", code: "begun")
+      :upcoming => {}
+    }
+
+    row.cancellation = Cancellation { reason: new.reason, recorded_at: tx.now, clerk: tx.user_id }
+    state.hearings.put(key, row)
+    http.json_of(200, view(state, key, row, tx.now))
   })
 }

@@ -613,7 +613,7 @@ test "anyone can page through the revisions, which don't name their clerk" with 
   })
 }
 
-// Setting a hearing
+// Setting and cancelling a hearing
 
 fn at_march(date: Int, after_midnight: Duration) -> Moment { midnight(date - 1) + after_midnight }
 
@@ -688,6 +688,56 @@ test "of the hearings that race to be set, just one is" with scenarios {
     town = display_plan_on_1_march([])
     replies = simulate(only: [], () => tasks.map_index(3, i => town.set_hearing(16 + 7 * i)))
     expect replies.map(reply => reply.status()).sorted() == [201, 409, 409]
+    kept = town.read("/hearings/1").body
+    expect replies.any(reply => reply.body == kept)
+  })
+}
+
+fn Town.cancel(self, hearing: Int, reason: Str = "Snow") -> Reply {
+  cancellation = json.object().put("reason", reason).finish()
+  @clerk.post("{@path}/hearings/{hearing}/cancellation", cancellation)
+}
+
+test "a clerk cancels a hearing once, and it stays listed as it was set" with scenarios {
+  with_server(() => {
+    town = display_plan_on_1_march([])
+    set = town.set_hearing(16)
+    expect set.json_at("cancellation") == "null"
+    expect Town { ..town, clerk: town.ann }.cancel(1).status() == 403
+    expect (town.cancel(2).status(), town.cancel(1, " ").status()) == (404, 400)
+
+    go_to(at_march(16, 19h - 1s))
+    cancelled = town.cancel(1)
+    expect (cancelled.status(), cancelled.text_at("status")) == (200, "cancelled")
+    expect cancelled.text_at("cancellation.reason") == "Snow"
+    expect cancelled.text_at("cancellation.recorded_at").starts_with("2027-03-16T22:59:59")
+    expect not cancelled.contains(try_log_in("clerk").text_at("id"))
+    for name in ["hearing", "starts_at", "date", "place", "recorded_at"] {
+      expect cancelled.json_at(name) == set.json_at(name)
+    }
+
+    expect town.set_hearing(23).int_at("hearing") == 2
+    go_to_march(17)
+    expect refusal(town.cancel(1)) == (409, "cancelled")
+    expect town.read("/hearings/1").body == cancelled.body
+  })
+}
+
+test "a hearing can't be cancelled once it has begun" with scenarios {
+  with_server(() => {
+    town = display_plan_on_1_march([])
+    _ = town.set_hearing(16)
+    go_to(at_march(16, 19h))
+    expect refusal(town.cancel(1)) == (409, "begun")
+  })
+}
+
+test "of the cancellations that race for a hearing, just one is kept" with scenarios {
+  with_server(() => {
+    town = display_plan_on_1_march([])
+    _ = town.set_hearing(16)
+    replies = simulate(only: [], () => tasks.map_index(3, i => town.cancel(1, "Reason {i}")))
+    expect replies.map(reply => reply.status()).sorted() == [200, 409, 409]
     kept = town.read("/hearings/1").body
     expect replies.any(reply => reply.body == kept)
   })
@@ -1046,7 +1096,8 @@ fn set_up_applicant(name: Str) -> Customer {
     town.report_outage(town.scope() + `,"exhibit":1,"from":"2027-03-01T06:00:00Z"`).text_at("id")
   _ = clerk.post("/outages/{outage}/end", `{"until":"2027-03-01T07:00:00Z"}`)
   _ = clerk.post("/outages/{outage}/retraction", `{"reason":"Wrong day"}`)
-  _ = (town.read("/files/2027-03-01"), town.set_hearing(23))
+  _ = (town.read("/files/2027-03-01"), town.set_hearing(23), town.cancel(1))
+  _ = town.set_hearing(30)
   Customer {
     people: [applicant],
     staff: [clerk],

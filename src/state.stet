@@ -85,9 +85,26 @@ pub OutageIndexes is store.Indexes<Text, OutageReport> {
 
 pub type Place = Text where not it.is_blank() and it.size <= 500, "must have 1 to 500 bytes"
 
-pub data Hearing { starts_at: Moment, place: Place, recorded_at: Moment, clerk: Text }
+pub data Cancellation { reason: Reason, recorded_at: Moment, clerk: Text }
 
-pub fn Hearing.is_upcoming(self, now: Moment) -> Bool { now < @starts_at }
+pub data Hearing {
+  starts_at: Moment,
+  place: Place,
+  recorded_at: Moment,
+  clerk: Text,
+  cancellation: Cancellation? = none,
+}
+
+pub type Status = upcoming | past | cancelled
+
+pub fn Hearing.status(self, now: Moment) -> Status {
+  if @cancellation is not none { :cancelled } else if now < @starts_at { :upcoming } else { :past }
+}
+
+// A hearing may be cancelled, once.
+fn Hearing.only_adds_to(self, earlier: Hearing) -> Bool {
+  earlier.cancellation is none and self == Hearing { ..earlier, cancellation: @cancellation }
+}
 
 // A proposal's id and a hearing's number.
 pub type HearingKey = (Text, Int)
@@ -120,7 +137,7 @@ pub fn State.town_rules(self) -> TownRules? { @revisions.get(@revisions.size())?
 pub fn State.period_of(self, kind: Str) -> Period? { @town_rules()?.display_periods.get(kind) }
 
 pub fn State.has_upcoming_hearing(self, proposal: Str, now: Moment) -> Bool {
-  @hearings.all().under(proposal).values().any(row => row.is_upcoming(now))
+  @hearings.all().under(proposal).values().any(row => row.status(now) is :upcoming)
 }
 
 // Returns whether the proposal's opening, uploads and withdrawals are all dated by `now`. If one
@@ -184,8 +201,9 @@ fn State.numbers_follow(self, before: State) -> Bool {
     before.withdrawals.count_under(version) < key.3 <= @withdrawals.count_under(version)
   })
 
-  hearings = @hearings.all_changes(before.hearings, ((proposal, number), _, _) => {
-    before.hearings.count_under(proposal) < number <= @hearings.count_under(proposal)
+  hearings = @hearings.all_changes(before.hearings, ((proposal, number), earlier, _) => {
+    earlier is not none
+      or before.hearings.count_under(proposal) < number <= @hearings.count_under(proposal)
   })
 
   revisions and exhibits and uploads and rulings and withdrawals and hearings
@@ -219,7 +237,10 @@ fn State.has_subjects(self, before: State) -> Bool {
     },
   )
 
-  hearings = @hearings.all_changes(before.hearings, (key, _, _) => @proposals.has(key.0))
+  hearings = @hearings.all_changes(before.hearings, (key, earlier, _) => {
+    earlier is not none or @proposals.has(key.0)
+  })
+
   proposals and uploads and rulings and withdrawals and outages and hearings
 }
 
@@ -269,8 +290,13 @@ fn State.is_signed(self, before: State, clerk: Text, now: Moment) -> Bool {
     }
   })
 
-  hearings = @hearings.all_changes(before.hearings, (_, _, row) => {
-    row?.clerk == clerk and row?.recorded_at == now
+  hearings = @hearings.all_changes(before.hearings, (_, earlier, row) => {
+    added = row?.cancellation
+    if earlier is none {
+      row?.clerk == clerk and row?.recorded_at == now and added is none
+    } else {
+      added?.clerk == clerk and added?.recorded_at == now
+    }
   })
 
   revisions
@@ -301,7 +327,9 @@ pub State is saved_state.Stored {
       and outages.all_changes(before.outages, (_, old_row, new_row) => {
         old_row is not some(earlier) or (new_row is some(row) and row.only_adds_to(earlier))
       })
-      and hearings.all_old_rows(before.hearings, _ => false)
+      and hearings.all_changes(before.hearings, (_, old_row, new_row) => {
+        old_row is not some(earlier) or (new_row is some(row) and row.only_adds_to(earlier))
+      })
 
     record_is_kept = tx.keeps_rule("nothing in the record is changed or removed", is_kept)
     proved require record_is_kept
@@ -365,12 +393,13 @@ pub State is saved_state.Stored {
       new_row is some(row) and tx.now < row.starts_at
     })
 
-    is_in_time = tx.keeps_rule("a hearing is set before it begins", is_to_come)
+    is_in_time = tx.keeps_rule("a hearing is set or cancelled before it begins", is_to_come)
     proved require is_in_time
 
-    is_alone = hearings.all_changes(before.hearings, ((proposal, number), _, _) => {
-      number == before.hearings.count_under(proposal) + 1
-        and not before.has_upcoming_hearing(proposal, tx.now)
+    is_alone = hearings.all_changes(before.hearings, ((proposal, number), earlier, _) => {
+      earlier is not none
+        or (number == before.hearings.count_under(proposal) + 1
+          and not before.has_upcoming_hearing(proposal, tx.now))
     })
 
     one_at_a_time = tx.keeps_rule("a proposal has at most one upcoming hearing", is_alone)

@@ -359,6 +359,11 @@ fn with_hearing() -> State {
 const first_hearing = Moment.epoch() + 24h * 25 + 19h
 const second_hearing = first_hearing + 24h * 7
 
+fn cancelled(at: Moment, clerk: Str = "clerk") -> Hearing {
+  cancellation = Cancellation { reason: "Snow", recorded_at: at, clerk }
+  Hearing { ..hearing(first_hearing), cancellation }
+}
+
 test "a clerk sets and signs the next hearing of a proposal that exists" {
   key: HearingKey = ("barn", 2)
   row = hearing(second_hearing, first_hearing)
@@ -371,6 +376,12 @@ test "a clerk sets and signs the next hearing of a proposal that exists" {
     ("clerk", ("shed", 1), row, about_nothing),
     ("clerk", key, Hearing { ..row, clerk: "deputy" }, unsigned),
     ("clerk", key, Hearing { ..row, recorded_at: hour(0) }, unsigned),
+    (
+      "clerk",
+      key,
+      Hearing { ..row, cancellation: cancelled(first_hearing).cancellation },
+      unsigned,
+    ),
   )
 
   broken =
@@ -378,12 +389,14 @@ test "a clerk sets and signs the next hearing of a proposal that exists" {
   expect (broken else "") == rule
 }
 
+const too_late = "a hearing is set or cancelled before it begins"
+
 test "a hearing is set for the future, and only once the last one has begun" {
   (now, rule) = each(
     (first_hearing - 1ms, "a proposal has at most one upcoming hearing"),
     (first_hearing, ""),
     (second_hearing - 1ms, ""),
-    (second_hearing, "a hearing is set before it begins"),
+    (second_hearing, too_late),
   )
 
   row = hearing(second_hearing, now)
@@ -413,4 +426,28 @@ test "a hearing can't be moved or removed" {
   )
 
   expect broken == "nothing in the record is changed or removed"
+}
+
+test "a clerk cancels a hearing before it begins, and signs that" {
+  (last_moment, unsigned) = (first_hearing - 1ms, "a clerk's row says who made it, and when")
+  moved = Hearing { ..cancelled(last_moment), starts_at: second_hearing }
+  (user, now, row, rule) = each(
+    ("clerk", last_moment, cancelled(last_moment), ""),
+    ("clerk", first_hearing, cancelled(first_hearing), too_late),
+    ("clerk", first_hearing, cancelled(last_moment), unsigned),
+    ("clerk", last_moment, cancelled(last_moment, "deputy"), unsigned),
+    ("ann", last_moment, cancelled(last_moment, "ann"), "only a clerk does a clerk's work"),
+    ("clerk", last_moment, moved, "nothing in the record is changed or removed"),
+  )
+
+  broken = broken_rule(user, state => state.hearings.put(("barn", 1), row), with_hearing(), now)
+  expect (broken else "") == rule
+}
+
+test "a cancellation can't be changed or taken back" {
+  var before = with_hearing()
+  before.hearings.put(("barn", 1), cancelled(hour(0), "deputy"))
+  row = each(cancelled(hour(0)), hearing(first_hearing))
+  expect broken_rule("clerk", state => state.hearings.put(("barn", 1), row), before)
+    == "nothing in the record is changed or removed"
 }
