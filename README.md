@@ -57,7 +57,7 @@ RFC 3339. A write may have an `Idempotency-Key` header, which makes it safe to s
 | Anyone | |
 |-|-|
 | `GET P/hearing` | `earliest_hearing` or null, the exhibits that it's `delayed_by`, and each one's count |
-| `GET P/hearings/N` | A hearing that a clerk has set |
+| `GET P/hearings/N` | A hearing that a clerk has set, whether its `notice_holds`, and whether each exhibit is `ready` |
 | `GET E/days` | Why each past day did or didn't count |
 | `GET P/files/DATE` | The file set at the end of that day, with each file's link and SHA-256 |
 | `GET P/exhibits`, `GET E` | Every version, with its rulings and withdrawals |
@@ -78,7 +78,7 @@ RFC 3339. A write may have an `Idempotency-Key` header, which makes it safe to s
 | `PUT /town`, `POST /proposals` | As in the example |
 | `POST E/versions/N/rulings` | `change` is `minor` or `substantial`, with a `reason` |
 | `POST E/versions/N/withdrawals` | `outcome` is `awaiting_replacement` or `dropped`, with a `reason` |
-| `POST P/hearings` | Sets a hearing at a `place`. Its `starts_at` is in the next ten years. Only one may be upcoming |
+| `POST P/hearings` | Sets a hearing at a `place`. Its `starts_at` is in the next ten years, and its notice has to hold. Only one may be upcoming |
 | `POST P/hearings/N/cancellation` | Cancels a hearing that hasn't begun, with a `reason` |
 | `POST /outages` | `from` and `reason`, and optionally `until`, `proposal` and `exhibit` |
 | `POST /outages/ID/end` | Gives an `until` to an outage that has none. Its `end_recorded_at` then says when |

@@ -38,6 +38,10 @@ pub data Day { date: Date, start: Moment, end: Moment, is_display_day: Bool, is_
 
 fn weekday_of(date: Date) -> Weekday { Weekday.all[date.weekday() - 1] }
 
+pub fn TownRules.hears_on(self, date: Date) -> Bool {
+  not @holidays.has(date) and @hearing_weekdays.has(weekday_of(date))
+}
+
 spec fn falls_on(date: Date, weekdays: [Weekday]) -> Bool {
   weekdays.has(match time.weekday_of(date) {
     1 => :monday
@@ -197,7 +201,7 @@ pub fn TownRules.days(self, revisions: [Revision], first: Date, last: Date) -> L
       start,
       end,
       is_display_day: is_display_day(revisions, date, start),
-      is_hearing_day: not @holidays.has(date) and @hearing_weekdays.has(weekday_of(date)),
+      is_hearing_day: @hears_on(date),
     })
   }
 

@@ -4,7 +4,8 @@ import json { Json }
 import time { Date }
 import server/http { Anyone, Created, Request, Response, Staff }
 import server/verbs { Verbs }
-import ./record
+import ./findings { Readiness }
+import ./notice
 import ./state { Cancellation, database, Hearing, HearingKey, Place, Reason, State, Status }
 
 pub fn add_routes(edit router: http.Router<Text>) {
@@ -25,18 +26,27 @@ pub data HearingView {
   recorded_at: Moment,
   status: Status,
   cancellation: CancellationView?,
+  notice_holds: Bool?,
+  on_hearing_day: Bool?,
+  exhibits: List<Readiness>,
 }
 
 pub HearingView is Json { writes_null = true }
 
 fn view(state: State, key: HearingKey, row: Hearing, now: Moment) -> HearingView {
   (proposal, number) = key
+  finding = if row.cancellation is none {
+    findings.judge(state, proposal, row.starts_at)
+  } else {
+    none
+  }
+
   HearingView {
     proposal,
     title: state.proposals.get(proposal)?.title else panic("a hearing is of a proposal"),
     hearing: number,
     starts_at: row.starts_at,
-    date: record.town_rules(state).zone().to_local(row.starts_at).date,
+    date: findings.date_of(state, row.starts_at),
     place: row.place,
     recorded_at: row.recorded_at,
     status: row.status(now),
@@ -44,6 +54,9 @@ fn view(state: State, key: HearingKey, row: Hearing, now: Moment) -> HearingView
       reason: it.reason,
       recorded_at: it.recorded_at,
     }),
+    notice_holds: finding?.notice_holds,
+    on_hearing_day: finding?.on_hearing_day,
+    exhibits: finding?.exhibits else [],
   }
 }
 
@@ -59,6 +72,20 @@ fn ten_years_after(now: Moment) -> Moment {
   date.at(time.time_of_day(now))
 }
 
+// An error's message can hold numbers, but not a Date or its text.
+fn in_words(date: Date) -> error.Sentence {
+  "{date.year}-{date.month / 10}{date.month % 10}-{date.day / 10}{date.day % 10}"
+}
+
+fn not_allowed(earliest_hearing: Date?) -> error.Error {
+  advice: error.Sentence = match earliest_hearing {
+    some(date) => "the earliest hearing is {in_words(date)}"
+    none => "there's no earliest hearing yet"
+  }
+
+  error.conflict("its notice wouldn't hold, and {advice}", code: "not_allowed")
+}
+
 data NewHearing is Json { starts_at: Moment, place: Place }
 
 fn set(clerk: Staff<Text>, request: Request, proposal: Str, new: NewHearing) -> Response {
@@ -71,6 +98,10 @@ fn set(clerk: Staff<Text>, request: Request, proposal: Str, new: NewHearing) -> 
 
     if state.has_upcoming_hearing(proposal, tx.now) {
       fail error.conflict("the proposal already has an upcoming hearing", code: "already_set")
+    }
+
+    if not findings.judge(state, proposal, new.starts_at).notice_holds {
+      fail not_allowed(notice.earliest_hearing(state, proposal, tx.now))
     }
 
     key: HearingKey = (proposal, state.hearings.count_under(proposal) + 1)

@@ -743,6 +743,86 @@ test "of the cancellations that race for a hearing, just one is kept" with scena
   })
 }
 
+// Whether a hearing's notice holds
+
+// Returns the reply's fields as JSON, with a space between them.
+fn fields(reply: Reply, names: [Str]) -> Text { names.map(name => reply.json_at(name)).join(" ") }
+
+// Returns whether hearing 1's notice holds, and its first exhibit's days.
+fn Town.notice(self) -> Text {
+  fields(@read("/hearings/1"), ["notice_holds", "exhibits.0.days_by_hearing"])
+}
+
+fn set_hearing_for_16_march() -> Town {
+  town = display_plan_on_1_march([])
+  expect town.set_hearing(16).status() == 201
+  town
+}
+
+const hour_on_4_march = `"from":"2027-03-04T10:00:00-05:00","until":"2027-03-04T11:00:00-05:00"`
+
+test "a hearing is refused unless its notice would hold" with scenarios {
+  with_server(() => {
+    town = display_plan_on_1_march([])
+    for reply in [town.set_hearing(9), town.set_hearing(17)] {
+      expect refusal(reply) == (409, "not_allowed")
+      expect reply.text_at("message").contains("2027-03-16")
+    }
+
+    set = town.set_hearing_at("2027-03-17T00:30:00Z")
+    expect fields(set, ["hearing", "notice_holds", "on_hearing_day"]) == "1 true true"
+    expect set.json_at("exhibits")
+      == `[{"exhibit":1,"title":"The plan","version":1,"standing":"displayed",`
+        + `"awaits_ruling":false,"required_days":10,"days_by_hearing":10,"ready":true}]`
+    expect refusal(town.set_hearing(each(9, 23))) == (409, "already_set")
+  })
+}
+
+test "a proposal with nothing to read can't have a hearing set" with scenarios {
+  with_server(() => {
+    town = set_up_town()
+    if each(true, false) {
+      _ = town.add_exhibit("plan", "a")
+      go_to_march(15)
+      _ = town.withdraw(1, 1, each("dropped", "awaiting_replacement"))
+    }
+
+    reply = town.set_hearing(16)
+    expect refusal(reply) == (409, "not_allowed") and not reply.text_at("message").contains("2027")
+  })
+}
+
+test "an outage spoils an upcoming hearing, and the clerk sets another" with scenarios {
+  with_server(() => {
+    town = set_hearing_for_16_march()
+    go_to_march(10)
+    _ = town.report_outage(hour_on_4_march)
+    expect town.notice() == "false 9"
+    expect fields(town.read("/hearings/1"), ["status", "exhibits.0.ready"]) == `"upcoming" false`
+
+    expect fields(town.cancel(1), ["notice_holds", "on_hearing_day", "exhibits"]) == "null null []"
+    expect fields(town.set_hearing(23), ["hearing", "notice_holds", "exhibits.0.days_by_hearing"])
+      == "2 true 14"
+    expect refusal(town.cancel(1)) == (409, "cancelled")
+  })
+}
+
+test "a hearing that races with a withdrawal is never set without its notice" with scenarios {
+  with_server(() => {
+    town = display_plan_on_1_march([])
+    replies = simulate(only: [], () => tasks.map_index(2, i => {
+      if i == 0 { town.set_hearing(16) } else { town.withdraw(1, 1, "awaiting_replacement") }
+    }))
+
+    expect replies[1].status() == 201
+    if replies[0].status() == 201 {
+      expect replies[0].json_at("notice_holds") == "true" and town.notice() == "false 0"
+    } else {
+      expect refusal(replies[0]) == (409, "not_allowed")
+    }
+  })
+}
+
 // File sets
 
 // Downloads each file that's listed for the day.

@@ -21,12 +21,6 @@ pub fn add_routes(edit router: http.Router<Text>) {
   router.read("GET /proposals/:proposal/exhibits/:exhibit/days", list_days)
 }
 
-fn calendar_for(state: State, since: Moment, now: Moment, ahead: Size) -> Calendar {
-  claim facts.is_calendar(state, result, since, now, ahead)
-
-  record.town_rules(state).calendar(record.revisions(state), since, now, ahead)
-}
-
 type Cause = display_period | outage_with_no_end | awaiting_replacement
 
 data Delay { exhibit: Int, title: Text, cause: Cause }
@@ -81,7 +75,7 @@ fn exhibit_to_schedule(state: State, proposal: Str, found: ExhibitRecord) -> hea
 
   hearing.Exhibit {
     history: record.history(state, proposal, found),
-    period: state.period_of(found.exhibit.kind) else panic("a kind that's in use has a period"),
+    period: record.period(state, found.exhibit.kind),
     standing: found.standing(),
   }
 }
@@ -124,7 +118,7 @@ fn progress_of(
     title: found.exhibit.title,
     kind: found.exhibit.kind,
     standing: exhibit.standing,
-    awaits_ruling: found.versions.any(version => version.change() is :unclassified),
+    awaits_ruling: found.awaits_ruling(),
     required_days: exhibit.period,
     qualifying_days: counting.count_qualifying(exhibit.history, days[..today]),
     last_day_needed: exhibit.last_day_needed(days).map(at => days[at].date),
@@ -249,13 +243,17 @@ fn assess(state: State, proposal: Str, now: Moment) -> HearingView {
 
   records = record.of_proposal(state, proposal)
   since = records.map(found => found.first_displayed_at()).min() else now
-  calendar = calendar_for(state, since, now, days_ahead)
+  calendar = record.calendar_for(state, since, now, days_ahead)
   prove every found in records {
     facts.has_no_upload_before(state, (proposal, found.number), since)
   }
 
   prove is_long_enough(calendar, state, proposal, now)
   assess_on(state, proposal, records, calendar)
+}
+
+pub fn earliest_hearing(state: State, proposal: Str, now: Moment) -> Date? {
+  assess(state, proposal, now).earliest_hearing
 }
 
 fn show_hearing(_: Anyone, request: Request, proposal: Str) -> HearingView {
@@ -290,7 +288,7 @@ fn judge_days(state: State, proposal: Str, exhibit: Int, now: Moment) -> DayList
   found = record.of_exhibit(state, proposal, exhibit)
   history = record.history(state, proposal, found)
   since = found.first_displayed_at()
-  calendar = calendar_for(state, since, now, 0)
+  calendar = record.calendar_for(state, since, now, 0)
   days = calendar.days[..calendar.today].map(day => DayView {
     date: day.date,
     verdict: counting.judge(history, day),

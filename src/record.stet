@@ -1,6 +1,6 @@
 // Gathers the stored rows about one exhibit.
 import error
-import ./calendar { Day, Revision, TownRules }
+import ./calendar { Calendar, Day, Period, Revision, TownRules }
 import ./counting
 import ./display { Change, History, Outage, Version }
 import ./facts { Id }
@@ -120,6 +120,10 @@ pub fn ExhibitRecord.first_displayed_at(self) -> Moment {
     else panic("an exhibit is saved with its first version")
 }
 
+pub fn ExhibitRecord.awaits_ruling(self) -> Bool {
+  @versions.any(version => version.change() is :unclassified)
+}
+
 pub fn ExhibitRecord.standing(self) -> Standing {
   match @latest().withdrawals.last()?.outcome {
     none => :displayed
@@ -206,6 +210,16 @@ pub fn revisions(state: State) -> List<Revision> {
   claim identical(result, facts.revisions(state))
 
   state.revisions.all().values()
+}
+
+pub fn calendar_for(state: State, since: Moment, now: Moment, ahead: Size) -> Calendar {
+  claim facts.is_calendar(state, result, since, now, ahead)
+
+  town_rules(state).calendar(revisions(state), since, now, ahead)
+}
+
+pub fn period(state: State, kind: Str) -> Period {
+  state.period_of(kind) else panic("a kind that's in use has a period")
 }
 
 // Leaves out the outages that were over by `since`. The town's pile up, and most are older than any

@@ -5,6 +5,7 @@ import server/saved_state { Tx }
 import server/store
 import ./calendar { Kind, Period, Revision, TownRules }
 import ./display { Outage }
+import ./findings
 
 pub const clerk_role = 1
 
@@ -404,6 +405,15 @@ pub State is saved_state.Stored {
 
     one_at_a_time = tx.keeps_rule("a proposal has at most one upcoming hearing", is_alone)
     proved require one_at_a_time
+
+    has_notice = hearings.all_changes(before.hearings, (key, earlier, new_row) => {
+      earlier is not none
+        or (new_row is some(row)
+          and (findings.judge(before, key.0, row.starts_at).notice_holds catch _ { false }))
+    })
+
+    is_allowed = tx.keeps_rule("a hearing is set only if its notice holds", has_notice)
+    proved require is_allowed
 
     has_periods = exhibits.all_new_values(
       before.exhibits,

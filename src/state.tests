@@ -451,3 +451,12 @@ test "a cancellation can't be changed or taken back" {
   expect broken_rule("clerk", state => state.hearings.put(("barn", 1), row), before)
     == "nothing in the record is changed or removed"
 }
+
+test "a hearing can't be set before the period is served, or on a day with no hearings" {
+  var before = with_hearing()
+  before.hearings.remove(("barn", 1))
+  early_by = each(0, 1, 7, 14)  // The plan's third Monday is the week before `first_hearing`.
+  row = hearing(first_hearing - 24h * early_by)
+  expect broken_rule("clerk", state => state.hearings.put(("barn", 1), row), before)
+    == if early_by == 0 { none } else { "a hearing is set only if its notice holds" }
+}
