@@ -72,6 +72,12 @@ spec fn is_in_force(revisions: [Revision], at: Int, moment: Moment) -> Bool {
     and (at == revisions.size - 1 or not were_saved_before(revisions, at + 2, moment))
 }
 
+// The revision that's in force, and then all the later ones.
+pub spec fn from_the_one_in_force(revisions: [Revision], moment: Moment) -> [Revision] {
+  in_force = range_list(0, revisions.size).find_where(at => is_in_force(revisions, at, moment))
+  revisions[(in_force else revisions.size)..]
+}
+
 // The day that begins at `start` goes by the weekdays that were in force then, and wasn't a listed
 // holiday then or at any time since.
 pub spec fn is_for_display(revisions: [Revision], date: Date, start: Moment) -> Bool {
@@ -101,11 +107,16 @@ pub proof fn later_days_follow_the_latest_rules(revisions: [Revision], day: Day)
   }
 }
 
+// Returns the revision that was in force just before `moment`, followed by all the later ones.
+pub fn revisions_since(revisions: [Revision], moment: Moment) -> [Revision] {
+  saved = revisions.find_where(revision => moment <= revision.recorded_at) else revisions.size
+  revisions[max(saved - 1, 0)..]
+}
+
 fn is_display_day(revisions: [Revision], date: Date, start: Moment) -> Bool {
   claim result == is_for_display(revisions, date, start)
 
-  saved = revisions.find_where(revision => start <= revision.recorded_at) else revisions.size
-  since = revisions[max(saved - 1, 0)..]
+  since = revisions_since(revisions, start)
   in_force = since.first() else panic("the town has rules")
   in_force.rules.display_weekdays.has(weekday_of(date))
     and not since.any(revision => revision.rules.holidays.has(date))

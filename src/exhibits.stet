@@ -77,7 +77,7 @@ spec fn VersionView.is_true(self, state: State, id: Id) -> Bool {
 // Every version that was ever uploaded is listed as it's stored, and no other is.
 spec fn ExhibitView.is_true(self, state: State, proposal: Text) -> Bool {
   id = (proposal, @exhibit)
-  facts.has_standing(state, id, @standing)
+  facts.has_standing(state, id, @standing, cutoff: none)
     and (every listed in @versions { listed.is_true(state, id) })
     and every version: Int {
       if state.uploads.row((proposal, @exhibit, version)) is not none {
@@ -88,17 +88,17 @@ spec fn ExhibitView.is_true(self, state: State, proposal: Text) -> Bool {
 
 // Fails with 404 if there's no such exhibit.
 pub fn view(state: State, proposal: Str, number: Int) -> ExhibitView {
-  claim succeeds == facts.is_listed(state, (proposal, number))
+  claim succeeds == facts.is_listed(state, (proposal, number), cutoff: none)
   claim if succeeds { result.exhibit == number and result.is_true(state, proposal) }
 
   found = record.of_exhibit(state, proposal, number)
   standing = found.standing()
-  proof record.standing_is_true(found, state, proposal, standing)
+  proof record.standing_is_true(found, state, proposal, standing, cutoff: none)
   versions = found.versions.map(version => version_view(proposal, number, version))
   prove every at, version in found.versions {
     versions[at].version == version.number and versions[at].is_true(state, (proposal, number))
   } by {
-    record.change_is_true(version, state, (proposal, number), versions[at].change)
+    record.change_is_true(version, state, (proposal, number), versions[at].change, cutoff: none)
   }
 
   ExhibitView {
@@ -121,14 +121,14 @@ fn view_all(state: State, proposal: Str) -> ExhibitList {
   claim if succeeds {
     every number: Int {
       (any listed in result.exhibits { listed.exhibit == number })
-        == facts.is_listed(state, (proposal, number))
+        == facts.is_listed(state, (proposal, number), cutoff: none)
     }
   }
 
   _ = error.found(state.proposals.get(proposal))
   keys = state.exhibits.all().under(proposal).keys()
   prove every number: Int {
-    facts.is_listed(state, (proposal, number)) == any key in keys { key.1 == number }
+    facts.is_listed(state, (proposal, number), cutoff: none) == any key in keys { key.1 == number }
   }
 
   ExhibitList { exhibits: keys.map(((_, number)) => view(state, proposal, number)) }

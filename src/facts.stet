@@ -3,13 +3,35 @@
 import time { epoch_day }
 import tzdata
 import zone { Zone }
-import ./calendar { Calendar, Day, has_true_display_days, Period, Revision, TownRules }
+import ./calendar {
+  Calendar, Day, from_the_one_in_force, has_true_display_days, Period, Revision, TownRules,
+}
 import ./display { Change }
 import ./hearing { Standing }
-import ./state { Classification, Outcome, State }
+import ./state { Classification, Outcome, State, Upload, Withdrawal }
 
 // A proposal's id and an exhibit's number.
 pub type Id = (Text, Int)
+
+// With a cutoff, the uploads and withdrawals from that moment on are ignored. Rulings and outages
+// never are, since they may be corrections.
+pub type Cutoff = Moment?
+
+pub spec fn upload_of(state: State, id: Id, version: Int, cutoff: Cutoff) -> Upload? {
+  row = try state.uploads.row((id.0, id.1, version))
+  if cutoff is some(moment) and moment <= row.displayed_at { none } else { row }
+}
+
+pub spec fn withdrawal_of(
+  state: State,
+  id: Id,
+  version: Int,
+  number: Int,
+  cutoff: Cutoff,
+) -> Withdrawal? {
+  row = try state.withdrawals.row((id.0, id.1, version, number))
+  if cutoff is some(moment) and moment <= row.recorded_at { none } else { row }
+}
 
 // The version's latest ruling says this, or with none, it has no ruling.
 pub spec fn is_ruled(state: State, id: Id, version: Int, change: Classification?) -> Bool {
@@ -25,25 +47,43 @@ pub spec fn is_ruled(state: State, id: Id, version: Int, change: Classification?
 }
 
 // The version's latest withdrawal says this, or with none, it was never withdrawn.
-pub spec fn has_outcome(state: State, id: Id, version: Int, outcome: Outcome?) -> Bool {
+pub spec fn has_outcome(
+  state: State,
+  id: Id,
+  version: Int,
+  outcome: Outcome?,
+  cutoff: Cutoff,
+) -> Bool {
   if outcome is none {
-    return every number: Int { state.withdrawals.row((id.0, id.1, version, number)) is none }
+    return every number: Int { withdrawal_of(state, id, version, number, cutoff) is none }
   }
 
   any number: Int {
-    state.withdrawals.row((id.0, id.1, version, number))?.outcome == outcome and every later: Int {
-      if later > number { state.withdrawals.row((id.0, id.1, version, later)) is none }
+    withdrawal_of(state, id, version, number, cutoff)?.outcome == outcome and every later: Int {
+      if later > number { withdrawal_of(state, id, version, later, cutoff) is none }
     }
   }
 }
 
-pub spec fn is_uploaded(state: State, id: Id, version: Int, moment: Moment) -> Bool {
-  state.uploads.row((id.0, id.1, version)) is some(upload) and upload.displayed_at <= moment
+pub spec fn is_uploaded(
+  state: State,
+  id: Id,
+  version: Int,
+  moment: Moment,
+  cutoff: Cutoff,
+) -> Bool {
+  upload_of(state, id, version, cutoff) is some(upload) and upload.displayed_at <= moment
 }
 
-pub spec fn is_withdrawn(state: State, id: Id, version: Int, moment: Moment) -> Bool {
+pub spec fn is_withdrawn(
+  state: State,
+  id: Id,
+  version: Int,
+  moment: Moment,
+  cutoff: Cutoff,
+) -> Bool {
   any number: Int {
-    state.withdrawals.row((id.0, id.1, version, number)) is some(withdrawal)
+    withdrawal_of(state, id, version, number, cutoff) is some(withdrawal)
       and withdrawal.recorded_at <= moment
   }
 }
@@ -57,33 +97,33 @@ pub spec fn has_change(state: State, id: Id, version: Int, change: Change) -> Bo
   }
 }
 
-pub spec fn is_latest(state: State, id: Id, version: Int) -> Bool {
-  state.uploads.row((id.0, id.1, version)) is not none and every later: Int {
-    if later > version { state.uploads.row((id.0, id.1, later)) is none }
+pub spec fn is_latest(state: State, id: Id, version: Int, cutoff: Cutoff) -> Bool {
+  upload_of(state, id, version, cutoff) is not none and every later: Int {
+    if later > version { upload_of(state, id, later, cutoff) is none }
   }
 }
 
-pub spec fn has_standing(state: State, id: Id, standing: Standing) -> Bool {
+pub spec fn has_standing(state: State, id: Id, standing: Standing, cutoff: Cutoff) -> Bool {
   any version: Int {
-    is_latest(state, id, version) and match standing {
-      :displayed => has_outcome(state, id, version, none)
-      :awaiting_replacement => has_outcome(state, id, version, :awaiting_replacement)
-      :dropped => has_outcome(state, id, version, :dropped)
+    is_latest(state, id, version, cutoff) and match standing {
+      :displayed => has_outcome(state, id, version, none, cutoff)
+      :awaiting_replacement => has_outcome(state, id, version, :awaiting_replacement, cutoff)
+      :dropped => has_outcome(state, id, version, :dropped, cutoff)
     }
   }
 }
 
 // A version is on display from its upload until it's withdrawn or a later one is uploaded.
-pub spec fn shows(state: State, id: Id, version: Int, moment: Moment) -> Bool {
-  is_uploaded(state, id, version, moment)
-    and not is_withdrawn(state, id, version, moment)
+pub spec fn shows(state: State, id: Id, version: Int, moment: Moment, cutoff: Cutoff) -> Bool {
+  is_uploaded(state, id, version, moment, cutoff)
+    and not is_withdrawn(state, id, version, moment, cutoff)
     and every later: Int {
-      if later > version { not is_uploaded(state, id, later, moment) }
+      if later > version { not is_uploaded(state, id, later, moment, cutoff) }
     }
 }
 
-pub spec fn shows_any(state: State, id: Id, moment: Moment) -> Bool {
-  any version: Int { shows(state, id, version, moment) }
+pub spec fn shows_any(state: State, id: Id, moment: Moment, cutoff: Cutoff) -> Bool {
+  any version: Int { shows(state, id, version, moment, cutoff) }
 }
 
 // An outage of the town, the proposal or the exhibit was under way, and hasn't been retracted.
@@ -99,16 +139,15 @@ pub spec fn is_down(state: State, id: Id, moment: Moment) -> Bool {
 }
 
 // The exhibit could be read all day, and has had only minor changes since the day began.
-pub spec fn qualifies(state: State, id: Id, day: Day) -> Bool {
+pub spec fn qualifies(state: State, id: Id, day: Day, cutoff: Cutoff) -> Bool {
   day.is_display_day
     and (every moment: Moment {
       if day.start <= moment < day.end {
-        shows_any(state, id, moment) and not is_down(state, id, moment)
+        shows_any(state, id, moment, cutoff) and not is_down(state, id, moment)
       }
     })
     and every version: Int {
-      if state.uploads.row((id.0, id.1, version)) is some(upload)
-          and upload.displayed_at > day.start {
+      if upload_of(state, id, version, cutoff) is some(upload) and upload.displayed_at > day.start {
         has_change(state, id, version, :minor)
       }
     }
@@ -140,30 +179,40 @@ pub spec fn is_calendar(
     and calendar.has_today(now)
 }
 
-pub spec fn has_no_upload_before(state: State, id: Id, since: Moment) -> Bool {
+pub spec fn has_no_upload_before(state: State, id: Id, since: Moment, cutoff: Cutoff) -> Bool {
   every version: Int {
-    if state.uploads.row((id.0, id.1, version)) is some(upload) { since <= upload.displayed_at }
+    if upload_of(state, id, version, cutoff) is some(upload) { since <= upload.displayed_at }
   }
 }
 
-pub spec fn is_listed(state: State, id: Id) -> Bool { state.exhibits.row(id) is not none }
+// An exhibit is added with its first version.
+pub spec fn is_listed(state: State, id: Id, cutoff: Cutoff) -> Bool {
+  state.exhibits.row(id) is not none
+    and (cutoff is none or upload_of(state, id, 1, cutoff) is not none)
+}
 
-pub spec fn period(state: State, id: Id) -> Period? {
-  (try town_rules(state)).display_periods.get((try state.exhibits.row(id)).kind)
+// At a cutoff it's the period in force then. Only a wrong clock can leave a kind without one, and
+// it then has the first that it was given afterward.
+pub spec fn period(state: State, id: Id, cutoff: Cutoff) -> Period? {
+  kind = (try state.exhibits.row(id)).kind
+  moment = cutoff else return (try town_rules(state)).display_periods.get(kind)
+  since = from_the_one_in_force(revisions(state), moment)
+  at = try since.find_where(revision => revision.rules.display_periods.has(kind))
+  since[at].rules.display_periods.get(kind)
 }
 
 // From here on, a day is given by its position in the calendar.
-pub spec fn days_before(state: State, id: Id, days: [Day], at: Int) -> Int {
-  days.first_items(max(at, 0)).count(day => qualifies(state, id, day))
+pub spec fn days_before(state: State, id: Id, days: [Day], at: Int, cutoff: Cutoff) -> Int {
+  days.first_items(max(at, 0)).count(day => qualifies(state, id, day, cutoff))
 }
 
-pub spec fn has_served(state: State, id: Id, days: [Day], at: Int) -> Bool {
-  period(state, id) is some(needed) and days_before(state, id, days, at) >= needed
+pub spec fn has_served(state: State, id: Id, days: [Day], at: Int, cutoff: Cutoff) -> Bool {
+  period(state, id, cutoff) is some(needed) and days_before(state, id, days, at, cutoff) >= needed
 }
 
-pub spec fn is_ready(state: State, id: Id, days: [Day], at: Int) -> Bool {
-  has_standing(state, id, :dropped)
-    or (has_standing(state, id, :displayed) and has_served(state, id, days, at))
+pub spec fn is_ready(state: State, id: Id, days: [Day], at: Int, cutoff: Cutoff) -> Bool {
+  has_standing(state, id, :dropped, cutoff)
+    or (has_standing(state, id, :displayed, cutoff) and has_served(state, id, days, at, cutoff))
 }
 
 // It's a hearing day that isn't past.
@@ -174,11 +223,12 @@ pub spec fn is_open(calendar: Calendar, at: Int) -> Bool {
 pub spec fn is_allowed(state: State, proposal: Text, calendar: Calendar, at: Int) -> Bool {
   is_open(calendar, at)
     and (any number: Int {
-      is_listed(state, (proposal, number)) and not has_standing(state, (proposal, number), :dropped)
+      is_listed(state, (proposal, number), cutoff: none)
+        and not has_standing(state, (proposal, number), :dropped, cutoff: none)
     })
     and every number: Int {
-      if is_listed(state, (proposal, number)) {
-        is_ready(state, (proposal, number), calendar.days, at)
+      if is_listed(state, (proposal, number), cutoff: none) {
+        is_ready(state, (proposal, number), calendar.days, at, cutoff: none)
       }
     }
 }
@@ -187,7 +237,7 @@ pub spec fn is_allowed(state: State, proposal: Text, calendar: Calendar, at: Int
 pub spec fn delays(state: State, id: Id, calendar: Calendar, hearing: Int) -> Bool {
   (any at in calendar.today..hearing { is_open(calendar, at) })
     and every at in calendar.today..hearing {
-      if is_open(calendar, at) { not is_ready(state, id, calendar.days, at) }
+      if is_open(calendar, at) { not is_ready(state, id, calendar.days, at, cutoff: none) }
     }
 }
 
@@ -204,11 +254,12 @@ pub proof fn no_hearing_comes_too_soon(
   require hearing < days.size, uploaded_on < days.size
   require state.uploads.row((id.0, id.1, version)) is some(upload)
     and every at in 0..=uploaded_on { days[at].start < upload.displayed_at }
-  require not has_change(state, id, version, :minor), not has_standing(state, id, :dropped)
-  claim if is_ready(state, id, days, hearing) {
-    period(state, id) is some(needed) and hearing > uploaded_on + needed
+  require not has_change(state, id, version, :minor),
+    not has_standing(state, id, :dropped, cutoff: none)
+  claim if is_ready(state, id, days, hearing, cutoff: none) {
+    period(state, id, cutoff: none) is some(needed) and hearing > uploaded_on + needed
   }
 
   // None of the days up to the upload's qualifies.
-  count_range(days[..min(hearing, uploaded_on + 1)], day => qualifies(state, id, day))
+  count_range(days[..min(hearing, uploaded_on + 1)], day => qualifies(state, id, day, cutoff: none))
 }

@@ -27,7 +27,7 @@ data FileView {
 
 // The file is the stored version that was on display at `moment`.
 spec fn FileView.is_true(self, state: State, proposal: Text, moment: Moment) -> Bool {
-  facts.shows(state, (proposal, @exhibit), @version, moment)
+  facts.shows(state, (proposal, @exhibit), @version, moment, cutoff: none)
     and state.exhibits.row((proposal, @exhibit))?.title == @title
     and state.uploads.row((proposal, @exhibit, @version)) is some(upload)
     and @filename == upload.filename
@@ -50,7 +50,9 @@ spec fn FileView.is_marked_truly(
     }
   } else {
     every moment: Moment {
-      if day.start <= moment < day.end and moment <= now and facts.shows_any(state, id, moment) {
+      if day.start <= moment < day.end
+          and moment <= now
+          and facts.shows_any(state, id, moment, cutoff: none) {
         not facts.is_down(state, id, moment)
       }
     }
@@ -58,8 +60,9 @@ spec fn FileView.is_marked_truly(
 }
 
 fn file_on(state: State, proposal: Str, found: ExhibitRecord, day: Day, now: Moment) -> FileView? {
-  proved require found.is_true(state, proposal)
-  claim (result is not none) == facts.shows_any(state, (proposal, found.number), day.end - 1us)
+  proved require found.is_true(state, proposal, cutoff: none)
+  claim (result is not none)
+    == facts.shows_any(state, (proposal, found.number), day.end - 1us, cutoff: none)
   claim if result is some(file) {
     file.exhibit == found.number
       and file.is_true(state, proposal, day.end - 1us)
@@ -99,7 +102,7 @@ spec fn is_file_set(
     })
     and every number: Int {
       if state.exhibits.row((proposal, number)) is not none
-          and facts.shows_any(state, (proposal, number), day.end - 1us) {
+          and facts.shows_any(state, (proposal, number), day.end - 1us, cutoff: none) {
         any file in files { file.exhibit == number }
       }
     }
@@ -112,7 +115,7 @@ fn files_among(
   day: Day,
   now: Moment,
 ) -> List<FileView> {
-  proved require record.are_true(records, state, proposal)
+  proved require record.are_true(records, state, proposal, cutoff: none)
   claim is_file_set(result, state, proposal, day, now)
 
   var files = List<FileView>()

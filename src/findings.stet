@@ -2,6 +2,7 @@
 import time { Date }
 import ./calendar { Calendar }
 import ./counting
+import ./facts { Cutoff }
 import ./hearing { Standing }
 import ./record { ExhibitRecord }
 import ./state { State }
@@ -25,10 +26,11 @@ fn readiness_of(
   proposal: Str,
   found: ExhibitRecord,
   calendar: Calendar,
+  cutoff: Cutoff,
 ) -> Readiness {
-  history = record.history(state, proposal, found)
+  history = record.history(state, proposal, found, cutoff)
   days_by_hearing = counting.count_qualifying(history, calendar.days[..calendar.today])
-  required_days = record.period(state, found.exhibit.kind)
+  required_days = record.period(state, found.exhibit.kind, cutoff)
   standing = found.standing()
   Readiness {
     exhibit: found.number,
@@ -50,13 +52,15 @@ pub fn date_of(state: State, starts_at: Moment) -> Date {
   record.town_rules(state).zone().to_local(starts_at).date
 }
 
-// Fails with 404 if there's no such proposal.
-pub fn judge(state: State, proposal: Str, starts_at: Moment) -> Finding {
-  records = record.of_proposal(state, proposal)
+// An upcoming hearing is a forecast from the whole record, and one that has begun is judged as
+// things stood just before it did. Fails with 404 if there's no such proposal.
+pub fn judge(state: State, proposal: Str, starts_at: Moment, now: Moment) -> Finding {
+  cutoff: Cutoff = if now < starts_at { none } else { starts_at }
+  records = record.of_proposal(state, proposal, cutoff)
   since = records.map(found => found.first_displayed_at()).min() else starts_at
   calendar = record.calendar_for(state, since, starts_at, 0)
-  exhibits = records.map(found => readiness_of(state, proposal, found, calendar))
-  on_hearing_day = record.town_rules(state).hears_on(date_of(state, starts_at))
+  exhibits = records.map(found => readiness_of(state, proposal, found, calendar, cutoff))
+  on_hearing_day = record.is_hearing_day(state, date_of(state, starts_at), cutoff)
   notice_holds = on_hearing_day
     and exhibits.any(exhibit => exhibit.standing is not :dropped)
     and exhibits.all(exhibit => exhibit.ready)

@@ -36,7 +36,7 @@ pub HearingView is Json { writes_null = true }
 fn view(state: State, key: HearingKey, row: Hearing, now: Moment) -> HearingView {
   (proposal, number) = key
   finding = if row.cancellation is none {
-    findings.judge(state, proposal, row.starts_at)
+    findings.judge(state, proposal, row.starts_at, now)
   } else {
     none
   }
@@ -100,7 +100,7 @@ fn set(clerk: Staff<Text>, request: Request, proposal: Str, new: NewHearing) -> 
       fail error.conflict("the proposal already has an upcoming hearing", code: "already_set")
     }
 
-    if not findings.judge(state, proposal, new.starts_at).notice_holds {
+    if not findings.judge(state, proposal, new.starts_at, tx.now).notice_holds {
       fail not_allowed(notice.earliest_hearing(state, proposal, tx.now))
     }
 

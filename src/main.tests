@@ -823,6 +823,140 @@ test "a hearing that races with a withdrawal is never set without its notice" wi
   })
 }
 
+// A hearing that has begun
+
+fn rules_asking(days: Int) -> Text { ten_day_rules([]).replace(`"plan":10`, "\"plan\":{days}") }
+
+test "nothing that happens after a hearing changes its notice" with scenarios {
+  with_server(() => {
+    town = set_hearing_for_16_march()
+    forecast = town.read("/hearings/1").body
+    go_to_march(17)
+    town.revise(rules_asking(20).replace(`["tuesday"]`, `["thursday"]`))
+    for reply in [
+      town.replace(1, "b"),
+      town.add_exhibit("plan", "c"),
+      town.withdraw(1, 2, "awaiting_replacement"),
+      town.report_outage(`"from":"2027-03-16T19:00:00-04:00"`),
+    ] {
+      expect reply.status() == 201
+    }
+
+    as_it_stood = forecast.replace("upcoming", "past")
+    expect town.notice() == "true 10" and town.read("/hearings/1").body == as_it_stood
+
+    kill()
+    start([])
+    expect town.read("/hearings/1").body == as_it_stood
+    expect refusal(town.cancel(1)) == (409, "begun")
+  })
+}
+
+fn Town.notice_and_version(self) -> Text {
+  "{@notice()} " + fields(@read("/hearings/1"), ["exhibits.0.version", "exhibits.0.awaits_ruling"])
+}
+
+test "a replacement just before a hearing spoils it, until it's ruled minor" with scenarios {
+  with_server(() => {
+    town = set_hearing_for_16_march()
+    go_to(at_march(16, each(18h, 19h - 1s)))
+    _ = town.replace(1, "b")
+    go_to_march(17)
+    expect town.notice_and_version() == "false 0 2 true"
+    _ = town.classify(1, 2, "minor")
+    expect town.notice_and_version() == "true 10 2 false"
+  })
+}
+
+test "a replacement after a hearing has begun is ignored, however it's ruled" with scenarios {
+  with_server(() => {
+    town = set_hearing_for_16_march()
+    go_to(at_march(16, each(19h, 20h)))
+    _ = town.replace(1, "b")
+    go_to_march(17)
+    expect town.notice_and_version() == "true 10 1 false"
+    expect town.classify(1, 2, "substantial").status() == 201
+    expect town.notice_and_version() == "true 10 1 false"
+  })
+}
+
+test "corrections about the time before a hearing count, whenever they're made" with scenarios {
+  with_server(() => {
+    town = set_hearing_for_16_march()
+    go_to_march(18)
+    id = town.report_outage(hour_on_4_march).text_at("id")
+    expect town.notice() == "false 9"
+    _ = town.clerk.post("/outages/{id}/retraction", `{"reason":"Wrong day"}`)
+    expect town.notice() == "true 10"
+    town.revise(ten_day_rules(["2027-03-05"]))
+    expect town.notice() == "false 9"
+
+    open = town.report_outage(`"from":"2027-03-10T10:00:00-05:00"`).text_at("id")
+    expect town.notice() == "false 5"
+    _ = town.clerk.post("/outages/{open}/end", `{"until":"2027-03-11T10:00:00-05:00"}`)
+    expect town.notice() == "false 7"
+  })
+}
+
+test "a late exhibit spoils a hearing, unless it's dropped beforehand" with scenarios {
+  with_server(() => {
+    town = set_hearing_for_16_march()
+    go_to_march(10)
+    _ = town.add_exhibit("plan", "b")
+    names = ["notice_holds", "exhibits.1.days_by_hearing", "exhibits.1.standing"]
+    expect fields(town.read("/hearings/1"), names) == `false 3 "displayed"`
+
+    (date, expected) = each((15, `true 2 "dropped"`), (17, `false 3 "displayed"`))
+    go_to_march(date)
+    _ = town.withdraw(2, 1, "dropped")
+    expect fields(town.read("/hearings/1"), names) == expected
+    go_to_march(18)
+    expect fields(town.read("/hearings/1"), names) == expected
+  })
+}
+
+test "a withdrawal's outcome can't be corrected for a hearing that has begun" with scenarios {
+  with_server(() => {
+    town = set_hearing_for_16_march()
+    _ = town.add_exhibit("plan", "b")
+    (first, corrected) =
+      each(("dropped", "awaiting_replacement"), ("awaiting_replacement", "dropped"))
+    _ = town.withdraw(2, 1, first)
+    go_to_march(17)
+    expect town.withdraw(2, 1, corrected).status() == 201
+    expect town.read("/hearings/1").text_at("exhibits.1.standing") == first
+    expect town.notice() == "{first == "dropped"} 10"
+  })
+}
+
+test "a holiday on a hearing's date spoils it only if it's listed beforehand" with scenarios {
+  with_server(() => {
+    town = set_hearing_for_16_march()
+    (date, expected) =
+      each((10, "false false true"), (16, "false false true"), (17, "true true true"))
+    go_to_march(date)
+    town.revise(ten_day_rules(["2027-03-16"]))
+    names = ["on_hearing_day", "notice_holds", "exhibits.0.ready"]
+    expect fields(town.read("/hearings/1"), names) == expected
+
+    go_to_march(18)
+    town.revise(ten_day_rules([]))
+    expect fields(town.read("/hearings/1"), names) == expected
+  })
+}
+
+test "a hearing goes by the period that was in force as it began" with scenarios {
+  with_server(() => {
+    town = set_hearing_for_16_march()
+    go_to_march(15)
+    town.revise(rules_asking(11))
+    go_to_march(17)
+    town.revise(rules_asking(10))
+    expect fields(town.read("/hearings/1"), ["notice_holds", "exhibits.0.required_days"])
+      == "false 11"
+  })
+}
+
 // File sets
 
 // Downloads each file that's listed for the day.
@@ -1039,6 +1173,21 @@ test "a proposal takes no upload or withdrawal until the clock has passed its la
     move_clock(24h)
     expect town.replace_once(1).int_at("versions.size") == 2
     expect town.withdraw(1, 2, "dropped").status() == 201
+  })
+}
+
+test "a hearing can still be read if a wrong clock dates an exhibit before its kind"
+    with scenarios {
+  with_server(() => {
+    town = set_hearing_for_16_march()
+    go_to_march(17)
+    for days in [2, 30] {
+      town.revise(ten_day_rules([]).replace(`"plan":10`, `"plan":11,"study":` + "{days}"))
+    }
+
+    town.with_slow_clock(7 * day, slow => expect slow.add_exhibit("study", "b").status() == 201)
+    names = ["notice_holds", "exhibits.0.required_days", "exhibits.1.required_days"]
+    expect fields(town.read("/hearings/1"), names) == "true 10 2"
   })
 }
 

@@ -61,16 +61,16 @@ fn cause_of_delay(exhibit: hearing.Exhibit, progress: Progress) -> Cause {
 // do.
 spec fn is_true(exhibit: hearing.Exhibit, state: State, id: Id) -> Bool {
   (every day: Day {
-    counting.qualifies(exhibit.history, day) == facts.qualifies(state, id, day)
+    counting.qualifies(exhibit.history, day) == facts.qualifies(state, id, day, cutoff: none)
   })
-    and facts.period(state, id) == exhibit.period
+    and facts.period(state, id, cutoff: none) == exhibit.period
     and every standing: Standing {
-      facts.has_standing(state, id, standing) == (exhibit.standing == standing)
+      facts.has_standing(state, id, standing, cutoff: none) == (exhibit.standing == standing)
     }
 }
 
 fn exhibit_to_schedule(state: State, proposal: Str, found: ExhibitRecord) -> hearing.Exhibit {
-  proved require found.is_true(state, proposal)
+  proved require found.is_true(state, proposal, cutoff: none)
   claim is_true(result, state, (proposal, found.number))
 
   hearing.Exhibit {
@@ -83,15 +83,15 @@ fn exhibit_to_schedule(state: State, proposal: Str, found: ExhibitRecord) -> hea
 // The exhibit's standing, period, count and last day needed are as its rows have them.
 spec fn Progress.is_true(self, state: State, proposal: Text, calendar: Calendar) -> Bool {
   (id, days) = ((proposal, @exhibit), calendar.days)
-  facts.has_standing(state, id, @standing)
-    and facts.period(state, id) == @required_days
-    and @qualifying_days == facts.days_before(state, id, days, calendar.today)
+  facts.has_standing(state, id, @standing, cutoff: none)
+    and facts.period(state, id, cutoff: none) == @required_days
+    and @qualifying_days == facts.days_before(state, id, days, calendar.today, cutoff: none)
     and match @last_day_needed {
-      none => not facts.has_served(state, id, days, days.size)
+      none => not facts.has_served(state, id, days, days.size, cutoff: none)
       some(date) => any at in 0..days.size {
         days[at].date == date
-          and facts.has_served(state, id, days, at + 1)
-          and not facts.has_served(state, id, days, at)
+          and facts.has_served(state, id, days, at + 1, cutoff: none)
+          and not facts.has_served(state, id, days, at, cutoff: none)
       }
     }
 }
@@ -108,7 +108,8 @@ fn progress_of(
 
   Calendar { days, today } = calendar
   prove every at in 0..=days.size {
-    exhibit.days_before(days, at) == facts.days_before(state, (proposal, found.number), days, at)
+    exhibit.days_before(days, at)
+      == facts.days_before(state, (proposal, found.number), days, at, cutoff: none)
   } by {
     counts_agree(exhibit, state, (proposal, found.number), days, at)
   }
@@ -148,9 +149,10 @@ spec fn HearingView.is_true(
     and (every progress in @exhibits { progress.is_true(state, proposal, calendar) })
     and every number: Int {
       id = (proposal, number)
-      (any progress in @exhibits { progress.exhibit == number }) == facts.is_listed(state, id)
+      (any progress in @exhibits { progress.exhibit == number })
+          == facts.is_listed(state, id, cutoff: none)
         and (any delay in @delayed_by { delay.exhibit == number })
-          == (facts.is_listed(state, id) and facts.delays(state, id, calendar, limit))
+          == (facts.is_listed(state, id, cutoff: none) and facts.delays(state, id, calendar, limit))
     }
 }
 
@@ -160,7 +162,7 @@ fn assess_on(
   records: [ExhibitRecord],
   calendar: Calendar,
 ) -> HearingView {
-  proved require record.are_true(records, state, proposal)
+  proved require record.are_true(records, state, proposal, cutoff: none)
   claim any limit in 0..=calendar.days.size { result.is_true(state, proposal, calendar, limit) }
 
   Calendar { days, today } = calendar
@@ -225,8 +227,8 @@ fn assess_on(
 spec fn is_long_enough(calendar: Calendar, state: State, proposal: Text, now: Moment) -> Bool {
   any since: Moment {
     facts.is_calendar(state, calendar, since, now, 3_653) and every number: Int {
-      if facts.is_listed(state, (proposal, number)) {
-        facts.has_no_upload_before(state, (proposal, number), since)
+      if facts.is_listed(state, (proposal, number), cutoff: none) {
+        facts.has_no_upload_before(state, (proposal, number), since, cutoff: none)
       }
     }
   }
@@ -245,7 +247,7 @@ fn assess(state: State, proposal: Str, now: Moment) -> HearingView {
   since = records.map(found => found.first_displayed_at()).min() else now
   calendar = record.calendar_for(state, since, now, days_ahead)
   prove every found in records {
-    facts.has_no_upload_before(state, (proposal, found.number), since)
+    facts.has_no_upload_before(state, (proposal, found.number), since, cutoff: none)
   }
 
   prove is_long_enough(calendar, state, proposal, now)
@@ -269,19 +271,20 @@ spec fn DayList.is_true(self, state: State, id: Id, calendar: Calendar) -> Bool 
   @days.size == calendar.today and every at, listed in @days {
     calendar.days.get(at) is some(day)
       and listed.date == day.date
-      and (listed.verdict is :counts) == facts.qualifies(state, id, day)
+      and (listed.verdict is :counts) == facts.qualifies(state, id, day, cutoff: none)
   }
 }
 
 // Says why each day that's over did or didn't count.
 fn judge_days(state: State, proposal: Str, exhibit: Int, now: Moment) -> DayList {
-  claim succeeds == facts.is_listed(state, (proposal, exhibit))
+  claim succeeds == facts.is_listed(state, (proposal, exhibit), cutoff: none)
   claim if succeeds {
     any since: Moment {
-      facts.has_no_upload_before(state, (proposal, exhibit), since) and any calendar: Calendar {
-        facts.is_calendar(state, calendar, since, now, 0)
-          and result.is_true(state, (proposal, exhibit), calendar)
-      }
+      facts.has_no_upload_before(state, (proposal, exhibit), since, cutoff: none)
+        and any calendar: Calendar {
+          facts.is_calendar(state, calendar, since, now, 0)
+            and result.is_true(state, (proposal, exhibit), calendar)
+        }
     }
   }
 
@@ -294,7 +297,7 @@ fn judge_days(state: State, proposal: Str, exhibit: Int, now: Moment) -> DayList
     verdict: counting.judge(history, day),
   })
 
-  prove facts.has_no_upload_before(state, (proposal, exhibit), since)
+  prove facts.has_no_upload_before(state, (proposal, exhibit), since, cutoff: none)
   DayList { days }
 }
 

@@ -1,11 +1,14 @@
-// Gathers the stored rows about one exhibit.
+// Gathers the stored rows about one exhibit, as they are now or as they stood at a cutoff.
 import error
+import time { Date }
 import ./calendar { Calendar, Day, Period, Revision, TownRules }
 import ./counting
 import ./display { Change, History, Outage, Version }
-import ./facts { Id }
+import ./facts { Cutoff, Id }
 import ./hearing { Standing }
 import ./state { Classification, Exhibit, Outcome, Ruling, State, Upload, Withdrawal }
+
+fn is_before(moment: Moment, cutoff: Cutoff) -> Bool { cutoff is not some(end) or moment < end }
 
 pub data VersionRecord {
   number: Int,
@@ -15,10 +18,10 @@ pub data VersionRecord {
 }
 
 // The record says what the stored rows do.
-pub spec fn VersionRecord.is_true(self, state: State, id: Id) -> Bool {
-  identical(state.uploads.row((id.0, id.1, @number)), some(@upload))
+pub spec fn VersionRecord.is_true(self, state: State, id: Id, cutoff: Cutoff) -> Bool {
+  identical(facts.upload_of(state, id, @number, cutoff), some(@upload))
     and are_rulings(@rulings, state, id, @number)
-    and are_withdrawals(@withdrawals, state, id, @number)
+    and are_withdrawals(@withdrawals, state, id, @number, cutoff)
 }
 
 spec fn are_rulings(rulings: [Ruling], state: State, id: Id, version: Int) -> Bool {
@@ -27,12 +30,19 @@ spec fn are_rulings(rulings: [Ruling], state: State, id: Id, version: Int) -> Bo
   }
 }
 
-spec fn are_withdrawals(withdrawals: [Withdrawal], state: State, id: Id, version: Int) -> Bool {
+spec fn are_withdrawals(
+  withdrawals: [Withdrawal],
+  state: State,
+  id: Id,
+  version: Int,
+  cutoff: Cutoff,
+) -> Bool {
   (every outcome: Outcome? {
-    facts.has_outcome(state, id, version, outcome) == (withdrawals.last()?.outcome == outcome)
+    facts.has_outcome(state, id, version, outcome, cutoff)
+      == (withdrawals.last()?.outcome == outcome)
   })
     and every moment: Moment {
-      facts.is_withdrawn(state, id, version, moment)
+      facts.is_withdrawn(state, id, version, moment, cutoff)
         == any row in withdrawals { row.recorded_at <= moment }
     }
 }
@@ -51,19 +61,23 @@ fn rulings_of(state: State, id: Id, version: Int) -> List<Ruling> {
   rows.map(row => row.1)
 }
 
-fn withdrawals_of(state: State, id: Id, version: Int) -> List<Withdrawal> {
-  claim are_withdrawals(result, state, id, version)
+fn withdrawals_of(state: State, id: Id, version: Int, cutoff: Cutoff) -> List<Withdrawal> {
+  claim are_withdrawals(result, state, id, version, cutoff)
 
-  rows = state.withdrawals.all().under((id.0, id.1, version)).to_list()
-  prove every (key, row) in rows { state.withdrawals.row((id.0, id.1, version, key.3)) == row }
+  var rows = state.withdrawals.all().under((id.0, id.1, version)).to_list()
+  rows.retain(row => is_before(row.1.recorded_at, cutoff))
+  prove every (key, row) in rows {
+    facts.withdrawal_of(state, id, version, key.3, cutoff) == row
+  }
+
   prove every number: Int {
-    if state.withdrawals.row((id.0, id.1, version, number)) is not none {
+    if facts.withdrawal_of(state, id, version, number, cutoff) is not none {
       rows.last() is some((key, _)) and number <= key.3
     }
   }
 
   prove every number: Int {
-    if state.withdrawals.row((id.0, id.1, version, number)) is some(row) {
+    if facts.withdrawal_of(state, id, version, number, cutoff) is some(row) {
       any at in 0..rows.size { rows[at].1 == row }
     }
   }
@@ -81,8 +95,14 @@ pub fn VersionRecord.change(self) -> Change {
   }
 }
 
-pub proof fn change_is_true(version: VersionRecord, state: State, id: Id, change: Change) {
-  require version.is_true(state, id)
+pub proof fn change_is_true(
+  version: VersionRecord,
+  state: State,
+  id: Id,
+  change: Change,
+  cutoff: Cutoff,
+) {
+  require version.is_true(state, id, cutoff)
   claim facts.has_change(state, id, version.number, change) == (version.change() == change)
 }
 
@@ -95,14 +115,14 @@ pub fn VersionRecord.withdrawn_at(self) -> Moment? {
 pub data ExhibitRecord { number: Int, exhibit: Exhibit, versions: List<VersionRecord> }
 
 // The record has the exhibit's row, and each of its versions, once and in order.
-pub spec fn ExhibitRecord.is_true(self, state: State, proposal: Text) -> Bool {
+pub spec fn ExhibitRecord.is_true(self, state: State, proposal: Text, cutoff: Cutoff) -> Bool {
   state.exhibits.row((proposal, @number)) == @exhibit
-    and (every version in @versions { version.is_true(state, (proposal, @number)) })
+    and (every version in @versions { version.is_true(state, (proposal, @number), cutoff) })
     and (every later in 0..@versions.size {
       every at in 0..later { @versions[at].number < @versions[later].number }
     })
     and every number: Int {
-      if state.uploads.row((proposal, @number, number)) is not none {
+      if facts.upload_of(state, (proposal, @number), number, cutoff) is not none {
         any version in @versions { version.number == number }
       }
     }
@@ -137,20 +157,29 @@ pub proof fn standing_is_true(
   state: State,
   proposal: Text,
   standing: Standing,
+  cutoff: Cutoff,
 ) {
-  require found.is_true(state, proposal), not found.versions.is_empty()
-  claim facts.has_standing(state, (proposal, found.number), standing)
+  require found.is_true(state, proposal, cutoff), not found.versions.is_empty()
+  claim facts.has_standing(state, (proposal, found.number), standing, cutoff)
     == (found.standing() == standing)
 }
 
 // Fails with 404 if there's no such exhibit.
-pub fn of_exhibit(state: State, proposal: Str, number: Int) -> ExhibitRecord {
+pub fn of_exhibit(
+  state: State,
+  proposal: Str,
+  number: Int,
+  cutoff: Cutoff = none,
+) -> ExhibitRecord {
   claim succeeds == (state.exhibits.row((proposal, number)) is not none)
-  claim if succeeds { result.number == number and result.is_true(state, proposal) }
+  claim if succeeds {
+    result.number == number and result.is_true(state, proposal, cutoff)
+  }
 
   id: Id = (proposal, number)
   exhibit = error.found(state.exhibits.get(id))
-  rows = state.uploads.all().under(id).to_list()
+  var rows = state.uploads.all().under(id).to_list()
+  rows.retain(row => is_before(row.1.displayed_at, cutoff))
   prove every later in 0..rows.size {
     every at in 0..later { rows[at].0.2 < rows[later].0.2 }
   }
@@ -159,7 +188,7 @@ pub fn of_exhibit(state: State, proposal: Str, number: Int) -> ExhibitRecord {
     number: key.2,
     upload,
     rulings: rulings_of(state, id, key.2),
-    withdrawals: withdrawals_of(state, id, key.2),
+    withdrawals: withdrawals_of(state, id, key.2, cutoff),
   })
 
   prove every at, version in versions { version.number == rows[at].0.2 }
@@ -167,36 +196,52 @@ pub fn of_exhibit(state: State, proposal: Str, number: Int) -> ExhibitRecord {
 }
 
 // There's a true record of each of the proposal's exhibits, once and in order.
-pub spec fn are_true(records: [ExhibitRecord], state: State, proposal: Text) -> Bool {
-  (every found in records { found.is_true(state, proposal) })
+pub spec fn are_true(
+  records: [ExhibitRecord],
+  state: State,
+  proposal: Text,
+  cutoff: Cutoff,
+) -> Bool {
+  (every found in records {
+    found.is_true(state, proposal, cutoff)
+      and facts.is_listed(state, (proposal, found.number), cutoff)
+  })
     and (every later in 0..records.size {
       every at in 0..later { records[at].number < records[later].number }
     })
     and every number: Int {
-      if state.exhibits.row((proposal, number)) is not none {
+      if facts.is_listed(state, (proposal, number), cutoff) {
         any found in records { found.number == number }
       }
     }
 }
 
+fn was_added(state: State, id: Id, cutoff: Cutoff) -> Bool {
+  moment = cutoff else return true
+  first =
+    state.uploads.get((id.0, id.1, 1)) else panic("an exhibit is saved with its first version")
+  first.displayed_at < moment
+}
+
 // Fails with 404 if there's no such proposal.
-pub fn of_proposal(state: State, proposal: Str) -> List<ExhibitRecord> {
+pub fn of_proposal(state: State, proposal: Str, cutoff: Cutoff = none) -> List<ExhibitRecord> {
   claim succeeds == (state.proposals.row(proposal) is not none)
-  claim if succeeds { are_true(result, state, proposal) }
+  claim if succeeds { are_true(result, state, proposal, cutoff) }
 
   _ = error.found(state.proposals.get(proposal))
-  keys = state.exhibits.all().under(proposal).keys()
+  var keys = state.exhibits.all().under(proposal).keys()
+  keys.retain(id => was_added(state, id, cutoff))
   prove every later in 0..keys.size {
     every at in 0..later { keys[at].1 < keys[later].1 }
   }
 
   prove every number: Int {
-    if state.exhibits.row((proposal, number)) is not none {
+    if facts.is_listed(state, (proposal, number), cutoff) {
       any key in keys { key.1 == number }
     }
   }
 
-  records = keys.map(((_, number)) => of_exhibit(state, proposal, number))
+  records = keys.map(((_, number)) => of_exhibit(state, proposal, number, cutoff))
   prove every at, found in records { found.number == keys[at].1 }
   records
 }
@@ -218,8 +263,27 @@ pub fn calendar_for(state: State, since: Moment, now: Moment, ahead: Size) -> Ca
   town_rules(state).calendar(revisions(state), since, now, ahead)
 }
 
-pub fn period(state: State, kind: Str) -> Period {
-  state.period_of(kind) else panic("a kind that's in use has a period")
+pub fn is_hearing_day(state: State, date: Date, cutoff: Cutoff) -> Bool {
+  moment = cutoff else return town_rules(state).hears_on(date)
+  all = revisions(state)
+  in_force = calendar.revisions_since(all, moment).first() else panic("the town has rules")
+  in_force.rules.hears_on(date)
+}
+
+// The rules in force at a cutoff have every kind that was in use then, unless a clock was wrong. In
+// that case it's the first period that the kind was given afterward.
+pub fn period(state: State, kind: Str, cutoff: Cutoff = none) -> Period {
+  found = match cutoff {
+    none => state.period_of(kind)
+    some(moment) => {
+      all = revisions(state)
+      first =
+        calendar.revisions_since(all, moment).first_where(it => it.rules.display_periods.has(kind))
+      first?.rules.display_periods.get(kind)
+    }
+  }
+
+  found else panic("a kind that's in use has a period")
 }
 
 // Leaves out the outages that were over by `since`. The town's pile up, and most are older than any
@@ -252,22 +316,28 @@ spec fn is_down(outages: [Outage], moment: Moment) -> Bool {
 }
 
 // The history has on display just what the rows do, at every moment.
-pub spec fn ExhibitRecord.is_shown_by(self, history: History, state: State, id: Id) -> Bool {
+pub spec fn ExhibitRecord.is_shown_by(
+  self,
+  history: History,
+  state: State,
+  id: Id,
+  cutoff: Cutoff,
+) -> Bool {
   history.versions.size == @versions.size
     and (every at, version in @versions {
       every moment: Moment {
-        history.shows(at, moment) == facts.shows(state, id, version.number, moment)
+        history.shows(at, moment) == facts.shows(state, id, version.number, moment, cutoff)
       }
     })
     and every moment: Moment {
-      history.shows_any(moment) == facts.shows_any(state, id, moment)
+      history.shows_any(moment) == facts.shows_any(state, id, moment, cutoff)
     }
 }
 
 // The history has every outage that came while the exhibit was on display, and none that's untrue.
-pub spec fn has_true_outages(history: History, state: State, id: Id) -> Bool {
+pub spec fn has_true_outages(history: History, state: State, id: Id, cutoff: Cutoff) -> Bool {
   every moment: Moment {
-    if facts.shows_any(state, id, moment) {
+    if facts.shows_any(state, id, moment, cutoff) {
       history.is_down(moment) == facts.is_down(state, id, moment)
     } else {
       facts.is_down(state, id, moment) or not history.is_down(moment)
@@ -275,12 +345,17 @@ pub spec fn has_true_outages(history: History, state: State, id: Id) -> Bool {
   }
 }
 
-pub fn history(state: State, proposal: Str, found: ExhibitRecord) -> History {
-  proved require found.is_true(state, proposal)
-  claim found.is_shown_by(result, state, (proposal, found.number))
-  claim has_true_outages(result, state, (proposal, found.number))
+pub fn history(
+  state: State,
+  proposal: Str,
+  found: ExhibitRecord,
+  cutoff: Cutoff = none,
+) -> History {
+  proved require found.is_true(state, proposal, cutoff)
+  claim found.is_shown_by(result, state, (proposal, found.number), cutoff)
+  claim has_true_outages(result, state, (proposal, found.number), cutoff)
   claim every day: Day {
-    counting.qualifies(result, day) == facts.qualifies(state, (proposal, found.number), day)
+    counting.qualifies(result, day) == facts.qualifies(state, (proposal, found.number), day, cutoff)
   }
 
   versions = found.versions.map(version => Version {

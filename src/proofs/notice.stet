@@ -3,8 +3,8 @@ part of notice
 
 proof fn counts_agree(exhibit: hearing.Exhibit, state: State, id: Id, days: [Day], at: Int) {
   require is_true(exhibit, state, id)
-  claim exhibit.days_before(days, at) == facts.days_before(state, id, days, at)
-  claim exhibit.is_ready(days, at) == facts.is_ready(state, id, days, at)
+  claim exhibit.days_before(days, at) == facts.days_before(state, id, days, at, cutoff: none)
+  claim exhibit.is_ready(days, at) == facts.is_ready(state, id, days, at, cutoff: none)
 }
 
 spec fn are_true(
@@ -13,7 +13,7 @@ spec fn are_true(
   state: State,
   proposal: Text,
 ) -> Bool {
-  record.are_true(records, state, proposal)
+  record.are_true(records, state, proposal, cutoff: none)
     and exhibits.size == records.size
     and every index, exhibit in exhibits {
       is_true(exhibit, state, (proposal, records[index].number))
@@ -34,7 +34,7 @@ proof fn allowed_days_agree(
 
   prove every index, exhibit in exhibits {
     exhibit.is_ready(calendar.days, at)
-      == facts.is_ready(state, (proposal, records[index].number), calendar.days, at)
+      == facts.is_ready(state, (proposal, records[index].number), calendar.days, at, cutoff: none)
   }
 }
 
