@@ -56,7 +56,7 @@ RFC 3339. A write may have an `Idempotency-Key` header, which makes it safe to s
 
 | Anyone | |
 |-|-|
-| `GET P/hearing` | `earliest_hearing` or null, the exhibits that it's `delayed_by`, and each one's count |
+| `GET P/hearing` | `earliest_hearing` or null, the exhibits that it's `delayed_by`, each one's count, and `set_hearing`, the newest that isn't cancelled |
 | `GET P/hearings/N` | A hearing that a clerk has set, whether its `notice_holds`, and whether each exhibit is `ready` |
 | `GET E/days` | Why each past day did or didn't count |
 | `GET P/files/DATE` | The file set at the end of that day, with each file's link and SHA-256 |
@@ -65,6 +65,8 @@ RFC 3339. A write may have an `Idempotency-Key` header, which makes it safe to s
 | `GET /town`, `GET P`, `GET /healthz` | The rules in force, one proposal, and a health check |
 | `GET /proposals`, `GET /outages` | Newest first. They take `limit`, and the last page's `next` as `cursor` |
 | `GET /town/revisions` | Each `revision` of the `rules`, with its `recorded_at`. It's paged in the same way |
+| `GET P/hearings` | The proposal's `hearings`, newest first. It's paged too |
+| `GET /hearings` | The agenda: every upcoming hearing, soonest first, and then in the order they were set. It's paged too |
 | `POST /join`, `POST /login` | Take `name` and `password`, and give a bearer `token` |
 
 | Signed in | |

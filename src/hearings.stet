@@ -6,12 +6,15 @@ import server/http { Anyone, Created, Request, Response, Staff }
 import server/verbs { Verbs }
 import ./findings { Readiness }
 import ./notice
+import ./paging
 import ./state { Cancellation, database, Hearing, HearingKey, Place, Reason, State, Status }
 
 pub fn add_routes(edit router: http.Router<Text>) {
   router.write("POST /proposals/:proposal/hearings", set)
   router.write("POST /proposals/:proposal/hearings/:hearing/cancellation", cancel)
   router.read("GET /proposals/:proposal/hearings/:hearing", show)
+  router.read("GET /proposals/:proposal/hearings", list)
+  router.read("GET /hearings", list_agenda)
 }
 
 pub data CancellationView { reason: Text, recorded_at: Moment }
@@ -67,6 +70,38 @@ fn show(_: Anyone, request: Request, proposal: Str, hearing: Int) -> HearingView
   })
 }
 
+// Returns the proposal's newest hearing that isn't cancelled.
+pub fn view_latest(state: State, proposal: Str, now: Moment) -> HearingView? {
+  for entry in state.hearings.all().under(proposal).reversed() {
+    row = entry.value()
+    if row.cancellation is none { return view(state, entry.key(), row, now) }
+  }
+
+  none
+}
+
+data HearingPage { hearings: List<HearingView>, next: Text? }
+HearingPage is Json { writes_null = true }
+
+fn list(_: Anyone, request: Request, proposal: Str, wanted: paging.Wanted) -> HearingPage {
+  now = Clock.now()
+  database.read(request, state => {
+    _ = error.found(state.proposals.get(proposal))
+    newest_first = state.hearings.all().under(proposal).reversed()
+    page = newest_first.page(wanted.cursor, wanted.limit, (key, row) => view(state, key, row, now))
+    HearingPage { hearings: page.items, next: page.next }
+  })
+}
+
+fn list_agenda(_: Anyone, request: Request, wanted: paging.Wanted) -> HearingPage {
+  now = Clock.now()
+  database.read(request, state => {
+    upcoming = state.hearings.all_by(it => it.agenda).after(now)
+    page = upcoming.page(wanted.cursor, wanted.limit, (key, row) => view(state, key, row, now))
+    HearingPage { hearings: page.items, next: page.next }
+  })
+}
+
 fn ten_years_after(now: Moment) -> Moment {
   date = time.date(now).plus_months(120) else panic("it's before the year 9980")
   date.at(time.time_of_day(now))
@@ -108,6 +143,7 @@ fn set(clerk: Staff<Text>, request: Request, proposal: Str, new: NewHearing) -> 
     row = Hearing {
       starts_at: new.starts_at,
       place: new.place,
+      sequence: state.hearings.size() + 1,
       recorded_at: tx.now,
       clerk: tx.user_id,
     }

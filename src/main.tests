@@ -87,8 +87,8 @@ fn set_up_town(rules: Str = town_rules) -> Town {
   Town { clerk, ann, path: "/proposals/{id}" }
 }
 
-fn Town.with_another_proposal(self) -> Town {
-  id = open_proposal(@clerk, "Shed", "ann").text_at("id")
+fn Town.with_another_proposal(self, title: Str = "Shed") -> Town {
+  id = open_proposal(@clerk, title, "ann").text_at("id")
   Town { ..self, path: "/proposals/{id}" }
 }
 
@@ -769,7 +769,9 @@ test "a hearing is refused unless its notice would hold" with scenarios {
       expect reply.text_at("message").contains("2027-03-16")
     }
 
+    expect town.read("/hearing").json_at("set_hearing") == "null"
     set = town.set_hearing_at("2027-03-17T00:30:00Z")
+    expect town.read("/hearing").json_at("set_hearing") == set.body
     expect fields(set, ["hearing", "notice_holds", "on_hearing_day"]) == "1 true true"
     expect set.json_at("exhibits")
       == `[{"exhibit":1,"title":"The plan","version":1,"standing":"displayed",`
@@ -799,10 +801,15 @@ test "an outage spoils an upcoming hearing, and the clerk sets another" with sce
     _ = town.report_outage(hour_on_4_march)
     expect town.notice() == "false 9"
     expect fields(town.read("/hearings/1"), ["status", "exhibits.0.ready"]) == `"upcoming" false`
+    expect anonymous().get("/hearings").json_at("hearings.0") == town.read("/hearings/1").body
 
     expect fields(town.cancel(1), ["notice_holds", "on_hearing_day", "exhibits"]) == "null null []"
     expect fields(town.set_hearing(23), ["hearing", "notice_holds", "exhibits.0.days_by_hearing"])
       == "2 true 14"
+    listed = town.read("/hearings")
+    expect hearings_in(listed) == ["Barn 2 upcoming", "Barn 1 cancelled"]
+    expect fields(listed, ["hearings.1.cancellation.reason", "hearings.1.notice_holds"])
+      == `"Snow" null`
     expect refusal(town.cancel(1)) == (409, "cancelled")
   })
 }
@@ -954,6 +961,71 @@ test "a hearing goes by the period that was in force as it began" with scenarios
     town.revise(rules_asking(10))
     expect fields(town.read("/hearings/1"), ["notice_holds", "exhibits.0.required_days"])
       == "false 11"
+  })
+}
+
+// Lists of hearings
+
+fn hearings_in(page: Reply) -> List<Text> {
+  List.filled_by(page.int_at("hearings.size"), i => {
+    (title, status) = (page.text_at("hearings.{i}.title"), page.text_at("hearings.{i}.status"))
+    "{title} {page.int_at("hearings.{i}.hearing")} {status}"
+  })
+}
+
+test "the agenda has the upcoming hearings, soonest first and then as they were set"
+    with scenarios {
+  with_server(() => {
+    expect anonymous().get("/hearings").body == `{"hearings":[],"next":null}`
+    town = display_plan_on_1_march([])
+    towns = ["A", "B", "C"].map(title => town.with_another_proposal(title))
+    for proposal in towns { _ = proposal.add_exhibit("plan", "a") }
+    (a, b, c) = (towns[0], towns[1], towns[2])
+
+    // `tx.now` stands still after a small step back, so these all have the same `recorded_at`.
+    if each(true, false) { move_clock(-30s) }
+    _ = (a.set_hearing(23), c.set_hearing(16), b.set_hearing(16))
+
+    first = anonymous().get("/hearings?limit=2")
+    expect hearings_in(first) == ["C 1 upcoming", "B 1 upcoming"]
+    last = anonymous().get("/hearings?limit=2&cursor={first.text_at("next")}")
+    expect hearings_in(last) == ["A 1 upcoming"] and last.json_at("next") == "null"
+
+    // A cursor that's older than the hearings' start doesn't bring one back.
+    after_c = anonymous().get("/hearings?limit=1").text_at("next")
+    go_to_march(17)
+    for path in ["/hearings", "/hearings?cursor={after_c}"] {
+      expect hearings_in(anonymous().get(path)) == ["A 1 upcoming"]
+    }
+
+    expect fields(b.read("/hearing"), ["set_hearing.hearing", "set_hearing.status"]) == `1 "past"`
+    expect fields(b.set_hearing(23), ["hearing", "exhibits.0.days_by_hearing"]) == "2 15"
+    _ = a.cancel(1)
+
+    kill()
+    start([])
+    expect hearings_in(anonymous().get("/hearings")) == ["B 2 upcoming"]
+  })
+}
+
+test "a proposal lists all its hearings, and shows the newest that isn't cancelled" with scenarios {
+  with_server(() => {
+    town = set_hearing_for_16_march()
+    other = town.with_another_proposal()
+    go_to_march(17)
+    _ = town.set_hearing(23)
+    expect town.read("/hearing").int_at("set_hearing.hearing") == 2
+    _ = (town.cancel(2), town.set_hearing(30), town.cancel(3))
+    expect town.read("/hearing").int_at("set_hearing.hearing") == 1
+
+    first = town.read("/hearings?limit=2")
+    expect hearings_in(first) == ["Barn 3 cancelled", "Barn 2 cancelled"]
+    last = town.read("/hearings?limit=2&cursor={first.text_at("next")}")
+    expect hearings_in(last) == ["Barn 1 past"] and last.json_at("next") == "null"
+
+    expect other.read("/hearings").body == `{"hearings":[],"next":null}`
+    expect other.read("/hearing").json_at("set_hearing") == "null"
+    expect anonymous().get("/proposals/unknown/hearings").status() == 404
   })
 }
 

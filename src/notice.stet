@@ -1,6 +1,7 @@
 // The routes that say how far a proposal's notice has got, and when it can be heard.
 part proofs/notice
 
+import format { Flat }
 import json { Json }
 import time { Date }
 import server/http { Anyone, Request }
@@ -9,6 +10,7 @@ import ./calendar { Calendar, Day }
 import ./counting { Verdict }
 import ./facts { Id }
 import ./hearing { Standing }
+import ./hearings
 import ./record { ExhibitRecord }
 import ./state { database, State }
 
@@ -258,9 +260,15 @@ pub fn earliest_hearing(state: State, proposal: Str, now: Moment) -> Date? {
   assess(state, proposal, now).earliest_hearing
 }
 
-fn show_hearing(_: Anyone, request: Request, proposal: Str) -> HearingView {
+data Report { forecast: Flat<HearingView>, set_hearing: hearings.HearingView? }
+Report is Json { writes_null = true }
+
+fn show_hearing(_: Anyone, request: Request, proposal: Str) -> Report {
   now = Clock.now()
-  database.read(request, state => assess(state, proposal, now))
+  database.read(request, state => Report {
+    forecast: Flat(assess(state, proposal, now)),
+    set_hearing: hearings.view_latest(state, proposal, now),
+  })
 }
 
 data DayView { date: Date, verdict: Verdict }

@@ -91,6 +91,7 @@ pub data Cancellation { reason: Reason, recorded_at: Moment, clerk: Text }
 pub data Hearing {
   starts_at: Moment,
   place: Place,
+  sequence: Int,  // Counts the whole town's hearings, in the order that they were set.
   recorded_at: Moment,
   clerk: Text,
   cancellation: Cancellation? = none,
@@ -110,6 +111,15 @@ fn Hearing.only_adds_to(self, earlier: Hearing) -> Bool {
 // A proposal's id and a hearing's number.
 pub type HearingKey = (Text, Int)
 
+// `agenda` has the hearings that aren't cancelled, by their start and then their sequence.
+pub data HearingIndexes { agenda: store.Index<(Moment, Int)> }
+
+pub HearingIndexes is store.Indexes<HearingKey, Hearing> {
+  fn add_keys(edit self, _key: HearingKey, row: Hearing) {
+    if row.cancellation is none { @agenda.add((row.starts_at, row.sequence)) }
+  }
+}
+
 // A proposal's id, an exhibit's number and a version's number.
 pub type VersionKey = (Text, Int, Int)
 
@@ -125,7 +135,7 @@ pub type State {
   pub rulings: store.Table<DecisionKey, Ruling> = store.Table(),
   pub withdrawals: store.Table<DecisionKey, Withdrawal> = store.Table(),
   pub outages: store.Table<Text, OutageReport, store.InMemory, OutageIndexes> = store.Table(),
-  pub hearings: store.Table<HearingKey, Hearing> = store.Table(),
+  pub hearings: store.Table<HearingKey, Hearing, store.InMemory, HearingIndexes> = store.Table(),
 }
 
 pub State is store.Tables
@@ -202,9 +212,11 @@ fn State.numbers_follow(self, before: State) -> Bool {
     before.withdrawals.count_under(version) < key.3 <= @withdrawals.count_under(version)
   })
 
-  hearings = @hearings.all_changes(before.hearings, ((proposal, number), earlier, _) => {
+  hearings = @hearings.all_changes(before.hearings, ((proposal, number), earlier, new_row) => {
     earlier is not none
-      or before.hearings.count_under(proposal) < number <= @hearings.count_under(proposal)
+      or (before.hearings.count_under(proposal) < number <= @hearings.count_under(proposal)
+        and new_row is some(row)
+        and before.hearings.size() < row.sequence <= @hearings.size())
   })
 
   revisions and exhibits and uploads and rulings and withdrawals and hearings

@@ -342,8 +342,8 @@ test "a removed clerk adds nothing, even if their request got as far as a change
     == if is_removed { "a removed clerk adds nothing to the record" } else { none }
 }
 
-fn hearing(starts_at: Moment, now: Moment = Moment.epoch()) -> Hearing {
-  Hearing { starts_at, place: "Town hall", recorded_at: now, clerk: "clerk" }
+fn hearing(starts_at: Moment, now: Moment = Moment.epoch(), sequence: Int = 1) -> Hearing {
+  Hearing { starts_at, place: "Town hall", sequence, recorded_at: now, clerk: "clerk" }
 }
 
 // Returns a State in which the plan is on display, and hearing 1 is set for `first_hearing`.
@@ -366,13 +366,15 @@ fn cancelled(at: Moment, clerk: Str = "clerk") -> Hearing {
 
 test "a clerk sets and signs the next hearing of a proposal that exists" {
   key: HearingKey = ("barn", 2)
-  row = hearing(second_hearing, first_hearing)
+  row = hearing(second_hearing, first_hearing, sequence: 2)
   unsigned = "a clerk's row says who made it, and when"
   (user, new_key, new_row, rule) = each(
     ("clerk", key, row, ""),
     ("ann", key, Hearing { ..row, clerk: "ann" }, "only a clerk does a clerk's work"),
     ("clerk", ("barn", 3), row, "rows are numbered in order"),
     ("clerk", ("barn", 0), row, "rows are numbered in order"),
+    ("clerk", key, Hearing { ..row, sequence: 1 }, "rows are numbered in order"),
+    ("clerk", key, Hearing { ..row, sequence: 3 }, "rows are numbered in order"),
     ("clerk", ("shed", 1), row, about_nothing),
     ("clerk", key, Hearing { ..row, clerk: "deputy" }, unsigned),
     ("clerk", key, Hearing { ..row, recorded_at: hour(0) }, unsigned),
@@ -399,14 +401,14 @@ test "a hearing is set for the future, and only once the last one has begun" {
     (second_hearing, too_late),
   )
 
-  row = hearing(second_hearing, now)
+  row = hearing(second_hearing, now, sequence: 2)
   expect (broken_rule("clerk", state => state.hearings.put(("barn", 2), row), with_hearing(), now)
       else "")
     == rule
 }
 
 test "one change can't set two hearings of a proposal" {
-  row = hearing(second_hearing, first_hearing)
+  row = hearing(second_hearing, first_hearing, sequence: 2)
   broken = broken_rule("clerk", state => {
     for number in 2..=3 { state.hearings.put(("barn", number), row) }
   }, with_hearing(), first_hearing)
