@@ -1462,6 +1462,8 @@ type Action =
   | report_outage(covering: Covering, from: (DaysAway, Edge), until: (DaysAway, Edge)?)
   | end_outage(outage: Pick, until: (DaysAway, Edge))
   | retract_outage(Pick)
+  | set_hearing(proposal: Proposal, days_after_earliest: Pick, at: Edge)
+  | cancel_hearing(Pick)
 
 type Steps = List<(Wait, Action)> where it.size <= 30
 
@@ -1609,6 +1611,30 @@ fn Trial.act(edit self, action: Action) {
       expect reply.status() == if outage.is_retracted { 409 } else { 200 }
       outage.is_retracted = true
     }
+    :set_hearing(proposal, days, at) => {
+      earliest = @model.hearing(proposal).earliest_hearing
+      number = (earliest else date_of(today)).day_number() - date_of(0).day_number()
+      starts_at = midnight(number + days) + at.after_midnight
+      reply = @towns[proposal].set_hearing_at("{starts_at}")
+      refused = @model.set_hearing(proposal, starts_at)
+      expect if refused == "" { reply.status() == 201 } else { reply.text_at("error") == refused }
+      if refused == "not_allowed" and earliest is some(date) {
+        expect reply.text_at("message").ends_with("{date}")
+      }
+    }
+    :cancel_hearing(back) => {
+      if @model.hearings.is_empty() { return }
+      edit set = @model.hearings[@model.hearings.size - 1 - back % @model.hearings.size]
+      reply = @towns[set.proposal].cancel(set.number)
+      match set.status() {
+        "cancelled" => expect refusal(reply) == (409, "cancelled")
+        "past" => expect refusal(reply) == (409, "begun")
+        else => {
+          expect reply.status() == 200
+          set.is_cancelled = true
+        }
+      }
+    }
   }
 }
 
@@ -1620,6 +1646,7 @@ fn Trial.compare_file_set(self, proposal: Size, number: Int) {
 fn Trial.compare_today(self, proposal: Size) {
   town = @towns[proposal]
   expect json.decode<model.Hearing>(town.read("/hearing").body) == @model.hearing(proposal)
+  expect json.decode<model.Hearings>(town.read("/hearings").body) == @model.list_hearings(proposal)
   @compare_file_set(proposal, @model.today)
   for exhibit in @model.exhibits_of(proposal) {
     listed = town.read("/exhibits/{exhibit.number}/days").body
@@ -1654,10 +1681,13 @@ fn start_trial() -> Trial {
 
   for _ in 0..3 { trial.wait(:midday(3)) }
   for proposal in 0..2 { trial.act(:add_exhibit(proposal, false)) }
+  trial.act(:set_hearing(0, 0, :evening))
+  expect trial.model.hearings.size == 1
   trial
 }
 
-test "every reply about days, dates and file sets matches the model" (steps: Steps) with scenarios {
+test "every reply about days, hearings and file sets matches the model" (steps: Steps)
+    with scenarios {
   set_time_limit(5m)
   with_server(() => {
     var trial = start_trial()
@@ -1665,6 +1695,7 @@ test "every reply about days, dates and file sets matches the model" (steps: Ste
       trial.wait(until)
       trial.act(action)
       for proposal in 0..2 { trial.compare_today(proposal) }
+      expect json.decode<model.Hearings>(anonymous().get("/hearings").body) == trial.model.agenda()
     }
 
     for proposal in 0..2 { trial.compare_past_files(proposal) }

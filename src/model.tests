@@ -1,5 +1,6 @@
 // A slow, plain model of the service, which main.tests compares with the real one. It's written
-// from SPEC.md and NOTES.md, and imports neither the server's code nor the time zone library.
+// from SPEC.md, README.md and NOTES.md, and imports neither the server's code nor the time zone
+// library.
 //
 // The town is in New York. A day is given by its number, and day 0 is Monday 1 March 2027.
 import json { Json }
@@ -31,11 +32,34 @@ pub data Progress {
   last_day_needed: Date?,
 }
 
+pub data Readiness {
+  exhibit: Int,
+  version: Int,
+  standing: Text,
+  awaits_ruling: Bool,
+  required_days: Int,
+  days_by_hearing: Int,
+  ready: Bool,
+}
+
+pub data ListedHearing {
+  title: Text,
+  hearing: Int,
+  date: Date,
+  status: Text,
+  notice_holds: Bool? = none,
+  on_hearing_day: Bool? = none,
+  exhibits: List<Readiness> = [],
+}
+
+pub data Hearings { hearings: List<ListedHearing> }
+
 pub data Hearing {
   today: Date,
   earliest_hearing: Date?,
   delayed_by: List<Delay>,
   exhibits: List<Progress>,
+  set_hearing: ListedHearing?,
 }
 
 pub data JudgedDay { date: Date, verdict: Text }
@@ -44,6 +68,7 @@ pub data File { exhibit: Int, version: Int, had_outage: Bool }
 pub data FileSet { date: Date, files: List<File> }
 
 pub Hearing is Json
+pub Hearings is Json
 pub Days is Json
 pub FileSet is Json
 
@@ -81,6 +106,18 @@ pub data Rules {
   holidays: List<Int>,
 }
 
+// A copy of the rules and of a proposal's exhibits.
+pub data Snapshot { rules: Rules, exhibits: List<Exhibit> }
+
+pub data SetHearing {
+  proposal: Size,
+  number: Int,
+  day: Int,
+  starts_at: Moment,
+  is_cancelled: Bool = false,
+  as_it_began: Snapshot? = none,
+}
+
 pub data Model {
   today: Int,
   now: Moment,
@@ -88,13 +125,24 @@ pub data Model {
   display_days: Set<Int> = Set(),  // Of the days that have begun. Day 0 comes before any upload.
   exhibits: List<Exhibit> = [],
   outages: List<Outage> = [],
+  hearings: List<SetHearing> = [],
 }
 
 pub fn Model.exhibits_of(self, proposal: Size) -> List<Exhibit> {
   @exhibits.filter(exhibit => exhibit.proposal == proposal)
 }
 
+fn Model.snapshot(self, proposal: Size) -> Snapshot {
+  Snapshot { rules: @rules, exhibits: @exhibits_of(proposal) }
+}
+
 pub fn Model.go_to(edit self, moment: Moment) {
+  for at in 0..@hearings.size {
+    if @now < @hearings[at].starts_at <= moment {
+      @hearings[at].as_it_began = @snapshot(@hearings[at].proposal)
+    }
+  }
+
   @now = moment
   while midnight(@today + 1) <= moment {
     for edit exhibit in @exhibits {
@@ -125,8 +173,8 @@ fn Model.is_display_day(self, day: Int) -> Bool {
   if day <= @today { @display_days.has(day) } else { @is_one_of(@rules.display_weekdays, day) }
 }
 
-fn Model.period_of(self, exhibit: Exhibit) -> Int {
-  if exhibit.kind == "study" { @rules.study_days } else { @rules.plan_days }
+fn Rules.period_of(self, exhibit: Exhibit) -> Int {
+  if exhibit.kind == "study" { @study_days } else { @plan_days }
 }
 
 fn Model.outages_of(self, exhibit: Exhibit) -> List<Outage> {
@@ -164,7 +212,7 @@ fn Model.last_day_needed(self, exhibit: Exhibit) -> Int? {
   var count = 0
   for day in exhibit.versions[0].day..@today + horizon {
     if @verdict(exhibit, day) == "counts" { count += 1 }
-    if count == @period_of(exhibit) { return day }
+    if count == @rules.period_of(exhibit) { return day }
   }
 
   none
@@ -186,10 +234,85 @@ fn Model.progress(self, exhibit: Exhibit) -> Progress {
     kind: exhibit.kind,
     standing: exhibit.standing,
     awaits_ruling: exhibit.versions.any(version => version.change == "unclassified"),
-    required_days: @period_of(exhibit),
+    required_days: @rules.period_of(exhibit),
     qualifying_days: @days(exhibit).days.count(day => day.verdict == "counts"),
     last_day_needed: @last_day_needed(exhibit).map(day => date_of(day)),
   }
+}
+
+pub fn SetHearing.status(self) -> Str {
+  if @is_cancelled { "cancelled" } else if @as_it_began is none { "upcoming" } else { "past" }
+}
+
+// `then` is from the snapshot. Its versions take the rulings that they have now.
+fn Model.readiness(self, then: Exhibit, rules: Rules, hearing_day: Int) -> Readiness {
+  var exhibit = copy @exhibits_of(then.proposal)[then.number - 1]
+  exhibit.versions.truncate(then.versions.size)
+
+  var days = 0
+  for day in exhibit.versions[0].day..hearing_day {
+    if @verdict(exhibit, day) == "counts" { days += 1 }
+  }
+
+  Readiness {
+    exhibit: then.number,
+    version: then.versions.size,
+    standing: then.standing,
+    awaits_ruling: exhibit.versions.any(version => version.change == "unclassified"),
+    required_days: rules.period_of(then),
+    days_by_hearing: days,
+    ready: then.standing == "dropped"
+      or (then.standing == "displayed" and days >= rules.period_of(then)),
+  }
+}
+
+pub fn Model.listed(self, set: SetHearing) -> ListedHearing {
+  listed = ListedHearing {
+    title: if set.proposal == 0 { "Barn" } else { "Shed" },
+    hearing: set.number,
+    date: date_of(set.day),
+    status: set.status(),
+  }
+
+  if set.is_cancelled { return listed }
+  Snapshot { rules, exhibits } = (set.as_it_began else @snapshot(set.proposal))
+  readiness = exhibits.map(exhibit => @readiness(exhibit, rules, set.day))
+  on_hearing_day = rules.hearing_weekdays.has(set.day % 7) and not rules.holidays.has(set.day)
+  ListedHearing {
+    ..listed,
+    notice_holds: on_hearing_day
+      and exhibits.any(exhibit => exhibit.standing != "dropped")
+      and readiness.all(exhibit => exhibit.ready),
+    on_hearing_day,
+    exhibits: readiness,
+  }
+}
+
+pub fn Model.hearings_of(self, proposal: Size) -> List<SetHearing> {
+  @hearings.filter(set => set.proposal == proposal)
+}
+
+pub fn Model.list_hearings(self, proposal: Size) -> Hearings {
+  Hearings { hearings: @hearings_of(proposal).reversed().map(set => @listed(set)) }
+}
+
+pub fn Model.agenda(self) -> Hearings {
+  upcoming = @hearings.filter(set => set.status() == "upcoming").sorted_by(set => set.starts_at)
+  Hearings { hearings: upcoming.map(set => @listed(set)) }
+}
+
+// Returns the code that it's refused with, or "" if it's set.
+pub fn Model.set_hearing(edit self, proposal: Size, starts_at: Moment) -> Text {
+  if starts_at <= @now { return "bad_request" }
+  earlier = @hearings_of(proposal)
+  if earlier.any(set => set.status() == "upcoming") { return "already_set" }
+
+  var day = @today
+  while midnight(day + 1) <= starts_at { day += 1 }
+  new = SetHearing { proposal, number: earlier.size + 1, day, starts_at }
+  if @listed(new).notice_holds != true { return "not_allowed" }
+  @hearings.push(new)
+  ""
 }
 
 pub fn Model.hearing(self, proposal: Size) -> Hearing {
@@ -213,6 +336,7 @@ pub fn Model.hearing(self, proposal: Size) -> Hearing {
     earliest_hearing: hearing.map(day => date_of(day)),
     delayed_by: delaying.map(exhibit => Delay { exhibit: exhibit.number, cause: @cause(exhibit) }),
     exhibits: exhibits.map(exhibit => @progress(exhibit)),
+    set_hearing: @list_hearings(proposal).hearings.filter(it => it.status != "cancelled").first(),
   }
 }
 
