@@ -38,10 +38,32 @@ pub fn judge(history: History, day: Day) -> Verdict {
   :counts
 }
 
+// Looks only at the outages that come during these days.
+fn count_run(history: History, days: [Day]) -> Size {
+  claim result == days.count(day => qualifies(history, day))
+
+  start = days.map(day => day.start).min() else return 0
+  end = days.map(day => day.end).max() else return 0
+  outages = history.outages.filter(outage => outage.overlaps(start, end))
+  nearby = History { versions: history.versions, outages }
+  days.count(day => judge(nearby, day) is :counts)
+}
+
+// A hearing may be ten years off, and it's judged inside a write. So the days are taken in runs,
+// which saves comparing each of them with every outage.
 pub fn count_qualifying(history: History, days: [Day]) -> Size {
   claim result == days.count(day => qualifies(history, day))
 
-  days.count(day => judge(history, day) is :counts)
+  var count = 0, done = 0
+  while done < days.size {
+    invariant 0 <= done <= days.size and count == days[..done].count(day => qualifies(history, day))
+
+    next = min(done + 64, days.size)
+    count += count_run(history, days[done..next])
+    done = next
+  }
+
+  count
 }
 
 // Whenever a minor replacement comes, every day that qualified without it still does.

@@ -52,3 +52,15 @@ test "a minor replacement of a withdrawn version keeps the days before the gap" 
   expect verdicts([withdrawn, Version { displayed_at: hour(80), change: :minor }])
     == [:not_displayed, :counts, :not_displayed, :not_a_display_day, :counts]
 }
+
+test "a long count loses just the days that an outage touches, wherever it falls" {
+  days = List.filled_by(200, number => {
+    (start, end) = (hour(24 * number), hour(24 * number + 24))
+    Day { date: time.date(start), start, end, is_display_day: true, is_hearing_day: true }
+  })
+
+  for first in 1..199 {
+    outage = Outage { from: hour(24 * first + 23), until: hour(24 * first + 25) }
+    expect count_qualifying(History { versions: [original], outages: [outage] }, days) == 197
+  }
+}

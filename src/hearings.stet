@@ -4,13 +4,17 @@ import json { Json }
 import time { Date }
 import server/http { Anyone, Created, Request, Response, Staff }
 import server/verbs { Verbs }
-import ./findings { Readiness }
+import ./findings { Finding, Readiness }
 import ./notice
 import ./paging
 import ./state { Cancellation, database, Hearing, HearingKey, Place, Reason, State, Status }
 
 pub fn add_routes(edit router: http.Router<Text>) {
-  router.write("POST /proposals/:proposal/hearings", set)
+  // This counts up to ten years of days for every exhibit, and `State.rules` does it again.
+  router.with(http.Options { cpu: 2s }, group => {
+    group.write("POST /proposals/:proposal/hearings", set)
+  })
+
   router.write("POST /proposals/:proposal/hearings/:hearing/cancellation", cancel)
   router.read("GET /proposals/:proposal/hearings/:hearing", show)
   router.read("GET /proposals/:proposal/hearings", list)
@@ -36,14 +40,15 @@ pub data HearingView {
 
 pub HearingView is Json { writes_null = true }
 
-fn view(state: State, key: HearingKey, row: Hearing, now: Moment) -> HearingView {
+// A cancelled hearing has no finding.
+fn view_with(
+  state: State,
+  key: HearingKey,
+  row: Hearing,
+  now: Moment,
+  finding: Finding?,
+) -> HearingView {
   (proposal, number) = key
-  finding = if row.cancellation is none {
-    findings.judge(state, proposal, row.starts_at, now)
-  } else {
-    none
-  }
-
   HearingView {
     proposal,
     title: state.proposals.get(proposal)?.title else panic("a hearing is of a proposal"),
@@ -61,6 +66,11 @@ fn view(state: State, key: HearingKey, row: Hearing, now: Moment) -> HearingView
     on_hearing_day: finding?.on_hearing_day,
     exhibits: finding?.exhibits else [],
   }
+}
+
+fn view(state: State, key: HearingKey, row: Hearing, now: Moment) -> HearingView {
+  if row.cancellation is not none { return view_with(state, key, row, now, none) }
+  view_with(state, key, row, now, findings.judge(state, key.0, row.starts_at, now))
 }
 
 fn show(_: Anyone, request: Request, proposal: Str, hearing: Int) -> HearingView {
@@ -135,7 +145,8 @@ fn set(clerk: Staff<Text>, request: Request, proposal: Str, new: NewHearing) -> 
       fail error.conflict("the proposal already has an upcoming hearing", code: "already_set")
     }
 
-    if not findings.judge(state, proposal, new.starts_at, tx.now).notice_holds {
+    finding = findings.judge(state, proposal, new.starts_at, tx.now)
+    if not finding.notice_holds {
       fail not_allowed(notice.earliest_hearing(state, proposal, tx.now))
     }
 
@@ -149,7 +160,7 @@ fn set(clerk: Staff<Text>, request: Request, proposal: Str, new: NewHearing) -> 
     }
 
     state.hearings.insert(key, row)
-    Created(view(state, key, row, tx.now)).respond()
+    Created(view_with(state, key, row, tx.now, finding)).respond()
   })
 }
 

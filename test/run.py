@@ -46,6 +46,21 @@ def call(*args, **options):
     return json.loads(send(*args, **options))
 
 
+def open_proposal():
+    clerk = call("POST", "/login", {"name": "clerk", "password": "the clerk's password"})["token"]
+    ann = call("POST", "/join", {"name": "ann", "password": "a long password"})["token"]
+    rules = {
+        "time_zone": "UTC",
+        "display_periods": {"plan": MAX_PERIOD},
+        "display_weekdays": WEEK,
+        "hearing_weekdays": WEEK,
+        "holidays": [],
+    }
+    call("PUT", "/town", rules, clerk)
+    path = "/proposals/" + call("POST", "/proposals", {"title": "Barn", "applicant": "ann"}, clerk, 201)["id"]
+    return clerk, ann, rules, path
+
+
 def fill_a_proposal(clerk, ann, largest):
     """Another proposal of the same applicant's takes 3 GiB to the byte, and no more."""
     if shutil.disk_usage(".").free < MAX_PROPOSAL_BYTES + (1 << 30):
@@ -81,21 +96,26 @@ def pile_up_revisions(clerk, rules, path):
     assert page["revisions"][0]["revision"] == 3_001 and page["revisions"][0]["rules"]["holidays"] == holidays
 
 
+def set_the_farthest_hearing(clerk, path, days_lost=0):
+    """Every exhibit's days are counted for ten years, inside one write."""
+    today = datetime.date.fromisoformat(call("GET", f"{path}/hearing")["today"])
+    date = today + datetime.timedelta(3_650)
+    began = time.monotonic()
+    hearing = call("POST", f"{path}/hearings", {"starts_at": f"{date}T19:00:00Z", "place": "a" * 500}, clerk, 201)
+    print(f"the farthest hearing took {time.monotonic() - began:.3f} s to set")
+    uploaded_on = datetime.date.fromisoformat(call("GET", f"{path}/exhibits/1")["versions"][0]["displayed_at"][:10])
+    assert hearing["exhibits"][0]["days_by_hearing"] == (date - uploaded_on).days - 1 - days_lost
+    assert hearing["notice_holds"] and len(hearing["exhibits"]) == MAX_EXHIBITS
+    assert call("GET", f"{path}/hearings/1") == call("GET", f"{path}/hearing")["set_hearing"] == hearing
+    for listing in ["/hearings", f"{path}/hearings"]:
+        assert call("GET", f"{listing}?limit=200")["hearings"] == [hearing]
+    assert call("POST", f"{path}/hearings/1/cancellation", {"reason": "a" * 2_000}, clerk)["status"] == "cancelled"
+
+
 def main():
     server = start()
     try:
-        clerk = call("POST", "/login", {"name": "clerk", "password": "the clerk's password"})["token"]
-        ann = call("POST", "/join", {"name": "ann", "password": "a long password"})["token"]
-        rules = {
-            "time_zone": "UTC",
-            "display_periods": {"plan": MAX_PERIOD},
-            "display_weekdays": WEEK,
-            "hearing_weekdays": WEEK,
-            "holidays": [],
-        }
-        call("PUT", "/town", rules, clerk)
-        path = "/proposals/" + call("POST", "/proposals", {"title": "Barn", "applicant": "ann"}, clerk, 201)["id"]
-
+        clerk, ann, rules, path = open_proposal()
         new_exhibit = f"{path}/exhibits?title=Plan&kind=plan&filename=plan.pdf"
         largest = os.urandom(1 << 20) * (MAX_FILE_BYTES >> 20)
         call("POST", new_exhibit, largest, ann, 201)
@@ -120,6 +140,7 @@ def main():
         assert report["earliest_hearing"] == str(uploaded_on + datetime.timedelta(MAX_PERIOD + 1))
 
         pile_up_revisions(clerk, rules, path)
+        set_the_farthest_hearing(clerk, path)
 
         # An outage with no end makes it search the whole calendar for every exhibit.
         call("POST", "/outages", {"from": "2000-01-01T00:00:00Z", "reason": "Flood"}, clerk, 201)
@@ -137,4 +158,5 @@ def main():
         server.wait()
 
 
-main()
+if __name__ == "__main__":
+    main()
