@@ -39,10 +39,12 @@ pub data Day { date: Date, start: Moment, end: Moment, is_display_day: Bool, is_
 fn weekday_of(date: Date) -> Weekday { Weekday.all[date.weekday() - 1] }
 
 pub fn TownRules.hears_on(self, date: Date) -> Bool {
+  claim result == (falls_on(date, @hearing_weekdays) and not @holidays.has(date))
+
   not @holidays.has(date) and @hearing_weekdays.has(weekday_of(date))
 }
 
-spec fn falls_on(date: Date, weekdays: [Weekday]) -> Bool {
+pub spec fn falls_on(date: Date, weekdays: [Weekday]) -> Bool {
   weekdays.has(match time.weekday_of(date) {
     1 => :monday
     2 => :tuesday
@@ -109,6 +111,8 @@ pub proof fn later_days_follow_the_latest_rules(revisions: [Revision], day: Day)
 
 // Returns the revision that was in force just before `moment`, followed by all the later ones.
 pub fn revisions_since(revisions: [Revision], moment: Moment) -> [Revision] {
+  claim identical(result, from_the_one_in_force(revisions, moment))
+
   saved = revisions.find_where(revision => moment <= revision.recorded_at) else revisions.size
   revisions[max(saved - 1, 0)..]
 }

@@ -1,10 +1,11 @@
 // What the stored rows say about an exhibit, for claims to use. It's written from the spec and
 // straight from the rows, so that it shares nothing with the code that reads them.
-import time { epoch_day }
+import time { Date, epoch_day }
 import tzdata
 import zone { Zone }
 import ./calendar {
-  Calendar, Day, from_the_one_in_force, has_true_display_days, Period, Revision, TownRules,
+  Calendar, Day, falls_on, from_the_one_in_force, has_true_display_days, Period, Revision,
+  TownRules,
 }
 import ./display { Change }
 import ./hearing { Standing }
@@ -241,6 +242,60 @@ pub spec fn delays(state: State, id: Id, calendar: Calendar, hearing: Int) -> Bo
     }
 }
 
+// An upcoming hearing is a forecast from the whole record.
+pub spec fn cutoff_for(starts_at: Moment, now: Moment) -> Cutoff {
+  if starts_at <= now { starts_at } else { none }
+}
+
+pub spec fn is_hearing_day(state: State, date: Date, cutoff: Cutoff) -> Bool {
+  in_force: TownRules? = match cutoff {
+    none => town_rules(state)
+    some(moment) => from_the_one_in_force(revisions(state), moment).first()?.rules.value
+  }
+
+  in_force is some(rules)
+    and falls_on(date, rules.hearing_weekdays)
+    and not rules.holidays.has(date)
+}
+
+// The calendar is the town's, from the proposal's first upload, and its `today` is the hearing's
+// day.
+pub spec fn leads_up_to(
+  state: State,
+  proposal: Text,
+  calendar: Calendar,
+  starts_at: Moment,
+  cutoff: Cutoff,
+) -> Bool {
+  any since: Moment {
+    is_calendar(state, calendar, since, starts_at, 0) and every number: Int {
+      if is_listed(state, (proposal, number), cutoff) {
+        has_no_upload_before(state, (proposal, number), since, cutoff)
+      }
+    }
+  }
+}
+
+// The hearing is on `date`, which is a hearing day. Some exhibit isn't dropped, and all are ready.
+pub spec fn notice_holds(
+  state: State,
+  proposal: Text,
+  date: Date,
+  calendar: Calendar,
+  cutoff: Cutoff,
+) -> Bool {
+  is_hearing_day(state, date, cutoff)
+    and (any number: Int {
+      is_listed(state, (proposal, number), cutoff)
+        and not has_standing(state, (proposal, number), :dropped, cutoff)
+    })
+    and every number: Int {
+      if is_listed(state, (proposal, number), cutoff) {
+        is_ready(state, (proposal, number), calendar.days, calendar.today, cutoff)
+      }
+    }
+}
+
 // However the outages and withdrawals fall, neighbors get a whole period after the day of any
 // upload that isn't ruled minor. `uploaded_on` is that day.
 pub proof fn no_hearing_comes_too_soon(
@@ -250,16 +305,16 @@ pub proof fn no_hearing_comes_too_soon(
   days: [Day],
   uploaded_on: Size,
   hearing: Size,
+  cutoff: Cutoff,
 ) {
   require hearing < days.size, uploaded_on < days.size
-  require state.uploads.row((id.0, id.1, version)) is some(upload)
+  require upload_of(state, id, version, cutoff) is some(upload)
     and every at in 0..=uploaded_on { days[at].start < upload.displayed_at }
-  require not has_change(state, id, version, :minor),
-    not has_standing(state, id, :dropped, cutoff: none)
-  claim if is_ready(state, id, days, hearing, cutoff: none) {
-    period(state, id, cutoff: none) is some(needed) and hearing > uploaded_on + needed
+  require not has_change(state, id, version, :minor), not has_standing(state, id, :dropped, cutoff)
+  claim if is_ready(state, id, days, hearing, cutoff) {
+    period(state, id, cutoff) is some(needed) and hearing > uploaded_on + needed
   }
 
   // None of the days up to the upload's qualifies.
-  count_range(days[..min(hearing, uploaded_on + 1)], day => qualifies(state, id, day, cutoff: none))
+  count_range(days[..min(hearing, uploaded_on + 1)], day => qualifies(state, id, day, cutoff))
 }

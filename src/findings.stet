@@ -20,7 +20,57 @@ pub data Readiness {
 
 pub data Finding { notice_holds: Bool, on_hearing_day: Bool, exhibits: List<Readiness> }
 
-// The calendar's `today` is the day of the hearing.
+// From here on, a calendar's `today` is the day of the hearing.
+spec fn Readiness.is_true(
+  self,
+  state: State,
+  proposal: Text,
+  calendar: Calendar,
+  cutoff: Cutoff,
+) -> Bool {
+  id = (proposal, @exhibit)
+  facts.is_latest(state, id, @version, cutoff)
+    and facts.has_standing(state, id, @standing, cutoff)
+    and facts.period(state, id, cutoff) == @required_days
+    and @days_by_hearing == facts.days_before(state, id, calendar.days, calendar.today, cutoff)
+    and @ready == facts.is_ready(state, id, calendar.days, calendar.today, cutoff)
+}
+
+// The list has each exhibit that there was, once and in order.
+spec fn are_true(
+  exhibits: [Readiness],
+  state: State,
+  proposal: Text,
+  calendar: Calendar,
+  cutoff: Cutoff,
+) -> Bool {
+  (every listed in exhibits { listed.is_true(state, proposal, calendar, cutoff) })
+    and (every later in 0..exhibits.size {
+      every at in 0..later { exhibits[at].exhibit < exhibits[later].exhibit }
+    })
+    and every number: Int {
+      (any listed in exhibits { listed.exhibit == number })
+        == facts.is_listed(state, (proposal, number), cutoff)
+    }
+}
+
+// The finding is what the rows say at `now` of a hearing at `starts_at`.
+pub spec fn Finding.is_true(
+  self,
+  state: State,
+  proposal: Text,
+  starts_at: Moment,
+  now: Moment,
+) -> Bool {
+  town_zone = facts.town_zone(state) else return false
+  (date, cutoff) = (town_zone.to_local(starts_at).date, facts.cutoff_for(starts_at, now))
+  @on_hearing_day == facts.is_hearing_day(state, date, cutoff) and any calendar: Calendar {
+    facts.leads_up_to(state, proposal, calendar, starts_at, cutoff)
+      and @notice_holds == facts.notice_holds(state, proposal, date, calendar, cutoff)
+      and are_true(@exhibits, state, proposal, calendar, cutoff)
+  }
+}
+
 fn readiness_of(
   state: State,
   proposal: Str,
@@ -28,6 +78,9 @@ fn readiness_of(
   calendar: Calendar,
   cutoff: Cutoff,
 ) -> Readiness {
+  proved require found.is_true(state, proposal, cutoff)
+  claim result.exhibit == found.number and result.is_true(state, proposal, calendar, cutoff)
+
   history = record.history(state, proposal, found, cutoff)
   days_by_hearing = counting.count_qualifying(history, calendar.days[..calendar.today])
   required_days = record.period(state, found.exhibit.kind, cutoff)
@@ -49,20 +102,34 @@ fn readiness_of(
 }
 
 pub fn date_of(state: State, starts_at: Moment) -> Date {
+  claim facts.town_zone(state) is some(town_zone) and result == town_zone.to_local(starts_at).date
+
   record.town_rules(state).zone().to_local(starts_at).date
 }
 
 // An upcoming hearing is a forecast from the whole record, and one that has begun is judged as
 // things stood just before it did. Fails with 404 if there's no such proposal.
 pub fn judge(state: State, proposal: Str, starts_at: Moment, now: Moment) -> Finding {
+  claim succeeds == (state.proposals.row(proposal) is not none)
+  claim if succeeds { result.is_true(state, proposal, starts_at, now) }
+
   cutoff: Cutoff = if now < starts_at { none } else { starts_at }
   records = record.of_proposal(state, proposal, cutoff)
   since = records.map(found => found.first_displayed_at()).min() else starts_at
   calendar = record.calendar_for(state, since, starts_at, 0)
   exhibits = records.map(found => readiness_of(state, proposal, found, calendar, cutoff))
-  on_hearing_day = record.is_hearing_day(state, date_of(state, starts_at), cutoff)
+  prove every found in records {
+    facts.has_no_upload_before(state, (proposal, found.number), since, cutoff)
+  }
+
+  prove facts.leads_up_to(state, proposal, calendar, starts_at, cutoff)
+  prove every at, found in records { exhibits[at].exhibit == found.number }
+  prove are_true(exhibits, state, proposal, calendar, cutoff)
+  date = date_of(state, starts_at)
+  on_hearing_day = record.is_hearing_day(state, date, cutoff)
   notice_holds = on_hearing_day
     and exhibits.any(exhibit => exhibit.standing is not :dropped)
     and exhibits.all(exhibit => exhibit.ready)
+  prove notice_holds == facts.notice_holds(state, proposal, date, calendar, cutoff)
   Finding { notice_holds, on_hearing_day, exhibits }
 }

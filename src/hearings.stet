@@ -4,6 +4,7 @@ import json { Json }
 import time { Date }
 import server/http { Anyone, Created, Request, Response, Staff }
 import server/verbs { Verbs }
+import ./facts
 import ./findings { Finding, Readiness }
 import ./notice
 import ./paging
@@ -40,6 +41,33 @@ pub data HearingView {
 
 pub HearingView is Json { writes_null = true }
 
+// It shows the hearing as it was set, and unless it's cancelled, a true finding about its notice.
+spec fn HearingView.is_true(
+  self,
+  state: State,
+  key: HearingKey,
+  row: Hearing,
+  now: Moment,
+) -> Bool {
+  (@proposal, @hearing) == key
+    and (@starts_at, @place, @recorded_at) == (row.starts_at, row.place, row.recorded_at)
+    and facts.town_zone(state) is some(town_zone)
+    and @date == town_zone.to_local(row.starts_at).date
+    and if row.cancellation is none {
+      @status == (if now < row.starts_at { Status.upcoming } else { Status.past })
+        and @notice_holds is some(notice_holds)
+        and @on_hearing_day is some(on_hearing_day)
+        and Finding { notice_holds, on_hearing_day, exhibits: @exhibits }.is_true(
+          state, key.0, row.starts_at, now,
+        )
+    } else {
+      @status is :cancelled
+        and @notice_holds is none
+        and @on_hearing_day is none
+        and @exhibits.is_empty()
+    }
+}
+
 // A cancelled hearing has no finding.
 fn view_with(
   state: State,
@@ -69,6 +97,9 @@ fn view_with(
 }
 
 fn view(state: State, key: HearingKey, row: Hearing, now: Moment) -> HearingView {
+  claim if succeeds { result.is_true(state, key, row, now) }
+  claim if state.proposals.row(key.0) is not none { succeeds }
+
   if row.cancellation is not none { return view_with(state, key, row, now, none) }
   view_with(state, key, row, now, findings.judge(state, key.0, row.starts_at, now))
 }

@@ -1,4 +1,6 @@
 // Gathers the stored rows about one exhibit, as they are now or as they stood at a cutoff.
+part proofs/record
+
 import error
 import time { Date }
 import ./calendar { Calendar, Day, Period, Revision, TownRules }
@@ -6,7 +8,9 @@ import ./counting
 import ./display { Change, History, Outage, Version }
 import ./facts { Cutoff, Id }
 import ./hearing { Standing }
-import ./state { Classification, Exhibit, Outcome, Ruling, State, Upload, Withdrawal }
+import ./state {
+  Classification, DecisionKey, Exhibit, Outcome, Ruling, State, Upload, VersionKey, Withdrawal,
+}
 
 fn is_before(moment: Moment, cutoff: Cutoff) -> Bool { cutoff is not some(end) or moment < end }
 
@@ -61,15 +65,41 @@ fn rulings_of(state: State, id: Id, version: Int) -> List<Ruling> {
   rows.map(row => row.1)
 }
 
-fn withdrawals_of(state: State, id: Id, version: Int, cutoff: Cutoff) -> List<Withdrawal> {
-  claim are_withdrawals(result, state, id, version, cutoff)
-
-  var rows = state.withdrawals.all().under((id.0, id.1, version)).to_list()
-  rows.retain(row => is_before(row.1.recorded_at, cutoff))
-  prove every (key, row) in rows {
+fn withdrawal_rows(
+  state: State,
+  id: Id,
+  version: Int,
+  cutoff: Cutoff,
+) -> List<(DecisionKey, Withdrawal)> {
+  claim is_in_order(result, row => row.0.3)
+  claim every (key, row) in result {
     facts.withdrawal_of(state, id, version, key.3, cutoff) == row
   }
 
+  claim every number: Int {
+    if facts.withdrawal_of(state, id, version, number, cutoff) is not none {
+      any row in result { row.0.3 == number }
+    }
+  }
+
+  var rows = state.withdrawals.all().under((id.0, id.1, version)).to_list()
+  prove every (key, row) in rows { state.withdrawals.row((id.0, id.1, version, key.3)) == row }
+  prove every number: Int {
+    if state.withdrawals.row((id.0, id.1, version, number)) is not none {
+      any row in rows { row.0.3 == number }
+    }
+  }
+
+  proof filter_keeps_order(rows, row => row.0.3, row => is_before(row.1.recorded_at, cutoff))
+  proof filter_is(rows, row => is_before(row.1.recorded_at, cutoff))
+  rows.retain(row => is_before(row.1.recorded_at, cutoff))
+  rows
+}
+
+fn withdrawals_of(state: State, id: Id, version: Int, cutoff: Cutoff) -> List<Withdrawal> {
+  claim are_withdrawals(result, state, id, version, cutoff)
+
+  rows = withdrawal_rows(state, id, version, cutoff)
   prove every number: Int {
     if facts.withdrawal_of(state, id, version, number, cutoff) is not none {
       rows.last() is some((key, _)) and number <= key.3
@@ -164,6 +194,32 @@ pub proof fn standing_is_true(
     == (found.standing() == standing)
 }
 
+fn upload_rows(state: State, id: Id, cutoff: Cutoff) -> List<(VersionKey, Upload)> {
+  claim is_in_order(result, row => row.0.2)
+  claim every (key, row) in result {
+    identical(facts.upload_of(state, id, key.2, cutoff), some(row))
+  }
+
+  claim every version: Int {
+    if facts.upload_of(state, id, version, cutoff) is not none {
+      any row in result { row.0.2 == version }
+    }
+  }
+
+  var rows = state.uploads.all().under(id).to_list()
+  prove every (key, row) in rows { identical(state.uploads.row((id.0, id.1, key.2)), some(row)) }
+  prove every version: Int {
+    if state.uploads.row((id.0, id.1, version)) is not none {
+      any row in rows { row.0.2 == version }
+    }
+  }
+
+  proof filter_keeps_order(rows, row => row.0.2, row => is_before(row.1.displayed_at, cutoff))
+  proof filter_is(rows, row => is_before(row.1.displayed_at, cutoff))
+  rows.retain(row => is_before(row.1.displayed_at, cutoff))
+  rows
+}
+
 // Fails with 404 if there's no such exhibit.
 pub fn of_exhibit(
   state: State,
@@ -178,12 +234,7 @@ pub fn of_exhibit(
 
   id: Id = (proposal, number)
   exhibit = error.found(state.exhibits.get(id))
-  var rows = state.uploads.all().under(id).to_list()
-  rows.retain(row => is_before(row.1.displayed_at, cutoff))
-  prove every later in 0..rows.size {
-    every at in 0..later { rows[at].0.2 < rows[later].0.2 }
-  }
-
+  rows = upload_rows(state, id, cutoff)
   versions = rows.map(((key, upload)) => VersionRecord {
     number: key.2,
     upload,
@@ -218,9 +269,33 @@ pub spec fn are_true(
 
 fn was_added(state: State, id: Id, cutoff: Cutoff) -> Bool {
   moment = cutoff else return true
-  first =
-    state.uploads.get((id.0, id.1, 1)) else panic("an exhibit is saved with its first version")
-  first.displayed_at < moment
+  state.uploads.get((id.0, id.1, 1)) is some(first) and first.displayed_at < moment
+}
+
+fn exhibit_keys(state: State, proposal: Str, cutoff: Cutoff) -> List<Id> {
+  claim is_in_order(result, id => id.1)
+  claim every id in result { facts.is_listed(state, (proposal, id.1), cutoff) }
+  claim every number: Int {
+    if facts.is_listed(state, (proposal, number), cutoff) {
+      any id in result { id.1 == number }
+    }
+  }
+
+  var keys = state.exhibits.all().under(proposal).keys()
+  prove every id in keys {
+    id.0 == proposal and state.exhibits.row((proposal, id.1)) is not none
+  }
+
+  prove every number: Int {
+    if state.exhibits.row((proposal, number)) is not none {
+      any id in keys { id.1 == number }
+    }
+  }
+
+  proof filter_keeps_order(keys, id => id.1, id => was_added(state, id, cutoff))
+  proof filter_is(keys, id => was_added(state, id, cutoff))
+  keys.retain(id => was_added(state, id, cutoff))
+  keys
 }
 
 // Fails with 404 if there's no such proposal.
@@ -229,18 +304,7 @@ pub fn of_proposal(state: State, proposal: Str, cutoff: Cutoff = none) -> List<E
   claim if succeeds { are_true(result, state, proposal, cutoff) }
 
   _ = error.found(state.proposals.get(proposal))
-  var keys = state.exhibits.all().under(proposal).keys()
-  keys.retain(id => was_added(state, id, cutoff))
-  prove every later in 0..keys.size {
-    every at in 0..later { keys[at].1 < keys[later].1 }
-  }
-
-  prove every number: Int {
-    if facts.is_listed(state, (proposal, number), cutoff) {
-      any key in keys { key.1 == number }
-    }
-  }
-
+  keys = exhibit_keys(state, proposal, cutoff)
   records = keys.map(((_, number)) => of_exhibit(state, proposal, number, cutoff))
   prove every at, found in records { found.number == keys[at].1 }
   records
@@ -264,6 +328,8 @@ pub fn calendar_for(state: State, since: Moment, now: Moment, ahead: Size) -> Ca
 }
 
 pub fn is_hearing_day(state: State, date: Date, cutoff: Cutoff) -> Bool {
+  claim result == facts.is_hearing_day(state, date, cutoff)
+
   moment = cutoff else return town_rules(state).hears_on(date)
   all = revisions(state)
   in_force = calendar.revisions_since(all, moment).first() else panic("the town has rules")
@@ -273,6 +339,10 @@ pub fn is_hearing_day(state: State, date: Date, cutoff: Cutoff) -> Bool {
 // The rules in force at a cutoff have every kind that was in use then, unless a clock was wrong. In
 // that case it's the first period that the kind was given afterward.
 pub fn period(state: State, kind: Str, cutoff: Cutoff = none) -> Period {
+  claim every id: Id {
+    if state.exhibits.row(id)?.kind == kind { facts.period(state, id, cutoff) == result }
+  }
+
   found = match cutoff {
     none => state.period_of(kind)
     some(moment) => {
