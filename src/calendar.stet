@@ -99,6 +99,46 @@ pub proof fn no_day_is_given_back(before: [Revision], after: [Revision], new: Re
   }
 }
 
+// `after` has the revisions of `before`, and then only ones that were recorded from `moment` on.
+pub spec fn only_adds_from(before: [Revision], after: [Revision], moment: Moment) -> Bool {
+  0 < before.size <= after.size and every at, revision in after {
+    if at < before.size { identical(revision, before[at]) } else { moment <= revision.recorded_at }
+  }
+}
+
+// The same revision stays in force at `moment`, and those after it keep their order.
+pub proof fn later_revisions_come_last(before: [Revision], after: [Revision], moment: Moment) {
+  require only_adds_from(before, after, moment)
+
+  spec earlier = from_the_one_in_force(before, moment)
+  spec later = from_the_one_in_force(after, moment)
+  claim 0 < earlier.size <= later.size
+  claim every at in 0..earlier.size { identical(later[at], earlier[at]) }
+
+  saved = before.find_where(revision => moment <= revision.recorded_at) else before.size
+  at = max(saved - 1, 0)
+  prove is_in_force(before, at, moment) and is_in_force(after, at, moment)
+  prove every other in 0..at {
+    not is_in_force(before, other, moment) and not is_in_force(after, other, moment)
+  }
+
+  prove range_list(0, before.size)[at] == at and range_list(0, after.size)[at] == at
+  prove identical(earlier, before[at..]) and identical(later, after[at..])
+}
+
+// A later revision takes a day from those that had begun only by listing it as a holiday.
+pub proof fn only_a_holiday_takes_a_day(
+  before: [Revision],
+  after: [Revision],
+  moment: Moment,
+  day: Day,
+) {
+  require only_adds_from(before, after, moment), day.start <= moment
+  claim is_for_display(after, day.date, day.start)
+    == (is_for_display(before, day.date, day.start)
+      and every at in before.size..after.size { not after[at].rules.holidays.has(day.date) })
+}
+
 // A day that begins after the last change goes by the latest rules alone.
 pub proof fn later_days_follow_the_latest_rules(revisions: [Revision], day: Day) {
   require every revision in revisions { revision.recorded_at < day.start }

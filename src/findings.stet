@@ -1,8 +1,10 @@
 // Whether the notice of a hearing holds, and how each exhibit stands for it.
+part proofs/findings
+
 import time { Date }
-import ./calendar { Calendar }
+import ./calendar { Calendar, Day, later_revisions_come_last, only_adds_from, Revision }
 import ./counting
-import ./facts { Cutoff }
+import ./facts { Cutoff, Id }
 import ./hearing { Standing }
 import ./record { ExhibitRecord }
 import ./state { State }
