@@ -73,6 +73,7 @@ There are none.
   anything that's saved exactly at a hearing's `starts_at` comes after the hearing has begun.
 - A hearing may be set for later today. The latest is ten years from now to the moment, counted by
   the date in UTC.
+- A page of hearings ends before its `limit` if they have very many exhibits. `next` leads on.
 - A begun hearing may have an exhibit whose kind wasn't in the rules in force, if a wrong clock
   dated one of them. It then goes by the first period that the kind was given afterward.
 - A display period is 1 to 365 days. A kind that's in use can't leave the town's rules, and the time

@@ -2,9 +2,10 @@
 
 An HTTP service that records when each planning exhibit was available, and works out the earliest
 hearing that the town's notice rules allow. Applicants upload exhibits. A clerk classifies
-replacements, and records withdrawals and outages. Residents need no account to read any of it.
-There's no way to reset a password, or to hand a proposal over to another account. NOTES.md has the
-choices that were made where SPEC.md is silent.
+replacements, records withdrawals and outages, and sets each hearing, which then shows whether its
+notice holds. Residents need no account to read any of it. There's no way to reset a password, or to
+hand a proposal over to another account. NOTES.md has the choices that were made where SPEC.md is
+silent.
 
 ## Running it
 
@@ -42,6 +43,10 @@ curl -s "$proposal/exhibits?title=Site+plan&kind=site_plan&filename=plan.txt" --
 echo 'Two stories' > plan.txt
 curl -s "$proposal/exhibits/1/versions?filename=plan.txt" --oauth2-bearer $ann --data-binary @plan.txt
 curl -s $proposal/exhibits/1/versions/2/rulings --oauth2-bearer $clerk --json '{"change": "minor", "reason": "Spelling"}'
+
+# The clerk sets the hearing for the earliest date.
+date=$(curl -s $proposal/hearing | jq -r .earliest_hearing)
+curl -s $proposal/hearings --oauth2-bearer $clerk --json '{"starts_at": "'$date'T19:00:00-05:00", "place": "Town hall"}'
 
 # A resident looks up the hearing, and downloads the files as they stood on a day.
 curl -s $proposal/hearing
@@ -91,7 +96,8 @@ RFC 3339. A write may have an `Idempotency-Key` header, which makes it safe to s
   town had none yet.
 - It isn't a display day if it was a listed holiday when it began, or has been at any time since. So
   a clerk can enter a forgotten holiday, and that's for good.
-- Display periods, hearing days, and days that haven't begun follow the latest rules.
+- Display periods, hearing days, and days that haven't begun follow the latest rules, except for a
+  hearing that has begun.
 
 A file may have 200 MiB, an exhibit 100 versions, and a proposal 200 exhibits and 3 GiB in all.
 
@@ -101,6 +107,10 @@ A hearing's notice holds when its date is a hearing day, some exhibit isn't drop
 exhibit is ready. An exhibit is ready if it's dropped, or is displayed and has its full period of
 qualifying days before that date. The service never moves or cancels a hearing, and a hearing blocks
 no other change.
+
+A hearing's `status` is `upcoming`, `past` (from `starts_at` on) or `cancelled`. Setting one gets 409
+`already_set` while another is upcoming, or else 409 `not_allowed`, with the earliest hearing in its
+message. Cancelling gets 409 `cancelled` or `begun`. A cancelled hearing isn't judged.
 
 An upcoming hearing is a forecast, like `earliest_hearing`. One that has begun is judged as things
 stood just before `starts_at`:
@@ -131,7 +141,8 @@ machine's clock is believed, so keep it right:
 
 **Proved of every route that writes,** and also checked at each write (`State.rules` in
 src/state.stet):
-- No row of the public record is changed or removed, except to end or retract an outage.
+- No row of the public record is changed or removed, except to end or retract an outage, or to
+  cancel a hearing.
 - Only a proposal's applicant adds an exhibit or a version, and only a clerk adds anything else to
   the record.
 - An upload or a withdrawal is dated when it's saved. None is saved while the clock is behind its
@@ -139,9 +150,11 @@ src/state.stet):
 - While the clock is behind an earlier revision of the rules, no new one changes the display
   weekdays or takes a holiday off the list.
 - A clerk's rows name that clerk, and have the time that they were saved. So does the end that a
-  clerk gives to an outage, and it never changes afterward.
-- An exhibit comes with its first version, and revisions, exhibits, versions, rulings and
-  withdrawals are numbered in order.
+  clerk gives to an outage, or a hearing's cancellation, and neither changes afterward.
+- A hearing is set or cancelled only before it begins. It's set only if its notice would hold, and
+  its proposal has no other that's upcoming.
+- An exhibit comes with its first version, and revisions, exhibits, versions, rulings,
+  withdrawals and hearings are numbered in order.
 - A row is about something that exists. A ruling is about a replacement, and a withdrawal about the
   exhibit's latest version.
 
@@ -167,6 +180,14 @@ the rows mean.
   hearing, and that exhibit alone rules out all of them.
 - Each exhibit's standing, period, count and last day needed are right, and `E/days` says "counts"
   of just the days that do.
+- A hearing is shown with its stored time and place, its date in the town, and its status. Unless
+  it's cancelled, `notice_holds` and `on_hearing_day` are true exactly when "Hearings" above says so.
+  It lists just the exhibits that count for it, in order, and each one's version, standing, period,
+  days and `ready` are right.
+- Once a hearing has begun, no later upload, exhibit, withdrawal or revision changes whether its
+  notice holds over the same display days. That takes a ruling on an earlier version, or a change to
+  the outages before it. A later revision changes one of those days only by listing it as a holiday.
+  "Later" goes by the recorded times, and it's assumed that each exhibit's kind has a period.
 - A day's file set has just the versions that were on display as it ended. A file is marked
   `had_outage` if an outage came that day while its exhibit was on display, and never if there has
   been none that day.
@@ -189,13 +210,16 @@ removed clerk does none of a clerk's work.
   right path and time and writes its reply as JSON.
 - A delay's `cause`, `awaits_ruling`, the reason that a day didn't count, titles and links, and the
   lists of rulings, withdrawals, outages, proposals and revisions.
+- Which hearings are in a list or are the `set_hearing`, and their order. Also a cancellation's
+  reason and time as shown, the reply to setting a hearing, its refusals, and the limit of ten years.
 - That a link gives the version's bytes, that those survive crashes, power losses and a full disk,
   and that a retry adds nothing.
 - That `REMOVE_CLERK` shuts a clerk out. The limits in package.stet let only src/main.stet disable
   an account, and no code enable one.
 - The limits on size and number. test/run.py reaches each of them on the built server, and for that
-  needs 4 GiB of free disk.
+  needs 4 GiB of free disk. slow/outages.py, which is run by hand, sets the farthest hearing past a
+  thousand outages.
 
 Generated histories are also compared with a plain model (src/model.tests), for hearings, days and
-file sets. They have two proposals, revised rules, outages that are ended and retracted, acts on
-either side of midnight, and a change of clocks.
+file sets. They have two proposals, revised rules, outages that are ended and retracted, hearings
+that are set, cancelled and held, acts on either side of midnight, and a change of clocks.
