@@ -163,6 +163,8 @@ fn State.is_all_past(self, proposal: Str, now: Moment) -> Bool {
 // Call this before an upload or a withdrawal. Dated by a slow clock, it would change what was on
 // display on past days, and for good.
 pub fn State.check_clock(self, proposal: Str, now: Moment) {
+  claim succeeds == @is_all_past(proposal, now)
+
   if not @is_all_past(proposal, now) {
     fail error.with_client_message(
       error.unavailable("the clock is behind a proposal's record", code: "clock_behind"),
