@@ -118,12 +118,8 @@ pub proof fn later_revisions_come_last(before: [Revision], after: [Revision], mo
   saved = before.find_where(revision => moment <= revision.recorded_at) else before.size
   at = max(saved - 1, 0)
   prove is_in_force(before, at, moment) and is_in_force(after, at, moment)
-  prove every other in 0..at {
-    not is_in_force(before, other, moment) and not is_in_force(after, other, moment)
-  }
 
   prove range_list(0, before.size)[at] == at and range_list(0, after.size)[at] == at
-  prove identical(earlier, before[at..]) and identical(later, after[at..])
 }
 
 // A later revision takes a day from those that had begun only by listing it as a holiday.

@@ -56,6 +56,7 @@ pub fn count_qualifying(history: History, days: [Day]) -> Size {
 
   var count = 0, done = 0
   while done < days.size {
+    // The runs so far add up to the count of the days that they cover.
     invariant 0 <= done <= days.size and count == days[..done].count(day => qualifies(history, day))
 
     next = min(done + 64, days.size)

@@ -100,17 +100,6 @@ fn withdrawals_of(state: State, id: Id, version: Int, cutoff: Cutoff) -> List<Wi
   claim are_withdrawals(result, state, id, version, cutoff)
 
   rows = withdrawal_rows(state, id, version, cutoff)
-  prove every number: Int {
-    if facts.withdrawal_of(state, id, version, number, cutoff) is not none {
-      rows.last() is some((key, _)) and number <= key.3
-    }
-  }
-
-  prove every number: Int {
-    if facts.withdrawal_of(state, id, version, number, cutoff) is some(row) {
-      any at in 0..rows.size { rows[at].1 == row }
-    }
-  }
 
   rows.map(row => row.1)
 }

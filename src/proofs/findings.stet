@@ -80,16 +80,6 @@ proof fn day_is_settled(before: State, after: State, id: Id, starts_at: Moment, 
   require has_same_rows(before, after, id, starts_at), is_uncorrected(before, after, id, starts_at)
   require day.end <= starts_at
   claim facts.qualifies(after, id, day, starts_at) == facts.qualifies(before, id, day, starts_at)
-
-  prove every moment: Moment {
-    facts.shows_any(after, id, moment, starts_at) == facts.shows_any(before, id, moment, starts_at)
-  }
-
-  prove every version: Int {
-    if facts.upload_of(before, id, version, starts_at) is not none {
-      facts.has_change(after, id, version, :minor) == facts.has_change(before, id, version, :minor)
-    }
-  }
 }
 
 proof fn exhibit_is_settled(
@@ -108,21 +98,13 @@ proof fn exhibit_is_settled(
 
   later_rows_are_ignored(before, after, id, starts_at)
   later_revisions_come_last(facts.revisions(before), facts.revisions(after), starts_at)
-  prove facts.period(after, id, starts_at) == facts.period(before, id, starts_at)
   standing_is_settled(before, after, id, starts_at, :dropped)
-  standing_is_settled(before, after, id, starts_at, :displayed)
   days = calendar.days.first_items(calendar.today)
   prove every day in days {
     facts.qualifies(after, id, day, starts_at) == facts.qualifies(before, id, day, starts_at)
   } by {
     day_is_settled(before, after, id, starts_at, day)
   }
-
-  count_same(
-    days,
-    day => facts.qualifies(after, id, day, starts_at),
-    day => facts.qualifies(before, id, day, starts_at),
-  )
 }
 
 // With no ruling or outage to correct it, the notice stands as it did over the same days. Those
@@ -147,11 +129,7 @@ pub proof fn notice_is_settled(
   claim facts.notice_holds(after, proposal, date, calendar, starts_at)
     == facts.notice_holds(before, proposal, date, calendar, starts_at)
 
-  prove has_only_later_rows(before, after, (proposal, 1), starts_at)
-
   later_revisions_come_last(facts.revisions(before), facts.revisions(after), starts_at)
-  prove facts.is_hearing_day(after, date, starts_at)
-    == facts.is_hearing_day(before, date, starts_at)
   prove every number: Int {
     facts.is_listed(after, (proposal, number), starts_at)
         == facts.is_listed(before, (proposal, number), starts_at)
@@ -159,7 +137,6 @@ pub proof fn notice_is_settled(
         == facts.has_standing(before, (proposal, number), :dropped, starts_at)
   } by {
     later_rows_are_ignored(before, after, (proposal, number), starts_at)
-    standing_is_settled(before, after, (proposal, number), starts_at, :dropped)
   }
 
   prove every number: Int {

@@ -14,6 +14,4 @@ proof fn filter_keeps_order<T: Exact>(rows: [T], number: fn(T) -> Int, keep: fn(
   if rows.is_empty() { return }
   earlier = rows[..rows.size - 1]
   filter_keeps_order(earlier, number, keep)
-  filter_is(earlier, keep)
-  filter_join(earlier, rows[rows.size - 1..], keep)
 }
