@@ -10,8 +10,8 @@ There are none.
 4. The date that I'm given is the earliest that the rules allow, and I can see what's delaying it.
 5. Every version that was ever displayed stays listed, and I can download the files as they stood on
    any day.
-6. Only a proposal's applicant uploads to it, and only a clerk classifies, withdraws, records
-   outages, sets the town's rules, or sets or cancels a hearing.
+6. Only a proposal's applicant uploads to it, and only a clerk classifies, withdraws, refiles,
+   records outages, sets the town's rules, or sets or cancels a hearing.
 7. Nobody can backdate or postdate an upload or a withdrawal, and a proposal's history is in order.
 8. Every exhibit has a first version, and every ruling or withdrawal is about a version that exists.
 9. Once a day has begun, no change of the town's rules turns it into a display day.
@@ -24,6 +24,8 @@ There are none.
     notice holds.
 14. Every hearing stays listed as it was set. None is set for the past, or cancelled after it began.
 15. A proposal has at most one upcoming hearing.
+16. Refiling never gains or loses an exhibit a qualifying day.
+17. Every refiling stays listed, and the record keeps which clerk made it.
 
 ## Other rules
 - A clerk opens each proposal, for an applicant who has an account and isn't a clerk. The
@@ -40,8 +42,10 @@ There are none.
   outage takes those back, but their file sets stay wrong. An upload or a withdrawal that's saved by
   a fast one holds up its proposal until that time, so the clerk may have to open another.
 - An empty file is refused, and so is a replacement that's identical to the file on display.
-- The applicant chooses an exhibit's kind, which never changes. If it's wrong, the clerk drops the
-  exhibit and the applicant uploads it again.
+- The applicant chooses an exhibit's first kind. A clerk may refile it under another at any time,
+  whatever its standing, and the latest refiling stands.
+- A refiling isn't a correction about the past (rule 13). A hearing that has begun goes by the kind
+  that each exhibit had just before it, even if that kind has since left the town's rules.
 - A replacement goes on display at once. Until the clerk classifies it, it's treated as substantial,
   so that a slow ruling can never make a hearing early.
 - With each withdrawal, the clerk says whether it holds up the hearing. An exhibit that's
@@ -76,8 +80,8 @@ There are none.
 - A page of hearings ends before its `limit` if they have very many exhibits. `next` leads on.
 - A begun hearing may have an exhibit whose kind wasn't in the rules in force, if a wrong clock
   dated one of them. It then goes by the first period that the kind was given afterward.
-- A display period is 1 to 365 days. A kind that's in use can't leave the town's rules, and the time
-  zone can't change once there's a proposal.
+- A display period is 1 to 365 days. A kind can't leave the town's rules while it's some exhibit's
+  present kind, even a dropped one's. The time zone can't change once there's a proposal.
 - Accounts can't be deleted, since the record refers to them. A removed clerk's token gets 401, and
   their login 403 `shut_out`. They can't be an applicant either.
 - `REMOVE_CLERK` ignores case, as a login does. It's applied before `CLERK_NAME`, so a start that
