@@ -4,18 +4,18 @@ import time { Date, epoch_day }
 import tzdata
 import zone { Zone }
 import ./calendar {
-  Calendar, Day, falls_on, from_the_one_in_force, has_true_display_days, Period, Revision,
+  Calendar, Day, falls_on, from_the_one_in_force, has_true_display_days, Kind, Period, Revision,
   TownRules,
 }
 import ./display { Change }
 import ./hearing { Standing }
-import ./state { Classification, Outcome, State, Upload, Withdrawal }
+import ./state { Classification, Outcome, Refiling, State, Upload, Withdrawal }
 
 // A proposal's id and an exhibit's number.
 pub type Id = (Text, Int)
 
-// With a cutoff, the uploads and withdrawals from that moment on are ignored. Rulings and outages
-// never are, since they may be corrections.
+// With a cutoff, the uploads, withdrawals and refilings from that moment on are ignored. Rulings
+// and outages never are, since they may be corrections.
 pub type Cutoff = Moment?
 
 pub spec fn upload_of(state: State, id: Id, version: Int, cutoff: Cutoff) -> Upload? {
@@ -190,6 +190,22 @@ pub spec fn has_no_upload_before(state: State, id: Id, since: Moment, cutoff: Cu
 pub spec fn is_listed(state: State, id: Id, cutoff: Cutoff) -> Bool {
   state.exhibits.row(id) is not none
     and (cutoff is none or upload_of(state, id, 1, cutoff) is not none)
+}
+
+pub spec fn refiling_of(state: State, id: Id, number: Int, cutoff: Cutoff) -> Refiling? {
+  row = try state.refilings.row((id.0, id.1, number))
+  if cutoff is some(moment) and moment <= row.recorded_at { none } else { row }
+}
+
+// The exhibit's kind after its first `count` refilings, of which the latest stands.
+pub spec fn kind_after(state: State, id: Id, count: Int, cutoff: Cutoff) -> Kind? {
+  if count <= 0 { return state.exhibits.row(id)?.kind }
+  refiling_of(state, id, count, cutoff)?.to else kind_after(state, id, count - 1, cutoff)
+}
+
+// Refilings are numbered in order.
+pub spec fn kind_of(state: State, id: Id, cutoff: Cutoff) -> Kind? {
+  kind_after(state, id, state.refilings.count_under(id), cutoff)
 }
 
 // At a cutoff it's the period in force then. Only a wrong clock can leave a kind without one, and

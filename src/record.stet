@@ -3,7 +3,7 @@ part proofs/record
 
 import error
 import time { Date }
-import ./calendar { Calendar, Day, Period, Revision, TownRules }
+import ./calendar { Calendar, Day, Kind, Period, Revision, TownRules }
 import ./counting
 import ./display { Change, History, Outage, Version }
 import ./facts { Cutoff, Id }
@@ -207,6 +207,25 @@ fn upload_rows(state: State, id: Id, cutoff: Cutoff) -> List<(VersionKey, Upload
   proof filter_is(rows, row => is_before(row.1.displayed_at, cutoff))
   rows.retain(row => is_before(row.1.displayed_at, cutoff))
   rows
+}
+
+// The latest refiling stands. Returns none if there's no such exhibit.
+pub fn kind_of(state: State, id: Id, cutoff: Cutoff = none) -> Kind? {
+  claim result == facts.kind_of(state, id, cutoff)
+
+  var number: Int = state.refilings.count_under(id)
+  while number > 0 {
+    invariant facts.kind_of(state, id, cutoff) == facts.kind_after(state, id, number, cutoff)
+
+    if state.refilings.get((id.0, id.1, number)) is some(row)
+        and is_before(row.recorded_at, cutoff) {
+      return row.to
+    }
+
+    number -= 1
+  }
+
+  state.exhibits.get(id)?.kind
 }
 
 // Fails with 404 if there's no such exhibit.

@@ -6,6 +6,7 @@ import server/store
 import ./calendar { Kind, Period, Revision, TownRules }
 import ./display { Outage }
 import ./findings
+import ./record
 
 pub const clerk_role = 1
 
@@ -20,6 +21,7 @@ pub data Proposal {
   clerk: Text,
 }
 
+// `kind` is the one that it was uploaded as. `record.kind_of` takes its refilings into account.
 pub data Exhibit { title: Title, kind: Kind }
 
 pub data ExhibitIndexes { kind: store.Index<Text> }
@@ -49,6 +51,11 @@ pub data Ruling { change: Classification, reason: Reason, recorded_at: Moment, c
 // Whether the hearing has to wait for a withdrawn exhibit.
 pub type Outcome = awaiting_replacement | dropped
 pub data Withdrawal { outcome: Outcome, reason: Reason, recorded_at: Moment, clerk: Text }
+
+pub data Refiling { from: Kind, to: Kind, reason: Reason, recorded_at: Moment, clerk: Text }
+
+// A proposal's id, an exhibit's number and a refiling's number.
+pub type RefilingKey = (Text, Int, Int)
 
 // What an outage affects: every proposal, all of one proposal, or one of its exhibits.
 pub data Scope { proposal: Text?, exhibit: Int? } where proposal is not none or exhibit is none
@@ -136,6 +143,7 @@ pub type State {
   pub withdrawals: store.Table<DecisionKey, Withdrawal> = store.Table(),
   pub outages: store.Table<Text, OutageReport, store.InMemory, OutageIndexes> = store.Table(),
   pub hearings: store.Table<HearingKey, Hearing, store.InMemory, HearingIndexes> = store.Table(),
+  pub refilings: store.Table<RefilingKey, Refiling> = store.Table(),
 }
 
 pub State is store.Tables
@@ -221,7 +229,11 @@ fn State.numbers_follow(self, before: State) -> Bool {
         and before.hearings.size() < row.sequence <= @hearings.size())
   })
 
-  revisions and exhibits and uploads and rulings and withdrawals and hearings
+  refilings = @refilings.all_changes(before.refilings, ((proposal, exhibit, number), _, _) => {
+    number == before.refilings.count_under((proposal, exhibit)) + 1
+  })
+
+  revisions and exhibits and uploads and rulings and withdrawals and hearings and refilings
 }
 
 // What a new row is about exists. For a ruling that's a replacement, and for a withdrawal it's the
@@ -256,7 +268,8 @@ fn State.has_subjects(self, before: State) -> Bool {
     earlier is not none or @proposals.has(key.0)
   })
 
-  proposals and uploads and rulings and withdrawals and outages and hearings
+  refilings = @refilings.all_changes(before.refilings, (key, _, _) => @exhibits.has((key.0, key.1)))
+  proposals and uploads and rulings and withdrawals and outages and hearings and refilings
 }
 
 // An upload or a withdrawal is dated now, and never goes into its proposal's past.
@@ -314,6 +327,10 @@ fn State.is_signed(self, before: State, clerk: Text, now: Moment) -> Bool {
     }
   })
 
+  refilings = @refilings.all_changes(before.refilings, (_, _, row) => {
+    row?.clerk == clerk and row?.recorded_at == now
+  })
+
   revisions
     and proposals
     and rulings
@@ -322,6 +339,7 @@ fn State.is_signed(self, before: State, clerk: Text, now: Moment) -> Bool {
     and retractions
     and endings
     and hearings
+    and refilings
 }
 
 pub State is saved_state.Stored {
@@ -330,8 +348,17 @@ pub State is saved_state.Stored {
 
   fn rules(before: State, after: State, edit tx: Tx) {
     // A new table won't compile until it's listed here.
-    State { revisions, proposals, exhibits, uploads, rulings, withdrawals, outages, hearings } =
-      after
+    State {
+      revisions,
+      proposals,
+      exhibits,
+      uploads,
+      rulings,
+      withdrawals,
+      outages,
+      hearings,
+      refilings,
+    } = after
 
     is_kept = revisions.all_old_rows(before.revisions, _ => false)
       and proposals.all_old_rows(before.proposals, _ => false)
@@ -339,6 +366,7 @@ pub State is saved_state.Stored {
       and uploads.all_old_rows(before.uploads, _ => false)
       and rulings.all_old_rows(before.rulings, _ => false)
       and withdrawals.all_old_rows(before.withdrawals, _ => false)
+      and refilings.all_old_rows(before.refilings, _ => false)
       and outages.all_changes(before.outages, (_, old_row, new_row) => {
         old_row is not some(earlier) or (new_row is some(row) and row.only_adds_to(earlier))
       })
@@ -355,6 +383,7 @@ pub State is saved_state.Stored {
       and withdrawals.all_changes(before.withdrawals, (_, _, _) => false)
       and outages.all_changes(before.outages, (_, _, _) => false)
       and hearings.all_changes(before.hearings, (_, _, _) => false)
+      and refilings.all_changes(before.refilings, (_, _, _) => false)
     only_clerk =
       tx.keeps_rule("only a clerk does a clerk's work", tx.role >= clerk_role or no_clerk_work)
     proved require only_clerk
@@ -429,11 +458,26 @@ pub State is saved_state.Stored {
     is_allowed = tx.keeps_rule("a hearing is set only if its notice holds", has_notice)
     proved require is_allowed
 
+    changes_kind = refilings.all_changes(before.refilings, (key, _, new_row) => {
+      new_row is some(row)
+        and record.kind_of(before, (key.0, key.1)) == row.from
+        and row.to != row.from
+    })
+
+    is_refiled = tx.keeps_rule("a refiling is from the present kind to another", changes_kind)
+    proved require is_refiled
+
     has_periods = exhibits.all_new_values(
       before.exhibits,
       row => row.kind,
       kind => after.period_of(kind) is not none,
-    ) and revisions.all_changes(before.revisions, (_, _, _) => after.keeps_used_kinds(before))
+    )
+      and refilings.all_new_values(
+        before.refilings,
+        row => row.to,
+        kind => after.period_of(kind) is not none,
+      )
+      and revisions.all_changes(before.revisions, (_, _, _) => after.keeps_used_kinds(before))
     tx.guard_rule(
       "every exhibit has a display period",
       has_periods,

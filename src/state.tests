@@ -462,3 +462,62 @@ test "a hearing can't be set before the period is served, or on a day with no he
   expect broken_rule("clerk", state => state.hearings.put(("barn", 1), row), before)
     == if early_by == 0 { none } else { "a hearing is set only if its notice holds" }
 }
+
+const needs_period = "A kind of exhibit that's in use has to keep a display period."
+
+fn refiling(from: Kind, to: Kind) -> Refiling {
+  Refiling { from, to, reason: "Misfiled", recorded_at: Moment.epoch(), clerk: "clerk" }
+}
+
+fn revision_with(kinds: [Str]) -> Revision {
+  display_periods = Map.of(kinds, kind => (Kind(kind), Period(3)))
+  Revision {
+    ..revision(),
+    rules: Frozen.of(TownRules { ..revision().rules.value, display_periods }),
+  }
+}
+
+// Returns a State in which the plan has been refiled as a study.
+fn with_refiling() -> State {
+  var state = sample()
+  state.revisions.put(2, revision_with(["plan", "study", "photo"]))
+  state.refilings.put(("barn", 1, 1), refiling("plan", "study"))
+  state
+}
+
+test "a clerk signs an exhibit's next refiling, from its present kind to another that's known" {
+  key: RefilingKey = ("barn", 1, 2)
+  row = refiling("study", "photo")
+  unsigned = "a clerk's row says who made it, and when"
+  no_change = "a refiling is from the present kind to another"
+  (user, new_key, new_row, rule) = each(
+    ("clerk", key, row, ""),
+    ("clerk", key, refiling("study", "plan"), ""),
+    ("ann", key, Refiling { ..row, clerk: "ann" }, "only a clerk does a clerk's work"),
+    ("clerk", ("barn", 1, 3), row, "rows are numbered in order"),
+    ("clerk", ("barn", 1, 0), row, "rows are numbered in order"),
+    ("clerk", ("barn", 2, 1), row, about_nothing),
+    ("clerk", key, Refiling { ..row, clerk: "deputy" }, unsigned),
+    ("clerk", key, Refiling { ..row, recorded_at: hour(-1) }, unsigned),
+    ("clerk", key, refiling("plan", "photo"), no_change),
+    ("clerk", key, refiling("study", "study"), no_change),
+    ("clerk", key, refiling("study", "poem"), needs_period),
+  )
+
+  broken = broken_rule(user, state => state.refilings.put(new_key, new_row), with_refiling())
+  expect (broken else "") == rule
+}
+
+test "a refiling is never changed or removed, and nor is the kind that was uploaded" {
+  broken = broken_rule(
+    "clerk",
+    state => match each(0..3) {
+      0 => state.refilings.put(("barn", 1, 1), refiling("plan", "photo"))
+      1 => state.refilings.remove(("barn", 1, 1))
+      else => state.exhibits.put(("barn", 1), Exhibit { title: "Plan", kind: "study" })
+    },
+    with_refiling(),
+  )
+
+  expect broken == "nothing in the record is changed or removed"
+}
