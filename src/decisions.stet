@@ -1,12 +1,13 @@
-// The routes by which a clerk decides about a version. A later decision corrects an earlier one,
-// and both stay listed.
+// The routes by which a clerk decides about a version or an exhibit. A later decision corrects an
+// earlier one, and both stay listed.
 import error
 import json { Json }
 import server/http { Created, Request, Response, Staff }
 import server/verbs { Verbs }
+import ./calendar { Kind }
 import ./exhibits
 import ./record
-import ./state { Classification, database, Outcome, Reason, Ruling, Withdrawal }
+import ./state { Classification, database, Outcome, Reason, Refiling, Ruling, Withdrawal }
 
 pub fn add_routes(edit router: http.Router<Text>) {
   router.write("POST /proposals/:proposal/exhibits/:exhibit/versions/:version/rulings", classify)
@@ -14,6 +15,8 @@ pub fn add_routes(edit router: http.Router<Text>) {
     "POST /proposals/:proposal/exhibits/:exhibit/versions/:version/withdrawals",
     withdraw,
   )
+
+  router.write("POST /proposals/:proposal/exhibits/:exhibit/refilings", refile)
 }
 
 data NewRuling is Json { change: Classification, reason: Reason }
@@ -72,6 +75,40 @@ fn withdraw(
 
     number = state.withdrawals.count_under((proposal, exhibit, version)) + 1
     state.withdrawals.insert((proposal, exhibit, version, number), withdrawal)
+    Created(exhibits.view(state, proposal, exhibit)).respond()
+  })
+}
+
+data NewRefiling is Json { kind: Kind, reason: Reason }
+
+fn refile(
+  clerk: Staff<Text>,
+  request: Request,
+  proposal: Str,
+  exhibit: Int,
+  new: NewRefiling,
+) -> Response {
+  database.write(request, clerk, (state, tx) => {
+    from = error.found(record.kind_of(state, (proposal, exhibit)))
+    _ = error.check_field(
+      "kind",
+      state.period_of(new.kind),
+      "has no display period in the town's rules",
+    )
+    if new.kind == from {
+      fail error.conflict("the exhibit is already of that kind", code: "unchanged")
+    }
+
+    number = state.refilings.count_under((proposal, exhibit)) + 1
+    refiling = Refiling {
+      from,
+      to: new.kind,
+      reason: new.reason,
+      recorded_at: tx.now,
+      clerk: tx.user_id,
+    }
+
+    state.refilings.insert((proposal, exhibit, number), refiling)
     Created(exhibits.view(state, proposal, exhibit)).respond()
   })
 }

@@ -18,6 +18,7 @@ pub fn add_routes(edit router: http.Router<Text>) {
 
 pub data RulingView { change: Classification, reason: Text, recorded_at: Moment }
 pub data WithdrawalView { outcome: Outcome, reason: Text, recorded_at: Moment }
+pub data RefilingView { from: Text, to: Text, reason: Text, recorded_at: Moment }
 
 pub data VersionView {
   version: Int,
@@ -39,6 +40,7 @@ pub data ExhibitView {
   kind: Text,
   standing: Standing,
   versions: List<VersionView>,
+  refilings: List<RefilingView>,
 }
 
 pub ExhibitView is Json
@@ -63,6 +65,12 @@ fn version_view(proposal: Str, exhibit: Int, version: VersionRecord) -> VersionV
       WithdrawalView { outcome: row.outcome, reason: row.reason, recorded_at: row.recorded_at }
     }),
   }
+}
+
+fn refiling_views(state: State, id: Id) -> List<RefilingView> {
+  state.refilings.all().under(id).values().map(row => {
+    RefilingView { from: row.from, to: row.to, reason: row.reason, recorded_at: row.recorded_at }
+  })
 }
 
 spec fn VersionView.is_true(self, state: State, id: Id) -> Bool {
@@ -104,9 +112,10 @@ pub fn view(state: State, proposal: Str, number: Int) -> ExhibitView {
   ExhibitView {
     exhibit: number,
     title: found.exhibit.title,
-    kind: found.exhibit.kind,
+    kind: found.kind,
     standing,
     versions,
+    refilings: refiling_views(state, (proposal, number)),
   }
 }
 

@@ -211,7 +211,7 @@ pub spec fn kind_of(state: State, id: Id, cutoff: Cutoff) -> Kind? {
 // At a cutoff it's the period in force then. Only a wrong clock can leave a kind without one, and
 // it then has the first that it was given afterward.
 pub spec fn period(state: State, id: Id, cutoff: Cutoff) -> Period? {
-  kind = (try state.exhibits.row(id)).kind
+  kind = try kind_of(state, id, cutoff)
   moment = cutoff else return (try town_rules(state)).display_periods.get(kind)
   since = from_the_one_in_force(revisions(state), moment)
   at = try since.find_where(revision => revision.rules.display_periods.has(kind))

@@ -85,7 +85,7 @@ fn readiness_of(
 
   history = record.history(state, proposal, found, cutoff)
   days_by_hearing = counting.count_qualifying(history, calendar.days[..calendar.today])
-  required_days = record.period(state, found.exhibit.kind, cutoff)
+  required_days = record.period(state, (proposal, found.number), cutoff)
   standing = found.standing()
   Readiness {
     exhibit: found.number,

@@ -1,6 +1,6 @@
 import server/attachments
 import ./calendar { Revision, TownRules }
-import ./state { Exhibit, Proposal, Upload, Withdrawal }
+import ./state { Exhibit, Proposal, Refiling, Upload, Withdrawal }
 
 // It's Thursday 8 January 1970, and the plan has had six days.
 const starts_at = Moment.epoch() + 24h * 7 + 19h
@@ -8,7 +8,7 @@ const starts_at = Moment.epoch() + 24h * 7 + 19h
 fn revision(period: calendar.Period, recorded_at: Moment) -> Revision {
   rules = TownRules {
     time_zone: "UTC",
-    display_periods: Map.of_pairs([("plan", period)]),
+    display_periods: Map.of_pairs([("plan", period), ("study", 7)]),
     display_weekdays: calendar.Weekday.all,
     hearing_weekdays: [:thursday],
     holidays: Set(),
@@ -44,10 +44,19 @@ test "what's saved just as a hearing begins comes after it, but a forecast leave
     clerk: "clerk",
   }
 
-  match each(0..4) {
+  refiling = Refiling {
+    from: "plan",
+    to: "study",
+    reason: "Misfiled",
+    recorded_at: at,
+    clerk: "clerk",
+  }
+
+  match each(0..5) {
     0 => add_version(edit state, 1, 2, at)
     1 => add_version(edit state, 2, 1, at)
     2 => state.withdrawals.put(("barn", 1, 1, 1), withdrawal)
+    3 => state.refilings.put(("barn", 1, 1), refiling)
     else => state.revisions.put(2, revision(7, at))
   }
 

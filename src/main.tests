@@ -964,6 +964,168 @@ test "a hearing goes by the period that was in force as it began" with scenarios
   })
 }
 
+// Refilings
+
+const all_kinds = `"site_plan":10,"traffic_study":15,"photo":3`
+
+// `periods` is the inside of a JSON object.
+fn rules_with(periods: Str) -> Text { ten_day_rules([]).replace(`"plan":10`, periods) }
+
+fn display_site_plan_on_1_march() -> Town {
+  go_to_march(1)
+  town = set_up_town(rules_with(all_kinds))
+  expect town.add_exhibit("site_plan", "a").json_at("refilings") == "[]"
+  town
+}
+
+fn Town.refile(self, exhibit: Int, kind: Str, reason: Str = "Misfiled") -> Reply {
+  refiling = json.object().put("kind", kind).put("reason", reason).finish()
+  @clerk.post("{@path}/exhibits/{exhibit}/refilings", refiling)
+}
+
+// Returns each of the exhibit's refilings, as "FROM to TO".
+fn refilings_in(exhibit: Reply) -> List<Text> {
+  List.filled_by(exhibit.int_at("refilings.size"), at => {
+    exhibit.text_at("refilings.{at}.from") + " to " + exhibit.text_at("refilings.{at}.to")
+  })
+}
+
+// Returns the first exhibit's kind, period, count and last day needed, and the earliest hearing.
+fn Town.progress(self) -> Text {
+  fields(@read("/hearing"), [
+    "exhibits.0.kind", "exhibits.0.required_days", "exhibits.0.qualifying_days",
+    "exhibits.0.last_day_needed", "earliest_hearing",
+  ])
+}
+
+test "a refiled exhibit keeps its days, and needs its new kind's period" with scenarios {
+  with_server(() => {
+    town = display_site_plan_on_1_march()
+    go_to_march(10)
+    days = town.read("/exhibits/1/days").body
+    refiled = town.refile(1, "traffic_study")
+    expect refiled.status() == 201
+    expect fields(refiled, ["kind", "versions.size", "refilings.0.reason"])
+      == `"traffic_study" 1 "Misfiled"`
+    expect refilings_in(refiled) == ["site_plan to traffic_study"]
+    expect refiled.text_at("refilings.0.recorded_at").starts_with("2027-03-10T14:00:00")
+    expect not refiled.contains(try_log_in("clerk").text_at("id")) and not refiled.contains("clerk")
+
+    if each(false, true) {
+      kill()
+      start([])
+    }
+
+    expect town.read("/exhibits/1").body == refiled.body
+    expect town.read("/exhibits").json_at("exhibits.0") == refiled.body
+    expect town.progress() == `"traffic_study" 15 6 "2027-03-22" "2027-03-23"`
+    expect town.read("/exhibits/1/days").body == days
+    expect refilings_in(town.replace(1, "b")) == refilings_in(refiled)
+  })
+}
+
+test "refiling under a shorter period brings the hearing forward" with scenarios {
+  with_server(() => {
+    town = display_site_plan_on_1_march()
+    go_to_march(3)
+    expect town.refile(1, "photo").status() == 201
+    expect town.progress() == `"photo" 3 1 "2027-03-04" "2027-03-09"`
+  })
+}
+
+test "an exhibit can be refiled back, and both refilings stay listed" with scenarios {
+  with_server(() => {
+    town = display_site_plan_on_1_march()
+    go_to_march(10)
+    _ = town.refile(1, "traffic_study")
+    expect refusal(town.refile(1, "traffic_study")) == (409, "unchanged")
+    expect refilings_in(town.refile(1, "site_plan"))
+      == ["site_plan to traffic_study", "traffic_study to site_plan"]
+    expect town.earliest_hearing() == "2027-03-16"
+  })
+}
+
+test "a refiling has to be a clerk's, with a reason, and to another of the town's kinds"
+    with scenarios {
+  with_server(() => {
+    town = display_site_plan_on_1_march()
+    expect Town { ..town, clerk: town.ann }.refile(1, "photo").status() == 403
+    expect Town { ..town, clerk: anonymous() }.refile(1, "photo").status() == 401
+    expect town.refile(1, "elevation").status() == 400
+    for reason in ["", " ", "a".repeat(2_001)] {
+      expect town.refile(1, "photo", reason).status() == 400
+    }
+
+    expect refusal(town.refile(1, "site_plan")) == (409, "unchanged")
+    expect town.refile(2, "photo").status() == 404
+    expect Town { ..town, path: "/proposals/unknown" }.refile(1, "photo").status() == 404
+    expect town.read("/exhibits/1").json_at("refilings") == "[]"
+  })
+}
+
+test "a withdrawn or dropped exhibit can be refiled, and keeps its standing" with scenarios {
+  with_server(() => {
+    town = display_site_plan_on_1_march()
+    go_to_march(5)
+    outcome = each("dropped", "awaiting_replacement")
+    _ = town.withdraw(1, 1, outcome)
+    go_to_march(10)
+    refiled = town.refile(1, "photo")
+    expect (refiled.status(), refiled.text_at("standing")) == (201, outcome)
+    expect town.progress() == `"photo" 3 3 "2027-03-04" null`
+  })
+}
+
+test "refilings that arrive together each start from the last one's kind" with scenarios {
+  with_server(() => {
+    town = display_site_plan_on_1_march()
+    kinds = ["photo", "traffic_study", "photo"]
+    replies = simulate(only: [], () => tasks.map_index(3, i => town.refile(1, kinds[i])))
+    listed = town.read("/exhibits/1")
+    expect replies.all(reply => reply.status() == 201 or refusal(reply) == (409, "unchanged"))
+    expect listed.int_at("refilings.size") == replies.count(reply => reply.status() == 201)
+
+    var kind: Text = "site_plan"
+    for at in 0..listed.int_at("refilings.size") {
+      expect listed.text_at("refilings.{at}.from") == kind
+      kind = listed.text_at("refilings.{at}.to")
+    }
+
+    expect listed.text_at("kind") == kind
+  })
+}
+
+// Returns hearing 1's status, whether its notice holds, and its first exhibit's period and days.
+fn Town.notice_and_period(self) -> Text {
+  names = ["status", "notice_holds", "exhibits.0.required_days", "exhibits.0.days_by_hearing"]
+  fields(@read("/hearings/1"), names)
+}
+
+test "a refiling spoils an upcoming hearing, and one after it has begun doesn't mend that"
+    with scenarios {
+  with_server(() => {
+    town = display_site_plan_on_1_march()
+    _ = town.set_hearing(16)
+    go_to_march(10)
+    _ = town.refile(1, "traffic_study")
+    expect town.notice_and_period() == `"upcoming" false 15 10`
+
+    go_to_march(17)
+    expect town.refile(1, "photo").status() == 201
+    expect town.notice_and_period() == `"past" false 15 10`
+  })
+}
+
+test "a refiling doesn't spoil a hearing that has begun" with scenarios {
+  with_server(() => {
+    town = display_site_plan_on_1_march()
+    _ = town.set_hearing(16)
+    go_to_march(17)
+    expect town.refile(1, "traffic_study").status() == 201
+    expect town.notice_and_period() == `"past" true 10 10`
+  })
+}
+
 // Lists of hearings
 
 fn hearings_in(page: Reply) -> List<Text> {
@@ -1393,6 +1555,7 @@ fn set_up_applicant(name: Str) -> Customer {
     town.classify(1, 2, "minor"),
   )
   _ = (town.add_exhibit("study", "{name} 3"), town.withdraw(2, 1, "dropped"))
+  _ = town.refile(1, "study")
   outage =
     town.report_outage(town.scope() + `,"exhibit":1,"from":"2027-03-01T06:00:00Z"`).text_at("id")
   _ = clerk.post("/outages/{outage}/end", `{"until":"2027-03-01T07:00:00Z"}`)
@@ -1407,6 +1570,7 @@ fn set_up_applicant(name: Str) -> Customer {
       "POST /proposals",
       "POST /outages/*",
       "POST /proposals/:proposal/hearings/*",
+      "POST /proposals/:proposal/exhibits/:exhibit/refilings",
       "POST /proposals/:proposal/exhibits/:exhibit/versions/:version/*",
     ],
   }

@@ -77,7 +77,7 @@ fn exhibit_to_schedule(state: State, proposal: Str, found: ExhibitRecord) -> hea
 
   hearing.Exhibit {
     history: record.history(state, proposal, found),
-    period: record.period(state, found.exhibit.kind),
+    period: record.period(state, (proposal, found.number)),
     standing: found.standing(),
   }
 }
@@ -119,7 +119,7 @@ fn progress_of(
   Progress {
     exhibit: found.number,
     title: found.exhibit.title,
-    kind: found.exhibit.kind,
+    kind: found.kind,
     standing: exhibit.standing,
     awaits_ruling: found.awaits_ruling(),
     required_days: exhibit.period,

@@ -131,11 +131,12 @@ pub fn VersionRecord.withdrawn_at(self) -> Moment? {
 }
 
 // `versions` is never empty, and starts with the original.
-pub data ExhibitRecord { number: Int, exhibit: Exhibit, versions: List<VersionRecord> }
+pub data ExhibitRecord { number: Int, exhibit: Exhibit, kind: Kind, versions: List<VersionRecord> }
 
-// The record has the exhibit's row, and each of its versions, once and in order.
+// The record has the exhibit's row, its kind, and each of its versions, once and in order.
 pub spec fn ExhibitRecord.is_true(self, state: State, proposal: Text, cutoff: Cutoff) -> Bool {
   state.exhibits.row((proposal, @number)) == @exhibit
+    and facts.kind_of(state, (proposal, @number), cutoff) == @kind
     and (every version in @versions { version.is_true(state, (proposal, @number), cutoff) })
     and (every later in 0..@versions.size {
       every at in 0..later { @versions[at].number < @versions[later].number }
@@ -242,6 +243,7 @@ pub fn of_exhibit(
 
   id: Id = (proposal, number)
   exhibit = error.found(state.exhibits.get(id))
+  kind = kind_of(state, id, cutoff) else panic("an exhibit has a kind")
   rows = upload_rows(state, id, cutoff)
   versions = rows.map(((key, upload)) => VersionRecord {
     number: key.2,
@@ -251,7 +253,7 @@ pub fn of_exhibit(
   })
 
   prove every at, version in versions { version.number == rows[at].0.2 }
-  ExhibitRecord { number, exhibit, versions }
+  ExhibitRecord { number, exhibit, kind, versions }
 }
 
 // There's a true record of each of the proposal's exhibits, once and in order.
@@ -346,11 +348,10 @@ pub fn is_hearing_day(state: State, date: Date, cutoff: Cutoff) -> Bool {
 
 // The rules in force at a cutoff have every kind that was in use then, unless a clock was wrong. In
 // that case it's the first period that the kind was given afterward.
-pub fn period(state: State, kind: Str, cutoff: Cutoff = none) -> Period {
-  claim every id: Id {
-    if state.exhibits.row(id)?.kind == kind { facts.period(state, id, cutoff) == result }
-  }
+pub fn period(state: State, id: Id, cutoff: Cutoff = none) -> Period {
+  claim facts.period(state, id, cutoff) == result
 
+  kind = kind_of(state, id, cutoff) else panic("an exhibit has a kind")
   found = match cutoff {
     none => state.period_of(kind)
     some(moment) => {
