@@ -1095,6 +1095,42 @@ test "refilings that arrive together each start from the last one's kind" with s
   })
 }
 
+const without_site_plan = `"traffic_study":15,"photo":3`
+
+test "a kind can leave the town's rules once its last exhibit is refiled" with scenarios {
+  with_server(() => {
+    town = display_site_plan_on_1_march()
+    go_to_march(10)
+    expect town.clerk.put("/town", rules_with(without_site_plan)).status() == 409
+    _ = town.refile(1, "traffic_study")
+    if each(false, true) {
+      kill()
+      start([])
+    }
+
+    town.revise(rules_with(without_site_plan))
+    expect town.clerk.put("/town", rules_with(`"photo":3`)).status() == 409
+    expect town.refile(1, "site_plan").status() == 400
+    expect town.earliest_hearing() == "2027-03-23"
+  })
+}
+
+test "a kind never leaves the town's rules as an exhibit is refiled under it" with scenarios {
+  with_server(() => {
+    town = display_site_plan_on_1_march()
+    replies = simulate(only: [], () => tasks.map_index(2, i => {
+      if i == 0 {
+        town.refile(1, "photo")
+      } else {
+        town.clerk.put("/town", rules_with(`"site_plan":10`))
+      }
+    }))
+
+    expect (replies[0].status(), replies[1].status()) is (201, 409) | (400, 200)
+    expect town.read("/hearing").status() == 200
+  })
+}
+
 // Returns hearing 1's status, whether its notice holds, and its first exhibit's period and days.
 fn Town.notice_and_period(self) -> Text {
   names = ["status", "notice_holds", "exhibits.0.required_days", "exhibits.0.days_by_hearing"]
@@ -1116,12 +1152,15 @@ test "a refiling spoils an upcoming hearing, and one after it has begun doesn't 
   })
 }
 
-test "a refiling doesn't spoil a hearing that has begun" with scenarios {
+test "a refiling doesn't spoil a hearing that has begun, even if the old kind then leaves"
+    with scenarios {
   with_server(() => {
     town = display_site_plan_on_1_march()
     _ = town.set_hearing(16)
     go_to_march(17)
     expect town.refile(1, "traffic_study").status() == 201
+    expect town.notice_and_period() == `"past" true 10 10`
+    town.revise(rules_with(without_site_plan))
     expect town.notice_and_period() == `"past" true 10 10`
   })
 }

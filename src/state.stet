@@ -57,6 +57,15 @@ pub data Refiling { from: Kind, to: Kind, reason: Reason, recorded_at: Moment, c
 // A proposal's id, an exhibit's number and a refiling's number.
 pub type RefilingKey = (Text, Int, Int)
 
+pub data RefilingIndexes { from: store.Index<Text>, to: store.Index<Text> }
+
+pub RefilingIndexes is store.Indexes<RefilingKey, Refiling> {
+  fn add_keys(edit self, _key: RefilingKey, row: Refiling) {
+    @from.add(row.from)
+    @to.add(row.to)
+  }
+}
+
 // What an outage affects: every proposal, all of one proposal, or one of its exhibits.
 pub data Scope { proposal: Text?, exhibit: Int? } where proposal is not none or exhibit is none
 
@@ -143,7 +152,8 @@ pub type State {
   pub withdrawals: store.Table<DecisionKey, Withdrawal> = store.Table(),
   pub outages: store.Table<Text, OutageReport, store.InMemory, OutageIndexes> = store.Table(),
   pub hearings: store.Table<HearingKey, Hearing, store.InMemory, HearingIndexes> = store.Table(),
-  pub refilings: store.Table<RefilingKey, Refiling> = store.Table(),
+  pub refilings: store.Table<RefilingKey, Refiling, store.InMemory, RefilingIndexes> =
+    store.Table(),
 }
 
 pub State is store.Tables
@@ -190,10 +200,17 @@ pub fn State.can_date_rules(self, rules: TownRules, now: Moment) -> Bool {
   keeps_days or @revisions.all().values().all(row => row.recorded_at <= now)
 }
 
+// Returns whether it's some exhibit's present kind. Each refiling moves one exhibit from the kind
+// that it had.
+fn State.is_in_use(self, kind: Str) -> Bool {
+  arrived = @exhibits.count_by(it => it.kind, kind) + @refilings.count_by(it => it.to, kind)
+  arrived > @refilings.count_by(it => it.from, kind)
+}
+
 fn State.keeps_used_kinds(self, before: State) -> Bool {
   (old_rules, new_rules) = (before.town_rules() else return true, @town_rules() else return false)
   old_rules.display_periods.all((kind, _) => {
-    new_rules.display_periods.has(kind) or @exhibits.count_by(it => it.kind, kind) == 0
+    new_rules.display_periods.has(kind) or not @is_in_use(kind)
   })
 }
 

@@ -521,3 +521,26 @@ test "a refiling is never changed or removed, and nor is the kind that was uploa
 
   expect broken == "nothing in the record is changed or removed"
 }
+
+type Pick = Int where 0 <= it <= 2
+
+// Each step refiles one of three exhibits, which all begin as plans.
+test "a kind can leave the rules exactly when no exhibit has it now" (
+  steps: List<(Pick, Pick)>,
+  leaving: Pick,
+) {
+  kinds: List<Kind> = ["plan", "study", "photo"]
+  var before = sample(), present = List.filled(3, kinds[0])
+  before.revisions.put(2, revision_with(["plan", "study", "photo"]))
+  for number in 2..=3 { add_exhibit(edit before, "barn", number) }
+  for (at, to) in steps {
+    if present[at] == kinds[to] { continue }
+    number = before.refilings.count_under(("barn", at + 1)) + 1
+    before.refilings.put(("barn", at + 1, number), refiling(present[at], kinds[to]))
+    present[at] = kinds[to]
+  }
+
+  third = revision_with([kinds[(leaving + 1) % 3], kinds[(leaving + 2) % 3]])
+  expect broken_rule("clerk", state => state.revisions.put(3, third), before)
+    == if present.has(kinds[leaving]) { needs_period } else { none }
+}
