@@ -104,6 +104,7 @@ fn refile(
       from,
       to: new.kind,
       reason: new.reason,
+      revision: state.revisions.size(),
       recorded_at: tx.now,
       clerk: tx.user_id,
     }

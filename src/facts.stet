@@ -208,12 +208,29 @@ pub spec fn kind_of(state: State, id: Id, cutoff: Cutoff) -> Kind? {
   kind_after(state, id, state.refilings.count_under(id), cutoff)
 }
 
-// At a cutoff it's the period in force then. Only a wrong clock can leave a kind without one, and
-// it then has the first that it was given afterward.
+// The exhibit was refiled from this kind before that revision was saved.
+pub spec fn had_left(state: State, id: Id, kind: Kind, revision: Int) -> Bool {
+  any number: Int {
+    state.refilings.row((id.0, id.1, number)) is some(row)
+      and row.from == kind
+      and row.revision < revision
+  }
+}
+
+// At a cutoff it's the period in force then. Only a wrong clock can leave a kind without one. It
+// then has its last if the exhibit had already left it, or else the first that it was given
+// afterward.
 pub spec fn period(state: State, id: Id, cutoff: Cutoff) -> Period? {
   kind = try kind_of(state, id, cutoff)
   moment = cutoff else return (try town_rules(state)).display_periods.get(kind)
   since = from_the_one_in_force(revisions(state), moment)
+  in_force = revisions(state).size - since.size + 1
+  if had_left(state, id, kind, in_force) {
+    so_far = revisions(state).first_items(in_force)
+    last = try so_far.find_last_where(revision => revision.rules.display_periods.has(kind))
+    return so_far[last].rules.display_periods.get(kind)
+  }
+
   at = try since.find_where(revision => revision.rules.display_periods.has(kind))
   since[at].rules.display_periods.get(kind)
 }

@@ -48,6 +48,7 @@ test "what's saved just as a hearing begins comes after it, but a forecast leave
     from: "plan",
     to: "study",
     reason: "Misfiled",
+    revision: 1,
     recorded_at: at,
     clerk: "clerk",
   }

@@ -1464,6 +1464,36 @@ test "a hearing can still be read if a wrong clock dates an exhibit before its k
   })
 }
 
+test "a hearing keeps its period if a wrong clock dates a refiling after its old kind left"
+    with scenarios {
+  with_server(() => {
+    town = display_site_plan_on_1_march()
+    _ = town.set_hearing(16)
+    go_to_march(17)
+    _ = town.refile(1, "traffic_study")
+    town.with_slow_clock(7 * day, slow => slow.revise(rules_with(without_site_plan)))
+    expect town.notice_and_period() == `"past" true 10 10`
+
+    town.revise(rules_with(all_kinds.replace("10", "20")))
+    expect town.notice_and_period() == `"past" true 10 10`
+  })
+}
+
+test "a kind that came back keeps its new period for a hearing, whatever is refiled later"
+    with scenarios {
+  with_server(() => {
+    town = display_site_plan_on_1_march()
+    town.revise(rules_with(`"site_plan":10`))
+    _ = town.set_hearing(16)
+    go_to_march(17)
+    town.revise(rules_with(`"site_plan":10,"photo":20`))
+    town.with_slow_clock(7 * day, slow => expect slow.add_exhibit("photo", "b").status() == 201)
+    expect town.read("/hearings/1").int_at("exhibits.1.required_days") == 20
+    expect town.refile(2, "site_plan").status() == 201
+    expect town.read("/hearings/1").int_at("exhibits.1.required_days") == 20
+  })
+}
+
 test "a small step back of the clock refuses nothing, and keeps a history in order" with scenarios {
   with_server(() => {
     town = set_up_town()

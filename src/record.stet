@@ -346,8 +346,15 @@ pub fn is_hearing_day(state: State, date: Date, cutoff: Cutoff) -> Bool {
   in_force.rules.hears_on(date)
 }
 
+fn had_left(state: State, id: Id, kind: Kind, revision: Int) -> Bool {
+  claim result == facts.had_left(state, id, kind, revision)
+
+  state.refilings.all().under(id).values().any(row => row.from == kind and row.revision < revision)
+}
+
 // The rules in force at a cutoff have every kind that was in use then, unless a clock was wrong. In
-// that case it's the first period that the kind was given afterward.
+// that case it's the kind's last period if the exhibit had really left it before those rules were
+// saved, or else the first that the kind was given afterward.
 pub fn period(state: State, id: Id, cutoff: Cutoff = none) -> Period {
   claim facts.period(state, id, cutoff) == result
 
@@ -356,9 +363,15 @@ pub fn period(state: State, id: Id, cutoff: Cutoff = none) -> Period {
     none => state.period_of(kind)
     some(moment) => {
       all = revisions(state)
-      first =
-        calendar.revisions_since(all, moment).first_where(it => it.rules.display_periods.has(kind))
-      first?.rules.display_periods.get(kind)
+      since = calendar.revisions_since(all, moment)
+      in_force = all.size - since.size + 1
+      nearest = if had_left(state, id, kind, in_force) {
+        all.first_items(in_force).last_where(it => it.rules.display_periods.has(kind))
+      } else {
+        since.first_where(it => it.rules.display_periods.has(kind))
+      }
+
+      nearest?.rules.display_periods.get(kind)
     }
   }
 

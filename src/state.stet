@@ -52,7 +52,15 @@ pub data Ruling { change: Classification, reason: Reason, recorded_at: Moment, c
 pub type Outcome = awaiting_replacement | dropped
 pub data Withdrawal { outcome: Outcome, reason: Reason, recorded_at: Moment, clerk: Text }
 
-pub data Refiling { from: Kind, to: Kind, reason: Reason, recorded_at: Moment, clerk: Text }
+pub data Refiling {
+  from: Kind,
+  to: Kind,
+  reason: Reason,
+  // The latest at the time, which tells the ones that came after it, whatever the clock said.
+  revision: Int,
+  recorded_at: Moment,
+  clerk: Text,
+}
 
 // A proposal's id, an exhibit's number and a refiling's number.
 pub type RefilingKey = (Text, Int, Int)
@@ -246,8 +254,9 @@ fn State.numbers_follow(self, before: State) -> Bool {
         and before.hearings.size() < row.sequence <= @hearings.size())
   })
 
-  refilings = @refilings.all_changes(before.refilings, ((proposal, exhibit, number), _, _) => {
+  refilings = @refilings.all_changes(before.refilings, ((proposal, exhibit, number), _, row) => {
     number == before.refilings.count_under((proposal, exhibit)) + 1
+      and row?.revision == before.revisions.size()
   })
 
   revisions and exhibits and uploads and rulings and withdrawals and hearings and refilings

@@ -466,7 +466,14 @@ test "a hearing can't be set before the period is served, or on a day with no he
 const needs_period = "A kind of exhibit that's in use has to keep a display period."
 
 fn refiling(from: Kind, to: Kind) -> Refiling {
-  Refiling { from, to, reason: "Misfiled", recorded_at: Moment.epoch(), clerk: "clerk" }
+  Refiling {
+    from,
+    to,
+    reason: "Misfiled",
+    revision: 2,
+    recorded_at: Moment.epoch(),
+    clerk: "clerk",
+  }
 }
 
 fn revision_with(kinds: [Str]) -> Revision {
@@ -496,6 +503,7 @@ test "a clerk signs an exhibit's next refiling, from its present kind to another
     ("ann", key, Refiling { ..row, clerk: "ann" }, "only a clerk does a clerk's work"),
     ("clerk", ("barn", 1, 3), row, "rows are numbered in order"),
     ("clerk", ("barn", 1, 0), row, "rows are numbered in order"),
+    ("clerk", key, Refiling { ..row, revision: 1 }, "rows are numbered in order"),
     ("clerk", ("barn", 2, 1), row, about_nothing),
     ("clerk", key, Refiling { ..row, clerk: "deputy" }, unsigned),
     ("clerk", key, Refiling { ..row, recorded_at: hour(-1) }, unsigned),
