@@ -1692,6 +1692,7 @@ type Action =
   | replace(exhibit: Pick)
   | classify(exhibit: Pick, version: Pick, is_minor: Bool)
   | withdraw(exhibit: Pick, is_dropped: Bool)
+  | refile(exhibit: Pick)
   | report_outage(covering: Covering, from: (DaysAway, Edge), until: (DaysAway, Edge)?)
   | end_outage(outage: Pick, until: (DaysAway, Edge))
   | retract_outage(Pick)
@@ -1808,6 +1809,11 @@ fn Trial.act(edit self, action: Action) {
       town = @towns[exhibit.proposal]
       expect town.withdraw(exhibit.number, exhibit.versions.size, exhibit.standing).status() == 201
     }
+    :refile(pick) => {
+      edit exhibit = @model.exhibits[pick % @model.exhibits.size]
+      exhibit.refile(if exhibit.kind == "study" { "plan" } else { "study" })
+      expect @towns[exhibit.proposal].refile(exhibit.number, exhibit.kind).status() == 201
+    }
     :report_outage(covering, start, end) => {
       (from, until) = (@moment(start), end.map(at => @moment(at)))
       (proposal, exhibit) = @scope(covering)
@@ -1884,6 +1890,8 @@ fn Trial.compare_today(self, proposal: Size) {
   for exhibit in @model.exhibits_of(proposal) {
     listed = town.read("/exhibits/{exhibit.number}/days").body
     expect json.decode<model.Days>(listed) == @model.days(exhibit)
+    expect json.decode<model.Filed>(town.read("/exhibits/{exhibit.number}").body)
+      == model.Filed { kind: exhibit.kind, refilings: exhibit.refilings }
   }
 }
 

@@ -62,6 +62,8 @@ pub data Hearing {
   set_hearing: ListedHearing?,
 }
 
+pub data Refiling { from: Text, to: Text }
+pub data Filed { kind: Text, refilings: List<Refiling> }
 pub data JudgedDay { date: Date, verdict: Text }
 pub data Days { days: List<JudgedDay> }
 pub data File { exhibit: Int, version: Int, had_outage: Bool }
@@ -69,6 +71,7 @@ pub data FileSet { date: Date, files: List<File> }
 
 pub Hearing is Json
 pub Hearings is Json
+pub Filed is Json
 pub Days is Json
 pub FileSet is Json
 
@@ -82,6 +85,7 @@ pub data Exhibit {
   kind: Text,
   uploaded_at: Moment,
   versions: List<Version>,
+  refilings: List<Refiling> = [],
   standing: Text = "displayed",
   days_with_a_gap: Set<Int>,
   shown_at_end_of: Map<Int, Int> = Map(),  // The version that each past day ended with, if any.
@@ -161,6 +165,11 @@ pub fn Model.go_to(edit self, moment: Moment) {
 pub fn Model.revise(edit self, take rules: Rules) {
   @display_days.retain(day => not rules.holidays.has(day))
   @rules = rules
+}
+
+pub fn Exhibit.refile(edit self, kind: Str) {
+  @refilings.push(Refiling { from: @kind, to: kind })
+  @kind = kind
 }
 
 // The rules
