@@ -113,6 +113,7 @@ pub proof fn later_revisions_come_last(before: [Revision], after: [Revision], mo
   spec earlier = from_the_one_in_force(before, moment)
   spec later = from_the_one_in_force(after, moment)
   claim 0 < earlier.size <= later.size
+  claim before.size - earlier.size == after.size - later.size
   claim every at in 0..earlier.size { identical(later[at], earlier[at]) }
 
   saved = before.find_where(revision => moment <= revision.recorded_at) else before.size

@@ -349,7 +349,15 @@ pub fn is_hearing_day(state: State, date: Date, cutoff: Cutoff) -> Bool {
 fn had_left(state: State, id: Id, kind: Kind, revision: Int) -> Bool {
   claim result == facts.had_left(state, id, kind, revision)
 
-  state.refilings.all().under(id).values().any(row => row.from == kind and row.revision < revision)
+  rows = state.refilings.all().under(id).to_list()
+  prove every (key, row) in rows { state.refilings.row((id.0, id.1, key.2)) == row }
+  prove every number: Int {
+    if state.refilings.row((id.0, id.1, number)) is not none {
+      any row in rows { row.0.2 == number }
+    }
+  }
+
+  rows.any(((_, row)) => row.from == kind and row.revision < revision)
 }
 
 // The rules in force at a cutoff have every kind that was in use then, unless a clock was wrong. In

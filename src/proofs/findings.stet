@@ -2,8 +2,8 @@
 // whether its notice holds. `before` and `after` are the rows at any two times since it began.
 part of findings
 
-// No row has changed, and the new exhibits, uploads, withdrawals and revisions are all dated from
-// `starts_at` on. State.rules sees to that, so long as the clock doesn't go back.
+// No row has changed, and the new exhibits, uploads, withdrawals, refilings and revisions are all
+// dated from `starts_at` on. State.rules sees to that, so long as the clock doesn't go back.
 spec fn has_only_later_rows(before: State, after: State, id: Id, starts_at: Moment) -> Bool {
   (after.exhibits.row(id) == before.exhibits.row(id)
       or (before.exhibits.row(id) is none and before.uploads.row((id.0, id.1, 1)) is none))
@@ -23,7 +23,21 @@ spec fn has_only_later_rows(before: State, after: State, id: Id, starts_at: Mome
             and starts_at <= new.recorded_at)
       }
     })
+    and has_only_later_refilings(before, after, id, starts_at)
     and only_adds_from(facts.revisions(before), facts.revisions(after), starts_at)
+}
+
+spec fn has_only_later_refilings(before: State, after: State, id: Id, starts_at: Moment) -> Bool {
+  before.refilings.count_under(id) <= after.refilings.count_under(id) and every number: Int {
+    key = (id.0, id.1, number)
+    if number <= before.refilings.count_under(id) {
+      after.refilings.row(key) == before.refilings.row(key)
+    } else {
+      before.refilings.row(key) is none
+        and (after.refilings.row(key) is not some(new)
+          or (starts_at <= new.recorded_at and facts.revisions(before).size <= new.revision))
+    }
+  }
 }
 
 // There's no new ruling on an earlier upload, and no change to the outages before `starts_at`.
@@ -82,6 +96,24 @@ proof fn day_is_settled(before: State, after: State, id: Id, starts_at: Moment, 
   claim facts.qualifies(after, id, day, starts_at) == facts.qualifies(before, id, day, starts_at)
 }
 
+proof fn kind_is_settled(before: State, after: State, id: Id, starts_at: Moment, count: Int) {
+  require has_only_later_refilings(before, after, id, starts_at)
+  require after.exhibits.row(id) == before.exhibits.row(id)
+  claim facts.kind_after(after, id, count, starts_at)
+    == facts.kind_after(before, id, min(count, before.refilings.count_under(id)), starts_at)
+
+  if count > 0 { kind_is_settled(before, after, id, starts_at, count - 1) }
+}
+
+proof fn period_is_settled(before: State, after: State, id: Id, starts_at: Moment) {
+  require has_only_later_rows(before, after, id, starts_at)
+  require facts.is_listed(before, id, starts_at), facts.period(before, id, starts_at) is not none
+  claim facts.period(after, id, starts_at) == facts.period(before, id, starts_at)
+
+  kind_is_settled(before, after, id, starts_at, after.refilings.count_under(id))
+  later_revisions_come_last(facts.revisions(before), facts.revisions(after), starts_at)
+}
+
 proof fn exhibit_is_settled(
   before: State,
   after: State,
@@ -97,7 +129,7 @@ proof fn exhibit_is_settled(
     == facts.is_ready(before, id, calendar.days, calendar.today, starts_at)
 
   later_rows_are_ignored(before, after, id, starts_at)
-  later_revisions_come_last(facts.revisions(before), facts.revisions(after), starts_at)
+  period_is_settled(before, after, id, starts_at)
   standing_is_settled(before, after, id, starts_at, :dropped)
   days = calendar.days.first_items(calendar.today)
   prove every day in days {
