@@ -3,11 +3,13 @@
 import error
 import json { Json }
 import server/http { Created, Request, Response, Staff }
+import server/saved_state { Tx }
 import server/verbs { Verbs }
-import ./calendar { Kind }
+import ./calendar { Day, Kind }
 import ./exhibits
+import ./facts { Id }
 import ./record
-import ./state { Classification, database, Outcome, Reason, Refiling, Ruling, Withdrawal }
+import ./state { Classification, database, Outcome, Reason, Refiling, Ruling, State, Withdrawal }
 
 pub fn add_routes(edit router: http.Router<Text>) {
   router.write("POST /proposals/:proposal/exhibits/:exhibit/versions/:version/rulings", classify)
@@ -81,6 +83,44 @@ fn withdraw(
 
 data NewRefiling is Json { kind: Kind, reason: Reason }
 
+fn add_refiling(edit state: State, tx: Tx, id: Id, new: NewRefiling) {
+  claim if state.refilings.count_under(id) returns _ {
+    if succeeds { facts.kind_of(state, id, cutoff: none) == new.kind }
+  }
+
+  // No exhibit gains or loses a day, and nothing else in the record changes.
+  claim every any_id: Id {
+    every day: Day {
+      facts.qualifies(state, any_id, day, cutoff: none)
+        == facts.qualifies(old state, any_id, day, cutoff: none)
+    }
+  }
+
+  claim identical(state, State { ..old state, refilings: state.refilings })
+
+  from = error.found(record.kind_of(state, id))
+  _ = error.check_field(
+    "kind",
+    state.period_of(new.kind),
+    "has no display period in the town's rules",
+  )
+  if new.kind == from {
+    fail error.conflict("the exhibit is already of that kind", code: "unchanged")
+  }
+
+  number = state.refilings.count_under(id) + 1
+  refiling = Refiling {
+    from,
+    to: new.kind,
+    reason: new.reason,
+    revision: state.revisions.size(),
+    recorded_at: tx.now,
+    clerk: tx.user_id,
+  }
+
+  state.refilings.insert((id.0, id.1, number), refiling)
+}
+
 fn refile(
   clerk: Staff<Text>,
   request: Request,
@@ -89,27 +129,7 @@ fn refile(
   new: NewRefiling,
 ) -> Response {
   database.write(request, clerk, (state, tx) => {
-    from = error.found(record.kind_of(state, (proposal, exhibit)))
-    _ = error.check_field(
-      "kind",
-      state.period_of(new.kind),
-      "has no display period in the town's rules",
-    )
-    if new.kind == from {
-      fail error.conflict("the exhibit is already of that kind", code: "unchanged")
-    }
-
-    number = state.refilings.count_under((proposal, exhibit)) + 1
-    refiling = Refiling {
-      from,
-      to: new.kind,
-      reason: new.reason,
-      revision: state.revisions.size(),
-      recorded_at: tx.now,
-      clerk: tx.user_id,
-    }
-
-    state.refilings.insert((proposal, exhibit, number), refiling)
+    add_refiling(edit state, tx, (proposal, exhibit), new)
     Created(exhibits.view(state, proposal, exhibit)).respond()
   })
 }

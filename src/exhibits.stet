@@ -8,7 +8,7 @@ import ./display { Change }
 import ./facts { Id }
 import ./hearing { Standing }
 import ./record { ExhibitRecord, VersionRecord }
-import ./state { Classification, database, Outcome, State }
+import ./state { Classification, database, Outcome, Refiling, State }
 
 pub fn add_routes(edit router: http.Router<Text>) {
   router.read("GET /proposals/:proposal/exhibits", list)
@@ -67,8 +67,29 @@ fn version_view(proposal: Str, exhibit: Int, version: VersionRecord) -> VersionV
   }
 }
 
+spec fn RefilingView.shows(self, stored: Refiling?) -> Bool {
+  stored is some(row)
+    and (@from, @to, @reason, @recorded_at) == (row.from, row.to, row.reason, row.recorded_at)
+}
+
+// Every refiling of the exhibit is listed as it's stored, and no other is.
+spec fn are_listed(refilings: [RefilingView], state: State, id: Id) -> Bool {
+  (every listed in refilings {
+    any number: Int { listed.shows(state.refilings.row((id.0, id.1, number))) }
+  })
+    and refilings.size == state.refilings.count_under(id)
+    and every number: Int {
+      stored = state.refilings.row((id.0, id.1, number))
+      if stored is not none {
+        any listed in refilings { listed.shows(stored) }
+      }
+    }
+}
+
 fn refiling_views(state: State, id: Id) -> List<RefilingView> {
-  state.refilings.all().under(id).values().map(row => {
+  claim are_listed(result, state, id)
+
+  record.refiling_rows(state, id).map(((_, row)) => {
     RefilingView { from: row.from, to: row.to, reason: row.reason, recorded_at: row.recorded_at }
   })
 }
@@ -86,6 +107,8 @@ spec fn VersionView.is_true(self, state: State, id: Id) -> Bool {
 spec fn ExhibitView.is_true(self, state: State, proposal: Text) -> Bool {
   id = (proposal, @exhibit)
   facts.has_standing(state, id, @standing, cutoff: none)
+    and facts.kind_of(state, id, cutoff: none) == @kind
+    and are_listed(@refilings, state, id)
     and (every listed in @versions { listed.is_true(state, id) })
     and every version: Int {
       if state.uploads.row((proposal, @exhibit, version)) is not none {

@@ -82,10 +82,11 @@ fn exhibit_to_schedule(state: State, proposal: Str, found: ExhibitRecord) -> hea
   }
 }
 
-// The exhibit's standing, period, count and last day needed are as its rows have them.
+// The exhibit's kind, standing, period, count and last day needed are as its rows have them.
 spec fn Progress.is_true(self, state: State, proposal: Text, calendar: Calendar) -> Bool {
   (id, days) = ((proposal, @exhibit), calendar.days)
   facts.has_standing(state, id, @standing, cutoff: none)
+    and facts.kind_of(state, id, cutoff: none) == @kind
     and facts.period(state, id, cutoff: none) == @required_days
     and @qualifying_days == facts.days_before(state, id, days, calendar.today, cutoff: none)
     and match @last_day_needed {
@@ -105,6 +106,7 @@ fn progress_of(
   exhibit: hearing.Exhibit,
   calendar: Calendar,
 ) -> Progress {
+  proved require found.is_true(state, proposal, cutoff: none)
   proved require is_true(exhibit, state, (proposal, found.number))
   claim result.exhibit == found.number and result.is_true(state, proposal, calendar)
 

@@ -9,7 +9,8 @@ import ./display { Change, History, Outage, Version }
 import ./facts { Cutoff, Id }
 import ./hearing { Standing }
 import ./state {
-  Classification, DecisionKey, Exhibit, Outcome, Ruling, State, Upload, VersionKey, Withdrawal,
+  Classification, DecisionKey, Exhibit, Outcome, Refiling, RefilingKey, Ruling, State, Upload,
+  VersionKey, Withdrawal,
 }
 
 fn is_before(moment: Moment, cutoff: Cutoff) -> Bool { cutoff is not some(end) or moment < end }
@@ -149,6 +150,8 @@ pub spec fn ExhibitRecord.is_true(self, state: State, proposal: Text, cutoff: Cu
 }
 
 pub fn ExhibitRecord.latest(self) -> read VersionRecord {
+  claim not @versions.is_empty()
+
   @versions.last() else panic("an exhibit is saved with its first version")
 }
 
@@ -208,6 +211,18 @@ fn upload_rows(state: State, id: Id, cutoff: Cutoff) -> List<(VersionKey, Upload
   proof filter_is(rows, row => is_before(row.1.displayed_at, cutoff))
   rows.retain(row => is_before(row.1.displayed_at, cutoff))
   rows
+}
+
+pub fn refiling_rows(state: State, id: Id) -> List<(RefilingKey, Refiling)> {
+  claim result.size == state.refilings.count_under(id)
+  claim every (key, row) in result { state.refilings.row((id.0, id.1, key.2)) == row }
+  claim every number: Int {
+    if state.refilings.row((id.0, id.1, number)) is not none {
+      any row in result { row.0.2 == number }
+    }
+  }
+
+  state.refilings.all().under(id).to_list()
 }
 
 // The latest refiling stands. Returns none if there's no such exhibit.
@@ -349,15 +364,7 @@ pub fn is_hearing_day(state: State, date: Date, cutoff: Cutoff) -> Bool {
 fn had_left(state: State, id: Id, kind: Kind, revision: Int) -> Bool {
   claim result == facts.had_left(state, id, kind, revision)
 
-  rows = state.refilings.all().under(id).to_list()
-  prove every (key, row) in rows { state.refilings.row((id.0, id.1, key.2)) == row }
-  prove every number: Int {
-    if state.refilings.row((id.0, id.1, number)) is not none {
-      any row in rows { row.0.2 == number }
-    }
-  }
-
-  rows.any(((_, row)) => row.from == kind and row.revision < revision)
+  refiling_rows(state, id).any(((_, row)) => row.from == kind and row.revision < revision)
 }
 
 // The rules in force at a cutoff have every kind that was in use then, unless a clock was wrong. In
