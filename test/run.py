@@ -112,6 +112,25 @@ def set_the_farthest_hearing(clerk, path, days_lost=0):
     assert call("POST", f"{path}/hearings/1/cancellation", {"reason": "a" * 2_000}, clerk)["status"] == "cancelled"
 
 
+def refile_everything(clerk, rules, path):
+    """Every exhibit leaves its kind, and the one with the most versions is refiled hundreds of times."""
+    report = call("GET", f"{path}/hearing")
+    kind = "k" * 64
+    call("PUT", "/town", {**rules, "display_periods": {"plan": MAX_PERIOD, kind: MAX_PERIOD}}, clerk)
+    for turn in range(200):
+        call("POST", f"{path}/exhibits/2/refilings", {"kind": [kind, "plan"][turn % 2], "reason": "a" * 2_000}, clerk, 201)
+    without_plan = {**rules, "display_periods": {kind: MAX_PERIOD}}
+    for exhibit in range(1, MAX_EXHIBITS + 1):
+        call("PUT", "/town", without_plan, clerk, 409)
+        call("POST", f"{path}/exhibits/{exhibit}/refilings", {"kind": kind, "reason": "a" * 2_000}, clerk, 201)
+    call("PUT", "/town", without_plan, clerk)
+
+    listed = call("GET", f"{path}/exhibits")["exhibits"]
+    assert all(exhibit["kind"] == kind for exhibit in listed) and len(listed[1]["refilings"]) == 201
+    assert call("GET", f"{path}/hearing")["earliest_hearing"] == report["earliest_hearing"]
+    call("PUT", "/town", {**rules, "display_periods": {"plan": MAX_PERIOD, kind: MAX_PERIOD}}, clerk)
+
+
 def main():
     server = start()
     try:
@@ -140,6 +159,7 @@ def main():
         assert report["earliest_hearing"] == str(uploaded_on + datetime.timedelta(MAX_PERIOD + 1))
 
         pile_up_revisions(clerk, rules, path)
+        refile_everything(clerk, rules, path)
         set_the_farthest_hearing(clerk, path)
 
         # An outage with no end makes it search the whole calendar for every exhibit.
