@@ -2,10 +2,10 @@
 
 An HTTP service that records when each planning exhibit was available, and works out the earliest
 hearing that the town's notice rules allow. Applicants upload exhibits. A clerk classifies
-replacements, records withdrawals and outages, and sets each hearing, which then shows whether its
-notice holds. Residents need no account to read any of it. There's no way to reset a password, or to
-hand a proposal over to another account. NOTES.md has the choices that were made where SPEC.md is
-silent.
+replacements, refiles exhibits under other kinds, records withdrawals and outages, and sets each
+hearing, which then shows whether its notice holds. Residents need no account to read any of it.
+There's no way to reset a password, or to hand a proposal over to another account. NOTES.md has the
+choices that were made where SPEC.md is silent.
 
 ## Running it
 
@@ -65,7 +65,7 @@ RFC 3339. A write may have an `Idempotency-Key` header, which makes it safe to s
 | `GET P/hearings/N` | A hearing that a clerk has set, whether its `notice_holds`, and whether each exhibit is `ready` |
 | `GET E/days` | Why each past day did or didn't count |
 | `GET P/files/DATE` | The file set at the end of that day, with each file's link and SHA-256 |
-| `GET P/exhibits`, `GET E` | Every version, with its rulings and withdrawals |
+| `GET P/exhibits`, `GET E` | Every version, with its rulings and withdrawals, and the exhibit's `refilings`, oldest first |
 | `GET E/versions/N/file` | One version's file |
 | `GET /town`, `GET P`, `GET /healthz` | The rules in force, one proposal, and a health check |
 | `GET /proposals`, `GET /outages` | Newest first. They take `limit`, and the last page's `next` as `cursor` |
@@ -85,6 +85,7 @@ RFC 3339. A write may have an `Idempotency-Key` header, which makes it safe to s
 | `PUT /town`, `POST /proposals` | As in the example |
 | `POST E/versions/N/rulings` | `change` is `minor` or `substantial`, with a `reason` |
 | `POST E/versions/N/withdrawals` | `outcome` is `awaiting_replacement` or `dropped`, with a `reason` |
+| `POST E/refilings` | Gives the exhibit another `kind`, with a `reason`. It keeps its days, and needs that kind's period. The kind that it has gets 409 `unchanged` |
 | `POST P/hearings` | Sets a hearing at a `place`. Its `starts_at` is in the next ten years, and its notice has to hold. Only one may be upcoming |
 | `POST P/hearings/N/cancellation` | Cancels a hearing that hasn't begun, with a `reason` |
 | `POST /outages` | `from` and `reason`, and optionally `until`, `proposal` and `exhibit` |
@@ -114,8 +115,8 @@ message. Cancelling gets 409 `cancelled` or `begun`. A cancelled hearing isn't j
 
 An upcoming hearing is a forecast, like `earliest_hearing`. One that has begun is judged as things
 stood just before `starts_at`:
-- Later uploads, exhibits and withdrawals are ignored, even a withdrawal that only corrects an
-  outcome.
+- Later uploads, exhibits, withdrawals and refilings are ignored, even a withdrawal that only
+  corrects an outcome.
 - Display periods and hearing days, with their holidays, go by the rules in force then.
 - Corrections about the time before it count, whenever they're made. They are outages with their
   ends and retractions, rulings on earlier replacements, and forgotten holidays that take away a
@@ -132,8 +133,8 @@ machine's clock is believed, so keep it right:
   hearing that begins in that time is judged by the earlier periods and hearing days, though its
   forecast went by the latest.
 - A slow clock can set a hearing for a time that has really passed, or cancel one that has really
-  begun. An upload, a withdrawal or a revision that it dates before a begun hearing counts for that
-  hearing, and can change whether its notice holds.
+  begun. An upload, a withdrawal, a refiling or a revision that it dates before a begun hearing
+  counts for that hearing, and can change whether its notice holds.
 - A fast clock shows a hearing as `past` too soon. What it dates after a hearing is ignored once that
   has begun, though it really came before.
 
@@ -154,7 +155,8 @@ src/state.stet):
 - A hearing is set or cancelled only before it begins. It's set only if its notice would hold, and
   its proposal has no other that's upcoming.
 - An exhibit comes with its first version, and revisions, exhibits, versions, rulings,
-  withdrawals and hearings are numbered in order.
+  withdrawals, refilings and hearings are numbered in order.
+- A refiling goes from the exhibit's present kind to another.
 - A row is about something that exists. A ruling is about a replacement, and a withdrawal about the
   exhibit's latest version.
 
@@ -178,21 +180,24 @@ the rows mean.
   would, or no exhibit is left.
 - An exhibit is named as a delay exactly when there are hearing days from today until before the
   hearing, and that exhibit alone rules out all of them.
-- Each exhibit's standing, period, count and last day needed are right, and `E/days` says "counts"
-  of just the days that do.
+- Each exhibit's kind, standing, period, count and last day needed are right, and `E/days` says
+  "counts" of just the days that do. Its kind is that of its latest refiling, if it has one.
+- Refiling gives the exhibit the kind that was asked for, and changes nothing else in the record. No
+  exhibit gains or loses a qualifying day by it.
 - A hearing is shown with its stored time and place, its date in the town, and its status. Unless
   it's cancelled, `notice_holds` and `on_hearing_day` are true exactly when "Hearings" above says so.
   It lists just the exhibits that count for it, in order, and each one's version, standing, period,
   days and `ready` are right.
-- Once a hearing has begun, no later upload, exhibit, withdrawal or revision changes whether its
-  notice holds over the same display days. That takes a ruling on an earlier version, or a change to
-  the outages before it. A later revision changes one of those days only by listing it as a holiday.
-  "Later" goes by the recorded times, and it's assumed that each exhibit's kind has a period.
+- Once a hearing has begun, no later upload, exhibit, withdrawal, refiling or revision changes
+  whether its notice holds over the same display days. That takes a ruling on an earlier version, or
+  a change to the outages before it. A later revision changes one of those days only by listing it
+  as a holiday. "Later" goes by the recorded times, and it's assumed that each exhibit's kind has a
+  period.
 - A day's file set has just the versions that were on display as it ended. A file is marked
   `had_outage` if an outage came that day while its exhibit was on display, and never if there has
   been none that day.
 - Every exhibit and every version is listed, and each version with its stored time, name, size and
-  hash.
+  hash. So is every refiling, with its kinds, reason and time.
 - These reads are refused only for something that doesn't exist, or a day that hasn't come. Apart
   from that, a busy server may cut off a very large one.
 
@@ -202,14 +207,15 @@ say so: a day on which the server was off, or a file was lost, counts until a cl
 outage. The proofs don't show that a read never panics, as it would on rows that broke the rules
 above. The rules look only at new writes, and not at rows that were saved before a rule was added.
 
-**Only checked at each write:** every exhibit's kind has a period, the time zone stays fixed, and a
-removed clerk does none of a clerk's work.
+**Only checked at each write:** every exhibit's present kind has a period, the time zone stays
+fixed, and a removed clerk does none of a clerk's work.
 
 **Only tested:**
 - That a valid request is accepted and saves what it asked for, and that each route passes on the
   right path and time and writes its reply as JSON.
 - A delay's `cause`, `awaits_ruling`, the reason that a day didn't count, titles and links, and the
   lists of rulings, withdrawals, outages, proposals and revisions.
+- The order of an exhibit's refilings, a refiling's refusals, and working out which kinds are in use.
 - Which hearings are in a list or are the `set_hearing`, and their order. Also a cancellation's
   reason and time as shown, the reply to setting a hearing, its refusals, and the limit of ten years.
 - That a link gives the version's bytes, that those survive crashes, power losses and a full disk,
@@ -221,5 +227,5 @@ removed clerk does none of a clerk's work.
   thousand outages.
 
 Generated histories are also compared with a plain model (src/model.tests), for hearings, days and
-file sets. They have two proposals, revised rules, outages that are ended and retracted, hearings
-that are set, cancelled and held, acts on either side of midnight, and a change of clocks.
+file sets. They have two proposals, revised rules, refilings, outages that are ended and retracted,
+hearings that are set, cancelled and held, acts on either side of midnight, and a change of clocks.

@@ -56,7 +56,7 @@ pub data Refiling {
   from: Kind,
   to: Kind,
   reason: Reason,
-  // The latest at the time, which tells the ones that came after it, whatever the clock said.
+  // The latest revision when this was saved. Higher ones came after it, whatever the clock said.
   revision: Int,
   recorded_at: Moment,
   clerk: Text,
