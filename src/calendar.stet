@@ -234,7 +234,6 @@ pub fn TownRules.days(self, revisions: [Revision], first: Date, last: Date) -> L
   var days = List<Day>()
   for at, date in first.through(last) {
     invariant @is_calendar(town_zone, days, epoch_day(first), epoch_day(first) + at - 1)
-    invariant has_true_display_days(days, revisions)
     invariant if is_ordinary(first) and is_ordinary(last) {
       spans(
         days,

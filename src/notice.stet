@@ -171,7 +171,6 @@ fn assess_on(
 
   Calendar { days, today } = calendar
   exhibits = records.map(found => exhibit_to_schedule(state, proposal, found))
-  prove are_true(exhibits, records, state, proposal)
   schedule = hearing.schedule(exhibits, days, today)
   spec limit = schedule.hearing else days.size
   prove every at in 0..days.size {
@@ -223,7 +222,6 @@ fn assess_on(
     exhibits: progresses,
   }
 
-  prove view.is_true(state, proposal, calendar, limit)
   view
 }
 

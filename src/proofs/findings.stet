@@ -128,7 +128,6 @@ proof fn exhibit_is_settled(
   claim facts.is_ready(after, id, calendar.days, calendar.today, starts_at)
     == facts.is_ready(before, id, calendar.days, calendar.today, starts_at)
 
-  later_rows_are_ignored(before, after, id, starts_at)
   period_is_settled(before, after, id, starts_at)
   standing_is_settled(before, after, id, starts_at, :dropped)
   days = calendar.days.first_items(calendar.today)
