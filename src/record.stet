@@ -150,8 +150,6 @@ pub spec fn ExhibitRecord.is_true(self, state: State, proposal: Text, cutoff: Cu
 }
 
 pub fn ExhibitRecord.latest(self) -> read VersionRecord {
-  claim not @versions.is_empty()
-
   @versions.last() else panic("an exhibit is saved with its first version")
 }
 
@@ -168,6 +166,8 @@ pub fn ExhibitRecord.awaits_ruling(self) -> Bool {
 }
 
 pub fn ExhibitRecord.standing(self) -> Standing {
+  claim not @versions.is_empty()
+
   match @latest().withdrawals.last()?.outcome {
     none => :displayed
     some(:awaiting_replacement) => :awaiting_replacement
