@@ -80,7 +80,7 @@ There are none.
 - A page of hearings ends before its `limit` if they have very many exhibits. `next` leads on.
 - A begun hearing may have an exhibit whose kind wasn't in the rules in force, if a wrong clock
   dated one of them, or a refiling. It then goes by the first period that the kind was given
-  afterward, or by its last one if the exhibit had really been refiled before those rules were saved.
+  afterward, or by its last one if the exhibit had really left it before those rules were saved.
 - A display period is 1 to 365 days. A kind can't leave the town's rules while it's some exhibit's
   present kind, even a dropped one's. The time zone can't change once there's a proposal.
 - Accounts can't be deleted, since the record refers to them. A removed clerk's token gets 401, and

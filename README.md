@@ -182,8 +182,6 @@ the rows mean.
   hearing, and that exhibit alone rules out all of them.
 - Each exhibit's kind, standing, period, count and last day needed are right, and `E/days` says
   "counts" of just the days that do. Its kind is that of its latest refiling, if it has one.
-- Refiling gives the exhibit the kind that was asked for, and changes nothing else in the record. No
-  exhibit gains or loses a qualifying day by it.
 - A hearing is shown with its stored time and place, its date in the town, and its status. Unless
   it's cancelled, `notice_holds` and `on_hearing_day` are true exactly when "Hearings" above says so.
   It lists just the exhibits that count for it, in order, and each one's version, standing, period,
@@ -201,6 +199,9 @@ the rows mean.
 - These reads are refused only for something that doesn't exist, or a day that hasn't come. Apart
   from that, a busy server may cut off a very large one.
 
+**Proved of refiling:** it gives the exhibit the kind that was asked for, and changes nothing else
+in the record. No exhibit gains or loses a qualifying day by it.
+
 **Where the proofs stop.** They take on trust the machine's clock, the time zone data and its
 library, and the library that stores rows and says who's signed in. "On display" means that the rows
 say so: a day on which the server was off, or a file was lost, counts until a clerk records an
@@ -215,7 +216,7 @@ fixed, and a removed clerk does none of a clerk's work.
   right path and time and writes its reply as JSON.
 - A delay's `cause`, `awaits_ruling`, the reason that a day didn't count, titles and links, and the
   lists of rulings, withdrawals, outages, proposals and revisions.
-- The order of an exhibit's refilings, a refiling's refusals, and working out which kinds are in use.
+- The order of an exhibit's refilings, a refiling's refusals, and which kinds are in use.
 - Which hearings are in a list or are the `set_hearing`, and their order. Also a cancellation's
   reason and time as shown, the reply to setting a hearing, its refusals, and the limit of ten years.
 - That a link gives the version's bytes, that those survive crashes, power losses and a full disk,
