@@ -146,51 +146,53 @@ src/state.stet):
   cancel a hearing.
 - Only a proposal's applicant adds an exhibit or a version, and only a clerk adds anything else to
   the record.
-- An upload or a withdrawal is dated when it's saved. None is saved while the clock is behind its
-  proposal's opening, or the proposal's last upload or withdrawal.
-- While the clock is behind an earlier revision of the rules, no new one changes the display
-  weekdays or takes a holiday off the list.
+- An upload or a withdrawal is dated when it's saved.
 - A clerk's rows name that clerk, and have the time that they were saved. So does the end that a
   clerk gives to an outage, or a hearing's cancellation, and neither changes afterward.
-- A hearing is set or cancelled only before it begins. It's set only if its notice would hold, and
-  its proposal has no other that's upcoming.
+- A hearing is set or cancelled only before it begins. It's set only if its notice would hold.
 - An exhibit comes with its first version, and revisions, exhibits, versions, rulings,
   withdrawals, refilings and hearings are numbered in order.
 - A refiling goes from the exhibit's present kind to another.
 - A row is about something that exists. A ruling is about a replacement, and a withdrawal about the
   exhibit's latest version.
 
+**Partly proved.** It's proved that no route gets around the checks for these three rules. That the
+checks themselves are right is only tested.
+- A proposal has at most one upcoming hearing.
+- No upload or withdrawal is saved while the clock is behind its proposal's opening, or the
+  proposal's last upload or withdrawal.
+- While the clock is behind an earlier revision of the rules, no new one changes the display
+  weekdays or takes a holiday off the list.
+
 **Proved of what's read,** from the stored rows to the values in the reply. src/facts.stet says what
 the rows mean.
 - A day counts exactly when it's a display day, some version was on display with no outage at every
   moment of it, and every version uploaded since it began has "minor" as its latest ruling. The
   outages are those of the town, the proposal or the exhibit that haven't been retracted.
-- A minor replacement loses no day. After any other, no day counts on which an earlier version was
-  still showing. Those two are proved of the history that's built from the rows.
-- No hearing comes within an exhibit's period of an upload that isn't ruled minor, unless the
-  exhibit is dropped.
-- The calendar has each of the town's dates from the first upload until ten years from today, once
-  and in order. Each runs between the town's midnights. It's a hearing day exactly when the latest
-  rules make it one, and a display day exactly when the stored revisions do. Those are read as set
-  out above, going by their recorded times.
+- A replacement that's ruled minor loses no day. After any other, no day counts on which an earlier
+  version was still showing.
+- The earliest hearing, and any whose notice holds, comes at least a full display period after each
+  earlier upload that isn't ruled minor, unless that exhibit is dropped. A hearing that's already
+  set keeps its date after a late upload, so look at its `notice_holds`.
+- No date is skipped or counted twice, from the first upload until ten years from today. Each runs
+  between the town's midnights. Hearing days and display days follow the town's rules, as set out
+  for `PUT /town` above.
 - A change of rules never makes a display day of a day that had begun when it, or any earlier one,
   was recorded. A day that begins after all of them goes by the latest rules alone.
-- The hearing is on a hearing day, isn't in the past, and comes after the full period of every
-  exhibit that isn't dropped. No earlier day would do, and it's null only if no day in the calendar
-  would, or no exhibit is left.
-- An exhibit is named as a delay exactly when there are hearing days from today until before the
-  hearing, and that exhibit alone rules out all of them.
+- `earliest_hearing` is a hearing day, isn't in the past, and comes after the full period of every
+  exhibit that isn't dropped. No earlier day would do, and it's null only if no day in the next ten
+  years would, or no exhibit is left.
+- An exhibit is in `delayed_by` exactly when there are sooner hearing days, from today on, and it
+  isn't ready for any of them.
 - Each exhibit's kind, standing, period, count and last day needed are right, and `E/days` says
   "counts" of just the days that do. Its kind is that of its latest refiling, if it has one.
 - A hearing is shown with its stored time and place, its date in the town, and its status. Unless
   it's cancelled, `notice_holds` and `on_hearing_day` are true exactly when "Hearings" above says so.
   It lists just the exhibits that count for it, in order, and each one's version, standing, period,
   days and `ready` are right.
-- Once a hearing has begun, no later upload, exhibit, withdrawal, refiling or revision changes
-  whether its notice holds over the same display days. That takes a ruling on an earlier version, or
-  a change to the outages before it. A later revision changes one of those days only by listing it
-  as a holiday. "Later" goes by the recorded times, and it's assumed that each exhibit's kind has a
-  period.
+- Once a hearing has begun, only three things can change whether its notice holds: a ruling on an
+  earlier version, a change to the outages before it, and listing an earlier day as a holiday. This
+  assumes that each exhibit's kind has a period.
 - A day's file set has just the versions that were on display as it ended. A file is marked
   `had_outage` if an outage came that day while its exhibit was on display, and never if there has
   been none that day.
@@ -199,14 +201,16 @@ the rows mean.
 - These reads are refused only for something that doesn't exist, or a day that hasn't come. Apart
   from that, a busy server may cut off a very large one.
 
-**Proved of refiling:** it gives the exhibit the kind that was asked for, and changes nothing else
-in the record. No exhibit gains or loses a qualifying day by it.
+**Proved of refiling:** if it's accepted, the exhibit gets the kind that was asked for. No exhibit
+gains or loses a qualifying day, and nothing in the record changes but its refilings. That no other
+exhibit is refiled along with it is only tested.
 
 **Where the proofs stop.** They take on trust the machine's clock, the time zone data and its
 library, and the library that stores rows and says who's signed in. "On display" means that the rows
 say so: a day on which the server was off, or a file was lost, counts until a clerk records an
 outage. The proofs don't show that a read never panics, as it would on rows that broke the rules
 above. The rules look only at new writes, and not at rows that were saved before a rule was added.
+"Before" and "after" go by the recorded times, so see "A wrong clock" above.
 
 **Only checked at each write:** every exhibit's present kind has a period, the time zone stays
 fixed, and a removed clerk does none of a clerk's work.
@@ -216,7 +220,8 @@ fixed, and a removed clerk does none of a clerk's work.
   right path and time and writes its reply as JSON.
 - A delay's `cause`, `awaits_ruling`, the reason that a day didn't count, titles and links, and the
   lists of rulings, withdrawals, outages, proposals and revisions.
-- The order of an exhibit's refilings, a refiling's refusals, and which kinds are in use.
+- The order of the exhibits, versions and refilings in `P/exhibits` and `E`.
+- A refiling's refusals, and which kinds are in use.
 - Which hearings are in a list or are the `set_hearing`, and their order. Also a cancellation's
   reason and time as shown, the reply to setting a hearing, its refusals, and the limit of ten years.
 - That a link gives the version's bytes, that those survive crashes, power losses and a full disk,
