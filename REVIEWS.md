@@ -62,3 +62,67 @@ committed program has none of them.
 - `State.has_upcoming_hearing` looks for a past hearing.
 - `State.is_all_past` ignores withdrawals.
 - `State.can_date_rules` is content if the clock has passed any one revision.
+
+## 2027-01-09, at a5e9f2f
+
+I looked where the review above didn't, and found two more bugs. Its own is still there. I found no
+miscounted day, lost data, panic or way past who may do what. The town and its site plan of 1 March
+are again as in the refiling ticket's cases.
+
+### Bug 1: someone who joins under an email address can't be an applicant
+- **Input.** `POST /join` with `{"name": "bob@example.com", "password": "a long password"}`, which
+  gets 200. Then the clerk sends `POST /proposals` with
+  `{"title": "12 Mill Lane", "applicant": "bob@example.com"}`.
+- **Right answer.** 201. NOTES.md asks only for "an applicant who has an account and isn't a clerk",
+  and nothing warns against such a name, which is a common choice for a login.
+- **What it did.** 400 `applicant: has no account`, also after a restart. Yet Bob can log in, and
+  joining again gets 409. He can't put anything on display until someone guesses that he needs
+  another name. `A@B Builders` fails too, while `bob.smith` and `@bob` work.
+
+### Bug 2: a retry after a day is saved twice, and delays the hearing
+- **Input.** On the simulated clock, upload the plan at 09:00 on 1 March with `Idempotency-Key: k1`,
+  and set its hearing for 16 March. At 10:00 on 2 March, send the same upload under the same key, as
+  an applicant might whose first reply was lost.
+- **Right answer.** Exhibit 1 again, and nothing added. README.md says that the key "makes it safe to
+  send again" and that "a retry adds nothing". Neither it nor NOTES.md gives a time limit.
+- **What it did.** It added the same file as exhibit 2. The earliest hearing moved from 16 to
+  23 March, and the set hearing's notice failed. The harm is small if a clerk drops the copy in time.
+
+### For the owner to decide
+The rules allow each of these, but each could hurt someone.
+
+1. **A mistaken withdrawal can't be taken back.** Withdraw the plan on 10 March. Only the applicant
+   can restore it. Even if they upload the same file at once and it's ruled minor, the hearing of
+   16 March has 9 days, and the earliest is 23 March.
+2. **A delay's `cause` can hide an outage.** Mistype the end of an outage on 4 March as 2072. The
+   earliest hearing is null, and residents are told that the cause is `display_period`.
+3. **One clerk can undo another's rules without knowing.** Both read `/town`. One lists the next
+   hearing day as a holiday, and the other then adds a kind. The holiday is gone, and the earliest
+   hearing is on it again. There's no ETag, and `If-Match` is ignored.
+4. **A proposal that's opened for the wrong account can't be closed.** A stranger can join as `аnn`,
+   with a Cyrillic first letter, or as `Town Clerk`, and a clerk can open one for either.
+5. **A wrong time zone is fixed by the first proposal,** even one with no exhibit. `EST` is accepted,
+   though it has no summer time, and correcting it to `America/New_York` then gets 409.
+6. **The file set of a hearing's date may not be what was heard.** Replace the plan at 21:00, after
+   a hearing at 19:00. That date's set has only the new file. The hearing does name the right version.
+7. **A guesser at the clerk's address can keep the clerk from logging in,** as on a shared network.
+   With about one wrong password a second, all five of the clerk's logins got 429. Their token worked.
+
+### What I tried
+On the built server:
+- Odd and look-alike account names, a change of password, and adding and removing clerks named by an
+  email address or with accents.
+- Misspelled, repeated and mistyped fields, times with no offset or a leap second, multipart and
+  partial uploads, one key with different files, and ranged and conditional downloads.
+- 598 time zones against a model in Python, with random rules, outages on the edges of every day
+  that the clocks change, and a hearing ten years off. All agreed but 11, in Canada, Morocco and
+  Western Sahara. That's probably Python's older zone data (2025b, against the program's 2026f), but
+  I couldn't confirm it.
+- A second server on the same data, a copy taken while it ran and then restored, each of the store's
+  files removed, and those files and the whole folder replaced while in use.
+- Paging through 1,000 proposals while more were opened, and 64 readers at once.
+- Setting and refusing hearings for 200 exhibits, with 2,970 withdrawals and as many rulings, or with
+  1,000 planned outages and one with no end. None took over 0.7 s.
+
+On the simulated clock: a replacement that's reverted, a withdrawal and a replacement on a hearing's
+own day, and the order of proposals when the clock steps back during a restart.
