@@ -1505,6 +1505,68 @@ test "a small step back of the clock refuses nothing, and keeps a history in ord
   })
 }
 
+// Retries
+
+fn Town.with_key(self, key: Str) -> Town {
+  Town {
+    ..self,
+    clerk: @clerk.with_header("idempotency-key", key),
+    ann: @ann.with_header("idempotency-key", key),
+  }
+}
+
+fn status_and_body(reply: Reply) -> (Int, Text) { (reply.status(), reply.body) }
+
+test "an upload that's sent again weeks later adds no exhibit" with scenarios {
+  with_server(() => {
+    go_to_march(1)
+    town = set_up_town(rules_with(all_kinds))
+    first = town.with_key("k1").add_exhibit("site_plan", "a")
+    expect town.set_hearing(16).status() == 201
+
+    go_to(at_march(2, 10h))
+    again = town.with_key("k1").add_exhibit("site_plan", "a")
+    expect (again.status(), again.int_at("exhibit")) == (201, 1)
+    expect (town.earliest_hearing(), town.notice()) == ("2027-03-16", "true 10")
+
+    kill()
+    start([])
+    go_to_march(30)
+    expect status_and_body(town.with_key("k1").add_exhibit("site_plan", "a")) == (201, first.body)
+    expect fields(town.read("/exhibits"), ["exhibits.size", "exhibits.0.versions.size"]) == "1 1"
+  })
+}
+
+test "a late retry of a replacement doesn't put an older file back" with scenarios {
+  with_server(() => {
+    town = display_site_plan_on_1_march()
+    first = town.with_key("k2").replace(1, "B")
+    _ = (town.replace(1, "C"), town.classify(1, 2, "minor"), town.classify(1, 3, "minor"))
+
+    go_to_march(3)
+    expect status_and_body(town.with_key("k2").replace(1, "B")) == (201, first.body)
+    expect town.read("/exhibits/1").int_at("versions.size") == 3
+    expect town.files_on("2027-03-03") == ["C"] and town.earliest_hearing() == "2027-03-16"
+  })
+}
+
+// An exhibit's reply lists all its decisions, and JSON takes six bytes for each of these
+// characters.
+test "a retry gets its first reply, however long that is" with scenarios {
+  set_time_limit(5m)
+  with_server(() => {
+    town = display_site_plan_on_1_march()
+    reason = "\u{1}".repeat(2_000)
+    for turn in 0..90 { _ = town.refile(1, ["photo", "site_plan"][turn % 2], reason) }
+    first = town.with_key("k3").replace(1, "B")
+    expect first.body.size > 1 << 20
+
+    again = town.with_key("k3").replace(1, "B")
+    expect again.status() == 201
+    expect again.body == first.body
+  })
+}
+
 // Failures, limits and hostile callers
 
 fn Town.replace_once(self, draft: Int) -> Reply {
