@@ -1567,6 +1567,111 @@ test "a retry gets its first reply, however long that is" with scenarios {
   })
 }
 
+// A write that was accepted, with its key and its reply.
+data Sent { by: Text, method: Text, path: Text, body: Text, key: Text, reply: Reply }
+
+fn send_with_key(client: TestClient, key: Str, method: Str, path: Str, body: Str) -> Reply {
+  client.with_header("idempotency-key", key).call(method, path, body)
+}
+
+// Makes one write of each kind.
+fn Town.write_everything(self) -> List<Sent> {
+  exhibit = "{@path}/exhibits/1"
+  open_outage = @report_outage(`"from":"2027-02-01T06:00:00Z"`).text_at("id")
+  because = `{"reason":"Asked for"}`
+  writes = [
+    ("clerk", "PUT", "/town", rules_with(all_kinds)),
+    ("clerk", "POST", "/proposals", `{"title":"Shed","applicant":"ann"}`),
+    ("clerk", "POST", "/outages/{open_outage}/end", `{"until":"2027-02-01T07:00:00Z"}`),
+    ("clerk", "POST", "/outages/{open_outage}/retraction", because),
+    ("clerk", "POST", "/outages", `{"reason":"Storm",` + hour_on_4_march + "}"),
+    ("ann", "POST", "{@path}/exhibits?title=Plan&kind=site_plan&filename=plan.pdf", "a"),
+    ("ann", "POST", "{exhibit}/versions?filename=plan.pdf", "b"),
+    ("clerk", "POST", "{exhibit}/versions/2/rulings", `{"change":"minor","reason":"Compared"}`),
+    ("clerk", "POST", "{exhibit}/refilings", `{"kind":"photo","reason":"Misfiled"}`),
+    ("clerk", "POST", "{@path}/hearings", `{"starts_at":"2027-03-23T23:00:00Z","place":"Hall"}`),
+    ("clerk", "POST", "{@path}/hearings/1/cancellation", because),
+    ("clerk", "POST", "{exhibit}/versions/2/withdrawals", `{"outcome":"dropped","reason":"Moot"}`),
+  ]
+
+  List.filled_by(writes.size, at => {
+    (by, method, path, body) = writes[at]
+    key = "key-{at}"
+    reply = send_with_key(if by == "ann" { @ann } else { @clerk }, key, method, path, body)
+    expect reply.status() is 200 | 201
+    Sent { by, method, path, body, key, reply }
+  })
+}
+
+fn Sent.is_for(self, method: Str, route: Str) -> Bool {
+  (parts, pattern) = (@path.cut('?').0.split('/').list(), route.split('/').list())
+  @method == method
+    and parts.size == pattern.size
+    and List
+      .filled_by(parts.size, at => pattern[at].starts_with(":") or pattern[at] == parts[at])
+      .all(fits => fits)
+}
+
+test "the retries that are tested cover every route that writes to the record" with scenarios {
+  with_server(() => {
+    sent = set_up_town(rules_with(all_kinds)).write_everything()
+    for (method, route) in scenarios.served_routes() {
+      if method == "GET" or route is "/join" | "/login" | "/logout" | "/me/password" { continue }
+      expect sent.any(write => write.is_for(method, route))
+    }
+  })
+}
+
+// The library's own tables, such as its sessions, begin with "kit_".
+fn stored_record() -> List<scenarios.StoredRow> {
+  scenarios.stored_rows().filter(row => not row.table.starts_with("kit_"))
+}
+
+type Interruption = nothing | kill | power_loss | new_passwords
+type MinutesLater = Int where 0 <= it < 30 * 24 * 60
+type Retries = List<(MinutesLater, Interruption)> where it.size <= 3
+
+fn interrupt(how: Interruption) {
+  match how {
+    :nothing => {}
+    :kill | :power_loss => {
+      if how is :kill { kill() } else { scenarios.power_loss() }
+      start([])
+    }
+    :new_passwords => for name in ["clerk", "ann"] {
+      password = "{name} password"
+      change = json.object().put("password", password).put("new_password", password).finish()
+      expect log_in(name).put("/me/password", change).status() == 200
+    }
+  }
+}
+
+test "for 30 days, a repeat of any write gets its first reply and saves nothing" (retries: Retries)
+    with scenarios {
+  set_time_limit(5m)
+  with_server(() => {
+    town = set_up_town(rules_with(all_kinds))
+    began = server_time()
+    sent = town.write_everything()
+    record = stored_record()
+    expect record.size >= sent.size
+
+    last_minute = (30 * 24 * 60 - 1, Interruption.kill)
+    for (minutes, how) in retries.sorted_by(retry => retry.0) + [last_minute] {
+      go_to(max(began + 1m * minutes, server_time()))
+      interrupt(how)
+      (clerk, ann) = (log_in("clerk"), log_in("ann"))
+      for write in sent {
+        client = if write.by == "ann" { ann } else { clerk }
+        again = send_with_key(client, write.key, write.method, write.path, write.body)
+        expect status_and_body(again) == status_and_body(write.reply)
+      }
+
+      expect stored_record() == record
+    }
+  })
+}
+
 // Failures, limits and hostile callers
 
 fn Town.replace_once(self, draft: Int) -> Reply {
