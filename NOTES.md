@@ -26,6 +26,7 @@ There are none.
 15. A proposal has at most one upcoming hearing.
 16. Refiling never gains or loses an exhibit a qualifying day.
 17. Every refiling stays listed, and the record keeps which clerk made it.
+18. A retry within 30 days adds nothing to the record.
 
 ## Other rules
 - A clerk opens each proposal, for an applicant who has an account and isn't a clerk. The
@@ -41,6 +42,11 @@ There are none.
 - Otherwise the clock is believed. A slow one credits an upload with days that it wasn't there. An
   outage takes those back, but their file sets stay wrong. An upload or a withdrawal that's saved by
   a fast one holds up its proposal until that time, so the clerk may have to open another.
+- An `Idempotency-Key` belongs to the account that sent it, which may use 100,000 in 30 days and
+  then gets 429. Another request under a used key gets 409 `key_reused`, and one that was refused
+  runs again. A key that was saved by a build which kept keys for a day still lasts only that day.
+- Replies are kept in memory for their retries. If that's half full, one of over 2,000 bytes isn't
+  kept. Its retry still saves nothing, but gets 409 `already_done`.
 - An empty file is refused, and so is a replacement that's identical to the file on display.
 - The applicant chooses an exhibit's first kind. A clerk may refile it under another at any time,
   whatever its standing, and the latest refiling stands.

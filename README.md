@@ -57,7 +57,9 @@ for url in $(curl -s $proposal/files/$day | jq -r '.files[].url'); do curl -sOJ 
 ## Routes
 
 P stands for `/proposals/ID`, and E for `P/exhibits/NUMBER`. Dates are the town's, and times are in
-RFC 3339. A write may have an `Idempotency-Key` header, which makes it safe to send again.
+RFC 3339. A write to the record may have an `Idempotency-Key` header, which makes it safe to send
+again for 30 days, restarts included. A repeat gets the first reply, and saves nothing. After 30
+days, it's taken as a new write.
 
 | Anyone | |
 |-|-|
@@ -224,8 +226,9 @@ fixed, and a removed clerk does none of a clerk's work.
 - A refiling's refusals, and which kinds are in use.
 - Which hearings are in a list or are the `set_hearing`, and their order. Also a cancellation's
   reason and time as shown, the reply to setting a hearing, its refusals, and the limit of ten years.
-- That a link gives the version's bytes, that those survive crashes, power losses and a full disk,
-  and that a retry adds nothing.
+- That a link gives the version's bytes, and that those survive crashes, power losses and a full
+  disk.
+- That for 30 days, a retry of any write to the record gets its first reply and adds nothing.
 - That `REMOVE_CLERK` shuts a clerk out. The limits in package.stet let only src/main.stet disable
   an account, and no code enable one.
 - The limits on size and number. test/run.py reaches each of them on the built server, and for that

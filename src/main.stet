@@ -65,6 +65,7 @@ fn serve(max_proposal_bytes: Size) {
   clerk_to_remove = settings.text("REMOVE_CLERK")
   http_config = http.Config {
     max_body: 65_536,
+    max_kept_response: system.no_limit,  // A retry gets its first reply, however long that is.
     staff_role: clerk_role,
     logged_params: ["proposal", "exhibit", "version", "hearing", "id"],
   }
@@ -72,7 +73,8 @@ fn serve(max_proposal_bytes: Size) {
   // Check the settings first, since opening the data may upgrade it, and that can't be undone.
   http_config.validate(host)
   files = attachments.Options { max_bytes_per_owner: max_proposal_bytes }
-  with saved_state.Store = database.open(saved_state.Options { files }) {
+  store_options = saved_state.Options { files, idempotency_key_ttl: 30 * 24h }
+  with saved_state.Store = database.open(store_options) {
     if clerk_to_remove is some(name) { remove_clerk(name) }
     members.add_admin_from_env("CLERK_NAME", "CLERK_PASSWORD", database, clerk_role)
     cores.each(config.core_count(port), _ => {
