@@ -110,6 +110,29 @@ test "a clerk opens a proposal for an applicant, and anyone can find it" with sc
   })
 }
 
+test "a name that looks like an email address is a name like any other" with scenarios {
+  with_server(() => {
+    town = set_up_town()
+    name = each("bob@example.com", "A@B Builders")
+    login = json.object().put("name", name).put("password", "a long password").finish()
+    applicant = as_user("applicant").with_login(anonymous().post("/join", login))
+    start_with_clerk("dana@example.com")
+
+    opened = open_proposal(town.clerk, "Shed", name)
+    expect opened.status() == 201
+    theirs = Town { ..town, path: "/proposals/{opened.text_at("id")}" }
+    expect Town { ..theirs, ann: applicant }.add_exhibit("plan", "a").status() == 201
+    expect theirs.add_exhibit("plan", "b").status() == 403
+
+    in_capitals = open_proposal(town.clerk, "Shed", name.replace("bob", "BOB").replace("ui", "UI"))
+    expect (in_capitals.status(), in_capitals.text_at("applicant")) == (201, name)
+    expect open_proposal(town.clerk, "Shed", "carol@example.com").status() == 400
+
+    for_a_clerk = open_proposal(town.clerk, "Shed", "dana@example.com")
+    expect for_a_clerk.status() == 400 and for_a_clerk.contains("a clerk can't be an applicant")
+  })
+}
+
 test "a proposal needs the town's rules, and fixes its time zone" with scenarios {
   with_server(() => {
     clerk = log_in("clerk")
@@ -1336,8 +1359,9 @@ test "the last clerk can be removed, and the settings can add another" with scen
 test "a name that was never a clerk's stops the start, and changes no account" with scenarios {
   with_server(() => {
     town = set_up_town()
+    _ = sign_up("bob@example.com")
     kill()
-    name = each("ann", "nobody", "dana")
+    name = each("ann", "bob@example.com", "nobody", "dana")
     stopped =
       scenarios.run_command("CLERK_NAME=dana CLERK_PASSWORD='dana password' REMOVE_CLERK={name}")
     expect stopped.exit_code == 2 and stopped.stderr.contains("REMOVE_CLERK")
