@@ -30,7 +30,7 @@ There are none.
 
 ## Other rules
 - A clerk opens each proposal, for an applicant who has an account and isn't a clerk. The
-  applicant's account name is public.
+  name is matched ignoring case, and shown as they joined under it.
 - A version is on display from when its upload is saved, by the machine's clock. A withdrawal takes
   effect when it's recorded. If a file was unavailable before that, the clerk records an outage.
 - The service doesn't notice its own downtime. Until the clerk records an outage the days count,

@@ -20,6 +20,10 @@ Starting with `REMOVE_CLERK=NAME` removes that clerk for good, even the last one
 their login stop working, their name stays taken, and all that they recorded stands. Naming them
 again does nothing, and a name that was never a clerk's stops the start. No request removes a clerk.
 
+An applicant's name is public, and proves nothing. Anyone can join under any name that's free, even
+someone else's email address, since the service sends no mail and confirms no address. So before
+opening a proposal, the clerk should ask the applicant which name they joined under.
+
 With curl and jq:
 
 ```sh

@@ -11,3 +11,5 @@ limits src/main.stet
   // A clerk is removed only at the start, and for good.
   only src/main may use members.disable, members.allowed_by_app
   nobody may use members.enable, members.set_role, members.remove_account, members.delete_account
+  // This skips a name that looks like an email address until it's confirmed, and here none ever is.
+  nobody may use members.Members.by_name

@@ -45,7 +45,7 @@ fn sign_in(request: http.SignInRequest) -> auth.SignIn<Text> {
 // them. It keeps its role, which shows that the name was a clerk's.
 fn remove_clerk(name: Str) {
   database.change(rules.no_caller(), (_, tx) => {
-    if tx.members.by_name(name) is not some(clerk) or clerk.role < clerk_role {
+    if tx.members.any_by_name(name) is not some(clerk) or clerk.role < clerk_role {
       fail settings.invalid("REMOVE_CLERK", "no clerk has ever had that name")
     }
 

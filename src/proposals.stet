@@ -31,8 +31,10 @@ fn open(clerk: Staff<Text>, request: Request, new: NewProposal) -> Response {
       fail error.conflict("the town's rules have to be set first", code: "no_town_rules")
     }
 
+    named = tx.members.any_by_name(new.applicant)
+    applicant = error.check_field("applicant", named, "has no account")
+
     // A clerk would be ruling on their own replacements.
-    applicant = error.check_field("applicant", tx.members.by_name(new.applicant), "has no account")
     error.check(applicant.role < clerk_role, "a clerk can't be an applicant")
 
     id = tx.new_id()
