@@ -636,6 +636,100 @@ test "anyone can page through the revisions, which don't name their clerk" with 
   })
 }
 
+// Changes that name the rules they started from
+
+fn town_tag() -> Text { anonymous().get("/town").header("etag") }
+
+fn revise_from(clerk: TestClient, tag: Str, rules: Str) -> Reply {
+  clerk.with_header("if-match", tag).put("/town", rules)
+}
+
+fn latest_revision() -> Int {
+  anonymous().get("/town/revisions").int_at("revisions.0.revision")
+}
+
+fn with_a_study(rules: Str) -> Text { rules.replace(`"plan":10`, `"plan":10,"study":5`) }
+
+test "one clerk can't undo another's holiday without having seen it" with scenarios {
+  with_server(() => {
+    town = display_plan_on_1_march([])
+    start_with_clerk("dana")
+    dana = log_in("dana")
+    tag = town.clerk.get("/town").header("etag")
+    expect dana.get("/town").header("etag") == tag
+
+    with_holiday = ten_day_rules(["2027-03-16"])
+    first = revise_from(town.clerk, tag, with_holiday)
+    expect first.status() == 200 and first.header("etag") != tag
+    expect refusal(revise_from(dana, tag, with_a_study(ten_day_rules([]))))
+      == (412, "rules_changed")
+    expect (latest_revision(), town.earliest_hearing()) == (2, "2027-03-23")
+
+    kill()
+    start([])
+    expect revise_from(dana, first.header("etag"), with_a_study(with_holiday)).status() == 200
+  })
+}
+
+test "of the changes that race from the same rules, just one is saved" with scenarios {
+  with_server(() => {
+    town = display_plan_on_1_march([])
+    tag = town_tag()
+    replies = simulate(only: [], () => tasks.map_index(3, i => {
+      revise_from(town.clerk, tag, rules_asking(11 + i))
+    }))
+
+    expect replies.map(reply => reply.status()).sorted() == [200, 412, 412]
+    kept = anonymous().get("/town").body
+    expect replies.any(reply => reply.body == kept) and latest_revision() == 2
+
+    town.revise(ten_day_rules([]))
+    expect refusal(revise_from(town.clerk, tag, rules_asking(20))) == (412, "rules_changed")
+  })
+}
+
+test "a retry of an accepted change gets its first reply, though its tag is old" with scenarios {
+  with_server(() => {
+    town = display_plan_on_1_march([])
+    (tag, clerk) = (town_tag(), town.with_key("k1").clerk)
+    first = revise_from(clerk, tag, rules_asking(11))
+    town.revise(rules_asking(12))
+
+    kill()
+    start([])
+    again = revise_from(clerk, tag, rules_asking(11))
+    expect status_and_body(again) == (200, first.body)
+    expect again.header("etag") == first.header("etag") and latest_revision() == 3
+  })
+}
+
+test "If-Match has to be * or list the present tag, and needs the town to have rules"
+    with scenarios {
+  with_server(() => {
+    clerk = log_in("clerk")
+    for too_soon in ["*", `"0"`, `""`] {
+      expect refusal(revise_from(clerk, too_soon, town_rules)) == (412, "rules_changed")
+    }
+
+    tag = clerk.put("/town", town_rules).header("etag")
+    for wrong in ["", `"*"`, `"other"`, "W/{tag}", "{tag.trim_chars("\"")}"] {
+      expect refusal(revise_from(clerk, wrong, town_rules)) == (412, "rules_changed")
+    }
+
+    expect revise_from(clerk, `"other", ` + tag, town_rules).status() == 200
+    expect revise_from(clerk, "*", town_rules).status() == 200
+    expect latest_revision() == 3
+  })
+}
+
+test "without If-Match, no other condition refuses a change of rules" with scenarios {
+  with_server(() => {
+    clerk = set_up_town().clerk
+    (name, value) = each(("if-none-match", "*"), ("if-unmodified-since", "yesterday"))
+    expect clerk.with_header(name, value).put("/town", town_rules).status() == 200
+  })
+}
+
 // Setting and cancelling a hearing
 
 fn at_march(date: Int, after_midnight: Duration) -> Moment { midnight(date - 1) + after_midnight }
