@@ -730,6 +730,56 @@ test "without If-Match, no other condition refuses a change of rules" with scena
   })
 }
 
+type Editor = Int where 0 <= it <= 2
+
+type RulesStep =
+  | read(Editor)
+  | send_change(Editor)
+  | put_first_rules_back
+  | step_clock_back
+  | interrupt(Interruption)
+
+type RulesSteps = List<RulesStep> where it.size <= 20
+
+test "a change that names its rules is saved just if nobody has revised them" (steps: RulesSteps)
+    with scenarios {
+  set_time_limit(5m)
+  with_server(() => {
+    var clerk = set_up_town(rules_asking(10)).clerk
+
+    // `saved` has every revision's rules. `seen` has the one that each editor last saw, and its
+    // tag.
+    var saved: List<Text> = [rules_asking(10)], seen = List.filled(3, (1, town_tag()))
+    for at, step in steps + [:read(0), :send_change(0), :send_change(1)] {
+      match step {
+        :read(editor) => seen[editor] = (saved.size, town_tag())
+        :send_change(editor) => {
+          rules = rules_asking(11 + at)
+          reply = revise_from(clerk, seen[editor].1, rules)
+          if seen[editor].0 == saved.size {
+            expect reply.status() == 200
+            saved.push(rules)
+            seen[editor] = (saved.size, reply.header("etag"))
+          } else {
+            expect refusal(reply) == (412, "rules_changed")
+          }
+        }
+        :put_first_rules_back => {
+          expect clerk.put("/town", saved[0]).status() == 200
+          saved.push(saved[0])
+        }
+        :step_clock_back => move_clock(-30s)
+        :interrupt(how) => {
+          interrupt(how)
+          clerk = log_in("clerk")
+        }
+      }
+
+      expect latest_revision() == saved.size and saved.last() == anonymous().get("/town").body
+    }
+  })
+}
+
 // Setting and cancelling a hearing
 
 fn at_march(date: Int, after_midnight: Duration) -> Moment { midnight(date - 1) + after_midnight }
