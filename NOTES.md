@@ -27,6 +27,7 @@ There are none.
 16. Refiling never gains or loses an exhibit a qualifying day.
 17. Every refiling stays listed, and the record keeps which clerk made it.
 18. A retry within 30 days adds nothing to the record.
+19. A change of rules that names the rules it started from never overwrites newer ones.
 
 ## Other rules
 - A clerk opens each proposal, for an applicant who has an account and isn't a clerk. The
@@ -79,6 +80,8 @@ There are none.
 - While the clock is behind an earlier revision of the rules, a change of the display weekdays, or
   one that takes a holiday off the list, gets 503 `clock_behind`. Any other change is saved. A
   revision that's dated before an earlier one is in force no sooner than that one.
+- `If-Match` may list several tags. One that's weak or has no quotes matches nothing, and nor does an
+  empty header. Its 412 comes after a 400 for bad rules, and before a 409 or a 503.
 - A change of rules that's saved exactly at midnight comes after that day has begun. Likewise,
   anything that's saved exactly at a hearing's `starts_at` comes after the hearing has begun.
 - A hearing may be set for later today. The latest is ten years from now to the moment, counted by

@@ -106,6 +106,18 @@ days, it's taken as a new write.
 - Display periods, hearing days, and days that haven't begun follow the latest rules, except for a
   hearing that has begun.
 
+`GET /town` and an accepted `PUT /town` give an `ETag`, which changes with every revision. Send it
+back as `If-Match`, so as not to undo another clerk's change. If the rules have been revised since,
+the change gets 412 `rules_changed` and saves nothing, so read them again and redo it. `*` matches
+any rules, and nothing matches before the town has some. Without the header, the last change wins.
+This adds a holiday safely:
+
+```sh
+curl -fsS $at/town -o rules.json --etag-save rules.tag
+jq '.holidays += ["2027-03-16"]' rules.json |
+  curl -s -X PUT $at/town --oauth2-bearer $clerk -H "If-Match: $(cat rules.tag)" --json @-
+```
+
 A file may have 200 MiB, an exhibit 100 versions, and a proposal 200 exhibits and 3 GiB in all.
 
 ## Hearings
@@ -233,6 +245,7 @@ fixed, and a removed clerk does none of a clerk's work.
 - That a link gives the version's bytes, and that those survive crashes, power losses and a full
   disk.
 - That for 30 days, a retry of any write to the record gets its first reply and adds nothing.
+- That a change of rules with `If-Match` is saved only if it names the present ones.
 - That `REMOVE_CLERK` shuts a clerk out. The limits in package.stet let only src/main.stet disable
   an account, and no code enable one.
 - The limits on size and number. test/run.py reaches each of them on the built server, and for that

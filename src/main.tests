@@ -712,7 +712,7 @@ test "If-Match has to be * or list the present tag, and needs the town to have r
     }
 
     tag = clerk.put("/town", town_rules).header("etag")
-    for wrong in ["", `"*"`, `"other"`, "W/{tag}", "{tag.trim_chars("\"")}"] {
+    for wrong in [" ", `"*"`, `"other"`, "W/{tag}", "{tag.trim_chars("\"")}"] {
       expect refusal(revise_from(clerk, wrong, town_rules)) == (412, "rules_changed")
     }
 

@@ -6,7 +6,7 @@ import server/http { Anyone, Request, Response, Staff }
 import server/verbs { Verbs }
 import ./calendar { Revision, TownRules }
 import ./paging
-import ./state { database }
+import ./state { database, State }
 
 pub fn add_routes(edit router: http.Router<Text>) {
   router.read("GET /town", show)
@@ -14,8 +14,22 @@ pub fn add_routes(edit router: http.Router<Text>) {
   router.write("PUT /town", revise)
 }
 
-fn show(_: Anyone, request: Request) -> TownRules {
-  database.read(request, state => error.found(state.town_rules()))
+// The tag has the latest revision's time as well as its number, since a number is used again after
+// the data is restored from a backup.
+fn present_version(state: State) -> http.Version? {
+  number = state.revisions.size()
+  latest = try state.revisions.get(number)
+  http.Version { tag: "{number}-{latest.recorded_at.ms()}" }
+}
+
+// Fails with 404 until a clerk has set the rules.
+fn present_rules(state: State) -> Response {
+  http.json_of(200, error.found(state.town_rules()))
+    .header("etag", error.found(present_version(state)).etag())
+}
+
+fn show(_: Anyone, request: Request) -> Response {
+  database.read(request, state => present_rules(state))
 }
 
 data RevisionView { revision: Int, recorded_at: Moment, rules: TownRules }
@@ -36,7 +50,12 @@ fn list_revisions(_: Anyone, request: Request, wanted: paging.Wanted) -> Revisio
 
 fn revise(clerk: Staff<Text>, request: Request, rules: TownRules) -> Response {
   _ = error.check_field("time_zone", tzdata.load(rules.time_zone), "must be an IANA time zone")
+  has_condition = request.header("if-match") is not none
   database.write(request, clerk, (state, tx) => {
+    if has_condition and request.check_preconditions(present_version(state)) is not :full {
+      fail error.new(412, "If-Match doesn't name the town's present rules", code: "rules_changed")
+    }
+
     if not state.can_date_rules(rules, tx.now) {
       fail error.with_client_message(
         error.unavailable("the clock is behind the town's rules", code: "clock_behind"),
@@ -46,6 +65,6 @@ fn revise(clerk: Staff<Text>, request: Request, rules: TownRules) -> Response {
 
     revision = Revision { rules: Frozen.of(rules), recorded_at: tx.now, clerk: tx.user_id }
     state.revisions.insert(state.revisions.size() + 1, revision)
-    http.json_of(200, rules)
+    present_rules(state)
   })
 }
