@@ -1332,6 +1332,62 @@ test "a refiling doesn't spoil a hearing that has begun, even if the old kind th
   })
 }
 
+// The cause of a delay
+
+// Returns the earliest hearing, and then each exhibit that delays it with its cause.
+fn Town.delays(self) -> Text {
+  report = @read("/hearing")
+  delays = List.filled_by(report.int_at("delayed_by.size"), at => {
+    report.json_at("delayed_by.{at}.exhibit") + " " + report.text_at("delayed_by.{at}.cause")
+  })
+
+  "{@earliest_hearing()}: {delays.join(", ")}"
+}
+
+test "an outage that delays a hearing is named as the cause" with scenarios {
+  with_server(() => {
+    town = display_site_plan_on_1_march()
+    go_to_march(4)
+    from = `"from":"2027-03-04T09:00:00-05:00"`
+    mistyped = town.report_outage(from + `,"until":"2072-03-04T10:00:00-05:00"`).text_at("id")
+    expect town.delays() == "null: 1 outage"
+    _ = town.clerk.post("/outages/{mistyped}/retraction", `{"reason":"Wrong year"}`)
+    expect town.delays() == "2027-03-16: 1 display_period"
+
+    _ = town.report_outage(from + `,"until":"2027-03-04T10:00:00-05:00"`)
+    expect town.delays() == "2027-03-23: 1 outage"
+    _ = town.report_outage(`"from":"2027-03-04T11:00:00-05:00"`)
+    expect town.delays() == "null: 1 outage_with_no_end"
+  })
+}
+
+test "an outage that costs a day, but no hearing day, isn't the cause" with scenarios {
+  with_server(() => {
+    go_to_march(1)
+    town = set_up_town(rules_with(all_kinds))
+    _ = town.add_exhibit("photo", "a")
+    _ = town.report_outage(`"from":"2027-03-03T09:00:00-05:00","until":"2027-03-03T10:00:00-05:00"`)
+    expect town.last_day_needed() == "2027-03-05"
+    expect town.delays() == "2027-03-09: 1 display_period"
+  })
+}
+
+test "each exhibit has its own cause, and a hearing day that has gone is nobody's" with scenarios {
+  with_server(() => {
+    town = display_site_plan_on_1_march()
+    _ = (town.add_exhibit("traffic_study", "b"), town.add_exhibit("photo", "c"))
+    _ = town.report_outage(town.scope() + `,"exhibit":1,` + hour_on_4_march)
+    go_to_march(16)
+    expect town.delays() == "2027-03-23: 1 outage, 2 display_period"
+    go_to_march(17)
+    expect town.delays() == "2027-03-23: "
+
+    _ = town.withdraw(3, 1, "awaiting_replacement")
+    _ = town.report_outage(`"from":"2027-03-17T14:00:00Z","until":"2072-03-17T15:00:00Z"`)
+    expect town.delays() == "null: 2 outage, 3 awaiting_replacement"
+  })
+}
+
 // Lists of hearings
 
 fn hearings_in(page: Reply) -> List<Text> {
