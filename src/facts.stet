@@ -275,6 +275,29 @@ pub spec fn delays(state: State, id: Id, calendar: Calendar, hearing: Int) -> Bo
     }
 }
 
+// The day would qualify if there had been no outages.
+pub spec fn would_qualify(state: State, id: Id, day: Day, cutoff: Cutoff) -> Bool {
+  day.is_display_day
+    and (every moment: Moment {
+      if day.start <= moment < day.end { shows_any(state, id, moment, cutoff) }
+    })
+    and every version: Int {
+      if upload_of(state, id, version, cutoff) is some(upload) and upload.displayed_at > day.start {
+        has_change(state, id, version, :minor)
+      }
+    }
+}
+
+// Without its outages, the exhibit would have had its period by some open day before `hearing`.
+pub spec fn would_serve_sooner(state: State, id: Id, calendar: Calendar, hearing: Int) -> Bool {
+  needed = period(state, id, cutoff: none) else return false
+  any at in calendar.today..hearing {
+    is_open(calendar, at)
+      and calendar.days.first_items(at).count(day => would_qualify(state, id, day, cutoff: none))
+        >= needed
+  }
+}
+
 // An upcoming hearing is a forecast from the whole record.
 pub spec fn cutoff_for(starts_at: Moment, now: Moment) -> Cutoff {
   if starts_at <= now { starts_at } else { none }

@@ -2085,7 +2085,7 @@ type Action =
   | withdraw(exhibit: Pick, is_dropped: Bool)
   | refile(exhibit: Pick)
   | report_outage(covering: Covering, from: (DaysAway, Edge), until: (DaysAway, Edge)?)
-  | end_outage(outage: Pick, until: (DaysAway, Edge))
+  | end_outage(outage: Pick, until: (DaysAway, Edge), is_year_mistyped: Bool)
   | retract_outage(Pick)
   | set_hearing(proposal: Proposal, days_after_earliest: Pick, at: Edge)
   | cancel_hearing(Pick)
@@ -2225,9 +2225,9 @@ fn Trial.act(edit self, action: Action) {
         })
       }
     }
-    :end_outage(pick, end) => {
+    :end_outage(pick, end, is_year_mistyped) => {
       if @model.outages.is_empty() { return }
-      until = @moment(end)
+      until = @moment(end) + if is_year_mistyped { 45 * 365 * day } else { 0s }
       edit outage = @model.outages[pick % @model.outages.size]
       status = if outage.until is not none { 409 } else if until <= outage.from { 400 } else { 200 }
       ending = json.object().put("until", until).finish()

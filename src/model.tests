@@ -15,7 +15,8 @@ pub fn midnight(day: Int) -> Moment {
   date_of(day).start_of_day() + if 13 < day <= 251 { 4h } else { 5h }
 }
 
-// The tests' periods and outages are short, so what hasn't happened in this many days never will.
+// The tests' periods are short, and an outage lasts for days or else for decades. So what hasn't
+// happened in this many days won't in ten years.
 const horizon = 90
 
 // What the routes should reply
@@ -232,9 +233,14 @@ fn Model.allows(self, exhibit: Exhibit, hearing: Int) -> Bool {
   @last_day_needed(exhibit) is some(last) and last < hearing
 }
 
-fn Model.cause(self, exhibit: Exhibit) -> Str {
+// `missed` is the last hearing day before the earliest hearing.
+fn Model.cause(self, exhibit: Exhibit, missed: Int) -> Str {
   if exhibit.standing == "awaiting_replacement" { return "awaiting_replacement" }
-  if @last_day_needed(exhibit) is none { "outage_with_no_end" } else { "display_period" }
+  if @last_day_needed(exhibit) is none and @outages_of(exhibit).any(it => it.until is none) {
+    return "outage_with_no_end"
+  }
+
+  if Model { ..self, outages: [] }.allows(exhibit, missed) { "outage" } else { "display_period" }
 }
 
 fn Model.progress(self, exhibit: Exhibit) -> Progress {
@@ -339,11 +345,16 @@ pub fn Model.hearing(self, proposal: Size) -> Hearing {
   }
 
   // An exhibit that rules out the last hearing day to be missed rules out the earlier ones too.
-  delaying = exhibits.filter(exhibit => missed is some(day) and not @allows(exhibit, day))
+  delayed_by = exhibits.filter_map(exhibit => {
+    day = try missed
+    if @allows(exhibit, day) { return none }
+    Delay { exhibit: exhibit.number, cause: @cause(exhibit, day) }
+  })
+
   Hearing {
     today: date_of(@today),
     earliest_hearing: hearing.map(day => date_of(day)),
-    delayed_by: delaying.map(exhibit => Delay { exhibit: exhibit.number, cause: @cause(exhibit) }),
+    delayed_by,
     exhibits: exhibits.map(exhibit => @progress(exhibit)),
     set_hearing: @list_hearings(proposal).hearings.filter(it => it.status != "cancelled").first(),
   }

@@ -138,8 +138,20 @@ spec fn is_earliest(state: State, proposal: Text, calendar: Calendar, limit: Int
     and every at in 0..limit { not facts.is_allowed(state, proposal, calendar, at) }
 }
 
+// The display period is blamed only for a delay that there would be with no outages at all.
+spec fn Delay.is_true(self, state: State, proposal: Text, calendar: Calendar, limit: Int) -> Bool {
+  (id, days) = ((proposal, @exhibit), calendar.days)
+  (@cause is :awaiting_replacement)
+      == facts.has_standing(state, id, :awaiting_replacement, cutoff: none)
+    and match @cause {
+      :display_period => not facts.would_serve_sooner(state, id, calendar, limit)
+      :outage_with_no_end => not facts.has_served(state, id, days, days.size, cutoff: none)
+      :awaiting_replacement => true
+    }
+}
+
 // The report gives the earliest hearing, each exhibit's progress, and just the exhibits that delay
-// it.
+// it, each with a true cause.
 spec fn HearingView.is_true(
   self,
   state: State,
@@ -151,6 +163,7 @@ spec fn HearingView.is_true(
     and is_earliest(state, proposal, calendar, limit)
     and calendar.days.get(limit)?.date == @earliest_hearing
     and (every progress in @exhibits { progress.is_true(state, proposal, calendar) })
+    and (every delay in @delayed_by { delay.is_true(state, proposal, calendar, limit) })
     and every number: Int {
       id = (proposal, number)
       (any progress in @exhibits { progress.exhibit == number })
@@ -194,6 +207,7 @@ fn assess_on(
         and progresses[at].is_true(state, proposal, calendar)
     }
 
+    invariant every delay in delayed_by { delay.is_true(state, proposal, calendar, limit) }
     invariant every delay in delayed_by {
       any at in 0..index {
         schedule.is_delaying[at] and delay.exhibit == records[at].number
