@@ -120,6 +120,17 @@ jq '.holidays += ["2027-03-16"]' rules.json |
 
 A file may have 200 MiB, an exhibit 100 versions, and a proposal 200 exhibits and 3 GiB in all.
 
+## Delays
+
+Each exhibit in `delayed_by` has a `cause`, which is the first of these that fits:
+
+| | |
+|-|-|
+| `awaiting_replacement` | It's withdrawn, and the hearing has to wait for it |
+| `outage_with_no_end` | It has such an outage, and can't serve its period |
+| `outage` | Without its outages, it would be ready for a sooner hearing day, from today on. That's one before `earliest_hearing`, or in the next ten years if that's null |
+| `display_period` | It needs more days, and would even with no outages |
+
 ## Hearings
 
 A hearing's notice holds when its date is a hearing day, some exhibit isn't dropped, and every
@@ -202,6 +213,9 @@ the rows mean.
   years would, or no exhibit is left.
 - An exhibit is in `delayed_by` exactly when there are sooner hearing days, from today on, and it
   isn't ready for any of them.
+- A delay's `cause` is `awaiting_replacement` exactly when its exhibit is. It's `outage` only if the
+  exhibit would be ready for a sooner hearing day without its outages, and `display_period` only if
+  it wouldn't. It's `outage_with_no_end` only if the period isn't served in the next ten years.
 - Each exhibit's kind, standing, period, count and last day needed are right, and `E/days` says
   "counts" of just the days that do. Its kind is that of its latest refiling, if it has one.
 - A hearing is shown with its stored time and place, its date in the town, and its status. Unless
@@ -236,8 +250,10 @@ fixed, and a removed clerk does none of a clerk's work.
 **Only tested:**
 - That a valid request is accepted and saves what it asked for, and that each route passes on the
   right path and time and writes its reply as JSON.
-- A delay's `cause`, `awaits_ruling`, the reason that a day didn't count, titles and links, and the
-  lists of rulings, withdrawals, outages, proposals and revisions.
+- When a period isn't served in ten years, that its `cause` is `outage_with_no_end` just if one of
+  the exhibit's outages has no end.
+- `awaits_ruling`, the reason that a day didn't count, titles and links, and the lists of rulings,
+  withdrawals, outages, proposals and revisions.
 - The order of the exhibits, versions and refilings in `P/exhibits` and `E`.
 - A refiling's refusals, and which kinds are in use.
 - Which hearings are in a list or are the `set_hearing`, and their order. Also a cancellation's

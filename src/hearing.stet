@@ -87,6 +87,18 @@ fn Exhibit.first_chance(self, days: [Day], today: Size) -> Size {
   }
 }
 
+pub fn Exhibit.without_outages(self) -> Exhibit {
+  Exhibit { ..self, history: History { versions: @history.versions } }
+}
+
+// Returns whether it's ready for some hearing day from today on that comes before `hearing`.
+pub fn Exhibit.is_ready_before(self, days: [Day], today: Size, hearing: Size) -> Bool {
+  require today <= days.size, hearing <= days.size
+  claim result == any at in today..hearing { is_open(days, today, at) and @is_ready(days, at) }
+
+  @first_chance(days, today) < hearing
+}
+
 // `is_delaying` has an item for each exhibit.
 pub data Schedule { hearing: Size?, is_delaying: List<Bool> }
 

@@ -23,7 +23,7 @@ pub fn add_routes(edit router: http.Router<Text>) {
   router.read("GET /proposals/:proposal/exhibits/:exhibit/days", list_days)
 }
 
-type Cause = display_period | outage_with_no_end | awaiting_replacement
+type Cause = display_period | outage | outage_with_no_end | awaiting_replacement
 
 data Delay { exhibit: Int, title: Text, cause: Cause }
 
@@ -49,22 +49,34 @@ data HearingView {
 
 HearingView is Json { writes_null = true }
 
-fn cause_of_delay(exhibit: hearing.Exhibit, progress: Progress) -> Cause {
+// `limit` is the position of the earliest hearing, or else the calendar's size.
+fn cause_of_delay(
+  exhibit: hearing.Exhibit,
+  progress: Progress,
+  calendar: Calendar,
+  limit: Size,
+) -> Cause {
   if exhibit.standing is :awaiting_replacement { return :awaiting_replacement }
   has_open_outage = exhibit.history.outages.any(outage => outage.until is none)
   if has_open_outage and progress.last_day_needed is none {
     :outage_with_no_end
+  } else if exhibit.without_outages().is_ready_before(calendar.days, calendar.today, limit) {
+    :outage
   } else {
     :display_period
   }
 }
 
-// The exhibit that's scheduled has the qualifying days, the period and the standing that its rows
-// do.
+// The exhibit that's scheduled has the qualifying days, with its outages and without them, the
+// period and the standing that its rows do.
 spec fn is_true(exhibit: hearing.Exhibit, state: State, id: Id) -> Bool {
   (every day: Day {
     counting.qualifies(exhibit.history, day) == facts.qualifies(state, id, day, cutoff: none)
   })
+    and (every day: Day {
+      counting.qualifies(exhibit.without_outages().history, day)
+        == facts.would_qualify(state, id, day, cutoff: none)
+    })
     and facts.period(state, id, cutoff: none) == exhibit.period
     and every standing: Standing {
       facts.has_standing(state, id, standing, cutoff: none) == (exhibit.standing == standing)
@@ -138,13 +150,15 @@ spec fn is_earliest(state: State, proposal: Text, calendar: Calendar, limit: Int
     and every at in 0..limit { not facts.is_allowed(state, proposal, calendar, at) }
 }
 
-// The display period is blamed only for a delay that there would be with no outages at all.
+// The display period is blamed only for a delay that there would be with no outages at all, and an
+// outage only for one that there wouldn't.
 spec fn Delay.is_true(self, state: State, proposal: Text, calendar: Calendar, limit: Int) -> Bool {
   (id, days) = ((proposal, @exhibit), calendar.days)
   (@cause is :awaiting_replacement)
       == facts.has_standing(state, id, :awaiting_replacement, cutoff: none)
     and match @cause {
       :display_period => not facts.would_serve_sooner(state, id, calendar, limit)
+      :outage => facts.would_serve_sooner(state, id, calendar, limit)
       :outage_with_no_end => not facts.has_served(state, id, days, days.size, cutoff: none)
       :awaiting_replacement => true
     }
@@ -185,7 +199,7 @@ fn assess_on(
   Calendar { days, today } = calendar
   exhibits = records.map(found => exhibit_to_schedule(state, proposal, found))
   schedule = hearing.schedule(exhibits, days, today)
-  spec limit = schedule.hearing else days.size
+  limit = schedule.hearing else days.size
   prove every at in 0..days.size {
     hearing.is_allowed(exhibits, days, today, at) == facts.is_allowed(state, proposal, calendar, at)
   } by {
@@ -222,8 +236,10 @@ fn assess_on(
 
     progress = progress_of(state, proposal, found, exhibits[index], calendar)
     if schedule.is_delaying[index] {
-      cause = cause_of_delay(exhibits[index], progress)
-      delayed_by.push(Delay { exhibit: found.number, title: found.exhibit.title, cause })
+      cause = cause_of_delay(exhibits[index], progress, calendar, limit)
+      delay = Delay { exhibit: found.number, title: found.exhibit.title, cause }
+      proof cause_is_true(delay, exhibits[index], progress, state, proposal, calendar, limit)
+      delayed_by.push(delay)
     }
 
     progresses.push(progress)

@@ -465,6 +465,11 @@ pub fn history(
     counting.qualifies(result, day) == facts.qualifies(state, (proposal, found.number), day, cutoff)
   }
 
+  claim every day: Day {
+    counting.qualifies(History { versions: result.versions }, day)
+      == facts.would_qualify(state, (proposal, found.number), day, cutoff)
+  }
+
   versions = found.versions.map(version => Version {
     displayed_at: version.upload.displayed_at,
     change: version.change(),

@@ -49,3 +49,42 @@ proof fn delays_agree(
   claim exhibit.delays(calendar.days, calendar.today, limit)
     == facts.delays(state, id, calendar, limit)
 }
+
+proof fn sooner_days_agree(
+  exhibit: hearing.Exhibit,
+  state: State,
+  id: Id,
+  calendar: Calendar,
+  limit: Size,
+) {
+  require is_true(exhibit, state, id), exhibit.standing is :displayed
+  require calendar.today <= calendar.days.size, limit <= calendar.days.size
+  claim exhibit.without_outages().is_ready_before(calendar.days, calendar.today, limit)
+    == facts.would_serve_sooner(state, id, calendar, limit)
+
+  prove every at in 0..=calendar.days.size {
+    exhibit.without_outages().days_before(calendar.days, at) == calendar.days.first_items(at)
+      .count(day => facts.would_qualify(state, id, day, cutoff: none))
+  }
+}
+
+proof fn cause_is_true(
+  delay: Delay,
+  exhibit: hearing.Exhibit,
+  progress: Progress,
+  state: State,
+  proposal: Text,
+  calendar: Calendar,
+  limit: Size,
+) {
+  require is_true(exhibit, state, (proposal, delay.exhibit))
+  require progress.exhibit == delay.exhibit, progress.is_true(state, proposal, calendar)
+  require calendar.today <= calendar.days.size, limit <= calendar.days.size
+  require exhibit.delays(calendar.days, calendar.today, limit)
+  require delay.cause == cause_of_delay(exhibit, progress, calendar, limit)
+  claim delay.is_true(state, proposal, calendar, limit)
+
+  if exhibit.standing is :displayed {
+    sooner_days_agree(exhibit, state, (proposal, delay.exhibit), calendar, limit)
+  }
+}
