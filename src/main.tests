@@ -1947,6 +1947,49 @@ test "a proposal has at most 200 exhibits, and an exhibit 100 versions" with sce
   })
 }
 
+// A place in a file, which is counted round again if it's past the end.
+type Offset = Int where 0 <= it < 1 << 20
+type Bit = Int where 0 <= it <= 7
+type Damage = flip(Offset, Bit) | flip_from_end(Offset, Bit) | cut(Offset) | add(u8) | repeat_start
+
+fn damaged(whole: [u8], damage: Damage) -> List<u8> {
+  var bytes = copy whole
+  match damage {
+    :flip(at, bit) => bytes[at % whole.size] ^= u8(1 << bit)
+    :flip_from_end(back, bit) => bytes[whole.size - 1 - back % whole.size] ^= u8(1 << bit)
+    :cut(at) => bytes.truncate(at % whole.size)
+    :add(byte) => bytes.push(byte)
+    :repeat_start => for at in 0..65_536 { bytes[65_536 + at] = whole[at] }
+  }
+
+  bytes
+}
+
+test "however a stored file is damaged, it never downloads as if it were whole" (damage: Damage)
+    with scenarios {
+  set_time_limit(5m)
+  with_server(() => {
+    town = set_up_town()
+    contents = List.filled_by(25_000, line => "{line.zero_pad(5)}\n").join("")
+    url = town.add_exhibit("plan", contents).text_at("versions.0.url")
+    tag = anonymous().get(url).header("etag")
+    stored = scenarios.main_host().edit_disk(disk => {
+      disk.files.keys().first_where(path => path.contains("blobs/") and not path.contains("/-"))
+        else panic("the upload is stored")
+    })
+
+    whole = scenarios.read_file_bytes(stored) else panic("it was just listed")
+    scenarios.write_file(stored, damaged(whole, damage))
+    resuming = anonymous().with_header("if-range", tag).with_header("range", "bytes=0-")
+    for client in [anonymous(), resuming] {
+      expect client.get(url).end is :status(503) | :truncated
+    }
+
+    scenarios.write_file(stored, whole)
+    expect status_and_body(anonymous().get(url)) == (200, contents)
+  })
+}
+
 // test/run.py reaches the real limit.
 fn small_main() -> u8 {
   serve(10) catch e { panic("the server failed: {e}") }
