@@ -28,6 +28,7 @@ There are none.
 17. Every refiling stays listed, and the record keeps which clerk made it.
 18. A retry within 30 days adds nothing to the record.
 19. A change of rules that names the rules it started from never overwrites newer ones.
+20. A damaged file never downloads as if it were whole.
 
 ## Other rules
 - A clerk opens each proposal, for an applicant who has an account and isn't a clerk. The
@@ -36,7 +37,10 @@ There are none.
   effect when it's recorded. If a file was unavailable before that, the clerk records an outage.
 - The service doesn't notice its own downtime. Until the clerk records an outage the days count,
   even if the server was off for the whole period. So do those of a file that's lost or damaged on
-  disk, whose link gets 503. The applicant can upload the same file again once it's withdrawn.
+  disk. The applicant can upload the same file again once it's withdrawn.
+- A file's link gets 503 if it's lost, has the wrong size, or is damaged in its first 64 KiB. The
+  service has no supported way to know of later damage before its reply begins. So `GET` and `HEAD`
+  then get 200, and the download breaks off before the damage. README.md's command finds such files.
 - While the clock is behind a proposal's opening, or its last upload or withdrawal, that proposal
   takes no more of either. They get 503 `clock_behind`, and can be sent again. A step back of up to
   a minute, while the server runs, refuses nothing.

@@ -55,7 +55,7 @@ curl -s $proposal/hearings --oauth2-bearer $clerk --json '{"starts_at": "'$date'
 # A resident looks up the hearing, and downloads the files as they stood on a day.
 curl -s $proposal/hearing
 day=$(TZ=America/New_York date +%F)
-for url in $(curl -s $proposal/files/$day | jq -r '.files[].url'); do curl -sOJ $at$url; done
+for url in $(curl -s $proposal/files/$day | jq -r '.files[].url'); do curl -fsSOJ --remove-on-error $at$url; done
 ```
 
 ## Routes
@@ -150,6 +150,23 @@ stood just before `starts_at`:
 - Corrections about the time before it count, whenever they're made. They are outages with their
   ends and retractions, rulings on earlier replacements, and forgotten holidays that take away a
   display day.
+
+## A damaged file
+
+A file that's damaged on disk never downloads whole, but its link may still get 200, and then break
+off. So a link's status doesn't show that it's sound. This downloads each file that a proposal has
+on display, and names those that fail or don't match their SHA-256:
+
+```sh
+today=$(curl -fsS $proposal/hearing | jq -r .today)
+curl -fsS $proposal/files/$today | jq -r '.files[] | "\(.sha256) \(.url) \(.exhibit), \(.filename)"' |
+  while read -r sum url name; do
+    [ "$(curl -fs $at$url | sha256sum)" = "$sum  -" ] || echo "Bad: exhibit $name"
+  done
+```
+
+A bad file's days go on counting, so the clerk should record an outage for its exhibit. Then restore
+its copy in `DATA`/blobs from a backup, or withdraw it so that the applicant can upload it again.
 
 ## A wrong clock
 
@@ -260,6 +277,7 @@ fixed, and a removed clerk does none of a clerk's work.
   reason and time as shown, the reply to setting a hearing, its refusals, and the limit of ten years.
 - That a link gives the version's bytes, and that those survive crashes, power losses and a full
   disk.
+- That a damaged file never downloads whole. test/damage.py runs the command above on one.
 - That for 30 days, a retry of any write to the record gets its first reply and adds nothing.
 - That a change of rules with `If-Match` is saved only if it names the present ones.
 - That `REMOVE_CLERK` shuts a clerk out. The limits in package.stet let only src/main.stet disable
