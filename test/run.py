@@ -92,6 +92,7 @@ def pile_up_revisions(clerk, rules, path):
     assert call("GET", f"{path}/hearing")["earliest_hearing"] == report["earliest_hearing"]
     call("GET", f"{path}/exhibits/1/days")
     assert len(call("GET", f"{path}/files/{report['today']}")["files"]) == MAX_EXHIBITS
+    assert call("PUT", "/town", largest, clerk, 412, {**as_json, "If-Match": '"1"'})["error"] == "rules_changed"
     page = call("GET", "/town/revisions?limit=200")
     assert page["revisions"][0]["revision"] == 3_001 and page["revisions"][0]["rules"]["holidays"] == holidays
 
@@ -137,7 +138,7 @@ def main():
         clerk, ann, rules, path = open_proposal()
         new_exhibit = f"{path}/exhibits?title=Plan&kind=plan&filename=plan.pdf"
         largest = os.urandom(1 << 20) * (MAX_FILE_BYTES >> 20)
-        call("POST", new_exhibit, largest, ann, 201)
+        first_reply = call("POST", new_exhibit, largest, ann, 201, {"Idempotency-Key": "k1"})
         send("POST", new_exhibit, None, ann, 413, {"Content-Length": str(MAX_FILE_BYTES + 1)})
         with ThreadPoolExecutor(4) as pool:
             list(pool.map(lambda _: call("POST", new_exhibit, b"first", ann, 201), range(1, MAX_EXHIBITS)))
@@ -148,6 +149,7 @@ def main():
         server.kill()
         server.wait()
         server = start()
+        assert call("POST", new_exhibit, largest, ann, 201, {"Idempotency-Key": "k1"}) == first_reply
         uploaded_on = datetime.date.fromisoformat(last["versions"][-1]["displayed_at"][:10])
         files = call("GET", f"{path}/files/{uploaded_on}")["files"]
         assert len(files) == MAX_EXHIBITS and files[1]["version"] == MAX_VERSIONS
@@ -162,12 +164,14 @@ def main():
         refile_everything(clerk, rules, path)
         set_the_farthest_hearing(clerk, path)
 
-        # An outage with no end makes it search the whole calendar for every exhibit.
-        call("POST", "/outages", {"from": "2000-01-01T00:00:00Z", "reason": "Flood"}, clerk, 201)
-        began = time.monotonic()
-        report = call("GET", f"{path}/hearing")
-        print(f"the longest search took {time.monotonic() - began:.3f} s")
-        assert report["earliest_hearing"] is None and len(report["delayed_by"]) == MAX_EXHIBITS
+        # An outage that ends too late, or never, makes it search the whole calendar for every exhibit.
+        for until, cause in [("9999-01-01T00:00:00Z", "outage"), (None, "outage_with_no_end")]:
+            call("POST", "/outages", {"from": "2000-01-01T00:00:00Z", "until": until, "reason": "Flood"}, clerk, 201)
+            began = time.monotonic()
+            report = call("GET", f"{path}/hearing")
+            print(f"the longest search took {time.monotonic() - began:.3f} s")
+            assert report["earliest_hearing"] is None
+            assert [delay["cause"] for delay in report["delayed_by"]] == [cause] * MAX_EXHIBITS
 
         fill_a_proposal(clerk, ann, largest)
 
