@@ -57,6 +57,7 @@ fn cause_of_delay(
   limit: Size,
 ) -> Cause {
   if exhibit.standing is :awaiting_replacement { return :awaiting_replacement }
+  if exhibit.history.outages.is_empty() { return :display_period }
   has_open_outage = exhibit.history.outages.any(outage => outage.until is none)
   if has_open_outage and progress.last_day_needed is none {
     :outage_with_no_end
