@@ -61,11 +61,6 @@ proof fn sooner_days_agree(
   require calendar.today <= calendar.days.size, limit <= calendar.days.size
   claim exhibit.without_outages().is_ready_before(calendar.days, calendar.today, limit)
     == facts.would_serve_sooner(state, id, calendar, limit)
-
-  prove every at in 0..=calendar.days.size {
-    exhibit.without_outages().days_before(calendar.days, at) == calendar.days.first_items(at)
-      .count(day => facts.would_qualify(state, id, day, cutoff: none))
-  }
 }
 
 proof fn cause_is_true(
