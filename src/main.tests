@@ -8,6 +8,9 @@ import server/scenarios {
   Reply, TestClient, anonymous, as_user, day, kill, move_clock, start, wait,
 }
 import ./model { Model, date_of, midnight }
+import ./scenes/helpers/town_rules {
+  Rules, put_rules, short_rules, tuesday_rules, week, working_days,
+}
 
 const clerk_settings = ["CLERK_NAME=clerk", "CLERK_PASSWORD=clerk password"]
 
@@ -22,11 +25,6 @@ fn try_log_in(name: Str) -> Reply {
 }
 
 fn log_in(name: Str) -> TestClient { as_user(name).with_login(try_log_in(name)) }
-
-const town_rules = `{"time_zone":"America/New_York","display_periods":{"plan":3,"study":5},`
-  + `"display_weekdays":["monday","tuesday","wednesday","thursday","friday"],`
-  + `"hearing_weekdays":["monday","tuesday","wednesday","thursday","friday"],`
-  + `"holidays":["2027-03-17"]}`
 
 // Accounts
 
@@ -43,14 +41,14 @@ test "a new password replaces the old one" with scenarios {
 
 test "only a clerk sets the town's rules, and anyone can read them" with scenarios {
   with_server(() => {
-    expect anonymous().put("/town", town_rules).status() == 401
-    expect sign_up("ann").put("/town", town_rules).status() == 403
+    expect put_rules(anonymous(), short_rules).status() == 401
+    expect put_rules(sign_up("ann"), short_rules).status() == 403
     expect anonymous().get("/town").status() == 404
-    expect log_in("clerk").put("/town", town_rules).status() == 200
+    expect put_rules(log_in("clerk"), short_rules).status() == 200
 
     kill()
     start([])
-    expect anonymous().get("/town").body == town_rules
+    expect anonymous().get("/town").body == short_rules.json()
   })
 }
 
@@ -58,16 +56,15 @@ test "rules that make no sense are refused" with scenarios {
   with_server(() => {
     clerk = log_in("clerk")
     mistakes = [
-      ("America/New_York", "Mars/Olympus"),
-      (`"plan":3`, `"plan":0`),
-      (`"plan":3,"study":5`, ""),
-      (`["monday","tuesday","wednesday","thursday","friday"]`, "[]"),
-      ("2027-03-17", "2027-02-30"),
+      Rules { ..short_rules, time_zone: "Mars/Olympus" },
+      short_rules.asking("plan", 0),
+      Rules { ..short_rules, display_periods: Map() },
+      Rules { ..short_rules, display_weekdays: [] },
+      Rules { ..short_rules, hearing_weekdays: [] },
+      Rules { ..short_rules, holidays: ["2027-02-30"] },
     ]
 
-    for (right, wrong) in mistakes {
-      expect clerk.put("/town", town_rules.replace(right, wrong)).status() == 400
-    }
+    for rules in mistakes { expect put_rules(clerk, rules).status() == 400 }
   })
 }
 
@@ -80,9 +77,9 @@ fn open_proposal(clerk: TestClient, title: Str, applicant: Str) -> Reply {
   clerk.post("/proposals", json.object().put("title", title).put("applicant", applicant).finish())
 }
 
-fn set_up_town(rules: Str = town_rules) -> Town {
+fn set_up_town(rules: Rules = short_rules) -> Town {
   (clerk, ann) = (log_in("clerk"), sign_up("ann"))
-  expect clerk.put("/town", rules).status() == 200
+  expect put_rules(clerk, rules).status() == 200
   id = open_proposal(clerk, "Barn", "ann").text_at("id")
   Town { clerk, ann, path: "/proposals/{id}" }
 }
@@ -137,10 +134,10 @@ test "a proposal needs the town's rules, and fixes its time zone" with scenarios
   with_server(() => {
     clerk = log_in("clerk")
     expect open_proposal(clerk, "Barn", "ann").text_at("error") == "no_town_rules"
-    in_utc = town_rules.replace("America/New_York", "UTC")
-    expect clerk.put("/town", in_utc).status() == 200
+    in_utc = Rules { ..short_rules, time_zone: "UTC" }
+    expect put_rules(clerk, in_utc).status() == 200
     _ = set_up_town()
-    expect clerk.put("/town", in_utc).status() == 409
+    expect put_rules(clerk, in_utc).status() == 409
   })
 }
 
@@ -186,8 +183,8 @@ test "a kind of exhibit that's in use can't leave the town's rules" with scenari
   with_server(() => {
     town = set_up_town()
     _ = town.add_exhibit("plan", "a")
-    expect town.clerk.put("/town", town_rules.replace(`"plan":3,`, "")).status() == 409
-    expect town.clerk.put("/town", town_rules.replace(`,"study":5`, "")).status() == 200
+    expect put_rules(town.clerk, short_rules.without("plan")).status() == 409
+    expect put_rules(town.clerk, short_rules.without("study")).status() == 200
   })
 }
 
@@ -508,7 +505,7 @@ test "new rules apply to an exhibit that's already on display" with scenarios {
   with_server(() => {
     town = set_up_town()
     _ = town.add_exhibit("plan", "a")
-    _ = town.clerk.put("/town", town_rules.replace("2027-03-17", "2027-03-02"))
+    _ = put_rules(town.clerk, Rules { ..short_rules, holidays: ["2027-03-02"] })
     expect town.earliest_hearing() == "2027-03-08"
   })
 }
@@ -520,25 +517,15 @@ fn go_to(moment: Moment) { move_clock(moment - server_time()) }
 // Moves the clock to 09:00 in the town.
 fn go_to_march(date: Int) { go_to(at_march(date, 9h)) }
 
-// The town hears on Tuesdays, and asks 10 days of a plan. Monday is weekday 0.
-fn ten_day_rules(holidays: [Str], display_weekdays: [Int] = [0, 1, 2, 3, 4]) -> Text {
-  json.object()
-    .put("time_zone", "America/New_York")
-    .object("display_periods", json.object().put("plan", 10))
-    .put("display_weekdays", weekday_names(display_weekdays))
-    .put("hearing_weekdays", weekday_names([1]))
-    .put("holidays", holidays.map(date => "{date}"))
-    .finish()
-}
-
-fn display_plan_on_1_march(holidays: [Str]) -> Town {
+fn display_site_plan_on_1_march(rules: Rules = tuesday_rules) -> Town {
   go_to_march(1)
-  town = set_up_town(ten_day_rules(holidays))
-  expect town.add_exhibit("plan", "a").status() == 201
+  town = set_up_town(rules)
+  uploaded = town.add_exhibit("site_plan", "a")
+  expect (uploaded.status(), uploaded.json_at("refilings")) == (201, "[]")
   town
 }
 
-fn Town.revise(self, rules: Str) { expect @clerk.put("/town", rules).status() == 200 }
+fn Town.revise(self, rules: Rules) { expect put_rules(@clerk, rules).status() == 200 }
 
 fn Town.last_day_needed(self) -> Text { @read("/hearing").text_at("exhibits.0.last_day_needed") }
 
@@ -549,9 +536,9 @@ fn Town.verdict_on_march(self, date: Int) -> Text {
 
 test "next year's holidays don't bring a hearing forward" with scenarios {
   with_server(() => {
-    town = display_plan_on_1_march(["2027-03-05"])
+    town = display_site_plan_on_1_march(tuesday_rules.with_holiday("2027-03-05"))
     go_to_march(10)
-    town.revise(ten_day_rules(["2028-03-03"]))
+    town.revise(tuesday_rules.with_holiday("2028-03-03"))
     expect town.earliest_hearing() == "2027-03-23"
     expect (town.qualifying_days(), town.last_day_needed()) == (5, "2027-03-16")
     expect town.verdict_on_march(5) == "not_a_display_day"
@@ -560,9 +547,10 @@ test "next year's holidays don't bring a hearing forward" with scenarios {
 
 test "a new display weekday counts only from now on" with scenarios {
   with_server(() => {
-    town = display_plan_on_1_march(["2027-03-05"])
+    rules = tuesday_rules.with_holiday("2027-03-05")
+    town = display_site_plan_on_1_march(rules)
     go_to_march(10)
-    town.revise(ten_day_rules(["2027-03-05"], [0, 1, 2, 3, 4, 5]))
+    town.revise(Rules { ..rules, display_weekdays: working_days + ["saturday"] })
     expect (town.qualifying_days(), town.last_day_needed()) == (5, "2027-03-15")
     expect town.earliest_hearing() == "2027-03-16"
 
@@ -573,12 +561,12 @@ test "a new display weekday counts only from now on" with scenarios {
 
 test "a forgotten holiday can be entered, and that's for good" with scenarios {
   with_server(() => {
-    town = display_plan_on_1_march([])
+    town = display_site_plan_on_1_march()
     go_to_march(10)
     expect town.earliest_hearing() == "2027-03-16"
-    town.revise(ten_day_rules(["2027-03-05"]))
+    town.revise(tuesday_rules.with_holiday("2027-03-05"))
     expect town.earliest_hearing() == "2027-03-23"
-    town.revise(ten_day_rules([]))
+    town.revise(tuesday_rules)
     expect town.earliest_hearing() == "2027-03-23"
 
     kill()
@@ -589,9 +577,13 @@ test "a forgotten holiday can be entered, and that's for good" with scenarios {
 
 test "a weekday that's dropped still counts on the days that had begun" with scenarios {
   with_server(() => {
-    town = display_plan_on_1_march([])
+    town = display_site_plan_on_1_march()
     go_to_march(12)
-    town.revise(ten_day_rules([], [0, 1, 2, 3]))
+    town.revise(Rules {
+      ..tuesday_rules,
+      display_weekdays: working_days.filter(name => name != "friday"),
+    })
+
     expect town.earliest_hearing() == "2027-03-16"
 
     go_to_march(22)
@@ -603,10 +595,10 @@ test "a weekday that's dropped still counts on the days that had begun" with sce
 
 test "a holiday can be taken off the list only until it begins" with scenarios {
   with_server(() => {
-    town = display_plan_on_1_march(["2027-03-12"])
+    town = display_site_plan_on_1_march(tuesday_rules.with_holiday("2027-03-12"))
     (date, hearing) = each((11, "2027-03-16"), (12, "2027-03-23"))
     go_to_march(date)
-    town.revise(ten_day_rules([]))
+    town.revise(tuesday_rules)
     expect town.earliest_hearing() == hearing
   })
 }
@@ -614,10 +606,10 @@ test "a holiday can be taken off the list only until it begins" with scenarios {
 test "anyone can page through the revisions, which don't name their clerk" with scenarios {
   with_server(() => {
     expect anonymous().get("/town/revisions").body == `{"revisions":[],"next":null}`
-    town = display_plan_on_1_march([])
+    town = display_site_plan_on_1_march()
     go_to_march(10)
-    town.revise(ten_day_rules(["2027-03-05"]))
-    town.revise(ten_day_rules([]))
+    town.revise(tuesday_rules.with_holiday("2027-03-05"))
+    town.revise(tuesday_rules)
 
     first = anonymous().get("/town/revisions?limit=2")
     expect (first.int_at("revisions.size"), first.int_at("revisions.0.revision")) == (2, 3)
@@ -627,7 +619,7 @@ test "anyone can page through the revisions, which don't name their clerk" with 
       == `{"revision":2,"recorded_at":"`
         + recorded_at
         + `","rules":`
-        + ten_day_rules(["2027-03-05"])
+        + tuesday_rules.with_holiday("2027-03-05").json()
         + "}"
 
     last = anonymous().get("/town/revisions?limit=2&cursor={first.text_at("next")}")
@@ -640,64 +632,63 @@ test "anyone can page through the revisions, which don't name their clerk" with 
 
 fn town_tag() -> Text { anonymous().get("/town").header("etag") }
 
-fn revise_from(clerk: TestClient, tag: Str, rules: Str) -> Reply {
-  clerk.with_header("if-match", tag).put("/town", rules)
+fn revise_from(clerk: TestClient, tag: Str, rules: Rules) -> Reply {
+  put_rules(clerk.with_header("if-match", tag), rules)
 }
 
 fn latest_revision() -> Int {
   anonymous().get("/town/revisions").int_at("revisions.0.revision")
 }
 
-fn with_a_study(rules: Str) -> Text { rules.replace(`"plan":10`, `"plan":10,"study":5`) }
-
 test "one clerk can't undo another's holiday without having seen it" with scenarios {
   with_server(() => {
-    town = display_plan_on_1_march([])
+    town = display_site_plan_on_1_march()
     start_with_clerk("dana")
     dana = log_in("dana")
     tag = town.clerk.get("/town").header("etag")
     expect dana.get("/town").header("etag") == tag
 
-    with_holiday = ten_day_rules(["2027-03-16"])
+    with_holiday = tuesday_rules.with_holiday("2027-03-16")
     first = revise_from(town.clerk, tag, with_holiday)
     expect first.status() == 200 and first.header("etag") != tag
-    expect refusal(revise_from(dana, tag, with_a_study(ten_day_rules([]))))
+    expect refusal(revise_from(dana, tag, tuesday_rules.asking("survey", 5)))
       == (412, "rules_changed")
     expect (latest_revision(), town.earliest_hearing()) == (2, "2027-03-23")
 
     kill()
     start([])
-    expect revise_from(dana, first.header("etag"), with_a_study(with_holiday)).status() == 200
+    expect revise_from(dana, first.header("etag"), with_holiday.asking("survey", 5)).status() == 200
   })
 }
 
 test "of the changes that race from the same rules, just one is saved" with scenarios {
   with_server(() => {
-    town = display_plan_on_1_march([])
+    town = display_site_plan_on_1_march()
     tag = town_tag()
     replies = simulate(only: [], () => tasks.map_index(3, i => {
-      revise_from(town.clerk, tag, rules_asking(11 + i))
+      revise_from(town.clerk, tag, tuesday_rules.asking("site_plan", 11 + i))
     }))
 
     expect replies.map(reply => reply.status()).sorted() == [200, 412, 412]
     kept = anonymous().get("/town").body
     expect replies.any(reply => reply.body == kept) and latest_revision() == 2
 
-    town.revise(ten_day_rules([]))
-    expect refusal(revise_from(town.clerk, tag, rules_asking(20))) == (412, "rules_changed")
+    town.revise(tuesday_rules)
+    expect refusal(revise_from(town.clerk, tag, tuesday_rules.asking("site_plan", 20)))
+      == (412, "rules_changed")
   })
 }
 
 test "a retry of an accepted change gets its first reply, though its tag is old" with scenarios {
   with_server(() => {
-    town = display_plan_on_1_march([])
+    town = display_site_plan_on_1_march()
     (tag, clerk) = (town_tag(), town.with_key("k1").clerk)
-    first = revise_from(clerk, tag, rules_asking(11))
-    town.revise(rules_asking(12))
+    first = revise_from(clerk, tag, tuesday_rules.asking("site_plan", 11))
+    town.revise(tuesday_rules.asking("site_plan", 12))
 
     kill()
     start([])
-    again = revise_from(clerk, tag, rules_asking(11))
+    again = revise_from(clerk, tag, tuesday_rules.asking("site_plan", 11))
     expect status_and_body(again) == (200, first.body)
     expect again.header("etag") == first.header("etag") and latest_revision() == 3
   })
@@ -708,16 +699,16 @@ test "If-Match has to be * or list the present tag, and needs the town to have r
   with_server(() => {
     clerk = log_in("clerk")
     for too_soon in ["*", `"0"`, `""`] {
-      expect refusal(revise_from(clerk, too_soon, town_rules)) == (412, "rules_changed")
+      expect refusal(revise_from(clerk, too_soon, short_rules)) == (412, "rules_changed")
     }
 
-    tag = clerk.put("/town", town_rules).header("etag")
+    tag = put_rules(clerk, short_rules).header("etag")
     for wrong in [" ", `"*"`, `"other"`, "W/{tag}", "{tag.trim_chars("\"")}"] {
-      expect refusal(revise_from(clerk, wrong, town_rules)) == (412, "rules_changed")
+      expect refusal(revise_from(clerk, wrong, short_rules)) == (412, "rules_changed")
     }
 
-    expect revise_from(clerk, `"other", ` + tag, town_rules).status() == 200
-    expect revise_from(clerk, "*", town_rules).status() == 200
+    expect revise_from(clerk, `"other", ` + tag, short_rules).status() == 200
+    expect revise_from(clerk, "*", short_rules).status() == 200
     expect latest_revision() == 3
   })
 }
@@ -726,7 +717,7 @@ test "without If-Match, no other condition refuses a change of rules" with scena
   with_server(() => {
     clerk = set_up_town().clerk
     (name, value) = each(("if-none-match", "*"), ("if-unmodified-since", "yesterday"))
-    expect clerk.with_header(name, value).put("/town", town_rules).status() == 200
+    expect put_rules(clerk.with_header(name, value), short_rules).status() == 200
   })
 }
 
@@ -745,16 +736,16 @@ test "a change that names its rules is saved just if nobody has revised them" (s
     with scenarios {
   set_time_limit(5m)
   with_server(() => {
-    var clerk = set_up_town(rules_asking(10)).clerk
+    var clerk = set_up_town(tuesday_rules).clerk
 
     // `saved` has every revision's rules. `seen` has the one that each editor last saw, and its
     // tag.
-    var saved: List<Text> = [rules_asking(10)], seen = List.filled(3, (1, town_tag()))
+    var saved: List<Rules> = [tuesday_rules], seen = List.filled(3, (1, town_tag()))
     for at, step in steps + [:read(0), :send_change(0), :send_change(1)] {
       match step {
         :read(editor) => seen[editor] = (saved.size, town_tag())
         :send_change(editor) => {
-          rules = rules_asking(11 + at)
+          rules = tuesday_rules.asking("site_plan", 11 + at)
           reply = revise_from(clerk, seen[editor].1, rules)
           if seen[editor].0 == saved.size {
             expect reply.status() == 200
@@ -765,7 +756,7 @@ test "a change that names its rules is saved just if nobody has revised them" (s
           }
         }
         :put_first_rules_back => {
-          expect clerk.put("/town", saved[0]).status() == 200
+          expect put_rules(clerk, saved[0]).status() == 200
           saved.push(saved[0])
         }
         :step_clock_back => move_clock(-30s)
@@ -775,7 +766,8 @@ test "a change that names its rules is saved just if nobody has revised them" (s
         }
       }
 
-      expect latest_revision() == saved.size and saved.last() == anonymous().get("/town").body
+      expect latest_revision() == saved.size
+        and saved.last()?.json() == anonymous().get("/town").body
     }
   })
 }
@@ -796,7 +788,7 @@ fn refusal(reply: Reply) -> (Int, Text) { (reply.status(), reply.text_at("error"
 
 test "a clerk sets a hearing, and anyone can read it" with scenarios {
   with_server(() => {
-    town = display_plan_on_1_march([])
+    town = display_site_plan_on_1_march()
     expect Town { ..town, clerk: town.ann }.set_hearing(16).status() == 403
     expect Town { ..town, path: "/proposals/unknown" }.set_hearing(16).status() == 404
     expect town.read("/hearings/1").status() == 404
@@ -817,7 +809,7 @@ test "a clerk sets a hearing, and anyone can read it" with scenarios {
 
 test "a hearing needs a place, and a time in the next ten years" with scenarios {
   with_server(() => {
-    town = display_plan_on_1_march([])
+    town = display_site_plan_on_1_march()
     go_to_march(3)
     for starts_at in [
       "2027-02-23T19:00:00-05:00",
@@ -840,7 +832,7 @@ test "a hearing needs a place, and a time in the next ten years" with scenarios 
 
 test "another hearing can be set only once the first has begun" with scenarios {
   with_server(() => {
-    town = display_plan_on_1_march([])
+    town = display_site_plan_on_1_march()
     _ = town.set_hearing(16)
     go_to(at_march(16, 19h - 1s))
     expect refusal(town.set_hearing(23)) == (409, "already_set")
@@ -852,7 +844,7 @@ test "another hearing can be set only once the first has begun" with scenarios {
 
 test "of the hearings that race to be set, just one is" with scenarios {
   with_server(() => {
-    town = display_plan_on_1_march([])
+    town = display_site_plan_on_1_march()
     replies = simulate(only: [], () => tasks.map_index(3, i => town.set_hearing(16 + 7 * i)))
     expect replies.map(reply => reply.status()).sorted() == [201, 409, 409]
     kept = town.read("/hearings/1").body
@@ -867,7 +859,7 @@ fn Town.cancel(self, hearing: Int, reason: Str = "Snow") -> Reply {
 
 test "a clerk cancels a hearing once, and it stays listed as it was set" with scenarios {
   with_server(() => {
-    town = display_plan_on_1_march([])
+    town = display_site_plan_on_1_march()
     set = town.set_hearing(16)
     expect set.json_at("cancellation") == "null"
     expect Town { ..town, clerk: town.ann }.cancel(1).status() == 403
@@ -892,7 +884,7 @@ test "a clerk cancels a hearing once, and it stays listed as it was set" with sc
 
 test "a hearing can't be cancelled once it has begun" with scenarios {
   with_server(() => {
-    town = display_plan_on_1_march([])
+    town = display_site_plan_on_1_march()
     _ = town.set_hearing(16)
     go_to(at_march(16, 19h))
     expect refusal(town.cancel(1)) == (409, "begun")
@@ -901,7 +893,7 @@ test "a hearing can't be cancelled once it has begun" with scenarios {
 
 test "of the cancellations that race for a hearing, just one is kept" with scenarios {
   with_server(() => {
-    town = display_plan_on_1_march([])
+    town = display_site_plan_on_1_march()
     _ = town.set_hearing(16)
     replies = simulate(only: [], () => tasks.map_index(3, i => town.cancel(1, "Reason {i}")))
     expect replies.map(reply => reply.status()).sorted() == [200, 409, 409]
@@ -921,7 +913,7 @@ fn Town.notice(self) -> Text {
 }
 
 fn set_hearing_for_16_march() -> Town {
-  town = display_plan_on_1_march([])
+  town = display_site_plan_on_1_march()
   expect town.set_hearing(16).status() == 201
   town
 }
@@ -930,7 +922,7 @@ const hour_on_4_march = `"from":"2027-03-04T10:00:00-05:00","until":"2027-03-04T
 
 test "a hearing is refused unless its notice would hold" with scenarios {
   with_server(() => {
-    town = display_plan_on_1_march([])
+    town = display_site_plan_on_1_march()
     for reply in [town.set_hearing(9), town.set_hearing(17)] {
       expect refusal(reply) == (409, "not_allowed")
       expect reply.text_at("message").contains("2027-03-16")
@@ -941,7 +933,7 @@ test "a hearing is refused unless its notice would hold" with scenarios {
     expect town.read("/hearing").json_at("set_hearing") == set.body
     expect fields(set, ["hearing", "notice_holds", "on_hearing_day"]) == "1 true true"
     expect set.json_at("exhibits")
-      == `[{"exhibit":1,"title":"The plan","version":1,"standing":"displayed",`
+      == `[{"exhibit":1,"title":"The site_plan","version":1,"standing":"displayed",`
         + `"awaits_ruling":false,"required_days":10,"days_by_hearing":10,"ready":true}]`
     expect refusal(town.set_hearing(each(9, 23))) == (409, "already_set")
   })
@@ -983,7 +975,7 @@ test "an outage spoils an upcoming hearing, and the clerk sets another" with sce
 
 test "a hearing that races with a withdrawal is never set without its notice" with scenarios {
   with_server(() => {
-    town = display_plan_on_1_march([])
+    town = display_site_plan_on_1_march()
     replies = simulate(only: [], () => tasks.map_index(2, i => {
       if i == 0 { town.set_hearing(16) } else { town.withdraw(1, 1, "awaiting_replacement") }
     }))
@@ -999,17 +991,15 @@ test "a hearing that races with a withdrawal is never set without its notice" wi
 
 // A hearing that has begun
 
-fn rules_asking(days: Int) -> Text { ten_day_rules([]).replace(`"plan":10`, "\"plan\":{days}") }
-
 test "nothing that happens after a hearing changes its notice" with scenarios {
   with_server(() => {
     town = set_hearing_for_16_march()
     forecast = town.read("/hearings/1").body
     go_to_march(17)
-    town.revise(rules_asking(20).replace(`["tuesday"]`, `["thursday"]`))
+    town.revise(Rules { ..tuesday_rules.asking("site_plan", 20), hearing_weekdays: ["thursday"] })
     for reply in [
       town.replace(1, "b"),
-      town.add_exhibit("plan", "c"),
+      town.add_exhibit("site_plan", "c"),
       town.withdraw(1, 2, "awaiting_replacement"),
       town.report_outage(`"from":"2027-03-16T19:00:00-04:00"`),
     ] {
@@ -1062,7 +1052,7 @@ test "corrections about the time before a hearing count, whenever they're made" 
     expect town.notice() == "false 9"
     _ = town.clerk.post("/outages/{id}/retraction", `{"reason":"Wrong day"}`)
     expect town.notice() == "true 10"
-    town.revise(ten_day_rules(["2027-03-05"]))
+    town.revise(tuesday_rules.with_holiday("2027-03-05"))
     expect town.notice() == "false 9"
 
     open = town.report_outage(`"from":"2027-03-10T10:00:00-05:00"`).text_at("id")
@@ -1076,7 +1066,7 @@ test "a late exhibit spoils a hearing, unless it's dropped beforehand" with scen
   with_server(() => {
     town = set_hearing_for_16_march()
     go_to_march(10)
-    _ = town.add_exhibit("plan", "b")
+    _ = town.add_exhibit("site_plan", "b")
     names = ["notice_holds", "exhibits.1.days_by_hearing", "exhibits.1.standing"]
     expect fields(town.read("/hearings/1"), names) == `false 3 "displayed"`
 
@@ -1092,7 +1082,7 @@ test "a late exhibit spoils a hearing, unless it's dropped beforehand" with scen
 test "a withdrawal's outcome can't be corrected for a hearing that has begun" with scenarios {
   with_server(() => {
     town = set_hearing_for_16_march()
-    _ = town.add_exhibit("plan", "b")
+    _ = town.add_exhibit("site_plan", "b")
     (first, corrected) =
       each(("dropped", "awaiting_replacement"), ("awaiting_replacement", "dropped"))
     _ = town.withdraw(2, 1, first)
@@ -1109,12 +1099,12 @@ test "a holiday on a hearing's date spoils it only if it's listed beforehand" wi
     (date, expected) =
       each((10, "false false true"), (16, "false false true"), (17, "true true true"))
     go_to_march(date)
-    town.revise(ten_day_rules(["2027-03-16"]))
+    town.revise(tuesday_rules.with_holiday("2027-03-16"))
     names = ["on_hearing_day", "notice_holds", "exhibits.0.ready"]
     expect fields(town.read("/hearings/1"), names) == expected
 
     go_to_march(18)
-    town.revise(ten_day_rules([]))
+    town.revise(tuesday_rules)
     expect fields(town.read("/hearings/1"), names) == expected
   })
 }
@@ -1123,27 +1113,15 @@ test "a hearing goes by the period that was in force as it began" with scenarios
   with_server(() => {
     town = set_hearing_for_16_march()
     go_to_march(15)
-    town.revise(rules_asking(11))
+    town.revise(tuesday_rules.asking("site_plan", 11))
     go_to_march(17)
-    town.revise(rules_asking(10))
+    town.revise(tuesday_rules)
     expect fields(town.read("/hearings/1"), ["notice_holds", "exhibits.0.required_days"])
       == "false 11"
   })
 }
 
 // Refilings
-
-const all_kinds = `"site_plan":10,"traffic_study":15,"photo":3`
-
-// `periods` is the inside of a JSON object.
-fn rules_with(periods: Str) -> Text { ten_day_rules([]).replace(`"plan":10`, periods) }
-
-fn display_site_plan_on_1_march() -> Town {
-  go_to_march(1)
-  town = set_up_town(rules_with(all_kinds))
-  expect town.add_exhibit("site_plan", "a").json_at("refilings") == "[]"
-  town
-}
 
 fn Town.refile(self, exhibit: Int, kind: Str, reason: Str = "Misfiled") -> Reply {
   refiling = json.object().put("kind", kind).put("reason", reason).finish()
@@ -1262,21 +1240,21 @@ test "refilings that arrive together each start from the last one's kind" with s
   })
 }
 
-const without_site_plan = `"traffic_study":15,"photo":3`
-
 test "a kind can leave the town's rules once its last exhibit is refiled" with scenarios {
   with_server(() => {
     town = display_site_plan_on_1_march()
     go_to_march(10)
-    expect town.clerk.put("/town", rules_with(without_site_plan)).status() == 409
+    expect put_rules(town.clerk, tuesday_rules.without("site_plan")).status() == 409
     _ = town.refile(1, "traffic_study")
     if each(false, true) {
       kill()
       start([])
     }
 
-    town.revise(rules_with(without_site_plan))
-    expect town.clerk.put("/town", rules_with(`"photo":3`)).status() == 409
+    town.revise(tuesday_rules.without("site_plan"))
+    expect put_rules(town.clerk, tuesday_rules.without("site_plan").without("traffic_study"))
+        .status()
+      == 409
     expect town.refile(1, "site_plan").status() == 400
     expect town.earliest_hearing() == "2027-03-23"
   })
@@ -1289,7 +1267,7 @@ test "a kind never leaves the town's rules as an exhibit is refiled under it" wi
       if i == 0 {
         town.refile(1, "photo")
       } else {
-        town.clerk.put("/town", rules_with(`"site_plan":10`))
+        put_rules(town.clerk, tuesday_rules.without("photo"))
       }
     }))
 
@@ -1327,7 +1305,7 @@ test "a refiling doesn't spoil a hearing that has begun, even if the old kind th
     go_to_march(17)
     expect town.refile(1, "traffic_study").status() == 201
     expect town.notice_and_period() == `"past" true 10 10`
-    town.revise(rules_with(without_site_plan))
+    town.revise(tuesday_rules.without("site_plan"))
     expect town.notice_and_period() == `"past" true 10 10`
   })
 }
@@ -1364,7 +1342,7 @@ test "an outage that delays a hearing is named as the cause" with scenarios {
 test "an outage that costs a day, but no hearing day, isn't the cause" with scenarios {
   with_server(() => {
     go_to_march(1)
-    town = set_up_town(rules_with(all_kinds))
+    town = set_up_town(tuesday_rules)
     _ = town.add_exhibit("photo", "a")
     _ = town.report_outage(`"from":"2027-03-03T09:00:00-05:00","until":"2027-03-03T10:00:00-05:00"`)
     expect town.last_day_needed() == "2027-03-05"
@@ -1401,9 +1379,9 @@ test "the agenda has the upcoming hearings, soonest first and then as they were 
     with scenarios {
   with_server(() => {
     expect anonymous().get("/hearings").body == `{"hearings":[],"next":null}`
-    town = display_plan_on_1_march([])
+    town = display_site_plan_on_1_march()
     towns = ["A", "B", "C"].map(title => town.with_another_proposal(title))
-    for proposal in towns { _ = proposal.add_exhibit("plan", "a") }
+    for proposal in towns { _ = proposal.add_exhibit("site_plan", "a") }
     (a, b, c) = (towns[0], towns[1], towns[2])
 
     // `tx.now` stands still after a small step back, so these all have the same `recorded_at`.
@@ -1548,11 +1526,11 @@ test "the last clerk can be removed, and the settings can add another" with scen
   with_server(() => {
     town = set_up_town()
     start(["REMOVE_CLERK=CLERK"])
-    expect town.clerk.put("/town", town_rules).status() == 401
-    expect anonymous().get("/town").body == town_rules
+    expect put_rules(town.clerk, short_rules).status() == 401
+    expect anonymous().get("/town").body == short_rules.json()
 
     start_with_clerk("dana", removed: "clerk")
-    expect log_in("dana").put("/town", town_rules).status() == 200
+    expect put_rules(log_in("dana"), short_rules).status() == 200
   })
 }
 
@@ -1568,7 +1546,7 @@ test "a name that was never a clerk's stops the start, and changes no account" w
 
     start([])
     expect town.add_exhibit("plan", "a").status() == 201
-    expect town.clerk.put("/town", town_rules).status() == 200
+    expect put_rules(town.clerk, short_rules).status() == 200
     expect try_log_in("dana").status() == 401
   })
 }
@@ -1610,16 +1588,17 @@ test "a slow clock doesn't let a replacement or a withdrawal rewrite the past" w
 
 test "a slow clock doesn't let a change of rules reach back to past days" with scenarios {
   with_server(() => {
-    town = display_plan_on_1_march(["2027-03-05"])
+    first = tuesday_rules.with_holiday("2027-03-05")
+    town = display_site_plan_on_1_march(first)
     go_to_march(10)
     rules = each(
-      ten_day_rules([]),
-      ten_day_rules(["2027-03-05"], [0, 1, 2, 3, 4, 5]),
-      ten_day_rules(["2027-03-05"], [1, 2, 3, 4]),
+      tuesday_rules,
+      Rules { ..first, display_weekdays: working_days + ["saturday"] },
+      Rules { ..first, display_weekdays: working_days.filter(name => name != "monday") },
     )
 
     town.with_slow_clock(10 * day, slow => {
-      reply = slow.clerk.put("/town", rules)
+      reply = put_rules(slow.clerk, rules)
       expect (reply.status(), reply.text_at("error")) == (503, "clock_behind")
     })
 
@@ -1631,10 +1610,10 @@ test "a slow clock doesn't let a change of rules reach back to past days" with s
 
 test "a holiday can be added while the clock is slow, and that gives back no other" with scenarios {
   with_server(() => {
-    town = display_plan_on_1_march(["2027-03-05"])
+    town = display_site_plan_on_1_march(tuesday_rules.with_holiday("2027-03-05"))
     go_to_march(10)
-    town.revise(ten_day_rules([]))
-    town.with_slow_clock(10 * day, slow => slow.revise(ten_day_rules(["2027-03-08"])))
+    town.revise(tuesday_rules)
+    town.with_slow_clock(10 * day, slow => slow.revise(tuesday_rules.with_holiday("2027-03-08")))
     expect town.qualifying_days() == 4
   })
 }
@@ -1679,10 +1658,10 @@ test "a hearing can still be read if a wrong clock dates an exhibit before its k
     town = set_hearing_for_16_march()
     go_to_march(17)
     for days in [2, 30] {
-      town.revise(ten_day_rules([]).replace(`"plan":10`, `"plan":11,"study":` + "{days}"))
+      town.revise(tuesday_rules.asking("site_plan", 11).asking("survey", days))
     }
 
-    town.with_slow_clock(7 * day, slow => expect slow.add_exhibit("study", "b").status() == 201)
+    town.with_slow_clock(7 * day, slow => expect slow.add_exhibit("survey", "b").status() == 201)
     names = ["notice_holds", "exhibits.0.required_days", "exhibits.1.required_days"]
     expect fields(town.read("/hearings/1"), names) == "true 10 2"
   })
@@ -1695,10 +1674,10 @@ test "a hearing keeps its period if a wrong clock dates a refiling after its old
     _ = town.set_hearing(16)
     go_to_march(17)
     _ = town.refile(1, "traffic_study")
-    town.with_slow_clock(7 * day, slow => slow.revise(rules_with(without_site_plan)))
+    town.with_slow_clock(7 * day, slow => slow.revise(tuesday_rules.without("site_plan")))
     expect town.notice_and_period() == `"past" true 10 10`
 
-    town.revise(rules_with(all_kinds.replace("10", "20")))
+    town.revise(tuesday_rules.asking("site_plan", 20))
     expect town.notice_and_period() == `"past" true 10 10`
   })
 }
@@ -1707,10 +1686,10 @@ test "a kind that came back keeps its new period for a hearing, whatever is refi
     with scenarios {
   with_server(() => {
     town = display_site_plan_on_1_march()
-    town.revise(rules_with(`"site_plan":10`))
+    town.revise(tuesday_rules.without("photo"))
     _ = town.set_hearing(16)
     go_to_march(17)
-    town.revise(rules_with(`"site_plan":10,"photo":20`))
+    town.revise(tuesday_rules.asking("photo", 20))
     town.with_slow_clock(7 * day, slow => expect slow.add_exhibit("photo", "b").status() == 201)
     expect town.read("/hearings/1").int_at("exhibits.1.required_days") == 20
     expect town.refile(2, "site_plan").status() == 201
@@ -1744,7 +1723,7 @@ fn status_and_body(reply: Reply) -> (Int, Text) { (reply.status(), reply.body) }
 test "an upload that's sent again weeks later adds no exhibit" with scenarios {
   with_server(() => {
     go_to_march(1)
-    town = set_up_town(rules_with(all_kinds))
+    town = set_up_town(tuesday_rules)
     first = town.with_key("k1").add_exhibit("site_plan", "a")
     expect town.set_hearing(16).status() == 201
 
@@ -1804,7 +1783,7 @@ fn Town.write_everything(self) -> List<Sent> {
   open_outage = @report_outage(`"from":"2027-02-01T06:00:00Z"`).text_at("id")
   because = `{"reason":"Asked for"}`
   writes = [
-    ("clerk", "PUT", "/town", rules_with(all_kinds)),
+    ("clerk", "PUT", "/town", tuesday_rules.json()),
     ("clerk", "POST", "/proposals", `{"title":"Shed","applicant":"ann"}`),
     ("clerk", "POST", "/outages/{open_outage}/end", `{"until":"2027-02-01T07:00:00Z"}`),
     ("clerk", "POST", "/outages/{open_outage}/retraction", because),
@@ -1838,7 +1817,7 @@ fn Sent.is_for(self, method: Str, route: Str) -> Bool {
 
 test "the retries that are tested cover every route that writes to the record" with scenarios {
   with_server(() => {
-    sent = set_up_town(rules_with(all_kinds)).write_everything()
+    sent = set_up_town(tuesday_rules).write_everything()
     for (method, route) in scenarios.served_routes() {
       if method == "GET" or route is "/join" | "/login" | "/logout" | "/me/password" { continue }
       expect sent.any(write => write.is_for(method, route))
@@ -1874,7 +1853,7 @@ test "for 30 days, a repeat of any write gets its first reply and saves nothing"
     with scenarios {
   set_time_limit(5m)
   with_server(() => {
-    town = set_up_town(rules_with(all_kinds))
+    town = set_up_town(tuesday_rules)
     began = server_time()
     sent = town.write_everything()
     record = stored_record()
@@ -2043,13 +2022,17 @@ fn set_up_applicant(name: Str) -> Customer {
     json.object().put("password", password).put("new_password", password).finish(),
   )
   (clerk, applicant) = (log_in("clerk"), log_in(name))
-  for day_name in weekday_names([1, 2, 3, 4, 5, 6]) {
-    rules =
-      town_rules.replace(`"monday","tuesday","wednesday","thursday","friday"`, json.quote(day_name))
-    _ = clerk.put("/town", rules.replace(`"2027-03-17"`, `"2027-03-17","2027-03-18"`))
+  for name_of_day in week[1..] {
+    rules = Rules {
+      ..short_rules,
+      display_weekdays: [name_of_day],
+      hearing_weekdays: [name_of_day],
+    }
+
+    _ = put_rules(clerk, rules.with_holiday("2027-03-18"))
   }
 
-  _ = clerk.put("/town", town_rules)
+  _ = put_rules(clerk, short_rules)
   id = open_proposal(clerk, "{name}'s barn", name).text_at("id")
   town = Town { clerk, ann: applicant, path: "/proposals/{id}" }
   _ = (
@@ -2176,20 +2159,13 @@ fn Trial.scope(self, covering: Covering) -> (Size?, Int?) {
   }
 }
 
-fn weekday_names(weekdays: [Int]) -> List<Text> {
-  names = ["monday", "tuesday", "wednesday", "thursday", "friday", "saturday", "sunday"]
-  weekdays.map(number => "{names[number]}")
-}
-
-fn rules_json(rules: model.Rules) -> Text {
-  periods = json.object().put("plan", rules.plan_days).put("study", rules.study_days)
-  json.object()
-    .put("time_zone", "America/New_York")
-    .object("display_periods", periods)
-    .put("display_weekdays", weekday_names(rules.display_weekdays))
-    .put("hearing_weekdays", weekday_names(rules.hearing_weekdays))
-    .put("holidays", rules.holidays.map(number => date_of(number)))
-    .finish()
+fn rules_to_send(rules: model.Rules) -> Rules {
+  Rules {
+    display_periods: Map.of_pairs([("plan", rules.plan_days), ("study", rules.study_days)]),
+    display_weekdays: rules.display_weekdays.map(number => week[number]),
+    hearing_weekdays: rules.hearing_weekdays.map(number => week[number]),
+    holidays: rules.holidays.map(number => "{date_of(number)}"),
+  }
 }
 
 // Does it to both the server and the model.
@@ -2206,7 +2182,7 @@ fn Trial.act(edit self, action: Action) {
         holidays: [today + holiday, today + 5],
       })
 
-      expect clerk.put("/town", rules_json(@model.rules)).status() == 200
+      expect put_rules(clerk, rules_to_send(@model.rules)).status() == 200
     }
     :add_exhibit(proposal, is_study) => {
       number = @model.exhibits_of(proposal).size + 1
