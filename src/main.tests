@@ -70,18 +70,23 @@ test "rules that make no sense are refused" with scenarios {
 
 // Proposals
 
-// `path` is that of Ann's proposal.
-data Town { clerk: TestClient, ann: TestClient, path: Text }
+// A clerk, and one proposal with its applicant.
+data Town { clerk: TestClient, applicant: TestClient, path: Text }
+
+// Whatever the clerk or the applicant would send, `client` sends in their place.
+fn Town.sent_by(self, client: TestClient) -> Town {
+  Town { ..self, clerk: client, applicant: client }
+}
 
 fn open_proposal(clerk: TestClient, title: Str, applicant: Str) -> Reply {
   clerk.post("/proposals", json.object().put("title", title).put("applicant", applicant).finish())
 }
 
 fn set_up_town(rules: Rules = short_rules) -> Town {
-  (clerk, ann) = (log_in("clerk"), sign_up("ann"))
+  (clerk, applicant) = (log_in("clerk"), sign_up("ann"))
   expect put_rules(clerk, rules).status() == 200
   id = open_proposal(clerk, "Barn", "ann").text_at("id")
-  Town { clerk, ann, path: "/proposals/{id}" }
+  Town { clerk, applicant, path: "/proposals/{id}" }
 }
 
 fn Town.with_another_proposal(self, title: Str = "Shed") -> Town {
@@ -92,7 +97,7 @@ fn Town.with_another_proposal(self, title: Str = "Shed") -> Town {
 test "a clerk opens a proposal for an applicant, and anyone can find it" with scenarios {
   with_server(() => {
     town = set_up_town()
-    expect open_proposal(town.ann, "Shed", "ann").status() == 403
+    expect open_proposal(town.applicant, "Shed", "ann").status() == 403
     expect open_proposal(town.clerk, "Shed", "nobody").status() == 400
     expect open_proposal(town.clerk, "Shed", "clerk").status() == 400
     expect open_proposal(town.clerk, " ", "ann").status() == 400
@@ -117,9 +122,9 @@ test "a name that looks like an email address is a name like any other" with sce
 
     opened = open_proposal(town.clerk, "Shed", name)
     expect opened.status() == 201
-    theirs = Town { ..town, path: "/proposals/{opened.text_at("id")}" }
-    expect Town { ..theirs, ann: applicant }.add_exhibit("plan", "a").status() == 201
-    expect theirs.add_exhibit("plan", "b").status() == 403
+    theirs = Town { ..town, applicant, path: "/proposals/{opened.text_at("id")}" }
+    expect theirs.add_exhibit("plan", "a").status() == 201
+    expect theirs.sent_by(town.applicant).add_exhibit("plan", "b").status() == 403
 
     in_capitals = open_proposal(town.clerk, "Shed", name.replace("bob", "BOB").replace("ui", "UI"))
     expect (in_capitals.status(), in_capitals.text_at("applicant")) == (201, name)
@@ -144,7 +149,11 @@ test "a proposal needs the town's rules, and fixes its time zone" with scenarios
 // Exhibits
 
 fn Town.add_exhibit(self, kind: Str, contents: Str) -> Reply {
-  @ann.post("{@path}/exhibits?title=The+{kind}&kind={kind}&filename={kind}.pdf", contents, :text)
+  @applicant.post(
+    "{@path}/exhibits?title=The+{kind}&kind={kind}&filename={kind}.pdf",
+    contents,
+    :text,
+  )
 }
 
 fn Town.read(self, path: Str) -> Reply { anonymous().get("{@path}{path}") }
@@ -170,9 +179,9 @@ test "an applicant uploads an exhibit, and anyone can download it" with scenario
 test "an upload is refused if it's someone else's, empty, or of an unknown kind" with scenarios {
   with_server(() => {
     town = set_up_town()
-    expect Town { ..town, ann: sign_up("bo") }.add_exhibit("plan", "a").status() == 403
-    expect Town { ..town, ann: town.clerk }.add_exhibit("plan", "a").status() == 403
-    expect Town { ..town, ann: anonymous() }.add_exhibit("plan", "a").status() == 401
+    expect town.sent_by(sign_up("bo")).add_exhibit("plan", "a").status() == 403
+    expect town.sent_by(town.clerk).add_exhibit("plan", "a").status() == 403
+    expect town.sent_by(anonymous()).add_exhibit("plan", "a").status() == 401
     expect town.add_exhibit("plan", "").status() == 400
     expect town.add_exhibit("poem", "a").status() == 400
     expect town.read("/exhibits").int_at("exhibits.size") == 0
@@ -191,7 +200,7 @@ test "a kind of exhibit that's in use can't leave the town's rules" with scenari
 // Replacements
 
 fn Town.replace(self, exhibit: Int, contents: Str) -> Reply {
-  @ann.post("{@path}/exhibits/{exhibit}/versions?filename=revised.pdf", contents, :text)
+  @applicant.post("{@path}/exhibits/{exhibit}/versions?filename=revised.pdf", contents, :text)
 }
 
 fn Town.classify(self, exhibit: Int, version: Int, change: Str) -> Reply {
@@ -219,11 +228,11 @@ test "only the applicant replaces, and only a clerk classifies a replacement" wi
   with_server(() => {
     town = set_up_town()
     _ = town.add_exhibit("plan", "first")
-    expect Town { ..town, ann: sign_up("bo") }.replace(1, "second").status() == 403
+    expect town.sent_by(sign_up("bo")).replace(1, "second").status() == 403
     expect town.replace(2, "second").status() == 404
     expect town.replace(1, "first").text_at("error") == "unchanged"
     expect town.replace(1, "second").status() == 201
-    expect Town { ..town, clerk: town.ann }.classify(1, 2, "minor").status() == 403
+    expect town.sent_by(town.applicant).classify(1, 2, "minor").status() == 403
     expect town.classify(1, 1, "minor").text_at("error") == "not_a_replacement"
     expect town.classify(1, 3, "minor").status() == 404
   })
@@ -252,7 +261,7 @@ test "a withdrawn version stays in the record, and an upload puts the exhibit ba
   with_server(() => {
     town = set_up_town()
     _ = town.add_exhibit("plan", "first")
-    expect Town { ..town, clerk: town.ann }.withdraw(1, 1, "dropped").status() == 403
+    expect town.sent_by(town.applicant).withdraw(1, 1, "dropped").status() == 403
     expect town.withdraw(1, 1, "awaiting_replacement").text_at("standing") == "awaiting_replacement"
     expect town.withdraw(1, 1, "dropped").text_at("standing") == "dropped"
     expect town.read("/exhibits/1/versions/1/file").body == "first"
@@ -296,13 +305,13 @@ test "a clerk records an outage, ends it once, and may retract it" with scenario
     expect anonymous().get("/outages").json_at("outages.0.until") == "null"
 
     ending = `{"until":"2027-03-01T07:00:00Z"}`
-    expect town.ann.post("/outages/{id}/end", ending).status() == 403
+    expect town.applicant.post("/outages/{id}/end", ending).status() == 403
     expect town.clerk.post("/outages/{id}/end", ending.replace("T07", "T06")).status() == 400
     expect town.clerk.post("/outages/{id}/end", ending).status() == 200
     expect town.clerk.post("/outages/{id}/end", ending).status() == 409
 
     retraction = `{"reason":"Wrong day"}`
-    expect town.ann.post("/outages/{id}/retraction", retraction).status() == 403
+    expect town.applicant.post("/outages/{id}/retraction", retraction).status() == 403
     expect town.clerk.post("/outages/{id}/retraction", retraction).status() == 200
     expect town.clerk.post("/outages/{id}/retraction", retraction).status() == 409
     expect anonymous().get("/outages").text_at("outages.0.retraction.reason") == "Wrong day"
@@ -360,7 +369,7 @@ test "an outage has to be a clerk's, and of something that exists" with scenario
     town = set_up_town()
     _ = town.add_exhibit("plan", "first")
     from = `"from":"2027-03-01T06:00:00Z",`
-    expect Town { ..town, clerk: town.ann }.report_outage(from + town.scope()).status() == 403
+    expect town.sent_by(town.applicant).report_outage(from + town.scope()).status() == 403
     expect town.report_outage(from + `"until":"2027-03-01T06:00:00Z"`).status() == 400
     expect town.report_outage(from + `"proposal":"unknown"`).status() == 400
     expect town.report_outage(from + `"exhibit":1`).status() == 400
@@ -789,7 +798,7 @@ fn refusal(reply: Reply) -> (Int, Text) { (reply.status(), reply.text_at("error"
 test "a clerk sets a hearing, and anyone can read it" with scenarios {
   with_server(() => {
     town = display_site_plan_on_1_march()
-    expect Town { ..town, clerk: town.ann }.set_hearing(16).status() == 403
+    expect town.sent_by(town.applicant).set_hearing(16).status() == 403
     expect Town { ..town, path: "/proposals/unknown" }.set_hearing(16).status() == 404
     expect town.read("/hearings/1").status() == 404
 
@@ -862,7 +871,7 @@ test "a clerk cancels a hearing once, and it stays listed as it was set" with sc
     town = display_site_plan_on_1_march()
     set = town.set_hearing(16)
     expect set.json_at("cancellation") == "null"
-    expect Town { ..town, clerk: town.ann }.cancel(1).status() == 403
+    expect town.sent_by(town.applicant).cancel(1).status() == 403
     expect (town.cancel(2).status(), town.cancel(1, " ").status()) == (404, 400)
 
     go_to(at_march(16, 19h - 1s))
@@ -1194,8 +1203,8 @@ test "a refiling has to be a clerk's, with a reason, and to another of the town'
     with scenarios {
   with_server(() => {
     town = display_site_plan_on_1_march()
-    expect Town { ..town, clerk: town.ann }.refile(1, "photo").status() == 403
-    expect Town { ..town, clerk: anonymous() }.refile(1, "photo").status() == 401
+    expect town.sent_by(town.applicant).refile(1, "photo").status() == 403
+    expect town.sent_by(anonymous()).refile(1, "photo").status() == 401
     expect town.refile(1, "elevation").status() == 400
     for reason in ["", " ", "a".repeat(2_001)] {
       expect town.refile(1, "photo", reason).status() == 400
@@ -1505,7 +1514,7 @@ test "a removed clerk is shut out for good, and what they recorded stands" with 
     _ = (town.add_exhibit("plan", "first"), town.replace(1, "second"), town.replace(1, "third"))
     name = each("dana", "dana@example.com")
     start_with_clerk(name)
-    dana = Town { ..town, clerk: log_in(name) }
+    dana = town.sent_by(log_in(name))
     expect dana.classify(1, 2, "minor").status() == 201
 
     // She's removed, named again, and then set as the clerk to add.
@@ -1558,7 +1567,7 @@ fn Town.with_slow_clock(self, behind: Duration, act: fn(Town)) {
   kill()
   move_clock(-behind)
   start([])
-  act(Town { ..self, clerk: log_in("clerk"), ann: log_in("ann") })
+  act(Town { ..self, clerk: log_in("clerk"), applicant: log_in("ann") })
   move_clock(behind)
 }
 
@@ -1637,7 +1646,7 @@ test "a proposal takes no upload or withdrawal until the clock has passed its la
     record = town.read("/exhibits").body
     for reply in [
       town.add_exhibit("plan", "b"),
-      town.replace_once(1),
+      town.with_key("k1").replace(1, "draft 1"),
       town.withdraw(1, 1, "dropped"),
     ] {
       expect (reply.status(), reply.text_at("error")) == (503, "clock_behind")
@@ -1647,7 +1656,7 @@ test "a proposal takes no upload or withdrawal until the clock has passed its la
     expect other.add_exhibit("plan", "c").status() == 201
 
     move_clock(24h)
-    expect town.replace_once(1).int_at("versions.size") == 2
+    expect town.with_key("k1").replace(1, "draft 1").int_at("versions.size") == 2
     expect town.withdraw(1, 2, "dropped").status() == 201
   })
 }
@@ -1714,7 +1723,7 @@ fn Town.with_key(self, key: Str) -> Town {
   Town {
     ..self,
     clerk: @clerk.with_header("idempotency-key", key),
-    ann: @ann.with_header("idempotency-key", key),
+    applicant: @applicant.with_header("idempotency-key", key),
   }
 }
 
@@ -1800,7 +1809,7 @@ fn Town.write_everything(self) -> List<Sent> {
   List.filled_by(writes.size, at => {
     (by, method, path, body) = writes[at]
     key = "key-{at}"
-    reply = send_with_key(if by == "ann" { @ann } else { @clerk }, key, method, path, body)
+    reply = send_with_key(if by == "ann" { @applicant } else { @clerk }, key, method, path, body)
     expect reply.status() is 200 | 201
     Sent { by, method, path, body, key, reply }
   })
@@ -1877,11 +1886,8 @@ test "for 30 days, a repeat of any write gets its first reply and saves nothing"
 
 // Failures, limits and hostile callers
 
-fn Town.replace_once(self, draft: Int) -> Reply {
-  Town { ..self, ann: @ann.with_header("idempotency-key", "key-{draft}") }.replace(
-    1,
-    "draft {draft}",
-  )
+fn Town.send_draft(self, draft: Int) -> Reply {
+  @with_key("key-{draft}").replace(1, "draft {draft}")
 }
 
 // This runs many times, with a crash, a power loss, a full disk or a failed sync at each write.
@@ -1891,7 +1897,7 @@ test "whatever fails, an acknowledged version is kept and a retry doesn't add an
   with_server(() => {
     town = set_up_town()
     _ = town.add_exhibit("plan", "first")
-    replies = simulate(() => tasks.map_index(2, draft => town.replace_once(draft)))
+    replies = simulate(() => tasks.map_index(2, draft => town.send_draft(draft)))
 
     versions = town.read("/exhibits/1").int_at("versions.size")
     saved = List.filled_by(versions, at => town.read("/exhibits/1/versions/{at + 1}/file").body)
@@ -1900,7 +1906,7 @@ test "whatever fails, an acknowledged version is kept and a retry doesn't add an
       if reply.end is :status(201) { expect saved.has("draft {draft}") }
     }
 
-    for draft in 0..2 { expect town.replace_once(draft).status() == 201 }
+    for draft in 0..2 { expect town.send_draft(draft).status() == 201 }
     expect town.read("/exhibits/1").int_at("versions.size") == 3
   })
 }
@@ -1909,7 +1915,7 @@ test "an upload that's still arriving at midnight doesn't earn the new day" with
   with_server(() => {
     town = set_up_town()
     wait(19h + 59m)
-    slow = Town { ..town, ann: town.ann.with_slow_body(2m).with_timeout(5m) }
+    slow = town.sent_by(town.applicant.with_slow_body(2m).with_timeout(5m))
     expect slow.add_exhibit("plan", "a".repeat(100)).status() == 201
     expect town.earliest_hearing() == "2027-03-08"
   })
@@ -2034,7 +2040,7 @@ fn set_up_applicant(name: Str) -> Customer {
 
   _ = put_rules(clerk, short_rules)
   id = open_proposal(clerk, "{name}'s barn", name).text_at("id")
-  town = Town { clerk, ann: applicant, path: "/proposals/{id}" }
+  town = Town { clerk, applicant, path: "/proposals/{id}" }
   _ = (
     town.add_exhibit("plan", "{name} 1"),
     town.replace(1, "{name} 2"),
@@ -2138,8 +2144,8 @@ fn Trial.wait(edit self, until: Wait) {
   @model.go_to(max(wanted, @model.now + 4s))
   move_clock(@model.now - server_time())
   if @model.today != today {
-    (clerk, ann) = (log_in("clerk"), log_in("ann"))  // Sessions expire.
-    @towns = @towns.map(town => Town { ..town, clerk, ann })
+    (clerk, applicant) = (log_in("clerk"), log_in("ann"))  // Sessions expire.
+    @towns = @towns.map(town => Town { ..town, clerk, applicant })
   }
 }
 
