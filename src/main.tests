@@ -8,6 +8,15 @@ import server/scenarios {
   Reply, TestClient, anonymous, as_user, day, kill, move_clock, start, wait,
 }
 import ./model { Model, date_of, midnight }
+import ./scenes/helpers/replies { fields, hearings_in, refusal, status_and_body }
+import ./scenes/helpers/running {
+  Interruption, at_march, go_to, go_to_march, interrupt, log_in, server_time, sign_up,
+  start_with_clerk, try_log_in,
+}
+import ./scenes/helpers/towns {
+  Town, display_site_plan_on_1_march, hour_on_4_march, open_proposal, set_hearing_for_16_march,
+  set_up_town,
+}
 import ./scenes/helpers/town_rules {
   Rules, put_rules, short_rules, tuesday_rules, week, working_days,
 }
@@ -15,16 +24,6 @@ import ./scenes/helpers/town_rules {
 const clerk_settings = ["CLERK_NAME=clerk", "CLERK_PASSWORD=clerk password"]
 
 fn with_server(scenario: fn()) { scenarios.run(main, settings: clerk_settings, scenario) }
-
-fn sign_up(name: Str) -> TestClient {
-  as_user(name).with_login(anonymous().post("/join", "name={name}&password={name}+password", :form))
-}
-
-fn try_log_in(name: Str) -> Reply {
-  anonymous().post("/login", "name={name}&password={name}+password", :form)
-}
-
-fn log_in(name: Str) -> TestClient { as_user(name).with_login(try_log_in(name)) }
 
 // Accounts
 
@@ -69,30 +68,6 @@ test "rules that make no sense are refused" with scenarios {
 }
 
 // Proposals
-
-// A clerk, and one proposal with its applicant.
-data Town { clerk: TestClient, applicant: TestClient, path: Text }
-
-// Whatever the clerk or the applicant would send, `client` sends in their place.
-fn Town.sent_by(self, client: TestClient) -> Town {
-  Town { ..self, clerk: client, applicant: client }
-}
-
-fn open_proposal(clerk: TestClient, title: Str, applicant: Str) -> Reply {
-  clerk.post("/proposals", json.object().put("title", title).put("applicant", applicant).finish())
-}
-
-fn set_up_town(rules: Rules = short_rules) -> Town {
-  (clerk, applicant) = (log_in("clerk"), sign_up("ann"))
-  expect put_rules(clerk, rules).status() == 200
-  id = open_proposal(clerk, "Barn", "ann").text_at("id")
-  Town { clerk, applicant, path: "/proposals/{id}" }
-}
-
-fn Town.with_another_proposal(self, title: Str = "Shed") -> Town {
-  id = open_proposal(@clerk, title, "ann").text_at("id")
-  Town { ..self, path: "/proposals/{id}" }
-}
 
 test "a clerk opens a proposal for an applicant, and anyone can find it" with scenarios {
   with_server(() => {
@@ -148,16 +123,6 @@ test "a proposal needs the town's rules, and fixes its time zone" with scenarios
 
 // Exhibits
 
-fn Town.add_exhibit(self, kind: Str, contents: Str) -> Reply {
-  @applicant.post(
-    "{@path}/exhibits?title=The+{kind}&kind={kind}&filename={kind}.pdf",
-    contents,
-    :text,
-  )
-}
-
-fn Town.read(self, path: Str) -> Reply { anonymous().get("{@path}{path}") }
-
 test "an applicant uploads an exhibit, and anyone can download it" with scenarios {
   with_server(() => {
     town = set_up_town()
@@ -198,15 +163,6 @@ test "a kind of exhibit that's in use can't leave the town's rules" with scenari
 }
 
 // Replacements
-
-fn Town.replace(self, exhibit: Int, contents: Str) -> Reply {
-  @applicant.post("{@path}/exhibits/{exhibit}/versions?filename=revised.pdf", contents, :text)
-}
-
-fn Town.classify(self, exhibit: Int, version: Int, change: Str) -> Reply {
-  ruling = json.object().put("change", change).put("reason", "Compared").finish()
-  @clerk.post("{@path}/exhibits/{exhibit}/versions/{version}/rulings", ruling)
-}
 
 test "a replaced version stays listed, and so does a corrected ruling" with scenarios {
   with_server(() => {
@@ -252,11 +208,6 @@ test "replacements that arrive together each get a version" with scenarios {
 
 // Withdrawals
 
-fn Town.withdraw(self, exhibit: Int, version: Int, outcome: Str) -> Reply {
-  withdrawal = json.object().put("outcome", outcome).put("reason", "Asked for").finish()
-  @clerk.post("{@path}/exhibits/{exhibit}/versions/{version}/withdrawals", withdrawal)
-}
-
 test "a withdrawn version stays in the record, and an upload puts the exhibit back" with scenarios {
   with_server(() => {
     town = set_up_town()
@@ -290,13 +241,6 @@ test "a withdrawal that races with a replacement never takes the replacement dow
 }
 
 // Outages
-
-// `fields` is the inside of a JSON object.
-fn Town.report_outage(self, fields: Str) -> Reply {
-  @clerk.post("/outages", `{"reason":"Storm",` + fields + "}")
-}
-
-fn Town.scope(self) -> Text { `"proposal":` + json.quote(@path.trim_prefix("/proposals/")) }
 
 test "a clerk records an outage, ends it once, and may retract it" with scenarios {
   with_server(() => {
@@ -396,12 +340,6 @@ test "an outage at either end of the calendar is still listed in RFC 3339" with 
 }
 
 // The hearing
-
-fn Town.earliest_hearing(self) -> Text {
-  @read("/hearing").json_at("earliest_hearing").trim_chars("\"")
-}
-
-fn Town.qualifying_days(self) -> Int { @read("/hearing").int_at("exhibits.0.qualifying_days") }
 
 test "the slowest exhibit sets the date, and is named as the delay" with scenarios {
   with_server(() => {
@@ -520,23 +458,6 @@ test "new rules apply to an exhibit that's already on display" with scenarios {
 }
 
 // Changes of the rules
-
-fn go_to(moment: Moment) { move_clock(moment - server_time()) }
-
-// Moves the clock to 09:00 in the town.
-fn go_to_march(date: Int) { go_to(at_march(date, 9h)) }
-
-fn display_site_plan_on_1_march(rules: Rules = tuesday_rules) -> Town {
-  go_to_march(1)
-  town = set_up_town(rules)
-  uploaded = town.add_exhibit("site_plan", "a")
-  expect (uploaded.status(), uploaded.json_at("refilings")) == (201, "[]")
-  town
-}
-
-fn Town.revise(self, rules: Rules) { expect put_rules(@clerk, rules).status() == 200 }
-
-fn Town.last_day_needed(self) -> Text { @read("/hearing").text_at("exhibits.0.last_day_needed") }
 
 // The exhibit has to have been uploaded on 1 March.
 fn Town.verdict_on_march(self, date: Int) -> Text {
@@ -783,18 +704,6 @@ test "a change that names its rules is saved just if nobody has revised them" (s
 
 // Setting and cancelling a hearing
 
-fn at_march(date: Int, after_midnight: Duration) -> Moment { midnight(date - 1) + after_midnight }
-
-fn Town.set_hearing_at(self, starts_at: Str, place: Str = "Town hall") -> Reply {
-  hearing = json.object().put("starts_at", starts_at).put("place", place).finish()
-  @clerk.post("{@path}/hearings", hearing)
-}
-
-// Sets it for 19:00 in the town.
-fn Town.set_hearing(self, march: Int) -> Reply { @set_hearing_at("{at_march(march, 19h)}") }
-
-fn refusal(reply: Reply) -> (Int, Text) { (reply.status(), reply.text_at("error")) }
-
 test "a clerk sets a hearing, and anyone can read it" with scenarios {
   with_server(() => {
     town = display_site_plan_on_1_march()
@@ -861,11 +770,6 @@ test "of the hearings that race to be set, just one is" with scenarios {
   })
 }
 
-fn Town.cancel(self, hearing: Int, reason: Str = "Snow") -> Reply {
-  cancellation = json.object().put("reason", reason).finish()
-  @clerk.post("{@path}/hearings/{hearing}/cancellation", cancellation)
-}
-
 test "a clerk cancels a hearing once, and it stays listed as it was set" with scenarios {
   with_server(() => {
     town = display_site_plan_on_1_march()
@@ -912,22 +816,6 @@ test "of the cancellations that race for a hearing, just one is kept" with scena
 }
 
 // Whether a hearing's notice holds
-
-// Returns the reply's fields as JSON, with a space between them.
-fn fields(reply: Reply, names: [Str]) -> Text { names.map(name => reply.json_at(name)).join(" ") }
-
-// Returns whether hearing 1's notice holds, and its first exhibit's days.
-fn Town.notice(self) -> Text {
-  fields(@read("/hearings/1"), ["notice_holds", "exhibits.0.days_by_hearing"])
-}
-
-fn set_hearing_for_16_march() -> Town {
-  town = display_site_plan_on_1_march()
-  expect town.set_hearing(16).status() == 201
-  town
-}
-
-const hour_on_4_march = `"from":"2027-03-04T10:00:00-05:00","until":"2027-03-04T11:00:00-05:00"`
 
 test "a hearing is refused unless its notice would hold" with scenarios {
   with_server(() => {
@@ -1132,11 +1020,6 @@ test "a hearing goes by the period that was in force as it began" with scenarios
 
 // Refilings
 
-fn Town.refile(self, exhibit: Int, kind: Str, reason: Str = "Misfiled") -> Reply {
-  refiling = json.object().put("kind", kind).put("reason", reason).finish()
-  @clerk.post("{@path}/exhibits/{exhibit}/refilings", refiling)
-}
-
 // Returns each of the exhibit's refilings, as "FROM to TO".
 fn refilings_in(exhibit: Reply) -> List<Text> {
   List.filled_by(exhibit.int_at("refilings.size"), at => {
@@ -1285,12 +1168,6 @@ test "a kind never leaves the town's rules as an exhibit is refiled under it" wi
   })
 }
 
-// Returns hearing 1's status, whether its notice holds, and its first exhibit's period and days.
-fn Town.notice_and_period(self) -> Text {
-  names = ["status", "notice_holds", "exhibits.0.required_days", "exhibits.0.days_by_hearing"]
-  fields(@read("/hearings/1"), names)
-}
-
 test "a refiling spoils an upcoming hearing, and one after it has begun doesn't mend that"
     with scenarios {
   with_server(() => {
@@ -1377,13 +1254,6 @@ test "each exhibit has its own cause, and a hearing day that has gone is nobody'
 
 // Lists of hearings
 
-fn hearings_in(page: Reply) -> List<Text> {
-  List.filled_by(page.int_at("hearings.size"), i => {
-    (title, status) = (page.text_at("hearings.{i}.title"), page.text_at("hearings.{i}.status"))
-    "{title} {page.int_at("hearings.{i}.hearing")} {status}"
-  })
-}
-
 test "the agenda has the upcoming hearings, soonest first and then as they were set"
     with scenarios {
   with_server(() => {
@@ -1442,15 +1312,6 @@ test "a proposal lists all its hearings, and shows the newest that isn't cancell
 
 // File sets
 
-// Downloads each file that's listed for the day.
-fn Town.files_on(self, date: Str) -> List<Text> {
-  listed = @read("/files/{date}")
-  List.filled_by(
-    listed.int_at("files.size"),
-    i => anonymous().get(listed.text_at("files.{i}.url")).body,
-  )
-}
-
 test "each day's file set is what was on display when that day ended" with scenarios {
   with_server(() => {
     town = set_up_town()
@@ -1503,10 +1364,6 @@ test "files of the same name are saved under different ones" with scenarios {
 }
 
 // Removing a clerk
-
-fn start_with_clerk(name: Str, removed: Str = "") {
-  start(["CLERK_NAME={name}", "CLERK_PASSWORD={name} password", "REMOVE_CLERK={removed}"])
-}
 
 test "a removed clerk is shut out for good, and what they recorded stands" with scenarios {
   with_server(() => {
@@ -1719,16 +1576,6 @@ test "a small step back of the clock refuses nothing, and keeps a history in ord
 
 // Retries
 
-fn Town.with_key(self, key: Str) -> Town {
-  Town {
-    ..self,
-    clerk: @clerk.with_header("idempotency-key", key),
-    applicant: @applicant.with_header("idempotency-key", key),
-  }
-}
-
-fn status_and_body(reply: Reply) -> (Int, Text) { (reply.status(), reply.body) }
-
 test "an upload that's sent again weeks later adds no exhibit" with scenarios {
   with_server(() => {
     go_to_march(1)
@@ -1839,24 +1686,9 @@ fn stored_record() -> List<scenarios.StoredRow> {
   scenarios.stored_rows().filter(row => not row.table.starts_with("kit_"))
 }
 
-type Interruption = nothing | kill | power_loss | new_passwords
 type MinutesLater = Int where 0 <= it < 30 * 24 * 60
-type Retries = List<(MinutesLater, Interruption)> where it.size <= 3
 
-fn interrupt(how: Interruption) {
-  match how {
-    :nothing => {}
-    :kill | :power_loss => {
-      if how is :kill { kill() } else { scenarios.power_loss() }
-      start([])
-    }
-    :new_passwords => for name in ["clerk", "ann"] {
-      password = "{name} password"
-      change = json.object().put("password", password).put("new_password", password).finish()
-      expect log_in(name).put("/me/password", change).status() == 200
-    }
-  }
-}
+type Retries = List<(MinutesLater, Interruption)> where it.size <= 3
 
 test "for 30 days, a repeat of any write gets its first reply and saves nothing" (retries: Retries)
     with scenarios {
@@ -1934,7 +1766,9 @@ test "a proposal has at most 200 exhibits, and an exhibit 100 versions" with sce
 
 // A place in a file, which is counted round again if it's past the end.
 type Offset = Int where 0 <= it < 1 << 20
+
 type Bit = Int where 0 <= it <= 7
+
 type Damage = flip(Offset, Bit) | flip_from_end(Offset, Bit) | cut(Offset) | add(u8) | repeat_start
 
 fn damaged(whole: [u8], damage: Damage) -> List<u8> {
@@ -2099,6 +1933,7 @@ table Edge           | after_midnight: Duration {
 type DaysAway = Int where -3 <= it <= 3
 
 type Proposal = Int where 0 <= it <= 1
+
 type Covering = town | proposal(Proposal) | exhibit(Pick)
 
 table Week     | weekdays: [Int] {
@@ -2126,8 +1961,6 @@ type Steps = List<(Wait, Action)> where it.size <= 30
 
 // The server and its model. `towns` has an item for each proposal.
 data Trial { towns: List<Town>, model: Model }
-
-fn server_time() -> Moment { Moment.from_ms(scenarios.checkpoint().at) }
 
 // Steps start on a grid of 4 s, which keeps each one's requests clear of any midnight or outage's
 // edge. So the model needn't know just when the server saw them.
