@@ -2,28 +2,23 @@
 // 2027-03-01, just after 09:00 UTC, which is 04:00 in the town.
 import json
 import tasks
-import server/access_test { Customer }
-import server/request_search
 import server/scenarios {
   Reply, TestClient, anonymous, as_user, day, kill, move_clock, start, wait,
 }
-import ./model { Model, date_of, midnight }
 import ./scenes/helpers/replies { fields, hearings_in, refusal, status_and_body }
 import ./scenes/helpers/running {
   Interruption, at_march, go_to, go_to_march, interrupt, log_in, server_time, sign_up,
   start_with_clerk, try_log_in,
 }
+import ./scenes/helpers/town_rules { Rules, put_rules, short_rules, tuesday_rules, working_days }
 import ./scenes/helpers/towns {
   Town, display_site_plan_on_1_march, hour_on_4_march, open_proposal, set_hearing_for_16_march,
   set_up_town,
 }
-import ./scenes/helpers/town_rules {
-  Rules, put_rules, short_rules, tuesday_rules, week, working_days,
-}
 
 const clerk_settings = ["CLERK_NAME=clerk", "CLERK_PASSWORD=clerk password"]
 
-fn with_server(scenario: fn()) { scenarios.run(main, settings: clerk_settings, scenario) }
+pub fn with_server(scenario: fn()) { scenarios.run(main, settings: clerk_settings, scenario) }
 
 // Accounts
 
@@ -1851,343 +1846,5 @@ test "of the uploads that race for a proposal's last bytes, just one gets them" 
     }))
 
     expect replies.map(reply => reply.status()).sorted() == [201, 403, 403]
-  })
-}
-
-// Gives one applicant a proposal that has been through every route.
-fn set_up_applicant(name: Str) -> Customer {
-  password = "{name} password"
-  _ = sign_up(name).put(
-    "/me/password",
-    json.object().put("password", password).put("new_password", password).finish(),
-  )
-  (clerk, applicant) = (log_in("clerk"), log_in(name))
-  for name_of_day in week[1..] {
-    rules = Rules {
-      ..short_rules,
-      display_weekdays: [name_of_day],
-      hearing_weekdays: [name_of_day],
-    }
-
-    _ = put_rules(clerk, rules.with_holiday("2027-03-18"))
-  }
-
-  _ = put_rules(clerk, short_rules)
-  id = open_proposal(clerk, "{name}'s barn", name).text_at("id")
-  town = Town { clerk, applicant, path: "/proposals/{id}" }
-  _ = (
-    town.add_exhibit("plan", "{name} 1"),
-    town.replace(1, "{name} 2"),
-    town.classify(1, 2, "minor"),
-  )
-  _ = (town.add_exhibit("study", "{name} 3"), town.withdraw(2, 1, "dropped"))
-  _ = town.refile(1, "study")
-  outage =
-    town.report_outage(town.scope() + `,"exhibit":1,"from":"2027-03-01T06:00:00Z"`).text_at("id")
-  _ = clerk.post("/outages/{outage}/end", `{"until":"2027-03-01T07:00:00Z"}`)
-  _ = clerk.post("/outages/{outage}/retraction", `{"reason":"Wrong day"}`)
-  _ = (town.read("/files/2027-03-01"), town.set_hearing(23), town.cancel(1))
-  _ = town.set_hearing(30)
-  Customer {
-    people: [applicant],
-    staff: [clerk],
-    staff_only: [
-      "PUT /town",
-      "POST /proposals",
-      "POST /outages/*",
-      "POST /proposals/:proposal/hearings/*",
-      "POST /proposals/:proposal/exhibits/:exhibit/refilings",
-      "POST /proposals/:proposal/exhibits/:exhibit/versions/:version/*",
-    ],
-  }
-}
-
-test "no route lets an applicant change another's proposal, or do a clerk's work" with scenarios {
-  set_time_limit(5m)
-  access_test.run(with_server, set_up_applicant, [:shared("GET /*")])
-}
-
-// This sends thousands of generated requests, and fails if one breaks a rule in state.stet, causes
-// a panic or gets a 500.
-test "no sequence of requests breaks a rule" (seed: request_search.Seed) with scenarios {
-  set_time_limit(5m)
-  request_search.run(with_server, seed, set_up_applicant)
-}
-
-// Generated histories, which are compared with model.tests
-
-type Pick = Int where 0 <= it <= 3
-
-// How long to wait for a step. A time of day is that many days from today.
-type Wait = none_at_all | after_midnight(Pick) | midday(Pick) | before_midnight(Pick)
-
-// Where in its day an outage starts or ends.
-table Edge           | after_midnight: Duration {
-  last_moment_before | -1us
-  midnight           | 0us
-  first_moment_after | 1us
-  morning            | 6h
-  evening            | 18h
-}
-
-type DaysAway = Int where -3 <= it <= 3
-
-type Proposal = Int where 0 <= it <= 1
-
-type Covering = town | proposal(Proposal) | exhibit(Pick)
-
-table Week     | weekdays: [Int] {
-  working_days | [0, 1, 2, 3, 4]
-  every_day    | [0, 1, 2, 3, 4, 5, 6]
-  weekends     | [5, 6]
-  tuesdays     | [1]
-}
-
-type Action =
-  | look
-  | revise_rules(plan: Pick, study: Pick, display: Week, hearings: Week, holiday: DaysAway)
-  | add_exhibit(proposal: Proposal, is_study: Bool)
-  | replace(exhibit: Pick)
-  | classify(exhibit: Pick, version: Pick, is_minor: Bool)
-  | withdraw(exhibit: Pick, is_dropped: Bool)
-  | refile(exhibit: Pick)
-  | report_outage(covering: Covering, from: (DaysAway, Edge), until: (DaysAway, Edge)?)
-  | end_outage(outage: Pick, until: (DaysAway, Edge), is_year_mistyped: Bool)
-  | retract_outage(Pick)
-  | set_hearing(proposal: Proposal, days_after_earliest: Pick, at: Edge)
-  | cancel_hearing(Pick)
-
-type Steps = List<(Wait, Action)> where it.size <= 30
-
-// The server and its model. `towns` has an item for each proposal.
-data Trial { towns: List<Town>, model: Model }
-
-// Steps start on a grid of 4 s, which keeps each one's requests clear of any midnight or outage's
-// edge. So the model needn't know just when the server saw them.
-fn Trial.wait(edit self, until: Wait) {
-  today = @model.today
-  wanted = match until {
-    :none_at_all => @model.now
-    :after_midnight(days) => midnight(today + days) + 1s
-    :midday(days) => midnight(today + days) + 12h + 1s
-    :before_midnight(days) => midnight(today + days + 1) - 3s
-  }
-
-  expect server_time() < @model.now + 2s
-  @model.go_to(max(wanted, @model.now + 4s))
-  move_clock(@model.now - server_time())
-  if @model.today != today {
-    (clerk, applicant) = (log_in("clerk"), log_in("ann"))  // Sessions expire.
-    @towns = @towns.map(town => Town { ..town, clerk, applicant })
-  }
-}
-
-fn Trial.moment(self, at: (DaysAway, Edge)) -> Moment {
-  midnight(@model.today + at.0) + at.1.after_midnight
-}
-
-// Returns the outage's proposal and exhibit.
-fn Trial.scope(self, covering: Covering) -> (Size?, Int?) {
-  match covering {
-    :town => (none, none)
-    :proposal(proposal) => (proposal, none)
-    :exhibit(pick) => {
-      exhibit = @model.exhibits[pick % @model.exhibits.size]
-      (exhibit.proposal, exhibit.number)
-    }
-  }
-}
-
-fn rules_to_send(rules: model.Rules) -> Rules {
-  Rules {
-    display_periods: Map.of_pairs([("plan", rules.plan_days), ("study", rules.study_days)]),
-    display_weekdays: rules.display_weekdays.map(number => week[number]),
-    hearing_weekdays: rules.hearing_weekdays.map(number => week[number]),
-    holidays: rules.holidays.map(number => "{date_of(number)}"),
-  }
-}
-
-// Does it to both the server and the model.
-fn Trial.act(edit self, action: Action) {
-  (clerk, today) = (@towns[0].clerk, @model.today)
-  match action {
-    :look => {}
-    :revise_rules(plan, study, display, hearings, holiday) => {
-      @model.revise(model.Rules {
-        plan_days: plan + 1,
-        study_days: study + 2,
-        display_weekdays: display.weekdays,
-        hearing_weekdays: hearings.weekdays,
-        holidays: [today + holiday, today + 5],
-      })
-
-      expect put_rules(clerk, rules_to_send(@model.rules)).status() == 200
-    }
-    :add_exhibit(proposal, is_study) => {
-      number = @model.exhibits_of(proposal).size + 1
-      kind = if is_study { "study" } else { "plan" }
-      expect @towns[proposal].add_exhibit(kind, "{proposal}.{number}.1").status() == 201
-      @model.exhibits.push(model.Exhibit {
-        proposal,
-        number,
-        kind,
-        uploaded_at: @model.now,
-        versions: [model.Version { day: today, change: "original" }],
-        days_with_a_gap: Set.of([today]),
-      })
-    }
-    :replace(pick) => {
-      edit exhibit = @model.exhibits[pick % @model.exhibits.size]
-      exhibit.versions.push(model.Version { day: today, change: "unclassified" })
-      exhibit.standing = "displayed"
-      contents = "{exhibit.proposal}.{exhibit.number}.{exhibit.versions.size}"
-      expect @towns[exhibit.proposal].replace(exhibit.number, contents).status() == 201
-    }
-    :classify(pick, back, is_minor) => {
-      edit exhibit = @model.exhibits[pick % @model.exhibits.size]
-      if exhibit.versions.size == 1 { return }
-      version = exhibit.versions.size - back % (exhibit.versions.size - 1)
-      change = if is_minor { "minor" } else { "substantial" }
-      exhibit.versions[version - 1].change = change
-      expect @towns[exhibit.proposal].classify(exhibit.number, version, change).status() == 201
-    }
-    :withdraw(pick, is_dropped) => {
-      edit exhibit = @model.exhibits[pick % @model.exhibits.size]
-      exhibit.standing = if is_dropped { "dropped" } else { "awaiting_replacement" }
-      exhibit.days_with_a_gap.add(today)
-      town = @towns[exhibit.proposal]
-      expect town.withdraw(exhibit.number, exhibit.versions.size, exhibit.standing).status() == 201
-    }
-    :refile(pick) => {
-      edit exhibit = @model.exhibits[pick % @model.exhibits.size]
-      exhibit.refile(if exhibit.kind == "study" { "plan" } else { "study" })
-      expect @towns[exhibit.proposal].refile(exhibit.number, exhibit.kind).status() == 201
-    }
-    :report_outage(covering, start, end) => {
-      (from, until) = (@moment(start), end.map(at => @moment(at)))
-      (proposal, exhibit) = @scope(covering)
-      var fields = "\"from\":\"{from}\""
-      if until is some(last) { fields.add(",\"until\":\"{last}\"") }
-      if proposal is some(at) { fields.add(",{@towns[at].scope()}") }
-      if exhibit is some(number) { fields.add(",\"exhibit\":{number}") }
-      reply = @towns[0].report_outage(fields)
-      is_valid = until is not some(last) or from < last
-      expect reply.status() == if is_valid { 201 } else { 400 }
-      if is_valid {
-        @model.outages.push(model.Outage {
-          id: reply.text_at("id"),
-          proposal,
-          exhibit,
-          from,
-          until,
-        })
-      }
-    }
-    :end_outage(pick, end, is_year_mistyped) => {
-      if @model.outages.is_empty() { return }
-      until = @moment(end) + if is_year_mistyped { 45 * 365 * day } else { 0s }
-      edit outage = @model.outages[pick % @model.outages.size]
-      status = if outage.until is not none { 409 } else if until <= outage.from { 400 } else { 200 }
-      ending = json.object().put("until", until).finish()
-      expect clerk.post("/outages/{outage.id}/end", ending).status() == status
-      if status == 200 { outage.until = until }
-    }
-    :retract_outage(pick) => {
-      if @model.outages.is_empty() { return }
-      edit outage = @model.outages[pick % @model.outages.size]
-      reply = clerk.post("/outages/{outage.id}/retraction", `{"reason":"Wrong day"}`)
-      expect reply.status() == if outage.is_retracted { 409 } else { 200 }
-      outage.is_retracted = true
-    }
-    :set_hearing(proposal, days, at) => {
-      earliest = @model.hearing(proposal).earliest_hearing
-      number = (earliest else date_of(today)).day_number() - date_of(0).day_number()
-      starts_at = midnight(number + days) + at.after_midnight
-      reply = @towns[proposal].set_hearing_at("{starts_at}")
-      refused = @model.set_hearing(proposal, starts_at)
-      expect if refused == "" { reply.status() == 201 } else { reply.text_at("error") == refused }
-      if refused == "not_allowed" and earliest is some(date) {
-        expect reply.text_at("message").ends_with("{date}")
-      }
-    }
-    :cancel_hearing(back) => {
-      if @model.hearings.is_empty() { return }
-      edit set = @model.hearings[@model.hearings.size - 1 - back % @model.hearings.size]
-      reply = @towns[set.proposal].cancel(set.number)
-      match set.status() {
-        "cancelled" => expect refusal(reply) == (409, "cancelled")
-        "past" => expect refusal(reply) == (409, "begun")
-        else => {
-          expect reply.status() == 200
-          set.is_cancelled = true
-        }
-      }
-    }
-  }
-}
-
-fn Trial.compare_file_set(self, proposal: Size, number: Int) {
-  listed = @towns[proposal].read("/files/{date_of(number)}").body
-  expect json.decode<model.FileSet>(listed) == @model.file_set(proposal, number)
-}
-
-fn Trial.compare_today(self, proposal: Size) {
-  town = @towns[proposal]
-  expect json.decode<model.Hearing>(town.read("/hearing").body) == @model.hearing(proposal)
-  expect json.decode<model.Hearings>(town.read("/hearings").body) == @model.list_hearings(proposal)
-  @compare_file_set(proposal, @model.today)
-  for exhibit in @model.exhibits_of(proposal) {
-    listed = town.read("/exhibits/{exhibit.number}/days").body
-    expect json.decode<model.Days>(listed) == @model.days(exhibit)
-    expect json.decode<model.Filed>(town.read("/exhibits/{exhibit.number}").body)
-      == model.Filed { kind: exhibit.kind, refilings: exhibit.refilings }
-  }
-}
-
-fn Trial.compare_past_files(self, proposal: Size) {
-  for number in 8..=@model.today {
-    @compare_file_set(proposal, number)
-    files = @model.file_set(proposal, number).files
-    expect @towns[proposal].files_on("{date_of(number)}")
-      == files.map(file => "{proposal}.{file.exhibit}.{file.version}")
-  }
-}
-
-// A history starts on 10 March, so that most take in the change of clocks and the holiday.
-fn start_trial() -> Trial {
-  town = set_up_town()
-  rules = model.Rules {
-    plan_days: 3,
-    study_days: 5,
-    display_weekdays: Week.working_days.weekdays,
-    hearing_weekdays: Week.working_days.weekdays,
-    holidays: [16],
-  }
-
-  var trial = Trial {
-    towns: [town, town.with_another_proposal()],
-    model: Model { today: 0, now: server_time(), rules },
-  }
-
-  for _ in 0..3 { trial.wait(:midday(3)) }
-  for proposal in 0..2 { trial.act(:add_exhibit(proposal, false)) }
-  trial.act(:set_hearing(0, 0, :evening))
-  expect trial.model.hearings.size == 1
-  trial
-}
-
-test "every reply about days, hearings and file sets matches the model" (steps: Steps)
-    with scenarios {
-  set_time_limit(5m)
-  with_server(() => {
-    var trial = start_trial()
-    for (until, action) in steps {
-      trial.wait(until)
-      trial.act(action)
-      for proposal in 0..2 { trial.compare_today(proposal) }
-      expect json.decode<model.Hearings>(anonymous().get("/hearings").body) == trial.model.agenda()
-    }
-
-    for proposal in 0..2 { trial.compare_past_files(proposal) }
   })
 }
