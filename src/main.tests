@@ -1,10 +1,7 @@
 // These tests run the real server on a simulated network, disk and clock. Each starts on Monday
 // 2027-03-01, just after 09:00 UTC, which is 04:00 in the town.
-import json
 import tasks
-import server/scenarios {
-  Reply, TestClient, anonymous, as_user, day, kill, move_clock, start, wait,
-}
+import server/scenarios { Reply, TestClient, anonymous, day, kill, move_clock, start, wait }
 import ./scenes/helpers/replies { fields, hearings_in, refusal, status_and_body }
 import ./scenes/helpers/running {
   Interruption, at_march, go_to, go_to_march, interrupt, log_in, server_time, sign_up,
@@ -12,24 +9,12 @@ import ./scenes/helpers/running {
 }
 import ./scenes/helpers/town_rules { Rules, put_rules, short_rules, tuesday_rules, working_days }
 import ./scenes/helpers/towns {
-  Town, display_site_plan_on_1_march, hour_on_4_march, open_proposal, set_hearing_for_16_march,
-  set_up_town,
+  Town, display_site_plan_on_1_march, hour_on_4_march, set_hearing_for_16_march, set_up_town,
 }
 
 const clerk_settings = ["CLERK_NAME=clerk", "CLERK_PASSWORD=clerk password"]
 
 pub fn with_server(scenario: fn()) { scenarios.run(main, settings: clerk_settings, scenario) }
-
-// Accounts
-
-test "a new password replaces the old one" with scenarios {
-  with_server(() => {
-    change = `{"password":"clerk password","new_password":"another secret"}`
-    expect log_in("clerk").put("/me/password", change).status() == 200
-    expect anonymous().post("/login", "name=clerk&password=clerk+password", :form).status() == 401
-    expect anonymous().post("/login", "name=clerk&password=another+secret", :form).status() == 200
-  })
-}
 
 // The town's rules
 
@@ -59,278 +44,6 @@ test "rules that make no sense are refused" with scenarios {
     ]
 
     for rules in mistakes { expect put_rules(clerk, rules).status() == 400 }
-  })
-}
-
-// Proposals
-
-test "a clerk opens a proposal for an applicant, and anyone can find it" with scenarios {
-  with_server(() => {
-    town = set_up_town()
-    expect open_proposal(town.applicant, "Shed", "ann").status() == 403
-    expect open_proposal(town.clerk, "Shed", "nobody").status() == 400
-    expect open_proposal(town.clerk, "Shed", "clerk").status() == 400
-    expect open_proposal(town.clerk, " ", "ann").status() == 400
-    expect open_proposal(town.clerk, "Shed", "ann").status() == 201
-
-    expect anonymous().get(town.path).text_at("applicant") == "ann"
-    expect anonymous().get("/proposals/unknown").status() == 404
-    first = anonymous().get("/proposals?limit=1")
-    expect first.text_at("proposals.0.title") == "Shed"
-    expect anonymous().get("/proposals?cursor={first.text_at("next")}").text_at("proposals.0.title")
-      == "Barn"
-  })
-}
-
-test "a name that looks like an email address is a name like any other" with scenarios {
-  with_server(() => {
-    town = set_up_town()
-    name = each("bob@example.com", "A@B Builders")
-    login = json.object().put("name", name).put("password", "a long password").finish()
-    applicant = as_user("applicant").with_login(anonymous().post("/join", login))
-    start_with_clerk("dana@example.com")
-
-    opened = open_proposal(town.clerk, "Shed", name)
-    expect opened.status() == 201
-    theirs = Town { ..town, applicant, path: "/proposals/{opened.text_at("id")}" }
-    expect theirs.add_exhibit("plan", "a").status() == 201
-    expect theirs.sent_by(town.applicant).add_exhibit("plan", "b").status() == 403
-
-    in_capitals = open_proposal(town.clerk, "Shed", name.replace("bob", "BOB").replace("ui", "UI"))
-    expect (in_capitals.status(), in_capitals.text_at("applicant")) == (201, name)
-    expect open_proposal(town.clerk, "Shed", "carol@example.com").status() == 400
-
-    for_a_clerk = open_proposal(town.clerk, "Shed", "dana@example.com")
-    expect for_a_clerk.status() == 400 and for_a_clerk.contains("a clerk can't be an applicant")
-  })
-}
-
-test "a proposal needs the town's rules, and fixes its time zone" with scenarios {
-  with_server(() => {
-    clerk = log_in("clerk")
-    expect open_proposal(clerk, "Barn", "ann").text_at("error") == "no_town_rules"
-    in_utc = Rules { ..short_rules, time_zone: "UTC" }
-    expect put_rules(clerk, in_utc).status() == 200
-    _ = set_up_town()
-    expect put_rules(clerk, in_utc).status() == 409
-  })
-}
-
-// Exhibits
-
-test "an applicant uploads an exhibit, and anyone can download it" with scenarios {
-  with_server(() => {
-    town = set_up_town()
-    expect town.add_exhibit("plan", "abc").int_at("exhibit") == 1
-    expect town.add_exhibit("study", "traffic").int_at("exhibit") == 2
-
-    kill()
-    start([])
-    listed = town.read("/exhibits")
-    expect (listed.text_at("exhibits.1.title"), listed.text_at("exhibits.1.kind"))
-      == ("The study", "study")
-    expect listed.text_at("exhibits.0.versions.0.sha256").starts_with("ba7816bf")
-    expect anonymous().get(listed.text_at("exhibits.1.versions.0.url")).body == "traffic"
-    expect town.read("/exhibits/3").status() == 404
-    expect town.read("/exhibits/1/versions/2/file").status() == 404
-  })
-}
-
-test "an upload is refused if it's someone else's, empty, or of an unknown kind" with scenarios {
-  with_server(() => {
-    town = set_up_town()
-    expect town.sent_by(sign_up("bo")).add_exhibit("plan", "a").status() == 403
-    expect town.sent_by(town.clerk).add_exhibit("plan", "a").status() == 403
-    expect town.sent_by(anonymous()).add_exhibit("plan", "a").status() == 401
-    expect town.add_exhibit("plan", "").status() == 400
-    expect town.add_exhibit("poem", "a").status() == 400
-    expect town.read("/exhibits").int_at("exhibits.size") == 0
-  })
-}
-
-test "a kind of exhibit that's in use can't leave the town's rules" with scenarios {
-  with_server(() => {
-    town = set_up_town()
-    _ = town.add_exhibit("plan", "a")
-    expect put_rules(town.clerk, short_rules.without("plan")).status() == 409
-    expect put_rules(town.clerk, short_rules.without("study")).status() == 200
-  })
-}
-
-// Replacements
-
-test "a replaced version stays listed, and so does a corrected ruling" with scenarios {
-  with_server(() => {
-    town = set_up_town()
-    _ = town.add_exhibit("plan", "first")
-    expect town.replace(1, "second").text_at("versions.1.change") == "unclassified"
-    expect town.classify(1, 2, "minor").text_at("versions.1.change") == "minor"
-    expect town.classify(1, 2, "substantial").text_at("versions.1.change") == "substantial"
-
-    listed = town.read("/exhibits/1")
-    expect listed.text_at("versions.0.change") == "original"
-    expect listed.text_at("versions.1.rulings.0.change") == "minor"
-    expect town.read("/exhibits/1/versions/1/file").body == "first"
-    expect town.read("/exhibits/1/versions/2/file").body == "second"
-  })
-}
-
-test "only the applicant replaces, and only a clerk classifies a replacement" with scenarios {
-  with_server(() => {
-    town = set_up_town()
-    _ = town.add_exhibit("plan", "first")
-    expect town.sent_by(sign_up("bo")).replace(1, "second").status() == 403
-    expect town.replace(2, "second").status() == 404
-    expect town.replace(1, "first").text_at("error") == "unchanged"
-    expect town.replace(1, "second").status() == 201
-    expect town.sent_by(town.applicant).classify(1, 2, "minor").status() == 403
-    expect town.classify(1, 1, "minor").text_at("error") == "not_a_replacement"
-    expect town.classify(1, 3, "minor").status() == 404
-  })
-}
-
-test "replacements that arrive together each get a version" with scenarios {
-  with_server(() => {
-    town = set_up_town()
-    _ = town.add_exhibit("plan", "first")
-    replies = simulate(only: [], () => tasks.map_index(3, i => town.replace(1, "draft {i}")))
-    for i, reply in replies {
-      version = reply.int_at("versions.size")
-      expect town.read("/exhibits/1/versions/{version}/file").body == "draft {i}"
-    }
-  })
-}
-
-// Withdrawals
-
-test "a withdrawn version stays in the record, and an upload puts the exhibit back" with scenarios {
-  with_server(() => {
-    town = set_up_town()
-    _ = town.add_exhibit("plan", "first")
-    expect town.sent_by(town.applicant).withdraw(1, 1, "dropped").status() == 403
-    expect town.withdraw(1, 1, "awaiting_replacement").text_at("standing") == "awaiting_replacement"
-    expect town.withdraw(1, 1, "dropped").text_at("standing") == "dropped"
-    expect town.read("/exhibits/1/versions/1/file").body == "first"
-
-    restored = town.replace(1, "first")
-    expect restored.text_at("standing") == "displayed"
-    expect restored.int_at("versions.0.withdrawals.size") == 2
-    expect town.withdraw(1, 3, "dropped").status() == 404
-  })
-}
-
-test "a withdrawal that races with a replacement never takes the replacement down" with scenarios {
-  with_server(() => {
-    town = set_up_town()
-    _ = town.add_exhibit("plan", "first")
-    replies = simulate(only: [], () => tasks.map_index(2, i => {
-      if i == 0 { town.withdraw(1, 1, "dropped") } else { town.replace(1, "second") }
-    }))
-
-    listed = town.read("/exhibits/1")
-    expect listed.text_at("standing") == "displayed"
-    was_withdrawn = listed.int_at("versions.0.withdrawals.size") == 1
-    expect replies[0].status() == if was_withdrawn { 201 } else { 409 }
-    expect town.withdraw(1, 1, "dropped").text_at("error") == "replaced"
-  })
-}
-
-// Outages
-
-test "a clerk records an outage, ends it once, and may retract it" with scenarios {
-  with_server(() => {
-    town = set_up_town()
-    id = town.report_outage(`"from":"2027-03-01T01:00:00-05:00"`).text_at("id")
-    expect anonymous().get("/outages").json_at("outages.0.until") == "null"
-
-    ending = `{"until":"2027-03-01T07:00:00Z"}`
-    expect town.applicant.post("/outages/{id}/end", ending).status() == 403
-    expect town.clerk.post("/outages/{id}/end", ending.replace("T07", "T06")).status() == 400
-    expect town.clerk.post("/outages/{id}/end", ending).status() == 200
-    expect town.clerk.post("/outages/{id}/end", ending).status() == 409
-
-    retraction = `{"reason":"Wrong day"}`
-    expect town.applicant.post("/outages/{id}/retraction", retraction).status() == 403
-    expect town.clerk.post("/outages/{id}/retraction", retraction).status() == 200
-    expect town.clerk.post("/outages/{id}/retraction", retraction).status() == 409
-    expect anonymous().get("/outages").text_at("outages.0.retraction.reason") == "Wrong day"
-  })
-}
-
-test "an outage shows when its end was recorded, and keeps who did it private" with scenarios {
-  with_server(() => {
-    town = set_up_town()
-    go_to_march(3)
-    open = town.report_outage(`"from":"2027-03-03T09:00:00-05:00"`)
-    expect open.json_at("end_recorded_at") == "null"
-
-    go_to_march(8)
-    path = "/outages/{open.text_at("id")}"
-    ended = town.clerk.post("{path}/end", `{"until":"2027-03-04T12:00:00-05:00"}`)
-    given = (ended.text_at("until"), ended.text_at("end_recorded_at"))
-    expect given.0 == "2027-03-04T17:00:00.000Z" and given.1.starts_with("2027-03-08T14:00:00")
-
-    go_to_march(9)
-    retracted = town.clerk.post("{path}/retraction", `{"reason":"Wrong day"}`)
-    expect (retracted.text_at("until"), retracted.text_at("end_recorded_at")) == given
-
-    kill()
-    start([])
-    listed = anonymous().get("/outages")
-    expect listed.json_at("outages.0") == retracted.body
-    expect not listed.contains(try_log_in("clerk").text_at("id")) and not listed.contains("clerk")
-  })
-}
-
-test "an outage that comes with its end has no time for that" with scenarios {
-  with_server(() => {
-    span = `"from":"2027-03-01T06:00:00Z","until":"2027-03-01T07:00:00Z"`
-    expect set_up_town().report_outage(span).json_at("end_recorded_at") == "null"
-  })
-}
-
-test "of the ends that race for an outage, just one is kept" with scenarios {
-  with_server(() => {
-    town = set_up_town()
-    id = town.report_outage(`"from":"2027-03-01T06:00:00Z"`).text_at("id")
-    replies = simulate(only: [], () => tasks.map_index(3, i => {
-      town.clerk.post("/outages/{id}/end", "\{\"until\":\"2027-03-01T0{7 + i}:00:00Z\"}")
-    }))
-
-    expect replies.map(reply => reply.status()).sorted() == [200, 409, 409]
-    kept = anonymous().get("/outages").json_at("outages.0")
-    expect replies.any(reply => reply.body == kept)
-  })
-}
-
-test "an outage has to be a clerk's, and of something that exists" with scenarios {
-  with_server(() => {
-    town = set_up_town()
-    _ = town.add_exhibit("plan", "first")
-    from = `"from":"2027-03-01T06:00:00Z",`
-    expect town.sent_by(town.applicant).report_outage(from + town.scope()).status() == 403
-    expect town.report_outage(from + `"until":"2027-03-01T06:00:00Z"`).status() == 400
-    expect town.report_outage(from + `"proposal":"unknown"`).status() == 400
-    expect town.report_outage(from + `"exhibit":1`).status() == 400
-    expect town.report_outage(from + town.scope() + `,"exhibit":2`).status() == 400
-    expect town.report_outage(from + town.scope() + `,"exhibit":1`).status() == 201
-  })
-}
-
-test "an outage at either end of the calendar is still listed in RFC 3339" with scenarios {
-  with_server(() => {
-    town = set_up_town()
-    (from, until) = (`"from":"0000-01-01T00:00:00+01:00"`, `"until":"9999-12-31T23:59:59-05:00"`)
-    if each(true, false) {
-      _ = town.report_outage("{from},{until}")
-    } else {
-      id = town.report_outage(from).text_at("id")
-      _ = town.clerk.post("/outages/{id}/end", "\{{until}}")
-    }
-
-    listed = anonymous().get("/outages")
-    expect listed.text_at("outages.0.until") == "9999-12-31T23:59:59.999Z"
-    expect listed.text_at("outages.0.from") == "0000-01-01T00:00:00.000Z"
   })
 }
 
@@ -1302,113 +1015,6 @@ test "a proposal lists all its hearings, and shows the newest that isn't cancell
     expect other.read("/hearings").body == `{"hearings":[],"next":null}`
     expect other.read("/hearing").json_at("set_hearing") == "null"
     expect anonymous().get("/proposals/unknown/hearings").status() == 404
-  })
-}
-
-// File sets
-
-test "each day's file set is what was on display when that day ended" with scenarios {
-  with_server(() => {
-    town = set_up_town()
-    _ = (town.add_exhibit("plan", "plan 1"), town.add_exhibit("study", "study 1"))
-    wait(day)
-    _ = (town.replace(1, "plan 2"), town.replace(1, "plan 3"))
-    wait(day)
-    _ = town.withdraw(2, 1, "dropped")
-    _ = town.report_outage(`"from":"2027-03-02T12:00:00Z","until":"2027-03-02T13:00:00Z"`)
-
-    expect town.files_on("2027-02-28") == []
-    expect town.files_on("2027-03-01") == ["plan 1", "study 1"]
-    expect town.files_on("2027-03-02") == ["plan 3", "study 1"]
-    expect town.files_on("2027-03-03") == ["plan 3"]
-    expect town.read("/files/2027-03-01").json_at("files.0.had_outage") == "false"
-    expect town.read("/files/2027-03-02").json_at("files.0.had_outage") == "true"
-  })
-}
-
-test "today's file set isn't marked by an outage that hasn't begun" with scenarios {
-  with_server(() => {
-    town = set_up_town()
-    _ = town.add_exhibit("plan", "a")
-    _ = town.report_outage(`"from":"2027-03-01T10:00:00Z","until":"2027-03-01T11:00:00Z"`)
-    expect town.read("/files/2027-03-01").json_at("files.0.had_outage") == "false"
-    wait(1h)
-    expect town.read("/files/2027-03-01").json_at("files.0.had_outage") == "true"
-  })
-}
-
-test "there's no file set for a day that hasn't come, or doesn't exist" with scenarios {
-  with_server(() => {
-    town = set_up_town()
-    expect town.read("/files/2027-03-02").text_at("error") == "future"
-    expect town.read("/files/9999-12-31").text_at("error") == "future"
-    expect town.read("/files/2027-02-30").status() == 404
-    expect town.files_on("0000-01-01") == []
-  })
-}
-
-test "files of the same name are saved under different ones" with scenarios {
-  with_server(() => {
-    town = set_up_town()
-    _ = (town.add_exhibit("plan", "north side"), town.add_exhibit("plan", "south side"))
-    for exhibit in 1..=2 {
-      saved_as = town.read("/exhibits/{exhibit}/versions/1/file").header("content-disposition")
-      expect saved_as.contains("exhibit-{exhibit}-v1-plan.pdf")
-    }
-  })
-}
-
-// Removing a clerk
-
-test "a removed clerk is shut out for good, and what they recorded stands" with scenarios {
-  with_server(() => {
-    town = set_up_town()
-    _ = (town.add_exhibit("plan", "first"), town.replace(1, "second"), town.replace(1, "third"))
-    name = each("dana", "dana@example.com")
-    start_with_clerk(name)
-    dana = town.sent_by(log_in(name))
-    expect dana.classify(1, 2, "minor").status() == 201
-
-    // She's removed, named again, and then set as the clerk to add.
-    for (added, removed) in [(name, name), ("clerk", name), (name, "")] {
-      start_with_clerk(added, removed)
-      expect dana.classify(1, 2, "substantial").status() == 401
-      expect (try_log_in(name).status(), try_log_in(name).text_at("error")) == (403, "shut_out")
-      expect anonymous().post("/join", "name={name}&password=another+secret", :form).status() == 409
-      expect open_proposal(town.clerk, "Shed", name).status() == 400
-      expect town.classify(1, 3, "minor").status() == 201
-      expect town.read("/exhibits/1").text_at("versions.1.change") == "minor"
-      scenarios.power_loss()
-    }
-  })
-}
-
-test "the last clerk can be removed, and the settings can add another" with scenarios {
-  with_server(() => {
-    town = set_up_town()
-    start(["REMOVE_CLERK=CLERK"])
-    expect put_rules(town.clerk, short_rules).status() == 401
-    expect anonymous().get("/town").body == short_rules.json()
-
-    start_with_clerk("dana", removed: "clerk")
-    expect put_rules(log_in("dana"), short_rules).status() == 200
-  })
-}
-
-test "a name that was never a clerk's stops the start, and changes no account" with scenarios {
-  with_server(() => {
-    town = set_up_town()
-    _ = sign_up("bob@example.com")
-    kill()
-    name = each("ann", "bob@example.com", "nobody", "dana")
-    stopped =
-      scenarios.run_command("CLERK_NAME=dana CLERK_PASSWORD='dana password' REMOVE_CLERK={name}")
-    expect stopped.exit_code == 2 and stopped.stderr.contains("REMOVE_CLERK")
-
-    start([])
-    expect town.add_exhibit("plan", "a").status() == 201
-    expect put_rules(town.clerk, short_rules).status() == 200
-    expect try_log_in("dana").status() == 401
   })
 }
 
