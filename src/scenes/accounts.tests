@@ -3,7 +3,7 @@ import server/scenarios { anonymous, kill, start }
 import /src/main { with_server }
 import ./helpers/running { log_in, sign_up, start_with_clerk, try_log_in }
 import ./helpers/town_rules { put_rules, short_rules }
-import ./helpers/towns { open_proposal, set_up_town }
+import ./helpers/towns { display_site_plan_on_1_march, open_proposal, set_up_town }
 
 // Accounts
 
@@ -13,6 +13,15 @@ test "a new password replaces the old one" with scenarios {
     expect log_in("clerk").put("/me/password", change).status() == 200
     expect anonymous().post("/login", "name=clerk&password=clerk+password", :form).status() == 401
     expect anonymous().post("/login", "name=clerk&password=another+secret", :form).status() == 200
+  })
+}
+
+test "a token is no good after a logout, and a new login's is" with scenarios {
+  with_server(() => {
+    town = display_site_plan_on_1_march()
+    expect town.applicant.post("/logout", "").status() == 204
+    expect town.add_exhibit("photo", "b").status() == 401
+    expect town.sent_by(log_in("ann")).add_exhibit("photo", "b").status() == 201
   })
 }
 

@@ -125,16 +125,6 @@ test "new rules apply to an exhibit that's already on display" with scenarios {
 
 // The cause of a delay
 
-// Returns the earliest hearing, and then each exhibit that delays it with its cause.
-fn Town.delays(self) -> Text {
-  report = @read("/hearing")
-  delays = List.filled_by(report.int_at("delayed_by.size"), at => {
-    report.json_at("delayed_by.{at}.exhibit") + " " + report.text_at("delayed_by.{at}.cause")
-  })
-
-  "{@earliest_hearing()}: {delays.join(", ")}"
-}
-
 test "an outage that delays a hearing is named as the cause" with scenarios {
   with_server(() => {
     town = display_site_plan_on_1_march()

@@ -64,6 +64,34 @@ test "an outage spoils an upcoming hearing, and the clerk sets another" with sce
   })
 }
 
+test "a dropped exhibit that comes back spoils a hearing, even if that's minor" with scenarios {
+  with_server(() => {
+    town = display_site_plan_on_1_march()
+    _ = town.add_exhibit("site_plan", "b")
+    expect town.set_hearing(16).status() == 201
+    go_to_march(3)
+    expect town.withdraw(2, 1, "dropped").status() == 201
+    expect town.notice() == "true 10"
+
+    go_to_march(10)
+    expect (town.replace(2, "b").status(), town.classify(2, 2, "minor").status()) == (201, 201)
+    names = ["exhibits.1.standing", "exhibits.1.days_by_hearing", "notice_holds"]
+    expect fields(town.read("/hearings/1"), names) == `"displayed" 4 false`
+    expect town.earliest_hearing() == "2027-03-30"
+  })
+}
+
+test "an outage after the period is served holds up no hearing, even with no end" with scenarios {
+  with_server(() => {
+    town = display_site_plan_on_1_march()
+    go_to_march(16)
+    expect town.report_outage(`"from":"2027-03-16T09:00:00-04:00"`).status() == 201
+    expect fields(town.read("/hearing"), ["earliest_hearing", "delayed_by"]) == `"2027-03-16" []`
+    expect town.set_hearing(16).status() == 201
+    expect town.notice() == "true 10"
+  })
+}
+
 test "a hearing that races with a withdrawal is never set without its notice" with scenarios {
   with_server(() => {
     town = display_site_plan_on_1_march()

@@ -2,8 +2,9 @@
 import tasks
 import server/scenarios { anonymous, kill, start }
 import /src/main { with_server }
+import ./helpers/replies { fields }
 import ./helpers/running { go_to_march, try_log_in }
-import ./helpers/towns { set_up_town }
+import ./helpers/towns { display_site_plan_on_1_march, hour_on_4_march, set_up_town }
 
 test "a clerk records an outage, ends it once, and may retract it" with scenarios {
   with_server(() => {
@@ -82,6 +83,22 @@ test "an outage has to be a clerk's, and of something that exists" with scenario
     expect town.report_outage(from + `"exhibit":1`).status() == 400
     expect town.report_outage(from + town.scope() + `,"exhibit":2`).status() == 400
     expect town.report_outage(from + town.scope() + `,"exhibit":1`).status() == 201
+  })
+}
+
+test "outages are listed newest first, in pages of 1 to 200" with scenarios {
+  with_server(() => {
+    town = display_site_plan_on_1_march()
+    for reason in ["A", "B", "C"] {
+      expect town.report_outage(hour_on_4_march, reason).status() == 201
+    }
+
+    first = anonymous().get("/outages?limit=2")
+    expect fields(first, ["outages.size", "outages.0.reason", "outages.1.reason"]) == `2 "C" "B"`
+    last = anonymous().get("/outages?limit=2&cursor={first.text_at("next")}")
+    expect fields(last, ["outages.size", "outages.0.reason", "next"]) == `1 "A" null`
+    expect [200, 0, 201].map(limit => anonymous().get("/outages?limit={limit}").status())
+      == [200, 400, 400]
   })
 }
 

@@ -48,6 +48,18 @@ test "a refiled exhibit keeps its days, and needs its new kind's period" with sc
   })
 }
 
+test "refiling one exhibit leaves another of its kind as it was" with scenarios {
+  with_server(() => {
+    town = display_site_plan_on_1_march()
+    _ = town.add_exhibit("site_plan", "b")
+    go_to_march(10)
+    expect town.refile(2, "traffic_study").status() == 201
+    expect fields(town.read("/exhibits/1"), ["kind", "refilings"]) == `"site_plan" []`
+    expect town.read("/hearing").int_at("exhibits.0.required_days") == 10
+    expect town.delays() == "2027-03-23: 2 display_period"
+  })
+}
+
 test "refiling under a shorter period brings the hearing forward" with scenarios {
   with_server(() => {
     town = display_site_plan_on_1_march()
@@ -131,11 +143,20 @@ test "a kind can leave the town's rules once its last exhibit is refiled" with s
     }
 
     town.revise(tuesday_rules.without("site_plan"))
-    expect put_rules(town.clerk, tuesday_rules.without("site_plan").without("traffic_study"))
-        .status()
-      == 409
+    only_photos = tuesday_rules.without("site_plan").without("traffic_study")
+    expect put_rules(town.clerk, only_photos).status() == 409
     expect town.refile(1, "site_plan").status() == 400
     expect town.earliest_hearing() == "2027-03-23"
+  })
+}
+
+test "a dropped exhibit keeps its kind in the town's rules, until it's refiled" with scenarios {
+  with_server(() => {
+    town = display_site_plan_on_1_march()
+    expect town.withdraw(1, 1, "dropped").status() == 201
+    expect put_rules(town.clerk, tuesday_rules.without("site_plan")).status() == 409
+    expect town.refile(1, "photo").status() == 201
+    expect put_rules(town.clerk, tuesday_rules.without("site_plan")).status() == 200
   })
 }
 

@@ -1,7 +1,7 @@
 // Writes that are sent again under the same Idempotency-Key.
-import server/scenarios { Reply, TestClient, kill, start }
+import server/scenarios { Reply, TestClient, day, kill, start, wait }
 import /src/main { with_server }
-import ./helpers/replies { fields, status_and_body }
+import ./helpers/replies { fields, refusal, status_and_body }
 import ./helpers/running {
   Interruption, at_march, go_to, go_to_march, interrupt, log_in, server_time,
 }
@@ -38,6 +38,21 @@ test "a late retry of a replacement doesn't put an older file back" with scenari
     expect status_and_body(town.with_key("k2").replace(1, "B")) == (201, first.body)
     expect town.read("/exhibits/1").int_at("versions.size") == 3
     expect town.files_on("2027-03-03") == ["C"] and town.earliest_hearing() == "2027-03-16"
+  })
+}
+
+test "a key belongs to the first write that's accepted under it, for 30 days" with scenarios {
+  with_server(() => {
+    town = display_site_plan_on_1_march()
+    keyed = town.with_key("k1")
+    expect keyed.add_exhibit("site_plan", "").status() == 400
+    expect keyed.add_exhibit("site_plan", "B").int_at("exhibit") == 2
+    expect refusal(keyed.add_exhibit("site_plan", "C")) == (409, "key_reused")
+
+    go_to_march(31)
+    wait(day)
+    again = town.sent_by(log_in("ann")).with_key("k1").add_exhibit("site_plan", "B")
+    expect (again.status(), again.int_at("exhibit")) == (201, 3)
   })
 }
 

@@ -224,6 +224,19 @@ test "If-Match has to be * or list the present tag, and needs the town to have r
   })
 }
 
+test "a stale tag is refused after bad rules are, and before a conflict is" with scenarios {
+  with_server(() => {
+    town = display_site_plan_on_1_march()
+    old_tag = town_tag()
+    town.revise(tuesday_rules)
+    on_mars = Rules { ..tuesday_rules, time_zone: "Mars/Olympus" }
+    in_utc = Rules { ..tuesday_rules, time_zone: "UTC" }
+    expect revise_from(town.clerk, old_tag, on_mars).status() == 400
+    expect refusal(revise_from(town.clerk, old_tag, in_utc)) == (412, "rules_changed")
+    expect revise_from(town.clerk, "*", in_utc).status() == 409
+  })
+}
+
 test "without If-Match, no other condition refuses a change of rules" with scenarios {
   with_server(() => {
     clerk = set_up_town().clerk

@@ -62,8 +62,8 @@ pub fn Town.refile(self, exhibit: Int, kind: Str, reason: Str = "Misfiled") -> R
 }
 
 // `fields` is the inside of a JSON object.
-pub fn Town.report_outage(self, fields: Str) -> Reply {
-  @clerk.post("/outages", `{"reason":"Storm",` + fields + "}")
+pub fn Town.report_outage(self, fields: Str, reason: Str = "Storm") -> Reply {
+  @clerk.post("/outages", `{"reason":` + json.quote(reason) + ",{fields}}")
 }
 
 // Returns the field that limits an outage to this proposal.
@@ -96,6 +96,16 @@ pub fn Town.qualifying_days(self) -> Int { @read("/hearing").int_at("exhibits.0.
 
 pub fn Town.last_day_needed(self) -> Text {
   @read("/hearing").text_at("exhibits.0.last_day_needed")
+}
+
+// Returns the earliest hearing, and then each exhibit that delays it with its cause.
+pub fn Town.delays(self) -> Text {
+  report = @read("/hearing")
+  delays = List.filled_by(report.int_at("delayed_by.size"), at => {
+    report.json_at("delayed_by.{at}.exhibit") + " " + report.text_at("delayed_by.{at}.cause")
+  })
+
+  "{@earliest_hearing()}: {delays.join(", ")}"
 }
 
 // Returns whether hearing 1's notice holds, and its first exhibit's days.
