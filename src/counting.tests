@@ -1,23 +1,11 @@
-import time
 import ./display { Outage }
-
-fn hour(number: Int) -> Moment { Moment.epoch() + 1h * number }
+import ./times { hour, row_of_days }
 
 // Judges five days, of which the fourth is a holiday.
 fn verdicts(take versions: List<Version>, take outages: List<Outage> = []) -> List<Verdict> {
   history = History { versions, outages }
-  List.filled_by(5, number => {
-    (start, end) = (hour(24 * number), hour(24 * number + 24))
-    day = Day {
-      date: time.date(start),
-      start,
-      end,
-      is_display_day: number != 3,
-      is_hearing_day: true,
-    }
-
-    judge(history, day)
-  })
+  days = row_of_days(5, is_display_day: number => number != 3, is_hearing_day: _ => true)
+  days.map(day => judge(history, day))
 }
 
 const original = Version { displayed_at: hour(9), change: :original }
@@ -54,11 +42,7 @@ test "a minor replacement of a withdrawn version keeps the days before the gap" 
 }
 
 test "a long count loses just the days that an outage touches, wherever it falls" {
-  days = List.filled_by(200, number => {
-    (start, end) = (hour(24 * number), hour(24 * number + 24))
-    Day { date: time.date(start), start, end, is_display_day: true, is_hearing_day: true }
-  })
-
+  days = row_of_days(200, is_display_day: _ => true, is_hearing_day: _ => true)
   for first in 1..199 {
     outage = Outage { from: hour(24 * first + 23), until: hour(24 * first + 25) }
     expect count_qualifying(History { versions: [original], outages: [outage] }, days) == 197

@@ -1,4 +1,4 @@
-fn hour(number: Int) -> Moment { Moment.epoch() + 1h * number }
+import ./times { hour }
 
 fn version(displayed: Int, withdrawn: Int? = none) -> Version {
   Version {

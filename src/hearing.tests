@@ -1,22 +1,14 @@
-import time
 import ./display { Change, Outage, Version }
-
-fn hour(number: Int) -> Moment { Moment.epoch() + 1h * number }
+import ./times { hour, row_of_days }
 
 // Four weeks, each of five display days and then a weekend. Hearings are on a week's second and
 // fourth days.
 fn four_weeks() -> List<Day> {
-  List.filled_by(28, number => {
-    (start, end) = (hour(24 * number), hour(24 * number + 24))
-    weekday = number % 7
-    Day {
-      date: time.date(start),
-      start,
-      end,
-      is_display_day: weekday < 5,
-      is_hearing_day: weekday is 1 | 3,
-    }
-  })
+  row_of_days(
+    28,
+    is_display_day: number => number % 7 < 5,
+    is_hearing_day: number => number % 7 is 1 | 3,
+  )
 }
 
 // Returns an exhibit that was uploaded during day 0.

@@ -3,6 +3,7 @@
 
 import time
 import server/members
+import ./times { hour }
 
 fn revision() -> Revision {
   rules = TownRules {
@@ -237,8 +238,6 @@ test "no row is removed, and no retraction is taken back" {
   before.outages.put("open", OutageReport { ..outage(0h, none), retraction })
   expect broken_rule("clerk", state => state.outages.put("open", outage(0h, none)), before) == rule
 }
-
-fn hour(number: Int) -> Moment { Moment.epoch() + 1h * number }
 
 test "an upload or a withdrawal is dated now, and never before anything in its proposal" {
   var before = sample()
