@@ -1,8 +1,5 @@
 #!/usr/bin/env python3
-"""Damages a stored file under the built server, and runs README.md's commands on it.
-
-PROGRAM and PORT are as for run.py.
-"""
+"""Damages a stored file under the built server, and runs README.md's commands on it."""
 import http.client
 import os
 import pathlib
@@ -13,7 +10,7 @@ import sys
 import tempfile
 
 sys.dont_write_bytecode = True
-from run import PORT, call, open_proposal, send, start
+from harness import PORT, call, running_server, send, set_up_town, skip
 
 README = (pathlib.Path(__file__).resolve().parent.parent / "README.md").read_text()
 
@@ -61,15 +58,15 @@ def flipped(contents, at):
 
 def main():
     if not all(map(shutil.which, ["curl", "jq", "sha256sum"])):
-        pathlib.Path(os.environ["SKIP_FILE"]).write_text("README.md's commands need curl, jq and sha256sum")
+        skip("README.md's commands need curl, jq and sha256sum")
         return
 
-    server = start()
-    try:
-        _, ann, _, path = open_proposal()
+    with running_server():
+        proposal = set_up_town()
+        path = proposal.path
         plan, study = os.urandom(3_000_000), b"Little traffic"
         for name, contents in [("site+plan", plan), ("study", study)]:
-            call("POST", f"{path}/exhibits?title=A&kind=plan&filename={name}.pdf", contents, ann, 201)
+            proposal.add_exhibit(contents, filename=f"{name}.pdf")
         url = f"{path}/exhibits/1/versions/1/file"
         stored_study, stored = sorted(pathlib.Path("data/blobs").glob("[!-]*"), key=lambda file: file.stat().st_size)
         whole = stored.read_bytes()
@@ -92,9 +89,6 @@ def main():
             send("GET", lost, status=503)
             send("HEAD", lost, status=503)
         assert named_by_the_check(path) == named + ["Bad: exhibit 2, study.pdf"]
-    finally:
-        server.kill()
-        server.wait()
 
 
 if __name__ == "__main__":
