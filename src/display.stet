@@ -6,6 +6,9 @@ pub type Change = original | unclassified | minor | substantial
 pub data Version { displayed_at: Moment, change: Change, withdrawn_at: Moment? = none }
   where (withdrawn_at else displayed_at) >= displayed_at
 
+// A withdrawn exhibit is either awaiting a replacement, or dropped from its proposal.
+pub type Standing = displayed | awaiting_replacement | dropped
+
 // An outage that hasn't ended has no `until`.
 pub data Outage { from: Moment, until: Moment? } where until is not some(end) or from < end
 

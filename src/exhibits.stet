@@ -4,9 +4,8 @@ import json { Json }
 import server/attachments
 import server/http { Anyone, Request }
 import server/verbs { Verbs }
-import ./display { Change }
+import ./display { Change, Standing }
 import ./facts { Id }
-import ./hearing { Standing }
 import ./record { ExhibitRecord, VersionRecord }
 import ./state { Classification, database, Outcome, Refiling, State }
 

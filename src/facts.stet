@@ -7,8 +7,7 @@ import ./calendar {
   Calendar, Day, falls_on, from_the_one_in_force, has_true_display_days, Kind, Period, Revision,
   TownRules,
 }
-import ./display { Change }
-import ./hearing { Standing }
+import ./display { Change, Standing }
 import ./state { Classification, Outcome, Refiling, State, Upload, Withdrawal }
 
 // A proposal's id and an exhibit's number.

@@ -4,8 +4,8 @@ part proofs/findings
 import time { Date }
 import ./calendar { Calendar, Day, later_revisions_come_last, only_adds_from, Revision }
 import ./counting
+import ./display { Standing }
 import ./facts { Cutoff, Id }
-import ./hearing { Standing }
 import ./record { ExhibitRecord }
 import ./state { State }
 

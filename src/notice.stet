@@ -8,8 +8,9 @@ import server/http { Anyone, Request }
 import server/verbs { Verbs }
 import ./calendar { Calendar, Day }
 import ./counting { Verdict }
+import ./display { Standing }
+import ./earliest_date { ExhibitToSchedule }
 import ./facts { Id }
-import ./hearing { Standing }
 import ./hearings
 import ./record { ExhibitRecord }
 import ./state { database, State }
@@ -51,7 +52,7 @@ HearingView is Json { writes_null = true }
 
 // `limit` is the position of the earliest hearing, or else the calendar's size.
 fn cause_of_delay(
-  exhibit: hearing.Exhibit,
+  exhibit: ExhibitToSchedule,
   progress: Progress,
   calendar: Calendar,
   limit: Size,
@@ -70,7 +71,7 @@ fn cause_of_delay(
 
 // The exhibit that's scheduled has the qualifying days, with its outages and without them, the
 // period and the standing that its rows do.
-spec fn is_true(exhibit: hearing.Exhibit, state: State, id: Id) -> Bool {
+spec fn is_true(exhibit: ExhibitToSchedule, state: State, id: Id) -> Bool {
   (every day: Day {
     counting.qualifies(exhibit.history, day) == facts.qualifies(state, id, day, cutoff: none)
   })
@@ -84,11 +85,11 @@ spec fn is_true(exhibit: hearing.Exhibit, state: State, id: Id) -> Bool {
     }
 }
 
-fn exhibit_to_schedule(state: State, proposal: Str, found: ExhibitRecord) -> hearing.Exhibit {
+fn exhibit_to_schedule(state: State, proposal: Str, found: ExhibitRecord) -> ExhibitToSchedule {
   proved require found.is_true(state, proposal, cutoff: none)
   claim is_true(result, state, (proposal, found.number))
 
-  hearing.Exhibit {
+  ExhibitToSchedule {
     history: record.history(state, proposal, found),
     period: record.period(state, (proposal, found.number)),
     standing: found.standing(),
@@ -116,7 +117,7 @@ fn progress_of(
   state: State,
   proposal: Str,
   found: ExhibitRecord,
-  exhibit: hearing.Exhibit,
+  exhibit: ExhibitToSchedule,
   calendar: Calendar,
 ) -> Progress {
   proved require found.is_true(state, proposal, cutoff: none)
@@ -199,10 +200,11 @@ fn assess_on(
 
   Calendar { days, today } = calendar
   exhibits = records.map(found => exhibit_to_schedule(state, proposal, found))
-  schedule = hearing.schedule(exhibits, days, today)
+  schedule = earliest_date.schedule(exhibits, days, today)
   limit = schedule.hearing else days.size
   prove every at in 0..days.size {
-    hearing.is_allowed(exhibits, days, today, at) == facts.is_allowed(state, proposal, calendar, at)
+    earliest_date.is_allowed(exhibits, days, today, at)
+      == facts.is_allowed(state, proposal, calendar, at)
   } by {
     allowed_days_agree(exhibits, records, state, proposal, calendar, at)
   }

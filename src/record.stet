@@ -5,9 +5,8 @@ import error
 import time { Date }
 import ./calendar { Calendar, Day, Kind, Period, Revision, TownRules }
 import ./counting
-import ./display { Change, History, Outage, Version }
+import ./display { Change, History, Outage, Standing, Version }
 import ./facts { Cutoff, Id }
-import ./hearing { Standing }
 import ./state {
   Classification, DecisionKey, Exhibit, Outcome, Refiling, RefilingKey, Ruling, State, Upload,
   VersionKey, Withdrawal,

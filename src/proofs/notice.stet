@@ -1,14 +1,15 @@
-// Lemmas that carry hearing.stet's claims, which are about histories, over to the stored rows.
+// Lemmas that carry earliest_date.stet's claims, which are about histories, over to the stored
+// rows.
 part of notice
 
-proof fn counts_agree(exhibit: hearing.Exhibit, state: State, id: Id, days: [Day], at: Int) {
+proof fn counts_agree(exhibit: ExhibitToSchedule, state: State, id: Id, days: [Day], at: Int) {
   require is_true(exhibit, state, id)
   claim exhibit.days_before(days, at) == facts.days_before(state, id, days, at, cutoff: none)
   claim exhibit.is_ready(days, at) == facts.is_ready(state, id, days, at, cutoff: none)
 }
 
 spec fn are_true(
-  exhibits: [hearing.Exhibit],
+  exhibits: [ExhibitToSchedule],
   records: [ExhibitRecord],
   state: State,
   proposal: Text,
@@ -21,7 +22,7 @@ spec fn are_true(
 }
 
 proof fn allowed_days_agree(
-  exhibits: [hearing.Exhibit],
+  exhibits: [ExhibitToSchedule],
   records: [ExhibitRecord],
   state: State,
   proposal: Text,
@@ -29,7 +30,7 @@ proof fn allowed_days_agree(
   at: Int,
 ) {
   require are_true(exhibits, records, state, proposal)
-  claim hearing.is_allowed(exhibits, calendar.days, calendar.today, at)
+  claim earliest_date.is_allowed(exhibits, calendar.days, calendar.today, at)
     == facts.is_allowed(state, proposal, calendar, at)
 
   prove every index, exhibit in exhibits {
@@ -39,7 +40,7 @@ proof fn allowed_days_agree(
 }
 
 proof fn delays_agree(
-  exhibit: hearing.Exhibit,
+  exhibit: ExhibitToSchedule,
   state: State,
   id: Id,
   calendar: Calendar,
@@ -51,7 +52,7 @@ proof fn delays_agree(
 }
 
 proof fn sooner_days_agree(
-  exhibit: hearing.Exhibit,
+  exhibit: ExhibitToSchedule,
   state: State,
   id: Id,
   calendar: Calendar,
@@ -65,7 +66,7 @@ proof fn sooner_days_agree(
 
 proof fn cause_is_true(
   delay: Delay,
-  exhibit: hearing.Exhibit,
+  exhibit: ExhibitToSchedule,
   progress: Progress,
   state: State,
   proposal: Text,

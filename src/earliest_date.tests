@@ -12,12 +12,12 @@ fn four_weeks() -> List<Day> {
 }
 
 // Returns an exhibit that was uploaded during day 0.
-fn needing(period: Period, standing: Standing = :displayed) -> Exhibit {
+fn needing(period: Period, standing: Standing = :displayed) -> ExhibitToSchedule {
   history = History { versions: [Version { displayed_at: hour(9), change: :original }] }
-  Exhibit { history, period, standing }
+  ExhibitToSchedule { history, period, standing }
 }
 
-fn outcome(exhibits: [Exhibit], today: Size = 0) -> (Size?, List<Bool>) {
+fn outcome(exhibits: [ExhibitToSchedule], today: Size = 0) -> (Size?, List<Bool>) {
   found = schedule(exhibits, four_weeks(), today)
   (found.hearing, found.is_delaying)
 }

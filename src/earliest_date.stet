@@ -4,19 +4,16 @@
 // upload. Days that aren't over are judged as if nothing more were going to happen.
 import ./calendar { Day, Period }
 import ./counting { qualifies }
-import ./display { History }
+import ./display { History, Standing }
 
-// A withdrawn exhibit is either awaiting a replacement, or dropped from its proposal.
-pub type Standing = displayed | awaiting_replacement | dropped
+pub data ExhibitToSchedule { history: History, period: Period, standing: Standing }
 
-pub data Exhibit { history: History, period: Period, standing: Standing }
-
-pub spec fn Exhibit.days_before(self, days: [Day], at: Int) -> Int {
+pub spec fn ExhibitToSchedule.days_before(self, days: [Day], at: Int) -> Int {
   days.first_items(max(at, 0)).count(day => qualifies(@history, day))
 }
 
 // The hearing's own day doesn't count, since the hearing is held before it's over.
-pub spec fn Exhibit.is_ready(self, days: [Day], at: Int) -> Bool {
+pub spec fn ExhibitToSchedule.is_ready(self, days: [Day], at: Int) -> Bool {
   @standing is :dropped or (@standing is :displayed and @days_before(days, at) >= @period)
 }
 
@@ -24,7 +21,7 @@ spec fn is_open(days: [Day], today: Int, at: Int) -> Bool {
   0 <= today <= at < days.size and days[at].is_hearing_day
 }
 
-pub spec fn is_allowed(exhibits: [Exhibit], days: [Day], today: Int, at: Int) -> Bool {
+pub spec fn is_allowed(exhibits: [ExhibitToSchedule], days: [Day], today: Int, at: Int) -> Bool {
   is_open(days, today, at)
     and (any exhibit in exhibits { exhibit.standing is not :dropped })
     and every exhibit in exhibits { exhibit.is_ready(days, at) }
@@ -32,14 +29,14 @@ pub spec fn is_allowed(exhibits: [Exhibit], days: [Day], today: Int, at: Int) ->
 
 // There's a day before `hearing` on which it could have been held, and this exhibit alone would
 // rule out every such day.
-pub spec fn Exhibit.delays(self, days: [Day], today: Int, hearing: Int) -> Bool {
+pub spec fn ExhibitToSchedule.delays(self, days: [Day], today: Int, hearing: Int) -> Bool {
   (any at in today..hearing { is_open(days, today, at) }) and every at in today..hearing {
     if is_open(days, today, at) { not @is_ready(days, at) }
   }
 }
 
 // Returns the day that completes the exhibit's display period.
-pub fn Exhibit.last_day_needed(self, days: [Day]) -> Size? {
+pub fn ExhibitToSchedule.last_day_needed(self, days: [Day]) -> Size? {
   claim if result is some(last) { last < days.size }
   claim every at in 0..=days.size {
     (@days_before(days, at) >= @period) == (result is some(last) and last < at)
@@ -70,7 +67,7 @@ fn next_hearing_day(days: [Day], from: Size) -> Size {
 }
 
 // Returns the first hearing day that this exhibit allows, or the calendar's size if there's none.
-fn Exhibit.first_chance(self, days: [Day], today: Size) -> Size {
+fn ExhibitToSchedule.first_chance(self, days: [Day], today: Size) -> Size {
   require today <= days.size
   claim today <= result <= days.size, result == days.size or is_open(days, today, result)
   claim every at in today..days.size {
@@ -87,12 +84,12 @@ fn Exhibit.first_chance(self, days: [Day], today: Size) -> Size {
   }
 }
 
-pub fn Exhibit.without_outages(self) -> Exhibit {
-  Exhibit { ..self, history: History { versions: @history.versions } }
+pub fn ExhibitToSchedule.without_outages(self) -> ExhibitToSchedule {
+  ExhibitToSchedule { ..self, history: History { versions: @history.versions } }
 }
 
 // Returns whether it's ready for some hearing day from today on that comes before `hearing`.
-pub fn Exhibit.is_ready_before(self, days: [Day], today: Size, hearing: Size) -> Bool {
+pub fn ExhibitToSchedule.is_ready_before(self, days: [Day], today: Size, hearing: Size) -> Bool {
   require today <= days.size, hearing <= days.size
   claim result == any at in today..hearing { is_open(days, today, at) and @is_ready(days, at) }
 
@@ -102,7 +99,7 @@ pub fn Exhibit.is_ready_before(self, days: [Day], today: Size, hearing: Size) ->
 // `is_delaying` has an item for each exhibit.
 pub data Schedule { hearing: Size?, is_delaying: List<Bool> }
 
-pub fn schedule(exhibits: [Exhibit], days: [Day], today: Size) -> Schedule {
+pub fn schedule(exhibits: [ExhibitToSchedule], days: [Day], today: Size) -> Schedule {
   require today <= days.size
   spec limit = result.hearing else days.size
 
