@@ -1,12 +1,14 @@
-// The routes by which a clerk sets or cancels a hearing, and anyone reads it.
+// The routes by which a clerk sets or cancels a hearing, and anyone reads it or the forecast for
+// one.
 import error
+import format { Flat }
 import json { Json }
 import time { Date }
 import server/http { Anyone, Created, Request, Response, Staff }
 import server/verbs { Verbs }
 import ./facts
 import ./findings { Finding, Readiness }
-import ./notice
+import ./forecast { Forecast }
 import ./paging
 import ./state { Cancellation, database, Hearing, HearingKey, Place, Reason, State, Status }
 
@@ -17,14 +19,15 @@ pub fn add_routes(edit router: http.Router<Text>) {
   })
 
   router.write("POST /proposals/:proposal/hearings/:hearing/cancellation", cancel)
+  router.read("GET /proposals/:proposal/hearing", show_report)
   router.read("GET /proposals/:proposal/hearings/:hearing", show)
   router.read("GET /proposals/:proposal/hearings", list)
   router.read("GET /hearings", list_agenda)
 }
 
-pub data CancellationView { reason: Text, recorded_at: Moment }
+data CancellationView { reason: Text, recorded_at: Moment }
 
-pub data HearingView {
+data HearingView {
   proposal: Text,
   title: Text,
   hearing: Int,
@@ -39,7 +42,7 @@ pub data HearingView {
   exhibits: List<Readiness>,
 }
 
-pub HearingView is Json { writes_null = true }
+HearingView is Json { writes_null = true }
 
 // It shows the hearing as it was set, and unless it's cancelled, a true finding about its notice.
 spec fn HearingView.is_true(
@@ -112,13 +115,24 @@ fn show(_: Anyone, request: Request, proposal: Str, hearing: Int) -> HearingView
 }
 
 // Returns the proposal's newest hearing that isn't cancelled.
-pub fn view_latest(state: State, proposal: Str, now: Moment) -> HearingView? {
+fn view_latest(state: State, proposal: Str, now: Moment) -> HearingView? {
   for entry in state.hearings.all().under(proposal).reversed() {
     row = entry.value()
     if row.cancellation is none { return view(state, entry.key(), row, now) }
   }
 
   none
+}
+
+data Report { forecast: Flat<Forecast>, set_hearing: HearingView? }
+Report is Json { writes_null = true }
+
+fn show_report(_: Anyone, request: Request, proposal: Str) -> Report {
+  now = Clock.now()
+  database.read(request, state => Report {
+    forecast: Flat(forecast.assess(state, proposal, now)),
+    set_hearing: view_latest(state, proposal, now),
+  })
 }
 
 data HearingPage { hearings: List<HearingView>, next: Text? }
@@ -178,7 +192,7 @@ fn set(clerk: Staff<Text>, request: Request, proposal: Str, new: NewHearing) -> 
 
     finding = findings.judge(state, proposal, new.starts_at, tx.now)
     if not finding.notice_holds {
-      fail not_allowed(notice.earliest_hearing(state, proposal, tx.now))
+      fail not_allowed(forecast.assess(state, proposal, tx.now).earliest_hearing)
     }
 
     key: HearingKey = (proposal, state.hearings.count_under(proposal) + 1)

@@ -12,11 +12,11 @@ import server/members
 import server/rules
 import server/saved_state
 import ./accounts
+import ./day_lists
 import ./decisions
 import ./exhibits
 import ./file_sets
 import ./hearings
-import ./notice
 import ./outages
 import ./proposals
 import ./state { clerk_role, database }
@@ -31,7 +31,7 @@ fn add_routes(edit router: http.Router<Text>) {
   exhibits.add_routes(edit router)
   decisions.add_routes(edit router)
   outages.add_routes(edit router)
-  notice.add_routes(edit router)
+  day_lists.add_routes(edit router)
   hearings.add_routes(edit router)
   file_sets.add_routes(edit router)
   router.health("/healthz", () => true)

@@ -55,7 +55,7 @@ pub data ListedHearing {
 
 pub data Hearings { hearings: List<ListedHearing> }
 
-pub data Hearing {
+pub data Forecast {
   today: Date,
   earliest_hearing: Date?,
   delayed_by: List<Delay>,
@@ -70,7 +70,7 @@ pub data Days { days: List<JudgedDay> }
 pub data File { exhibit: Int, version: Int, had_outage: Bool }
 pub data FileSet { date: Date, files: List<File> }
 
-pub Hearing is Json
+pub Forecast is Json
 pub Hearings is Json
 pub Filed is Json
 pub Days is Json
@@ -330,7 +330,7 @@ pub fn Model.set_hearing(edit self, proposal: Size, starts_at: Moment) -> Text {
   ""
 }
 
-pub fn Model.hearing(self, proposal: Size) -> Hearing {
+pub fn Model.forecast(self, proposal: Size) -> Forecast {
   exhibits = @exhibits_of(proposal)
   has_exhibits = exhibits.any(exhibit => exhibit.standing != "dropped")
   var hearing: Int? = none, missed: Int? = none
@@ -351,7 +351,7 @@ pub fn Model.hearing(self, proposal: Size) -> Hearing {
     Delay { exhibit: exhibit.number, cause: @cause(exhibit, day) }
   })
 
-  Hearing {
+  Forecast {
     today: date_of(@today),
     earliest_hearing: hearing.map(day => date_of(day)),
     delayed_by,

@@ -192,7 +192,7 @@ fn Trial.act(edit self, action: Action) {
       outage.is_retracted = true
     }
     :set_hearing(proposal, days, at) => {
-      earliest = @model.hearing(proposal).earliest_hearing
+      earliest = @model.forecast(proposal).earliest_hearing
       number = (earliest else date_of(today)).day_number() - date_of(0).day_number()
       starts_at = midnight(number + days) + at.after_midnight
       reply = @towns[proposal].set_hearing_at("{starts_at}")
@@ -225,7 +225,7 @@ fn Trial.compare_file_set(self, proposal: Size, number: Int) {
 
 fn Trial.compare_today(self, proposal: Size) {
   town = @towns[proposal]
-  expect json.decode<model.Hearing>(town.read("/hearing").body) == @model.hearing(proposal)
+  expect json.decode<model.Forecast>(town.read("/hearing").body) == @model.forecast(proposal)
   expect json.decode<model.Hearings>(town.read("/hearings").body) == @model.list_hearings(proposal)
   @compare_file_set(proposal, @model.today)
   for exhibit in @model.exhibits_of(proposal) {

@@ -1,6 +1,6 @@
 // Lemmas that carry earliest_date.stet's claims, which are about histories, over to the stored
 // rows.
-part of notice
+part of forecast
 
 proof fn counts_agree(exhibit: ExhibitToSchedule, state: State, id: Id, days: [Day], at: Int) {
   require is_true(exhibit, state, id)

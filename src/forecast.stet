@@ -1,34 +1,26 @@
-// The routes that say how far a proposal's notice has got, and when it can be heard.
-part proofs/notice
+// The forecast for a proposal: how far each exhibit has got, when it can be heard, and what's
+// delaying that. src/findings.stet judges a hearing that has a date.
+part proofs/forecast
 
-import format { Flat }
 import json { Json }
 import time { Date }
-import server/http { Anyone, Request }
-import server/verbs { Verbs }
 import ./calendar { Calendar, Day }
-import ./counting { Verdict }
+import ./counting
 import ./display { Standing }
 import ./earliest_date { ExhibitToSchedule }
 import ./facts { Id }
-import ./hearings
 import ./record { ExhibitRecord }
-import ./state { database, State }
+import ./state { State }
 
 // How far to look for a hearing. That's ten years, and the longest period takes seven in a town
 // that counts one day a week.
 const days_ahead = 3_653
 
-pub fn add_routes(edit router: http.Router<Text>) {
-  router.read("GET /proposals/:proposal/hearing", show_hearing)
-  router.read("GET /proposals/:proposal/exhibits/:exhibit/days", list_days)
-}
+pub type Cause = display_period | outage | outage_with_no_end | awaiting_replacement
 
-type Cause = display_period | outage | outage_with_no_end | awaiting_replacement
+pub data Delay { exhibit: Int, title: Text, cause: Cause }
 
-data Delay { exhibit: Int, title: Text, cause: Cause }
-
-data Progress {
+pub data Progress {
   exhibit: Int,
   title: Text,
   kind: Text,
@@ -39,16 +31,16 @@ data Progress {
   last_day_needed: Date?,
 }
 
-Progress is Json { writes_null = true }
+pub Progress is Json { writes_null = true }
 
-data HearingView {
+pub data Forecast {
   today: Date,
   earliest_hearing: Date?,
   delayed_by: List<Delay>,
   exhibits: List<Progress>,
 }
 
-HearingView is Json { writes_null = true }
+pub Forecast is Json { writes_null = true }
 
 // `limit` is the position of the earliest hearing, or else the calendar's size.
 fn cause_of_delay(
@@ -166,9 +158,9 @@ spec fn Delay.is_true(self, state: State, proposal: Text, calendar: Calendar, li
     }
 }
 
-// The report gives the earliest hearing, each exhibit's progress, and just the exhibits that delay
-// it, each with a true cause.
-spec fn HearingView.is_true(
+// The forecast gives the earliest hearing, each exhibit's progress, and just the exhibits that
+// delay it, each with a true cause.
+spec fn Forecast.is_true(
   self,
   state: State,
   proposal: Text,
@@ -194,7 +186,7 @@ fn assess_on(
   proposal: Str,
   records: [ExhibitRecord],
   calendar: Calendar,
-) -> HearingView {
+) -> Forecast {
   proved require record.are_true(records, state, proposal, cutoff: none)
   claim any limit in 0..=calendar.days.size { result.is_true(state, proposal, calendar, limit) }
 
@@ -248,7 +240,7 @@ fn assess_on(
     progresses.push(progress)
   }
 
-  view = HearingView {
+  view = Forecast {
     today: days[today].date,
     earliest_hearing: schedule.hearing.map(at => days[at].date),
     delayed_by,
@@ -269,7 +261,8 @@ spec fn is_long_enough(calendar: Calendar, state: State, proposal: Text, now: Mo
   }
 }
 
-fn assess(state: State, proposal: Str, now: Moment) -> HearingView {
+// Fails with 404 if there's no such proposal.
+pub fn assess(state: State, proposal: Str, now: Moment) -> Forecast {
   claim succeeds == (state.proposals.row(proposal) is not none)
   claim if succeeds {
     any calendar: Calendar {
@@ -287,62 +280,4 @@ fn assess(state: State, proposal: Str, now: Moment) -> HearingView {
 
   prove is_long_enough(calendar, state, proposal, now)
   assess_on(state, proposal, records, calendar)
-}
-
-pub fn earliest_hearing(state: State, proposal: Str, now: Moment) -> Date? {
-  assess(state, proposal, now).earliest_hearing
-}
-
-data Report { forecast: Flat<HearingView>, set_hearing: hearings.HearingView? }
-Report is Json { writes_null = true }
-
-fn show_hearing(_: Anyone, request: Request, proposal: Str) -> Report {
-  now = Clock.now()
-  database.read(request, state => Report {
-    forecast: Flat(assess(state, proposal, now)),
-    set_hearing: hearings.view_latest(state, proposal, now),
-  })
-}
-
-data DayView { date: Date, verdict: Verdict }
-data DayList is Json { days: List<DayView> }
-
-// The list has each day that's over, and says that it counts exactly when the rows do.
-spec fn DayList.is_true(self, state: State, id: Id, calendar: Calendar) -> Bool {
-  @days.size == calendar.today and every at, listed in @days {
-    calendar.days.get(at) is some(day)
-      and listed.date == day.date
-      and (listed.verdict is :counts) == facts.qualifies(state, id, day, cutoff: none)
-  }
-}
-
-// Says why each day that's over did or didn't count.
-fn judge_days(state: State, proposal: Str, exhibit: Int, now: Moment) -> DayList {
-  claim succeeds == facts.is_listed(state, (proposal, exhibit), cutoff: none)
-  claim if succeeds {
-    any since: Moment {
-      facts.has_no_upload_before(state, (proposal, exhibit), since, cutoff: none)
-        and any calendar: Calendar {
-          facts.is_calendar(state, calendar, since, now, 0)
-            and result.is_true(state, (proposal, exhibit), calendar)
-        }
-    }
-  }
-
-  found = record.of_exhibit(state, proposal, exhibit)
-  history = record.history(state, proposal, found)
-  since = found.first_displayed_at()
-  calendar = record.calendar_for(state, since, now, 0)
-  days = calendar.days[..calendar.today].map(day => DayView {
-    date: day.date,
-    verdict: counting.judge(history, day),
-  })
-
-  prove facts.has_no_upload_before(state, (proposal, exhibit), since, cutoff: none)
-  DayList { days }
-}
-
-fn list_days(_: Anyone, request: Request, proposal: Str, exhibit: Int) -> DayList {
-  now = Clock.now()
-  database.read(request, state => judge_days(state, proposal, exhibit, now))
 }
