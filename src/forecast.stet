@@ -1,5 +1,5 @@
 // The forecast for a proposal: how far each exhibit has got, when it can be heard, and what's
-// delaying that. src/findings.stet judges a hearing that has a date.
+// delaying that. src/notice.stet judges a hearing that has a date.
 part proofs/forecast
 
 import json { Json }

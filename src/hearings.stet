@@ -7,8 +7,8 @@ import time { Date }
 import server/http { Anyone, Created, Request, Response, Staff }
 import server/verbs { Verbs }
 import ./facts
-import ./findings { Finding, Readiness }
 import ./forecast { Forecast }
+import ./notice { Finding, Readiness }
 import ./paging
 import ./state { Cancellation, database, Hearing, HearingKey, Place, Reason, State, Status }
 
@@ -85,7 +85,7 @@ fn view_with(
     title: state.proposals.get(proposal)?.title else panic("a hearing is of a proposal"),
     hearing: number,
     starts_at: row.starts_at,
-    date: findings.date_of(state, row.starts_at),
+    date: notice.date_of(state, row.starts_at),
     place: row.place,
     recorded_at: row.recorded_at,
     status: row.status(now),
@@ -104,7 +104,7 @@ fn view(state: State, key: HearingKey, row: Hearing, now: Moment) -> HearingView
   claim if state.proposals.row(key.0) is not none { succeeds }
 
   if row.cancellation is not none { return view_with(state, key, row, now, none) }
-  view_with(state, key, row, now, findings.judge(state, key.0, row.starts_at, now))
+  view_with(state, key, row, now, notice.judge(state, key.0, row.starts_at, now))
 }
 
 fn show(_: Anyone, request: Request, proposal: Str, hearing: Int) -> HearingView {
@@ -190,7 +190,7 @@ fn set(clerk: Staff<Text>, request: Request, proposal: Str, new: NewHearing) -> 
       fail error.conflict("the proposal already has an upcoming hearing", code: "already_set")
     }
 
-    finding = findings.judge(state, proposal, new.starts_at, tx.now)
+    finding = notice.judge(state, proposal, new.starts_at, tx.now)
     if not finding.notice_holds {
       fail not_allowed(forecast.assess(state, proposal, tx.now).earliest_hearing)
     }

@@ -5,7 +5,7 @@ import server/saved_state { Tx }
 import server/store
 import ./calendar { Kind, Period, Revision, TownRules }
 import ./display { Outage }
-import ./findings
+import ./notice
 import ./record
 
 pub const clerk_role = 1
@@ -478,7 +478,7 @@ pub State is saved_state.Stored {
     has_notice = hearings.all_changes(before.hearings, (key, earlier, new_row) => {
       earlier is not none
         or (new_row is some(row)
-          and (findings.judge(before, key.0, row.starts_at, tx.now).notice_holds catch _ { false }))
+          and (notice.judge(before, key.0, row.starts_at, tx.now).notice_holds catch _ { false }))
     })
 
     is_allowed = tx.keeps_rule("a hearing is set only if its notice holds", has_notice)

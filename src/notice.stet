@@ -1,5 +1,5 @@
 // Whether the notice of a hearing holds, and how each exhibit stands for it.
-part proofs/findings
+part proofs/notice
 
 import time { Date }
 import ./calendar { Calendar, Day, later_revisions_come_last, only_adds_from, Revision }

@@ -1,6 +1,6 @@
 // Proves that once a hearing has begun, only a correction about the time before it can change
 // whether its notice holds. `before` and `after` are the rows at any two times since it began.
-part of findings
+part of notice
 
 // No row has changed, and the new exhibits, uploads, withdrawals, refilings and revisions are all
 // dated from `starts_at` on. State.rules sees to that, so long as the clock doesn't go back.
