@@ -1,7 +1,8 @@
 // The earliest hearing that the notice rules allow, and which exhibits are delaying it.
 //
 // A day is given here by its position in `days`, a calendar that starts no later than the first
-// upload. Days that aren't over are judged as if nothing more were going to happen.
+// upload. Days that aren't over are judged as if nothing more were going to happen. `earliest` is
+// the position of the earliest hearing, or the calendar's size if there's none.
 import ./calendar { Day, Period }
 import ./counting { qualifies }
 import ./display { History, Standing }
@@ -27,10 +28,10 @@ pub spec fn is_allowed(exhibits: [ExhibitToSchedule], days: [Day], today: Int, a
     and every exhibit in exhibits { exhibit.is_ready(days, at) }
 }
 
-// There's a day before `hearing` on which it could have been held, and this exhibit alone would
-// rule out every such day.
-pub spec fn ExhibitToSchedule.delays(self, days: [Day], today: Int, hearing: Int) -> Bool {
-  (any at in today..hearing { is_open(days, today, at) }) and every at in today..hearing {
+// There's a day before `earliest` on which a hearing could have been held, and this exhibit alone
+// would rule out every such day.
+pub spec fn ExhibitToSchedule.delays(self, days: [Day], today: Int, earliest: Int) -> Bool {
+  (any at in today..earliest { is_open(days, today, at) }) and every at in today..earliest {
     if is_open(days, today, at) { not @is_ready(days, at) }
   }
 }
@@ -88,28 +89,28 @@ pub fn ExhibitToSchedule.without_outages(self) -> ExhibitToSchedule {
   ExhibitToSchedule { ..self, history: History { versions: @history.versions } }
 }
 
-// Returns whether it's ready for some hearing day from today on that comes before `hearing`.
-pub fn ExhibitToSchedule.is_ready_before(self, days: [Day], today: Size, hearing: Size) -> Bool {
-  require today <= days.size, hearing <= days.size
-  claim result == any at in today..hearing { is_open(days, today, at) and @is_ready(days, at) }
+// Returns whether it's ready for some hearing day from today on that comes before `earliest`.
+pub fn ExhibitToSchedule.is_ready_before(self, days: [Day], today: Size, earliest: Size) -> Bool {
+  require today <= days.size, earliest <= days.size
+  claim result == any at in today..earliest { is_open(days, today, at) and @is_ready(days, at) }
 
-  @first_chance(days, today) < hearing
+  @first_chance(days, today) < earliest
 }
 
-// `is_delaying` has an item for each exhibit.
-pub data Schedule { hearing: Size?, is_delaying: List<Bool> }
+// Here `earliest` is none if no day will do. `is_delaying` has an item for each exhibit.
+pub data Schedule { earliest: Size?, is_delaying: List<Bool> }
 
 pub fn schedule(exhibits: [ExhibitToSchedule], days: [Day], today: Size) -> Schedule {
   require today <= days.size
-  spec limit = result.hearing else days.size
+  spec earliest = result.earliest else days.size
 
   // The hearing is allowed, and no earlier one is.
-  claim if result.hearing is some(at) { is_allowed(exhibits, days, today, at) }
-  claim every at in 0..limit { not is_allowed(exhibits, days, today, at) }
+  claim if result.earliest is some(at) { is_allowed(exhibits, days, today, at) }
+  claim every at in 0..earliest { not is_allowed(exhibits, days, today, at) }
 
   claim result.is_delaying.size == exhibits.size
   claim every index, exhibit in exhibits {
-    result.is_delaying[index] == exhibit.delays(days, today, limit)
+    result.is_delaying[index] == exhibit.delays(days, today, earliest)
   }
 
   chances = exhibits.map(exhibit => exhibit.first_chance(days, today))
@@ -117,7 +118,7 @@ pub fn schedule(exhibits: [ExhibitToSchedule], days: [Day], today: Size) -> Sche
   latest = chances.max() else soonest
   has_exhibits = exhibits.any(exhibit => exhibit.standing is not :dropped)
   Schedule {
-    hearing: if has_exhibits and latest < days.size { latest } else { none },
+    earliest: if has_exhibits and latest < days.size { latest } else { none },
     is_delaying: chances.map(chance => chance == latest and soonest < latest),
   }
 }

@@ -19,7 +19,7 @@ fn needing(period: Period, standing: Standing = :displayed) -> ExhibitToSchedule
 
 fn outcome(exhibits: [ExhibitToSchedule], today: Size = 0) -> (Size?, List<Bool>) {
   found = schedule(exhibits, four_weeks(), today)
-  (found.hearing, found.is_delaying)
+  (found.earliest, found.is_delaying)
 }
 
 test "a hearing comes after the last day that's needed, and never on it" {

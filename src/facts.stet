@@ -266,10 +266,10 @@ pub spec fn is_allowed(state: State, proposal: Text, calendar: Calendar, at: Int
     }
 }
 
-// There's an open day before `hearing`, and this exhibit alone rules out every such day.
-pub spec fn delays(state: State, id: Id, calendar: Calendar, hearing: Int) -> Bool {
-  (any at in calendar.today..hearing { is_open(calendar, at) })
-    and every at in calendar.today..hearing {
+// There's an open day before `earliest`, and this exhibit alone rules out every such day.
+pub spec fn delays(state: State, id: Id, calendar: Calendar, earliest: Int) -> Bool {
+  (any at in calendar.today..earliest { is_open(calendar, at) })
+    and every at in calendar.today..earliest {
       if is_open(calendar, at) { not is_ready(state, id, calendar.days, at, cutoff: none) }
     }
 }
@@ -287,10 +287,10 @@ pub spec fn would_qualify(state: State, id: Id, day: Day, cutoff: Cutoff) -> Boo
     }
 }
 
-// Without its outages, the exhibit would have had its period by some open day before `hearing`.
-pub spec fn would_serve_sooner(state: State, id: Id, calendar: Calendar, hearing: Int) -> Bool {
+// Without its outages, the exhibit would have had its period by some open day before `earliest`.
+pub spec fn would_serve_sooner(state: State, id: Id, calendar: Calendar, earliest: Int) -> Bool {
   needed = period(state, id, cutoff: none) else return false
-  any at in calendar.today..hearing {
+  any at in calendar.today..earliest {
     is_open(calendar, at)
       and calendar.days.first_items(at).count(day => would_qualify(state, id, day, cutoff: none))
         >= needed
@@ -359,17 +359,17 @@ pub proof fn no_hearing_comes_too_soon(
   version: Int,
   days: [Day],
   uploaded_on: Size,
-  hearing: Size,
+  heard_on: Size,
   cutoff: Cutoff,
 ) {
-  require hearing < days.size, uploaded_on < days.size
+  require heard_on < days.size, uploaded_on < days.size
   require upload_of(state, id, version, cutoff) is some(upload)
     and every at in 0..=uploaded_on { days[at].start < upload.displayed_at }
   require not has_change(state, id, version, :minor), not has_standing(state, id, :dropped, cutoff)
-  claim if is_ready(state, id, days, hearing, cutoff) {
-    period(state, id, cutoff) is some(needed) and hearing > uploaded_on + needed
+  claim if is_ready(state, id, days, heard_on, cutoff) {
+    period(state, id, cutoff) is some(needed) and heard_on > uploaded_on + needed
   }
 
   // None of the days up to the upload's qualifies.
-  count_range(days[..min(hearing, uploaded_on + 1)], day => qualifies(state, id, day, cutoff))
+  count_range(days[..min(heard_on, uploaded_on + 1)], day => qualifies(state, id, day, cutoff))
 }

@@ -42,19 +42,19 @@ pub data Forecast {
 
 pub Forecast is Json { writes_null = true }
 
-// `limit` is the position of the earliest hearing, or else the calendar's size.
+// `earliest` is the position of the earliest hearing, or else the calendar's size.
 fn cause_of_delay(
   exhibit: ExhibitToSchedule,
   progress: Progress,
   calendar: Calendar,
-  limit: Size,
+  earliest: Size,
 ) -> Cause {
   if exhibit.standing is :awaiting_replacement { return :awaiting_replacement }
   if exhibit.history.outages.is_empty() { return :display_period }
   has_open_outage = exhibit.history.outages.any(outage => outage.until is none)
   if has_open_outage and progress.last_day_needed is none {
     :outage_with_no_end
-  } else if exhibit.without_outages().is_ready_before(calendar.days, calendar.today, limit) {
+  } else if exhibit.without_outages().is_ready_before(calendar.days, calendar.today, earliest) {
     :outage
   } else {
     :display_period
@@ -136,23 +136,29 @@ fn progress_of(
   }
 }
 
-// `limit` is the position of the first day on which the rows allow a hearing, or else the
+// `earliest` is the position of the first day on which the rows allow a hearing, or else the
 // calendar's size.
-spec fn is_earliest(state: State, proposal: Text, calendar: Calendar, limit: Int) -> Bool {
-  0 <= limit <= calendar.days.size
-    and (limit == calendar.days.size or facts.is_allowed(state, proposal, calendar, limit))
-    and every at in 0..limit { not facts.is_allowed(state, proposal, calendar, at) }
+spec fn is_earliest(state: State, proposal: Text, calendar: Calendar, earliest: Int) -> Bool {
+  0 <= earliest <= calendar.days.size
+    and (earliest == calendar.days.size or facts.is_allowed(state, proposal, calendar, earliest))
+    and every at in 0..earliest { not facts.is_allowed(state, proposal, calendar, at) }
 }
 
 // The display period is blamed only for a delay that there would be with no outages at all, and an
 // outage only for one that there wouldn't.
-spec fn Delay.is_true(self, state: State, proposal: Text, calendar: Calendar, limit: Int) -> Bool {
+spec fn Delay.is_true(
+  self,
+  state: State,
+  proposal: Text,
+  calendar: Calendar,
+  earliest: Int,
+) -> Bool {
   (id, days) = ((proposal, @exhibit), calendar.days)
   (@cause is :awaiting_replacement)
       == facts.has_standing(state, id, :awaiting_replacement, cutoff: none)
     and match @cause {
-      :display_period => not facts.would_serve_sooner(state, id, calendar, limit)
-      :outage => facts.would_serve_sooner(state, id, calendar, limit)
+      :display_period => not facts.would_serve_sooner(state, id, calendar, earliest)
+      :outage => facts.would_serve_sooner(state, id, calendar, earliest)
       :outage_with_no_end => not facts.has_served(state, id, days, days.size, cutoff: none)
       :awaiting_replacement => true
     }
@@ -165,19 +171,20 @@ spec fn Forecast.is_true(
   state: State,
   proposal: Text,
   calendar: Calendar,
-  limit: Int,
+  earliest: Int,
 ) -> Bool {
   calendar.days.get(calendar.today)?.date == @today
-    and is_earliest(state, proposal, calendar, limit)
-    and calendar.days.get(limit)?.date == @earliest_hearing
+    and is_earliest(state, proposal, calendar, earliest)
+    and calendar.days.get(earliest)?.date == @earliest_hearing
     and (every progress in @exhibits { progress.is_true(state, proposal, calendar) })
-    and (every delay in @delayed_by { delay.is_true(state, proposal, calendar, limit) })
+    and (every delay in @delayed_by { delay.is_true(state, proposal, calendar, earliest) })
     and every number: Int {
       id = (proposal, number)
       (any progress in @exhibits { progress.exhibit == number })
           == facts.is_listed(state, id, cutoff: none)
         and (any delay in @delayed_by { delay.exhibit == number })
-          == (facts.is_listed(state, id, cutoff: none) and facts.delays(state, id, calendar, limit))
+          == (facts.is_listed(state, id, cutoff: none)
+            and facts.delays(state, id, calendar, earliest))
     }
 }
 
@@ -188,12 +195,14 @@ fn assess_on(
   calendar: Calendar,
 ) -> Forecast {
   proved require record.are_true(records, state, proposal, cutoff: none)
-  claim any limit in 0..=calendar.days.size { result.is_true(state, proposal, calendar, limit) }
+  claim any earliest in 0..=calendar.days.size {
+    result.is_true(state, proposal, calendar, earliest)
+  }
 
   Calendar { days, today } = calendar
   exhibits = records.map(found => exhibit_to_schedule(state, proposal, found))
   schedule = earliest_date.schedule(exhibits, days, today)
-  limit = schedule.hearing else days.size
+  earliest = schedule.earliest else days.size
   prove every at in 0..days.size {
     earliest_date.is_allowed(exhibits, days, today, at)
       == facts.is_allowed(state, proposal, calendar, at)
@@ -201,11 +210,11 @@ fn assess_on(
     allowed_days_agree(exhibits, records, state, proposal, calendar, at)
   }
 
-  prove is_earliest(state, proposal, calendar, limit)
+  prove is_earliest(state, proposal, calendar, earliest)
   prove every index, found in records {
-    schedule.is_delaying[index] == facts.delays(state, (proposal, found.number), calendar, limit)
+    schedule.is_delaying[index] == facts.delays(state, (proposal, found.number), calendar, earliest)
   } by {
-    delays_agree(exhibits[index], state, (proposal, found.number), calendar, limit)
+    delays_agree(exhibits[index], state, (proposal, found.number), calendar, earliest)
   }
 
   var delayed_by = List<Delay>(), progresses = List<Progress>()
@@ -216,7 +225,7 @@ fn assess_on(
         and progresses[at].is_true(state, proposal, calendar)
     }
 
-    invariant every delay in delayed_by { delay.is_true(state, proposal, calendar, limit) }
+    invariant every delay in delayed_by { delay.is_true(state, proposal, calendar, earliest) }
     invariant every delay in delayed_by {
       any at in 0..index {
         schedule.is_delaying[at] and delay.exhibit == records[at].number
@@ -231,9 +240,9 @@ fn assess_on(
 
     progress = progress_of(state, proposal, found, exhibits[index], calendar)
     if schedule.is_delaying[index] {
-      cause = cause_of_delay(exhibits[index], progress, calendar, limit)
+      cause = cause_of_delay(exhibits[index], progress, calendar, earliest)
       delay = Delay { exhibit: found.number, title: found.exhibit.title, cause }
-      proof cause_is_true(delay, exhibits[index], progress, state, proposal, calendar, limit)
+      proof cause_is_true(delay, exhibits[index], progress, state, proposal, calendar, earliest)
       delayed_by.push(delay)
     }
 
@@ -242,7 +251,7 @@ fn assess_on(
 
   view = Forecast {
     today: days[today].date,
-    earliest_hearing: schedule.hearing.map(at => days[at].date),
+    earliest_hearing: schedule.earliest.map(at => days[at].date),
     delayed_by,
     exhibits: progresses,
   }
@@ -266,8 +275,9 @@ pub fn assess(state: State, proposal: Str, now: Moment) -> Forecast {
   claim succeeds == (state.proposals.row(proposal) is not none)
   claim if succeeds {
     any calendar: Calendar {
-      is_long_enough(calendar, state, proposal, now)
-        and any limit in 0..=calendar.days.size { result.is_true(state, proposal, calendar, limit) }
+      is_long_enough(calendar, state, proposal, now) and any earliest in 0..=calendar.days.size {
+        result.is_true(state, proposal, calendar, earliest)
+      }
     }
   }
 

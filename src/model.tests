@@ -1,6 +1,6 @@
-// A slow, plain model of the service, which main.tests compares with the real one. It's written
-// from SPEC.md, README.md and NOTES.md, and imports neither the server's code nor the time zone
-// library.
+// A slow, plain model of the service, which scenes/trials.tests compares with the real one. It's
+// written from SPEC.md, README.md and NOTES.md, and imports neither the server's code nor the time
+// zone library.
 //
 // The town is in New York. A day is given by its number, and day 0 is Monday 1 March 2027.
 import json { Json }
@@ -228,9 +228,9 @@ fn Model.last_day_needed(self, exhibit: Exhibit) -> Int? {
   none
 }
 
-fn Model.allows(self, exhibit: Exhibit, hearing: Int) -> Bool {
+fn Model.allows(self, exhibit: Exhibit, hearing_day: Int) -> Bool {
   if exhibit.standing != "displayed" { return exhibit.standing == "dropped" }
-  @last_day_needed(exhibit) is some(last) and last < hearing
+  @last_day_needed(exhibit) is some(last) and last < hearing_day
 }
 
 // `missed` is the last hearing day before the earliest hearing.
@@ -333,11 +333,11 @@ pub fn Model.set_hearing(edit self, proposal: Size, starts_at: Moment) -> Text {
 pub fn Model.forecast(self, proposal: Size) -> Forecast {
   exhibits = @exhibits_of(proposal)
   has_exhibits = exhibits.any(exhibit => exhibit.standing != "dropped")
-  var hearing: Int? = none, missed: Int? = none
+  var earliest: Int? = none, missed: Int? = none
   for day in @today..@today + horizon {
     if not @is_one_of(@rules.hearing_weekdays, day) { continue }
     if has_exhibits and exhibits.all(exhibit => @allows(exhibit, day)) {
-      hearing = day
+      earliest = day
       break
     }
 
@@ -353,7 +353,7 @@ pub fn Model.forecast(self, proposal: Size) -> Forecast {
 
   Forecast {
     today: date_of(@today),
-    earliest_hearing: hearing.map(day => date_of(day)),
+    earliest_hearing: earliest.map(day => date_of(day)),
     delayed_by,
     exhibits: exhibits.map(exhibit => @progress(exhibit)),
     set_hearing: @list_hearings(proposal).hearings.filter(it => it.status != "cancelled").first(),

@@ -44,11 +44,11 @@ proof fn delays_agree(
   state: State,
   id: Id,
   calendar: Calendar,
-  limit: Int,
+  earliest: Int,
 ) {
   require is_true(exhibit, state, id)
-  claim exhibit.delays(calendar.days, calendar.today, limit)
-    == facts.delays(state, id, calendar, limit)
+  claim exhibit.delays(calendar.days, calendar.today, earliest)
+    == facts.delays(state, id, calendar, earliest)
 }
 
 proof fn sooner_days_agree(
@@ -56,12 +56,12 @@ proof fn sooner_days_agree(
   state: State,
   id: Id,
   calendar: Calendar,
-  limit: Size,
+  earliest: Size,
 ) {
   require is_true(exhibit, state, id), exhibit.standing is :displayed
-  require calendar.today <= calendar.days.size, limit <= calendar.days.size
-  claim exhibit.without_outages().is_ready_before(calendar.days, calendar.today, limit)
-    == facts.would_serve_sooner(state, id, calendar, limit)
+  require calendar.today <= calendar.days.size, earliest <= calendar.days.size
+  claim exhibit.without_outages().is_ready_before(calendar.days, calendar.today, earliest)
+    == facts.would_serve_sooner(state, id, calendar, earliest)
 }
 
 proof fn cause_is_true(
@@ -71,16 +71,16 @@ proof fn cause_is_true(
   state: State,
   proposal: Text,
   calendar: Calendar,
-  limit: Size,
+  earliest: Size,
 ) {
   require is_true(exhibit, state, (proposal, delay.exhibit))
   require progress.exhibit == delay.exhibit, progress.is_true(state, proposal, calendar)
-  require calendar.today <= calendar.days.size, limit <= calendar.days.size
-  require exhibit.delays(calendar.days, calendar.today, limit)
-  require delay.cause == cause_of_delay(exhibit, progress, calendar, limit)
-  claim delay.is_true(state, proposal, calendar, limit)
+  require calendar.today <= calendar.days.size, earliest <= calendar.days.size
+  require exhibit.delays(calendar.days, calendar.today, earliest)
+  require delay.cause == cause_of_delay(exhibit, progress, calendar, earliest)
+  claim delay.is_true(state, proposal, calendar, earliest)
 
   if exhibit.standing is :displayed {
-    sooner_days_agree(exhibit, state, (proposal, delay.exhibit), calendar, limit)
+    sooner_days_agree(exhibit, state, (proposal, delay.exhibit), calendar, earliest)
   }
 }
