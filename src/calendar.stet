@@ -259,44 +259,45 @@ pub fn TownRules.days(self, revisions: [Revision], first: Date, last: Date) -> L
   days
 }
 
-// `today` is a position in `days`.
-pub data Calendar { days: List<Day>, today: Size }
+// A calendar is made as of some moment, and `as_of` is the position in `days` of the day that has
+// it. That's today in a forecast, and a hearing's own day when its notice is judged.
+pub data Calendar { days: List<Day>, as_of: Size }
 
-// The days before today are just the ones that are over, and today has begun.
-pub spec fn Calendar.has_today(self, now: Moment) -> Bool {
-  @today <= @days.size
-    and (every at, day in @days { (at < @today) == (day.end <= now) })
-    and (@today == @days.size or @days[@today].start <= now)
+// The days before `as_of` are just the ones that are over at `moment`, and that day has begun.
+pub spec fn Calendar.is_as_of(self, moment: Moment) -> Bool {
+  @as_of <= @days.size
+    and (every at, day in @days { (at < @as_of) == (day.end <= moment) })
+    and (@as_of == @days.size or @days[@as_of].start <= moment)
 }
 
-// Returns the days from the one that has `since`, or today if that's sooner, until `ahead` days
-// from now.
+// Returns the calendar as of `moment`. It runs from the day that has `since`, or `moment` if that's
+// sooner, until `ahead` days after `moment`.
 pub fn TownRules.calendar(
   self,
   revisions: [Revision],
   since: Moment,
-  now: Moment,
+  moment: Moment,
   ahead: Size,
 ) -> Calendar {
   spec days = result.days
   claim @is_calendar(
     @zone(),
     days,
-    epoch_day(@zone().to_local(min(since, now)).date),
-    epoch_day(@zone().to_local(now).date) + ahead,
+    epoch_day(@zone().to_local(min(since, moment)).date),
+    epoch_day(@zone().to_local(moment).date) + ahead,
   )
 
   claim has_true_display_days(days, revisions)
 
   // It starts early enough to have every day that begins after `since`.
-  claim @zone().start_of_day(@zone().to_local(min(since, now)).date) <= min(since, now)
+  claim @zone().start_of_day(@zone().to_local(min(since, moment)).date) <= min(since, moment)
 
-  claim result.has_today(now)
+  claim result.is_as_of(moment)
 
   town_zone = @zone()
-  first = town_zone.to_local(min(since, now)).date
-  last = town_zone.to_local(now).date.plus_days(ahead) else panic("it's before the year 9980")
+  first = town_zone.to_local(min(since, moment)).date
+  last = town_zone.to_local(moment).date.plus_days(ahead) else panic("it's before the year 9980")
   if not (is_ordinary(first) and is_ordinary(last)) { panic("it's between the years 1 and 9980") }
   listed = @days(revisions, first, last)
-  Calendar { today: listed.find_where(day => now < day.end) else listed.size, days: listed }
+  Calendar { as_of: listed.find_where(day => moment < day.end) else listed.size, days: listed }
 }

@@ -45,8 +45,8 @@ test "a calendar starts by the first upload, and today changes at the town's mid
   (since, first) = each((midnight - 24h, march(13)), (midnight + 48h, today))
   rules = rules_in("America/New_York")
   found = rules.calendar([rules.saved_at(Moment.epoch())], since, now, 2)
-  expect (found.days[0].date, found.days[found.today].date) == (first, today)
-  expect found.days.size == found.today + 3
+  expect (found.days[0].date, found.days[found.as_of].date) == (first, today)
+  expect found.days.size == found.as_of + 3
 }
 
 fn display_days(revisions: [Revision]) -> List<Int> {

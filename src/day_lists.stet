@@ -18,7 +18,7 @@ data DayList is Json { days: List<DayView> }
 
 // The list has each day that's over, and says that it counts exactly when the rows do.
 spec fn DayList.is_true(self, state: State, id: Id, calendar: Calendar) -> Bool {
-  @days.size == calendar.today and every at, listed in @days {
+  @days.size == calendar.as_of and every at, listed in @days {
     calendar.days.get(at) is some(day)
       and listed.date == day.date
       and (listed.verdict is :counts) == facts.qualifies(state, id, day, cutoff: none)
@@ -42,7 +42,7 @@ fn judge_days(state: State, proposal: Str, exhibit: Int, now: Moment) -> DayList
   history = record.history(state, proposal, found)
   since = found.first_displayed_at()
   calendar = record.calendar_for(state, since, now, 0)
-  days = calendar.days[..calendar.today].map(day => DayView {
+  days = calendar.days[..calendar.as_of].map(day => DayView {
     date: day.date,
     verdict: counting.judge(history, day),
   })

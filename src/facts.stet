@@ -162,21 +162,22 @@ pub spec fn revisions(state: State) -> [Revision] { state.revisions.entries().ma
 
 pub spec fn town_zone(state: State) -> Zone? { tzdata.load((try town_rules(state)).time_zone) }
 
-// The calendar is the town's, from the day that has `since` until `ahead` days from now.
+// The calendar is the town's as of `moment`, from the day that has `since` until `ahead` days after
+// `moment`.
 pub spec fn is_calendar(
   state: State,
   calendar: Calendar,
   since: Moment,
-  now: Moment,
+  moment: Moment,
   ahead: Int,
 ) -> Bool {
   rules = town_rules(state) else return false
   clocks = town_zone(state) else return false
-  (first, today) = (clocks.to_local(min(since, now)).date, clocks.to_local(now).date)
-  rules.is_calendar(clocks, calendar.days, epoch_day(first), epoch_day(today) + ahead)
+  (first, date) = (clocks.to_local(min(since, moment)).date, clocks.to_local(moment).date)
+  rules.is_calendar(clocks, calendar.days, epoch_day(first), epoch_day(date) + ahead)
     and has_true_display_days(calendar.days, revisions(state))
     and clocks.start_of_day(first) <= since
-    and calendar.has_today(now)
+    and calendar.is_as_of(moment)
 }
 
 pub spec fn has_no_upload_before(state: State, id: Id, since: Moment, cutoff: Cutoff) -> Bool {
@@ -248,9 +249,9 @@ pub spec fn is_ready(state: State, id: Id, days: [Day], at: Int, cutoff: Cutoff)
     or (has_standing(state, id, :displayed, cutoff) and has_served(state, id, days, at, cutoff))
 }
 
-// It's a hearing day that isn't past.
+// It's a hearing day that isn't past, in a calendar as of now.
 pub spec fn is_open(calendar: Calendar, at: Int) -> Bool {
-  calendar.today <= at < calendar.days.size and calendar.days[at].is_hearing_day
+  calendar.as_of <= at < calendar.days.size and calendar.days[at].is_hearing_day
 }
 
 pub spec fn is_allowed(state: State, proposal: Text, calendar: Calendar, at: Int) -> Bool {
@@ -268,8 +269,8 @@ pub spec fn is_allowed(state: State, proposal: Text, calendar: Calendar, at: Int
 
 // There's an open day before `earliest`, and this exhibit alone rules out every such day.
 pub spec fn delays(state: State, id: Id, calendar: Calendar, earliest: Int) -> Bool {
-  (any at in calendar.today..earliest { is_open(calendar, at) })
-    and every at in calendar.today..earliest {
+  (any at in calendar.as_of..earliest { is_open(calendar, at) })
+    and every at in calendar.as_of..earliest {
       if is_open(calendar, at) { not is_ready(state, id, calendar.days, at, cutoff: none) }
     }
 }
@@ -290,7 +291,7 @@ pub spec fn would_qualify(state: State, id: Id, day: Day, cutoff: Cutoff) -> Boo
 // Without its outages, the exhibit would have had its period by some open day before `earliest`.
 pub spec fn would_serve_sooner(state: State, id: Id, calendar: Calendar, earliest: Int) -> Bool {
   needed = period(state, id, cutoff: none) else return false
-  any at in calendar.today..earliest {
+  any at in calendar.as_of..earliest {
     is_open(calendar, at)
       and calendar.days.first_items(at).count(day => would_qualify(state, id, day, cutoff: none))
         >= needed
@@ -313,8 +314,7 @@ pub spec fn is_hearing_day(state: State, date: Date, cutoff: Cutoff) -> Bool {
     and not rules.holidays.has(date)
 }
 
-// The calendar is the town's, from the proposal's first upload, and its `today` is the hearing's
-// day.
+// The calendar is the town's, from the proposal's first upload, and is as of the hearing's start.
 pub spec fn leads_up_to(
   state: State,
   proposal: Text,
@@ -346,7 +346,7 @@ pub spec fn notice_holds(
     })
     and every number: Int {
       if is_listed(state, (proposal, number), cutoff) {
-        is_ready(state, (proposal, number), calendar.days, calendar.today, cutoff)
+        is_ready(state, (proposal, number), calendar.days, calendar.as_of, cutoff)
       }
     }
 }

@@ -54,7 +54,7 @@ fn cause_of_delay(
   has_open_outage = exhibit.history.outages.any(outage => outage.until is none)
   if has_open_outage and progress.last_day_needed is none {
     :outage_with_no_end
-  } else if exhibit.without_outages().is_ready_before(calendar.days, calendar.today, earliest) {
+  } else if exhibit.without_outages().is_ready_before(calendar.days, calendar.as_of, earliest) {
     :outage
   } else {
     :display_period
@@ -94,7 +94,7 @@ spec fn Progress.is_true(self, state: State, proposal: Text, calendar: Calendar)
   facts.has_standing(state, id, @standing, cutoff: none)
     and facts.kind_of(state, id, cutoff: none) == @kind
     and facts.period(state, id, cutoff: none) == @required_days
-    and @qualifying_days == facts.days_before(state, id, days, calendar.today, cutoff: none)
+    and @qualifying_days == facts.days_before(state, id, days, calendar.as_of, cutoff: none)
     and match @last_day_needed {
       none => not facts.has_served(state, id, days, days.size, cutoff: none)
       some(date) => any at in 0..days.size {
@@ -116,7 +116,7 @@ fn progress_of(
   proved require is_true(exhibit, state, (proposal, found.number))
   claim result.exhibit == found.number and result.is_true(state, proposal, calendar)
 
-  Calendar { days, today } = calendar
+  Calendar { days, as_of: today } = calendar
   prove every at in 0..=days.size {
     exhibit.days_before(days, at)
       == facts.days_before(state, (proposal, found.number), days, at, cutoff: none)
@@ -173,7 +173,7 @@ spec fn Forecast.is_true(
   calendar: Calendar,
   earliest: Int,
 ) -> Bool {
-  calendar.days.get(calendar.today)?.date == @today
+  calendar.days.get(calendar.as_of)?.date == @today
     and is_earliest(state, proposal, calendar, earliest)
     and calendar.days.get(earliest)?.date == @earliest_hearing
     and (every progress in @exhibits { progress.is_true(state, proposal, calendar) })
@@ -199,7 +199,7 @@ fn assess_on(
     result.is_true(state, proposal, calendar, earliest)
   }
 
-  Calendar { days, today } = calendar
+  Calendar { days, as_of: today } = calendar
   exhibits = records.map(found => exhibit_to_schedule(state, proposal, found))
   schedule = earliest_date.schedule(exhibits, days, today)
   earliest = schedule.earliest else days.size

@@ -22,7 +22,7 @@ pub data Readiness {
 
 pub data Finding { notice_holds: Bool, on_hearing_day: Bool, exhibits: List<Readiness> }
 
-// From here on, a calendar's `today` is the day of the hearing.
+// In this file a calendar is as of the hearing's start.
 spec fn Readiness.is_true(
   self,
   state: State,
@@ -34,8 +34,8 @@ spec fn Readiness.is_true(
   facts.is_latest(state, id, @version, cutoff)
     and facts.has_standing(state, id, @standing, cutoff)
     and facts.period(state, id, cutoff) == @required_days
-    and @days_by_hearing == facts.days_before(state, id, calendar.days, calendar.today, cutoff)
-    and @ready == facts.is_ready(state, id, calendar.days, calendar.today, cutoff)
+    and @days_by_hearing == facts.days_before(state, id, calendar.days, calendar.as_of, cutoff)
+    and @ready == facts.is_ready(state, id, calendar.days, calendar.as_of, cutoff)
 }
 
 // The list has each exhibit that there was, once and in order.
@@ -84,7 +84,7 @@ fn readiness_of(
   claim result.exhibit == found.number and result.is_true(state, proposal, calendar, cutoff)
 
   history = record.history(state, proposal, found, cutoff)
-  days_by_hearing = counting.count_qualifying(history, calendar.days[..calendar.today])
+  days_by_hearing = counting.count_qualifying(history, calendar.days[..calendar.as_of])
   required_days = record.period(state, (proposal, found.number), cutoff)
   standing = found.standing()
   Readiness {

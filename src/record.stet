@@ -345,10 +345,10 @@ pub fn revisions(state: State) -> List<Revision> {
   state.revisions.all().values()
 }
 
-pub fn calendar_for(state: State, since: Moment, now: Moment, ahead: Size) -> Calendar {
-  claim facts.is_calendar(state, result, since, now, ahead)
+pub fn calendar_for(state: State, since: Moment, moment: Moment, ahead: Size) -> Calendar {
+  claim facts.is_calendar(state, result, since, moment, ahead)
 
-  town_rules(state).calendar(revisions(state), since, now, ahead)
+  town_rules(state).calendar(revisions(state), since, moment, ahead)
 }
 
 pub fn is_hearing_day(state: State, date: Date, cutoff: Cutoff) -> Bool {

@@ -30,7 +30,7 @@ proof fn allowed_days_agree(
   at: Int,
 ) {
   require are_true(exhibits, records, state, proposal)
-  claim earliest_date.is_allowed(exhibits, calendar.days, calendar.today, at)
+  claim earliest_date.is_allowed(exhibits, calendar.days, calendar.as_of, at)
     == facts.is_allowed(state, proposal, calendar, at)
 
   prove every index, exhibit in exhibits {
@@ -47,7 +47,7 @@ proof fn delays_agree(
   earliest: Int,
 ) {
   require is_true(exhibit, state, id)
-  claim exhibit.delays(calendar.days, calendar.today, earliest)
+  claim exhibit.delays(calendar.days, calendar.as_of, earliest)
     == facts.delays(state, id, calendar, earliest)
 }
 
@@ -59,8 +59,8 @@ proof fn sooner_days_agree(
   earliest: Size,
 ) {
   require is_true(exhibit, state, id), exhibit.standing is :displayed
-  require calendar.today <= calendar.days.size, earliest <= calendar.days.size
-  claim exhibit.without_outages().is_ready_before(calendar.days, calendar.today, earliest)
+  require calendar.as_of <= calendar.days.size, earliest <= calendar.days.size
+  claim exhibit.without_outages().is_ready_before(calendar.days, calendar.as_of, earliest)
     == facts.would_serve_sooner(state, id, calendar, earliest)
 }
 
@@ -75,8 +75,8 @@ proof fn cause_is_true(
 ) {
   require is_true(exhibit, state, (proposal, delay.exhibit))
   require progress.exhibit == delay.exhibit, progress.is_true(state, proposal, calendar)
-  require calendar.today <= calendar.days.size, earliest <= calendar.days.size
-  require exhibit.delays(calendar.days, calendar.today, earliest)
+  require calendar.as_of <= calendar.days.size, earliest <= calendar.days.size
+  require exhibit.delays(calendar.days, calendar.as_of, earliest)
   require delay.cause == cause_of_delay(exhibit, progress, calendar, earliest)
   claim delay.is_true(state, proposal, calendar, earliest)
 

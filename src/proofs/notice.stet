@@ -123,14 +123,14 @@ proof fn exhibit_is_settled(
 ) {
   require has_only_later_rows(before, after, id, starts_at),
     is_uncorrected(before, after, id, starts_at)
-  require calendar.has_today(starts_at)
+  require calendar.is_as_of(starts_at)
   require facts.is_listed(before, id, starts_at), facts.period(before, id, starts_at) is not none
-  claim facts.is_ready(after, id, calendar.days, calendar.today, starts_at)
-    == facts.is_ready(before, id, calendar.days, calendar.today, starts_at)
+  claim facts.is_ready(after, id, calendar.days, calendar.as_of, starts_at)
+    == facts.is_ready(before, id, calendar.days, calendar.as_of, starts_at)
 
   period_is_settled(before, after, id, starts_at)
   standing_is_settled(before, after, id, starts_at, :dropped)
-  days = calendar.days.first_items(calendar.today)
+  days = calendar.days.first_items(calendar.as_of)
   prove every day in days {
     facts.qualifies(after, id, day, starts_at) == facts.qualifies(before, id, day, starts_at)
   } by {
@@ -148,7 +148,7 @@ pub proof fn notice_is_settled(
   date: Date,
   calendar: Calendar,
 ) {
-  require calendar.has_today(starts_at)
+  require calendar.is_as_of(starts_at)
   require every number: Int {
     id = (proposal, number)
     has_only_later_rows(before, after, id, starts_at)
@@ -172,8 +172,8 @@ pub proof fn notice_is_settled(
 
   prove every number: Int {
     if facts.is_listed(before, (proposal, number), starts_at) {
-      facts.is_ready(after, (proposal, number), calendar.days, calendar.today, starts_at)
-        == facts.is_ready(before, (proposal, number), calendar.days, calendar.today, starts_at)
+      facts.is_ready(after, (proposal, number), calendar.days, calendar.as_of, starts_at)
+        == facts.is_ready(before, (proposal, number), calendar.days, calendar.as_of, starts_at)
     }
   } by {
     exhibit_is_settled(before, after, (proposal, number), starts_at, calendar)
