@@ -208,18 +208,157 @@ pub fn State.can_date_rules(self, rules: TownRules, now: Moment) -> Bool {
   keeps_days or @revisions.all().values().all(row => row.recorded_at <= now)
 }
 
-// Returns whether it's some exhibit's present kind. Each refiling moves one exhibit from the kind
-// that it had.
-fn State.is_in_use(self, kind: Str) -> Bool {
-  arrived = @exhibits.count_by(it => it.kind, kind) + @refilings.count_by(it => it.to, kind)
-  arrived > @refilings.count_by(it => it.from, kind)
+// Each rule is a method below, in this order. A change is refused for the first that it breaks.
+pub State is saved_state.Stored {
+  keeps_files = true
+  keeps_members = true
+
+  fn rules(before: State, after: State, edit tx: Tx) {
+    only_adds =
+      tx.keeps_rule("nothing in the record is changed or removed", after.only_adds(before))
+    proved require only_adds
+
+    clerk_does_clerk_work =
+      tx.keeps_rule("only a clerk does a clerk's work", after.clerk_does_clerk_work(before, tx))
+    proved require clerk_does_clerk_work
+
+    // The library refuses their requests before this, but a proof can't see that.
+    tx.guard_rule(
+      "a removed clerk adds nothing to the record",
+      after.clerk_is_not_removed(before, tx),
+    )
+
+    applicant_uploads = tx.keeps_rule(
+      "only a proposal's applicant uploads to it",
+      after.applicant_uploads(before, tx.user_id),
+    )
+    proved require applicant_uploads
+
+    has_first_versions =
+      tx.keeps_rule("an exhibit comes with its first version", after.has_first_versions(before))
+    proved require has_first_versions
+
+    numbers_follow = tx.keeps_rule("rows are numbered in order", after.numbers_follow(before))
+    proved require numbers_follow
+
+    has_subjects = tx.keeps_rule("a row is about something that exists", after.has_subjects(before))
+    proved require has_subjects
+
+    has_true_times = tx.keeps_rule(
+      "an upload or a withdrawal has its true time",
+      after.has_true_times(before, tx.now),
+    )
+    proved require has_true_times
+
+    keeps_past_days =
+      tx.keeps_rule("a slow clock gives back no day", after.keeps_past_days(before, tx.now))
+    proved require keeps_past_days
+
+    is_signed = tx.keeps_rule(
+      "a clerk's row says who made it, and when",
+      after.is_signed(before, tx.user_id, tx.now),
+    )
+    proved require is_signed
+
+    hearings_are_to_come = tx.keeps_rule(
+      "a hearing is set or cancelled before it begins",
+      after.hearings_are_to_come(before, tx.now),
+    )
+    proved require hearings_are_to_come
+
+    one_hearing_at_a_time = tx.keeps_rule(
+      "a proposal has at most one upcoming hearing",
+      after.one_hearing_at_a_time(before, tx.now),
+    )
+    proved require one_hearing_at_a_time
+
+    hearings_have_notice = tx.keeps_rule(
+      "a hearing is set only if its notice holds",
+      after.hearings_have_notice(before, tx.now),
+    )
+    proved require hearings_have_notice
+
+    refilings_change_kind = tx.keeps_rule(
+      "a refiling is from the present kind to another",
+      after.refilings_change_kind(before),
+    )
+    proved require refilings_change_kind
+
+    tx.guard_rule(
+      "every exhibit has a display period",
+      after.has_periods(before),
+      message: "A kind of exhibit that's in use has to keep a display period.",
+    )
+
+    tx.guard_rule(
+      "the time zone is fixed once there's a proposal",
+      after.keeps_time_zone(before),
+      message: "The time zone can't change once there's a proposal.",
+    )
+  }
 }
 
-fn State.keeps_used_kinds(self, before: State) -> Bool {
-  (old_rules, new_rules) = (before.town_rules() else return true, @town_rules() else return false)
-  old_rules.display_periods.all((kind, _) => {
-    new_rules.display_periods.has(kind) or not @is_in_use(kind)
+fn State.only_adds(self, before: State) -> Bool {
+  // A new table won't compile until it's listed here. See that the other rules cover it too.
+  State {
+    revisions,
+    proposals,
+    exhibits,
+    uploads,
+    rulings,
+    withdrawals,
+    outages,
+    hearings,
+    refilings,
+  } = self
+
+  revisions.all_old_rows(before.revisions, _ => false)
+    and proposals.all_old_rows(before.proposals, _ => false)
+    and exhibits.all_old_rows(before.exhibits, _ => false)
+    and uploads.all_old_rows(before.uploads, _ => false)
+    and rulings.all_old_rows(before.rulings, _ => false)
+    and withdrawals.all_old_rows(before.withdrawals, _ => false)
+    and refilings.all_old_rows(before.refilings, _ => false)
+    and outages.all_changes(before.outages, (_, old_row, new_row) => {
+      old_row is not some(earlier) or (new_row is some(row) and row.only_adds_to(earlier))
+    })
+    and hearings.all_changes(before.hearings, (_, old_row, new_row) => {
+      old_row is not some(earlier) or (new_row is some(row) and row.only_adds_to(earlier))
+    })
+}
+
+fn State.has_no_clerk_work(self, before: State) -> Bool {
+  @revisions.all_changes(before.revisions, (_, _, _) => false)
+    and @proposals.all_changes(before.proposals, (_, _, _) => false)
+    and @rulings.all_changes(before.rulings, (_, _, _) => false)
+    and @withdrawals.all_changes(before.withdrawals, (_, _, _) => false)
+    and @outages.all_changes(before.outages, (_, _, _) => false)
+    and @hearings.all_changes(before.hearings, (_, _, _) => false)
+    and @refilings.all_changes(before.refilings, (_, _, _) => false)
+}
+
+fn State.clerk_does_clerk_work(self, before: State, tx: Tx) -> Bool {
+  tx.role >= clerk_role or @has_no_clerk_work(before)
+}
+
+fn State.clerk_is_not_removed(self, before: State, tx: Tx) -> Bool {
+  @has_no_clerk_work(before) or tx.members.get(tx.user_id)?.disabled != true
+}
+
+fn State.applicant_uploads(self, before: State, user: Text) -> Bool {
+  exhibits = @exhibits.all_changes(before.exhibits, ((proposal, _), _, _) => {
+    @proposals.get(proposal)?.applicant == user
   })
+
+  uploads = @uploads.all_changes(before.uploads, ((proposal, _, _), _, _) => {
+    @proposals.get(proposal)?.applicant == user
+  })
+
+  exhibits and uploads
+}
+
+fn State.has_first_versions(self, before: State) -> Bool {
+  @exhibits.all_changes(before.exhibits, (key, _, _) => @uploads.count_under(key) > 0)
 }
 
 // Each new row takes the next number, from 1, so the highest number is always the latest row.
@@ -311,6 +450,12 @@ fn State.has_true_times(self, before: State, now: Moment) -> Bool {
   uploads and withdrawals
 }
 
+fn State.keeps_past_days(self, before: State, now: Moment) -> Bool {
+  @revisions.all_changes(before.revisions, (_, _, new_row) => {
+    new_row is some(row) and before.can_date_rules(row.rules, now)
+  })
+}
+
 // A clerk's new row has their id and the time. A withdrawal's time is left to `has_true_times`.
 fn State.is_signed(self, before: State, clerk: Text, now: Moment) -> Bool {
   revisions = @revisions.all_changes(before.revisions, (_, _, row) => {
@@ -368,154 +513,61 @@ fn State.is_signed(self, before: State, clerk: Text, now: Moment) -> Bool {
     and refilings
 }
 
-pub State is saved_state.Stored {
-  keeps_files = true
-  keeps_members = true
+fn State.hearings_are_to_come(self, before: State, now: Moment) -> Bool {
+  @hearings.all_changes(before.hearings, (_, _, new_row) => {
+    new_row is some(row) and now < row.starts_at
+  })
+}
 
-  fn rules(before: State, after: State, edit tx: Tx) {
-    // A new table won't compile until it's listed here.
-    State {
-      revisions,
-      proposals,
-      exhibits,
-      uploads,
-      rulings,
-      withdrawals,
-      outages,
-      hearings,
-      refilings,
-    } = after
+// The test of the number keeps one change from setting two.
+fn State.one_hearing_at_a_time(self, before: State, now: Moment) -> Bool {
+  @hearings.all_changes(before.hearings, ((proposal, number), earlier, _) => {
+    earlier is not none
+      or (number == before.hearings.count_under(proposal) + 1
+        and not before.has_upcoming_hearing(proposal, now))
+  })
+}
 
-    is_kept = revisions.all_old_rows(before.revisions, _ => false)
-      and proposals.all_old_rows(before.proposals, _ => false)
-      and exhibits.all_old_rows(before.exhibits, _ => false)
-      and uploads.all_old_rows(before.uploads, _ => false)
-      and rulings.all_old_rows(before.rulings, _ => false)
-      and withdrawals.all_old_rows(before.withdrawals, _ => false)
-      and refilings.all_old_rows(before.refilings, _ => false)
-      and outages.all_changes(before.outages, (_, old_row, new_row) => {
-        old_row is not some(earlier) or (new_row is some(row) and row.only_adds_to(earlier))
-      })
-      and hearings.all_changes(before.hearings, (_, old_row, new_row) => {
-        old_row is not some(earlier) or (new_row is some(row) and row.only_adds_to(earlier))
-      })
+fn State.hearings_have_notice(self, before: State, now: Moment) -> Bool {
+  @hearings.all_changes(before.hearings, (key, earlier, new_row) => {
+    earlier is not none
+      or (new_row is some(row)
+        and (notice.judge(before, key.0, row.starts_at, now).notice_holds catch _ { false }))
+  })
+}
 
-    record_is_kept = tx.keeps_rule("nothing in the record is changed or removed", is_kept)
-    proved require record_is_kept
+fn State.refilings_change_kind(self, before: State) -> Bool {
+  @refilings.all_changes(before.refilings, (key, _, new_row) => {
+    new_row is some(row)
+      and record.kind_of(before, (key.0, key.1)) == row.from
+      and row.to != row.from
+  })
+}
 
-    no_clerk_work = revisions.all_changes(before.revisions, (_, _, _) => false)
-      and proposals.all_changes(before.proposals, (_, _, _) => false)
-      and rulings.all_changes(before.rulings, (_, _, _) => false)
-      and withdrawals.all_changes(before.withdrawals, (_, _, _) => false)
-      and outages.all_changes(before.outages, (_, _, _) => false)
-      and hearings.all_changes(before.hearings, (_, _, _) => false)
-      and refilings.all_changes(before.refilings, (_, _, _) => false)
-    only_clerk =
-      tx.keeps_rule("only a clerk does a clerk's work", tx.role >= clerk_role or no_clerk_work)
-    proved require only_clerk
+// Returns whether it's some exhibit's present kind. Each refiling moves one exhibit from the kind
+// that it had.
+fn State.is_in_use(self, kind: Str) -> Bool {
+  arrived = @exhibits.count_by(it => it.kind, kind) + @refilings.count_by(it => it.to, kind)
+  arrived > @refilings.count_by(it => it.from, kind)
+}
 
-    // The library refuses their requests before this, but a proof can't see that.
-    tx.guard_rule(
-      "a removed clerk adds nothing to the record",
-      no_clerk_work or tx.members.get(tx.user_id)?.disabled != true,
-    )
+fn State.keeps_used_kinds(self, before: State) -> Bool {
+  (old_rules, new_rules) = (before.town_rules() else return true, @town_rules() else return false)
+  old_rules.display_periods.all((kind, _) => {
+    new_rules.display_periods.has(kind) or not @is_in_use(kind)
+  })
+}
 
-    is_applicant = exhibits.all_changes(before.exhibits, ((proposal, _), _, _) => {
-      proposals.get(proposal)?.applicant == tx.user_id
-    })
-      and uploads.all_changes(before.uploads, ((proposal, _, _), _, _) => {
-        proposals.get(proposal)?.applicant == tx.user_id
-      })
+fn State.has_periods(self, before: State) -> Bool {
+  exhibits =
+    @exhibits.all_new_values(before.exhibits, row => row.kind, kind => @period_of(kind) is not none)
+  refilings =
+    @refilings.all_new_values(before.refilings, row => row.to, kind => @period_of(kind) is not none)
+  revisions = @revisions.all_changes(before.revisions, (_, _, _) => @keeps_used_kinds(before))
+  exhibits and refilings and revisions
+}
 
-    only_applicant = tx.keeps_rule("only a proposal's applicant uploads to it", is_applicant)
-    proved require only_applicant
-
-    has_version = exhibits.all_changes(before.exhibits, (key, _, _) => uploads.count_under(key) > 0)
-    comes_with_version = tx.keeps_rule("an exhibit comes with its first version", has_version)
-    proved require comes_with_version
-
-    is_numbered = tx.keeps_rule("rows are numbered in order", after.numbers_follow(before))
-    proved require is_numbered
-
-    has_subject = tx.keeps_rule("a row is about something that exists", after.has_subjects(before))
-    proved require has_subject
-
-    is_dated = tx.keeps_rule(
-      "an upload or a withdrawal has its true time",
-      after.has_true_times(before, tx.now),
-    )
-    proved require is_dated
-
-    can_be_dated = revisions.all_changes(before.revisions, (_, _, new_row) => {
-      new_row is some(row) and before.can_date_rules(row.rules, tx.now)
-    })
-
-    keeps_past_days = tx.keeps_rule("a slow clock gives back no day", can_be_dated)
-    proved require keeps_past_days
-
-    is_signed = tx.keeps_rule(
-      "a clerk's row says who made it, and when",
-      after.is_signed(before, tx.user_id, tx.now),
-    )
-    proved require is_signed
-
-    is_to_come = hearings.all_changes(before.hearings, (_, _, new_row) => {
-      new_row is some(row) and tx.now < row.starts_at
-    })
-
-    is_in_time = tx.keeps_rule("a hearing is set or cancelled before it begins", is_to_come)
-    proved require is_in_time
-
-    is_alone = hearings.all_changes(before.hearings, ((proposal, number), earlier, _) => {
-      earlier is not none
-        or (number == before.hearings.count_under(proposal) + 1
-          and not before.has_upcoming_hearing(proposal, tx.now))
-    })
-
-    one_at_a_time = tx.keeps_rule("a proposal has at most one upcoming hearing", is_alone)
-    proved require one_at_a_time
-
-    has_notice = hearings.all_changes(before.hearings, (key, earlier, new_row) => {
-      earlier is not none
-        or (new_row is some(row)
-          and (notice.judge(before, key.0, row.starts_at, tx.now).notice_holds catch _ { false }))
-    })
-
-    is_allowed = tx.keeps_rule("a hearing is set only if its notice holds", has_notice)
-    proved require is_allowed
-
-    changes_kind = refilings.all_changes(before.refilings, (key, _, new_row) => {
-      new_row is some(row)
-        and record.kind_of(before, (key.0, key.1)) == row.from
-        and row.to != row.from
-    })
-
-    is_refiled = tx.keeps_rule("a refiling is from the present kind to another", changes_kind)
-    proved require is_refiled
-
-    has_periods = exhibits.all_new_values(
-      before.exhibits,
-      row => row.kind,
-      kind => after.period_of(kind) is not none,
-    )
-      and refilings.all_new_values(
-        before.refilings,
-        row => row.to,
-        kind => after.period_of(kind) is not none,
-      )
-      and revisions.all_changes(before.revisions, (_, _, _) => after.keeps_used_kinds(before))
-    tx.guard_rule(
-      "every exhibit has a display period",
-      has_periods,
-      message: "A kind of exhibit that's in use has to keep a display period.",
-    )
-
-    // Another zone would move every midnight, and so change what was on display on past days.
-    tx.guard_rule(
-      "the time zone is fixed once there's a proposal",
-      before.proposals.size() == 0
-        or after.town_rules()?.time_zone == before.town_rules()?.time_zone,
-      message: "The time zone can't change once there's a proposal.",
-    )
-  }
+// Another zone would move every midnight, and so change what was on display on past days.
+fn State.keeps_time_zone(self, before: State) -> Bool {
+  before.proposals.size() == 0 or @town_rules()?.time_zone == before.town_rules()?.time_zone
 }
