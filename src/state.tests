@@ -5,6 +5,26 @@ import time
 import server/members
 import ./times { hour }
 
+// A rule has the name of its method. One that has a message for the client is reported by that.
+table Rule              | text: Str {
+  only_adds             | "nothing in the record is changed or removed"
+  clerk_does_clerk_work | "only a clerk does a clerk's work"
+  clerk_is_not_removed  | "a removed clerk adds nothing to the record"
+  applicant_uploads     | "only a proposal's applicant uploads to it"
+  has_first_versions    | "an exhibit comes with its first version"
+  numbers_follow        | "rows are numbered in order"
+  has_subjects          | "a row is about something that exists"
+  has_true_times        | "an upload or a withdrawal has its true time"
+  keeps_past_days       | "a slow clock gives back no day"
+  is_signed             | "a clerk's row says who made it, and when"
+  hearings_are_to_come  | "a hearing is set or cancelled before it begins"
+  one_hearing_at_a_time | "a proposal has at most one upcoming hearing"
+  hearings_have_notice  | "a hearing is set only if its notice holds"
+  refilings_change_kind | "a refiling is from the present kind to another"
+  has_periods           | "A kind of exhibit that's in use has to keep a display period."
+  keeps_time_zone       | "The time zone can't change once there's a proposal."
+}
+
 fn revision() -> Revision {
   rules = TownRules {
     time_zone: "UTC",
@@ -77,18 +97,23 @@ fn sample() -> State {
   state
 }
 
-// Returns the text of the first rule that the edit breaks.
+fn first_broken(tx: Tx) -> Rule? {
+  text = (try tx.broken_rule).text()
+  Rule.all.first_where(rule => rule.text == text) else panic("a rule isn't in the table: {text}")
+}
+
+// Returns the first rule that the edit breaks.
 fn broken_rule(
   user: Str,
   make_edit: fn(edit State),
   before: State = sample(),
   now: Moment = Moment.epoch(),
-) -> Text? {
+) -> Rule? {
   role = if user == "clerk" { clerk_role } else { 0 }
   var after = copy before, tx = saved_state.fake_tx(user, now, role)
   make_edit(edit after)
   saved_state.run_rules(before, after, edit tx)
-  tx.broken_rule.map(broken => "{broken.text()}")
+  first_broken(tx)
 }
 
 fn is_allowed(user: Str, make_edit: fn(edit State)) -> Bool { broken_rule(user, make_edit) is none }
@@ -158,8 +183,7 @@ test "only a clerk records or ends an outage, and it can't be moved or removed" 
 test "an end is signed as it's given, and at no other time" {
   early = OutageReport { ..outage(0h, none), ending: ended(1h).ending }
   (id, row) = each(("open", outage(0h, 1h)), ("open", early), ("new", early), ("new", ended(1h)))
-  expect broken_rule("clerk", state => state.outages.put(id, row))
-    == "a clerk's row says who made it, and when"
+  expect broken_rule("clerk", state => state.outages.put(id, row)) == :is_signed
 }
 
 test "an end and its signature never change, and an old end can't be signed afterward" {
@@ -173,8 +197,7 @@ test "an end and its signature never change, and an old end can't be signed afte
     ("ended", ended(2h)),
   )
 
-  expect broken_rule("clerk", state => state.outages.put(id, row), before)
-    == "nothing in the record is changed or removed"
+  expect broken_rule("clerk", state => state.outages.put(id, row), before) == :only_adds
 }
 
 test "only the applicant adds an exhibit, and only with its first version" {
@@ -182,37 +205,33 @@ test "only the applicant adds an exhibit, and only with its first version" {
   exhibit = Exhibit { title: "New", kind: "plan" }
   expect is_allowed(user, state => add_exhibit(edit state, "barn", 2)) == (user == "ann")
   expect broken_rule(user, state => state.exhibits.put(("barn", 2), exhibit))
-    == if user == "ann" {
-      "an exhibit comes with its first version"
-    } else {
-      "only a proposal's applicant uploads to it"
-    }
+    == if user == "ann" { :has_first_versions } else { :applicant_uploads }
 }
 
 test "a new row can't skip a number, or go before the first" {
-  (step, rule) = (each(1, -9), "rows are numbered in order")
-  expect broken_rule("clerk", state => state.revisions.put(2 + step, revision())) == rule
-  expect broken_rule("ann", state => add_exhibit(edit state, "barn", 2 + step)) == rule
+  step = each(1, -9)
+  expect broken_rule("clerk", state => state.revisions.put(2 + step, revision())) == :numbers_follow
+  expect broken_rule("ann", state => add_exhibit(edit state, "barn", 2 + step)) == :numbers_follow
   expect broken_rule("ann", state => state.uploads.put(("barn", 1, 3 + step), upload("new")))
-    == rule
+    == :numbers_follow
   decision = ("barn", 1, 2, 2 + step)
-  expect broken_rule("clerk", state => state.rulings.put(decision, ruling(:minor))) == rule
-  expect broken_rule("clerk", state => state.withdrawals.put(decision, withdrawal())) == rule
+  expect broken_rule("clerk", state => state.rulings.put(decision, ruling(:minor)))
+    == :numbers_follow
+  expect broken_rule("clerk", state => state.withdrawals.put(decision, withdrawal()))
+    == :numbers_follow
 }
-
-const about_nothing = "a row is about something that exists"
 
 test "a proposal needs the town's rules, and a version needs its exhibit" {
   expect broken_rule("clerk", state => state.proposals.put("barn", proposal()), State {})
-    == about_nothing
+    == :has_subjects
   expect broken_rule("ann", state => state.uploads.put(("barn", 2, 1), upload("new")))
-    == about_nothing
+    == :has_subjects
 }
 
 test "a ruling is about a replacement, and a withdrawal about the latest version" {
   key = ("barn", 1, each(1, 3), 1)
-  expect broken_rule("clerk", state => state.rulings.put(key, ruling(:minor))) == about_nothing
-  expect broken_rule("clerk", state => state.withdrawals.put(key, withdrawal())) == about_nothing
+  expect broken_rule("clerk", state => state.rulings.put(key, ruling(:minor))) == :has_subjects
+  expect broken_rule("clerk", state => state.withdrawals.put(key, withdrawal())) == :has_subjects
 }
 
 test "an outage is of a proposal and an exhibit that exist" {
@@ -220,23 +239,23 @@ test "an outage is of a proposal and an exhibit that exist" {
   report = OutageReport { ..outage(0h, 1h), scope }
   exists = scope.proposal == "barn" and scope.exhibit != 2
   expect broken_rule("clerk", state => state.outages.put("new", report))
-    == if exists { none } else { about_nothing }
+    == if exists { none } else { :has_subjects }
 }
 
 // The numbering rule would refuse most of these too, so this says which rule has to.
 test "no row is removed, and no retraction is taken back" {
-  rule = "nothing in the record is changed or removed"
-  expect broken_rule("clerk", state => state.revisions.remove(1)) == rule
-  expect broken_rule("clerk", state => state.proposals.remove("barn")) == rule
-  expect broken_rule("ann", state => state.exhibits.remove(("barn", 1))) == rule
-  expect broken_rule("ann", state => state.uploads.remove(("barn", 1, 1))) == rule
-  expect broken_rule("clerk", state => state.rulings.remove(("barn", 1, 2, 1))) == rule
-  expect broken_rule("clerk", state => state.withdrawals.remove(("barn", 1, 2, 1))) == rule
+  expect broken_rule("clerk", state => state.revisions.remove(1)) == :only_adds
+  expect broken_rule("clerk", state => state.proposals.remove("barn")) == :only_adds
+  expect broken_rule("ann", state => state.exhibits.remove(("barn", 1))) == :only_adds
+  expect broken_rule("ann", state => state.uploads.remove(("barn", 1, 1))) == :only_adds
+  expect broken_rule("clerk", state => state.rulings.remove(("barn", 1, 2, 1))) == :only_adds
+  expect broken_rule("clerk", state => state.withdrawals.remove(("barn", 1, 2, 1))) == :only_adds
 
   var before = sample()
   retraction = Retraction { reason: "Wrong day", recorded_at: Moment.epoch(), clerk: "clerk" }
   before.outages.put("open", OutageReport { ..outage(0h, none), retraction })
-  expect broken_rule("clerk", state => state.outages.put("open", outage(0h, none)), before) == rule
+  expect broken_rule("clerk", state => state.outages.put("open", outage(0h, none)), before)
+    == :only_adds
 }
 
 test "an upload or a withdrawal is dated now, and never before anything in its proposal" {
@@ -256,10 +275,10 @@ test "an upload or a withdrawal is dated now, and never before anything in its p
   before.uploads.put(("barns", 1, 1), Upload { ..upload("later"), displayed_at: hour(9) })
 
   (now, dated) = (hour(each(0..6)), hour(each(0..7)))
-  broken: Text? = if dated == now and now >= max(opened, max(uploaded, withdrawn)) {
+  broken: Rule? = if dated == now and now >= max(opened, max(uploaded, withdrawn)) {
     none
   } else {
-    "an upload or a withdrawal has its true time"
+    :has_true_times
   }
 
   third = Upload { ..upload("third"), displayed_at: dated }
@@ -301,12 +320,22 @@ test "while the clock is behind any revision, the weekdays stay and no holiday l
   now = hour(each(0..4))
   third = Revision { ..revision(), rules: Frozen.of(revised), recorded_at: now }
   expect broken_rule("clerk", state => state.revisions.put(3, third), before, now)
-    == if keeps_days or now >= hour(2) { none } else { "a slow clock gives back no day" }
+    == if keeps_days or now >= hour(2) { none } else { :keeps_past_days }
+}
+
+test "the time zone can change only until there's a proposal" {
+  rules = TownRules { ..revision().rules.value, time_zone: "Europe/Paris" }
+  moved = Revision { ..revision(), rules: Frozen.of(rules) }
+  expect broken_rule("clerk", state => state.revisions.put(2, moved)) == :keeps_time_zone
+
+  var before = State {}
+  before.revisions.put(1, revision())
+  expect broken_rule("clerk", state => state.revisions.put(2, moved), before) == none
 }
 
 test "a new exhibit can't be backdated" {
   expect broken_rule("ann", state => add_exhibit(edit state, "barn", 2), now: hour(1))
-    == "an upload or a withdrawal has its true time"
+    == :has_true_times
 }
 
 test "a clerk can't sign as another, or with another time" {
@@ -322,7 +351,7 @@ test "a clerk can't sign as another, or with another time" {
     else => state.outages.put("open", OutageReport { ..outage(0h, none), retraction })
   })
 
-  expect broken == "a clerk's row says who made it, and when"
+  expect broken == :is_signed
 }
 
 test "a removed clerk adds nothing, even if their request got as far as a change" {
@@ -337,8 +366,7 @@ test "a removed clerk adds nothing, even if their request got as far as a change
   tx.members = start.members
   after.rulings.put(("barn", 1, 2, 2), Ruling { ..ruling(:minor), clerk })
   saved_state.run_rules(sample(), after, edit tx)
-  expect tx.broken_rule.map(broken => "{broken.text()}")
-    == if is_removed { "a removed clerk adds nothing to the record" } else { none }
+  expect first_broken(tx) == if is_removed { :clerk_is_not_removed } else { none }
 }
 
 fn hearing(starts_at: Moment, now: Moment = Moment.epoch(), sequence: Int = 1) -> Hearing {
@@ -366,44 +394,40 @@ fn cancelled(at: Moment, clerk: Str = "clerk") -> Hearing {
 test "a clerk sets and signs the next hearing of a proposal that exists" {
   key: HearingKey = ("barn", 2)
   row = hearing(second_hearing, first_hearing, sequence: 2)
-  unsigned = "a clerk's row says who made it, and when"
-  (user, new_key, new_row, rule) = each(
-    ("clerk", key, row, ""),
-    ("ann", key, Hearing { ..row, clerk: "ann" }, "only a clerk does a clerk's work"),
-    ("clerk", ("barn", 3), row, "rows are numbered in order"),
-    ("clerk", ("barn", 0), row, "rows are numbered in order"),
-    ("clerk", key, Hearing { ..row, sequence: 1 }, "rows are numbered in order"),
-    ("clerk", key, Hearing { ..row, sequence: 3 }, "rows are numbered in order"),
-    ("clerk", ("shed", 1), row, about_nothing),
-    ("clerk", key, Hearing { ..row, clerk: "deputy" }, unsigned),
-    ("clerk", key, Hearing { ..row, recorded_at: hour(0) }, unsigned),
+  (user, new_key, new_row, rule) = each<(Str, HearingKey, Hearing, Rule?)>(
+    ("clerk", key, row, none),
+    ("ann", key, Hearing { ..row, clerk: "ann" }, :clerk_does_clerk_work),
+    ("clerk", ("barn", 3), row, :numbers_follow),
+    ("clerk", ("barn", 0), row, :numbers_follow),
+    ("clerk", key, Hearing { ..row, sequence: 1 }, :numbers_follow),
+    ("clerk", key, Hearing { ..row, sequence: 3 }, :numbers_follow),
+    ("clerk", ("shed", 1), row, :has_subjects),
+    ("clerk", key, Hearing { ..row, clerk: "deputy" }, :is_signed),
+    ("clerk", key, Hearing { ..row, recorded_at: hour(0) }, :is_signed),
     (
       "clerk",
       key,
       Hearing { ..row, cancellation: cancelled(first_hearing).cancellation },
-      unsigned,
+      :is_signed,
     ),
   )
 
   broken =
     broken_rule(user, state => state.hearings.put(new_key, new_row), with_hearing(), first_hearing)
-  expect (broken else "") == rule
+  expect broken == rule
 }
 
-const too_late = "a hearing is set or cancelled before it begins"
-
 test "a hearing is set for the future, and only once the last one has begun" {
-  (now, rule) = each(
-    (first_hearing - 1ms, "a proposal has at most one upcoming hearing"),
-    (first_hearing, ""),
-    (second_hearing - 1ms, ""),
-    (second_hearing, too_late),
+  (now, rule) = each<(Moment, Rule?)>(
+    (first_hearing - 1ms, :one_hearing_at_a_time),
+    (first_hearing, none),
+    (second_hearing - 1ms, none),
+    (second_hearing, :hearings_are_to_come),
   )
 
   row = hearing(second_hearing, now, sequence: 2)
-  expect (broken_rule("clerk", state => state.hearings.put(("barn", 2), row), with_hearing(), now)
-      else "")
-    == rule
+  broken = broken_rule("clerk", state => state.hearings.put(("barn", 2), row), with_hearing(), now)
+  expect broken == rule
 }
 
 test "one change can't set two hearings of a proposal" {
@@ -412,7 +436,7 @@ test "one change can't set two hearings of a proposal" {
     for number in 2..=3 { state.hearings.put(("barn", number), row) }
   }, with_hearing(), first_hearing)
 
-  expect broken == "a proposal has at most one upcoming hearing"
+  expect broken == :one_hearing_at_a_time
 }
 
 test "a hearing can't be moved or removed" {
@@ -426,31 +450,30 @@ test "a hearing can't be moved or removed" {
     with_hearing(),
   )
 
-  expect broken == "nothing in the record is changed or removed"
+  expect broken == :only_adds
 }
 
 test "a clerk cancels a hearing before it begins, and signs that" {
-  (last_moment, unsigned) = (first_hearing - 1ms, "a clerk's row says who made it, and when")
+  last_moment = first_hearing - 1ms
   moved = Hearing { ..cancelled(last_moment), starts_at: second_hearing }
-  (user, now, row, rule) = each(
-    ("clerk", last_moment, cancelled(last_moment), ""),
-    ("clerk", first_hearing, cancelled(first_hearing), too_late),
-    ("clerk", first_hearing, cancelled(last_moment), unsigned),
-    ("clerk", last_moment, cancelled(last_moment, "deputy"), unsigned),
-    ("ann", last_moment, cancelled(last_moment, "ann"), "only a clerk does a clerk's work"),
-    ("clerk", last_moment, moved, "nothing in the record is changed or removed"),
+  (user, now, row, rule) = each<(Str, Moment, Hearing, Rule?)>(
+    ("clerk", last_moment, cancelled(last_moment), none),
+    ("clerk", first_hearing, cancelled(first_hearing), :hearings_are_to_come),
+    ("clerk", first_hearing, cancelled(last_moment), :is_signed),
+    ("clerk", last_moment, cancelled(last_moment, "deputy"), :is_signed),
+    ("ann", last_moment, cancelled(last_moment, "ann"), :clerk_does_clerk_work),
+    ("clerk", last_moment, moved, :only_adds),
   )
 
   broken = broken_rule(user, state => state.hearings.put(("barn", 1), row), with_hearing(), now)
-  expect (broken else "") == rule
+  expect broken == rule
 }
 
 test "a cancellation can't be changed or taken back" {
   var before = with_hearing()
   before.hearings.put(("barn", 1), cancelled(hour(0), "deputy"))
   row = each(cancelled(hour(0)), hearing(first_hearing))
-  expect broken_rule("clerk", state => state.hearings.put(("barn", 1), row), before)
-    == "nothing in the record is changed or removed"
+  expect broken_rule("clerk", state => state.hearings.put(("barn", 1), row), before) == :only_adds
 }
 
 test "a hearing can't be set before the period is served, or on a day with no hearings" {
@@ -459,10 +482,8 @@ test "a hearing can't be set before the period is served, or on a day with no he
   early_by = each(0, 1, 7, 14)  // The plan's third Monday is the week before `first_hearing`.
   row = hearing(first_hearing - 24h * early_by)
   expect broken_rule("clerk", state => state.hearings.put(("barn", 1), row), before)
-    == if early_by == 0 { none } else { "a hearing is set only if its notice holds" }
+    == if early_by == 0 { none } else { :hearings_have_notice }
 }
-
-const needs_period = "A kind of exhibit that's in use has to keep a display period."
 
 fn refiling(from: Kind, to: Kind) -> Refiling {
   Refiling {
@@ -494,25 +515,23 @@ fn with_refiling() -> State {
 test "a clerk signs an exhibit's next refiling, from its present kind to another that's known" {
   key: RefilingKey = ("barn", 1, 2)
   row = refiling("study", "photo")
-  unsigned = "a clerk's row says who made it, and when"
-  no_change = "a refiling is from the present kind to another"
-  (user, new_key, new_row, rule) = each(
-    ("clerk", key, row, ""),
-    ("clerk", key, refiling("study", "plan"), ""),
-    ("ann", key, Refiling { ..row, clerk: "ann" }, "only a clerk does a clerk's work"),
-    ("clerk", ("barn", 1, 3), row, "rows are numbered in order"),
-    ("clerk", ("barn", 1, 0), row, "rows are numbered in order"),
-    ("clerk", key, Refiling { ..row, revision: 1 }, "rows are numbered in order"),
-    ("clerk", ("barn", 2, 1), row, about_nothing),
-    ("clerk", key, Refiling { ..row, clerk: "deputy" }, unsigned),
-    ("clerk", key, Refiling { ..row, recorded_at: hour(-1) }, unsigned),
-    ("clerk", key, refiling("plan", "photo"), no_change),
-    ("clerk", key, refiling("study", "study"), no_change),
-    ("clerk", key, refiling("study", "poem"), needs_period),
+  (user, new_key, new_row, rule) = each<(Str, RefilingKey, Refiling, Rule?)>(
+    ("clerk", key, row, none),
+    ("clerk", key, refiling("study", "plan"), none),
+    ("ann", key, Refiling { ..row, clerk: "ann" }, :clerk_does_clerk_work),
+    ("clerk", ("barn", 1, 3), row, :numbers_follow),
+    ("clerk", ("barn", 1, 0), row, :numbers_follow),
+    ("clerk", key, Refiling { ..row, revision: 1 }, :numbers_follow),
+    ("clerk", ("barn", 2, 1), row, :has_subjects),
+    ("clerk", key, Refiling { ..row, clerk: "deputy" }, :is_signed),
+    ("clerk", key, Refiling { ..row, recorded_at: hour(-1) }, :is_signed),
+    ("clerk", key, refiling("plan", "photo"), :refilings_change_kind),
+    ("clerk", key, refiling("study", "study"), :refilings_change_kind),
+    ("clerk", key, refiling("study", "poem"), :has_periods),
   )
 
   broken = broken_rule(user, state => state.refilings.put(new_key, new_row), with_refiling())
-  expect (broken else "") == rule
+  expect broken == rule
 }
 
 test "a refiling is never changed or removed, and nor is the kind that was uploaded" {
@@ -526,7 +545,7 @@ test "a refiling is never changed or removed, and nor is the kind that was uploa
     with_refiling(),
   )
 
-  expect broken == "nothing in the record is changed or removed"
+  expect broken == :only_adds
 }
 
 type Pick = Int where 0 <= it <= 2
@@ -549,5 +568,5 @@ test "a kind can leave the rules exactly when no exhibit has it now" (
 
   third = revision_with([kinds[(leaving + 1) % 3], kinds[(leaving + 2) % 3]])
   expect broken_rule("clerk", state => state.revisions.put(3, third), before)
-    == if present.has(kinds[leaving]) { needs_period } else { none }
+    == if present.has(kinds[leaving]) { :has_periods } else { none }
 }
