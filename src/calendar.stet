@@ -154,6 +154,16 @@ pub fn revisions_since(revisions: [Revision], moment: Moment) -> [Revision] {
   revisions[max(saved - 1, 0)..]
 }
 
+// Returns the revisions that had come into force just before `moment`. The last of them still was.
+pub fn revisions_until(revisions: [Revision], moment: Moment) -> [Revision] {
+  saved = revisions.find_where(revision => moment <= revision.recorded_at) else revisions.size
+  revisions.first_items(max(saved, 1))
+}
+
+pub fn rules_in_force(revisions: [Revision], moment: Moment) -> Frozen<TownRules> {
+  revisions_since(revisions, moment).first()?.rules else panic("the town has rules")
+}
+
 fn is_display_day(revisions: [Revision], date: Date, start: Moment) -> Bool {
   claim result == is_for_display(revisions, date, start)
 

@@ -355,9 +355,7 @@ pub fn is_hearing_day(state: State, date: Date, cutoff: Cutoff) -> Bool {
   claim result == facts.is_hearing_day(state, date, cutoff)
 
   moment = cutoff else return town_rules(state).hears_on(date)
-  all = revisions(state)
-  in_force = calendar.revisions_since(all, moment).first() else panic("the town has rules")
-  in_force.rules.hears_on(date)
+  calendar.rules_in_force(revisions(state), moment).hears_on(date)
 }
 
 fn had_left(state: State, id: Id, kind: Kind, revision: Int) -> Bool {
@@ -366,9 +364,28 @@ fn had_left(state: State, id: Id, kind: Kind, revision: Int) -> Bool {
   refiling_rows(state, id).any(((_, row)) => row.from == kind and row.revision < revision)
 }
 
-// The rules in force at a cutoff have every kind that was in use then, unless a clock was wrong. In
-// that case it's the kind's last period if the exhibit had really left it before those rules were
-// saved, or else the first that the kind was given afterward.
+// The rules in force have every kind that's in use, unless a wrong clock dated some row. Such a
+// kind has its last period if the exhibit had really left it before those rules were saved, or else
+// the first that it was given afterward.
+fn period_by_wrong_clock(
+  state: State,
+  id: Id,
+  kind: Kind,
+  all: [Revision],
+  moment: Moment,
+) -> Period? {
+  (so_far, since) = (calendar.revisions_until(all, moment), calendar.revisions_since(all, moment))
+  number_in_force = so_far.size
+  nearest = if had_left(state, id, kind, number_in_force) {
+    so_far.last_where(it => it.rules.display_periods.has(kind))
+  } else {
+    since.first_where(it => it.rules.display_periods.has(kind))
+  }
+
+  nearest?.rules.display_periods.get(kind)
+}
+
+// It's the period of the exhibit's kind, by the rules in force now or at the cutoff.
 pub fn period(state: State, id: Id, cutoff: Cutoff = none) -> Period {
   claim facts.period(state, id, cutoff) == result
 
@@ -377,15 +394,8 @@ pub fn period(state: State, id: Id, cutoff: Cutoff = none) -> Period {
     none => state.period_of(kind)
     some(moment) => {
       all = revisions(state)
-      since = calendar.revisions_since(all, moment)
-      in_force = all.size - since.size + 1
-      nearest = if had_left(state, id, kind, in_force) {
-        all.first_items(in_force).last_where(it => it.rules.display_periods.has(kind))
-      } else {
-        since.first_where(it => it.rules.display_periods.has(kind))
-      }
-
-      nearest?.rules.display_periods.get(kind)
+      calendar.rules_in_force(all, moment).display_periods.get(kind)
+        else period_by_wrong_clock(state, id, kind, all, moment)
     }
   }
 
