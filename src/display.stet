@@ -15,6 +15,8 @@ pub data Outage { from: Moment, until: Moment? } where until is not some(end) or
 // All that has happened to one exhibit. The versions are in the order that they were uploaded.
 pub data History { versions: List<Version>, outages: List<Outage> = [] }
 
+pub fn History.without_outages(self) -> History { History { versions: @versions } }
+
 // A version is on display from its upload until it's withdrawn or a later one is uploaded.
 pub spec fn History.shows(self, index: Int, moment: Moment) -> Bool {
   0 <= index < @versions.size

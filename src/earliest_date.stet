@@ -86,7 +86,7 @@ fn ExhibitToSchedule.first_chance(self, days: [Day], today: Size) -> Size {
 }
 
 pub fn ExhibitToSchedule.without_outages(self) -> ExhibitToSchedule {
-  ExhibitToSchedule { ..self, history: History { versions: @history.versions } }
+  ExhibitToSchedule { ..self, history: @history.without_outages() }
 }
 
 // Returns whether it's ready for some hearing day from today on that comes before `earliest`.

@@ -25,6 +25,10 @@ data FileView {
   had_outage: Bool,
 }
 
+// A day's `end` is the next day's first moment, and the clock counts in microseconds. The code
+// works this out for itself, so that one slip can't change both it and its claims.
+spec fn last_moment_of(day: Day) -> Moment { day.end - 1us }
+
 // The file is the stored version that was on display at `moment`.
 spec fn FileView.is_true(self, state: State, proposal: Text, moment: Moment) -> Bool {
   facts.shows(state, (proposal, @exhibit), @version, moment, cutoff: none)
@@ -62,15 +66,16 @@ spec fn FileView.is_marked_truly(
 fn file_on(state: State, proposal: Str, found: ExhibitRecord, day: Day, now: Moment) -> FileView? {
   proved require found.is_true(state, proposal, cutoff: none)
   claim (result is not none)
-    == facts.shows_any(state, (proposal, found.number), day.end - 1us, cutoff: none)
+    == facts.shows_any(state, (proposal, found.number), last_moment_of(day), cutoff: none)
   claim if result is some(file) {
     file.exhibit == found.number
-      and file.is_true(state, proposal, day.end - 1us)
+      and file.is_true(state, proposal, last_moment_of(day))
       and file.is_marked_truly(state, proposal, day, now)
   }
 
   history = record.history(state, proposal, found)
-  shown = found.versions[try history.version_at(day.end - 1us)]
+  last_moment = day.end - 1us
+  shown = found.versions[try history.version_at(last_moment)]
 
   // A clerk may have recorded an outage for later today.
   so_far = if now < day.end { now + 1us } else { day.end }
@@ -95,14 +100,15 @@ spec fn is_file_set(
   now: Moment,
 ) -> Bool {
   (every file in files {
-    file.is_true(state, proposal, day.end - 1us) and file.is_marked_truly(state, proposal, day, now)
+    file.is_true(state, proposal, last_moment_of(day))
+      and file.is_marked_truly(state, proposal, day, now)
   })
     and (every later in 0..files.size {
       every at in 0..later { files[at].exhibit < files[later].exhibit }
     })
     and every number: Int {
       if state.exhibits.row((proposal, number)) is not none
-          and facts.shows_any(state, (proposal, number), day.end - 1us, cutoff: none) {
+          and facts.shows_any(state, (proposal, number), last_moment_of(day), cutoff: none) {
         any file in files { file.exhibit == number }
       }
     }

@@ -50,7 +50,10 @@ fn cause_of_delay(
   earliest: Size,
 ) -> Cause {
   if exhibit.standing is :awaiting_replacement { return :awaiting_replacement }
+
+  // This is only for speed. The tests below would give the same cause, by counting the days again.
   if exhibit.history.outages.is_empty() { return :display_period }
+
   has_open_outage = exhibit.history.outages.any(outage => outage.until is none)
   if has_open_outage and progress.last_day_needed is none {
     :outage_with_no_end
@@ -68,7 +71,7 @@ spec fn is_true(exhibit: ExhibitToSchedule, state: State, id: Id) -> Bool {
     counting.qualifies(exhibit.history, day) == facts.qualifies(state, id, day, cutoff: none)
   })
     and (every day: Day {
-      counting.qualifies(exhibit.without_outages().history, day)
+      counting.qualifies(exhibit.history.without_outages(), day)
         == facts.would_qualify(state, id, day, cutoff: none)
     })
     and facts.period(state, id, cutoff: none) == exhibit.period

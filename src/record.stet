@@ -475,7 +475,7 @@ pub fn history(
   }
 
   claim every day: Day {
-    counting.qualifies(History { versions: result.versions }, day)
+    counting.qualifies(result.without_outages(), day)
       == facts.would_qualify(state, (proposal, found.number), day, cutoff)
   }
 
