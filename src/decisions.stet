@@ -99,11 +99,7 @@ fn add_refiling(edit state: State, tx: Tx, id: Id, new: NewRefiling) {
   claim identical(state, State { ..old state, refilings: state.refilings })
 
   from = error.found(record.kind_of(state, id))
-  _ = error.check_field(
-    "kind",
-    state.period_of(new.kind),
-    "has no display period in the town's rules",
-  )
+  state.check_kind(new.kind)
   if new.kind == from {
     fail error.conflict("the exhibit is already of that kind", code: "unchanged")
   }

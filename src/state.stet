@@ -173,8 +173,18 @@ pub fn State.town_rules(self) -> TownRules? { @revisions.get(@revisions.size())?
 
 pub fn State.period_of(self, kind: Str) -> Period? { @town_rules()?.display_periods.get(kind) }
 
+// Fails with 400 unless the town's rules give the kind a period.
+pub fn State.check_kind(self, kind: Str) {
+  _ = error.check_field("kind", @period_of(kind), "has no display period in the town's rules")
+}
+
 pub fn State.has_upcoming_hearing(self, proposal: Str, now: Moment) -> Bool {
   @hearings.all().under(proposal).values().any(row => row.status(now) is :upcoming)
+}
+
+// `reason` is for the log, and `message` for the client.
+fn clock_behind(take reason: error.Sentence, message: Literal) -> error.Error {
+  error.with_client_message(error.unavailable(reason, code: "clock_behind"), message)
 }
 
 // Returns whether the proposal's opening, uploads and withdrawals are all dated by `now`. If one
@@ -192,8 +202,8 @@ pub fn State.check_clock(self, proposal: Str, now: Moment) {
   claim succeeds == @is_all_past(proposal, now)
 
   if not @is_all_past(proposal, now) {
-    fail error.with_client_message(
-      error.unavailable("the clock is behind a proposal's record", code: "clock_behind"),
+    fail clock_behind(
+      "the clock is behind a proposal's record",
       "the server's clock is behind this proposal's record",
     )
   }
@@ -201,11 +211,23 @@ pub fn State.check_clock(self, proposal: Str, now: Moment) {
 
 // While the clock is behind an earlier revision, there's no telling which days have begun. New
 // rules can then change anything that doesn't depend on that.
-pub fn State.can_date_rules(self, rules: TownRules, now: Moment) -> Bool {
+fn State.can_date_rules(self, rules: TownRules, now: Moment) -> Bool {
   latest = @town_rules() else return true
   keeps_days = Set.of(rules.display_weekdays) == Set.of(latest.display_weekdays)
     and rules.holidays.has_all(latest.holidays)
   keeps_days or @revisions.all().values().all(row => row.recorded_at <= now)
+}
+
+// Call this before a revision.
+pub fn State.check_clock_for_rules(self, rules: TownRules, now: Moment) {
+  claim succeeds == @can_date_rules(rules, now)
+
+  if not @can_date_rules(rules, now) {
+    fail clock_behind(
+      "the clock is behind the town's rules",
+      "the server's clock is behind an earlier change of the rules",
+    )
+  }
 }
 
 // Each rule is a method below, in this order. A change is refused for the first that it breaks.

@@ -56,13 +56,7 @@ fn revise(clerk: Staff<Text>, request: Request, rules: TownRules) -> Response {
       fail error.new(412, "If-Match doesn't name the town's present rules", code: "rules_changed")
     }
 
-    if not state.can_date_rules(rules, tx.now) {
-      fail error.with_client_message(
-        error.unavailable("the clock is behind the town's rules", code: "clock_behind"),
-        "the server's clock is behind an earlier change of the rules",
-      )
-    }
-
+    state.check_clock_for_rules(rules, tx.now)
     revision = Revision { rules: Frozen.of(rules), recorded_at: tx.now, clerk: tx.user_id }
     state.revisions.insert(state.revisions.size() + 1, revision)
     present_rules(state)

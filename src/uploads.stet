@@ -69,11 +69,7 @@ fn add_exhibit(
     database,
     (state, tx) => {
       check_applicant(state, tx, proposal)
-      _ = error.check_field(
-        "kind",
-        state.period_of(new.kind),
-        "has no display period in the town's rules",
-      )
+      state.check_kind(new.kind)
       if state.exhibits.count_under(proposal) >= max_exhibits {
         fail error.conflict("a proposal has at most {max_exhibits} exhibits", code: "too_many")
       }
