@@ -5,9 +5,9 @@ import server/http { Anyone, Request }
 import server/verbs { Verbs }
 import ./calendar { Calendar }
 import ./counting { Verdict }
-import ./facts { Id }
+import ./facts
 import ./record
-import ./state { database, State }
+import ./state { database, ExhibitId, State }
 
 pub fn add_routes(edit router: http.Router<Text>) {
   router.read("GET /proposals/:proposal/exhibits/:exhibit/days", list)
@@ -17,7 +17,7 @@ data DayView { date: Date, verdict: Verdict }
 data DayList is Json { days: List<DayView> }
 
 // The list has each day that's over, and says that it counts exactly when the rows do.
-spec fn DayList.is_true(self, state: State, id: Id, calendar: Calendar) -> Bool {
+spec fn DayList.is_true(self, state: State, id: ExhibitId, calendar: Calendar) -> Bool {
   @days.size == calendar.as_of and every at, listed in @days {
     calendar.days.get(at) is some(day)
       and listed.date == day.date

@@ -7,9 +7,11 @@ import server/saved_state { Tx }
 import server/verbs { Verbs }
 import ./calendar { Day, Kind }
 import ./exhibits
-import ./facts { Id }
+import ./facts
 import ./record
-import ./state { Classification, database, Outcome, Reason, Refiling, Ruling, State, Withdrawal }
+import ./state {
+  Classification, database, ExhibitId, Outcome, Reason, Refiling, Ruling, State, Withdrawal,
+}
 
 pub fn add_routes(edit router: http.Router<Text>) {
   router.write("POST /proposals/:proposal/exhibits/:exhibit/versions/:version/rulings", classify)
@@ -83,13 +85,13 @@ fn withdraw(
 
 data NewRefiling is Json { kind: Kind, reason: Reason }
 
-fn add_refiling(edit state: State, tx: Tx, id: Id, new: NewRefiling) {
+fn add_refiling(edit state: State, tx: Tx, id: ExhibitId, new: NewRefiling) {
   claim if state.refilings.count_under(id) returns _ {
     if succeeds { facts.kind_of(state, id, cutoff: none) == new.kind }
   }
 
   // No exhibit gains or loses a day, and nothing else in the record changes.
-  claim every any_id: Id {
+  claim every any_id: ExhibitId {
     every day: Day {
       facts.qualifies(state, any_id, day, cutoff: none)
         == facts.qualifies(old state, any_id, day, cutoff: none)

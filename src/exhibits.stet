@@ -5,9 +5,9 @@ import server/attachments
 import server/http { Anyone, Request }
 import server/verbs { Verbs }
 import ./display { Change, Standing }
-import ./facts { Id }
+import ./facts
 import ./record { ExhibitRecord, VersionRecord }
-import ./state { Classification, database, Outcome, Refiling, State }
+import ./state { Classification, database, ExhibitId, Outcome, Refiling, State }
 
 pub fn add_routes(edit router: http.Router<Text>) {
   router.read("GET /proposals/:proposal/exhibits", list)
@@ -72,7 +72,7 @@ spec fn RefilingView.shows(self, stored: Refiling?) -> Bool {
 }
 
 // Every refiling of the exhibit is listed as it's stored, and no other is.
-spec fn are_listed(refilings: [RefilingView], state: State, id: Id) -> Bool {
+spec fn are_listed(refilings: [RefilingView], state: State, id: ExhibitId) -> Bool {
   (every listed in refilings {
     any number: Int { listed.shows(state.refilings.row((id.0, id.1, number))) }
   })
@@ -85,7 +85,7 @@ spec fn are_listed(refilings: [RefilingView], state: State, id: Id) -> Bool {
     }
 }
 
-fn refiling_views(state: State, id: Id) -> List<RefilingView> {
+fn refiling_views(state: State, id: ExhibitId) -> List<RefilingView> {
   claim are_listed(result, state, id)
 
   record.refiling_rows(state, id).map(((_, row)) => {
@@ -93,7 +93,7 @@ fn refiling_views(state: State, id: Id) -> List<RefilingView> {
   })
 }
 
-spec fn VersionView.is_true(self, state: State, id: Id) -> Bool {
+spec fn VersionView.is_true(self, state: State, id: ExhibitId) -> Bool {
   state.uploads.row((id.0, id.1, @version)) is some(upload)
     and @displayed_at == upload.displayed_at
     and @filename == upload.filename

@@ -1,5 +1,6 @@
-// What the stored rows say about an exhibit, for claims to use. It's written from the spec and
-// straight from the rows, so that it shares nothing with the code that reads them.
+// What the stored rows say, for claims to use. It's written from the spec and straight from the
+// rows. It takes the code's types and calendar.stet's spec functions, but calls none of the code
+// that it checks, and nothing that runs uses it.
 import time { Date, epoch_day }
 import tzdata
 import zone { Zone }
@@ -8,23 +9,16 @@ import ./calendar {
   TownRules,
 }
 import ./display { Change, Standing }
-import ./state { Classification, Outcome, Refiling, State, Upload, Withdrawal }
+import ./state { Classification, Cutoff, ExhibitId, Outcome, Refiling, State, Upload, Withdrawal }
 
-// A proposal's id and an exhibit's number.
-pub type Id = (Text, Int)
-
-// With a cutoff, the uploads, withdrawals and refilings from that moment on are ignored. Rulings
-// and outages never are, since they may be corrections.
-pub type Cutoff = Moment?
-
-pub spec fn upload_of(state: State, id: Id, version: Int, cutoff: Cutoff) -> Upload? {
+pub spec fn upload_of(state: State, id: ExhibitId, version: Int, cutoff: Cutoff) -> Upload? {
   row = try state.uploads.row((id.0, id.1, version))
   if cutoff is some(moment) and moment <= row.displayed_at { none } else { row }
 }
 
 pub spec fn withdrawal_of(
   state: State,
-  id: Id,
+  id: ExhibitId,
   version: Int,
   number: Int,
   cutoff: Cutoff,
@@ -34,7 +28,7 @@ pub spec fn withdrawal_of(
 }
 
 // The version's latest ruling says this, or with none, it has no ruling.
-pub spec fn is_ruled(state: State, id: Id, version: Int, change: Classification?) -> Bool {
+pub spec fn is_ruled(state: State, id: ExhibitId, version: Int, change: Classification?) -> Bool {
   if change is none {
     return every number: Int { state.rulings.row((id.0, id.1, version, number)) is none }
   }
@@ -49,7 +43,7 @@ pub spec fn is_ruled(state: State, id: Id, version: Int, change: Classification?
 // The version's latest withdrawal says this, or with none, it was never withdrawn.
 pub spec fn has_outcome(
   state: State,
-  id: Id,
+  id: ExhibitId,
   version: Int,
   outcome: Outcome?,
   cutoff: Cutoff,
@@ -67,7 +61,7 @@ pub spec fn has_outcome(
 
 pub spec fn is_uploaded(
   state: State,
-  id: Id,
+  id: ExhibitId,
   version: Int,
   moment: Moment,
   cutoff: Cutoff,
@@ -77,7 +71,7 @@ pub spec fn is_uploaded(
 
 pub spec fn is_withdrawn(
   state: State,
-  id: Id,
+  id: ExhibitId,
   version: Int,
   moment: Moment,
   cutoff: Cutoff,
@@ -88,7 +82,7 @@ pub spec fn is_withdrawn(
   }
 }
 
-pub spec fn has_change(state: State, id: Id, version: Int, change: Change) -> Bool {
+pub spec fn has_change(state: State, id: ExhibitId, version: Int, change: Change) -> Bool {
   match change {
     :original => version == 1
     :unclassified => version != 1 and is_ruled(state, id, version, none)
@@ -97,13 +91,13 @@ pub spec fn has_change(state: State, id: Id, version: Int, change: Change) -> Bo
   }
 }
 
-pub spec fn is_latest(state: State, id: Id, version: Int, cutoff: Cutoff) -> Bool {
+pub spec fn is_latest(state: State, id: ExhibitId, version: Int, cutoff: Cutoff) -> Bool {
   upload_of(state, id, version, cutoff) is not none and every later: Int {
     if later > version { upload_of(state, id, later, cutoff) is none }
   }
 }
 
-pub spec fn has_standing(state: State, id: Id, standing: Standing, cutoff: Cutoff) -> Bool {
+pub spec fn has_standing(state: State, id: ExhibitId, standing: Standing, cutoff: Cutoff) -> Bool {
   any version: Int {
     is_latest(state, id, version, cutoff) and match standing {
       :displayed => has_outcome(state, id, version, none, cutoff)
@@ -114,7 +108,13 @@ pub spec fn has_standing(state: State, id: Id, standing: Standing, cutoff: Cutof
 }
 
 // A version is on display from its upload until it's withdrawn or a later one is uploaded.
-pub spec fn shows(state: State, id: Id, version: Int, moment: Moment, cutoff: Cutoff) -> Bool {
+pub spec fn shows(
+  state: State,
+  id: ExhibitId,
+  version: Int,
+  moment: Moment,
+  cutoff: Cutoff,
+) -> Bool {
   is_uploaded(state, id, version, moment, cutoff)
     and not is_withdrawn(state, id, version, moment, cutoff)
     and every later: Int {
@@ -122,12 +122,12 @@ pub spec fn shows(state: State, id: Id, version: Int, moment: Moment, cutoff: Cu
     }
 }
 
-pub spec fn shows_any(state: State, id: Id, moment: Moment, cutoff: Cutoff) -> Bool {
+pub spec fn shows_any(state: State, id: ExhibitId, moment: Moment, cutoff: Cutoff) -> Bool {
   any version: Int { shows(state, id, version, moment, cutoff) }
 }
 
 // An outage of the town, the proposal or the exhibit was under way, and hasn't been retracted.
-pub spec fn is_down(state: State, id: Id, moment: Moment) -> Bool {
+pub spec fn is_down(state: State, id: ExhibitId, moment: Moment) -> Bool {
   any key: Text {
     state.outages.row(key) is some(report)
       and (report.scope.proposal is none or report.scope.proposal == id.0)
@@ -139,7 +139,7 @@ pub spec fn is_down(state: State, id: Id, moment: Moment) -> Bool {
 }
 
 // The exhibit could be read all day, and has had only minor changes since the day began.
-pub spec fn qualifies(state: State, id: Id, day: Day, cutoff: Cutoff) -> Bool {
+pub spec fn qualifies(state: State, id: ExhibitId, day: Day, cutoff: Cutoff) -> Bool {
   day.is_display_day
     and (every moment: Moment {
       if day.start <= moment < day.end {
@@ -180,36 +180,41 @@ pub spec fn is_calendar(
     and calendar.is_as_of(moment)
 }
 
-pub spec fn has_no_upload_before(state: State, id: Id, since: Moment, cutoff: Cutoff) -> Bool {
+pub spec fn has_no_upload_before(
+  state: State,
+  id: ExhibitId,
+  since: Moment,
+  cutoff: Cutoff,
+) -> Bool {
   every version: Int {
     if upload_of(state, id, version, cutoff) is some(upload) { since <= upload.displayed_at }
   }
 }
 
 // An exhibit is added with its first version.
-pub spec fn is_listed(state: State, id: Id, cutoff: Cutoff) -> Bool {
+pub spec fn is_listed(state: State, id: ExhibitId, cutoff: Cutoff) -> Bool {
   state.exhibits.row(id) is not none
     and (cutoff is none or upload_of(state, id, 1, cutoff) is not none)
 }
 
-pub spec fn refiling_of(state: State, id: Id, number: Int, cutoff: Cutoff) -> Refiling? {
+pub spec fn refiling_of(state: State, id: ExhibitId, number: Int, cutoff: Cutoff) -> Refiling? {
   row = try state.refilings.row((id.0, id.1, number))
   if cutoff is some(moment) and moment <= row.recorded_at { none } else { row }
 }
 
 // The exhibit's kind after its first `count` refilings, of which the latest stands.
-pub spec fn kind_after(state: State, id: Id, count: Int, cutoff: Cutoff) -> Kind? {
+pub spec fn kind_after(state: State, id: ExhibitId, count: Int, cutoff: Cutoff) -> Kind? {
   if count <= 0 { return state.exhibits.row(id)?.kind }
   refiling_of(state, id, count, cutoff)?.to else kind_after(state, id, count - 1, cutoff)
 }
 
 // Refilings are numbered in order.
-pub spec fn kind_of(state: State, id: Id, cutoff: Cutoff) -> Kind? {
+pub spec fn kind_of(state: State, id: ExhibitId, cutoff: Cutoff) -> Kind? {
   kind_after(state, id, state.refilings.count_under(id), cutoff)
 }
 
 // The exhibit was refiled from this kind before that revision was saved.
-pub spec fn had_left(state: State, id: Id, kind: Kind, revision: Int) -> Bool {
+pub spec fn had_left(state: State, id: ExhibitId, kind: Kind, revision: Int) -> Bool {
   any number: Int {
     state.refilings.row((id.0, id.1, number)) is some(row)
       and row.from == kind
@@ -220,7 +225,7 @@ pub spec fn had_left(state: State, id: Id, kind: Kind, revision: Int) -> Bool {
 // At a cutoff it's the period in force then. Only a wrong clock can leave a kind without one. It
 // then has its last if the exhibit had already left it, or else the first that it was given
 // afterward.
-pub spec fn period(state: State, id: Id, cutoff: Cutoff) -> Period? {
+pub spec fn period(state: State, id: ExhibitId, cutoff: Cutoff) -> Period? {
   kind = try kind_of(state, id, cutoff)
   moment = cutoff else return (try town_rules(state)).display_periods.get(kind)
   since = from_the_one_in_force(revisions(state), moment)
@@ -236,15 +241,15 @@ pub spec fn period(state: State, id: Id, cutoff: Cutoff) -> Period? {
 }
 
 // From here on, a day is given by its position in the calendar.
-pub spec fn days_before(state: State, id: Id, days: [Day], at: Int, cutoff: Cutoff) -> Int {
+pub spec fn days_before(state: State, id: ExhibitId, days: [Day], at: Int, cutoff: Cutoff) -> Int {
   days.first_items(max(at, 0)).count(day => qualifies(state, id, day, cutoff))
 }
 
-pub spec fn has_served(state: State, id: Id, days: [Day], at: Int, cutoff: Cutoff) -> Bool {
+pub spec fn has_served(state: State, id: ExhibitId, days: [Day], at: Int, cutoff: Cutoff) -> Bool {
   period(state, id, cutoff) is some(needed) and days_before(state, id, days, at, cutoff) >= needed
 }
 
-pub spec fn is_ready(state: State, id: Id, days: [Day], at: Int, cutoff: Cutoff) -> Bool {
+pub spec fn is_ready(state: State, id: ExhibitId, days: [Day], at: Int, cutoff: Cutoff) -> Bool {
   has_standing(state, id, :dropped, cutoff)
     or (has_standing(state, id, :displayed, cutoff) and has_served(state, id, days, at, cutoff))
 }
@@ -268,7 +273,7 @@ pub spec fn is_allowed(state: State, proposal: Text, calendar: Calendar, at: Int
 }
 
 // There's an open day before `earliest`, and this exhibit alone rules out every such day.
-pub spec fn delays(state: State, id: Id, calendar: Calendar, earliest: Int) -> Bool {
+pub spec fn delays(state: State, id: ExhibitId, calendar: Calendar, earliest: Int) -> Bool {
   (any at in calendar.as_of..earliest { is_open(calendar, at) })
     and every at in calendar.as_of..earliest {
       if is_open(calendar, at) { not is_ready(state, id, calendar.days, at, cutoff: none) }
@@ -276,7 +281,7 @@ pub spec fn delays(state: State, id: Id, calendar: Calendar, earliest: Int) -> B
 }
 
 // The day would qualify if there had been no outages.
-pub spec fn would_qualify(state: State, id: Id, day: Day, cutoff: Cutoff) -> Bool {
+pub spec fn would_qualify(state: State, id: ExhibitId, day: Day, cutoff: Cutoff) -> Bool {
   day.is_display_day
     and (every moment: Moment {
       if day.start <= moment < day.end { shows_any(state, id, moment, cutoff) }
@@ -289,7 +294,12 @@ pub spec fn would_qualify(state: State, id: Id, day: Day, cutoff: Cutoff) -> Boo
 }
 
 // Without its outages, the exhibit would have had its period by some open day before `earliest`.
-pub spec fn would_serve_sooner(state: State, id: Id, calendar: Calendar, earliest: Int) -> Bool {
+pub spec fn would_serve_sooner(
+  state: State,
+  id: ExhibitId,
+  calendar: Calendar,
+  earliest: Int,
+) -> Bool {
   needed = period(state, id, cutoff: none) else return false
   any at in calendar.as_of..earliest {
     is_open(calendar, at)
@@ -355,7 +365,7 @@ pub spec fn notice_holds(
 // upload that isn't ruled minor. `uploaded_on` is that day.
 pub proof fn no_hearing_comes_too_soon(
   state: State,
-  id: Id,
+  id: ExhibitId,
   version: Int,
   days: [Day],
   uploaded_on: Size,

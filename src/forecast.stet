@@ -8,9 +8,9 @@ import ./calendar { Calendar, Day }
 import ./counting
 import ./display { Standing }
 import ./earliest_date { ExhibitToSchedule }
-import ./facts { Id }
+import ./facts
 import ./record { ExhibitRecord }
-import ./state { State }
+import ./state { ExhibitId, State }
 
 // How far to look for a hearing. That's ten years, and the longest period takes seven in a town
 // that counts one day a week.
@@ -66,7 +66,7 @@ fn cause_of_delay(
 
 // The exhibit that's scheduled has the qualifying days, with its outages and without them, the
 // period and the standing that its rows do.
-spec fn is_true(exhibit: ExhibitToSchedule, state: State, id: Id) -> Bool {
+spec fn is_true(exhibit: ExhibitToSchedule, state: State, id: ExhibitId) -> Bool {
   (every day: Day {
     counting.qualifies(exhibit.history, day) == facts.qualifies(state, id, day, cutoff: none)
   })

@@ -5,9 +5,9 @@ import time { Date }
 import ./calendar { Calendar, Day, later_revisions_come_last, only_adds_from, Revision }
 import ./counting
 import ./display { Standing }
-import ./facts { Cutoff, Id }
+import ./facts
 import ./record { ExhibitRecord }
-import ./state { State }
+import ./state { Cutoff, ExhibitId, State }
 
 pub data Readiness {
   exhibit: Int,

@@ -6,10 +6,10 @@ import time { Date }
 import ./calendar { Calendar, Day, Kind, Period, Revision, TownRules }
 import ./counting
 import ./display { Change, History, Outage, Standing, Version }
-import ./facts { Cutoff, Id }
+import ./facts
 import ./state {
-  Classification, DecisionKey, Exhibit, Outcome, Refiling, RefilingKey, Ruling, State, Upload,
-  VersionKey, Withdrawal,
+  Classification, Cutoff, DecisionKey, Exhibit, ExhibitId, Outcome, Refiling, RefilingKey, Ruling,
+  State, Upload, VersionKey, Withdrawal,
 }
 
 fn is_before(moment: Moment, cutoff: Cutoff) -> Bool { cutoff is not some(end) or moment < end }
@@ -22,13 +22,13 @@ pub data VersionRecord {
 }
 
 // The record says what the stored rows do.
-pub spec fn VersionRecord.is_true(self, state: State, id: Id, cutoff: Cutoff) -> Bool {
+pub spec fn VersionRecord.is_true(self, state: State, id: ExhibitId, cutoff: Cutoff) -> Bool {
   identical(facts.upload_of(state, id, @number, cutoff), some(@upload))
     and are_rulings(@rulings, state, id, @number)
     and are_withdrawals(@withdrawals, state, id, @number, cutoff)
 }
 
-spec fn are_rulings(rulings: [Ruling], state: State, id: Id, version: Int) -> Bool {
+spec fn are_rulings(rulings: [Ruling], state: State, id: ExhibitId, version: Int) -> Bool {
   every change: Classification? {
     facts.is_ruled(state, id, version, change) == (rulings.last()?.change == change)
   }
@@ -37,7 +37,7 @@ spec fn are_rulings(rulings: [Ruling], state: State, id: Id, version: Int) -> Bo
 spec fn are_withdrawals(
   withdrawals: [Withdrawal],
   state: State,
-  id: Id,
+  id: ExhibitId,
   version: Int,
   cutoff: Cutoff,
 ) -> Bool {
@@ -51,7 +51,7 @@ spec fn are_withdrawals(
     }
 }
 
-fn rulings_of(state: State, id: Id, version: Int) -> List<Ruling> {
+fn rulings_of(state: State, id: ExhibitId, version: Int) -> List<Ruling> {
   claim are_rulings(result, state, id, version)
 
   rows = state.rulings.all().under((id.0, id.1, version)).to_list()
@@ -67,7 +67,7 @@ fn rulings_of(state: State, id: Id, version: Int) -> List<Ruling> {
 
 fn withdrawal_rows(
   state: State,
-  id: Id,
+  id: ExhibitId,
   version: Int,
   cutoff: Cutoff,
 ) -> List<(DecisionKey, Withdrawal)> {
@@ -96,7 +96,7 @@ fn withdrawal_rows(
   rows
 }
 
-fn withdrawals_of(state: State, id: Id, version: Int, cutoff: Cutoff) -> List<Withdrawal> {
+fn withdrawals_of(state: State, id: ExhibitId, version: Int, cutoff: Cutoff) -> List<Withdrawal> {
   claim are_withdrawals(result, state, id, version, cutoff)
 
   rows = withdrawal_rows(state, id, version, cutoff)
@@ -117,7 +117,7 @@ pub fn VersionRecord.change(self) -> Change {
 pub proof fn change_is_true(
   version: VersionRecord,
   state: State,
-  id: Id,
+  id: ExhibitId,
   change: Change,
   cutoff: Cutoff,
 ) {
@@ -186,7 +186,7 @@ pub proof fn standing_is_true(
     == (found.standing() == standing)
 }
 
-fn upload_rows(state: State, id: Id, cutoff: Cutoff) -> List<(VersionKey, Upload)> {
+fn upload_rows(state: State, id: ExhibitId, cutoff: Cutoff) -> List<(VersionKey, Upload)> {
   claim is_in_order(result, row => row.0.2)
   claim every (key, row) in result {
     identical(facts.upload_of(state, id, key.2, cutoff), some(row))
@@ -212,7 +212,7 @@ fn upload_rows(state: State, id: Id, cutoff: Cutoff) -> List<(VersionKey, Upload
   rows
 }
 
-pub fn refiling_rows(state: State, id: Id) -> List<(RefilingKey, Refiling)> {
+pub fn refiling_rows(state: State, id: ExhibitId) -> List<(RefilingKey, Refiling)> {
   claim result.size == state.refilings.count_under(id)
   claim every (key, row) in result { state.refilings.row((id.0, id.1, key.2)) == row }
   claim every number: Int {
@@ -225,7 +225,7 @@ pub fn refiling_rows(state: State, id: Id) -> List<(RefilingKey, Refiling)> {
 }
 
 // The latest refiling stands. Returns none if there's no such exhibit.
-pub fn kind_of(state: State, id: Id, cutoff: Cutoff = none) -> Kind? {
+pub fn kind_of(state: State, id: ExhibitId, cutoff: Cutoff = none) -> Kind? {
   claim result == facts.kind_of(state, id, cutoff)
 
   var number: Int = state.refilings.count_under(id)
@@ -255,7 +255,7 @@ pub fn of_exhibit(
     result.number == number and result.is_true(state, proposal, cutoff)
   }
 
-  id: Id = (proposal, number)
+  id: ExhibitId = (proposal, number)
   exhibit = error.found(state.exhibits.get(id))
   kind = kind_of(state, id, cutoff) else panic("an exhibit has a kind")
   rows = upload_rows(state, id, cutoff)
@@ -291,12 +291,12 @@ pub spec fn are_true(
     }
 }
 
-fn was_added(state: State, id: Id, cutoff: Cutoff) -> Bool {
+fn was_added(state: State, id: ExhibitId, cutoff: Cutoff) -> Bool {
   moment = cutoff else return true
   state.uploads.get((id.0, id.1, 1)) is some(first) and first.displayed_at < moment
 }
 
-fn exhibit_keys(state: State, proposal: Str, cutoff: Cutoff) -> List<Id> {
+fn exhibit_keys(state: State, proposal: Str, cutoff: Cutoff) -> List<ExhibitId> {
   claim is_in_order(result, id => id.1)
   claim every id in result { facts.is_listed(state, (proposal, id.1), cutoff) }
   claim every number: Int {
@@ -358,7 +358,7 @@ pub fn is_hearing_day(state: State, date: Date, cutoff: Cutoff) -> Bool {
   calendar.rules_in_force(revisions(state), moment).hears_on(date)
 }
 
-fn had_left(state: State, id: Id, kind: Kind, revision: Int) -> Bool {
+fn had_left(state: State, id: ExhibitId, kind: Kind, revision: Int) -> Bool {
   claim result == facts.had_left(state, id, kind, revision)
 
   refiling_rows(state, id).any(((_, row)) => row.from == kind and row.revision < revision)
@@ -369,7 +369,7 @@ fn had_left(state: State, id: Id, kind: Kind, revision: Int) -> Bool {
 // the first that it was given afterward.
 fn period_by_wrong_clock(
   state: State,
-  id: Id,
+  id: ExhibitId,
   kind: Kind,
   all: [Revision],
   moment: Moment,
@@ -386,7 +386,7 @@ fn period_by_wrong_clock(
 }
 
 // It's the period of the exhibit's kind, by the rules in force now or at the cutoff.
-pub fn period(state: State, id: Id, cutoff: Cutoff = none) -> Period {
+pub fn period(state: State, id: ExhibitId, cutoff: Cutoff = none) -> Period {
   claim facts.period(state, id, cutoff) == result
 
   kind = kind_of(state, id, cutoff) else panic("an exhibit has a kind")
@@ -404,7 +404,7 @@ pub fn period(state: State, id: Id, cutoff: Cutoff = none) -> Period {
 
 // Leaves out the outages that were over by `since`. The town's pile up, and most are older than any
 // one exhibit.
-fn outages_of(state: State, id: Id, since: Moment) -> List<Outage> {
+fn outages_of(state: State, id: ExhibitId, since: Moment) -> List<Outage> {
   claim every moment: Moment {
     if is_down(result, moment) { facts.is_down(state, id, moment) }
   }
@@ -436,7 +436,7 @@ pub spec fn ExhibitRecord.is_shown_by(
   self,
   history: History,
   state: State,
-  id: Id,
+  id: ExhibitId,
   cutoff: Cutoff,
 ) -> Bool {
   history.versions.size == @versions.size
@@ -451,7 +451,12 @@ pub spec fn ExhibitRecord.is_shown_by(
 }
 
 // The history has every outage that came while the exhibit was on display, and none that's untrue.
-pub spec fn has_true_outages(history: History, state: State, id: Id, cutoff: Cutoff) -> Bool {
+pub spec fn has_true_outages(
+  history: History,
+  state: State,
+  id: ExhibitId,
+  cutoff: Cutoff,
+) -> Bool {
   every moment: Moment {
     if facts.shows_any(state, id, moment, cutoff) {
       history.is_down(moment) == facts.is_down(state, id, moment)

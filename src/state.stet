@@ -21,6 +21,9 @@ pub data Proposal {
   clerk: Text,
 }
 
+// A proposal's id and an exhibit's number.
+pub type ExhibitId = (Text, Int)
+
 // `kind` is the one that it was uploaded as. `record.kind_of` takes its refilings into account.
 pub data Exhibit { title: Title, kind: Kind }
 
@@ -149,6 +152,10 @@ pub type VersionKey = (Text, Int, Int)
 
 // A version's key, and then the number of a clerk's decision about it.
 pub type DecisionKey = (Text, Int, Int, Int)
+
+// A read with a cutoff ignores the uploads, withdrawals and refilings from that moment on. Rulings
+// and outages are never ignored, since they may be corrections.
+pub type Cutoff = Moment?
 
 // The numbers in keys count up from 1.
 pub type State {

@@ -2,7 +2,13 @@
 // rows.
 part of forecast
 
-proof fn counts_agree(exhibit: ExhibitToSchedule, state: State, id: Id, days: [Day], at: Int) {
+proof fn counts_agree(
+  exhibit: ExhibitToSchedule,
+  state: State,
+  id: ExhibitId,
+  days: [Day],
+  at: Int,
+) {
   require is_true(exhibit, state, id)
   claim exhibit.days_before(days, at) == facts.days_before(state, id, days, at, cutoff: none)
   claim exhibit.is_ready(days, at) == facts.is_ready(state, id, days, at, cutoff: none)
@@ -42,7 +48,7 @@ proof fn allowed_days_agree(
 proof fn delays_agree(
   exhibit: ExhibitToSchedule,
   state: State,
-  id: Id,
+  id: ExhibitId,
   calendar: Calendar,
   earliest: Int,
 ) {
@@ -54,7 +60,7 @@ proof fn delays_agree(
 proof fn sooner_days_agree(
   exhibit: ExhibitToSchedule,
   state: State,
-  id: Id,
+  id: ExhibitId,
   calendar: Calendar,
   earliest: Size,
 ) {

@@ -4,7 +4,7 @@ part of notice
 
 // No row has changed, and the new exhibits, uploads, withdrawals, refilings and revisions are all
 // dated from `starts_at` on. State.rules sees to that, so long as the clock doesn't go back.
-spec fn has_only_later_rows(before: State, after: State, id: Id, starts_at: Moment) -> Bool {
+spec fn has_only_later_rows(before: State, after: State, id: ExhibitId, starts_at: Moment) -> Bool {
   (after.exhibits.row(id) == before.exhibits.row(id)
       or (before.exhibits.row(id) is none and before.uploads.row((id.0, id.1, 1)) is none))
     and (every version: Int {
@@ -27,7 +27,12 @@ spec fn has_only_later_rows(before: State, after: State, id: Id, starts_at: Mome
     and only_adds_from(facts.revisions(before), facts.revisions(after), starts_at)
 }
 
-spec fn has_only_later_refilings(before: State, after: State, id: Id, starts_at: Moment) -> Bool {
+spec fn has_only_later_refilings(
+  before: State,
+  after: State,
+  id: ExhibitId,
+  starts_at: Moment,
+) -> Bool {
   before.refilings.count_under(id) <= after.refilings.count_under(id) and every number: Int {
     key = (id.0, id.1, number)
     if number <= before.refilings.count_under(id) {
@@ -41,7 +46,7 @@ spec fn has_only_later_refilings(before: State, after: State, id: Id, starts_at:
 }
 
 // There's no new ruling on an earlier upload, and no change to the outages before `starts_at`.
-spec fn is_uncorrected(before: State, after: State, id: Id, starts_at: Moment) -> Bool {
+spec fn is_uncorrected(before: State, after: State, id: ExhibitId, starts_at: Moment) -> Bool {
   (every version: Int {
     if facts.upload_of(before, id, version, starts_at) is not none {
       every number: Int {
@@ -57,7 +62,7 @@ spec fn is_uncorrected(before: State, after: State, id: Id, starts_at: Moment) -
     }
 }
 
-spec fn has_same_rows(before: State, after: State, id: Id, starts_at: Moment) -> Bool {
+spec fn has_same_rows(before: State, after: State, id: ExhibitId, starts_at: Moment) -> Bool {
   (every version: Int {
     identical(
       facts.upload_of(after, id, version, starts_at),
@@ -72,7 +77,7 @@ spec fn has_same_rows(before: State, after: State, id: Id, starts_at: Moment) ->
     }
 }
 
-proof fn later_rows_are_ignored(before: State, after: State, id: Id, starts_at: Moment) {
+proof fn later_rows_are_ignored(before: State, after: State, id: ExhibitId, starts_at: Moment) {
   require has_only_later_rows(before, after, id, starts_at)
   claim has_same_rows(before, after, id, starts_at)
   claim facts.is_listed(after, id, starts_at) == facts.is_listed(before, id, starts_at)
@@ -81,7 +86,7 @@ proof fn later_rows_are_ignored(before: State, after: State, id: Id, starts_at: 
 proof fn standing_is_settled(
   before: State,
   after: State,
-  id: Id,
+  id: ExhibitId,
   starts_at: Moment,
   standing: Standing,
 ) {
@@ -90,13 +95,19 @@ proof fn standing_is_settled(
     == facts.has_standing(before, id, standing, starts_at)
 }
 
-proof fn day_is_settled(before: State, after: State, id: Id, starts_at: Moment, day: Day) {
+proof fn day_is_settled(before: State, after: State, id: ExhibitId, starts_at: Moment, day: Day) {
   require has_same_rows(before, after, id, starts_at), is_uncorrected(before, after, id, starts_at)
   require day.end <= starts_at
   claim facts.qualifies(after, id, day, starts_at) == facts.qualifies(before, id, day, starts_at)
 }
 
-proof fn kind_is_settled(before: State, after: State, id: Id, starts_at: Moment, count: Int) {
+proof fn kind_is_settled(
+  before: State,
+  after: State,
+  id: ExhibitId,
+  starts_at: Moment,
+  count: Int,
+) {
   require has_only_later_refilings(before, after, id, starts_at)
   require after.exhibits.row(id) == before.exhibits.row(id)
   claim facts.kind_after(after, id, count, starts_at)
@@ -105,7 +116,7 @@ proof fn kind_is_settled(before: State, after: State, id: Id, starts_at: Moment,
   if count > 0 { kind_is_settled(before, after, id, starts_at, count - 1) }
 }
 
-proof fn period_is_settled(before: State, after: State, id: Id, starts_at: Moment) {
+proof fn period_is_settled(before: State, after: State, id: ExhibitId, starts_at: Moment) {
   require has_only_later_rows(before, after, id, starts_at)
   require facts.is_listed(before, id, starts_at), facts.period(before, id, starts_at) is not none
   claim facts.period(after, id, starts_at) == facts.period(before, id, starts_at)
@@ -117,7 +128,7 @@ proof fn period_is_settled(before: State, after: State, id: Id, starts_at: Momen
 proof fn exhibit_is_settled(
   before: State,
   after: State,
-  id: Id,
+  id: ExhibitId,
   starts_at: Moment,
   calendar: Calendar,
 ) {
