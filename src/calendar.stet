@@ -234,12 +234,6 @@ pub fn TownRules.days(self, revisions: [Revision], first: Date, last: Date) -> L
     spans(result, @zone().start_of_day(first), end_of_day(@zone(), last))
   }
 
-  claim every day in result {
-    if @holidays.has(day.date) and revisions.last()?.rules == self {
-      not day.is_display_day and not day.is_hearing_day
-    }
-  }
-
   town_zone = @zone()
   var days = List<Day>()
   for at, date in first.through(last) {

@@ -252,14 +252,12 @@ fn assess_on(
     progresses.push(progress)
   }
 
-  view = Forecast {
+  Forecast {
     today: days[today].date,
     earliest_hearing: schedule.earliest.map(at => days[at].date),
     delayed_by,
     exhibits: progresses,
   }
-
-  view
 }
 
 // The calendar is the town's, from the proposal's first upload until ten years from now.

@@ -1,4 +1,6 @@
-// Gathers the stored rows about one exhibit, as they are now or as they stood at a cutoff.
+// Turns the stored rows into the plain values that the rest of the code works on: a proposal's
+// exhibits, the town's rules and calendars, and each exhibit's period and history. Most can be had
+// as they are now, or as they stood at a cutoff.
 part proofs/record
 
 import error
