@@ -3,22 +3,12 @@
 import http.client
 import os
 import pathlib
-import re
-import shutil
 import subprocess
 import sys
 import tempfile
 
 sys.dont_write_bytecode = True
-from harness import PORT, call, running_server, send, set_up_town, skip
-
-README = (pathlib.Path(__file__).resolve().parent.parent / "README.md").read_text()
-
-
-def from_readme(pattern):
-    found = re.search(pattern, README, re.DOTALL)
-    assert found, f"README.md has nothing like {pattern}"
-    return found[1]
+from harness import PORT, call, can_run_readme, from_readme, running_server, send, set_up_town
 
 
 def run(command, path, folder="."):
@@ -57,8 +47,7 @@ def flipped(contents, at):
 
 
 def main():
-    if not all(map(shutil.which, ["curl", "jq", "sha256sum"])):
-        skip("README.md's commands need curl, jq and sha256sum")
+    if not can_run_readme():
         return
 
     with running_server():

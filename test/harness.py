@@ -9,13 +9,15 @@ import http.client
 import json
 import os
 import pathlib
+import re
+import shutil
 import subprocess
 import time
 
 PORT = int(os.environ["PORT"])
 MAX_FILE_BYTES, MAX_EXHIBITS, MAX_VERSIONS, MAX_PERIOD = 200 << 20, 200, 100, 365
 MAX_PROPOSAL_BYTES = 3 << 30
-CLERK_PASSWORD = "the clerk's password"
+CLERK_PASSWORD = "a secret of your own"  # As in README.md's example.
 WEEK = ["monday", "tuesday", "wednesday", "thursday", "friday", "saturday", "sunday"]
 RULES = {
     "time_zone": "UTC",
@@ -24,6 +26,21 @@ RULES = {
     "hearing_weekdays": WEEK,
     "holidays": [],
 }
+README = (pathlib.Path(__file__).resolve().parent.parent / "README.md").read_text()
+
+
+def from_readme(pattern):
+    found = re.search(pattern, README, re.DOTALL)
+    assert found, f"README.md has nothing like {pattern}"
+    return found[1]
+
+
+def can_run_readme():
+    """If the commands can't be run here, this marks the script as skipped."""
+    has_tools = all(map(shutil.which, ["curl", "jq", "sha256sum"]))
+    if not has_tools:
+        skip("README.md's commands need curl, jq and sha256sum")
+    return has_tools
 
 
 def skip(reason):
